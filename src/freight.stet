@@ -1,0 +1,40 @@
+// What was sent, on which truck, and what the sites say they received.
+
+pub type Id = Text where not it.is_blank(), "can't be blank"
+pub type Quantity = Int where 0 <= it <= 4_294_967_295
+pub type Pesos = Decimal(2)
+
+// Products in the same family are variants, such as the sizes of one shirt.
+pub data Product { sku: Id, family: Id?, unit_cost: Pesos }
+
+// `due_at` is when the truck is planned to arrive, and `arrived_at` is when its log says it did.
+pub data Stop { site: Id, due_at: Moment, arrived_at: Moment? }
+
+// One trip of one truck, with its stops in the order that it makes them.
+pub data Route { id: Id, stops: List<Stop> }
+
+// One product on one transfer. `from` and `to` are positions among the route's stops.
+pub data Line {
+  transfer: Id,
+  route: Frozen<Route>,
+  from: Size,
+  to: Size,
+  product: Frozen<Product>,
+  quantity: Quantity,
+  dispatched_at: Moment,
+} where from < to < route.stops.size
+
+pub fn Line.origin(self) -> read Stop { @route.stops[@from] }
+pub fn Line.destination(self) -> read Stop { @route.stops[@to] }
+
+// One product on one receipt. `transfer` is whatever the site booked it to, and `route` is that
+// transfer's route, if such a transfer was dispatched.
+pub data Receipt {
+  id: Id,
+  site: Id,
+  transfer: Id?,
+  route: Id?,
+  product: Frozen<Product>,
+  quantity: Quantity,
+  received_at: Moment,
+}

@@ -1,0 +1,26 @@
+// When goods fall due, and when they may be written off.
+import ./freight { Line, Stop }
+
+pub type Allowance = Duration where it >= 0s, "can't be negative"
+
+pub data Timing {
+  as_of: Moment,
+  grace: Allowance,  // How long a site has to enter a receipt.
+  early: Allowance,  // How far a site's clock may run behind the truck's.
+}
+
+// Whether the site's time to enter a receipt is over. A late truck starts that time late.
+fn Timing.has_lapsed(self, stop: Stop) -> Bool {
+  @as_of - stop.due_at > @grace and (stop.arrived_at is not some(at) or @as_of - at > @grace)
+}
+
+pub fn Timing.is_overdue(self, line: Line) -> Bool {
+  @has_lapsed(line.destination()) and @as_of - line.dispatched_at > @grace
+}
+
+// Goods that missed their stop may still be on the truck, so this waits for the whole route.
+pub fn Timing.may_write_off(self, line: Line) -> Bool {
+  claim result == (@is_overdue(line) and every stop in line.route.stops { @has_lapsed(stop) })
+
+  @is_overdue(line) and line.route.stops.all(stop => @has_lapsed(stop))
+}
