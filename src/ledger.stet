@@ -1,0 +1,71 @@
+// The account of which received units are which dispatched units. Other modules choose the matches,
+// and this one makes sure that no choice can lose a unit, count one twice or break a rule.
+import ./evidence { Basis }
+import ./freight { Line, Quantity, Receipt }
+import ./timing { Timing }
+
+// `line` and `receipt` are positions in the ledger's lists.
+pub data Match { line: Size, receipt: Size, quantity: Quantity, basis: Basis }
+
+pub data Outcome { received: Int = 0, in_transit: Int = 0, missing: Int = 0 }
+
+pub type Ledger {
+  pub readonly lines: List<Line>,
+  pub readonly receipts: List<Receipt>,
+  pub readonly timing: Timing,
+  pub readonly matches: List<Match>,
+  pub readonly shortages: List<Quantity>,  // What's still unmatched of each line.
+  pub readonly surpluses: List<Quantity>,  // What's still unmatched of each receipt.
+}
+  claim @shortages.size == @lines.size and @surpluses.size == @receipts.size
+  claim every i in 0..@lines.size { @shortages[i] + found(@matches, i) == @lines[i].quantity }
+  claim every i in 0..@receipts.size { @surpluses[i] + used(@matches, i) == @receipts[i].quantity }
+  claim every m in @matches {
+    m.line < @lines.size
+      and m.receipt < @receipts.size
+      and evidence.basis(@lines[m.line], @receipts[m.receipt], @timing) == m.basis
+  }
+
+spec fn found(matches: [Match], line: Int) -> Int {
+  matches.sum(m => if m.line == line { m.quantity } else { 0 })
+}
+
+spec fn used(matches: [Match], receipt: Int) -> Int {
+  matches.sum(m => if m.receipt == receipt { m.quantity } else { 0 })
+}
+
+pub fn Ledger.new(take lines: List<Line>, take receipts: List<Receipt>, timing: Timing) -> Ledger {
+  shortages = lines.map(line => line.quantity)
+  surpluses = receipts.map(receipt => receipt.quantity)
+  Ledger { lines, receipts, timing, matches: [], shortages, surpluses }
+}
+
+// Records that this many of a receipt's units are a line's.
+pub fn Ledger.settle(edit self, line: Size, receipt: Size, quantity: Quantity) {
+  require line < @lines.size, line < @shortages.size
+  require receipt < @receipts.size, receipt < @surpluses.size
+  require quantity <= @shortages[line], quantity <= @surpluses[receipt]
+
+  basis = evidence.basis(@lines[line], @receipts[receipt], @timing)
+    else panic("a receipt is only matched with a line that it could be for")
+  @shortages[line] -= quantity
+  @surpluses[receipt] -= quantity
+  @matches.push(Match { line, receipt, quantity, basis })
+}
+
+// What became of a line's units.
+pub fn Ledger.outcome(self, index: Size) -> Outcome {
+  require index < @lines.size
+  claim result.received + result.in_transit + result.missing == @lines[index].quantity
+  claim result.received >= 0 and result.in_transit >= 0 and result.missing >= 0
+  claim result.received == found(@matches, index)
+
+  // Goods that aren't yet due are never written off, and a real loss doesn't stay in transit.
+  claim if @timing.as_of <= @lines[index].destination().due_at { result.missing == 0 }
+  claim if @timing.may_write_off(@lines[index]) { result.in_transit == 0 }
+
+  line = @lines[index]
+  shortage = @shortages[index]
+  missing = if @timing.may_write_off(line) { shortage } else { 0 }
+  Outcome { received: line.quantity - shortage, in_transit: shortage - missing, missing }
+}
