@@ -1,22 +1,101 @@
 // When a receipt may be counted against a dispatched line.
-import ./freight { Line, Receipt }
+import ./freight { Line, Receipt, Stop }
 import ./timing { Timing }
 
-// Why a receipt is counted against a line.
-pub type Basis = as_booked
+// Why a receipt is counted against a line: it agrees with it, or else somebody made this mistake.
+pub type Basis = as_booked | wrong_stop | wrong_variant | wrong_transfer
+
+fn names_transfer(line: Line, receipt: Receipt) -> Bool { receipt.transfer == line.transfer }
 
 // The receipt has the line's transfer, site and product, and wasn't entered before the goods could
 // be there. If the truck's arrival wasn't logged, its plan is the best that's known.
 pub fn agrees(line: Line, receipt: Receipt, timing: Timing) -> Bool {
   stop = line.destination()
-  receipt.transfer == line.transfer
+  names_transfer(line, receipt)
     and receipt.site == stop.site
     and receipt.product.sku == line.product.sku
     and receipt.received_at >= line.dispatched_at
     and (stop.arrived_at else stop.due_at) - receipt.received_at <= timing.early
 }
 
+// Whether the truck is logged at this stop, at the receipt's site, between the dispatch and the
+// receipt.
+fn was_there_in_time(stop: Stop, line: Line, receipt: Receipt) -> Bool {
+  stop.site == receipt.site
+    and stop.arrived_at is some(at)
+    and line.dispatched_at <= at <= receipt.received_at
+}
+
+// When the truck last brought the line's goods to the receipt's site, before it was entered.
+// Returns none if it couldn't have.
+pub fn last_visit(line: Line, receipt: Receipt) -> Moment? {
+  stops = line.route.stops
+  for index in reverse line.from + 1..stops.size {
+    if was_there_in_time(stops[index], line, receipt) { return stops[index].arrived_at }
+  }
+
+  none
+}
+
+// The one mistake that would turn the line's goods into this receipt, wherever the truck went.
+fn mistake(line: Line, receipt: Receipt) -> Basis? {
+  is_same_site = receipt.site == line.destination().site
+  is_same_product = receipt.product.sku == line.product.sku
+  is_variant = line.product.family is not none and receipt.product.family == line.product.family
+
+  // A site books what it finds on a truck to its own transfer on that truck, or to none.
+  is_same_truck = receipt.route is none or receipt.route == line.route.id
+
+  if is_same_site and is_same_product {
+    if names_transfer(line, receipt) { none } else { :wrong_transfer }
+  } else if is_same_product and is_same_truck {
+    :wrong_stop
+  } else if is_same_site and is_variant and is_same_truck {
+    :wrong_variant
+  } else {
+    none
+  }
+}
+
 // Returns none if the receipt can't be for the line's goods.
 pub fn basis(line: Line, receipt: Receipt, timing: Timing) -> Basis? {
-  if agrees(line, receipt, timing) { :as_booked } else { none }
+  // A surplus explains a shortage only if the truck could have carried those goods there in time.
+  claim if result is some(why) and why != :as_booked { could_have_carried(line, receipt) }
+
+  // Unrelated products are never matched, and only goods at another site count as redirected.
+  claim if result is not none and receipt.product.sku != line.product.sku {
+    line.product.family is some(family) and receipt.product.family == family
+  }
+
+  claim if result is some(why) {
+    (why == :wrong_stop) == (receipt.site != line.destination().site)
+  }
+
+  // What isn't a mistake is the line's own receipt.
+  claim if result == :as_booked {
+    receipt.transfer == line.transfer
+      and receipt.product.sku == line.product.sku
+      and receipt.received_at >= line.dispatched_at
+  }
+
+  if agrees(line, receipt, timing) { return :as_booked }
+  cause = try mistake(line, receipt)
+  visit = try last_visit(line, receipt)
+
+  // Without the transfer's number to tie them, the two have to be close in time, and the line has
+  // to be known to be short. Until it's overdue, its own receipt may simply not be entered yet.
+  is_plausible = names_transfer(line, receipt)
+    or (receipt.received_at - visit <= timing.grace and timing.is_overdue(line))
+  if is_plausible { cause } else { none }
+}
+
+// After it loaded the goods, and before the receipt was entered, the truck stopped at that site.
+pub spec fn could_have_carried(line: Line, receipt: Receipt) -> Bool {
+  any index, stop in line.route.stops {
+    index > line.from
+      and stop.site == receipt.site
+      and stop.arrived_at is some(at)
+      and line.dispatched_at <= at
+      and at <= receipt.received_at
+  }
 }

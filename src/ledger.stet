@@ -7,7 +7,8 @@ import ./timing { Timing }
 // `line` and `receipt` are positions in the ledger's lists.
 pub data Match { line: Size, receipt: Size, quantity: Quantity, basis: Basis }
 
-pub data Outcome { received: Int = 0, in_transit: Int = 0, missing: Int = 0 }
+// Goods that reached their own site are received, even if they were booked wrongly there.
+pub data Outcome { received: Int = 0, redirected: Int = 0, in_transit: Int = 0, missing: Int = 0 }
 
 pub type Ledger {
   pub readonly lines: List<Line>,
@@ -16,10 +17,14 @@ pub type Ledger {
   pub readonly matches: List<Match>,
   pub readonly shortages: List<Quantity>,  // What's still unmatched of each line.
   pub readonly surpluses: List<Quantity>,  // What's still unmatched of each receipt.
+  redirected: List<Int>,                   // How much of each line was found at other sites.
 }
   claim @shortages.size == @lines.size and @surpluses.size == @receipts.size
   claim every i in 0..@lines.size { @shortages[i] + found(@matches, i) == @lines[i].quantity }
   claim every i in 0..@receipts.size { @surpluses[i] + used(@matches, i) == @receipts[i].quantity }
+  claim @redirected.size == @lines.size
+  claim every i in 0..@lines.size { @redirected[i] == found_elsewhere(@matches, i) }
+  claim every i in 0..@lines.size { 0 <= @redirected[i] <= @lines[i].quantity - @shortages[i] }
   claim every m in @matches {
     m.line < @lines.size
       and m.receipt < @receipts.size
@@ -30,6 +35,10 @@ spec fn found(matches: [Match], line: Int) -> Int {
   matches.sum(m => if m.line == line { m.quantity } else { 0 })
 }
 
+spec fn found_elsewhere(matches: [Match], line: Int) -> Int {
+  matches.sum(m => if m.line == line and m.basis == :wrong_stop { m.quantity } else { 0 })
+}
+
 spec fn used(matches: [Match], receipt: Int) -> Int {
   matches.sum(m => if m.receipt == receipt { m.quantity } else { 0 })
 }
@@ -37,7 +46,8 @@ spec fn used(matches: [Match], receipt: Int) -> Int {
 pub fn Ledger.new(take lines: List<Line>, take receipts: List<Receipt>, timing: Timing) -> Ledger {
   shortages = lines.map(line => line.quantity)
   surpluses = receipts.map(receipt => receipt.quantity)
-  Ledger { lines, receipts, timing, matches: [], shortages, surpluses }
+  redirected = List.filled(lines.size, 0)
+  Ledger { lines, receipts, timing, matches: [], shortages, surpluses, redirected }
 }
 
 // Records that this many of a receipt's units are a line's.
@@ -50,22 +60,45 @@ pub fn Ledger.settle(edit self, line: Size, receipt: Size, quantity: Quantity) {
     else panic("a receipt is only matched with a line that it could be for")
   @shortages[line] -= quantity
   @surpluses[receipt] -= quantity
+  if basis is :wrong_stop { @redirected[line] += quantity }
   @matches.push(Match { line, receipt, quantity, basis })
 }
 
 // What became of a line's units.
 pub fn Ledger.outcome(self, index: Size) -> Outcome {
   require index < @lines.size
-  claim result.received + result.in_transit + result.missing == @lines[index].quantity
-  claim result.received >= 0 and result.in_transit >= 0 and result.missing >= 0
-  claim result.received == found(@matches, index)
+
+  // Every dispatched unit ends up in exactly one of the four.
+  claim result.received + result.redirected + result.in_transit + result.missing
+    == @lines[index].quantity
+  claim result.received >= 0, result.redirected >= 0, result.in_transit >= 0, result.missing >= 0
+  claim result.received + result.redirected == found(@matches, index)
+  claim result.redirected == found_elsewhere(@matches, index)
 
   // Goods that aren't yet due are never written off, and a real loss doesn't stay in transit.
-  claim if @timing.as_of <= @lines[index].destination().due_at { result.missing == 0 }
-  claim if @timing.may_write_off(@lines[index]) { result.in_transit == 0 }
+  claim if is_expected(@lines[index], @timing) {
+    result.missing == 0
+  } else {
+    result.in_transit == 0
+  }
 
   line = @lines[index]
   shortage = @shortages[index]
+  redirected = @redirected[index]
   missing = if @timing.may_write_off(line) { shortage } else { 0 }
-  Outcome { received: line.quantity - shortage, in_transit: shortage - missing, missing }
+  Outcome {
+    received: line.quantity - shortage - redirected,
+    redirected,
+    in_transit: shortage - missing,
+    missing,
+  }
+}
+
+// The goods may yet turn up: their dispatch, or some stop of their truck's, is still to come or was
+// within the grace period.
+spec fn is_expected(line: Line, timing: Timing) -> Bool {
+  timing.as_of - line.dispatched_at <= timing.grace or any stop in line.route.stops {
+    timing.as_of - stop.due_at <= timing.grace
+      or (stop.arrived_at is some(at) and timing.as_of - at <= timing.grace)
+  }
 }
