@@ -1,7 +1,8 @@
 // Chooses which receipts to count against which dispatched lines.
-import ./evidence
-import ./freight { Line, Receipt }
+import ./evidence { Basis }
+import ./freight { Line, Product, Receipt }
 import ./ledger { Ledger }
+import ./sharing { Pairing }
 import ./timing { Timing }
 
 // No two lines may have the same transfer and product, and no two receipts the same id and product.
@@ -12,6 +13,7 @@ pub fn reconcile(take lines: List<Line>, take receipts: List<Receipt>, timing: T
 
   var ledger = Ledger.new(lines, receipts, timing)
   match_as_booked(edit ledger)
+  explain_shortages(edit ledger)
   ledger
 }
 
@@ -29,4 +31,98 @@ fn match_as_booked(edit ledger: Ledger) {
       ledger.settle(line, index, quantity)
     }
   }
+}
+
+fn explain_shortages(edit ledger: Ledger) {
+  pairings = possible_pairings(ledger)
+  for index, units in sharing.share(ledger.shortages, ledger.surpluses, pairings) {
+    if units > 0 {
+      ledger.settle(pairings[index].shortage, pairings[index].surplus, units)
+    }
+  }
+}
+
+fn possible_pairings(ledger: Ledger) -> List<Pairing> {
+  surpluses = SurplusIndex.new(ledger)
+  var pairings = List<Pairing>()
+  for shortage, line in ledger.lines {
+    if ledger.shortages[shortage] == 0 { continue }
+    for surplus in surpluses.near(line, ledger) {
+      receipt = ledger.receipts[surplus]
+      basis = evidence.basis(line, receipt, ledger.timing) else continue
+      is_same_amount = ledger.shortages[shortage] == ledger.surpluses[surplus]
+      pairings.push(Pairing {
+        shortage,
+        surplus,
+        doubt: doubt(line, receipt, basis, is_same_amount),
+      })
+    }
+  }
+
+  pairings
+}
+
+table rank(basis: Basis) -> u32 {
+  :as_booked      => 0
+  :wrong_stop     => 1
+  :wrong_variant  => 2
+  :wrong_transfer => 3
+}
+
+// Each consideration outweighs all of those after it, so a wait of over a week counts as a week.
+fn doubt(line: Line, receipt: Receipt, basis: Basis, is_same_amount: Bool) -> u32 {
+  week_in_minutes: u32 = 7 * 24 * 60
+  visit = evidence.last_visit(line, receipt) else panic("the truck was at a surplus's site")
+  wait = u32(min(receipt.received_at - visit, 168h) / 1m)
+  steps = 4 * rank(basis)
+    + (if receipt.transfer == line.transfer { 0 } else { 2 })
+    + (if is_same_amount { 0 } else { 1 })
+  steps * (week_in_minutes + 1) + wait
+}
+
+// Products that could be mistaken for each other have the same Kind.
+type Kind = family(Text) | alone(Text)
+
+fn kind(product: Product) -> Kind {
+  if product.family is some(family) { :family(family) } else { :alone(product.sku) }
+}
+
+// The positions of the receipts that have a surplus, in order of time.
+type SurplusIndex {
+  by_site: Map<(Text, Kind), List<Size>> = Map(),
+  by_transfer: Map<(Text, Kind), List<Size>> = Map(),
+}
+
+fn SurplusIndex.new(ledger: Ledger) -> SurplusIndex {
+  var index = SurplusIndex {}
+  for at, receipt in ledger.receipts {
+    if ledger.surpluses[at] == 0 { continue }
+    index.by_site.get_or_insert((receipt.site, kind(receipt.product)), []).push(at)
+    if receipt.transfer is some(transfer) {
+      index.by_transfer.get_or_insert((transfer, kind(receipt.product)), []).push(at)
+    }
+  }
+
+  index
+}
+
+// The surpluses that are worth asking `evidence.basis` about: those that name the line's transfer,
+// and those entered within the grace period of a stop that the truck made with the goods.
+fn SurplusIndex.near(self, line: Line, ledger: Ledger) -> List<Size> {
+  var nearby = List<Size>()
+  if @by_transfer.get((line.transfer, kind(line.product))) is some(named) { nearby.extend(named) }
+
+  for stop in line.route.stops[line.from + 1..] {
+    arrived = stop.arrived_at else continue
+    here = @by_site.get((stop.site, kind(line.product))) else continue
+    start = here.partition_point(at => ledger.receipts[at].received_at < arrived)
+    end = here.partition_point(
+      at => ledger.receipts[at].received_at - arrived <= ledger.timing.grace
+    )
+    nearby.extend(here[start..end])
+  }
+
+  nearby.sort()
+  nearby.dedup()
+  nearby
 }

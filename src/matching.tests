@@ -1,5 +1,5 @@
 import ./ledger { Outcome }
-import ./samples { as_of, hour, line, receipt, route }
+import ./samples { as_of, hour, line, product, receipt, route }
 
 fn ten_red_for_b() -> Line {
   line("T1", route("R1", [("A", 0, 0), ("B", 10, 10)]), 0, 1, "red", 10)
@@ -35,4 +35,78 @@ test "if the truck's arrival wasn't logged, a receipt counts from when it was du
   sent = line("T1", route("R1", [("A", 0, 0), ("B", 10, none)]), 0, 1, "red", 10)
   expect reconcile([sent], [receipt("B", sent, "red", 10, 9)], as_of(99)).shortages == [0]
   expect reconcile([sent], [receipt("B", sent, "red", 10, 8)], as_of(99)).shortages == [10]
+}
+
+// Ten of a product for each of B, C and D, on one truck.
+fn three_drops(sku: Str) -> List<Line> {
+  truck = route("R1", [("A", 0, 0), ("B", 10, 10), ("C", 20, 20), ("D", 30, 30)])
+  List.filled_by(3, at => line("T{at + 1}", truck, 0, at + 1, sku, 10))
+}
+
+fn explanations(ledger: Ledger) -> List<Text> {
+  ledger.matches.filter(m => m.basis != :as_booked).map(m => {
+    "{ledger.lines[m.line].transfer} {m.basis.name} {m.quantity} {ledger.receipts[m.receipt].id}"
+  })
+}
+
+test "one site's surplus explains part of another's shortage, and the rest is a true loss" {
+  sent = three_drops("red")
+  receipts = [
+    receipt("B", sent[0], "red", 13, 11),
+    receipt("C", sent[1], "red", 5, 21),
+    receipt("D", sent[2], "red", 10, 31),
+  ]
+  ledger = reconcile(sent, copy receipts, as_of(99))
+  expect explanations(ledger) == ["T2 wrong_stop 3 B-11"]
+  expect ledger.outcome(1) == Outcome { received: 5, redirected: 3, missing: 2 }
+}
+
+test "a shortage of just the surplus's amount is the likelier one" {
+  sent = three_drops("red")
+  receipts = [
+    receipt("B", sent[0], "red", 13, 11),
+    receipt("C", sent[1], "red", 5, 21),
+    receipt("D", sent[2], "red", 7, 31),
+  ]
+  expect explanations(reconcile(sent, copy receipts, as_of(99))) == ["T3 wrong_stop 3 B-11"]
+}
+
+test "but the transfer that a surplus names is likelier still" {
+  sent = three_drops("red")
+  receipts = [
+    receipt("B", sent[0], "red", 10, 11),
+    receipt("B", sent[1], "red", 3, 12),
+    receipt("C", sent[1], "red", 5, 21),
+    receipt("D", sent[2], "red", 7, 31),
+  ]
+  expect explanations(reconcile(sent, copy receipts, as_of(99))) == ["T2 wrong_stop 3 B-12"]
+}
+
+test "a wrong stop is tried first, then a variant, and then a wrong transfer" {
+  drops = three_drops("red")
+  other_truck = route("R0", [("A", 0, 0), ("B", 10, 10)])
+  sent = [
+    line("T0", other_truck, 0, 1, "red", 10),
+    Line { ..drops[0], product: product("blue") },
+    drops[1],
+  ]
+  found = receipt("B", sent[1], "red", 15, 11)
+  expect explanations(reconcile(copy sent, [found], as_of(99)))
+    == ["T1 wrong_variant 5 B-11", "T2 wrong_stop 10 B-11"]
+}
+
+test "of two trucks, the one that came just before the receipt is the likelier" {
+  first = ten_red_for_b()
+  second = line("T2", route("R2", [("A", 0, 0), ("B", 20, 20)]), 0, 1, "red", 10)
+  found = Receipt { ..receipt("B", first, "red", 10, 21), transfer: none, route: none }
+  expect explanations(reconcile([first, second], [found], as_of(99)))
+    == ["T2 wrong_transfer 10 B-21"]
+}
+
+test "a receipt that's booked to a truck still on its way is for the one that came" {
+  came = ten_red_for_b()
+  coming = line("T2", route("R2", [("A", 0, 0), ("B", 120, none)]), 0, 1, "red", 10)
+  ledger = reconcile([came, coming], [receipt("B", coming, "red", 10, 11)], as_of(99))
+  expect ledger.outcome(0) == Outcome { received: 10 }
+  expect ledger.outcome(1) == Outcome { in_transit: 10 }
 }
