@@ -18,12 +18,14 @@ pub fn agrees(line: Line, receipt: Receipt, timing: Timing) -> Bool {
     and (stop.arrived_at else stop.due_at) - receipt.received_at <= timing.early
 }
 
-// Whether the truck is logged at this stop, at the receipt's site, between the dispatch and the
-// receipt.
+// Whether the truck is logged at this stop, at the receipt's site, between loading the goods and
+// the receipt. The times matter as well as the order, since a driver may take the stops out of
+// turn.
 fn was_there_in_time(stop: Stop, line: Line, receipt: Receipt) -> Bool {
   stop.site == receipt.site
     and stop.arrived_at is some(at)
     and line.dispatched_at <= at <= receipt.received_at
+    and (line.origin().arrived_at is not some(loaded) or loaded <= at)
 }
 
 // When the truck last brought the line's goods to the receipt's site, before it was entered.
@@ -96,6 +98,7 @@ pub spec fn could_have_carried(line: Line, receipt: Receipt) -> Bool {
       and stop.site == receipt.site
       and stop.arrived_at is some(at)
       and line.dispatched_at <= at
+      and (if line.route.stops[line.from].arrived_at is some(loaded) { loaded <= at })
       and at <= receipt.received_at
   }
 }

@@ -28,6 +28,12 @@ test "not at a site that the truck never reached, or only reached before it load
     is none
 }
 
+test "nor at a later stop that the driver made first" {
+  truck_out_of_turn = route("R1", [("A", 0, 9), ("B", 10, 5), ("C", 20, 20)])
+  sent = line("T1", truck_out_of_turn, 0, 2, "red", 10)
+  expect why(sent, receipt("B", sent, "red", 1, 11)) is none
+}
+
 test "a surplus that was entered before the truck arrived explains nothing" {
   got = receipt("D", for_c(), "red", 1, 30)
   expect why(for_c(), Receipt { ..got, received_at: hour(30) - 1us }) is none
