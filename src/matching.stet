@@ -5,11 +5,11 @@ import ./ledger { Ledger }
 import ./sharing { Pairing }
 import ./timing { Timing }
 
-// No two lines may have the same transfer and product, and no two receipts the same id and product.
-// Both are sorted here, so that the order of the input's rows never decides a tie.
+// No two lines may have the same transfer and product. The lines and receipts are sorted here, so
+// that the order of the input's rows never decides a tie.
 pub fn reconcile(take lines: List<Line>, take receipts: List<Receipt>, timing: Timing) -> Ledger {
   lines.sort_by(line => (line.route.id[..], line.to, line.transfer[..], line.product.sku[..]))
-  receipts.sort_by(receipt => (receipt.received_at, receipt.id[..], receipt.product.sku[..]))
+  receipts.sort_by(got => (got.received_at, got.site[..], got.id[..], got.product.sku[..]))
 
   var ledger = Ledger.new(lines, receipts, timing)
   match_as_booked(edit ledger)

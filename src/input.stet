@@ -1,0 +1,196 @@
+// Reads the four CSV files, and refuses them if they contradict each other.
+import csv
+import ./freight { Id, Line, Pesos, Product, Quantity, Receipt, Route, Stop }
+
+pub data Files { products: Text, routes: Text, dispatches: Text, receipts: Text }
+
+pub data Records { routes: List<Frozen<Route>>, lines: List<Line>, receipts: List<Receipt> }
+
+// `line` is where the mistake is in the file.
+pub data Mistake { file: Text, line: Int, message: Text }
+
+pub fn parse(files: Files) -> Records {
+  products = read_products(files.products)
+  routes = read_routes(files.routes)
+  lines = read_dispatches(files.dispatches, products, routes)
+  receipts = read_receipts(files.receipts, products, lines)
+  Records { routes: routes.values().sorted_by(route => route.id[..]), lines, receipts }
+}
+
+// A mistake in a row. `each_row` adds where the row is.
+type BadRow { message: Text }
+
+fn each_row<T: csv.Csv + Owned>(file: Str, text: Str, handle: fn(T) fails BadRow) {
+  var line = 1
+  {
+    var reader = csv.named_reader(text, ',')
+    reader.rename_columns(name => name.trim().lower_ascii())
+    for name in csv.column_names<T>() {
+      if not reader.names.has(name) { fail BadRow { message: "there's no column named {name}" } }
+    }
+
+    while reader.next() {
+      line = reader.line
+      if reader.row.all(cell => cell.is_blank()) { continue }
+      handle(reader.decode<T>(csv.RecordOptions { trim_cells: true }))
+    }
+  } catch e {
+    fail match e {
+      BadRow(bad) => Mistake { file, line, message: bad.message }
+      csv.ParseError(bad) => Mistake { file, line: bad.line, message: "{bad.kind.message()}" }
+      csv.RecordError(bad) => Mistake { file, line, message: "{bad.column} {bad.message}" }
+    }
+  }
+}
+
+type Products = Map<Text, Frozen<Product>>
+
+data ProductRow { sku: Id, family: Id?, unit_cost: Cost }
+type Cost = Pesos where it >= 0, "can't be negative"
+ProductRow is csv.Csv
+
+fn read_products(text: Str) -> Products {
+  var products = Products()
+  each_row<ProductRow>("products.csv", text, row => {
+    if products.has(row.sku) { fail BadRow { message: "product {row.sku} is listed twice" } }
+    products[row.sku] =
+      Frozen.of(Product { sku: row.sku, family: row.family, unit_cost: row.unit_cost })
+  })
+
+  products
+}
+
+fn find_product(products: Products, sku: Str) -> Frozen<Product> {
+  products.get(sku) else fail BadRow { message: "product {sku} isn't in products.csv" }
+}
+
+// If a whole file's value fits in Pesos, then so does every amount and total in the reports.
+fn add_value(edit total: Pesos, product: Product, quantity: Quantity) {
+  sum = product.unit_cost.units.checked_mul(quantity)?.checked_add(total.units)
+    else fail BadRow { message: "the file's total value is too large to count" }
+  total = Pesos.units(sum)
+}
+
+data StopRow { route: Id, stop: Int, site: Id, due_at: Moment, arrived_at: Moment? }
+StopRow is csv.Csv
+
+fn read_routes(text: Str) -> Map<Text, Frozen<Route>> {
+  var numbered_stops = Map<Text, Map<Int, Stop>>()
+  each_row<StopRow>("routes.csv", text, row => {
+    edit stops = numbered_stops.get_or_insert(row.route, Map())
+    if stops.has(row.stop) {
+      fail BadRow { message: "route {row.route} already has a stop {row.stop}" }
+    }
+
+    stops[row.stop] = Stop { site: row.site, due_at: row.due_at, arrived_at: row.arrived_at }
+  })
+
+  var routes = Map<Text, Frozen<Route>>()
+  for id, stops in numbered_stops {
+    in_order = stops.entry_list().sorted_by(entry => entry.key).map(entry => entry.value)
+    routes[id] = Frozen.of(Route { id, stops: in_order })
+  }
+
+  routes
+}
+
+data DispatchRow {
+  transfer: Id,
+  route: Id,
+  from: Id,
+  to: Id,
+  sku: Id,
+  quantity: Quantity,
+  dispatched_at: Moment,
+}
+
+DispatchRow is csv.Csv
+
+fn read_dispatches(text: Str, products: Products, routes: Map<Text, Frozen<Route>>) -> List<Line> {
+  var lines = List<Line>(), value: Pesos = 0
+  var journeys = Map<Text, (Text, Text, Text)>(), seen = Set<(Text, Text)>()
+  each_row<DispatchRow>("dispatches.csv", text, row => {
+    journey = (Text(row.route), Text(row.from), Text(row.to))
+    if journeys.get_or_insert(row.transfer, journey) != journey {
+      fail BadRow {
+        message: "transfer {row.transfer} has another route or site on an earlier line",
+      }
+    }
+
+    if not seen.add((row.transfer, row.sku)) {
+      fail BadRow { message: "transfer {row.transfer} already has product {row.sku}" }
+    }
+
+    route = routes.get(row.route)
+      else fail BadRow { message: "route {row.route} isn't in routes.csv" }
+    (from, to) = find_leg(route, row)
+    product = find_product(products, row.sku)
+    add_value(edit value, product, row.quantity)
+    lines.push(Line {
+      transfer: row.transfer,
+      route,
+      from,
+      to,
+      product,
+      quantity: row.quantity,
+      dispatched_at: row.dispatched_at,
+    })
+  })
+
+  lines
+}
+
+// The stops where a dispatch is loaded and unloaded. A truck may visit a site more than once, so
+// this takes its first arrival at `to` after the dispatch, and its last stop at `from` before that.
+fn find_leg(route: Route, row: DispatchRow) -> (Size, Size) {
+  if row.from == row.to { fail BadRow { message: "from and to are the same site" } }
+
+  var loaded: Size? = none, message = "route {route.id} doesn't go from {row.from} to {row.to}"
+  for index, stop in route.stops {
+    if stop.site == row.from { loaded = index }
+    if stop.site == row.to and loaded is some(from) {
+      if stop.arrived_at is not some(at) or at >= row.dispatched_at { return (from, index) }
+      message = "route {route.id} reached {row.to} before this was dispatched"
+    }
+  }
+
+  fail BadRow { message }
+}
+
+data ReceiptRow {
+  receipt: Id,
+  site: Id,
+  transfer: Id?,
+  sku: Id,
+  quantity: Quantity,
+  received_at: Moment,
+}
+
+ReceiptRow is csv.Csv
+
+// A receipt's site and transfer may be unknown, since those are the mistakes being looked for.
+fn read_receipts(text: Str, products: Products, lines: [Line]) -> List<Receipt> {
+  var route_of = Map<Text, Id>()
+  for line in lines { route_of[line.transfer] = line.route.id }
+
+  var receipts = List<Receipt>(), value: Pesos = 0, seen = Set<(Text, Text, Text)>()
+  each_row<ReceiptRow>("receipts.csv", text, row => {
+    if not seen.add((row.site, row.receipt, row.sku)) {
+      fail BadRow { message: "receipt {row.receipt} at {row.site} already has product {row.sku}" }
+    }
+
+    product = find_product(products, row.sku)
+    add_value(edit value, product, row.quantity)
+    receipts.push(Receipt {
+      id: row.receipt,
+      site: row.site,
+      transfer: row.transfer,
+      route: if row.transfer is some(transfer) { route_of.get(transfer) } else { none },
+      product,
+      quantity: row.quantity,
+      received_at: row.received_at,
+    })
+  })
+
+  receipts
+}

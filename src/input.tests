@@ -1,0 +1,101 @@
+// Files that have these rows after their valid ones.
+fn with_rows(
+  products: Str = "",
+  routes: Str = "",
+  dispatches: Str = "",
+  receipts: Str = "",
+) -> Files {
+  Files {
+    products: "sku,family,unit_cost\nred,shirt,10.50\noil,,30\n{products}",
+    routes: "route,stop,site,due_at,arrived_at\n"
+      + "R1,20,B,2025-03-03T10:00:00Z,2025-03-03T05:00:00-06:00\n"
+      + "R1,3,A,2025-03-03T06:00:00Z,\n{routes}",
+    dispatches: "transfer,route,from,to,sku,quantity,dispatched_at\n"
+      + "T1,R1,A,B,red,10,2025-03-03T06:00:00Z\n{dispatches}",
+    receipts: "receipt,site,transfer,sku,quantity,received_at\n"
+      + "G1,B,T1,red,9,2025-03-03T12:00:00Z\n{receipts}",
+  }
+}
+
+fn complaint(files: Files) -> Text {
+  _ = parse(files) catch e { return "{e.file}:{e.line}: {e.message}" }
+  "none"
+}
+
+const noon = "2025-03-03T12:00:00Z"
+
+test "stops go by their numbers, and times by their offsets" {
+  line = parse(with_rows()).lines[0]
+  expect line.origin().site == "A" and line.origin().arrived_at is none
+  expect line.destination().arrived_at == line.destination().due_at + 1h
+}
+
+test "a receipt may name no transfer, an unknown one or an unknown site" {
+  receipts = parse(with_rows(receipts: "G2,B, ,oil,1,{noon}\nG1,Z,T7,red,0,{noon}")).receipts
+  expect receipts[0].route == "R1"
+  expect receipts[1].transfer is none and receipts[1].route is none
+  expect receipts[2].transfer == "T7" and receipts[2].route is none
+}
+
+test "a spreadsheet's habits are accepted" {
+  products = "\u{feff}Name, Unit_Cost ,SKU,Family\r\n\"Playera, roja\", 10.5 , red ,\r\n,,,\r\n"
+  expect parse(Files { ..with_rows(), products }).lines[0].product.value
+    == Product { sku: "red", family: none, unit_cost: 10.5 }
+}
+
+test "on a route that repeats its sites, a dispatch takes the next run" {
+  lines = parse(
+    with_rows(
+      routes: "R1,30,A,{noon},\nR1,40,B,{noon},\nR1,50,C,{noon},",
+      dispatches: "T2,R1,A,B,red,1,{noon}\nT3,R1,A,C,red,1,2025-03-03T06:00:00Z",
+    )
+  ).lines
+  expect lines.map(line => (Int(line.from), Int(line.to))) == [(0, 1), (2, 3), (2, 4)]
+}
+
+test "mistakes in products.csv and routes.csv" {
+  expect complaint(with_rows(products: "red,,1")) == "products.csv:4: product red is listed twice"
+  expect complaint(with_rows(products: "x,,-1")) == "products.csv:4: unit_cost can't be negative"
+  expect complaint(with_rows(products: "x,,1.001"))
+    == "products.csv:4: unit_cost must be a number with at most 2 decimal places"
+  expect complaint(with_rows(products: " ,,1")) == "products.csv:4: sku can't be blank"
+  expect complaint(with_rows(products: "x,1"))
+    == "products.csv:4: a row has a different number of cells than the header"
+  expect complaint(Files { ..with_rows(), products: "" })
+    == "products.csv:1: there's no column named sku"
+  expect complaint(with_rows(routes: "R1,3,C,{noon},"))
+    == "routes.csv:4: route R1 already has a stop 3"
+  expect complaint(with_rows(routes: "R1,4,C,2025-03-03T12:00:00,"))
+    == "routes.csv:4: due_at must be a date and time, such as 2026-01-02T03:04:05Z"
+}
+
+table BadDispatch | row: Str                   | message: Str {
+  repeated        | "T1,R1,A,B,red,1"          | "transfer T1 already has product red"
+  two_ways        | "T1,R1,B,A,oil,1"          | "transfer T1 has another route or site on an earlier line"
+  no_route        | "T2,R2,A,B,red,1"          | "route R2 isn't in routes.csv"
+  backward        | "T2,R1,B,A,red,1"          | "route R1 doesn't go from B to A"
+  nowhere         | "T2,R1,A,A,red,1"          | "from and to are the same site"
+  no_product      | "T2,R1,A,B,tea,1"          | "product tea isn't in products.csv"
+  negative        | "T2,R1,A,B,red,-1"         | "quantity must be 0 to 4294967295"
+  too_many        | "T2,R1,A,B,red,4294967296" | "quantity must be 0 to 4294967295"
+}
+
+test "mistakes in dispatches.csv" {
+  bad = each(BadDispatch.all)
+  expect complaint(with_rows(dispatches: "{bad.row},2025-03-03T06:00:00Z"))
+    == "dispatches.csv:3: {bad.message}"
+}
+
+test "goods can't be dispatched after they arrive" {
+  expect complaint(with_rows(dispatches: "T2,R1,A,B,red,1,{noon}"))
+    == "dispatches.csv:3: route R1 reached B before this was dispatched"
+}
+
+test "mistakes in receipts.csv" {
+  expect complaint(with_rows(receipts: "G1,B,T1,red,9,{noon}"))
+    == "receipts.csv:3: receipt G1 at B already has product red"
+  expect complaint(with_rows(receipts: "G2,B,T1,tea,9,{noon}"))
+    == "receipts.csv:3: product tea isn't in products.csv"
+  expect complaint(with_rows(products: "gold,,90000000000000000", receipts: "G2,B,,gold,2,{noon}"))
+    == "receipts.csv:3: the file's total value is too large to count"
+}
