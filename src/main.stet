@@ -1,12 +1,14 @@
-// transfers FOLDER --as-of TIME
+// transfers FOLDER --as-of TIME [--out FOLDER]
 //
 // Reconciles the goods sent and received between warehouses. Only this module reads or writes.
 import cli
+import file_trees
 import io
 import system
 import ./input
 import ./losses
 import ./matching
+import ./reports { Report }
 import ./summary
 import ./timing { Allowance, Timing }
 
@@ -14,6 +16,7 @@ import ./timing { Allowance, Timing }
 data Options {
   folder: cli.File,  // holds products.csv, routes.csv, dispatches.csv and receipts.csv
   as_of: Moment,  // the time up to which the files are complete, as in 2025-03-07T18:00:00-06:00
+  out: cli.File?,  // write the entries and reports to this new folder
   grace: Allowance = 48h,  // how long a site has to enter a receipt
   early: Allowance = 1h,  // how long before the truck's arrival an ordinary receipt may be entered
 }
@@ -21,6 +24,7 @@ data Options {
 Options is cli.Cli {
   folder as "FOLDER",
   as_of as "--as-of TIME",
+  out as "--out FOLDER",
   grace as "--grace DURATION",
   early as "--early DURATION"
 }
@@ -40,6 +44,22 @@ fn read_records(folder: Path) -> input.Records {
 
   input.parse(files) catch e {
     fail Failure.bad_data("{e.file}, line {e.line}: {e.message}")
+  }
+}
+
+// The folder appears whole or not at all. It never replaces files, which may be entries that have
+// already been posted, or the input.
+fn save_reports(folder: Path, files: [Report]) {
+  options = system.TreeOptions {
+    max_total_bytes: Size.largest(),
+    mode: 0o666,
+    allow_empty_target: true,
+  }
+
+  file_trees.save_tree_with(folder, options, (edit tree) => {
+    for file in files { tree.add_file(file.name, fill: add => add(file.contents)) }
+  }) catch e {
+    fail Failure.write_failed("can't write the reports: {e.operator_message()}")
   }
 }
 
@@ -63,6 +83,8 @@ fn run(options: Options) {
     Timing { as_of, grace: options.grace, early: options.early },
   )
   totals = losses.by_route(routes, ledger)
+  if options.out is some(out) { save_reports(out.path(), reports.all(ledger, totals)) }
+
   io.with_stdout(print => print(summary.text(ledger, totals))) catch e {
     fail Failure.write_failed("the summary is incomplete: {e}")
   }

@@ -1,12 +1,16 @@
 // These tests run the real main on a simulated machine, on the files in example/.
 import time
-import server/scenarios { CommandResult, move_clock, run_command, write_file }
+import server/scenarios {
+  CommandResult, check_all_or_nothing, check_concurrent, move_clock, read_file, run_command,
+  write_file,
+}
 
 const products: [u8] = embed "../example/products.csv"
 const routes: [u8] = embed "../example/routes.csv"
 const dispatches: [u8] = embed "../example/dispatches.csv"
 const receipts: [u8] = embed "../example/receipts.csv"
 const expected_summary: [u8] = embed "../test/expected/summary.txt"
+const expected_reports = embed "../test/expected/reports/"
 
 const friday = "in --as-of 2025-03-07T18:00:00-06:00"
 
@@ -86,4 +90,48 @@ test "each way to fail has its exit code" with scenarios {
       stderr: "transfers: dispatches.csv, line 2: product ACEITE-1L isn't in products.csv\n",
     }
   })
+}
+
+test "the example's reports" with scenarios {
+  with_tool(() => {
+    expect run_command("{friday} --out reports").exit_code == 0
+    for (name, contents) in expected_reports {
+      expect read_file("reports/{name}") == contents.utf8()
+    }
+  })
+}
+
+test "the reports never replace other files" with scenarios {
+  with_tool(() => {
+    expect run_command("{friday} --out in") == CommandResult {
+      exit_code: 3,
+      stderr: "transfers: can't write the reports: in: it already exists\n",
+    }
+
+    expect read_file("in/routes.csv") == routes.utf8() and read_file("in/entries.csv") is none
+  })
+}
+
+test "what a clerk typed can't run as a formula" with scenarios {
+  with_tool(() => {
+    write_file("in/receipts.csv", concat([
+      receipts,
+      "X,MTY,\"=SUM(1,2)\",TV-50,1,2025-03-06T00:00:00Z",
+    ]))
+    _ = run_command("{friday} --out reports")
+    expect read_file("reports/surpluses.csv")?.lines().last()
+      == `"X","MTY","'=SUM(1,2)","TV-50","1","6499.00"`
+  })
+}
+
+test "whatever fails, the reports are all there or none is" with scenarios {
+  with_tool(() => check_all_or_nothing("{friday} --out reports"))
+}
+
+test "two runs at once never mix their reports" with scenarios {
+  with_tool(
+    () => check_concurrent("{friday} --out reports", "{friday} --grace 96h --out reports", busy: [
+      "busy", "in progress",
+    ])
+  )
 }

@@ -21,8 +21,13 @@ expect_text() {
 
 friday=2025-03-07T18:00:00-06:00
 
-expect_exit 0 "$PROGRAM" "$here/../example" --as-of $friday
+expect_exit 0 "$PROGRAM" "$here/../example" --as-of $friday --out reports
 diff "$here/expected/summary.txt" out
+diff -r "$here/expected/reports" reports
+
+expect_exit 3 "$PROGRAM" "$here/../example" --as-of $friday --grace 1h --out reports
+expect_text err 'it already exists'
+diff -r "$here/expected/reports" reports
 
 expect_exit 2 "$PROGRAM" missing --as-of $friday
 expect_text err 'no such file or folder'
