@@ -1,0 +1,101 @@
+// Small, crowded networks made from a seed, in which shortages and surpluses often compete.
+// Times are whole hours, so that ties and exact deadlines are common.
+import random { Rng }
+import ./input { Files }
+
+pub const grace = 4
+pub const early = 1
+
+pub data Visit { route: Text, number: Int, site: Text, due: Int, arrived: Int? }
+
+// `from` and `to` are numbers of the route's stops.
+pub data Sent { transfer: Text, route: Text, from: Int, to: Int, sku: Text, quantity: Int, at: Int }
+
+// `transfer` is empty if the site named none.
+pub data Got { id: Text, site: Text, transfer: Text, sku: Text, quantity: Int, at: Int }
+
+pub data World { visits: List<Visit>, sent: List<Sent>, got: List<Got>, as_of: Int }
+
+const skus: List<Text> = ["red", "blue", "oil", "rice"]
+const sites: List<Text> = ["A", "B", "C", "D"]
+
+fn pick(edit rng: Rng, choices: [Text]) -> Text { choices[rng.below(choices.size)] }
+
+pub fn World.new(seed: u64) -> World {
+  var rng = random.new(seed)
+  var world = World { visits: [], sent: [], got: [], as_of: 8 + rng.below(20) }
+  for number in 0..3 { world.add_route(edit rng, "R{number}") }
+
+  transfers = world.sent.map(sent => sent.transfer) + ["", "T?"]
+  for sent in copy world.sent {
+    stop = world.visit(sent.route, sent.to)
+    for _ in 0..rng.below(3) {
+      // Each part of a receipt is usually right.
+      world.got.push(Got {
+        id: "G{world.got.size.zero_pad(3)}",
+        site: if rng.below(4) == 0 { pick(edit rng, sites) } else { stop.site },
+        transfer: if rng.below(4) == 0 { pick(edit rng, transfers) } else { sent.transfer },
+        sku: if rng.below(4) == 0 { pick(edit rng, skus) } else { sent.sku },
+        quantity: rng.below(5),
+        at: (stop.arrived else stop.due) - 2 + rng.below(9),
+      })
+    }
+  }
+
+  world
+}
+
+fn World.add_route(edit self, edit rng: Rng, route: Str) {
+  var order = copy sites
+  rng.shuffle(edit order)
+  start = rng.below(4)
+  for number, site in order {
+    due = start + 2 * number
+    arrived: Int? = if rng.below(8) == 0 { none } else { due - 1 + rng.below(4) }
+    @visits.push(Visit { route, number, site, due, arrived })
+  }
+
+  for to in 1..order.size {
+    from = rng.below(to)
+    at = min(start + 2 * from, @visit(route, to).arrived else 99)
+    for sku in skus {
+      if rng.below(3) == 0 { continue }
+      @sent.push(Sent {
+        transfer: "T{route}{to}",
+        route,
+        from,
+        to,
+        sku,
+        quantity: rng.below(6),
+        at,
+      })
+    }
+  }
+}
+
+pub fn World.visit(self, route: Str, number: Int) -> Visit {
+  @visits.first_where(visit => visit.route == route and visit.number == number)
+    else panic("the route has that stop")
+}
+
+pub fn moment(hour: Int) -> Moment { Moment.epoch() + hour * 1h }
+
+pub fn World.files(self) -> Files {
+  routes = @visits.map(v => {
+    arrived = v.arrived.map(at => "{moment(at)}") else ""
+    "{v.route},{v.number},{v.site},{moment(v.due)},{arrived}\n"
+  })
+
+  dispatches = @sent.map(s => {
+    ends = "{@visit(s.route, s.from).site},{@visit(s.route, s.to).site}"
+    "{s.transfer},{s.route},{ends},{s.sku},{s.quantity},{moment(s.at)}\n"
+  })
+
+  receipts = @got.map(g => "{g.id},{g.site},{g.transfer},{g.sku},{g.quantity},{moment(g.at)}\n")
+  Files {
+    products: "sku,family,unit_cost\nred,shirt,2\nblue,shirt,3\noil,,5\nrice,,7\n",
+    routes: "route,stop,site,due_at,arrived_at\n" + routes.join(""),
+    dispatches: "transfer,route,from,to,sku,quantity,dispatched_at\n" + dispatches.join(""),
+    receipts: "receipt,site,transfer,sku,quantity,received_at\n" + receipts.join(""),
+  }
+}
