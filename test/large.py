@@ -1,0 +1,93 @@
+#!/usr/bin/env python3
+"""Runs the built program, $PROGRAM, on large networks with planted mistakes and thefts.
+
+Every planted mistake can be explained, so the losses have to be exactly the thefts.
+An argument sets the number of trips, for timing by hand.
+"""
+import csv
+import os
+import random
+import subprocess
+import sys
+import time
+from datetime import datetime, timedelta, timezone
+
+START = datetime(2024, 1, 1, tzinfo=timezone.utc)
+
+
+def write_network(folder, trips, sites, families, products_per_drop, mistake_rate):
+    """Writes a year of trips, and returns how many units were dispatched and stolen."""
+    rng = random.Random(1)
+    products = [f"P{family}-{size},F{family},12.50" for family in range(families) for size in "MG"]
+    routes, dispatches, receipts = [], [], []
+    dispatched = stolen = 0
+
+    for trip in range(trips):
+        leaves = START + timedelta(minutes=trip * 525_600 // trips)
+        stops = ["DC"] + [f"S{site}" for site in rng.sample(range(sites), 5)]
+        times = [(leaves + timedelta(hours=3 * stop)).isoformat() for stop in range(6)]
+        routes += [f"R{trip},{stop},{stops[stop]},{times[stop]},{times[stop]}" for stop in range(6)]
+
+        def receive(stop, transfer, sku, quantity):
+            receipts.append(f"G{len(receipts)},{stops[stop]},{transfer},{sku},{quantity},{times[stop]}")
+
+        for stop in range(1, 6):
+            transfer = f"T{trip}-{stop}"
+            for family in rng.sample(range(families), products_per_drop):
+                sku, quantity = f"P{family}-M", rng.randint(20, 200)
+                dispatches.append(f"{transfer},R{trip},DC,{stops[stop]},{sku},{quantity},{times[0]}")
+                dispatched += quantity
+                astray = rng.randint(1, 20) if rng.random() < mistake_rate else 0
+                receive(stop, transfer, sku, quantity - astray)
+                if astray == 0:
+                    continue
+
+                mistake, other = rng.randrange(4), stop % 5 + 1
+                if mistake == 0:
+                    receive(other, "", sku, astray)
+                elif mistake == 1:
+                    receive(stop, transfer, f"P{family}-G", astray)
+                elif mistake == 2:
+                    receive(stop, "T-TYPO", sku, astray)
+                else:
+                    stolen += astray
+
+    os.mkdir(folder)
+    for name, header, rows in [
+        ("products", "sku,family,unit_cost", products),
+        ("routes", "route,stop,site,due_at,arrived_at", routes),
+        ("dispatches", "transfer,route,from,to,sku,quantity,dispatched_at", dispatches),
+        ("receipts", "receipt,site,transfer,sku,quantity,received_at", receipts),
+    ]:
+        with open(f"{folder}/{name}.csv", "w") as file:
+            file.write("\n".join([header] + rows) + "\n")
+
+    return dispatched, stolen
+
+
+def read_report(path):
+    with open(path) as file:
+        return list(csv.DictReader(file))
+
+
+def check(folder, **shape):
+    dispatched, stolen = write_network(folder, **shape)
+    began = time.monotonic()
+    subprocess.run(
+        [os.environ["PROGRAM"], folder, "--as-of", "2025-02-01T00:00:00Z", "--out", f"{folder}/out"],
+        check=True,
+        stdout=subprocess.DEVNULL,
+    )
+    print(f"{folder}: {time.monotonic() - began:.1f} s")
+
+    losses = read_report(f"{folder}/out/losses.csv")
+    assert sum(int(route["dispatched"]) for route in losses) == dispatched
+    assert sum(int(route["missing"]) for route in losses) == stolen
+    assert read_report(f"{folder}/out/surpluses.csv") == []
+
+
+trips = int(sys.argv[1]) if len(sys.argv) > 1 else 2_000
+check("wide", trips=trips, sites=60, families=2_000, products_per_drop=20, mistake_rate=0.05)
+
+# With one product and few sites, the whole year's shortages compete for the same surpluses.
+check("tangled", trips=trips, sites=10, families=1, products_per_drop=1, mistake_rate=0.3)
