@@ -30,6 +30,9 @@ pub type Ledger {
       and m.receipt < @receipts.size
       and evidence.basis(@lines[m.line], @receipts[m.receipt], @timing) == m.basis
   }
+  claim every m in @matches {
+    m.basis == :as_booked or evidence.could_have_carried(@lines[m.line], @receipts[m.receipt])
+  }
 
 spec fn found(matches: [Match], line: Int) -> Int {
   matches.sum(m => if m.line == line { m.quantity } else { 0 })

@@ -12,6 +12,7 @@ pub data Totals {
 }
 
 pub fn Totals.add(edit self, other: Totals) {
+  claim @dispatched == old @dispatched + other.dispatched
   claim if is_balanced(old self) and is_balanced(other) { is_balanced(self) }
 
   @dispatched += other.dispatched
@@ -45,10 +46,19 @@ pub fn of_line(ledger: Ledger, index: Size) -> Totals {
 // Has an entry for each of `routes`, in their order, even if it carried nothing.
 pub fn by_route(routes: [Frozen<Route>], ledger: Ledger) -> Map<Text, Totals> {
   claim every _, totals in result { is_balanced(totals) }
+  claim result.values().sum(totals => totals.dispatched) == ledger.lines.sum(line => line.quantity)
 
   var totals = Map<Text, Totals>()
-  for route in routes { totals[route.id] = Totals {} }
+  for route in routes {
+    invariant every _, entry in totals { entry == Totals {} }
+
+    totals[route.id] = Totals {}
+  }
+
   for index, line in ledger.lines {
+    invariant totals.values().sum(entry => entry.dispatched)
+      == ledger.lines[..index].sum(done => done.quantity)
+
     totals.get_or_insert(line.route.id, Totals {}).add(of_line(ledger, index))
   }
 

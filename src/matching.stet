@@ -8,6 +8,9 @@ import ./timing { Timing }
 // No two lines may have the same transfer and product. The lines and receipts are sorted here, so
 // that the order of the input's rows never decides a tie.
 pub fn reconcile(take lines: List<Line>, take receipts: List<Receipt>, timing: Timing) -> Ledger {
+  claim is_permutation(result.lines, old lines) and is_permutation(result.receipts, old receipts)
+  claim result.timing == timing
+
   lines.sort_by(line => (line.route.id[..], line.to, line.transfer[..], line.product.sku[..]))
   receipts.sort_by(got => (got.received_at, got.site[..], got.id[..], got.product.sku[..]))
 
