@@ -21,3 +21,26 @@
    shortage.
 6. No shortage is left unexplained if the surpluses could be shared out to explain more.
 7. The correcting entries bring the books to exactly what the reports say.
+
+## Other rules
+- When several receipts agree with one dispatch, the earliest fill it, and the rest are surplus. Such
+  a receipt counts however late it is, but not if it's from before the dispatch.
+- At a stop with no logged arrival, an ordinary receipt counts from the planned time, and no surplus
+  there explains anything for that truck.
+- Goods are overdue once the grace period has passed since the latest of their dispatch, their stop's
+  planned time and its logged arrival. At exactly the deadline, they aren't yet.
+- A surplus that's waiting for a shortage to become overdue is listed as unexplained meanwhile.
+- Among the ways to explain the most units, the preference is for a wrong stop, then a variant, then
+  a wrong transfer. After that it's for a receipt that names the short transfer, then for a surplus
+  of just the shortage's amount, and then for the truck that came last before the receipt. The order
+  of the input's rows never matters.
+- If a route visits a site twice, a dispatch is unloaded at the first visit that the truck hadn't
+  already made, and loaded at the last visit to its origin before that. Goods that come back to their
+  origin on a round trip are redirected. A surplus there before the truck is back explains nothing.
+- Redirected goods stay where they were found. No entry sends them on.
+- Ids are compared exactly, apart from spaces around them, so `gdl` isn't `GDL`.
+- A receipt may name an unknown site or transfer. An unknown product or route, a repeated row, a
+  transfer with two journeys, or a dispatch that its route can't carry stops the run.
+- Receipt numbers only have to be unique within a site.
+- Quantities are whole numbers from 0 to 4,294,967,295, so a reversed receipt has to be netted first.
+- A cell that a spreadsheet would run as a formula is written with a `'` in front.
