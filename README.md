@@ -7,7 +7,7 @@ same truck's route. It writes the correcting entries, and each route's true loss
 ## Running it
 Build it with `stet release -o out/transfers`, and try the example:
 
-    out/transfers example --as-of 2025-03-07T18:00:00-06:00 --out tmp/reports
+    out/transfers example --as-of 2025-03-07T18:00:00-06:00 --out out/reports
 
 ```
 Route        Dispatched  Received  Redirected  In transit  Missing  Loss (MXN)
@@ -80,7 +80,7 @@ account that it names to the site's `stock`. A correction clears a shortage's ac
 surplus's, a variant takes two rows that swap the products in stock, and a write-off goes to `loss`.
 
 **Each run restates everything in its input,** and doesn't know what was posted before. Post a
-route's entries once, when it has nothing in transit, or reverse the earlier run's first.
+route's entries once, after its grace period. If a late receipt changes them, reverse the old ones.
 
 ## What's proved, and what's tested
 Proved for every input:
@@ -89,8 +89,8 @@ Proved for every input:
 - No unit on a receipt is used twice.
 - The rule for a match accepts a surplus only if the truck could have carried the goods there in
   time, and never accepts an unrelated product.
-- Goods are never counted as missing while their dispatch, or any stop on their route, is still to
-  come or within the grace period. After that, they're never left in transit.
+- A row's goods are never counted as missing while their dispatch, or any stop on their route, is
+  still to come or within the grace period. After that, they're never left in transit.
 
 The search for matches isn't proved. Each match that it proposes is checked at run time against that
 rule and the units that are left, and a bad one would stop the program before it wrote anything.

@@ -30,6 +30,9 @@ spec fn is_balanced(totals: Totals) -> Bool {
 pub fn of_line(ledger: Ledger, index: Size) -> Totals {
   require index < ledger.lines.size
   claim is_balanced(result) and result.dispatched == ledger.lines[index].quantity
+  claim result.missing == ledger.outcome(index).missing
+  claim result.in_transit == ledger.outcome(index).in_transit
+  claim result.redirected == ledger.outcome(index).redirected
 
   line = ledger.lines[index]
   outcome = ledger.outcome(index)
