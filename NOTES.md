@@ -30,8 +30,8 @@
 - Goods are overdue once the grace period has passed since the latest of their dispatch, their stop's
   planned time and its logged arrival. At exactly the deadline, they aren't yet.
 - A surplus that's waiting for a shortage to become overdue is listed as unexplained meanwhile.
-- Among the ways to explain the most units, the preference is for a wrong stop, then a variant, then
-  a wrong transfer. After that it's for a receipt that names the short transfer, then for a surplus
+- Among the ways to explain the most units, the preference is for a wrong transfer, then a wrong stop,
+  then a variant. After that it's for a receipt that names the short transfer, then for a surplus
   of just the shortage's amount, and then for the truck that came last before the receipt. The order
   of the input's rows never matters.
 - If a route visits a site twice, a dispatch is unloaded at the first visit that the truck hadn't

@@ -65,11 +65,13 @@ fn possible_pairings(ledger: Ledger) -> List<Pairing> {
   pairings
 }
 
+// The right product at the right site comes first. Otherwise two sites that both mistyped their
+// transfers would seem to have swapped their goods.
 table rank(basis: Basis) -> u32 {
   :as_booked      => 0
-  :wrong_stop     => 1
-  :wrong_variant  => 2
-  :wrong_transfer => 3
+  :wrong_transfer => 1
+  :wrong_stop     => 2
+  :wrong_variant  => 3
 }
 
 // Each consideration outweighs all of those after it, so a wait of over a week counts as a week.

@@ -82,7 +82,7 @@ test "but the transfer that a surplus names is likelier still" {
   expect explanations(reconcile(sent, copy receipts, as_of(99))) == ["T2 wrong_stop 3 B-12"]
 }
 
-test "a wrong stop is tried first, then a variant, and then a wrong transfer" {
+test "a wrong transfer is tried first, then a wrong stop, and then a variant" {
   drops = three_drops("red")
   other_truck = route("R0", [("A", 0, 0), ("B", 10, 10)])
   sent = [
@@ -92,7 +92,7 @@ test "a wrong stop is tried first, then a variant, and then a wrong transfer" {
   ]
   found = receipt("B", sent[1], "red", 15, 11)
   expect explanations(reconcile(copy sent, [found], as_of(99)))
-    == ["T1 wrong_variant 5 B-11", "T2 wrong_stop 10 B-11"]
+    == ["T0 wrong_transfer 10 B-11", "T2 wrong_stop 5 B-11"]
 }
 
 test "of two trucks, the one that came just before the receipt is the likelier" {
@@ -109,4 +109,16 @@ test "a receipt that's booked to a truck still on its way is for the one that ca
   ledger = reconcile([came, coming], [receipt("B", coming, "red", 10, 11)], as_of(99))
   expect ledger.outcome(0) == Outcome { received: 10 }
   expect ledger.outcome(1) == Outcome { in_transit: 10 }
+}
+
+test "sites that got just what they expected, but named no transfer, didn't swap anything" {
+  sent = three_drops("red")
+  receipts = sent.map(goods => Receipt {
+    ..receipt(goods.destination().site, goods, "red", 10, 31),
+    transfer: none,
+    route: none,
+  })
+
+  expect explanations(reconcile(sent, receipts, as_of(99)))
+    == ["T1 wrong_transfer 10 B-31", "T2 wrong_transfer 10 C-31", "T3 wrong_transfer 10 D-31"]
 }
