@@ -135,3 +135,134 @@ test "two runs at once never mix their reports" with scenarios {
     ])
   )
 }
+
+// Deliveries to LEON, where the truck is planned for 17:30 on Monday and its arrival isn't logged.
+
+// The time on Monday 3 March 2025, as the files write it.
+fn monday(clock: Str) -> Text { "2025-03-03T{clock}:00-06:00" }
+
+fn write_rows(name: Str, header: Str, rows: [Text]) {
+  write_file("in/{name}.csv", "{header}\n{rows.join("\n")}\n")
+}
+
+fn write_network(stops: [Text], sent: [Text], got: [Text]) {
+  write_rows("products", "sku,family,unit_cost", ["ACEITE,,38.50", "CAFE,,112.00"])
+  write_rows("routes", "route,stop,site,due_at,arrived_at", stops)
+  write_rows("dispatches", "transfer,route,from,to,sku,quantity,dispatched_at", sent)
+  write_rows("receipts", "receipt,site,transfer,sku,quantity,received_at", got)
+}
+
+// The units at the wrong stop, as another variant, on the wrong transfer and unexplained.
+fn findings(command: Str) -> Text {
+  rows = run_command(command).stdout.lines()
+  rows.last_items(4).map(row => Text(row.words().list().reversed()[1])).join(" ")
+}
+
+const leaves_cdmx = "R1,1,CDMX,{monday("05:00")},{monday("05:00")}"
+const unlogged_at_leon = "R1,3,LEON,{monday("17:30")},"
+const logged_at_gdl = "R1,4,GDL,{monday("21:00")},{monday("20:00")}"
+const oil_for_leon = "T-1,R1,CDMX,LEON,ACEITE,100,{monday("06:00")}"
+const oil_for_gdl = "T-2,R1,CDMX,GDL,ACEITE,50,{monday("06:00")}"
+const oil_at_leon = "L-1,LEON,T-1,ACEITE,100,{monday("16:00")}"
+
+test "a delivery by an early, unlogged truck is received, and needs no entry" with scenarios {
+  with_tool(() => {
+    write_network([leaves_cdmx, unlogged_at_leon], [oil_for_leon], [oil_at_leon])
+    expect totals("{friday} --out reports") == "100 100 0 0 0 0.00"
+    expect findings(friday) == "0 0 0 0"
+    expect read_file("reports/entries.csv")?.lines().size == 1
+  })
+}
+
+test "its receipt counts once --as-of reaches the planned time" with scenarios {
+  with_tool(() => {
+    write_network([leaves_cdmx, unlogged_at_leon], [oil_for_leon], [oil_at_leon])
+    expect totals("in --as-of {monday("17:29")}") == "100 0 0 100 0 0.00"
+    expect findings("in --as-of {monday("17:29")}") == "0 0 0 100"
+
+    write_network(
+      [leaves_cdmx, unlogged_at_leon],
+      [oil_for_leon],
+      ["L-1,LEON,T-1,ACEITE,90,{monday("16:00")}"],
+    )
+    expect totals("in --as-of {monday("17:30")}") == "100 90 0 10 0 0.00"
+    expect findings("in --as-of {monday("17:30")}") == "0 0 0 0"
+  })
+}
+
+test "its receipt may be entered at the dispatch, but not before" with scenarios {
+  with_tool(() => {
+    write_network(
+      [leaves_cdmx, unlogged_at_leon],
+      [oil_for_leon, "T-1,R1,CDMX,LEON,CAFE,10,{monday("06:00")}"],
+      ["L-1,LEON,T-1,ACEITE,100,{monday("06:00")}", "L-0,LEON,T-1,CAFE,10,{monday("05:59")}"],
+    )
+    expect totals(friday) == "110 100 0 0 10 1,120.00"
+    expect findings(friday) == "0 0 0 10"
+  })
+}
+
+test "an excess at the unlogged stop explains nothing for that truck" with scenarios {
+  with_tool(() => {
+    write_network(
+      [leaves_cdmx, unlogged_at_leon, logged_at_gdl],
+      [oil_for_leon, oil_for_gdl],
+      [
+        "L-1,LEON,T-1,ACEITE,60,{monday("14:00")}",
+        "L-2,LEON,T-1,ACEITE,50,{monday("16:00")}",
+        "G-1,GDL,T-2,ACEITE,40,{monday("21:00")}",
+      ],
+    )
+    expect totals("{friday} --out reports") == "150 140 0 0 10 385.00"
+    expect findings(friday) == "0 0 0 10"
+    expect read_file("reports/surpluses.csv")?.lines().last()
+      == `"L-2","LEON","T-1","ACEITE","10","385.00"`
+  })
+}
+
+test "the unlogged stop's delivery doesn't compete for another stop's surplus" with scenarios {
+  with_tool(() => {
+    logged_at_qro = "R1,2,QRO,{monday("10:00")},{monday("09:00")}"
+    write_network(
+      [leaves_cdmx, logged_at_qro, unlogged_at_leon, logged_at_gdl],
+      ["T-0,R1,CDMX,QRO,ACEITE,20,{monday("06:00")}", oil_for_leon, oil_for_gdl],
+      [
+        "Q-1,QRO,T-0,ACEITE,32,{monday("10:00")}",
+        oil_at_leon,
+        "G-1,GDL,T-2,ACEITE,35,{monday("21:00")}",
+      ],
+    )
+    expect totals(friday) == "170 155 12 0 3 115.50"
+    expect findings(friday) == "12 0 0 0"
+  })
+}
+
+test "a log, unlike a plan, shows that the truck hadn't come" with scenarios {
+  with_tool(() => {
+    logged_at_leon = "R1,3,LEON,{monday("17:30")},{monday("17:30")}"
+    write_network([leaves_cdmx, logged_at_leon], [oil_for_leon], [oil_at_leon])
+    expect totals(friday) == "100 0 0 0 100 3,850.00"
+    expect findings(friday) == "0 0 0 100"
+  })
+}
+
+test "a receipt that's booked to another truck is believed once that one is due" with scenarios {
+  with_tool(() => {
+    write_network(
+      [
+        leaves_cdmx,
+        "R1,2,LEON,{monday("15:00")},{monday("15:00")}",
+        "R2,1,CDMX,{monday("05:00")},{monday("05:00")}",
+        "R2,2,LEON,2025-03-08T12:00:00-06:00,",
+      ],
+      [oil_for_leon, "T-2,R2,CDMX,LEON,ACEITE,100,{monday("06:00")}"],
+      ["L-1,LEON,T-2,ACEITE,100,{monday("16:00")}"],
+    )
+    expect totals(friday) == "200 100 0 100 0 0.00"
+    expect findings(friday) == "0 0 100 0"
+
+    saturday = "in --as-of 2025-03-08T12:00:00-06:00"
+    expect totals(saturday) == "200 100 0 0 100 3,850.00"
+    expect findings(saturday) == "0 0 0 0"
+  })
+}
