@@ -11,6 +11,16 @@ pub fn reconcile(take lines: List<Line>, take receipts: List<Receipt>, timing: T
   claim is_permutation(result.lines, old lines) and is_permutation(result.receipts, old receipts)
   claim result.timing == timing
 
+  // Goods that their site booked to the right transfer and product, after they were dispatched, are
+  // never written off because an unlogged truck beat its plan.
+  claim if has_no_repeats(result.lines) {
+    every i, line in result.lines {
+      if line.destination().arrived_at is none {
+        result.outcome(i).missing <= unbooked(line, result.receipts)
+      }
+    }
+  }
+
   lines.sort_by(line => (line.route.id[..], line.to, line.transfer[..], line.product.sku[..]))
   receipts.sort_by(got => (got.received_at, got.site[..], got.id[..], got.product.sku[..]))
 
@@ -20,12 +30,56 @@ pub fn reconcile(take lines: List<Line>, take receipts: List<Receipt>, timing: T
   ledger
 }
 
+spec fn has_no_repeats(lines: [Line]) -> Bool {
+  every i, a in lines {
+    every j, b in lines {
+      if a.transfer == b.transfer and a.product.sku == b.product.sku { i == j }
+    }
+  }
+}
+
+// How many of a line's units its site hasn't booked to that transfer and product since the
+// dispatch.
+spec fn unbooked(line: Line, receipts: [Receipt]) -> Int {
+  booked = receipts.sum(got => {
+    is_own = got.site == line.route.stops[line.to].site
+      and got.transfer == line.transfer
+      and got.product.sku == line.product.sku
+      and got.received_at >= line.dispatched_at
+    if is_own { got.quantity } else { 0 }
+  })
+
+  max(line.quantity - booked, 0)
+}
+
+// Wherever a truck is past due and wasn't logged, only what `receipts` didn't book is short.
+spec fn believes_sites(ledger: Ledger, receipts: [Receipt]) -> Bool {
+  every i, line in ledger.lines {
+    stop = line.route.stops[line.to]
+    if stop.arrived_at is none and stop.due_at <= ledger.timing.as_of {
+      ledger.shortages[i] <= unbooked(line, receipts)
+    }
+  }
+}
+
 // Counts each receipt against the line that it names, earliest first, until that line is full.
 fn match_as_booked(edit ledger: Ledger) {
+  claim if has_no_repeats(ledger.lines) { believes_sites(ledger, ledger.receipts) }
+
   var lines_by_name = Map<(Text, Text), Size>()
-  for index, line in ledger.lines { lines_by_name[(line.transfer, line.product.sku)] = index }
+  for index, line in ledger.lines {
+    invariant if has_no_repeats(ledger.lines) {
+      every i in 0..index {
+        lines_by_name.get((ledger.lines[i].transfer, ledger.lines[i].product.sku)) == i
+      }
+    }
+
+    lines_by_name[(line.transfer, line.product.sku)] = index
+  }
 
   for index in 0..ledger.receipts.size {
+    invariant if has_no_repeats(ledger.lines) { believes_sites(ledger, ledger.receipts[..index]) }
+
     receipt = ledger.receipts[index]
     transfer = receipt.transfer else continue
     line = lines_by_name.get((transfer, receipt.product.sku)) else continue
@@ -37,6 +91,8 @@ fn match_as_booked(edit ledger: Ledger) {
 }
 
 fn explain_shortages(edit ledger: Ledger) {
+  claim every i in 0..ledger.lines.size { ledger.shortages[i] <= (old ledger).shortages[i] }
+
   pairings = possible_pairings(ledger)
   for index, units in sharing.share(ledger.shortages, ledger.surpluses, pairings) {
     if units > 0 {

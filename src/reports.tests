@@ -26,10 +26,16 @@ fn units(row: Row, name: Str) -> Int { cell(row, name).to_int() else panic("it's
 
 fn is_straightforward(world: World, sent: Sent, got: Got) -> Bool {
   stop = world.visit(sent.route, sent.to)
+  earliest = match stop.arrived {
+    some(arrived) => arrived - early
+    none if world.as_of >= stop.due => sent.at
+    none => stop.due - early
+  }
+
   got.transfer == sent.transfer
     and got.site == stop.site
     and got.sku == sent.sku
-    and got.at >= max(sent.at, (stop.arrived else stop.due) - early)
+    and got.at >= max(sent.at, earliest)
 }
 
 // The last hour at which a stop's receipts for these goods can still be on time.

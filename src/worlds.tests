@@ -42,6 +42,11 @@ pub fn World.new(seed: u64) -> World {
     }
   }
 
+  // Half of the trucks that weren't logged beat their plan, which may even be after `as_of`.
+  for edit visit in world.visits {
+    if visit.arrived is none and rng.below(2) == 0 { visit.due += rng.below(16) }
+  }
+
   world
 }
 
