@@ -21,12 +21,14 @@
    shortage.
 6. No shortage is left unexplained if the surpluses could be shared out to explain more.
 7. The correcting entries bring the books to exactly what the reports say.
+8. Goods that their site booked to the right transfer and product, after they were dispatched, are
+   never written off because an unlogged truck beat its plan.
 
 ## Other rules
 - When several receipts agree with one dispatch, the earliest fill it, and the rest are surplus. Such
   a receipt counts however late it is, but not if it's from before the dispatch.
-- At a stop with no logged arrival, an ordinary receipt counts from the planned time, and no surplus
-  there explains anything for that truck.
+- No surplus at a stop with no logged arrival explains anything for that truck.
+- An arrival counts as logged even if it's after `--as-of`.
 - Goods are overdue once the grace period has passed since the latest of their dispatch, their stop's
   planned time and its logged arrival. At exactly the deadline, they aren't yet.
 - A surplus that's waiting for a shortage to become overdue is listed as unexplained meanwhile.

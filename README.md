@@ -31,7 +31,7 @@ and MTY has two too many, but that truck never went to MTY, so they're a loss.
 | `--as-of TIME` | The time up to which the files are complete. It's required, and can't be in the future. Later dispatches and receipts are left out, with a warning. |
 | `--out FOLDER` | Where to write the reports. It has to be new or empty. Without it, only the summary is printed. |
 | `--grace 48h` | How long a site has to enter a receipt. |
-| `--early 1h` | How long before the truck's arrival an ordinary receipt may be entered, since clocks differ. It never applies to a surplus. |
+| `--early 1h` | How long before the truck's logged arrival an ordinary receipt may be entered, since clocks differ. With no log, it's counted from the planned time, but only while that's after `--as-of`. It never applies to a surplus. |
 
 It exits with 0 even if there are losses, with 1 for a mistake in a file (it names the line), with 2
 for a wrong option or a file that can't be read, and with 3 if the output can't be written.
@@ -51,9 +51,16 @@ Products with the same `family` are variants. `stop` is a number that orders the
 where the truck loads is one of them. `arrived_at` is blank until the truck gets there.
 
 ## How it matches
-Receipts with a dispatch's transfer, site and product are counted first. After that, a surplus can
-explain a shortage only if the truck is logged at that site after it loaded the goods and before the
-receipt was entered, and one of these mistakes fits:
+Receipts with a dispatch's transfer, site and product are counted first. If the truck's arrival isn't
+logged, and `--as-of` is at or after its planned time, such a receipt counts however far ahead of the
+plan it was entered, so long as it isn't from before the dispatch.
+
+**So a receipt that's wrongly booked to such a transfer is believed.** That transfer shows as received,
+and the one that really brought the goods can be written off in its place. This holds even if an
+earlier run, before the planned time, had corrected the booking.
+
+After that, a surplus can explain a shortage only if the truck is logged at that site after it loaded
+the goods and before the receipt was entered, and one of these mistakes fits:
 
 | Mistake | The surplus is | The goods count as |
 |-|-|-|
@@ -80,7 +87,7 @@ account that it names to the site's `stock`. A correction clears a shortage's ac
 surplus's, a variant takes two rows that swap the products in stock, and a write-off goes to `loss`.
 
 **Each run restates everything in its input,** and doesn't know what was posted before. Post a
-route's entries once, after its grace period. If a late receipt changes them, reverse the old ones.
+route's entries once, after its grace period. If a later run changes them, reverse the old ones.
 
 ## What's proved, and what's tested
 Proved for every input:
@@ -91,9 +98,13 @@ Proved for every input:
   time, and never accepts an unrelated product.
 - A row's goods are never counted as missing while their dispatch, or any stop on their route, is
   still to come or within the grace period. After that, they're never left in transit.
+- At a stop with no logged arrival, goods that the site booked to the right transfer and product, at
+  or after their dispatch, are never counted as missing. This assumes that no transfer lists a product
+  twice. Refusing a file that does is only tested.
 
-The search for matches isn't proved. Each match that it proposes is checked at run time against that
-rule and the units that are left, and a bad one would stop the program before it wrote anything.
+The search for explanations isn't proved. Each match that it proposes is checked at run time against
+the rule for a match and the units that are left, and a bad one would stop the program before it wrote
+anything.
 
 Only tested:
 - Reading the files, leaving out later rows, the amounts in pesos, and writing the entries and reports.

@@ -8,14 +8,20 @@ pub type Basis = as_booked | wrong_stop | wrong_variant | wrong_transfer
 fn names_transfer(line: Line, receipt: Receipt) -> Bool { receipt.transfer == line.transfer }
 
 // The receipt has the line's transfer, site and product, and wasn't entered before the goods could
-// be there. If the truck's arrival wasn't logged, its plan is the best that's known.
+// be there.
 pub fn agrees(line: Line, receipt: Receipt, timing: Timing) -> Bool {
   stop = line.destination()
   names_transfer(line, receipt)
     and receipt.site == stop.site
     and receipt.product.sku == line.product.sku
     and receipt.received_at >= line.dispatched_at
-    and (stop.arrived_at else stop.due_at) - receipt.received_at <= timing.early
+    and not is_ahead_of_truck(receipt, stop, timing)
+}
+
+// A plan isn't evidence that the truck hadn't come, so it stands in for a log only until it's due.
+fn is_ahead_of_truck(receipt: Receipt, stop: Stop, timing: Timing) -> Bool {
+  if stop.arrived_at is none and stop.due_at <= timing.as_of { return false }
+  (stop.arrived_at else stop.due_at) - receipt.received_at > timing.early
 }
 
 // Whether the truck is logged at this stop, at the receipt's site, between loading the goods and

@@ -51,9 +51,12 @@ test "--grace and --early change the deadlines" with scenarios {
       receipts,
       "H-1,HMO,T-301,CAFE-500,120,2025-03-08T07:00:00-07:00",
     ]))
-    sunday = "in --as-of 2025-03-09T00:00:00Z"
-    expect totals(sunday) == "1,168 986 48 120 14 13,460.00"
-    expect totals("{sunday} --early 2h") == "1,168 1,106 48 0 14 13,460.00"
+
+    // That receipt is two hours ahead of the plan, which only matters until the truck is due.
+    before_due = "in --as-of 2025-03-08T08:00:00-07:00"
+    expect totals(before_due) == "1,168 986 48 120 14 13,460.00"
+    expect totals("{before_due} --early 2h") == "1,168 1,106 48 0 14 13,460.00"
+    expect totals("in --as-of 2025-03-09T00:00:00Z") == "1,168 1,106 48 0 14 13,460.00"
   })
 }
 
@@ -215,8 +218,7 @@ test "an excess at the unlogged stop explains nothing for that truck" with scena
     )
     expect totals("{friday} --out reports") == "150 140 0 0 10 385.00"
     expect findings(friday) == "0 0 0 10"
-    expect read_file("reports/surpluses.csv")?.lines().last()
-      == `"L-2","LEON","T-1","ACEITE","10","385.00"`
+    expect read_file("reports/surpluses.csv")?.lines().last() == "L-2,LEON,T-1,ACEITE,10,385.00"
   })
 }
 

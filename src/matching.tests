@@ -31,10 +31,17 @@ test "a receipt is never for goods that hadn't been dispatched" {
   expect reconcile([sent], [receipt("B", sent, "red", 10, 9)], as_of(99)).shortages == [10]
 }
 
-test "if the truck's arrival wasn't logged, a receipt counts from when it was due" {
+test "until an unlogged truck is due, a receipt may only be a little ahead of its plan" {
   sent = line("T1", route("R1", [("A", 0, 0), ("B", 10, none)]), 0, 1, "red", 10)
-  expect reconcile([sent], [receipt("B", sent, "red", 10, 9)], as_of(99)).shortages == [0]
-  expect reconcile([sent], [receipt("B", sent, "red", 10, 8)], as_of(99)).shortages == [10]
+  expect reconcile([sent], [receipt("B", sent, "red", 10, 9)], as_of(9)).shortages == [0]
+  expect reconcile([sent], [receipt("B", sent, "red", 10, 8)], as_of(9)).shortages == [10]
+}
+
+test "once it's due, a receipt counts from the dispatch" {
+  sent = line("T1", route("R1", [("A", 0, 0), ("B", 10, none)]), 0, 1, "red", 10)
+  now = as_of(each(10, 99))
+  expect reconcile([sent], [receipt("B", sent, "red", 10, each(0, 8, 9))], now).shortages == [0]
+  expect reconcile([sent], [receipt("B", sent, "red", 10, -1)], now).shortages == [10]
 }
 
 // Ten of a product for each of B, C and D, on one truck.
