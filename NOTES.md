@@ -1,16 +1,7 @@
 # Notes
 
 ## Open questions about the spec
-- **Can one surplus be two mistakes?** Goods left at the wrong stop and also booked as another
-  variant, or to another truck's transfer, aren't matched. Guessing at those would hide real thefts.
-  They show as a shortage and an unexplained surplus.
-- **When are goods due?** The spec gives no deadline. A site gets a grace period to enter a receipt,
-  48 hours unless the user says otherwise, and nothing on a route is written off until that long
-  after its last stop.
-- **Which variant really arrived?** The dispatch is taken to be right and the receipt wrong, so the
-  correction changes the receiving site's stock and not the sender's.
-- **Is a truck that never arrives a loss?** Yes, once the grace period has passed since its last
-  planned or logged stop. If it's only held up, move its planned times.
+None.
 
 ## Rules that must always hold
 1. Every dispatched unit ends up as received, redirected, in transit or missing, exactly once.
@@ -25,6 +16,14 @@
    never written off because an unlogged truck beat its plan.
 
 ## Other rules
+- Two mistakes at once aren't matched, such as goods left at the wrong stop and also booked as another
+  variant, or to another truck's transfer. They show as a shortage and an unexplained surplus.
+- The grace period is 48 hours by default, and nothing on a route is written off until that long after
+  its last stop.
+- For a confused variant, the dispatch is right and the receipt wrong, so the correction changes the
+  receiving site's stock and not the sender's.
+- A truck that never arrives is a loss, once the grace period has passed since its last planned or
+  logged stop. If it's only held up, move its planned times.
 - When several receipts agree with one dispatch, the earliest fill it, and the rest are surplus. Such
   a receipt counts however late it is, but not if it's from before the dispatch.
 - No surplus at a stop with no logged arrival explains anything for that truck.
