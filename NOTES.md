@@ -38,6 +38,8 @@ None.
 - If a route visits a site twice, a dispatch is unloaded at the first visit that the truck hadn't
   already made, and loaded at the last visit to its origin before that. Goods that come back to their
   origin on a round trip are redirected. A surplus there before the truck is back explains nothing.
+- A surplus's grace period runs from the truck's latest visit before the receipt, by the log's times
+  and not the stops' order.
 - Redirected goods stay where they were found. No entry sends them on.
 - Ids are compared exactly, apart from spaces around them, so `gdl` isn't `GDL`.
 - A receipt may name an unknown site or transfer. An unknown product or route, a repeated row, a

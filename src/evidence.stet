@@ -35,14 +35,16 @@ fn was_there_in_time(stop: Stop, line: Line, receipt: Receipt) -> Bool {
 }
 
 // When the truck last brought the line's goods to the receipt's site, before it was entered.
-// Returns none if it couldn't have.
+// Returns none if it couldn't have. The last visit in time needn't be the last on the route.
 pub fn last_visit(line: Line, receipt: Receipt) -> Moment? {
-  stops = line.route.stops
-  for index in reverse line.from + 1..stops.size {
-    if was_there_in_time(stops[index], line, receipt) { return stops[index].arrived_at }
+  var latest: Moment? = none
+  for index in line.from + 1..line.route.stops.size {
+    stop = line.route.stops[index]
+    at = stop.arrived_at else continue
+    if was_there_in_time(stop, line, receipt) { latest = max(at, latest else at) }
   }
 
-  none
+  latest
 }
 
 // The one mistake that would turn the line's goods into this receipt, wherever the truck went.

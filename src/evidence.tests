@@ -57,6 +57,14 @@ test "goods can come back on a round trip" {
   expect why(sent, receipt("A", sent, "red", 1, 90)) == :wrong_stop
 }
 
+test "the grace period runs from the truck's latest visit, even one that was out of turn" {
+  put_off = route("R1", [("A", 0, 0), ("B", 10, 90), ("C", 20, 20), ("B", 30, 30)])
+  sent = line("T1", put_off, 0, 2, "red", 10)
+  found = Receipt { ..receipt("B", sent, "red", 1, 91), transfer: none, route: none }
+  expect why(sent, found) == :wrong_stop
+  expect last_visit(sent, found) == hour(90)
+}
+
 test "only products of one family are confused" {
   expect why(for_c(), receipt("C", for_c(), "blue", 1, 21)) == :wrong_variant
   expect why(for_c(), receipt("C", for_c(), "oil", 1, 21)) is none

@@ -2,13 +2,13 @@
 import ./input
 import ./matching
 import ./timing { Timing }
-import ./worlds { Got, Sent, World, early, grace, moment }
+import ./worlds { Got, Sent, Visit, World, moment }
 
 type Row = Map<Text, Text>
 
 fn reports_for(world: World) -> List<Report> {
   records = input.parse(world.files())
-  timing = Timing { as_of: moment(world.as_of), grace: grace * 1h, early: early * 1h }
+  timing = Timing { as_of: moment(world.as_of), grace: world.grace * 1h, early: world.early * 1h }
   ledger = matching.reconcile(records.lines, records.receipts, timing)
   all(ledger, losses.by_route(records.routes, ledger))
 }
@@ -24,39 +24,56 @@ fn units(row: Row, name: Str) -> Int { cell(row, name).to_int() else panic("it's
 
 // The model
 
+// The first visit to the destination, after one to the origin, that wasn't made before the
+// dispatch.
+fn unloading(world: World, sent: Sent) -> Visit {
+  stops = world.stops(sent.route)
+  stops.first_where(stop => {
+    stop.site == sent.to
+      and (stop.arrived else sent.at) >= sent.at
+      and stops[..stop.number].any(earlier => earlier.site == sent.from)
+  }) else panic("the route can carry the dispatch")
+}
+
+fn loading(world: World, sent: Sent) -> Visit {
+  earlier = world.stops(sent.route).filter(stop => stop.site == sent.from)
+  earlier.last_where(stop => stop.number < unloading(world, sent).number)
+    else panic("the route can carry the dispatch")
+}
+
 fn is_straightforward(world: World, sent: Sent, got: Got) -> Bool {
-  stop = world.visit(sent.route, sent.to)
+  if got.transfer != sent.transfer or got.site != sent.to or got.sku != sent.sku { return false }
+  stop = unloading(world, sent)
   earliest = match stop.arrived {
-    some(arrived) => arrived - early
+    some(arrived) => arrived - world.early
     none if world.as_of >= stop.due => sent.at
-    none => stop.due - early
+    none => stop.due - world.early
   }
 
-  got.transfer == sent.transfer
-    and got.site == stop.site
-    and got.sku == sent.sku
-    and got.at >= max(sent.at, earliest)
+  got.at >= max(sent.at, earliest)
 }
 
 // The last hour at which a stop's receipts for these goods can still be on time.
-fn deadline(world: World, sent: Sent, number: Int) -> Int {
-  stop = world.visit(sent.route, number)
-  max(sent.at, max(stop.due, stop.arrived else stop.due)) + grace
+fn deadline(world: World, sent: Sent, stop: Visit) -> Int {
+  max(sent.at, max(stop.due, stop.arrived else stop.due)) + world.grace
 }
 
 fn explanation(world: World, sent: Sent, got: Got) -> Text? {
-  stop = try world.visits.first_where(v => v.route == sent.route and v.site == got.site)
-  arrived = try stop.arrived
-  loaded = max(sent.at, world.visit(sent.route, sent.from).arrived else sent.at)
-  if stop.number <= sent.from or arrived < loaded or got.at < arrived { return none }
+  origin = loading(world, sent)
+  loaded = max(sent.at, origin.arrived else sent.at)
+  arrivals = world.stops(sent.route)
+    .filter(stop => stop.site == got.site and stop.number > origin.number)
+    .filter_map(stop => stop.arrived)
+    .filter(arrived => loaded <= arrived <= got.at)
+  if arrivals.is_empty() { return none }
 
   is_named = got.transfer == sent.transfer
-  if not is_named and got.at > arrived + grace { return none }
-  if not is_named and world.as_of <= deadline(world, sent, sent.to) { return none }
+  if not is_named and arrivals.all(arrived => got.at > arrived + world.grace) { return none }
+  if not is_named and world.as_of <= deadline(world, sent, unloading(world, sent)) { return none }
 
   is_other_truck = world.sent.any(s => s.transfer == got.transfer and s.route != sent.route)
   are_shirts = sent.sku is "red" | "blue" and got.sku is "red" | "blue"
-  match (stop.number == sent.to, got.sku == sent.sku) {
+  match (got.site == sent.to, got.sku == sent.sku) {
     (true, true) if not is_named => "wrong_transfer"
     (false, true) if not is_other_truck => "wrong_stop"
     (true, false) if are_shirts and not is_other_truck => "wrong_variant"
@@ -133,7 +150,7 @@ fn check_outcomes(world: World, reports: [Report]) {
 
   var lines = List<List<Text>>()
   for s, sent in world.sent {
-    is_over = [0, 1, 2, 3].all(number => world.as_of > deadline(world, sent, number))
+    is_over = world.stops(sent.route).all(stop => world.as_of > deadline(world, sent, stop))
     missing = if is_over { short[s] } else { 0 }
     cost = match sent.sku {
       "red" => 2
@@ -142,10 +159,9 @@ fn check_outcomes(world: World, reports: [Report]) {
       else => 7
     }
 
-    ends = "{world.visit(sent.route, sent.from).site},{world.visit(sent.route, sent.to).site}"
     received = sent.quantity - short[s] - redirected[s]
     outcome = "{received},{redirected[s]},{short[s] - missing},{missing},{missing * cost}.00"
-    row = "{sent.route},{sent.transfer},{ends},{sent.sku},{sent.quantity},{outcome}"
+    row = "{sent.route},{sent.transfer},{sent.from},{sent.to},{sent.sku},{sent.quantity},{outcome}"
     lines.push(row.split(',').map(part => Text(part)))
   }
 
@@ -176,10 +192,7 @@ fn amount(row: Row, name: Str) -> Int {
 fn check_books(world: World, reports: [Report]) {
   var books = Map<Text, Int>()
   for s in world.sent {
-    books.get_or_insert(
-      "transit {world.visit(s.route, s.to).site} {s.transfer} {s.sku}",
-      0,
-    ) += s.quantity
+    books.get_or_insert("transit {s.to} {s.transfer} {s.sku}", 0) += s.quantity
   }
 
   for g in world.got {

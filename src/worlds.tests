@@ -3,18 +3,30 @@
 import random { Rng }
 import ./input { Files }
 
-pub const grace = 4
-pub const early = 1
-
 pub data Visit { route: Text, number: Int, site: Text, due: Int, arrived: Int? }
 
-// `from` and `to` are numbers of the route's stops.
-pub data Sent { transfer: Text, route: Text, from: Int, to: Int, sku: Text, quantity: Int, at: Int }
+// `from` and `to` are sites, which the route may visit more than once.
+pub data Sent {
+  transfer: Text,
+  route: Text,
+  from: Text,
+  to: Text,
+  sku: Text,
+  quantity: Int,
+  at: Int,
+}
 
 // `transfer` is empty if the site named none.
 pub data Got { id: Text, site: Text, transfer: Text, sku: Text, quantity: Int, at: Int }
 
-pub data World { visits: List<Visit>, sent: List<Sent>, got: List<Got>, as_of: Int }
+pub data World {
+  visits: List<Visit>,
+  sent: List<Sent>,
+  got: List<Got>,
+  as_of: Int,
+  grace: Int,
+  early: Int,
+}
 
 const skus: List<Text> = ["red", "blue", "oil", "rice"]
 const sites: List<Text> = ["A", "B", "C", "D"]
@@ -23,13 +35,23 @@ fn pick(edit rng: Rng, choices: [Text]) -> Text { choices[rng.below(choices.size
 
 pub fn World.new(seed: u64) -> World {
   var rng = random.new(seed)
-  var world = World { visits: [], sent: [], got: [], as_of: 8 + rng.below(20) }
+  var world = World {
+    visits: [],
+    sent: [],
+    got: [],
+    as_of: 8 + rng.below(28),
+    grace: rng.below(9),
+    early: rng.below(4),
+  }
+
   for number in 0..3 { world.add_route(edit rng, "R{number}") }
 
   transfers = world.sent.map(sent => sent.transfer) + ["", "T?"]
   for sent in copy world.sent {
-    stop = world.visit(sent.route, sent.to)
+    calls = world.stops(sent.route).filter(stop => stop.site == sent.to)
     for _ in 0..rng.below(3) {
+      stop = calls[rng.below(calls.size)]
+
       // Each part of a receipt is usually right.
       world.got.push(Got {
         id: "G{world.got.size.zero_pad(3)}",
@@ -37,7 +59,7 @@ pub fn World.new(seed: u64) -> World {
         transfer: if rng.below(4) == 0 { pick(edit rng, transfers) } else { sent.transfer },
         sku: if rng.below(4) == 0 { pick(edit rng, skus) } else { sent.sku },
         quantity: rng.below(5),
-        at: (stop.arrived else stop.due) - 2 + rng.below(9),
+        at: (stop.arrived else stop.due) - 4 + rng.below(12),
       })
     }
   }
@@ -51,36 +73,43 @@ pub fn World.new(seed: u64) -> World {
 }
 
 fn World.add_route(edit self, edit rng: Rng, route: Str) {
+  // The truck calls at every site, and usually at some of them again.
   var order = copy sites
+  for _ in 0..rng.below(4) { order.push(pick(edit rng, sites)) }
   rng.shuffle(edit order)
+
   start = rng.below(4)
   for number, site in order {
     due = start + 2 * number
-    arrived: Int? = if rng.below(8) == 0 { none } else { due - 1 + rng.below(4) }
+
+    // A stop that's put off for this long is made out of turn.
+    delay = if rng.below(6) == 0 { rng.below(12) } else { rng.below(4) - 1 }
+    arrived: Int? = if rng.below(8) == 0 { none } else { due + delay }
     @visits.push(Visit { route, number, site, due, arrived })
   }
 
+  stops = @stops(route)
   for to in 1..order.size {
     from = rng.below(to)
-    at = min(start + 2 * from, @visit(route, to).arrived else 99)
+    if order[from] == order[to] { continue }
     for sku in skus {
       if rng.below(3) == 0 { continue }
       @sent.push(Sent {
         transfer: "T{route}{to}",
         route,
-        from,
-        to,
+        from: order[from],
+        to: order[to],
         sku,
         quantity: rng.below(6),
-        at,
+        at: min(stops[from].due + rng.below(2), stops[to].arrived else 99),
       })
     }
   }
 }
 
-pub fn World.visit(self, route: Str, number: Int) -> Visit {
-  @visits.first_where(visit => visit.route == route and visit.number == number)
-    else panic("the route has that stop")
+// The route's stops. Each one's number is its position.
+pub fn World.stops(self, route: Str) -> List<Visit> {
+  @visits.filter(visit => visit.route == route).sorted_by(visit => visit.number)
 }
 
 pub fn moment(hour: Int) -> Moment { Moment.epoch() + hour * 1h }
@@ -92,8 +121,7 @@ pub fn World.files(self) -> Files {
   })
 
   dispatches = @sent.map(s => {
-    ends = "{@visit(s.route, s.from).site},{@visit(s.route, s.to).site}"
-    "{s.transfer},{s.route},{ends},{s.sku},{s.quantity},{moment(s.at)}\n"
+    "{s.transfer},{s.route},{s.from},{s.to},{s.sku},{s.quantity},{moment(s.at)}\n"
   })
 
   receipts = @got.map(g => "{g.id},{g.site},{g.transfer},{g.sku},{g.quantity},{moment(g.at)}\n")
