@@ -27,6 +27,8 @@ None.
 - When several receipts agree with one dispatch, the earliest fill it, and the rest are surplus. Such
   a receipt counts however late it is, but not if it's from before the dispatch.
 - No surplus at a stop with no logged arrival explains anything for that truck.
+- A row after `--as-of` still has to be valid, but changes nothing. A receipt that names a transfer
+  whose rows are all later counts as naming an unknown one.
 - An arrival counts as logged even if it's after `--as-of`.
 - Goods are overdue once the grace period has passed since the latest of their dispatch, their stop's
   planned time and its logged arrival. At exactly the deadline, they aren't yet.

@@ -4,17 +4,34 @@ import ./freight { Id, Line, Pesos, Product, Quantity, Receipt, Route, Stop }
 
 pub data Files { products: Text, routes: Text, dispatches: Text, receipts: Text }
 
-pub data Records { routes: List<Frozen<Route>>, lines: List<Line>, receipts: List<Receipt> }
+// `later_lines` and `later_receipts` count the rows that were left out.
+pub data Records {
+  routes: List<Frozen<Route>>,
+  lines: List<Line>,
+  receipts: List<Receipt>,
+  later_lines: Int,
+  later_receipts: Int,
+}
 
 // `line` is where the mistake is in the file.
 pub data Mistake { file: Text, line: Int, message: Text }
 
-pub fn parse(files: Files) -> Records {
+// Rows after `as_of` have to be valid too, but are left out.
+pub fn parse(files: Files, as_of: Moment) -> Records {
   products = read_products(files.products)
   routes = read_routes(files.routes)
-  lines = read_dispatches(files.dispatches, products, routes)
-  receipts = read_receipts(files.receipts, products, lines)
-  Records { routes: routes.values().sorted_by(route => route.id[..]), lines, receipts }
+
+  // This comes before the receipts are read, so that none is tied to a later dispatch's truck.
+  var lines = read_dispatches(files.dispatches, products, routes)
+  later_lines = lines.count(line => line.dispatched_at > as_of)
+  lines.retain(line => line.dispatched_at <= as_of)
+
+  var receipts = read_receipts(files.receipts, products, lines)
+  later_receipts = receipts.count(receipt => receipt.received_at > as_of)
+  receipts.retain(receipt => receipt.received_at <= as_of)
+
+  in_order = routes.values().sorted_by(route => route.id[..])
+  Records { routes: in_order, lines, receipts, later_lines, later_receipts }
 }
 
 // A mistake in a row. `each_row` adds where the row is.

@@ -1,3 +1,5 @@
+import time
+
 // Files that have these rows after their valid ones.
 fn with_rows(
   products: Str = "",
@@ -17,21 +19,25 @@ fn with_rows(
   }
 }
 
+fn records(files: Files) -> Records { parse(files, at("2025-03-04T00:00:00Z")) }
+
+fn at(text: Str) -> Moment { time.parse(text) else panic("that's a time") }
+
 fn complaint(files: Files) -> Text {
-  _ = parse(files) catch e { return "{e.file}:{e.line}: {e.message}" }
+  _ = records(files) catch e { return "{e.file}:{e.line}: {e.message}" }
   "none"
 }
 
 const noon = "2025-03-03T12:00:00Z"
 
 test "stops go by their numbers, and times by their offsets" {
-  line = parse(with_rows()).lines[0]
+  line = records(with_rows()).lines[0]
   expect line.origin().site == "A" and line.origin().arrived_at is none
   expect line.destination().arrived_at == line.destination().due_at + 1h
 }
 
 test "a receipt may name no transfer, an unknown one or an unknown site" {
-  receipts = parse(with_rows(receipts: "G2,B, ,oil,1,{noon}\nG1,Z,T7,red,0,{noon}")).receipts
+  receipts = records(with_rows(receipts: "G2,B, ,oil,1,{noon}\nG1,Z,T7,red,0,{noon}")).receipts
   expect receipts[0].route == "R1"
   expect receipts[1].transfer is none and receipts[1].route is none
   expect receipts[2].transfer == "T7" and receipts[2].route is none
@@ -39,18 +45,30 @@ test "a receipt may name no transfer, an unknown one or an unknown site" {
 
 test "a spreadsheet's habits are accepted" {
   products = "\u{feff}Name, Unit_Cost ,SKU,Family\r\n\"Playera, roja\", 10.5 , red ,\r\n,,,\r\n"
-  expect parse(Files { ..with_rows(), products }).lines[0].product.value
+  expect records(Files { ..with_rows(), products }).lines[0].product.value
     == Product { sku: "red", family: none, unit_cost: 10.5 }
 }
 
 test "on a route that repeats its sites, a dispatch takes the next run" {
-  lines = parse(
+  lines = records(
     with_rows(
       routes: "R1,30,A,{noon},\nR1,40,B,{noon},\nR1,50,C,{noon},",
       dispatches: "T2,R1,A,B,red,1,{noon}\nT3,R1,A,C,red,1,2025-03-03T06:00:00Z",
     )
   ).lines
   expect lines.map(line => (Int(line.from), Int(line.to))) == [(0, 1), (2, 3), (2, 4)]
+}
+
+test "a row at --as-of is kept, and a later one is only checked" {
+  later = "2025-03-03T12:00:00.000001Z"
+  stop = "R1,30,C,{later},"
+  dispatches = "T2,R1,A,C,red,1,{noon}\nT3,R1,A,C,red,1,{later}"
+  receipts = "G2,B,T3,red,1,{noon}\nG3,B,T1,red,1,{later}"
+  kept = parse(with_rows(routes: stop, dispatches: dispatches, receipts: receipts), at(noon))
+  expect kept.lines.map(line => Text(line.transfer)) == ["T1", "T2"] and kept.later_lines == 1
+  expect kept.receipts.map(got => Text(got.id)) == ["G1", "G2"] and kept.later_receipts == 1
+  expect kept.receipts[1].route is none
+  expect parse(with_rows(receipts: "G2,B,T1,tea,1,{later}"), at(noon)) fails Mistake { .. }
 }
 
 test "mistakes in products.csv and routes.csv" {

@@ -32,7 +32,7 @@ Options is cli.Cli {
 // The ways that a run can fail. Each one holds the message for the user.
 type Failure = bad_data(Text) | read_failed(Text) | write_failed(Text)
 
-fn read_records(folder: Path) -> input.Records {
+fn read_records(folder: Path, as_of: Moment) -> input.Records {
   files = input.Files {
     products: io.read_text("{folder}/products.csv"),
     routes: io.read_text("{folder}/routes.csv"),
@@ -42,7 +42,7 @@ fn read_records(folder: Path) -> input.Records {
     fail Failure.read_failed("{e}")
   }
 
-  input.parse(files) catch e {
+  input.parse(files, as_of) catch e {
     fail Failure.bad_data("{e.file}, line {e.line}: {e.message}")
   }
 }
@@ -64,12 +64,10 @@ fn save_reports(folder: Path, files: [Report]) {
 }
 
 fn run(options: Options) {
-  input.Records { routes, lines, receipts } = take read_records(options.folder.path())
-  as_of = options.as_of
+  input.Records { routes, lines, receipts, later_lines, later_receipts } =
+    take read_records(options.folder.path(), options.as_of)
 
-  // A mistyped year would drop a row here, so say how many are dropped.
-  later_lines = lines.count(line => line.dispatched_at > as_of)
-  later_receipts = receipts.count(receipt => receipt.received_at > as_of)
+  // A mistyped year would drop a row, so say how many were dropped.
   if later_lines + later_receipts > 0 {
     io.print_error(
       "transfers: left out {later_lines.with_noun("dispatch row", "dispatch rows")} and "
@@ -77,11 +75,8 @@ fn run(options: Options) {
     )
   }
 
-  ledger = matching.reconcile(
-    lines.filter(line => line.dispatched_at <= as_of),
-    receipts.filter(receipt => receipt.received_at <= as_of),
-    Timing { as_of, grace: options.grace, early: options.early },
-  )
+  timing = Timing { as_of: options.as_of, grace: options.grace, early: options.early }
+  ledger = matching.reconcile(lines, receipts, timing)
   totals = losses.by_route(routes, ledger)
   if options.out is some(out) { save_reports(out.path(), reports.all(ledger, totals)) }
 

@@ -69,6 +69,23 @@ test "rows after --as-of are left out, with a warning" with scenarios {
   })
 }
 
+test "a dispatch that's left out doesn't keep a surplus from explaining anything" with scenarios {
+  with_tool(() => {
+    stops: List<Text> = [
+      leaves_cdmx,
+      "R1,3,LEON,{monday("15:00")},{monday("15:00")}",
+      logged_at_gdl,
+      "R2,1,CDMX,2025-03-10T05:00:00-06:00,",
+      "R2,2,LEON,2025-03-10T15:00:00-06:00,",
+    ]
+    later = "T-1,R2,CDMX,LEON,ACEITE,100,2025-03-10T06:00:00-06:00"
+    var sent: List<Text> = [oil_for_gdl]
+    if each(false, true) { sent.push(later) }
+    write_network(stops, sent, ["L-1,LEON,T-1,ACEITE,50,{monday("16:00")}"])
+    expect totals(friday) == "50 0 50 0 0 0.00"
+  })
+}
+
 test "a time in the future can't write off goods that aren't yet due" with scenarios {
   with_tool(() => {
     expect run_command("in --as-of 2026-03-07T18:00:00-06:00") == CommandResult {

@@ -1,233 +1,25 @@
-// Checks the reports, from CSV to CSV, against a slow model that calls none of the program's rules.
+// Checks the reports, from CSV to CSV, against the slow model.
 import ./input
 import ./matching
+import ./model { cell, check_reports, rows, without_later_rows }
 import ./timing { Timing }
-import ./worlds { Got, Sent, Visit, World, moment }
-
-type Row = Map<Text, Text>
+import ./worlds { World, moment }
 
 fn reports_for(world: World) -> List<Report> {
-  records = input.parse(world.files())
   timing = Timing { as_of: moment(world.as_of), grace: world.grace * 1h, early: world.early * 1h }
+  records = input.parse(world.files(), timing.as_of)
   ledger = matching.reconcile(records.lines, records.receipts, timing)
   all(ledger, losses.by_route(records.routes, ledger))
 }
 
-fn rows(reports: [Report], name: Str) -> List<Row> {
-  report = reports.first_where(report => report.name == name) else panic("there's such a report")
-  cells = csv.rows(report.contents, ',')
-  cells[1..].map(row => Map.of_pairs(List.filled_by(row.size, at => (cells[0][at], row[at]))))
-}
-
-fn cell(row: Row, name: Str) -> Text { row.get(name) else panic("there's such a column") }
-fn units(row: Row, name: Str) -> Int { cell(row, name).to_int() else panic("it's a number") }
-
-// The model
-
-// The first visit to the destination, after one to the origin, that wasn't made before the
-// dispatch.
-fn unloading(world: World, sent: Sent) -> Visit {
-  stops = world.stops(sent.route)
-  stops.first_where(stop => {
-    stop.site == sent.to
-      and (stop.arrived else sent.at) >= sent.at
-      and stops[..stop.number].any(earlier => earlier.site == sent.from)
-  }) else panic("the route can carry the dispatch")
-}
-
-fn loading(world: World, sent: Sent) -> Visit {
-  earlier = world.stops(sent.route).filter(stop => stop.site == sent.from)
-  earlier.last_where(stop => stop.number < unloading(world, sent).number)
-    else panic("the route can carry the dispatch")
-}
-
-fn is_straightforward(world: World, sent: Sent, got: Got) -> Bool {
-  if got.transfer != sent.transfer or got.site != sent.to or got.sku != sent.sku { return false }
-  stop = unloading(world, sent)
-  earliest = match stop.arrived {
-    some(arrived) => arrived - world.early
-    none if world.as_of >= stop.due => sent.at
-    none => stop.due - world.early
-  }
-
-  got.at >= max(sent.at, earliest)
-}
-
-// The last hour at which a stop's receipts for these goods can still be on time.
-fn deadline(world: World, sent: Sent, stop: Visit) -> Int {
-  max(sent.at, max(stop.due, stop.arrived else stop.due)) + world.grace
-}
-
-fn explanation(world: World, sent: Sent, got: Got) -> Text? {
-  origin = loading(world, sent)
-  loaded = max(sent.at, origin.arrived else sent.at)
-  arrivals = world.stops(sent.route)
-    .filter(stop => stop.site == got.site and stop.number > origin.number)
-    .filter_map(stop => stop.arrived)
-    .filter(arrived => loaded <= arrived <= got.at)
-  if arrivals.is_empty() { return none }
-
-  is_named = got.transfer == sent.transfer
-  if not is_named and arrivals.all(arrived => got.at > arrived + world.grace) { return none }
-  if not is_named and world.as_of <= deadline(world, sent, unloading(world, sent)) { return none }
-
-  is_other_truck = world.sent.any(s => s.transfer == got.transfer and s.route != sent.route)
-  are_shirts = sent.sku is "red" | "blue" and got.sku is "red" | "blue"
-  match (got.site == sent.to, got.sku == sent.sku) {
-    (true, true) if not is_named => "wrong_transfer"
-    (false, true) if not is_other_truck => "wrong_stop"
-    (true, false) if are_shirts and not is_other_truck => "wrong_variant"
-    else => none
-  }
-}
-
-// What's left of each dispatch and each receipt after the straightforward matches.
-fn leftovers(world: World) -> (List<Int>, List<Int>) {
-  var short = world.sent.map(sent => sent.quantity), spare = world.got.map(got => got.quantity)
-  for g in List.filled_by(spare.size, g => g).sorted_by(g => world.got[g].at) {
-    for s, sent in world.sent {
-      while short[s] > 0 and spare[g] > 0 and is_straightforward(world, sent, world.got[g]) {
-        short[s] -= 1
-        spare[g] -= 1
-      }
-    }
-  }
-
-  (short, spare)
-}
-
-// Finds a surplus unit for one unit of a shortage, by moving other shortages' units if it has to.
-// `spare` has each surplus unit's receipt, and `owners` the dispatch that the unit explains.
-fn place(world: World, s: Int, spare: [Int], edit owners: List<Int?>, edit seen: Set<Int>) -> Bool {
-  for unit, g in spare {
-    if explanation(world, world.sent[s], world.got[g]) is none or not seen.add(unit) { continue }
-    owner = owners[unit]
-    if owner is not some(other) or place(world, other, spare, edit owners, edit seen) {
-      owners[unit] = s
-      return true
-    }
-  }
-
-  false
-}
-
-fn most_explained(world: World) -> Int {
-  (short, spare) = leftovers(world)
-  var spare_units = List<Int>(), owners = List<Int?>()
-  for g, count in spare { spare_units.grow_by(count, g) }
-  owners.grow_by(spare_units.size, none)
-  for s, count in short {
-    for _ in 0..count {
-      var seen = Set<Int>()
-      _ = place(world, s, spare_units, edit owners, edit seen)
-    }
-  }
-
-  owners.count(owner => owner is not none)
-}
-
-// The checks
-
-// Takes the corrections off the model's leftovers, and compares what remains with the reports.
-fn check_outcomes(world: World, reports: [Report]) {
-  var (short, spare) = leftovers(world)
-  var redirected = List.filled(short.size, 0), explained = 0
-  for entry in rows(reports, "entries.csv") {
-    if cell(entry, "reason") == "write_off" or cell(entry, "from_account") == "stock" { continue }
-    s = world.sent.find_where(
-      sent => sent.transfer == cell(entry, "from_transfer") and sent.sku == cell(entry, "sku")
-    ) else panic("an entry is for a dispatch")
-    g = world.got.find_where(got => got.id == cell(entry, "receipt")) else panic("and a receipt")
-    expect explanation(world, world.sent[s], world.got[g]) == cell(entry, "reason")
-    short[s] -= units(entry, "quantity")
-    spare[g] -= units(entry, "quantity")
-    explained += units(entry, "quantity")
-    if cell(entry, "reason") == "wrong_stop" { redirected[s] += units(entry, "quantity") }
-  }
-
-  expect short.all(n => n >= 0) and spare.all(n => n >= 0)
-  expect explained == most_explained(world)
-
-  var lines = List<List<Text>>()
-  for s, sent in world.sent {
-    is_over = world.stops(sent.route).all(stop => world.as_of > deadline(world, sent, stop))
-    missing = if is_over { short[s] } else { 0 }
-    cost = match sent.sku {
-      "red" => 2
-      "blue" => 3
-      "oil" => 5
-      else => 7
-    }
-
-    received = sent.quantity - short[s] - redirected[s]
-    outcome = "{received},{redirected[s]},{short[s] - missing},{missing},{missing * cost}.00"
-    row = "{sent.route},{sent.transfer},{sent.from},{sent.to},{sent.sku},{sent.quantity},{outcome}"
-    lines.push(row.split(',').map(part => Text(part)))
-  }
-
-  expect rows(reports, "lines.csv").map(row => row.values()).sorted() == lines.sorted()
-  for g, got in world.got {
-    listed = rows(reports, "surpluses.csv").filter(row => cell(row, "receipt") == got.id)
-    expect listed.sum(row => units(row, "surplus")) == spare[g]
-  }
-}
-
-fn check_route_totals(reports: [Report]) {
-  routes = rows(reports, "losses.csv")
-  expect routes.map(route => cell(route, "route")) == ["R0", "R1", "R2"]
-  for route in routes {
-    lines = rows(reports, "lines.csv").filter(line => cell(line, "route") == cell(route, "route"))
-    for name in ["dispatched", "received", "redirected", "in_transit", "missing", "loss"] {
-      expect amount(route, name) == lines.sum(line => amount(line, name))
-    }
-  }
-}
-
-fn amount(row: Row, name: Str) -> Int {
-  cell(row, name).replace(".", "").to_int() else panic("it's a number")
-}
-
-// Posts the dispatches, the receipts and the entries, and then takes off what the reports say is
-// in transit, missing or unexplained. Outside the sites' stock, nothing may be left.
-fn check_books(world: World, reports: [Report]) {
-  var books = Map<Text, Int>()
-  for s in world.sent {
-    books.get_or_insert("transit {s.to} {s.transfer} {s.sku}", 0) += s.quantity
-  }
-
-  for g in world.got {
-    books.get_or_insert("transit {g.site} {g.transfer} {g.sku}", 0) -= g.quantity
-  }
-
-  for entry in rows(reports, "entries.csv") {
-    for (side, sign) in [("from", -1), ("to", 1)] {
-      place_name =
-        "{cell(entry, "{side}_site")} {cell(entry, "{side}_transfer")} {cell(entry, "sku")}"
-      books.get_or_insert("{cell(entry, "{side}_account")} {place_name}", 0) += sign
-        * units(entry, "quantity")
-    }
-  }
-
-  for line in rows(reports, "lines.csv") {
-    place_name = "{cell(line, "to")} {cell(line, "transfer")} {cell(line, "sku")}"
-    books.get_or_insert("transit {place_name}", 0) -= units(line, "in_transit")
-    books.get_or_insert("loss {place_name}", 0) -= units(line, "missing")
-  }
-
-  for row in rows(reports, "surpluses.csv") {
-    place_name = "{cell(row, "site")} {cell(row, "transfer")} {cell(row, "sku")}"
-    books.get_or_insert("transit {place_name}", 0) += units(row, "surplus")
-  }
-
-  for account, balance in books { expect balance == 0 or account.starts_with("stock") }
-}
-
 test "the reports agree with the model, and the entries balance the books" (seed: u64) {
   world = World.new(seed)
-  reports = reports_for(world)
-  check_outcomes(world, reports)
-  check_route_totals(reports)
-  check_books(world, reports)
+  check_reports(world, reports_for(world))
+}
+
+test "rows after --as-of might as well not be in the files" (seed: u64) {
+  world = World.new(seed)
+  expect reports_for(world) == reports_for(without_later_rows(world))
 }
 
 test "the order of the input's rows doesn't matter" (seed: u64) {

@@ -78,7 +78,8 @@ fn World.add_route(edit self, edit rng: Rng, route: Str) {
   for _ in 0..rng.below(4) { order.push(pick(edit rng, sites)) }
   rng.shuffle(edit order)
 
-  start = rng.below(4)
+  // A truck that leaves late may have its dispatches after `as_of`.
+  start = if rng.below(4) == 0 { rng.below(24) } else { rng.below(4) }
   for number, site in order {
     due = start + 2 * number
 
