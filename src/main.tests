@@ -4,6 +4,8 @@ import server/scenarios {
   CommandResult, check_all_or_nothing, check_concurrent, move_clock, read_file, run_command,
   write_file,
 }
+import ./model { check_reports, check_summary }
+import ./worlds { World, moment }
 
 const products: [u8] = embed "../example/products.csv"
 const routes: [u8] = embed "../example/routes.csv"
@@ -39,6 +41,29 @@ fn totals(command: Str) -> Text {
 test "the example's summary" with scenarios {
   with_tool(() => {
     expect run_command(friday) == CommandResult { stdout: expected_summary.utf8_lossy() }
+  })
+}
+
+test "what the command writes and prints agrees with the model" (seed: u64) with scenarios {
+  world = World.new(seed)
+  files = world.files()
+  with_tool(() => {
+    write_file("in/products.csv", files.products)
+    write_file("in/routes.csv", files.routes)
+    write_file("in/dispatches.csv", files.dispatches)
+    write_file("in/receipts.csv", files.receipts)
+    result = run_command(
+      "in --as-of {moment(world.as_of)} --grace {world.grace}h --early {world.early}h --out out"
+    )
+    expect result.exit_code == 0
+
+    var written = List<Report>()
+    for (name, _) in expected_reports {
+      written.push(Report { name, contents: read_file("out/{name}") else "" })
+    }
+
+    check_reports(world, written)
+    check_summary(result.stdout, written)
   })
 }
 

@@ -239,3 +239,62 @@ pub fn check_reports(whole: World, reports: [Report]) {
   check_books(world, reports)
   check_values(reports)
 }
+
+// The summary has the routes' totals, and what the corrections and surpluses add up to.
+pub fn check_summary(summary: Str, reports: [Report]) {
+  routes = rows(reports, "losses.csv")
+  var expected = routes.map(route => route.values().join(" "))
+  counts = ["dispatched", "received", "redirected", "in_transit", "missing"]
+  totals = List.filled_by(counts.size, at => "{routes.sum(route => units(route, counts[at]))}")
+  expected.push("All routes {totals.join(" ")} {pesos(routes, "loss")}")
+
+  for (title, reason) in [
+    ("Unloaded at the wrong stop", "wrong_stop"),
+    ("Booked as another variant", "wrong_variant"),
+    ("Booked to the wrong transfer", "wrong_transfer"),
+  ] {
+    found = rows(reports, "entries.csv")
+      .filter(row => cell(row, "reason") == reason and cell(row, "from_account") == "transit")
+    expected.push("{title} {found.sum(row => units(row, "quantity"))} {pesos(found, "value")}")
+  }
+
+  spare = rows(reports, "surpluses.csv")
+  spare_units = spare.sum(row => units(row, "surplus"))
+  expected.push("Unexplained surplus {spare_units} {pesos(spare, "value")}")
+
+  printed = summary.lines().filter(line => line.ends_with(".00"))
+  expect printed.map(line => line.replace(",", "").words().list().join(" ")) == expected
+}
+
+// The model's costs are whole pesos.
+fn pesos(listed: [Row], name: Str) -> Text { "{listed.sum(row => amount(row, name)) / 100}.00" }
+
+// The situations in a world that the rules treat specially.
+pub fn situations(world: World) -> List<Text> {
+  var found = List<Text>()
+  for sent in world.sent {
+    stop = unloading(world, sent)
+    calls = world.stops(sent.route).filter(visit => visit.site == sent.to)
+    if stop != calls[0] { found.push("unloaded on a second visit") }
+    if not calls.filter_map(visit => visit.arrived).is_sorted() { found.push("visits out of turn") }
+
+    for got in world.got {
+      is_ordinary = is_straightforward(world, sent, got)
+      if got.transfer == sent.transfer and got.at <= world.as_of < sent.at {
+        found.push("booked to a later dispatch")
+      }
+
+      if got.at > world.as_of or sent.at > world.as_of { continue }
+      if is_ordinary and stop.arrived == got.at + world.early { found.push("just early enough") }
+      if is_ordinary and stop.arrived is none and got.at < stop.due - world.early {
+        found.push("ahead of the plan")
+      }
+
+      if got.site == sent.from and explanation(world, sent, got) is not none {
+        found.push("back at its origin")
+      }
+    }
+  }
+
+  found
+}

@@ -1,7 +1,7 @@
 // Checks the reports, from CSV to CSV, against the slow model.
 import ./input
 import ./matching
-import ./model { cell, check_reports, rows, without_later_rows }
+import ./model { cell, check_reports, rows, situations, without_later_rows }
 import ./timing { Timing }
 import ./worlds { World, moment }
 
@@ -43,4 +43,13 @@ test "the generated worlds have plenty of every kind of entry" {
   }
 
   expect counts.size == 4 and counts.all((_, count) => count >= 20)
+}
+
+test "and of every special situation" {
+  var counts = Map<Text, Int>()
+  for seed in 0..50 {
+    for situation in situations(World.new(u64(seed))) { counts.increment(situation) }
+  }
+
+  expect counts.size == 6 and counts.all((_, count) => count >= 10)
 }
