@@ -10,6 +10,8 @@ fn names_transfer(line: Line, receipt: Receipt) -> Bool { receipt.transfer == li
 // The receipt has the line's transfer, site and product, and wasn't entered before the goods could
 // be there.
 pub fn agrees(line: Line, receipt: Receipt, timing: Timing) -> Bool {
+  claim result == is_ordinary(line, receipt, timing)
+
   stop = line.destination()
   names_transfer(line, receipt)
     and receipt.site == stop.site
@@ -37,8 +39,24 @@ fn was_there_in_time(stop: Stop, line: Line, receipt: Receipt) -> Bool {
 // When the truck last brought the line's goods to the receipt's site, before it was entered.
 // Returns none if it couldn't have. The last visit in time needn't be the last on the route.
 pub fn last_visit(line: Line, receipt: Receipt) -> Moment? {
+  claim if result is some(at) {
+    any index in 0..line.route.stops.size { brought_goods(line, index, receipt) == at }
+  }
+
+  claim every index in 0..line.route.stops.size {
+    if brought_goods(line, index, receipt) is some(at) { result is some(last) and at <= last }
+  }
+
   var latest: Moment? = none
   for index in line.from + 1..line.route.stops.size {
+    invariant if latest is some(at) {
+      any done in 0..index { brought_goods(line, done, receipt) == at }
+    }
+
+    invariant every done in 0..index {
+      if brought_goods(line, done, receipt) is some(at) { latest is some(last) and at <= last }
+    }
+
     stop = line.route.stops[index]
     at = stop.arrived_at else continue
     if was_there_in_time(stop, line, receipt) { latest = max(at, latest else at) }
@@ -88,6 +106,22 @@ pub fn basis(line: Line, receipt: Receipt, timing: Timing) -> Basis? {
       and receipt.received_at >= line.dispatched_at
   }
 
+  // An ordinary receipt is never more than `early` ahead of the truck's log.
+  claim if result == :as_booked and line.route.stops[line.to].arrived_at is some(arrived) {
+    arrived - receipt.received_at <= timing.early
+  }
+
+  // A site that books its goods rightly, once they've left and the truck has come, is believed.
+  claim if is_booked_to(line, receipt) and line.route.stops[line.to].arrived_at is some(arrived) {
+    if arrived <= receipt.received_at { result == :as_booked }
+  }
+
+  // Everything that the rules accept is accepted, for the right reason, and nothing else is.
+  claim (result == :as_booked) == is_ordinary(line, receipt, timing)
+  claim every why: Basis {
+    if why != :as_booked { (result == why) == explains(why, line, receipt, timing) }
+  }
+
   if agrees(line, receipt, timing) { return :as_booked }
   cause = try mistake(line, receipt)
   visit = try last_visit(line, receipt)
@@ -97,6 +131,58 @@ pub fn basis(line: Line, receipt: Receipt, timing: Timing) -> Basis? {
   is_plausible = names_transfer(line, receipt)
     or (receipt.received_at - visit <= timing.grace and timing.is_overdue(line))
   if is_plausible { cause } else { none }
+}
+
+// The rules, as README.md gives them. These share no code with the functions above.
+
+// The receipt has the line's transfer, site and product, and isn't from before the dispatch.
+pub spec fn is_booked_to(line: Line, receipt: Receipt) -> Bool {
+  receipt.transfer == line.transfer
+    and receipt.site == line.route.stops[line.to].site
+    and receipt.product.sku == line.product.sku
+    and receipt.received_at >= line.dispatched_at
+}
+
+pub spec fn is_ordinary(line: Line, receipt: Receipt, timing: Timing) -> Bool {
+  stop = line.route.stops[line.to]
+  is_booked_to(line, receipt) and match stop.arrived_at {
+    some(arrived) => arrived - receipt.received_at <= timing.early
+    none => stop.due_at <= timing.as_of or stop.due_at - receipt.received_at <= timing.early
+  }
+}
+
+// A surplus on this receipt may be the line's goods, after this mistake.
+pub spec fn explains(why: Basis, line: Line, receipt: Receipt, timing: Timing) -> Bool {
+  fits(why, line, receipt)
+    and if receipt.transfer == line.transfer {
+      could_have_carried(line, receipt)
+    } else {
+      timing.is_past_deadline(line) and any index in 0..line.route.stops.size {
+        brought_goods(line, index, receipt) is some(at) and receipt.received_at - at <= timing.grace
+      }
+    }
+}
+
+spec fn fits(why: Basis, line: Line, receipt: Receipt) -> Bool {
+  is_right_site = receipt.site == line.route.stops[line.to].site
+  is_right_product = receipt.product.sku == line.product.sku
+  is_other_truck = receipt.route is some(route) and route != line.route.id
+  are_variants = line.product.family is some(family) and receipt.product.family == family
+  match why {
+    :as_booked => false
+    :wrong_stop => is_right_product and not is_right_site and not is_other_truck
+    :wrong_variant => is_right_site and not is_right_product and are_variants and not is_other_truck
+    :wrong_transfer => is_right_site and is_right_product and receipt.transfer != line.transfer
+  }
+}
+
+// When the truck made this stop, if that was at the receipt's site, with the goods and in time.
+pub spec fn brought_goods(line: Line, index: Int, receipt: Receipt) -> Moment? {
+  if index <= line.from or index >= line.route.stops.size { return none }
+  stop = line.route.stops[index]
+  at = try stop.arrived_at
+  loaded = max(line.dispatched_at, line.route.stops[line.from].arrived_at else line.dispatched_at)
+  if stop.site == receipt.site and loaded <= at <= receipt.received_at { at } else { none }
 }
 
 // After it loaded the goods, and before the receipt was entered, the truck stopped at that site.

@@ -91,6 +91,11 @@ fn report_error(exit_code: u8, message: Str) -> u8 {
 }
 
 fn main() -> u8 {
+  // Nothing falls due by a time that hasn't come yet.
+  claim before matching.reconcile(_, _, timing) {
+    any Clock.now returned now { timing.as_of <= now }
+  }
+
   options = cli.read<Options>("transfers") catch e { return cli.report(e) }
   if options.as_of > Clock.now() {
     return report_error(

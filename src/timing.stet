@@ -15,7 +15,15 @@ fn Timing.has_lapsed(self, stop: Stop) -> Bool {
 }
 
 pub fn Timing.is_overdue(self, line: Line) -> Bool {
+  claim result == @is_past_deadline(line)
+
   @has_lapsed(line.destination()) and @as_of - line.dispatched_at > @grace
+}
+
+// The grace period has passed since the latest of the dispatch, the plan and the logged arrival.
+pub spec fn Timing.is_past_deadline(self, line: Line) -> Bool {
+  stop = line.route.stops[line.to]
+  @as_of - max(line.dispatched_at, max(stop.due_at, stop.arrived_at else stop.due_at)) > @grace
 }
 
 // Goods that missed their stop may still be on the truck, so this waits for the whole route.
