@@ -27,6 +27,15 @@ pub data Line {
 pub fn Line.origin(self) -> read Stop { @route.stops[@from] }
 pub fn Line.destination(self) -> read Stop { @route.stops[@to] }
 
+// No transfer lists a product twice.
+pub spec fn has_no_repeats(lines: [Line]) -> Bool {
+  every i, a in lines {
+    every j, b in lines {
+      if a.transfer == b.transfer and a.product.sku == b.product.sku { i == j }
+    }
+  }
+}
+
 // One product on one receipt. `transfer` is whatever the site booked it to, and `route` is that
 // transfer's route, if such a transfer was dispatched.
 pub data Receipt {

@@ -1,6 +1,6 @@
 // Reads the four CSV files, and refuses them if they contradict each other.
 import csv
-import ./freight { Id, Line, Pesos, Product, Quantity, Receipt, Route, Stop }
+import ./freight { Id, Line, Pesos, Product, Quantity, Receipt, Route, Stop, has_no_repeats }
 
 pub data Files { products: Text, routes: Text, dispatches: Text, receipts: Text }
 
@@ -18,6 +18,19 @@ pub data Mistake { file: Text, line: Int, message: Text }
 
 // Rows after `as_of` have to be valid too, but are left out.
 pub fn parse(files: Files, as_of: Moment) -> Records {
+  claim if succeeds { has_no_repeats(result.lines) }
+  claim if succeeds {
+    every line in result.lines { line.dispatched_at <= as_of }
+  }
+
+  claim if succeeds {
+    every receipt in result.receipts { receipt.received_at <= as_of }
+  }
+
+  claim if succeeds {
+    every receipt in result.receipts { knows_truck(receipt, result.lines) }
+  }
+
   products = read_products(files.products)
   routes = read_routes(files.routes)
 
@@ -66,7 +79,13 @@ data ProductRow { sku: Id, family: Id?, unit_cost: Cost }
 type Cost = Pesos where it >= 0, "can't be negative"
 ProductRow is csv.Csv
 
+spec fn is_by_sku(products: Products) -> Bool {
+  every sku, product in products { product.sku == sku }
+}
+
 fn read_products(text: Str) -> Products {
+  claim if succeeds { is_by_sku(result) }
+
   var products = Products()
   each_row<ProductRow>("products.csv", text, row => {
     if products.has(row.sku) { fail BadRow { message: "product {row.sku} is listed twice" } }
@@ -124,9 +143,15 @@ data DispatchRow {
 DispatchRow is csv.Csv
 
 fn read_dispatches(text: Str, products: Products, routes: Map<Text, Frozen<Route>>) -> List<Line> {
+  proved require is_by_sku(products)
+  claim if succeeds { has_no_repeats(result) }
+
   var lines = List<Line>(), value: Pesos = 0
   var journeys = Map<Text, (Text, Text, Text)>(), seen = Set<(Text, Text)>()
   each_row<DispatchRow>("dispatches.csv", text, row => {
+    invariant has_no_repeats(lines)
+    invariant every line in lines { seen.has((line.transfer, line.product.sku)) }
+
     journey = (Text(row.route), Text(row.from), Text(row.to))
     if journeys.get_or_insert(row.transfer, journey) != journey {
       fail BadRow {
@@ -160,10 +185,25 @@ fn read_dispatches(text: Str, products: Products, routes: Map<Text, Frozen<Route
 // The stops where a dispatch is loaded and unloaded. A truck may visit a site more than once, so
 // this takes its first arrival at `to` after the dispatch, and its last stop at `from` before that.
 fn find_leg(route: Route, row: DispatchRow) -> (Size, Size) {
+  claim fails
+    == (row.from == row.to or not any to in 0..route.stops.size { may_unload(route, row, to) })
+  claim if succeeds {
+    (from, to) = result
+    may_unload(route, row, to)
+      and (every earlier in 0..to { not may_unload(route, row, earlier) })
+      and is_last_loading(route, row, from, to)
+  }
+
   if row.from == row.to { fail BadRow { message: "from and to are the same site" } }
 
   var loaded: Size? = none, message = "route {route.id} doesn't go from {row.from} to {row.to}"
   for index, stop in route.stops {
+    invariant every done in 0..index { not may_unload(route, row, done) }
+    invariant match loaded {
+      some(from) => is_last_loading(route, row, from, index)
+      none => every done in 0..index { route.stops[done].site != row.from }
+    }
+
     if stop.site == row.from { loaded = index }
     if stop.site == row.to and loaded is some(from) {
       if stop.arrived_at is not some(at) or at >= row.dispatched_at { return (from, index) }
@@ -172,6 +212,29 @@ fn find_leg(route: Route, row: DispatchRow) -> (Size, Size) {
   }
 
   fail BadRow { message }
+}
+
+spec fn may_unload(route: Route, row: DispatchRow, to: Int) -> Bool {
+  0 <= to < route.stops.size
+    and route.stops[to].site == row.to
+    and (if route.stops[to].arrived_at is some(at) { at >= row.dispatched_at })
+    and any from in 0..to { route.stops[from].site == row.from }
+}
+
+spec fn is_last_loading(route: Route, row: DispatchRow, from: Int, to: Int) -> Bool {
+  0 <= from < to <= route.stops.size
+    and route.stops[from].site == row.from
+    and every later in from + 1..to { route.stops[later].site != row.from }
+}
+
+// A receipt is tied to a truck exactly when it names one of the lines' transfers.
+spec fn knows_truck(receipt: Receipt, lines: [Line]) -> Bool {
+  match receipt.route {
+    some(route) => any line in lines {
+      receipt.transfer == line.transfer and line.route.id == route
+    }
+    none => every line in lines { receipt.transfer != line.transfer }
+  }
 }
 
 data ReceiptRow {
@@ -187,11 +250,24 @@ ReceiptRow is csv.Csv
 
 // A receipt's site and transfer may be unknown, since those are the mistakes being looked for.
 fn read_receipts(text: Str, products: Products, lines: [Line]) -> List<Receipt> {
+  claim if succeeds {
+    every receipt in result { knows_truck(receipt, lines) }
+  }
+
   var route_of = Map<Text, Id>()
-  for line in lines { route_of[line.transfer] = line.route.id }
+  for index, line in lines {
+    invariant every done in 0..index { route_of.has(lines[done].transfer) }
+    invariant every transfer, route in route_of {
+      any sent in lines { sent.transfer == transfer and sent.route.id == route }
+    }
+
+    route_of[line.transfer] = line.route.id
+  }
 
   var receipts = List<Receipt>(), value: Pesos = 0, seen = Set<(Text, Text, Text)>()
   each_row<ReceiptRow>("receipts.csv", text, row => {
+    invariant every receipt in receipts { knows_truck(receipt, lines) }
+
     if not seen.add((row.site, row.receipt, row.sku)) {
       fail BadRow { message: "receipt {row.receipt} at {row.site} already has product {row.sku}" }
     }

@@ -1,23 +1,22 @@
 // Chooses which receipts to count against which dispatched lines.
 import ./evidence { Basis }
-import ./freight { Line, Product, Receipt }
+import ./freight { Line, Product, Receipt, has_no_repeats }
 import ./ledger { Ledger }
 import ./sharing { Pairing }
 import ./timing { Timing }
 
-// No two lines may have the same transfer and product. The lines and receipts are sorted here, so
-// that the order of the input's rows never decides a tie.
+// The lines and receipts are sorted here, so that the order of the input's rows never decides a
+// tie.
 pub fn reconcile(take lines: List<Line>, take receipts: List<Receipt>, timing: Timing) -> Ledger {
+  proved require has_no_repeats(lines)
   claim is_permutation(result.lines, old lines) and is_permutation(result.receipts, old receipts)
   claim result.timing == timing
 
   // Goods that their site booked to the right transfer and product, after they were dispatched, are
   // never written off because an unlogged truck beat its plan.
-  claim if has_no_repeats(result.lines) {
-    every i, line in result.lines {
-      if line.destination().arrived_at is none {
-        result.outcome(i).missing <= unbooked(line, result.receipts)
-      }
+  claim every i, line in result.lines {
+    if line.destination().arrived_at is none {
+      result.outcome(i).missing <= unbooked(line, result.receipts)
     }
   }
 
@@ -28,14 +27,6 @@ pub fn reconcile(take lines: List<Line>, take receipts: List<Receipt>, timing: T
   match_as_booked(edit ledger)
   explain_shortages(edit ledger)
   ledger
-}
-
-spec fn has_no_repeats(lines: [Line]) -> Bool {
-  every i, a in lines {
-    every j, b in lines {
-      if a.transfer == b.transfer and a.product.sku == b.product.sku { i == j }
-    }
-  }
 }
 
 // How many of a line's units its site hasn't booked to that transfer and product since the
@@ -64,21 +55,20 @@ spec fn believes_sites(ledger: Ledger, receipts: [Receipt]) -> Bool {
 
 // Counts each receipt against the line that it names, earliest first, until that line is full.
 fn match_as_booked(edit ledger: Ledger) {
-  claim if has_no_repeats(ledger.lines) { believes_sites(ledger, ledger.receipts) }
+  proved require has_no_repeats(ledger.lines)
+  claim believes_sites(ledger, ledger.receipts)
 
   var lines_by_name = Map<(Text, Text), Size>()
   for index, line in ledger.lines {
-    invariant if has_no_repeats(ledger.lines) {
-      every i in 0..index {
-        lines_by_name.get((ledger.lines[i].transfer, ledger.lines[i].product.sku)) == i
-      }
+    invariant every i in 0..index {
+      lines_by_name.get((ledger.lines[i].transfer, ledger.lines[i].product.sku)) == i
     }
 
     lines_by_name[(line.transfer, line.product.sku)] = index
   }
 
   for index in 0..ledger.receipts.size {
-    invariant if has_no_repeats(ledger.lines) { believes_sites(ledger, ledger.receipts[..index]) }
+    invariant believes_sites(ledger, ledger.receipts[..index])
 
     receipt = ledger.receipts[index]
     transfer = receipt.transfer else continue
