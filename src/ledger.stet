@@ -34,7 +34,7 @@ pub type Ledger {
     m.basis == :as_booked or evidence.could_have_carried(@lines[m.line], @receipts[m.receipt])
   }
 
-spec fn found(matches: [Match], line: Int) -> Int {
+pub spec fn found(matches: [Match], line: Int) -> Int {
   matches.sum(m => if m.line == line { m.quantity } else { 0 })
 }
 
@@ -42,9 +42,11 @@ spec fn found_elsewhere(matches: [Match], line: Int) -> Int {
   matches.sum(m => if m.line == line and m.basis == :wrong_stop { m.quantity } else { 0 })
 }
 
-spec fn used(matches: [Match], receipt: Int) -> Int {
+pub spec fn used(matches: [Match], receipt: Int) -> Int {
   matches.sum(m => if m.receipt == receipt { m.quantity } else { 0 })
 }
+
+pub spec fn Ledger.ordinary_matches(self) -> [Match] { @matches.filter(m => m.basis == :as_booked) }
 
 pub fn Ledger.new(take lines: List<Line>, take receipts: List<Receipt>, timing: Timing) -> Ledger {
   shortages = lines.map(line => line.quantity)

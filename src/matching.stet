@@ -1,7 +1,7 @@
 // Chooses which receipts to count against which dispatched lines.
-import ./evidence { Basis }
+import ./evidence { Basis, is_ordinary }
 import ./freight { Line, Product, Receipt, has_no_repeats }
-import ./ledger { Ledger }
+import ./ledger { Ledger, Match, found, used }
 import ./sharing { Pairing }
 import ./timing { Timing }
 
@@ -17,6 +17,19 @@ pub fn reconcile(take lines: List<Line>, take receipts: List<Receipt>, timing: T
   claim every i, line in result.lines {
     if line.destination().arrived_at is none {
       result.outcome(i).missing <= unbooked(line, result.receipts)
+    }
+  }
+
+  // Ordinary receipts are counted first, and the earliest fill their line.
+  claim is_in_order(result.receipts)
+  claim fills_lines(result.ordinary_matches(), result.lines, result.receipts, timing)
+
+  // No line is short while its own receipt is listed as surplus, or used to explain another's.
+  claim every i, line in result.lines {
+    every r, receipt in result.receipts {
+      if is_ordinary(line, receipt, timing) and result.shortages[i] > 0 {
+        used(result.ordinary_matches(), r) == receipt.quantity
+      }
     }
   }
 
@@ -43,20 +56,36 @@ spec fn unbooked(line: Line, receipts: [Receipt]) -> Int {
   max(line.quantity - booked, 0)
 }
 
-// Wherever a truck is past due and wasn't logged, only what `receipts` didn't book is short.
-spec fn believes_sites(ledger: Ledger, receipts: [Receipt]) -> Bool {
-  every i, line in ledger.lines {
-    stop = line.route.stops[line.to]
-    if stop.arrived_at is none and stop.due_at <= ledger.timing.as_of {
-      ledger.shortages[i] <= unbooked(line, receipts)
-    }
+spec fn is_in_order(receipts: [Receipt]) -> Bool {
+  every j in 0..receipts.size {
+    every i in 0..j { receipts[i].received_at <= receipts[j].received_at }
+  }
+}
+
+// What's left of a line after its ordinary receipts among these.
+spec fn unfilled(line: Line, receipts: [Receipt], timing: Timing) -> Int {
+  filled = receipts.sum(got => if is_ordinary(line, got, timing) { got.quantity } else { 0 })
+  max(line.quantity - filled, 0)
+}
+
+// Each ordinary receipt gives its line all that the receipts before it left room for.
+spec fn fills_lines(matches: [Match], lines: [Line], receipts: [Receipt], timing: Timing) -> Bool {
+  every i, line in lines {
+    found(matches, i) == line.quantity - unfilled(line, receipts, timing)
+      and every r, receipt in receipts {
+        if is_ordinary(line, receipt, timing) {
+          used(matches, r) == min(receipt.quantity, unfilled(line, receipts[..r], timing))
+        }
+      }
   }
 }
 
 // Counts each receipt against the line that it names, earliest first, until that line is full.
 fn match_as_booked(edit ledger: Ledger) {
-  proved require has_no_repeats(ledger.lines)
-  claim believes_sites(ledger, ledger.receipts)
+  proved require has_no_repeats(ledger.lines) and ledger.matches.is_empty()
+  claim ledger.ordinary_matches() == ledger.matches
+  claim fills_lines(ledger.matches, ledger.lines, ledger.receipts, ledger.timing)
+  claim is_past_booking(ledger)
 
   var lines_by_name = Map<(Text, Text), Size>()
   for index, line in ledger.lines {
@@ -68,7 +97,26 @@ fn match_as_booked(edit ledger: Ledger) {
   }
 
   for index in 0..ledger.receipts.size {
-    invariant believes_sites(ledger, ledger.receipts[..index])
+    invariant ledger.ordinary_matches() == ledger.matches
+    invariant every r in index..ledger.receipts.size {
+      ledger.surpluses[r] == ledger.receipts[r].quantity
+    }
+
+    invariant every i, line in ledger.lines {
+      ledger.shortages[i] == unfilled(line, ledger.receipts[..index], ledger.timing)
+    }
+
+    invariant every i, line in ledger.lines {
+      every r in 0..index {
+        if is_ordinary(line, ledger.receipts[r], ledger.timing) {
+          (ledger.shortages[i] == 0 or ledger.surpluses[r] == 0)
+            and ledger.receipts[r].quantity - ledger.surpluses[r] == min(
+              ledger.receipts[r].quantity,
+              unfilled(line, ledger.receipts[..r], ledger.timing),
+            )
+        }
+      }
+    }
 
     receipt = ledger.receipts[index]
     transfer = receipt.transfer else continue
@@ -80,11 +128,27 @@ fn match_as_booked(edit ledger: Ledger) {
   }
 }
 
+// No ordinary match is left to make.
+spec fn is_past_booking(ledger: Ledger) -> Bool {
+  every i, line in ledger.lines {
+    every r, receipt in ledger.receipts {
+      if is_ordinary(line, receipt, ledger.timing) {
+        ledger.shortages[i] == 0 or ledger.surpluses[r] == 0
+      }
+    }
+  }
+}
+
 fn explain_shortages(edit ledger: Ledger) {
+  proved require is_past_booking(ledger)
+  claim ledger.ordinary_matches() == (old ledger).ordinary_matches()
   claim every i in 0..ledger.lines.size { ledger.shortages[i] <= (old ledger).shortages[i] }
 
   pairings = possible_pairings(ledger)
   for index, units in sharing.share(ledger.shortages, ledger.surpluses, pairings) {
+    invariant is_past_booking(ledger)
+    invariant ledger.ordinary_matches() == (old ledger).ordinary_matches()
+
     if units > 0 {
       ledger.settle(pairings[index].shortage, pairings[index].surplus, units)
     }
