@@ -4,12 +4,12 @@
 // and transfer, and a receipt moves goods from the transit account that it names to its site's
 // stock. So a shortage is a balance left in transit, and a surplus is a negative one.
 import ./evidence { Basis }
-import ./freight { Id, Line, Product, Quantity, Receipt }
+import ./freight { Id, Line, Pesos, Product, Quantity, Receipt }
 import ./ledger { Ledger }
 
 pub type Book = transit | stock | loss
 pub data Account { book: Book, site: Id, transfer: Id? }
-pub data Movement { product: Frozen<Product>, from: Account, to: Account }
+pub data Movement { product: Frozen<Product>, value: Pesos, from: Account, to: Account }
 
 pub type Reason = correction(Basis) | write_off
 
@@ -23,9 +23,37 @@ pub data Entry {
 }
 
 // The corrections and then the write-offs, each in the order of the ledger's lines.
-pub fn of(ledger: Ledger) -> List<Entry> { corrections(ledger) + write_offs(ledger) }
+pub fn of(ledger: Ledger) -> List<Entry> {
+  // Each route's write-offs are its missing units, and are worth its loss.
+  claim every route: Text {
+    result.sum(entry => units_written_off(entry, route)) == ledger.missing_on(route)
+      and result.sum(entry => value_written_off(entry, route)) == ledger.loss_on(route)
+  }
+
+  claim every entry in result { is_at_cost(entry) }
+
+  corrections(ledger) + write_offs(ledger)
+}
+
+spec fn units_written_off(entry: Entry, route: Str) -> Int {
+  if entry.reason is :write_off and entry.route == route { entry.quantity } else { 0 }
+}
+
+spec fn value_written_off(entry: Entry, route: Str) -> Int {
+  if entry.reason is :write_off and entry.route == route {
+    entry.movements.sum(m => m.value.units)
+  } else {
+    0
+  }
+}
+
+spec fn is_at_cost(entry: Entry) -> Bool {
+  every m in entry.movements { m.value.units == m.product.unit_cost.units * entry.quantity }
+}
 
 fn corrections(ledger: Ledger) -> List<Entry> {
+  claim every entry in result { entry.reason is :correction(_) and is_at_cost(entry) }
+
   ledger.matches.filter(m => m.basis != :as_booked).map(m => {
     line = ledger.lines[m.line]
     receipt = ledger.receipts[m.receipt]
@@ -34,29 +62,48 @@ fn corrections(ledger: Ledger) -> List<Entry> {
       route: line.route.id,
       receipt: receipt.id,
       quantity: m.quantity,
-      movements: correcting_movements(line, receipt),
+      movements: correcting_movements(line, receipt, m.quantity),
     }
   })
 }
 
-fn correcting_movements(line: Line, receipt: Receipt) -> List<Movement> {
+fn correcting_movements(line: Line, receipt: Receipt, quantity: Quantity) -> List<Movement> {
   sent = account_of(line, :transit)
   booked = Account { book: :transit, site: receipt.site, transfer: receipt.transfer }
   if receipt.product.sku == line.product.sku {
-    return [Movement { product: line.product, from: sent, to: booked }]
+    return [movement(line.product, quantity, sent, booked)]
   }
 
   // The site takes in the variant that was sent, and gives back the one that it booked.
   stock = Account { book: :stock, site: receipt.site, transfer: none }
   [
-    Movement { product: line.product, from: sent, to: stock },
-    Movement { product: receipt.product, from: stock, to: booked },
+    movement(line.product, quantity, sent, stock),
+    movement(receipt.product, quantity, stock, booked),
   ]
 }
 
 fn write_offs(ledger: Ledger) -> List<Entry> {
+  claim every entry in result { is_at_cost(entry) }
+  claim every route: Text {
+    result.sum(entry => units_written_off(entry, route)) == ledger.missing_on(route)
+      and result.sum(entry => value_written_off(entry, route)) == ledger.loss_on(route)
+  }
+
   var entries = List<Entry>()
   for index, line in ledger.lines {
+    invariant every entry in entries { is_at_cost(entry) }
+    invariant every route: Text {
+      entries.sum(entry => units_written_off(entry, route))
+        == range_list(0, index)
+          .sum(i => if ledger.lines[i].route.id == route { ledger.missing(i) } else { 0 })
+    }
+
+    invariant every route: Text {
+      entries.sum(entry => value_written_off(entry, route))
+        == range_list(0, index)
+          .sum(i => if ledger.lines[i].route.id == route { ledger.loss(i) } else { 0 })
+    }
+
     missing = ledger.outcome(index).missing
     if missing == 0 { continue }
     entries.push(Entry {
@@ -65,16 +112,16 @@ fn write_offs(ledger: Ledger) -> List<Entry> {
       receipt: none,
       quantity: missing,
       movements: [
-        Movement {
-          product: line.product,
-          from: account_of(line, :transit),
-          to: account_of(line, :loss),
-        },
+        movement(line.product, missing, account_of(line, :transit), account_of(line, :loss)),
       ],
     })
   }
 
   entries
+}
+
+fn movement(product: Frozen<Product>, quantity: Int, from: Account, to: Account) -> Movement {
+  Movement { product, value: product.unit_cost * quantity, from, to }
 }
 
 fn account_of(line: Line, book: Book) -> Account {

@@ -87,6 +87,8 @@ pub fn Ledger.outcome(self, index: Size) -> Outcome {
     result.in_transit == 0
   }
 
+  claim result.missing == @missing(index)
+
   line = @lines[index]
   shortage = @shortages[index]
   redirected = @redirected[index]
@@ -97,6 +99,29 @@ pub fn Ledger.outcome(self, index: Size) -> Outcome {
     in_transit: shortage - missing,
     missing,
   }
+}
+
+// How many of a line's units are missing.
+pub spec fn Ledger.missing(self, index: Int) -> Int {
+  if 0 <= index < @lines.size and not is_expected(@lines[index], @timing) {
+    @shortages[index]
+  } else {
+    0
+  }
+}
+
+// How many units are missing on a route.
+pub spec fn Ledger.missing_on(self, route: Str) -> Int {
+  range_list(0, @lines.size).sum(i => if @lines[i].route.id == route { @missing(i) } else { 0 })
+}
+
+// What they cost, in centavos.
+pub spec fn Ledger.loss_on(self, route: Str) -> Int {
+  range_list(0, @lines.size).sum(i => if @lines[i].route.id == route { @loss(i) } else { 0 })
+}
+
+pub spec fn Ledger.loss(self, index: Int) -> Int {
+  if 0 <= index < @lines.size { @lines[index].product.unit_cost.units * @missing(index) } else { 0 }
 }
 
 // The goods may yet turn up: their dispatch, or some stop of their truck's, is still to come or was

@@ -36,7 +36,7 @@ fn entries_csv(ledger: Ledger) -> Text {
         entry.receipt else "",
         movement.product.sku,
         "{entry.quantity}",
-        "{movement.product.unit_cost * entry.quantity}",
+        "{movement.value}",
       ]
       out.write_row(cells + account_cells(movement.from) + account_cells(movement.to))
     }
