@@ -3,9 +3,10 @@
 // The books are taken to work like this. A dispatch puts goods in the transit account of its site
 // and transfer, and a receipt moves goods from the transit account that it names to its site's
 // stock. So a shortage is a balance left in transit, and a surplus is a negative one.
+import ./books { as_booked, as_reported, posted, to_correct, to_write_off }
 import ./evidence { Basis }
 import ./freight { Id, Line, Pesos, Product, Quantity, Receipt }
-import ./ledger { Ledger }
+import ./ledger { Ledger, Match }
 
 pub type Book = transit | stock | loss
 pub data Account { book: Book, site: Id, transfer: Id? }
@@ -32,6 +33,16 @@ pub fn of(ledger: Ledger) -> List<Entry> {
 
   claim every entry in result { is_at_cost(entry) }
 
+  // Once they're posted, every account holds what the reports say, of every product.
+  claim every account: Account {
+    every sku: Text {
+      as_booked(ledger, account, sku) + result.sum(entry => posted(entry, account, sku))
+        == as_reported(ledger, account, sku)
+    }
+  } by {
+    books.nothing_else_is_needed(ledger, account, sku)
+  }
+
   corrections(ledger) + write_offs(ledger)
 }
 
@@ -53,18 +64,47 @@ spec fn is_at_cost(entry: Entry) -> Bool {
 
 fn corrections(ledger: Ledger) -> List<Entry> {
   claim every entry in result { entry.reason is :correction(_) and is_at_cost(entry) }
-
-  ledger.matches.filter(m => m.basis != :as_booked).map(m => {
-    line = ledger.lines[m.line]
-    receipt = ledger.receipts[m.receipt]
-    Entry {
-      reason: :correction(m.basis),
-      route: line.route.id,
-      receipt: receipt.id,
-      quantity: m.quantity,
-      movements: correcting_movements(line, receipt, m.quantity),
+  claim every account: Account {
+    every sku: Text {
+      result.sum(entry => posted(entry, account, sku))
+        == ledger.matches.sum(m => to_correct(ledger, m, account, sku))
     }
-  })
+  }
+
+  var entries = List<Entry>()
+  for index, m in ledger.matches {
+    invariant every entry in entries { entry.reason is :correction(_) and is_at_cost(entry) }
+    invariant every account: Account {
+      every sku: Text {
+        entries.sum(entry => posted(entry, account, sku))
+          == ledger.matches[..index].sum(done => to_correct(ledger, done, account, sku))
+      }
+    }
+
+    if m.basis != :as_booked { entries.push(correction(ledger, m)) }
+  }
+
+  entries
+}
+
+fn correction(ledger: Ledger, m: Match) -> Entry {
+  proved require ledger.matches.has(m)
+  claim result.reason == :correction(m.basis) and is_at_cost(result)
+  claim every account: Account {
+    every sku: Text {
+      posted(result, account, sku) == to_correct(ledger, m, account, sku)
+    }
+  }
+
+  line = ledger.lines[m.line]
+  receipt = ledger.receipts[m.receipt]
+  Entry {
+    reason: :correction(m.basis),
+    route: line.route.id,
+    receipt: receipt.id,
+    quantity: m.quantity,
+    movements: correcting_movements(line, receipt, m.quantity),
+  }
 }
 
 fn correcting_movements(line: Line, receipt: Receipt, quantity: Quantity) -> List<Movement> {
@@ -89,8 +129,22 @@ fn write_offs(ledger: Ledger) -> List<Entry> {
       and result.sum(entry => value_written_off(entry, route)) == ledger.loss_on(route)
   }
 
+  claim every account: Account {
+    every sku: Text {
+      result.sum(entry => posted(entry, account, sku))
+        == range_list(0, ledger.lines.size).sum(i => to_write_off(ledger, i, account, sku))
+    }
+  }
+
   var entries = List<Entry>()
   for index, line in ledger.lines {
+    invariant every account: Account {
+      every sku: Text {
+        entries.sum(entry => posted(entry, account, sku))
+          == range_list(0, index).sum(i => to_write_off(ledger, i, account, sku))
+      }
+    }
+
     invariant every entry in entries { is_at_cost(entry) }
     invariant every route: Text {
       entries.sum(entry => units_written_off(entry, route))

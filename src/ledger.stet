@@ -2,6 +2,7 @@
 // and this one makes sure that no choice can lose a unit, count one twice or break a rule.
 import ./evidence { Basis }
 import ./freight { Line, Quantity, Receipt }
+import ./tallies { sum_by_key }
 import ./timing { Timing }
 
 // `line` and `receipt` are positions in the ledger's lists.
@@ -87,7 +88,7 @@ pub fn Ledger.outcome(self, index: Size) -> Outcome {
     result.in_transit == 0
   }
 
-  claim result.missing == @missing(index)
+  claim result.missing == @missing(index) and result.in_transit == @in_transit(index)
 
   line = @lines[index]
   shortage = @shortages[index]
@@ -108,6 +109,10 @@ pub spec fn Ledger.missing(self, index: Int) -> Int {
   } else {
     0
   }
+}
+
+pub spec fn Ledger.in_transit(self, index: Int) -> Int {
+  (@shortages.get(index) else 0) - @missing(index)
 }
 
 // How many units are missing on a route.
@@ -131,4 +136,40 @@ spec fn is_expected(line: Line, timing: Timing) -> Bool {
     timing.as_of - stop.due_at <= timing.grace
       or (stop.arrived_at is some(at) and timing.as_of - at <= timing.grace)
   }
+}
+
+// Any choice of lines is made up of what's matched and what's short.
+pub proof fn lines_add_up(ledger: Ledger, is_chosen: fn(Int) -> Bool) {
+  spec all = range_list(0, ledger.lines.size)
+  claim all.sum(i => if is_chosen(i) { ledger.lines[i].quantity } else { 0 })
+    == all.sum(i => if is_chosen(i) { ledger.shortages[i] } else { 0 })
+      + ledger.matches.sum(m => if is_chosen(m.line) { m.quantity } else { 0 })
+
+  found_by_line(ledger.matches, ledger.lines.size, is_chosen)
+}
+
+// Any choice of receipts is made up of what's matched and what's surplus.
+pub proof fn receipts_add_up(ledger: Ledger, is_chosen: fn(Int) -> Bool) {
+  spec all = range_list(0, ledger.receipts.size)
+  claim all.sum(r => if is_chosen(r) { ledger.receipts[r].quantity } else { 0 })
+    == all.sum(r => if is_chosen(r) { ledger.surpluses[r] } else { 0 })
+      + ledger.matches.sum(m => if is_chosen(m.receipt) { m.quantity } else { 0 })
+
+  used_by_receipt(ledger.matches, ledger.receipts.size, is_chosen)
+}
+
+pub proof fn found_by_line(matches: [Match], count: Int, is_chosen: fn(Int) -> Bool) {
+  require count >= 0, every m in matches { m.line < count }
+  claim matches.sum(m => if is_chosen(m.line) { m.quantity } else { 0 })
+    == range_list(0, count).sum(i => if is_chosen(i) { found(matches, i) } else { 0 })
+
+  sum_by_key(matches, m => m.line, m => m.quantity, count, is_chosen)
+}
+
+pub proof fn used_by_receipt(matches: [Match], count: Int, is_chosen: fn(Int) -> Bool) {
+  require count >= 0, every m in matches { m.receipt < count }
+  claim matches.sum(m => if is_chosen(m.receipt) { m.quantity } else { 0 })
+    == range_list(0, count).sum(r => if is_chosen(r) { used(matches, r) } else { 0 })
+
+  sum_by_key(matches, m => m.receipt, m => m.quantity, count, is_chosen)
 }
