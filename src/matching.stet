@@ -145,7 +145,7 @@ fn explain_shortages(edit ledger: Ledger) {
   claim every i in 0..ledger.lines.size { ledger.shortages[i] <= (old ledger).shortages[i] }
 
   pairings = possible_pairings(ledger)
-  for index, units in sharing.share(ledger.shortages, ledger.surpluses, pairings) {
+  for index, units in sharing.share(ledger.shortages, ledger.surpluses, pairings).units {
     invariant is_past_booking(ledger)
     invariant ledger.ordinary_matches() == (old ledger).ordinary_matches()
 

@@ -3,17 +3,27 @@ fn pair(shortage: Size, surplus: Size, doubt: u32) -> Pairing {
 }
 
 test "a shortage gives up its likeliest surplus if another has no other" {
-  expect share([5, 5], [5, 5], [pair(0, 0, 1), pair(0, 1, 9), pair(1, 0, 9)]) == [0, 5, 5]
+  expect share([5, 5], [5, 5], [pair(0, 0, 1), pair(0, 1, 9), pair(1, 0, 9)]).units == [0, 5, 5]
 }
 
 test "a surplus goes to the likeliest shortage first" {
-  expect share([4, 4], [5], [pair(0, 0, 9), pair(1, 0, 1)]) == [1, 4]
+  expect share([4, 4], [5], [pair(0, 0, 9), pair(1, 0, 1)]).units == [1, 4]
 }
 
 test "the largest quantities can be shared" {
   most = 4_294_967_295
-  expect share([most, most], [most, most], [pair(0, 0, 1), pair(0, 1, 2), pair(1, 0, 3)])
+  expect share([most, most], [most, most], [pair(0, 0, 1), pair(0, 1, 2), pair(1, 0, 3)]).units
     == [0, most, most]
+}
+
+test "the check refuses shares that could explain more, whatever bottleneck comes with them" {
+  pairings = [pair(0, 0, 1), pair(0, 1, 9), pair(1, 0, 9)]
+  bottleneck = Bottleneck {
+    shortages: [each(false, true), each(false, true)],
+    surpluses: [each(false, true), each(false, true)],
+  }
+
+  expect not explains_the_most(Shares { units: [5, 0, 0], bottleneck }, [5, 5], [5, 5], pairings)
 }
 
 type Small = Int where 0 <= it <= 2
@@ -43,7 +53,7 @@ test "no other way explains more, or as much with less doubt" (
     if cost is some(doubt) { pairings.push(pair(at / 3, at % 3, doubt)) }
   }
 
-  shares = share(shortages.map(n => Quantity(n)), surpluses.map(n => Quantity(n)), pairings)
+  shares = share(shortages.map(n => Quantity(n)), surpluses.map(n => Quantity(n)), pairings).units
   var short = shortages.map(n => Int(n)), spare = surpluses.map(n => Int(n)), doubt = 0
   expected = best(short, spare, pairings)
   for at, pairing in pairings {
