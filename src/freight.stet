@@ -47,3 +47,12 @@ pub data Receipt {
   quantity: Quantity,
   received_at: Moment,
 }
+
+// A product is in the same family on a receipt as on a dispatch.
+pub spec fn agree_on_families(lines: [Line], receipts: [Receipt]) -> Bool {
+  every line in lines {
+    every receipt in receipts {
+      if receipt.product.sku == line.product.sku { receipt.product.family == line.product.family }
+    }
+  }
+}

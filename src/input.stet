@@ -1,6 +1,8 @@
 // Reads the four CSV files, and refuses them if they contradict each other.
 import csv
-import ./freight { Id, Line, Pesos, Product, Quantity, Receipt, Route, Stop, has_no_repeats }
+import ./freight {
+  Id, Line, Pesos, Product, Quantity, Receipt, Route, Stop, agree_on_families, has_no_repeats,
+}
 
 pub data Files { products: Text, routes: Text, dispatches: Text, receipts: Text }
 
@@ -19,6 +21,7 @@ pub data Mistake { file: Text, line: Int, message: Text }
 // Rows after `as_of` have to be valid too, but are left out.
 pub fn parse(files: Files, as_of: Moment) -> Records {
   claim if succeeds { has_no_repeats(result.lines) }
+  claim if succeeds { agree_on_families(result.lines, result.receipts) }
   claim if succeeds {
     every line in result.lines { line.dispatched_at <= as_of }
   }
@@ -83,6 +86,10 @@ spec fn is_by_sku(products: Products) -> Bool {
   every sku, product in products { product.sku == sku }
 }
 
+spec fn is_listed(product: Frozen<Product>, products: Products) -> Bool {
+  products.get(product.sku) == product
+}
+
 fn read_products(text: Str) -> Products {
   claim if succeeds { is_by_sku(result) }
 
@@ -145,11 +152,15 @@ DispatchRow is csv.Csv
 fn read_dispatches(text: Str, products: Products, routes: Map<Text, Frozen<Route>>) -> List<Line> {
   proved require is_by_sku(products)
   claim if succeeds { has_no_repeats(result) }
+  claim if succeeds {
+    every line in result { is_listed(line.product, products) }
+  }
 
   var lines = List<Line>(), value: Pesos = 0
   var journeys = Map<Text, (Text, Text, Text)>(), seen = Set<(Text, Text)>()
   each_row<DispatchRow>("dispatches.csv", text, row => {
     invariant has_no_repeats(lines)
+    invariant every line in lines { is_listed(line.product, products) }
     invariant every line in lines { seen.has((line.transfer, line.product.sku)) }
 
     journey = (Text(row.route), Text(row.from), Text(row.to))
@@ -250,6 +261,11 @@ ReceiptRow is csv.Csv
 
 // A receipt's site and transfer may be unknown, since those are the mistakes being looked for.
 fn read_receipts(text: Str, products: Products, lines: [Line]) -> List<Receipt> {
+  proved require is_by_sku(products)
+  claim if succeeds {
+    every receipt in result { is_listed(receipt.product, products) }
+  }
+
   claim if succeeds {
     every receipt in result { knows_truck(receipt, lines) }
   }
@@ -266,6 +282,7 @@ fn read_receipts(text: Str, products: Products, lines: [Line]) -> List<Receipt> 
 
   var receipts = List<Receipt>(), value: Pesos = 0, seen = Set<(Text, Text, Text)>()
   each_row<ReceiptRow>("receipts.csv", text, row => {
+    invariant every receipt in receipts { is_listed(receipt.product, products) }
     invariant every receipt in receipts { knows_truck(receipt, lines) }
 
     if not seen.add((row.site, row.receipt, row.sku)) {

@@ -1,6 +1,6 @@
 // Chooses which receipts to count against which dispatched lines.
 import ./evidence { Basis, is_ordinary }
-import ./freight { Line, Product, Receipt, has_no_repeats }
+import ./freight { Line, Product, Receipt, agree_on_families, has_no_repeats }
 import ./ledger { Ledger, Match, found, used }
 import ./sharing { Pairing }
 import ./timing { Timing }
@@ -8,7 +8,7 @@ import ./timing { Timing }
 // The lines and receipts are sorted here, so that the order of the input's rows never decides a
 // tie.
 pub fn reconcile(take lines: List<Line>, take receipts: List<Receipt>, timing: Timing) -> Ledger {
-  proved require has_no_repeats(lines)
+  proved require has_no_repeats(lines) and agree_on_families(lines, receipts)
   claim is_permutation(result.lines, old lines) and is_permutation(result.receipts, old receipts)
   claim result.timing == timing
 
@@ -140,7 +140,7 @@ spec fn is_past_booking(ledger: Ledger) -> Bool {
 }
 
 fn explain_shortages(edit ledger: Ledger) {
-  proved require is_past_booking(ledger)
+  proved require is_searchable(ledger) and is_past_booking(ledger)
   claim ledger.ordinary_matches() == (old ledger).ordinary_matches()
   claim every i in 0..ledger.lines.size { ledger.shortages[i] <= (old ledger).shortages[i] }
 
@@ -155,12 +155,49 @@ fn explain_shortages(edit ledger: Ledger) {
   }
 }
 
+spec fn is_searchable(ledger: Ledger) -> Bool {
+  is_in_order(ledger.receipts) and agree_on_families(ledger.lines, ledger.receipts)
+}
+
+// The receipt has a surplus, which may be the line's goods after some mistake.
+spec fn may_explain(ledger: Ledger, line: Line, r: Int) -> Bool {
+  0 <= r < ledger.receipts.size and ledger.surpluses[r] > 0 and any why: Basis {
+    evidence.explains(why, line, ledger.receipts[r], ledger.timing)
+  }
+}
+
+spec fn has_pairing(pairings: [Pairing], shortage: Int, surplus: Int) -> Bool {
+  any pairing in pairings { pairing.shortage == shortage and pairing.surplus == surplus }
+}
+
+// Among the first `count` lines, no shortage lacks a pairing with a surplus that may explain it.
+spec fn overlooks_nothing(pairings: [Pairing], ledger: Ledger, count: Int) -> Bool {
+  every i, line in ledger.lines {
+    every r in 0..ledger.receipts.size {
+      if i < count and ledger.shortages[i] > 0 and may_explain(ledger, line, r) {
+        has_pairing(pairings, i, r)
+      }
+    }
+  }
+}
+
 fn possible_pairings(ledger: Ledger) -> List<Pairing> {
+  proved require is_searchable(ledger)
+  claim overlooks_nothing(result, ledger, ledger.lines.size)
+
   surpluses = SurplusIndex.new(ledger)
   var pairings = List<Pairing>()
   for shortage, line in ledger.lines {
+    invariant overlooks_nothing(pairings, ledger, shortage)
+
     if ledger.shortages[shortage] == 0 { continue }
-    for surplus in surpluses.near(line, ledger) {
+    nearby = surpluses.near(line, ledger)
+    for at, surplus in nearby {
+      invariant overlooks_nothing(pairings, ledger, shortage)
+      invariant every done in 0..at {
+        if may_explain(ledger, line, nearby[done]) { has_pairing(pairings, shortage, nearby[done]) }
+      }
+
       receipt = ledger.receipts[surplus]
       basis = evidence.basis(line, receipt, ledger.timing) else continue
       is_same_amount = ledger.shortages[shortage] == ledger.surpluses[surplus]
@@ -208,9 +245,31 @@ type SurplusIndex {
   by_transfer: Map<(Text, Kind), List<Size>> = Map(),
 }
 
+// Each surplus among the first `count` receipts is listed, and each site's are in order.
+spec fn SurplusIndex.lists(self, ledger: Ledger, count: Int) -> Bool {
+  (every r, receipt in ledger.receipts {
+    if r < count and ledger.surpluses[r] > 0 {
+      (@by_site.get((receipt.site, kind(receipt.product))) is some(here) and here.has(r))
+        and if receipt.transfer is some(transfer) {
+          @by_transfer.get((transfer, kind(receipt.product))) is some(named) and named.has(r)
+        }
+    }
+  }) and every _, here in @by_site { is_rising(here, count) }
+}
+
+spec fn is_rising(positions: [Size], limit: Int) -> Bool {
+  every j, position in positions {
+    position < limit and every i in 0..j { positions[i] < position }
+  }
+}
+
 fn SurplusIndex.new(ledger: Ledger) -> SurplusIndex {
+  claim result.lists(ledger, ledger.receipts.size)
+
   var index = SurplusIndex {}
   for at, receipt in ledger.receipts {
+    invariant index.lists(ledger, at)
+
     if ledger.surpluses[at] == 0 { continue }
     index.by_site.get_or_insert((receipt.site, kind(receipt.product)), []).push(at)
     if receipt.transfer is some(transfer) {
@@ -224,20 +283,54 @@ fn SurplusIndex.new(ledger: Ledger) -> SurplusIndex {
 // The surpluses that are worth asking `evidence.basis` about: those that name the line's transfer,
 // and those entered within the grace period of a stop that the truck made with the goods.
 fn SurplusIndex.near(self, line: Line, ledger: Ledger) -> List<Size> {
+  proved require @lists(ledger, ledger.receipts.size)
+  proved require is_searchable(ledger) and ledger.lines.has(line)
+  claim every r in 0..ledger.receipts.size {
+    if may_explain(ledger, line, r) { result.has(r) }
+  }
+
   var nearby = List<Size>()
   if @by_transfer.get((line.transfer, kind(line.product))) is some(named) { nearby.extend(named) }
 
-  for stop in line.route.stops[line.from + 1..] {
+  for index in line.from + 1..line.route.stops.size {
+    invariant every r, receipt in ledger.receipts {
+      if ledger.surpluses[r] > 0 and kind(receipt.product) == kind(line.product) {
+        if receipt.transfer == line.transfer { nearby.has(r) }
+      }
+    }
+
+    invariant every r, receipt in ledger.receipts {
+      every done in 0..index {
+        if ledger.surpluses[r] > 0 and kind(receipt.product) == kind(line.product) {
+          if evidence.brought_goods(line, done, receipt) is some(at)
+              and receipt.received_at - at <= ledger.timing.grace {
+            nearby.has(r)
+          }
+        }
+      }
+    }
+
+    stop = line.route.stops[index]
     arrived = stop.arrived_at else continue
     here = @by_site.get((stop.site, kind(line.product))) else continue
-    start = here.partition_point(at => ledger.receipts[at].received_at < arrived)
-    end = here.partition_point(
-      at => ledger.receipts[at].received_at - arrived <= ledger.timing.grace
-    )
-    nearby.extend(here[start..end])
+    nearby.extend(within_grace(here, arrived, ledger))
   }
 
   nearby.sort()
   nearby.dedup()
   nearby
+}
+
+// Those of the receipts at these positions that were entered within the grace period of an arrival.
+fn within_grace(positions: [Size], arrived: Moment, ledger: Ledger) -> [Size] {
+  proved require is_rising(positions, ledger.receipts.size) and is_in_order(ledger.receipts)
+  claim every r in positions {
+    if 0s <= ledger.receipts[r].received_at - arrived <= ledger.timing.grace { result.has(r) }
+  }
+
+  start = positions.partition_point(at => ledger.receipts[at].received_at < arrived)
+  end = positions.partition_point(
+    at => ledger.receipts[at].received_at - arrived <= ledger.timing.grace
+  )
+  positions[start..end]
 }
