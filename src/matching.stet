@@ -1,8 +1,8 @@
 // Chooses which receipts to count against which dispatched lines.
 import ./evidence { Basis, is_ordinary }
 import ./freight { Line, Product, Receipt, agree_on_families, has_no_repeats }
-import ./ledger { Ledger, Match, found, used }
-import ./sharing { Pairing }
+import ./ledger { Ledger, Match, found, found_by_line, used, used_by_receipt }
+import ./sharing { Bottleneck, Pairing, is_marked }
 import ./timing { Timing }
 
 // The lines and receipts are sorted here, so that the order of the input's rows never decides a
@@ -31,6 +31,11 @@ pub fn reconcile(take lines: List<Line>, take receipts: List<Receipt>, timing: T
         used(result.ordinary_matches(), r) == receipt.quantity
       }
     }
+  }
+
+  // No other way to share out the surpluses explains more units.
+  claim every rival: List<Match> {
+    if is_allowed(rival, result) { rival.sum(m => m.quantity) <= explained(result) }
   }
 
   lines.sort_by(line => (line.route.id[..], line.to, line.transfer[..], line.product.sku[..]))
@@ -78,6 +83,29 @@ spec fn fills_lines(matches: [Match], lines: [Line], receipts: [Receipt], timing
         }
       }
   }
+}
+
+// These corrections follow the rule, and only use what the ledger's ordinary matches left over.
+spec fn is_allowed(corrections: [Match], ledger: Ledger) -> Bool {
+  ordinary = ledger.ordinary_matches()
+  (every m in corrections {
+    m.line < ledger.lines.size
+      and m.receipt < ledger.receipts.size
+      and evidence.explains(
+        m.basis,
+        ledger.lines[m.line],
+        ledger.receipts[m.receipt],
+        ledger.timing,
+      )
+  })
+    and (every i, line in ledger.lines {
+      found(ordinary, i) + found(corrections, i) <= line.quantity
+    })
+    and every r, got in ledger.receipts { used(ordinary, r) + used(corrections, r) <= got.quantity }
+}
+
+spec fn explained(ledger: Ledger) -> Int {
+  ledger.matches.sum(m => if m.basis == :as_booked { 0 } else { m.quantity })
 }
 
 // Counts each receipt against the line that it names, earliest first, until that line is full.
@@ -141,18 +169,55 @@ spec fn is_past_booking(ledger: Ledger) -> Bool {
 
 fn explain_shortages(edit ledger: Ledger) {
   proved require is_searchable(ledger) and is_past_booking(ledger)
+  proved require ledger.ordinary_matches() == ledger.matches
   claim ledger.ordinary_matches() == (old ledger).ordinary_matches()
   claim every i in 0..ledger.lines.size { ledger.shortages[i] <= (old ledger).shortages[i] }
+  claim every rival: List<Match> {
+    if is_allowed(rival, old ledger) { rival.sum(m => m.quantity) <= explained(ledger) }
+  }
 
   pairings = possible_pairings(ledger)
-  for index, units in sharing.share(ledger.shortages, ledger.surpluses, pairings).units {
+  shares = sharing.share(ledger.shortages, ledger.surpluses, pairings)
+  prove every rival: List<Match> {
+    if is_allowed(rival, ledger) { rival.sum(m => m.quantity) <= shares.units.sum() }
+  } by {
+    is_held_to_bottleneck(rival, ledger, pairings, shares.bottleneck)
+  }
+
+  for index, units in shares.units {
     invariant is_past_booking(ledger)
     invariant ledger.ordinary_matches() == (old ledger).ordinary_matches()
+    invariant explained(ledger) >= shares.units[..index].sum()
 
     if units > 0 {
       ledger.settle(pairings[index].shortage, pairings[index].surplus, units)
     }
   }
+}
+
+// Each unit that's explained uses up a unit of the bottleneck, on one side or the other.
+proof fn is_held_to_bottleneck(
+  rival: [Match],
+  ledger: Ledger,
+  pairings: [Pairing],
+  bottleneck: Bottleneck,
+) {
+  require is_allowed(rival, ledger), ledger.ordinary_matches() == ledger.matches
+  require overlooks_nothing(pairings, ledger, ledger.lines.size)
+  require every pairing in pairings { bottleneck.has(pairing.shortage, pairing.surplus) }
+  claim rival.sum(m => m.quantity) <= bottleneck.units(ledger.shortages, ledger.surpluses)
+
+  prove every m in rival {
+    m.quantity <= found(rival, m.line) and m.quantity <= used(rival, m.receipt)
+  }
+
+  prove every m in rival { m.quantity == 0 or bottleneck.has(m.line, m.receipt) }
+  prove rival.sum(m => m.quantity)
+    <= rival.sum(m => if is_marked(bottleneck.shortages, m.line) { m.quantity } else { 0 })
+      + rival.sum(m => if is_marked(bottleneck.surpluses, m.receipt) { m.quantity } else { 0 })
+
+  found_by_line(rival, ledger.lines.size, i => is_marked(bottleneck.shortages, i))
+  used_by_receipt(rival, ledger.receipts.size, r => is_marked(bottleneck.surpluses, r))
 }
 
 spec fn is_searchable(ledger: Ledger) -> Bool {
