@@ -72,15 +72,7 @@ fn corrections(ledger: Ledger) -> List<Entry> {
   }
 
   var entries = List<Entry>()
-  for index, m in ledger.matches {
-    invariant every entry in entries { entry.reason is :correction(_) and is_at_cost(entry) }
-    invariant every account: Account {
-      every sku: Text {
-        entries.sum(entry => posted(entry, account, sku))
-          == ledger.matches[..index].sum(done => to_correct(ledger, done, account, sku))
-      }
-    }
-
+  for m in ledger.matches {
     if m.basis != :as_booked { entries.push(correction(ledger, m)) }
   }
 

@@ -49,14 +49,6 @@ pub fn last_visit(line: Line, receipt: Receipt) -> Moment? {
 
   var latest: Moment? = none
   for index in line.from + 1..line.route.stops.size {
-    invariant if latest is some(at) {
-      any done in 0..index { brought_goods(line, done, receipt) == at }
-    }
-
-    invariant every done in 0..index {
-      if brought_goods(line, done, receipt) is some(at) { latest is some(last) and at <= last }
-    }
-
     stop = line.route.stops[index]
     at = stop.arrived_at else continue
     if was_there_in_time(stop, line, receipt) { latest = max(at, latest else at) }

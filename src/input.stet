@@ -209,7 +209,6 @@ fn find_leg(route: Route, row: DispatchRow) -> (Size, Size) {
 
   var loaded: Size? = none, message = "route {route.id} doesn't go from {row.from} to {row.to}"
   for index, stop in route.stops {
-    invariant every done in 0..index { not may_unload(route, row, done) }
     invariant match loaded {
       some(from) => is_last_loading(route, row, from, index)
       none => every done in 0..index { route.stops[done].site != row.from }

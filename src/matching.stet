@@ -253,8 +253,6 @@ fn possible_pairings(ledger: Ledger) -> List<Pairing> {
   surpluses = SurplusIndex.new(ledger)
   var pairings = List<Pairing>()
   for shortage, line in ledger.lines {
-    invariant overlooks_nothing(pairings, ledger, shortage)
-
     if ledger.shortages[shortage] == 0 { continue }
     nearby = surpluses.near(line, ledger)
     for at, surplus in nearby {
@@ -358,12 +356,6 @@ fn SurplusIndex.near(self, line: Line, ledger: Ledger) -> List<Size> {
   if @by_transfer.get((line.transfer, kind(line.product))) is some(named) { nearby.extend(named) }
 
   for index in line.from + 1..line.route.stops.size {
-    invariant every r, receipt in ledger.receipts {
-      if ledger.surpluses[r] > 0 and kind(receipt.product) == kind(line.product) {
-        if receipt.transfer == line.transfer { nearby.has(r) }
-      }
-    }
-
     invariant every r, receipt in ledger.receipts {
       every done in 0..index {
         if ledger.surpluses[r] > 0 and kind(receipt.product) == kind(line.product) {

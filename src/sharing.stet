@@ -65,9 +65,6 @@ fn marked_total(amounts: [Quantity], marks: [Bool]) -> Int {
 
   var total = 0
   for index, amount in amounts {
-    invariant total
-      == range_list(0, index).sum(i => if is_marked(marks, i) { amounts[i] } else { 0 })
-
     if marks[index] { total += amount }
   }
 

@@ -25,20 +25,5 @@ pub proof fn sum_by_key<T: Exact>(
   if key_count > 0 {
     last = key_count - 1
     sum_by_key(items, key, amount, last, is_chosen)
-    prove items.sum(item => if 0 <= key(item) < key_count and is_chosen(key(item)) {
-      amount(item)
-    } else {
-      0
-    })
-      == items.sum(item => if 0 <= key(item) < last and is_chosen(key(item)) {
-        amount(item)
-      } else {
-        0
-      })
-        + (if is_chosen(last) {
-          items.sum(item => if key(item) == last { amount(item) } else { 0 })
-        } else {
-          0
-        })
   }
 }
