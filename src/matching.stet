@@ -1,7 +1,8 @@
 // Chooses which receipts to count against which dispatched lines.
 import ./evidence { Basis, is_ordinary }
-import ./freight { Line, Product, Receipt, agree_on_families, has_no_repeats }
+import ./freight { Line, Receipt, agree_on_families, has_no_repeats }
 import ./ledger { Ledger, Match, found, found_by_line, used, used_by_receipt }
+import ./search { SurplusIndex, is_in_order, is_searchable, may_explain }
 import ./sharing { Bottleneck, Pairing, is_marked }
 import ./timing { Timing }
 
@@ -59,12 +60,6 @@ spec fn unbooked(line: Line, receipts: [Receipt]) -> Int {
   })
 
   max(line.quantity - booked, 0)
-}
-
-spec fn is_in_order(receipts: [Receipt]) -> Bool {
-  every j in 0..receipts.size {
-    every i in 0..j { receipts[i].received_at <= receipts[j].received_at }
-  }
 }
 
 // What's left of a line after its ordinary receipts among these.
@@ -220,17 +215,6 @@ proof fn is_held_to_bottleneck(
   used_by_receipt(rival, ledger.receipts.size, r => is_marked(bottleneck.surpluses, r))
 }
 
-spec fn is_searchable(ledger: Ledger) -> Bool {
-  is_in_order(ledger.receipts) and agree_on_families(ledger.lines, ledger.receipts)
-}
-
-// The receipt has a surplus, which may be the line's goods after some mistake.
-spec fn may_explain(ledger: Ledger, line: Line, r: Int) -> Bool {
-  0 <= r < ledger.receipts.size and ledger.surpluses[r] > 0 and any why: Basis {
-    evidence.explains(why, line, ledger.receipts[r], ledger.timing)
-  }
-}
-
 spec fn has_pairing(pairings: [Pairing], shortage: Int, surplus: Int) -> Bool {
   any pairing in pairings { pairing.shortage == shortage and pairing.surplus == surplus }
 }
@@ -293,101 +277,4 @@ fn doubt(line: Line, receipt: Receipt, basis: Basis, is_same_amount: Bool) -> u3
     + (if receipt.transfer == line.transfer { 0 } else { 2 })
     + (if is_same_amount { 0 } else { 1 })
   steps * (week_in_minutes + 1) + wait
-}
-
-// Products that could be mistaken for each other have the same Kind.
-type Kind = family(Text) | alone(Text)
-
-fn kind(product: Product) -> Kind {
-  if product.family is some(family) { :family(family) } else { :alone(product.sku) }
-}
-
-// The positions of the receipts that have a surplus, in order of time.
-type SurplusIndex {
-  by_site: Map<(Text, Kind), List<Size>> = Map(),
-  by_transfer: Map<(Text, Kind), List<Size>> = Map(),
-}
-
-// Each surplus among the first `count` receipts is listed, and each site's are in order.
-spec fn SurplusIndex.lists(self, ledger: Ledger, count: Int) -> Bool {
-  (every r, receipt in ledger.receipts {
-    if r < count and ledger.surpluses[r] > 0 {
-      (@by_site.get((receipt.site, kind(receipt.product))) is some(here) and here.has(r))
-        and if receipt.transfer is some(transfer) {
-          @by_transfer.get((transfer, kind(receipt.product))) is some(named) and named.has(r)
-        }
-    }
-  }) and every _, here in @by_site { is_rising(here, count) }
-}
-
-spec fn is_rising(positions: [Size], limit: Int) -> Bool {
-  every j, position in positions {
-    position < limit and every i in 0..j { positions[i] < position }
-  }
-}
-
-fn SurplusIndex.new(ledger: Ledger) -> SurplusIndex {
-  claim result.lists(ledger, ledger.receipts.size)
-
-  var index = SurplusIndex {}
-  for at, receipt in ledger.receipts {
-    invariant index.lists(ledger, at)
-
-    if ledger.surpluses[at] == 0 { continue }
-    index.by_site.get_or_insert((receipt.site, kind(receipt.product)), []).push(at)
-    if receipt.transfer is some(transfer) {
-      index.by_transfer.get_or_insert((transfer, kind(receipt.product)), []).push(at)
-    }
-  }
-
-  index
-}
-
-// The surpluses that are worth asking `evidence.basis` about: those that name the line's transfer,
-// and those entered within the grace period of a stop that the truck made with the goods.
-fn SurplusIndex.near(self, line: Line, ledger: Ledger) -> List<Size> {
-  proved require @lists(ledger, ledger.receipts.size)
-  proved require is_searchable(ledger) and ledger.lines.has(line)
-  claim every r in 0..ledger.receipts.size {
-    if may_explain(ledger, line, r) { result.has(r) }
-  }
-
-  var nearby = List<Size>()
-  if @by_transfer.get((line.transfer, kind(line.product))) is some(named) { nearby.extend(named) }
-
-  for index in line.from + 1..line.route.stops.size {
-    invariant every r, receipt in ledger.receipts {
-      every done in 0..index {
-        if ledger.surpluses[r] > 0 and kind(receipt.product) == kind(line.product) {
-          if evidence.brought_goods(line, done, receipt) is some(at)
-              and receipt.received_at - at <= ledger.timing.grace {
-            nearby.has(r)
-          }
-        }
-      }
-    }
-
-    stop = line.route.stops[index]
-    arrived = stop.arrived_at else continue
-    here = @by_site.get((stop.site, kind(line.product))) else continue
-    nearby.extend(within_grace(here, arrived, ledger))
-  }
-
-  nearby.sort()
-  nearby.dedup()
-  nearby
-}
-
-// Those of the receipts at these positions that were entered within the grace period of an arrival.
-fn within_grace(positions: [Size], arrived: Moment, ledger: Ledger) -> [Size] {
-  proved require is_rising(positions, ledger.receipts.size) and is_in_order(ledger.receipts)
-  claim every r in positions {
-    if 0s <= ledger.receipts[r].received_at - arrived <= ledger.timing.grace { result.has(r) }
-  }
-
-  start = positions.partition_point(at => ledger.receipts[at].received_at < arrived)
-  end = positions.partition_point(
-    at => ledger.receipts[at].received_at - arrived <= ledger.timing.grace
-  )
-  positions[start..end]
 }
