@@ -16,7 +16,7 @@ pub fn reconcile(take lines: List<Line>, take receipts: List<Receipt>, timing: T
   // Goods that their site booked to the right transfer and product, after they were dispatched, are
   // never written off because an unlogged truck beat its plan.
   claim every i, line in result.lines {
-    if line.destination().arrived_at is none {
+    if line.route.stops[line.to].arrived_at is none {
       result.outcome(i).missing <= unbooked(line, result.receipts)
     }
   }

@@ -108,7 +108,7 @@ pub fn SurplusIndex.near(self, line: Line, ledger: Ledger) -> List<Size> {
 fn within_grace(positions: [Size], arrived: Moment, ledger: Ledger) -> [Size] {
   proved require is_rising(positions, ledger.receipts.size) and is_in_order(ledger.receipts)
   claim every r in positions {
-    if 0s <= ledger.receipts[r].received_at - arrived <= ledger.timing.grace { result.has(r) }
+    result.has(r) == (0s <= ledger.receipts[r].received_at - arrived <= ledger.timing.grace)
   }
 
   start = positions.partition_point(at => ledger.receipts[at].received_at < arrived)
