@@ -1,7 +1,10 @@
 # Notes
 
 ## Open questions about the spec
-None.
+- If a route visits a site twice and the first visit isn't logged, should a later stop's log show that
+  the truck had already been there? Today it doesn't, so a dispatch for the second run is taken to be
+  unloaded at the first visit. It's then overdue sooner and `--early` doesn't hold its receipt back,
+  though it still isn't written off until the whole route is over.
 
 ## Rules that must always hold
 1. Every dispatched unit ends up as received, redirected, in transit or missing, exactly once.

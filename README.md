@@ -69,9 +69,9 @@ the goods and before the receipt was entered, and one of these mistakes fits:
 | `wrong_transfer` | the same product at the right site, booked to another transfer or to none | received |
 
 Unless it names the short transfer, the surplus also has to be entered within the grace period of the
-truck's visit, and the shortage has to be overdue. Surpluses are shared out to explain as many units
-as possible. What's still short is in transit until the grace period has passed for every stop on its
-route, and then it's missing. [NOTES.md](NOTES.md) has the finer points.
+truck's latest visit, and the shortage has to be overdue. Surpluses are shared out to explain as many
+units as possible. What's still short is in transit until the grace period has passed for every stop on
+its route, and then it's missing. [NOTES.md](NOTES.md) has the finer points.
 
 ## Output
 | File | Holds |
@@ -90,27 +90,51 @@ surplus's, a variant takes two rows that swap the products in stock, and a write
 route's entries once, after its grace period. If a later run changes them, reverse the old ones.
 
 ## What's proved, and what's tested
+The proofs start at the rows that were read from the files, and end at the figures and entries that are
+handed to the reports. They cover every run that finishes. The numbers are those of the rules in
+[NOTES.md](NOTES.md).
+
 Proved for every input:
 - Each dispatched unit is counted as received, redirected, in transit or missing exactly once, for
-  each row and in the routes' totals.
-- No unit on a receipt is used twice.
-- The rule for a match accepts a surplus only if the truck could have carried the goods there in
-  time, and never accepts an unrelated product.
+  each row and in the routes' totals (1). No unit on a receipt is used twice (2).
+- The rule for a match accepts just the receipts and surpluses that "How it matches" and NOTES.md
+  describe, with `--early` and the grace period, and names the right mistake. So it accepts a surplus
+  only if the truck could have carried the goods there in time (3), and never an unrelated product.
 - A row's goods are never counted as missing while their dispatch, or any stop on their route, is
-  still to come or within the grace period. After that, they're never left in transit.
+  still to come or within the grace period (4). After that, they're never left in transit. Nothing is
+  reconciled for an `--as-of` that's ahead of the clock.
+- A row is filled by its own ordinary receipts first, earliest first, and only what's over can explain
+  another shortage (5).
+- The search finds every surplus that the rule would let explain a shortage.
+- Posting the entries leaves each transit, stock and loss account with the units of each product that
+  the outcomes and surpluses call for (7). This takes the books to work as "Output" says.
+- A route's write-offs add up to its missing units. They're worth its loss in pesos, which is what those
+  units cost. Every entry is valued at its product's cost.
 - At a stop with no logged arrival, goods that the site booked to the right transfer and product, at
-  or after their dispatch, are never counted as missing. This assumes that no transfer lists a product
-  twice. Refusing a file that does is only tested.
+  or after their dispatch, are never counted as missing (8).
+- No transfer that lists a product twice, and no row after `--as-of`, reaches the matching. A receipt is
+  only tied to the truck of a dispatch that does.
+- The rule that picks a dispatch's two stops picks the visits that NOTES.md gives.
 
-The search for explanations isn't proved. Each match that it proposes is checked at run time against
-the rule for a match and the units that are left, and a bad one would stop the program before it wrote
-anything.
+Checked on every run, since the sharing out of surpluses isn't proved. A failed check would stop the
+program before it wrote anything:
+- Each match that's proposed fits the rule for a match, and the units that are left.
+- No other way to share out the surpluses would explain more units (6). It's proved that this check is
+  enough, and only tested that the sharing passes it.
 
 Only tested:
-- Reading the files, leaving out later rows, the amounts in pesos, and writing the entries and reports.
-- That ordinary receipts are matched first, that as many units as possible are explained, and that
-  the entries balance the books. These are compared with a slow model on generated networks.
+- Reading the files: that each row up to `--as-of` is kept with the values that it has, and that valid
+  files are accepted. So is the passing on of the options.
+- Writing the figures into the four reports and the summary, the summary's own sums, and the value of the
+  surpluses.
+- That received, redirected and in-transit units are totaled under the right route, and that a
+  correction has the right route, receipt and reason on it.
+- Which explanation is preferred, among those that explain as many units, and that the order of the rows
+  doesn't matter.
 - That the reports appear whole or not at all, through kills, power cuts and two runs at once.
+
+The whole command is also compared with a slow model on generated networks. They have repeated sites,
+stops that are unlogged or out of turn, rows after `--as-of`, and varied `--grace` and `--early`.
 
 A year with 1.2 million dispatched rows takes about 5 seconds and 700 MB. Shortages that compete for
 the same surpluses cost more, by the square of their number: 18,000 of one product among ten sites
