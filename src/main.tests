@@ -310,3 +310,19 @@ test "a receipt that's booked to another truck is believed once that one is due"
     expect findings(saturday) == "0 0 0 0"
   })
 }
+
+// Trucks that call at a site twice, or take their stops out of turn.
+
+test "a delivery on another of the truck's visits is received" with scenarios {
+  with_tool(() => {
+    // The driver put off the morning's call at LEON, and unloaded on the afternoon's.
+    stops: List<Text> = [
+      leaves_cdmx,
+      "R1,2,LEON,{monday("11:00")},{monday("23:00")}",
+      "R1,3,LEON,{monday("15:00")},{monday(each("15:00", "17:00"))}",
+    ]
+    write_network(stops, [oil_for_leon], [oil_at_leon])
+    expect totals(friday) == "100 100 0 0 0 0.00"
+    expect findings(friday) == "0 0 0 0"
+  })
+}
