@@ -108,6 +108,11 @@ pub fn basis(line: Line, receipt: Receipt, timing: Timing) -> Basis? {
     if arrived <= receipt.received_at { result == :as_booked }
   }
 
+  // That holds for any visit on which the truck could have brought them.
+  claim if is_booked_to(line, receipt) and could_have_carried(line, receipt) {
+    result == :as_booked
+  }
+
   // Everything that the rules accept is accepted, for the right reason, and nothing else is.
   claim (result == :as_booked) == is_ordinary(line, receipt, timing)
   claim every why: Basis {

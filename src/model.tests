@@ -48,6 +48,16 @@ fn loading(world: World, sent: Sent) -> Visit {
     else panic("the route can carry the dispatch")
 }
 
+// When the truck was logged at a site with these goods on board.
+fn arrivals_with(world: World, sent: Sent, site: Str) -> List<Int> {
+  origin = loading(world, sent)
+  loaded = max(sent.at, origin.arrived else sent.at)
+  world.stops(sent.route)
+    .filter(stop => stop.site == site and stop.number > origin.number)
+    .filter_map(stop => stop.arrived)
+    .filter(arrived => loaded <= arrived)
+}
+
 fn is_straightforward(world: World, sent: Sent, got: Got) -> Bool {
   if got.transfer != sent.transfer or got.site != sent.to or got.sku != sent.sku { return false }
   stop = unloading(world, sent)
@@ -57,7 +67,8 @@ fn is_straightforward(world: World, sent: Sent, got: Got) -> Bool {
     none => stop.due - world.early
   }
 
-  got.at >= max(sent.at, earliest)
+  had_come = arrivals_with(world, sent, sent.to).any(arrived => got.at >= arrived - world.early)
+  got.at >= sent.at and (got.at >= earliest or had_come)
 }
 
 // The last hour at which a stop's receipts for these goods can still be on time.
@@ -66,12 +77,7 @@ fn deadline(world: World, sent: Sent, stop: Visit) -> Int {
 }
 
 fn explanation(world: World, sent: Sent, got: Got) -> Text? {
-  origin = loading(world, sent)
-  loaded = max(sent.at, origin.arrived else sent.at)
-  arrivals = world.stops(sent.route)
-    .filter(stop => stop.site == got.site and stop.number > origin.number)
-    .filter_map(stop => stop.arrived)
-    .filter(arrived => loaded <= arrived <= got.at)
+  arrivals = arrivals_with(world, sent, got.site).filter(arrived => arrived <= got.at)
   if arrivals.is_empty() { return none }
 
   is_named = got.transfer == sent.transfer
