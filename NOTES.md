@@ -43,6 +43,8 @@
 - If a route visits a site twice, a dispatch is unloaded at the first visit that the truck hadn't
   already made, and loaded at the last visit to its origin before that. Goods that come back to their
   origin on a round trip are redirected. A surplus there before the truck is back explains nothing.
+- A receipt that agrees with its dispatch also counts after any other logged visit to its site with the
+  goods on board, or up to `--early` before one. The dispatch's own stop still sets the deadline.
 - A surplus's grace period runs from the truck's latest visit before the receipt, by the log's times
   and not the stops' order.
 - Redirected goods stay where they were found. No entry sends them on.

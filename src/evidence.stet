@@ -17,7 +17,7 @@ pub fn agrees(line: Line, receipt: Receipt, timing: Timing) -> Bool {
     and receipt.site == stop.site
     and receipt.product.sku == line.product.sku
     and receipt.received_at >= line.dispatched_at
-    and not is_ahead_of_truck(receipt, stop, timing)
+    and (not is_ahead_of_truck(receipt, stop, timing) or follows_a_visit(line, receipt, timing))
 }
 
 // A plan isn't evidence that the truck hadn't come, so it stands in for a log only until it's due.
@@ -26,14 +26,30 @@ fn is_ahead_of_truck(receipt: Receipt, stop: Stop, timing: Timing) -> Bool {
   (stop.arrived_at else stop.due_at) - receipt.received_at > timing.early
 }
 
-// Whether the truck is logged at this stop, at the receipt's site, between loading the goods and
-// the receipt. The times matter as well as the order, since a driver may take the stops out of
-// turn.
-fn was_there_in_time(stop: Stop, line: Line, receipt: Receipt) -> Bool {
-  stop.site == receipt.site
-    and stop.arrived_at is some(at)
-    and line.dispatched_at <= at <= receipt.received_at
-    and (line.origin().arrived_at is not some(loaded) or loaded <= at)
+// A truck that calls at a site twice may unload on either visit.
+fn follows_a_visit(line: Line, receipt: Receipt, timing: Timing) -> Bool {
+  claim result == any index in 0..line.route.stops.size {
+    had_goods(line, index, receipt.site) is some(at) and at - receipt.received_at <= timing.early
+  }
+
+  for index in 0..line.route.stops.size {
+    at = arrival_with_goods(line, index, receipt.site) else continue
+    if at - receipt.received_at <= timing.early { return true }
+  }
+
+  false
+}
+
+// When the truck made this stop, if it's logged, at this site and after the goods were loaded. The
+// times matter as well as the order, since a driver may take the stops out of turn.
+fn arrival_with_goods(line: Line, index: Size, site: Str) -> Moment? {
+  require index < line.route.stops.size
+  claim result == had_goods(line, index, site)
+
+  stop = line.route.stops[index]
+  at = try stop.arrived_at
+  is_loaded = index > line.from and (line.origin().arrived_at is not some(loaded) or loaded <= at)
+  if stop.site == site and is_loaded and line.dispatched_at <= at { at } else { none }
 }
 
 // When the truck last brought the line's goods to the receipt's site, before it was entered.
@@ -48,10 +64,9 @@ pub fn last_visit(line: Line, receipt: Receipt) -> Moment? {
   }
 
   var latest: Moment? = none
-  for index in line.from + 1..line.route.stops.size {
-    stop = line.route.stops[index]
-    at = stop.arrived_at else continue
-    if was_there_in_time(stop, line, receipt) { latest = max(at, latest else at) }
+  for index in 0..line.route.stops.size {
+    at = arrival_with_goods(line, index, receipt.site) else continue
+    if at <= receipt.received_at { latest = max(at, latest else at) }
   }
 
   latest
@@ -98,9 +113,13 @@ pub fn basis(line: Line, receipt: Receipt, timing: Timing) -> Basis? {
       and receipt.received_at >= line.dispatched_at
   }
 
-  // An ordinary receipt is never more than `early` ahead of the truck's log.
-  claim if result == :as_booked and line.route.stops[line.to].arrived_at is some(arrived) {
-    arrived - receipt.received_at <= timing.early
+  // An ordinary receipt is never more than `early` ahead of all of the truck's visits to its site.
+  claim if result == :as_booked and line.route.stops[line.to].arrived_at is not none {
+    any stop in line.route.stops {
+      stop.site == receipt.site
+        and stop.arrived_at is some(arrived)
+        and arrived - receipt.received_at <= timing.early
+    }
   }
 
   // A site that books its goods rightly, once they've left and the truck has come, is believed.
@@ -142,10 +161,15 @@ pub spec fn is_booked_to(line: Line, receipt: Receipt) -> Bool {
 
 pub spec fn is_ordinary(line: Line, receipt: Receipt, timing: Timing) -> Bool {
   stop = line.route.stops[line.to]
-  is_booked_to(line, receipt) and match stop.arrived_at {
+  fits_own_stop = match stop.arrived_at {
     some(arrived) => arrived - receipt.received_at <= timing.early
     none => stop.due_at <= timing.as_of or stop.due_at - receipt.received_at <= timing.early
   }
+
+  is_booked_to(line, receipt)
+    and (fits_own_stop or any index in 0..line.route.stops.size {
+      had_goods(line, index, receipt.site) is some(at) and at - receipt.received_at <= timing.early
+    })
 }
 
 // A surplus on this receipt may be the line's goods, after this mistake.
@@ -173,13 +197,19 @@ spec fn fits(why: Basis, line: Line, receipt: Receipt) -> Bool {
   }
 }
 
-// When the truck made this stop, if that was at the receipt's site, with the goods and in time.
-pub spec fn brought_goods(line: Line, index: Int, receipt: Receipt) -> Moment? {
+// When the truck made this stop, if that was at this site and with the goods.
+spec fn had_goods(line: Line, index: Int, site: Str) -> Moment? {
   if index <= line.from or index >= line.route.stops.size { return none }
   stop = line.route.stops[index]
   at = try stop.arrived_at
   loaded = max(line.dispatched_at, line.route.stops[line.from].arrived_at else line.dispatched_at)
-  if stop.site == receipt.site and loaded <= at <= receipt.received_at { at } else { none }
+  if stop.site == site and loaded <= at { at } else { none }
+}
+
+// The same, if it was at the receipt's site and in time for the receipt.
+pub spec fn brought_goods(line: Line, index: Int, receipt: Receipt) -> Moment? {
+  at = try had_goods(line, index, receipt.site)
+  if at <= receipt.received_at { at } else { none }
 }
 
 // After it loaded the goods, and before the receipt was entered, the truck stopped at that site.
