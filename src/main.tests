@@ -326,3 +326,12 @@ test "a delivery on another of the truck's visits is received" with scenarios {
     expect findings(friday) == "0 0 0 0"
   })
 }
+
+test "goods can be left at an earlier stop that the driver made after loading them" with scenarios {
+  with_tool(() => {
+    stops: List<Text> = ["R1,0,QRO,{monday("02:00")},{monday("10:00")}", leaves_cdmx, logged_at_gdl]
+    write_network(stops, [oil_for_gdl], ["Q-1,QRO,T-2,ACEITE,50,{monday("11:00")}"])
+    expect totals(friday) == "50 0 50 0 0 0.00"
+    expect findings(friday) == "50 0 0 0"
+  })
+}
