@@ -132,6 +132,20 @@ pub fn basis(line: Line, receipt: Receipt, timing: Timing) -> Basis? {
     result == :as_booked
   }
 
+  // Whatever its stops' numbers, a truck that's logged at a site after loading may leave goods
+  // there.
+  claim if receipt.transfer == line.transfer and receipt.product.sku == line.product.sku {
+    every stop in line.route.stops {
+      if stop.site == receipt.site
+          and stop.arrived_at is some(at)
+          and line.route.stops[line.from].arrived_at is some(loaded)
+          and loaded < at
+          and line.dispatched_at <= at <= receipt.received_at {
+        result is not none
+      }
+    }
+  }
+
   // Everything that the rules accept is accepted, for the right reason, and nothing else is.
   claim (result == :as_booked) == is_ordinary(line, receipt, timing)
   claim every why: Basis {

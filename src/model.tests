@@ -48,14 +48,20 @@ fn loading(world: World, sent: Sent) -> Visit {
     else panic("the route can carry the dispatch")
 }
 
-// When the truck was logged at a site with these goods on board.
+// When the truck was logged at a site with these goods on board. If the loading was logged, the log
+// gives the order of the stops.
 fn arrivals_with(world: World, sent: Sent, site: Str) -> List<Int> {
   origin = loading(world, sent)
-  loaded = max(sent.at, origin.arrived else sent.at)
-  world.stops(sent.route)
-    .filter(stop => stop.site == site and stop.number > origin.number)
+  var stops = world.stops(sent.route)
+  if origin.arrived is not none {
+    stops = stops.filter(stop => stop.arrived is not none).sorted_by(stop => stop.arrived else 0)
+  }
+
+  loaded = stops.find(origin) else panic("the origin is one of the stops")
+  stops[loaded + 1..]
+    .filter(stop => stop.site == site)
     .filter_map(stop => stop.arrived)
-    .filter(arrived => loaded <= arrived)
+    .filter(arrived => sent.at <= arrived)
 }
 
 fn is_straightforward(world: World, sent: Sent, got: Got) -> Bool {
@@ -298,6 +304,12 @@ pub fn situations(world: World) -> List<Text> {
 
       if got.site == sent.from and explanation(world, sent, got) is not none {
         found.push("back at its origin")
+      }
+
+      planned_later = world.stops(sent.route)[loading(world, sent).number + 1..]
+      if planned_later.all(visit => visit.site != got.site)
+          and explanation(world, sent, got) is not none {
+        found.push("at an earlier stop, made after loading")
       }
     }
   }

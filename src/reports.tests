@@ -51,5 +51,5 @@ test "and of every special situation" {
     for situation in situations(World.new(u64(seed))) { counts.increment(situation) }
   }
 
-  expect counts.size == 6 and counts.all((_, count) => count >= 10)
+  expect counts.size == 7 and counts.all((_, count) => count >= 10)
 }

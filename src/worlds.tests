@@ -48,9 +48,15 @@ pub fn World.new(seed: u64) -> World {
 
   transfers = world.sent.map(sent => sent.transfer) + ["", "T?"]
   for sent in copy world.sent {
-    calls = world.stops(sent.route).filter(stop => stop.site == sent.to)
+    stops = world.stops(sent.route)
+    calls = stops.filter(stop => stop.site == sent.to)
     for _ in 0..rng.below(3) {
-      stop = calls[rng.below(calls.size)]
+      // Some goods are left wherever the truck stops.
+      stop = if rng.below(5) == 0 {
+        stops[rng.below(stops.size)]
+      } else {
+        calls[rng.below(calls.size)]
+      }
 
       // Each part of a receipt is usually right.
       world.got.push(Got {
