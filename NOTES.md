@@ -45,6 +45,8 @@
   origin on a round trip are redirected. A surplus there before the truck is back explains nothing.
 - A receipt that agrees with its dispatch also counts after any other logged visit to its site with the
   goods on board, or up to `--early` before one. The dispatch's own stop still sets the deadline.
+- Whether a stop came after the loading goes by the log's times. The stops' numbers only decide it if
+  the loading isn't logged, or the two times are equal.
 - A surplus's grace period runs from the truck's latest visit before the receipt, by the log's times
   and not the stops' order.
 - Redirected goods stay where they were found. No entry sends them on.

@@ -40,15 +40,16 @@ fn follows_a_visit(line: Line, receipt: Receipt, timing: Timing) -> Bool {
   false
 }
 
-// When the truck made this stop, if it's logged, at this site and after the goods were loaded. The
-// times matter as well as the order, since a driver may take the stops out of turn.
+// When the truck made this stop, if it's logged, at this site and after the goods were loaded. A
+// driver may take the stops out of turn, so their order only decides what the log doesn't.
 fn arrival_with_goods(line: Line, index: Size, site: Str) -> Moment? {
   require index < line.route.stops.size
   claim result == had_goods(line, index, site)
 
   stop = line.route.stops[index]
   at = try stop.arrived_at
-  is_loaded = index > line.from and (line.origin().arrived_at is not some(loaded) or loaded <= at)
+  loaded = line.origin().arrived_at else at
+  is_loaded = if loaded == at { line.from < index } else { loaded < at }
   if stop.site == site and is_loaded and line.dispatched_at <= at { at } else { none }
 }
 
@@ -134,7 +135,9 @@ pub fn basis(line: Line, receipt: Receipt, timing: Timing) -> Basis? {
 
   // Whatever its stops' numbers, a truck that's logged at a site after loading may leave goods
   // there.
-  claim if receipt.transfer == line.transfer and receipt.product.sku == line.product.sku {
+  claim if receipt.transfer == line.transfer
+      and receipt.route == line.route.id
+      and receipt.product.sku == line.product.sku {
     every stop in line.route.stops {
       if stop.site == receipt.site
           and stop.arrived_at is some(at)
@@ -213,11 +216,14 @@ spec fn fits(why: Basis, line: Line, receipt: Receipt) -> Bool {
 
 // When the truck made this stop, if that was at this site and with the goods.
 spec fn had_goods(line: Line, index: Int, site: Str) -> Moment? {
-  if index <= line.from or index >= line.route.stops.size { return none }
-  stop = line.route.stops[index]
+  stop = try line.route.stops.get(index)
   at = try stop.arrived_at
-  loaded = max(line.dispatched_at, line.route.stops[line.from].arrived_at else line.dispatched_at)
-  if stop.site == site and loaded <= at { at } else { none }
+  is_after_loading = match line.route.stops[line.from].arrived_at {
+    some(loaded) => loaded < at or (loaded == at and line.from < index)
+    none => line.from < index
+  }
+
+  if stop.site == site and is_after_loading and line.dispatched_at <= at { at } else { none }
 }
 
 // The same, if it was at the receipt's site and in time for the receipt.
@@ -229,11 +235,12 @@ pub spec fn brought_goods(line: Line, index: Int, receipt: Receipt) -> Moment? {
 // After it loaded the goods, and before the receipt was entered, the truck stopped at that site.
 pub spec fn could_have_carried(line: Line, receipt: Receipt) -> Bool {
   any index, stop in line.route.stops {
-    index > line.from
-      and stop.site == receipt.site
+    stop.site == receipt.site
       and stop.arrived_at is some(at)
       and line.dispatched_at <= at
       and (if line.route.stops[line.from].arrived_at is some(loaded) { loaded <= at })
+      and (index > line.from
+        or (line.route.stops[line.from].arrived_at is some(first) and first < at))
       and at <= receipt.received_at
   }
 }

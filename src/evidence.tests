@@ -34,6 +34,12 @@ test "nor at a later stop that the driver made first" {
   expect why(sent, receipt("B", sent, "red", 1, 11)) is none
 }
 
+test "an earlier stop counts only if the log shows that it was made after the loading" {
+  loaded: Int? = each(none, 4, 5, 6)
+  sent = line("T1", route("R1", [("B", 0, 5), ("A", 2, loaded), ("C", 20, 20)]), 1, 2, "red", 10)
+  expect (why(sent, receipt("B", sent, "red", 1, 11)) == :wrong_stop) == (loaded == 4)
+}
+
 test "a surplus that was entered before the truck arrived explains nothing" {
   got = receipt("D", for_c(), "red", 1, 30)
   expect why(for_c(), Receipt { ..got, received_at: hour(30) - 1us }) is none

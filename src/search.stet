@@ -70,7 +70,7 @@ pub fn SurplusIndex.new(ledger: Ledger) -> SurplusIndex {
 }
 
 // The surpluses that are worth asking `evidence.basis` about: those that name the line's transfer,
-// and those entered within the grace period of a stop that the truck made with the goods.
+// and those entered within the grace period of one of the truck's stops.
 pub fn SurplusIndex.near(self, line: Line, ledger: Ledger) -> List<Size> {
   proved require @lists(ledger, ledger.receipts.size)
   proved require is_searchable(ledger) and ledger.lines.has(line)
@@ -81,7 +81,7 @@ pub fn SurplusIndex.near(self, line: Line, ledger: Ledger) -> List<Size> {
   var nearby = List<Size>()
   if @by_transfer.get((line.transfer, kind(line.product))) is some(named) { nearby.extend(named) }
 
-  for index in line.from + 1..line.route.stops.size {
+  for index, stop in line.route.stops {
     invariant every r, receipt in ledger.receipts {
       every done in 0..index {
         if ledger.surpluses[r] > 0 and kind(receipt.product) == kind(line.product) {
@@ -93,7 +93,6 @@ pub fn SurplusIndex.near(self, line: Line, ledger: Ledger) -> List<Size> {
       }
     }
 
-    stop = line.route.stops[index]
     arrived = stop.arrived_at else continue
     here = @by_site.get((stop.site, kind(line.product))) else continue
     nearby.extend(within_grace(here, arrived, ledger))
