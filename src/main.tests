@@ -335,3 +335,46 @@ test "goods can be left at an earlier stop that the driver made after loading th
     expect findings(friday) == "50 0 0 0"
   })
 }
+
+// A truck that takes goods from CDMX to LEON twice. Its first call there may not be logged.
+fn two_runs(first_call: Str) -> List<Text> {
+  [
+    leaves_cdmx,
+    "R1,2,LEON,{monday("08:00")},{first_call}",
+    "R1,3,QRO,{monday("10:00")},{monday("10:00")}",
+    "R1,4,GDL,{monday("12:00")},{monday("12:00")}",
+    "R1,5,CDMX,{monday("15:00")},{monday("15:00")}",
+    "R1,6,LEON,{monday("20:00")},{monday("20:00")}",
+  ]
+}
+
+test "a surplus from before the truck went back for the goods hides no loss" with scenarios {
+  with_tool(() => {
+    write_network(
+      two_runs(each(monday("08:00"), "")),
+      ["T-1,R1,CDMX,LEON,ACEITE,100,{monday("11:00")}"],
+      ["G-1,GDL,,ACEITE,100,{monday("13:00")}"],
+    )
+    expect totals(friday) == "100 0 0 0 100 3,850.00"
+    expect findings(friday) == "0 0 0 100"
+  })
+}
+
+test "a receipt that's far ahead of the second run is for the truck that came" with scenarios {
+  with_tool(() => {
+    other_truck: List<Text> = [
+      "R2,1,CDMX,{monday("05:00")},{monday("05:00")}",
+      "R2,2,LEON,{monday("16:00")},{monday("16:00")}",
+    ]
+    write_network(
+      two_runs(each(monday("08:00"), "")) + other_truck,
+      [
+        "T-1,R1,CDMX,LEON,ACEITE,100,{monday("15:00")}",
+        "T-2,R2,CDMX,LEON,ACEITE,100,{monday("06:00")}",
+      ],
+      [oil_at_leon, "L-2,LEON,T-1,ACEITE,100,2025-03-06T09:00:00-06:00"],
+    )
+    expect totals(friday) == "200 200 0 0 0 0.00"
+    expect findings(friday) == "0 0 100 0"
+  })
+}
