@@ -201,7 +201,10 @@ fn find_leg(route: Route, row: DispatchRow) -> (Size, Size) {
   claim if succeeds {
     (from, to) = result
     may_unload(route, row, to)
-      and (every earlier in 0..to { not may_unload(route, row, earlier) })
+      and not is_superseded(route, row, to)
+      and (every earlier in 0..to {
+        not may_unload(route, row, earlier) or is_superseded(route, row, earlier)
+      })
       and is_last_loading(route, row, from, to)
   }
 
@@ -229,6 +232,20 @@ spec fn may_unload(route: Route, row: DispatchRow, to: Int) -> Bool {
     and route.stops[to].site == row.to
     and (if route.stops[to].arrived_at is some(at) { at >= row.dispatched_at })
     and any from in 0..to { route.stops[from].site == row.from }
+}
+
+// The visit has no log of its own, but the truck was further on by the time of the dispatch, and
+// has another run that can take it.
+spec fn is_superseded(route: Route, row: DispatchRow, to: Int) -> Bool {
+  0 <= to < route.stops.size
+    and route.stops[to].arrived_at is none
+    and (any later in to + 1..route.stops.size {
+      route.stops[later].arrived_at is some(at) and at <= row.dispatched_at
+    })
+    and any from in to + 1..route.stops.size {
+      route.stops[from].site == row.from
+        and any again in from + 1..route.stops.size { may_unload(route, row, again) }
+    }
 }
 
 spec fn is_last_loading(route: Route, row: DispatchRow, from: Int, to: Int) -> Bool {

@@ -1,4 +1,5 @@
 import time
+import ./samples { hour }
 
 // Files that have these rows after their valid ones.
 fn with_rows(
@@ -57,6 +58,33 @@ test "on a route that repeats its sites, a dispatch takes the next run" {
     )
   ).lines
   expect lines.map(line => (Int(line.from), Int(line.to))) == [(0, 1), (2, 3), (2, 4)]
+}
+
+type Run = Int where 0 <= it < 4
+
+test "goods go on the first run that the log doesn't show to be over" (
+  is_logged: [Bool; 12],
+  run: Run,
+  is_before_loading: Bool,
+) {
+  // Each run calls at A, B and C, and each stop is made at the hour of its position.
+  sites: List<Text> = ["A", "B", "C"]
+  stops = List.filled_by(12, stop => {
+    "R2,{stop},{sites[stop % 3]},{hour(stop)},{if is_logged[stop] { "{hour(stop)}" } else { "" }}"
+  })
+
+  sent = if is_before_loading { 3 * run - 1 } else { 3 * run }
+  files = with_rows(routes: stops.join("\n"), dispatches: "T2,R2,A,B,red,1,{hour(sent)}")
+  line = records(files).lines[1]
+
+  last_seen = is_logged[..sent + 1].find_last_where(logged => logged) else 0
+  expect line.to == line.from + 1 and last_seen < line.to <= last_seen + 3
+}
+
+test "an unlogged visit stays the dispatch's own unless the truck can take it on another run" {
+  later = each("", "R2,4,B,{hour(4)},{hour(4)}", "R2,4,A,{hour(4)},\nR2,5,B,{hour(5)},{hour(2)}")
+  stops = "R2,1,A,{hour(0)},\nR2,2,B,{hour(1)},\nR2,3,C,{hour(2)},{hour(2)}\n{later}"
+  expect records(with_rows(routes: stops, dispatches: "T2,R2,A,B,red,1,{hour(3)}")).lines[1].to == 1
 }
 
 test "a row at --as-of is kept, and a later one is only checked" {

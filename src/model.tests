@@ -32,14 +32,20 @@ table cost(sku: Str) -> Int {
 }
 
 // The first visit to the destination, after one to the origin, that wasn't made before the
-// dispatch.
+// dispatch. An unlogged visit counts as made if the truck was further on, and has another run.
 fn unloading(world: World, sent: Sent) -> Visit {
   stops = world.stops(sent.route)
-  stops.first_where(stop => {
+  visits = stops.filter(stop => {
     stop.site == sent.to
       and (stop.arrived else sent.at) >= sent.at
       and stops[..stop.number].any(earlier => earlier.site == sent.from)
-  }) else panic("the route can carry the dispatch")
+  })
+
+  last = visits.last() else panic("the route can carry the dispatch")
+  last_loading = stops[..last.number].find_last_where(stop => stop.site == sent.from) else 0
+  furthest = stops.find_last_where(stop => stop.arrived is some(at) and at <= sent.at) else 0
+  visits.first_where(stop => stop.arrived is not none or stop.number >= min(furthest, last_loading))
+    else panic("the last visit will do")
 }
 
 fn loading(world: World, sent: Sent) -> Visit {
