@@ -1,10 +1,7 @@
 # Notes
 
 ## Open questions about the spec
-- If a route visits a site twice and the first visit isn't logged, should a later stop's log show that
-  the truck had already been there? Today it doesn't, so a dispatch for the second run is taken to be
-  unloaded at the first visit. It's then overdue sooner and `--early` doesn't hold its receipt back,
-  though it still isn't written off until the whole route is over.
+None.
 
 ## Rules that must always hold
 1. Every dispatched unit ends up as received, redirected, in transit or missing, exactly once.
@@ -43,6 +40,8 @@
 - If a route visits a site twice, a dispatch is unloaded at the first visit that the truck hadn't
   already made, and loaded at the last visit to its origin before that. Goods that come back to their
   origin on a round trip are redirected. A surplus there before the truck is back explains nothing.
+- An unlogged visit counts as already made if a later stop is logged at or before the dispatch, and the
+  route then goes from the origin to that site again, on a run that can take the goods.
 - A receipt that agrees with its dispatch also counts after any other logged visit to its site with the
   goods on board, or up to `--early` before one. The dispatch's own stop still sets the deadline.
 - Whether a stop came after the loading goes by the log's times. The stops' numbers only decide it if

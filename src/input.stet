@@ -219,12 +219,30 @@ fn find_leg(route: Route, row: DispatchRow) -> (Size, Size) {
 
     if stop.site == row.from { loaded = index }
     if stop.site == row.to and loaded is some(from) {
-      if stop.arrived_at is not some(at) or at >= row.dispatched_at { return (from, index) }
+      if can_take(stop, row) and not is_on_finished_run(route, row, index) { return (from, index) }
       message = "route {route.id} reached {row.to} before this was dispatched"
     }
   }
 
   fail BadRow { message }
+}
+
+// The stop is at the dispatch's destination, and isn't logged before the dispatch.
+fn can_take(stop: Stop, row: DispatchRow) -> Bool {
+  stop.site == row.to and (stop.arrived_at is not some(at) or at >= row.dispatched_at)
+}
+
+// An unlogged visit counts as made if the truck was logged further on by the time of the dispatch.
+// It may only have been put off, so it keeps the goods unless the truck goes back and loads again.
+fn is_on_finished_run(route: Route, row: DispatchRow, index: Size) -> Bool {
+  require index < route.stops.size
+  claim result == is_superseded(route, row, index)
+
+  if route.stops[index].arrived_at is not none { return false }
+  later = route.stops[index + 1..]
+  reload = later.find_where(stop => stop.site == row.from) else return false
+  later.any(stop => stop.arrived_at is some(at) and at <= row.dispatched_at)
+    and later[reload + 1..].any(stop => can_take(stop, row))
 }
 
 spec fn may_unload(route: Route, row: DispatchRow, to: Int) -> Bool {
