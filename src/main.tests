@@ -378,3 +378,13 @@ test "a receipt that's far ahead of the second run is for the truck that came" w
     expect findings(friday) == "0 0 100 0"
   })
 }
+
+// Files that have been through a spreadsheet or another system.
+
+test "a no-break space after an id doesn't make it another id" with scenarios {
+  with_tool(() => {
+    pasted = "L-1,LEON\u{a0},T-1,ACEITE,100,{monday("16:00")}"
+    write_network([leaves_cdmx, unlogged_at_leon], [oil_for_leon], [pasted])
+    expect totals(friday) == "100 100 0 0 0 0.00"
+  })
+}
