@@ -1,3 +1,4 @@
+import random
 import time
 import ./samples { hour }
 
@@ -48,6 +49,30 @@ test "a spreadsheet's habits are accepted" {
   products = "\u{feff}Name, Unit_Cost ,SKU,Family\r\n\"Playera, roja\", 10.5 , red ,\r\n,,,\r\n"
   expect records(Files { ..with_rows(), products }).lines[0].product.value
     == Product { sku: "red", family: none, unit_cost: 10.5 }
+}
+
+const spaces: List<Text> = ["", " ", "\t", "\n", "\u{a0}", "\u{200b}", "\u{202f}", "\u{3000}"]
+
+// Rewrites each row of each file, including its header.
+fn Files.map_rows(self, rewrite: fn(List<Text>) -> List<Text>) -> Files {
+  texts = [@products, @routes, @dispatches, @receipts].map(text => {
+    var out = csv.Writer.for_programs(',')
+    for row in csv.rows(text, ',') { out.write_row(rewrite(row)) }
+    out.take_text()
+  })
+
+  Files { products: texts[0], routes: texts[1], dispatches: texts[2], receipts: texts[3] }
+}
+
+test "no kind of space around a cell changes what's read" (seed: u64) {
+  var rng = random.new(seed)
+  files = with_rows(products: "aceite de maíz,,1", receipts: "G2,B,,aceite de maíz,1,{noon}")
+  padded = files.map_rows(
+    row => row.map(cell => "{spaces[rng.below(spaces.size)]}{cell}{spaces[rng.below(spaces.size)]}")
+  )
+
+  expect records(padded) == records(files)
+  expect records(padded).receipts[1].product.sku == "aceite de maíz"
 }
 
 test "on a route that repeats its sites, a dispatch takes the next run" {
