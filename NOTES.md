@@ -49,7 +49,7 @@ None.
 - A surplus's grace period runs from the truck's latest visit before the receipt, by the log's times
   and not the stops' order.
 - Redirected goods stay where they were found. No entry sends them on.
-- Ids are compared exactly, apart from spaces around them, so `gdl` isn't `GDL`.
+- Ids are compared exactly, so `gdl` isn't `GDL`. Spaces of any kind around a cell are ignored.
 - A receipt may name an unknown site or transfer. An unknown product or route, a repeated row, a
   transfer with two journeys, or a dispatch that its route can't carry stops the run.
 - Receipt numbers only have to be unique within a site.

@@ -136,6 +136,6 @@ Only tested:
 The whole command is also compared with a slow model on generated networks. They have repeated sites,
 stops that are unlogged or out of turn, rows after `--as-of`, and varied `--grace` and `--early`.
 
-A year with 1.2 million dispatched rows takes about 5 seconds and 700 MB. Shortages that compete for
+A year with 1.2 million dispatched rows takes about 5 seconds and 750 MB. Shortages that compete for
 the same surpluses cost more, by the square of their number: 18,000 of one product among ten sites
 also take about 5 seconds.

@@ -1,5 +1,6 @@
 // Reads the four CSV files, and refuses them if they contradict each other.
 import csv
+import unicode
 import ./freight {
   Id, Line, Pesos, Product, Quantity, Receipt, Route, Stop, agree_on_families, has_no_repeats,
 }
@@ -56,16 +57,12 @@ type BadRow { message: Text }
 fn each_row<T: csv.Csv + Owned>(file: Str, text: Str, handle: fn(T) fails BadRow) {
   var line = 1
   {
-    var reader = csv.named_reader(text, ',')
-    reader.rename_columns(name => name.trim().lower_ascii())
-    for name in csv.column_names<T>() {
-      if not reader.names.has(name) { fail BadRow { message: "there's no column named {name}" } }
-    }
-
-    while reader.next() {
-      line = reader.line
-      if reader.row.all(cell => cell.is_blank()) { continue }
-      handle(reader.decode<T>(csv.RecordOptions { trim_cells: true }))
+    tidied = tidy(text, csv.column_names<T>())
+    var reader = csv.named_reader(tidied.text, ',')
+    for row_line in tidied.lines {
+      line = row_line
+      if not reader.next() { panic("there's a row for each line number") }
+      handle(reader.decode<T>())
     }
   } catch e {
     fail match e {
@@ -74,6 +71,37 @@ fn each_row<T: csv.Csv + Owned>(file: Str, text: Str, handle: fn(T) fails BadRow
       csv.RecordError(bad) => Mistake { file, line, message: "{bad.column} {bad.message}" }
     }
   }
+}
+
+// A file with just the columns that are used, no blank rows and no spaces around its cells. `lines`
+// has each row's line in the original.
+type Tidied { text: Text, lines: List<Int> }
+
+fn tidy(text: Str, names: [Text]) -> Tidied {
+  var reader = csv.named_reader(text, ',')
+  reader.rename_columns(name => without_spaces(name).lower_ascii())
+  columns = names.map(name => {
+    reader.names.find(name) else fail BadRow { message: "there's no column named {name}" }
+  })
+
+  var out = csv.Writer.for_programs(','), lines = List<Int>()
+  out.write_row(names)
+  while reader.next() {
+    if reader.row.all(cell => cell.is_blank()) { continue }
+    for column in columns { out.write_cell(without_spaces(reader.row[column])) }
+    out.end_row()
+    lines.push(reader.line)
+  }
+
+  Tidied { text: out.take_text(), lines }
+}
+
+// Takes off all that `is_blank` counts, such as the no-break spaces in text that was pasted.
+fn without_spaces(cell: Str) -> Str {
+  unicode.trim_where(
+    cell,
+    c => c.is_space() or c is '\u{200b}'..='\u{200d}' | '\u{2060}' | '\u{feff}',
+  )
 }
 
 type Products = Map<Text, Frozen<Product>>

@@ -140,6 +140,11 @@ test "mistakes in products.csv and routes.csv" {
     == "routes.csv:4: due_at must be a date and time, such as 2026-01-02T03:04:05Z"
 }
 
+test "a mistake's line counts blank rows and the lines inside cells" {
+  products = "sku,family,unit_cost,name\n,,,\n\n\"red\n\",,1,\"two\nlines\"\noil,,x,\n"
+  expect complaint(Files { ..with_rows(), products }).starts_with("products.csv:7: unit_cost ")
+}
+
 table BadDispatch | row: Str                   | message: Str {
   repeated        | "T1,R1,A,B,red,1"          | "transfer T1 already has product red"
   two_ways        | "T1,R1,B,A,oil,1"          | "transfer T1 has another route or site on an earlier line"
