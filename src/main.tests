@@ -388,3 +388,11 @@ test "a no-break space after an id doesn't make it another id" with scenarios {
     expect totals(friday) == "100 100 0 0 0 0.00"
   })
 }
+
+test "columns that aren't used may have the same name" with scenarios {
+  with_tool(() => {
+    write_network([leaves_cdmx, unlogged_at_leon], [oil_for_leon], [oil_at_leon])
+    write_rows("products", "sku,name,family,name,unit_cost", ["ACEITE,Aceite,,Abarrotes,38.50"])
+    expect totals(friday) == "100 100 0 0 0 0.00"
+  })
+}
