@@ -75,6 +75,25 @@ test "no kind of space around a cell changes what's read" (seed: u64) {
   expect records(padded).receipts[1].product.sku == "aceite de maíz"
 }
 
+test "other columns change nothing, whatever they're called" (extras: List<(Bool, Bool)>) {
+  wider = with_rows().map_rows(row => {
+    var cells = copy row
+    for (is_first, is_capital) in extras {
+      cells.insert(if is_first { 0 } else { cells.size }, if is_capital { "Note" } else { "note" })
+    }
+
+    cells
+  })
+
+  expect records(wider) == records(with_rows())
+}
+
+test "a column that's used can't be repeated" {
+  products = "sku,family,unit_cost,{each("sku", " SKU")}\nred,,1,oil"
+  expect complaint(Files { ..with_rows(), products })
+    == "products.csv:1: two columns have the same name"
+}
+
 test "on a route that repeats its sites, a dispatch takes the next run" {
   lines = records(
     with_rows(
