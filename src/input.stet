@@ -78,16 +78,26 @@ fn each_row<T: csv.Csv + Owned>(file: Str, text: Str, handle: fn(T) fails BadRow
 type Tidied { text: Text, lines: List<Int> }
 
 fn tidy(text: Str, names: [Text]) -> Tidied {
-  var reader = csv.named_reader(text, ',')
-  reader.rename_columns(name => without_spaces(name).lower_ascii())
+  // A named reader would refuse a repeated name, even among the columns that aren't used.
+  var reader = csv.reader(text, ',')
+  _ = reader.next()
+  header = reader.row.map(name => without_spaces(name).lower_ascii())
   columns = names.map(name => {
-    reader.names.find(name) else fail BadRow { message: "there's no column named {name}" }
+    if header.count(other => other == name) > 1 {
+      fail csv.ParseError { line: reader.line, kind: :duplicate_column }
+    }
+
+    header.find(name) else fail BadRow { message: "there's no column named {name}" }
   })
 
   var out = csv.Writer.for_programs(','), lines = List<Int>()
   out.write_row(names)
   while reader.next() {
     if reader.row.all(cell => cell.is_blank()) { continue }
+    if reader.row.size != header.size {
+      fail csv.ParseError { line: reader.line, kind: :wrong_cell_count }
+    }
+
     for column in columns { out.write_cell(without_spaces(reader.row[column])) }
     out.end_row()
     lines.push(reader.line)

@@ -46,7 +46,8 @@ test "a receipt may name no transfer, an unknown one or an unknown site" {
 }
 
 test "a spreadsheet's habits are accepted" {
-  products = "\u{feff}Name, Unit_Cost ,SKU,Family\r\n\"Playera, roja\", 10.5 , red ,\r\n,,,\r\n"
+  products =
+    "\u{feff}Name, Unit_Cost ,SKU,Family\r\n\"Playera, roja\", 10.5 , red ,\r\n,,,\r\n \r\n"
   expect records(Files { ..with_rows(), products }).lines[0].product.value
     == Product { sku: "red", family: none, unit_cost: 10.5 }
 }
@@ -149,7 +150,7 @@ test "mistakes in products.csv and routes.csv" {
   expect complaint(with_rows(products: "x,,1.001"))
     == "products.csv:4: unit_cost must be a number with at most 2 decimal places"
   expect complaint(with_rows(products: " ,,1")) == "products.csv:4: sku can't be blank"
-  expect complaint(with_rows(products: "x,1"))
+  expect complaint(with_rows(products: each("x,1", "x,,1,500")))
     == "products.csv:4: a row has a different number of cells than the header"
   expect complaint(Files { ..with_rows(), products: "" })
     == "products.csv:1: there's no column named sku"
