@@ -1,7 +1,26 @@
 # Notes
 
 ## Open questions about the spec
-None.
+- **Should two swapped transfer numbers be put right?** Trucks 1 and 2 each bring a site 10 units, four
+  hours apart, and it books each load to the other's transfer. The second receipt fills transfer 1
+  (rule 5), and the first is from before truck 2 came. So transfer 2 is written off, beside a surplus
+  of 10. The alternative is to let a receipt move to another transfer when that fills both.
+- **Should `--early` apply to a surplus?** A receipt that's entered a minute before the truck's logged
+  arrival fills its own transfer, but its excess explains nothing, and those goods are written off.
+- **Should a receipt that names the transfer stand in for a missing log?** At an unlogged stop, a
+  variant that's booked to the right transfer explains nothing, and the goods are written off.
+- **Which visit loads the goods, if the truck is at their origin twice?** Today it's the last one before
+  their stop, by number. On A, C, A, B, goods for B that were dispatched at the first A and left at C
+  are written off. So are goods booked to no transfer at B, if the driver went there before the second
+  A. The dispatch's time could decide it, or a column for the loading stop.
+- **Can goods be on a truck that had left before their dispatch?** Today the dispatch is taken to have
+  been entered late, so a surplus at any stop after it can explain them. If they really missed that
+  truck, this hides a loss.
+- **Should an arrival that's in the future stop the run?** A mistyped year keeps all of that route's
+  shortages in transit, and makes the stop's receipts surpluses, with no warning.
+- **May a surplus clear an old shortage while a likelier truck is still within its grace period?** Today
+  it does, and a later run moves it and writes the old shortage off. So entries that were posted on time
+  may have to be reversed. The alternative is to hold such a surplus back.
 
 ## Rules that must always hold
 1. Every dispatched unit ends up as received, redirected, in transit or missing, exactly once.
@@ -35,8 +54,9 @@ None.
 - A surplus that's waiting for a shortage to become overdue is listed as unexplained meanwhile.
 - Among the ways to explain the most units, the preference is for a wrong transfer, then a wrong stop,
   then a variant. After that it's for a receipt that names the short transfer, then for a surplus
-  of just the shortage's amount, and then for the truck that came last before the receipt. The order
-  of the input's rows never matters.
+  of just the shortage's amount, and then for the truck that came last before the receipt. Where
+  several matches affect each other, these are weighed together, so two wrong stops that name their
+  transfers can beat a wrong transfer and a wrong stop. The order of the input's rows never matters.
 - If a route visits a site twice, a dispatch is unloaded at the first visit that the truck hadn't
   already made, and loaded at the last visit to its origin before that. Goods that come back to their
   origin on a round trip are redirected. A surplus there before the truck is back explains nothing.
@@ -52,6 +72,7 @@ None.
 - Ids are compared exactly, so `gdl` isn't `GDL`. Spaces of any kind around a cell are ignored.
 - A receipt may name an unknown site or transfer. An unknown product or route, a repeated row, a
   transfer with two journeys, or a dispatch that its route can't carry stops the run.
-- Receipt numbers only have to be unique within a site.
+- Receipt numbers only have to be unique within a site. A receipt can't list a product twice, even for
+  two transfers.
 - Quantities are whole numbers from 0 to 4,294,967,295, so a reversed receipt has to be netted first.
 - A cell that a spreadsheet would run as a formula is written with a `'` in front.

@@ -29,7 +29,7 @@ and MTY has two too many, but that truck never went to MTY, so they're a loss.
 | Option | Meaning |
 |-|-|
 | `--as-of TIME` | The time up to which the files are complete. It's required, and can't be in the future. Later dispatches and receipts are left out, with a warning. |
-| `--out FOLDER` | Where to write the reports. It has to be new or empty. Without it, only the summary is printed. |
+| `--out FOLDER` | Where to write the reports. It has to be new or empty, in a folder that exists, and can't be `.` or a link. Without it, only the summary is printed. |
 | `--grace 48h` | How long a site has to enter a receipt. |
 | `--early 1h` | How long before the truck's logged arrival an ordinary receipt may be entered, since clocks differ. With no log, it's counted from the planned time, but only while that's after `--as-of`. It never applies to a surplus. |
 
@@ -99,7 +99,10 @@ Proved for every input:
   each row and in the routes' totals (1). No unit on a receipt is used twice (2).
 - The rule for a match accepts just the receipts and surpluses that "How it matches" and NOTES.md
   describe, with `--early` and the grace period, and names the right mistake. So it accepts a surplus
-  only if the truck could have carried the goods there in time (3), and never an unrelated product.
+  only if the truck is logged at that site after the dispatch and the loading, and before the receipt
+  (3), and never an unrelated product. It doesn't check that the truck was still there to be loaded.
+- A receipt with the right transfer, site and product is accepted after any logged visit that could
+  have brought the goods, even one that was out of turn.
 - A row's goods are never counted as missing while their dispatch, or any stop on their route, is
   still to come or within the grace period (4). After that, they're never left in transit. Nothing is
   reconciled for an `--as-of` that's ahead of the clock.
@@ -110,8 +113,8 @@ Proved for every input:
   the outcomes and surpluses call for (7). This takes the books to work as "Output" says.
 - A route's write-offs add up to its missing units. They're worth its loss in pesos, which is what those
   units cost. Every entry is valued at its product's cost.
-- At a stop with no logged arrival, goods that the site booked to the right transfer and product, at
-  or after their dispatch, are never counted as missing (8).
+- If a dispatch's own stop has no logged arrival, goods that the site booked to the right transfer and
+  product, at or after the dispatch, are never counted as missing (8).
 - No transfer that lists a product twice, and no row after `--as-of`, reaches the matching. A receipt is
   only tied to the truck of a dispatch that does.
 - The rule that picks a dispatch's two stops picks the visits that NOTES.md gives.
@@ -138,4 +141,6 @@ stops that are unlogged or out of turn, rows after `--as-of`, and varied `--grac
 
 A year with 1.2 million dispatched rows takes about 5 seconds and 750 MB. Shortages that compete for
 the same surpluses cost more, by the square of their number: 18,000 of one product among ten sites
-also take about 5 seconds.
+also take about 5 seconds. Receipts with no transfer number all compete like that. A year of 400,000
+rows, for 20 products among ten sites, takes 12 seconds if 30% of its receipts lack the number, and
+two and a half minutes if they all do.
