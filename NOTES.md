@@ -5,22 +5,8 @@
   hours apart, and it books each load to the other's transfer. The second receipt fills transfer 1
   (rule 5), and the first is from before truck 2 came. So transfer 2 is written off, beside a surplus
   of 10. The alternative is to let a receipt move to another transfer when that fills both.
-- **Should `--early` apply to a surplus?** A receipt that's entered a minute before the truck's logged
-  arrival fills its own transfer, but its excess explains nothing, and those goods are written off.
-- **Should a receipt that names the transfer stand in for a missing log?** At an unlogged stop, a
-  variant that's booked to the right transfer explains nothing, and the goods are written off.
-- **Which visit loads the goods, if the truck is at their origin twice?** Today it's the last one before
-  their stop, by number. On A, C, A, B, goods for B that were dispatched at the first A and left at C
-  are written off. So are goods booked to no transfer at B, if the driver went there before the second
-  A. The dispatch's time could decide it, or a column for the loading stop.
-- **Can goods be on a truck that had left before their dispatch?** Today the dispatch is taken to have
-  been entered late, so a surplus at any stop after it can explain them. If they really missed that
-  truck, this hides a loss.
 - **Should an arrival that's in the future stop the run?** A mistyped year keeps all of that route's
   shortages in transit, and makes the stop's receipts surpluses, with no warning.
-- **May a surplus clear an old shortage while a likelier truck is still within its grace period?** Today
-  it does, and a later run moves it and writes the old shortage off. So entries that were posted on time
-  may have to be reversed. The alternative is to hold such a surplus back.
 
 ## Rules that must always hold
 1. Every dispatched unit ends up as received, redirected, in transit or missing, exactly once.

@@ -73,6 +73,15 @@ truck's latest visit, and the shortage has to be overdue. Surpluses are shared o
 units as possible. What's still short is in transit until the grace period has passed for every stop on
 its route, and then it's missing. [NOTES.md](NOTES.md) has the finer points.
 
+### Limits
+- `--early` doesn't apply to a surplus, and no receipt stands in for a missing log, so a surplus that's
+  entered just before the truck's arrival, or at an unlogged stop, explains nothing.
+- Goods are loaded on the last visit to their origin before their stop, so any that were really loaded
+  on an earlier one, and left in between, are written off.
+- A dispatch is taken to be on the truck that it names, even if it's dated after that truck left.
+- A later run may use a surplus differently, so entries that were posted may have to be reversed.
+- A receipt that's entered twice, under two numbers, looks like a surplus, and can hide a real loss.
+
 ## Output
 | File | Holds |
 |-|-|
