@@ -396,3 +396,21 @@ test "columns that aren't used may have the same name" with scenarios {
     expect totals(friday) == "100 100 0 0 0 0.00"
   })
 }
+
+// Arrivals that can't have happened yet.
+
+test "an arrival with a mistyped year stops the run, and nothing is written" with scenarios {
+  with_tool(() => {
+    write_network(
+      [leaves_cdmx, "R1,2,GDL,{monday("10:00")},2052-03-03T10:00:00-06:00"],
+      ["T1,R1,CDMX,GDL,ACEITE,10,{monday("06:00")}"],
+      ["G1,GDL,T1,ACEITE,8,{monday("11:00")}"],
+    )
+    expect run_command("in --as-of 2025-03-11T00:00:00-06:00 --out reports") == CommandResult {
+      exit_code: 1,
+      stderr: "transfers: routes.csv, line 3: arrived_at is more than 24 hours in the future\n",
+    }
+
+    expect read_file("reports/entries.csv") is none
+  })
+}
