@@ -13,6 +13,13 @@ pub data Stop { site: Id, due_at: Moment, arrived_at: Moment? }
 // One trip of one truck, with its stops in the order that it makes them.
 pub data Route { id: Id, stops: List<Stop> }
 
+// None of the truck's arrivals is after this time.
+pub spec fn Route.is_logged_by(self, latest: Moment) -> Bool {
+  every stop in @stops {
+    if stop.arrived_at is some(at) { at <= latest }
+  }
+}
+
 // One product on one transfer. `from` and `to` are positions among the route's stops.
 pub data Line {
   transfer: Id,

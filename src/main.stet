@@ -96,6 +96,13 @@ fn main() -> u8 {
     any Clock.now returned now { timing.as_of <= now }
   }
 
+  // No loss is held back by an arrival that's more than a day in the future.
+  claim before matching.reconcile(lines, _, _) {
+    any Clock.now returned now {
+      every line in lines { line.route.is_logged_by(now + 24h) }
+    }
+  }
+
   options = cli.read<Options>("transfers") catch e { return cli.report(e) }
   if options.as_of > Clock.now() {
     return report_error(

@@ -44,27 +44,32 @@ test "the example's summary" with scenarios {
   })
 }
 
-test "what the command writes and prints agrees with the model" (seed: u64) with scenarios {
-  world = World.new(seed)
+fn run_on(world: World) -> CommandResult {
   files = world.files()
-  with_tool(() => {
-    write_file("in/products.csv", files.products)
-    write_file("in/routes.csv", files.routes)
-    write_file("in/dispatches.csv", files.dispatches)
-    write_file("in/receipts.csv", files.receipts)
-    result = run_command(
-      "in --as-of {moment(world.as_of)} --grace {world.grace}h --early {world.early}h --out out"
-    )
-    expect result.exit_code == 0
+  write_file("in/products.csv", files.products)
+  write_file("in/routes.csv", files.routes)
+  write_file("in/dispatches.csv", files.dispatches)
+  write_file("in/receipts.csv", files.receipts)
+  run_command(
+    "in --as-of {moment(world.as_of)} --grace {world.grace}h --early {world.early}h --out out"
+  )
+}
 
-    var written = List<Report>()
-    for (name, _) in expected_reports {
-      written.push(Report { name, contents: read_file("out/{name}") else "" })
-    }
+fn check_command(world: World) {
+  result = run_on(world)
+  expect result.exit_code == 0
 
-    check_reports(world, written)
-    check_summary(result.stdout, written)
-  })
+  var written = List<Report>()
+  for (name, _) in expected_reports {
+    written.push(Report { name, contents: read_file("out/{name}") else "" })
+  }
+
+  check_reports(world, written)
+  check_summary(result.stdout, written)
+}
+
+test "what the command writes and prints agrees with the model" (seed: u64) with scenarios {
+  with_tool(() => check_command(World.new(seed)))
 }
 
 test "--grace and --early change the deadlines" with scenarios {
@@ -412,5 +417,29 @@ test "an arrival with a mistyped year stops the run, and nothing is written" wit
     }
 
     expect read_file("reports/entries.csv") is none
+  })
+}
+
+type HoursAhead = Int where -24 <= it <= 72
+
+test "any stop may be logged up to a day ahead of the clock, and planned for any time" (
+  seed: u64,
+  row: u8,
+  logged: HoursAhead,
+  planned: u16,
+) with scenarios {
+  with_tool(() => {
+    now = (Clock.now() - Moment.epoch()) / 1h
+    var world = World.new(seed)
+    at = Int(row) % world.visits.size
+    world.visits[at].arrived = now + logged
+    world.visits[at].due = now + planned
+    if logged <= 24 {
+      check_command(world)
+    } else {
+      result = run_on(world)
+      expect result.exit_code == 1 and result.stdout == "" and read_file("out/lines.csv") is none
+      expect result.stderr.starts_with("transfers: routes.csv, line {at + 2}: ")
+    }
   })
 }
