@@ -5,8 +5,6 @@
   hours apart, and it books each load to the other's transfer. The second receipt fills transfer 1
   (rule 5), and the first is from before truck 2 came. So transfer 2 is written off, beside a surplus
   of 10. The alternative is to let a receipt move to another transfer when that fills both.
-- **Should an arrival that's in the future stop the run?** A mistyped year keeps all of that route's
-  shortages in transit, and makes the stop's receipts surpluses, with no warning.
 
 ## Rules that must always hold
 1. Every dispatched unit ends up as received, redirected, in transit or missing, exactly once.
@@ -34,7 +32,8 @@
 - No surplus at a stop with no logged arrival explains anything for that truck.
 - A row after `--as-of` still has to be valid, but changes nothing. A receipt that names a transfer
   whose rows are all later counts as naming an unknown one.
-- An arrival counts as logged even if it's after `--as-of`.
+- An arrival counts as logged even if it's after `--as-of`. One that's more than 24 hours ahead of the
+  clock stops the run, even on a route with no dispatches.
 - Goods are overdue once the grace period has passed since the latest of their dispatch, their stop's
   planned time and its logged arrival. At exactly the deadline, they aren't yet.
 - A surplus that's waiting for a shortage to become overdue is listed as unexplained meanwhile.

@@ -48,7 +48,8 @@ any others are ignored. Times have an offset, as in `2025-03-03T10:20:00-06:00`.
 | receipts.csv | a product on a receipt | receipt, site, [transfer], sku, quantity, received_at |
 
 Products with the same `family` are variants. `stop` is a number that orders the stops, and the site
-where the truck loads is one of them. `arrived_at` is blank until the truck gets there.
+where the truck loads is one of them. `arrived_at` is blank until the truck gets there, and it's a mistake
+in the file if it's more than 24 hours ahead of the clock. `due_at` may be any time.
 
 ## How it matches
 Receipts with a dispatch's transfer, site and product are counted first. If the truck's arrival isn't
@@ -114,7 +115,8 @@ Proved for every input:
   have brought the goods, even one that was out of turn.
 - A row's goods are never counted as missing while their dispatch, or any stop on their route, is
   still to come or within the grace period (4). After that, they're never left in transit. Nothing is
-  reconciled for an `--as-of` that's ahead of the clock.
+  reconciled for an `--as-of` that's ahead of the clock, or with an arrival that's more than 24 hours
+  ahead of it.
 - A row is filled by its own ordinary receipts first, earliest first, and only what's over can explain
   another shortage (5).
 - The search finds every surplus that the rule would let explain a shortage.

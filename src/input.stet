@@ -19,8 +19,8 @@ pub data Records {
 // `line` is where the mistake is in the file.
 pub data Mistake { file: Text, line: Int, message: Text }
 
-// Rows after `as_of` have to be valid too, but are left out.
-pub fn parse(files: Files, as_of: Moment) -> Records {
+// Rows after `as_of` have to be valid too, but are left out. `now` is the time on the clock.
+pub fn parse(files: Files, as_of: Moment, now: Moment) -> Records {
   claim if succeeds { has_no_repeats(result.lines) }
   claim if succeeds { agree_on_families(result.lines, result.receipts) }
   claim if succeeds {
@@ -35,8 +35,12 @@ pub fn parse(files: Files, as_of: Moment) -> Records {
     every receipt in result.receipts { knows_truck(receipt, result.lines) }
   }
 
+  claim if succeeds {
+    every line in result.lines { line.route.is_logged_by(now + 24h) }
+  }
+
   products = read_products(files.products)
-  routes = read_routes(files.routes)
+  routes = read_routes(files.routes, now)
 
   // This comes before the receipts are read, so that none is tied to a later dispatch's truck.
   var lines = read_dispatches(files.dispatches, products, routes)
@@ -155,9 +159,23 @@ fn add_value(edit total: Pesos, product: Product, quantity: Quantity) {
 data StopRow { route: Id, stop: Int, site: Id, due_at: Moment, arrived_at: Moment? }
 StopRow is csv.Csv
 
-fn read_routes(text: Str) -> Map<Text, Frozen<Route>> {
+fn read_routes(text: Str, now: Moment) -> Map<Text, Frozen<Route>> {
+  claim if succeeds {
+    every _, route in result { route.is_logged_by(now + 24h) }
+  }
+
   var numbered_stops = Map<Text, Map<Int, Stop>>()
   each_row<StopRow>("routes.csv", text, row => {
+    invariant every _, listed in numbered_stops {
+      every _, stop in listed {
+        if stop.arrived_at is some(at) { at <= now + 24h }
+      }
+    }
+
+    if row.arrived_at is some(arrived) and arrived - now > 24h {
+      fail BadRow { message: "arrived_at is more than 24 hours in the future" }
+    }
+
     edit stops = numbered_stops.get_or_insert(row.route, Map())
     if stops.has(row.stop) {
       fail BadRow { message: "route {row.route} already has a stop {row.stop}" }
@@ -191,7 +209,9 @@ fn read_dispatches(text: Str, products: Products, routes: Map<Text, Frozen<Route
   proved require is_by_sku(products)
   claim if succeeds { has_no_repeats(result) }
   claim if succeeds {
-    every line in result { is_listed(line.product, products) }
+    every line in result {
+      is_listed(line.product, products) and routes.values().has(line.route)
+    }
   }
 
   var lines = List<Line>(), value: Pesos = 0
@@ -199,6 +219,7 @@ fn read_dispatches(text: Str, products: Products, routes: Map<Text, Frozen<Route
   each_row<DispatchRow>("dispatches.csv", text, row => {
     invariant has_no_repeats(lines)
     invariant every line in lines { is_listed(line.product, products) }
+    invariant every line in lines { routes.values().has(line.route) }
     invariant every line in lines { seen.has((line.transfer, line.product.sku)) }
 
     journey = (Text(row.route), Text(row.from), Text(row.to))

@@ -21,7 +21,7 @@ fn with_rows(
   }
 }
 
-fn records(files: Files) -> Records { parse(files, at("2025-03-04T00:00:00Z")) }
+fn records(files: Files) -> Records { parse(files, at(midnight), at(midnight)) }
 
 fn at(text: Str) -> Moment { time.parse(text) else panic("that's a time") }
 
@@ -31,6 +31,7 @@ fn complaint(files: Files) -> Text {
 }
 
 const noon = "2025-03-03T12:00:00Z"
+const midnight = "2025-03-04T00:00:00Z"
 
 test "stops go by their numbers, and times by their offsets" {
   line = records(with_rows()).lines[0]
@@ -137,11 +138,17 @@ test "a row at --as-of is kept, and a later one is only checked" {
   stop = "R1,30,C,{later},"
   dispatches = "T2,R1,A,C,red,1,{noon}\nT3,R1,A,C,red,1,{later}"
   receipts = "G2,B,T3,red,1,{noon}\nG3,B,T1,red,1,{later}"
-  kept = parse(with_rows(routes: stop, dispatches: dispatches, receipts: receipts), at(noon))
+  kept = parse(
+    with_rows(routes: stop, dispatches: dispatches, receipts: receipts),
+    at(noon),
+    at(midnight),
+  )
   expect kept.lines.map(line => Text(line.transfer)) == ["T1", "T2"] and kept.later_lines == 1
   expect kept.receipts.map(got => Text(got.id)) == ["G1", "G2"] and kept.later_receipts == 1
   expect kept.receipts[1].route is none
-  expect parse(with_rows(receipts: "G2,B,T1,tea,1,{later}"), at(noon)) fails Mistake { .. }
+  expect parse(with_rows(receipts: "G2,B,T1,tea,1,{later}"), at(noon), at(midnight)) fails Mistake {
+    ..,
+  }
 }
 
 test "mistakes in products.csv and routes.csv" {
@@ -158,6 +165,12 @@ test "mistakes in products.csv and routes.csv" {
     == "routes.csv:4: route R1 already has a stop 3"
   expect complaint(with_rows(routes: "R1,4,C,2025-03-03T12:00:00,"))
     == "routes.csv:4: due_at must be a date and time, such as 2026-01-02T03:04:05Z"
+}
+
+test "an arrival may be just 24 hours ahead of the clock, even on a route with no goods" {
+  expect complaint(with_rows(routes: "R2,1,C,{noon},2025-03-04T18:00:00-06:00")) == "none"
+  expect complaint(with_rows(routes: "R2,1,C,{noon},2025-03-05T00:00:00.000001Z"))
+    == "routes.csv:4: arrived_at is more than 24 hours in the future"
 }
 
 test "a mistake's line counts blank rows and the lines inside cells" {

@@ -32,7 +32,7 @@ Options is cli.Cli {
 // The ways that a run can fail. Each one holds the message for the user.
 type Failure = bad_data(Text) | read_failed(Text) | write_failed(Text)
 
-fn read_records(folder: Path, as_of: Moment) -> input.Records {
+fn read_records(folder: Path, as_of: Moment, now: Moment) -> input.Records {
   files = input.Files {
     products: io.read_text("{folder}/products.csv"),
     routes: io.read_text("{folder}/routes.csv"),
@@ -42,7 +42,7 @@ fn read_records(folder: Path, as_of: Moment) -> input.Records {
     fail Failure.read_failed("{e}")
   }
 
-  input.parse(files, as_of) catch e {
+  input.parse(files, as_of, now) catch e {
     fail Failure.bad_data("{e.file}, line {e.line}: {e.message}")
   }
 }
@@ -63,9 +63,9 @@ fn save_reports(folder: Path, files: [Report]) {
   }
 }
 
-fn run(options: Options) {
+fn run(options: Options, now: Moment) {
   input.Records { routes, lines, receipts, later_lines, later_receipts } =
-    take read_records(options.folder.path(), options.as_of)
+    take read_records(options.folder.path(), options.as_of, now)
 
   // A mistyped year would drop a row, so say how many were dropped.
   if later_lines + later_receipts > 0 {
@@ -104,14 +104,15 @@ fn main() -> u8 {
   }
 
   options = cli.read<Options>("transfers") catch e { return cli.report(e) }
-  if options.as_of > Clock.now() {
+  now = Clock.now()
+  if options.as_of > now {
     return report_error(
       2,
       "--as-of is in the future, so goods that aren't yet due could be written off",
     )
   }
 
-  run(options) catch failure {
+  run(options, now) catch failure {
     return match failure {
       :bad_data(message) => report_error(1, message)
       :read_failed(message) => report_error(2, message)
