@@ -443,3 +443,106 @@ test "any stop may be logged up to a day ahead of the clock, and planned for any
     }
   })
 }
+
+// Loads that GDL booked to each other's transfers.
+
+// The time on a day of March 2025. The 3rd is a Monday.
+fn march(day: Int, hour: Int) -> Text { "2025-03-{day.zero_pad(2)}T{hour.zero_pad(2)}:00:00-06:00" }
+
+const next_week = "in --as-of {march(11, 0)}"
+
+// At each day and hour, another truck brings GDL ten bottles, which it loaded four hours before.
+fn write_deliveries(arrivals: [(Int, Int)], got: [Text]) {
+  var stops = List<Text>(), sent = List<Text>()
+  for index, (day, hour) in arrivals {
+    (number, loads, arrives) = (index + 1, march(day, hour - 4), march(day, hour))
+    stops.push("R{number},1,CDMX,{loads},{loads}")
+    stops.push("R{number},2,GDL,{arrives},{arrives}")
+    sent.push("T{number},R{number},CDMX,GDL,ACEITE,10,{loads}")
+  }
+
+  write_network(stops, sent, got)
+}
+
+const two_trucks = [(3, 10), (3, 14)]
+const first_as_second = "G1,GDL,T2,ACEITE,10,{monday("11:00")}"
+const second_as_first = "G2,GDL,T1,ACEITE,10,{monday("15:00")}"
+
+// A report's rows, without its header.
+fn rows_of(name: Str) -> List<Text> {
+  report = read_file("reports/{name}.csv") else panic("the report was written")
+  report.lines()[1..].map(row => Text(row))
+}
+
+test "two loads with swapped numbers are both received, each by its own entry" with scenarios {
+  with_tool(() => {
+    write_deliveries(two_trucks, [first_as_second, second_as_first])
+    expect totals("{next_week} --out reports") == "20 20 0 0 0 0.00"
+    expect findings(next_week) == "0 0 20 0"
+    expect rows_of("entries") == [
+      "1,wrong_transfer,R1,G1,ACEITE,10,385.00,transit,GDL,T1,transit,GDL,T2",
+      "2,wrong_transfer,R2,G2,ACEITE,10,385.00,transit,GDL,T2,transit,GDL,T1",
+    ]
+  })
+}
+
+test "if the refill is too small, the rest stays short on the transfer that was short"
+    with scenarios {
+  with_tool(() => {
+    write_deliveries(two_trucks, ["G1,GDL,T2,ACEITE,7,{monday("11:00")}", second_as_first])
+    expect findings("{next_week} --out reports") == "0 0 14 0"
+    expect rows_of("losses") == ["R1,10,10,0,0,0,0.00", "R2,10,7,0,0,3,115.50"]
+  })
+}
+
+test "a receipt only gives up what no surplus can explain" with scenarios {
+  with_tool(() => {
+    unnumbered = "G3,GDL,,ACEITE,4,{monday("16:00")}"
+    write_deliveries(two_trucks, [first_as_second, second_as_first, unnumbered])
+    expect totals(next_week) == "20 20 0 0 0 0.00"
+    expect findings(next_week) == "0 0 16 4"
+  })
+}
+
+test "a receipt isn't moved to a truck that came after it" with scenarios {
+  with_tool(() => {
+    write_deliveries(two_trucks, [first_as_second, "G2,GDL,T1,ACEITE,10,{monday("13:59")}"])
+    expect totals("{next_week} --out reports") == "20 10 0 0 10 385.00"
+    expect findings(next_week) == "0 0 0 10"
+    expect rows_of("losses").last() == "R2,10,0,0,0,10,385.00"
+  })
+}
+
+test "a receipt isn't moved to a transfer until that's overdue" with scenarios {
+  with_tool(() => {
+    write_deliveries(two_trucks, [first_as_second, second_as_first])
+    expect findings("in --as-of {march(5, 14)} --out reports") == "0 0 0 10"
+    expect rows_of("losses") == ["R1,10,10,0,0,0,0.00", "R2,10,0,0,10,0,0.00"]
+  })
+}
+
+// A truck comes each day from Monday. Each load but the first is booked to the day before's
+// transfer.
+fn write_a_day_behind(days: Size) {
+  write_deliveries(
+    List.filled_by(days, day => (3 + day, 10)),
+    List.filled_by(days, day => "G{day + 1},GDL,T{max(day, 1)},ACEITE,10,{march(3 + day, 11)}"),
+  )
+}
+
+test "two loads that were each booked a day behind are both received" with scenarios {
+  with_tool(() => {
+    write_a_day_behind(3)
+    expect totals(next_week) == "30 30 0 0 0 0.00"
+    expect findings(next_week) == "0 0 20 0"
+  })
+}
+
+test "a longer chain stays as it was booked" with scenarios {
+  with_tool(() => {
+    write_a_day_behind(4)
+    expect totals("{next_week} --out reports") == "40 30 0 0 10 385.00"
+    expect findings(next_week) == "0 0 0 10"
+    expect rows_of("losses").last() == "R4,10,0,0,0,10,385.00"
+  })
+}
