@@ -69,7 +69,8 @@ fn check_command(world: World) {
 }
 
 test "what the command writes and prints agrees with the model" (seed: u64) with scenarios {
-  with_tool(() => check_command(World.new(seed)))
+  world = each(World.new(seed), World.with_mixed_up_numbers(seed))
+  with_tool(() => check_command(world))
 }
 
 test "--grace and --early change the deadlines" with scenarios {

@@ -129,3 +129,25 @@ test "sites that got just what they expected, but named no transfer, didn't swap
   expect explanations(reconcile(sent, receipts, as_of(99)))
     == ["T1 wrong_transfer 10 B-31", "T2 wrong_transfer 10 C-31", "T3 wrong_transfer 10 D-31"]
 }
+
+// Some red for B, on a truck of its own that arrives at this hour.
+fn delivery(number: Int, quantity: u32, at: Int) -> Line {
+  line("T{number}", route("R{number}", [("A", 0, 0), ("B", at, at)]), 0, 1, "red", quantity)
+}
+
+type Hours = Int where 0 <= it <= 24
+
+test "two loads that were booked in time are never written off for having each other's numbers" (
+  loads: (u32, u32),
+  apart: Hours,
+  waits: (Hours, Hours),
+) {
+  first = delivery(1, loads.0, 10)
+  second = delivery(2, loads.1, 10 + apart)
+  receipts = [
+    receipt("B", second, "red", loads.0, 10 + waits.0),
+    receipt("B", first, "red", loads.1, 10 + apart + waits.1),
+  ]
+  ledger = reconcile([first, second], copy receipts, as_of(99))
+  expect ledger.shortages == [0, 0] and ledger.surpluses == [0, 0]
+}

@@ -121,42 +121,87 @@ fn leftovers(world: World) -> (List<Int>, List<Int>) {
   (short, spare)
 }
 
-// Finds a surplus unit for one unit of a shortage, by moving other shortages' units if it has to.
-// `spare` has each surplus unit's receipt, and `owners` the dispatch that the unit explains.
-fn place(world: World, s: Int, spare: [Int], edit owners: List<Int?>, edit seen: Set<Int>) -> Bool {
-  for unit, g in spare {
-    if explanation(world, world.sent[s], world.got[g]) is none or not seen.add(unit) { continue }
-    owner = owners[unit]
-    if owner is not some(other) or place(world, other, spare, edit owners, edit seen) {
-      owners[unit] = s
-      return true
+// A unit that's short is traced to a surplus by steps, each of which has room for so many units.
+type Step { from: Text, to: Text, room: Int, given_up: Int = 0 }
+
+// A shortage leads to a surplus, or else to a receipt's agreeing units. Those leave a gap in their
+// own dispatch, which only leads to a surplus.
+fn possible_steps(world: World) -> List<Step> {
+  (short, spare) = leftovers(world)
+  var steps = List<Step>()
+  for g, room in spare { steps.push(Step { from: "spare {g}", to: "end", room }) }
+  for s, sent in world.sent {
+    steps.push(Step { from: "start", to: "short {s}", room: short[s] })
+    for g, got in world.got {
+      agreeing = got.quantity - spare[g]
+      if is_straightforward(world, sent, got) {
+        steps.push(Step { from: "agreeing {g}", to: "gap {s}", room: agreeing, given_up: 1 })
+      }
+
+      reason = explanation(world, sent, got) else continue
+      steps.push(Step { from: "short {s}", to: "spare {g}", room: spare[g] })
+      if reason == "wrong_transfer" {
+        steps.push(Step { from: "short {s}", to: "agreeing {g}", room: agreeing })
+        steps.push(Step { from: "gap {s}", to: "spare {g}", room: spare[g] })
+      }
     }
   }
 
-  false
+  steps.filter(step => step.room > 0)
 }
 
-fn most_explained(world: World) -> Int {
-  (short, spare) = leftovers(world)
-  var spare_units = List<Int>(), owners = List<Int?>()
-  for g, count in spare { spare_units.grow_by(count, g) }
-  owners.grow_by(spare_units.size, none)
-  for s, count in short {
-    for _ in 0..count {
-      var seen = Set<Int>()
-      _ = place(world, s, spare_units, edit owners, edit seen)
+// For each place that can be reached, the fewest units given up on the way, and the last step.
+fn cheapest_ways(steps: [Step]) -> Map<Text, (Int, Int?)> {
+  var ways = Map<Text, (Int, Int?)>(), has_changed = true
+  ways["start"] = (0, none)
+  while has_changed {
+    has_changed = false
+    for index, step in steps {
+      (so_far, _) = ways.get(step.from) else continue
+      given_up = so_far + step.given_up
+      if step.room > 0 and (ways.get(step.to) is not some(known) or given_up < known.0) {
+        ways[step.to] = (given_up, index)
+        has_changed = true
+      }
     }
   }
 
-  owners.count(owner => owner is not none)
+  ways
+}
+
+// The most units that can be explained, and the fewest agreeing units that are given up to do it.
+// It traces one unit at a time, which may take back the steps of earlier ones.
+pub fn best_sharing(world: World) -> (Int, Int) {
+  ahead = possible_steps(world)
+  var steps =
+    ahead + ahead.map(s => Step { from: s.to, to: s.from, room: 0, given_up: -s.given_up })
+  var explained = 0, given_up = 0
+  loop {
+    ways = cheapest_ways(steps)
+    if not ways.has("end") { return (explained, given_up) }
+    explained += 1
+
+    var place: Text = "end"
+    while ways.get(place) is some((_, some(index))) {
+      steps[index].room -= 1
+      steps[(index + ahead.size) % steps.size].room += 1
+      given_up += steps[index].given_up
+      place = steps[index].from
+    }
+  }
 }
 
 // The checks
 
 // Takes the corrections off the model's leftovers, and compares what remains with the reports.
 fn check_outcomes(world: World, reports: [Report]) {
-  var (short, spare) = leftovers(world)
-  var redirected = List.filled(short.size, 0), explained = 0
+  (short_as_booked, spare_as_booked) = leftovers(world)
+  var short = copy short_as_booked, spare = copy spare_as_booked
+  var redirected = List.filled(short.size, 0), corrected = 0
+
+  // Of the wrong transfers' units, those from each receipt, and each dispatch's from true
+  // surpluses.
+  var moved = List.filled(spare.size, 0), refills = List.filled(short.size, 0)
   for entry in rows(reports, "entries.csv") {
     if cell(entry, "reason") == "write_off" or cell(entry, "from_account") == "stock" { continue }
     s = world.sent.find_where(
@@ -166,12 +211,29 @@ fn check_outcomes(world: World, reports: [Report]) {
     expect explanation(world, world.sent[s], world.got[g]) == cell(entry, "reason")
     short[s] -= units(entry, "quantity")
     spare[g] -= units(entry, "quantity")
-    explained += units(entry, "quantity")
+    corrected += units(entry, "quantity")
     if cell(entry, "reason") == "wrong_stop" { redirected[s] += units(entry, "quantity") }
+    if cell(entry, "reason") == "wrong_transfer" {
+      moved[g] += units(entry, "quantity")
+      refills[s] += min(units(entry, "quantity"), spare_as_booked[g])
+    }
   }
 
-  expect short.all(n => n >= 0) and spare.all(n => n >= 0)
-  expect explained == most_explained(world)
+  // What a receipt gave beyond its surplus comes off its own dispatch, and has to be refilled.
+  var given_up = 0
+  for g, got in world.got {
+    if spare[g] >= 0 { continue }
+    given = -replace(edit spare[g], 0)
+    own = world.sent.find_where(sent => is_straightforward(world, sent, got))
+      else panic("only an agreeing receipt has more to give than its surplus")
+    expect given <= got.quantity - spare_as_booked[g] and given <= min(moved[g], refills[own])
+    refills[own] -= given
+    short[own] += given
+    given_up += given
+  }
+
+  for s, left in short { expect 0 <= left <= short_as_booked[s] - redirected[s] }
+  expect (corrected - given_up, given_up) == best_sharing(world)
 
   var lines = List<List<Text>>()
   for s, sent in world.sent {
@@ -191,9 +253,10 @@ fn check_outcomes(world: World, reports: [Report]) {
   }
 }
 
-fn check_route_totals(reports: [Report]) {
+fn check_route_totals(world: World, reports: [Report]) {
   routes = rows(reports, "losses.csv")
-  expect routes.map(route => cell(route, "route")) == ["R0", "R1", "R2"]
+  expect routes.map(route => cell(route, "route"))
+    == Set.of(world.visits.map(visit => visit.route)).keys().sorted()
   for route in routes {
     lines = rows(reports, "lines.csv").filter(line => cell(line, "route") == cell(route, "route"))
     for name in ["dispatched", "received", "redirected", "in_transit", "missing", "loss"] {
@@ -253,7 +316,7 @@ fn check_values(reports: [Report]) {
 pub fn check_reports(whole: World, reports: [Report]) {
   world = without_later_rows(whole)
   check_outcomes(world, reports)
-  check_route_totals(reports)
+  check_route_totals(world, reports)
   check_books(world, reports)
   check_values(reports)
 }

@@ -1,7 +1,7 @@
 // Checks the reports, from CSV to CSV, against the slow model.
 import ./input
 import ./matching
-import ./model { cell, check_reports, rows, situations, without_later_rows }
+import ./model { best_sharing, cell, check_reports, rows, situations, without_later_rows }
 import ./timing { Timing }
 import ./worlds { World, moment }
 
@@ -13,17 +13,17 @@ fn reports_for(world: World) -> List<Report> {
 }
 
 test "the reports agree with the model, and the entries balance the books" (seed: u64) {
-  world = World.new(seed)
+  world = each(World.new(seed), World.with_mixed_up_numbers(seed))
   check_reports(world, reports_for(world))
 }
 
 test "rows after --as-of might as well not be in the files" (seed: u64) {
-  world = World.new(seed)
+  world = each(World.new(seed), World.with_mixed_up_numbers(seed))
   expect reports_for(world) == reports_for(without_later_rows(world))
 }
 
 test "the order of the input's rows doesn't matter" (seed: u64) {
-  world = World.new(seed)
+  world = each(World.new(seed), World.with_mixed_up_numbers(seed))
   backward = World {
     ..world,
     visits: world.visits.reversed(),
@@ -52,4 +52,9 @@ test "and of every special situation" {
   }
 
   expect counts.size == 7 and counts.all((_, count) => count >= 10)
+}
+
+test "in many of the worlds with mixed-up numbers, a receipt has to give up units" {
+  mixed_up = List.filled_by(50, seed => without_later_rows(World.with_mixed_up_numbers(u64(seed))))
+  expect mixed_up.count(world => best_sharing(world).1 > 0) >= 15
 }

@@ -114,6 +114,54 @@ fn World.add_route(edit self, edit rng: Rng, route: Str) {
   }
 }
 
+// Trucks bring shirts to B and C every few hours, and the clerks often book a load to the transfer
+// of the truck before or after.
+pub fn World.with_mixed_up_numbers(seed: u64) -> World {
+  var rng = random.new(seed)
+  var world = World {
+    visits: [],
+    sent: [],
+    got: [],
+    as_of: 20 + rng.below(28),
+    grace: 2 + rng.below(5),
+    early: rng.below(2),
+  }
+
+  for truck in 0..6 {
+    route = "R{truck}"
+    start = 3 * truck + rng.below(4)
+    for number, site in sites[..3] {
+      due = start + number
+      arrived: Int? = if rng.below(10) == 0 { none } else { due }
+      world.visits.push(Visit { route, number, site, due, arrived })
+      if number == 0 { continue }
+
+      world.sent.push(Sent {
+        transfer: "T{truck}{site}",
+        route,
+        from: sites[0],
+        to: site,
+        sku: "red",
+        quantity: 2 + rng.below(5),
+        at: start,
+      })
+
+      for _ in 0..1 + rng.below(2) {
+        world.got.push(Got {
+          id: "G{world.got.size.zero_pad(3)}",
+          site,
+          transfer: "T{truck + rng.below(3) - 1}{site}",
+          sku: if rng.below(10) == 0 { "blue" } else { "red" },
+          quantity: 1 + rng.below(4),
+          at: due + rng.below(3),
+        })
+      }
+    }
+  }
+
+  world
+}
+
 // The route's stops. Each one's number is its position.
 pub fn World.stops(self, route: Str) -> List<Visit> {
   @visits.filter(visit => visit.route == route).sorted_by(visit => visit.number)
