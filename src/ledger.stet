@@ -70,6 +70,33 @@ pub fn Ledger.settle(edit self, line: Size, receipt: Size, quantity: Quantity) {
   @matches.push(Match { line, receipt, quantity, basis })
 }
 
+// Moves units from the ordinary match at position `booking` to another line, and refills its own
+// line from a surplus. It's one step, so units that were given up are never left as a surplus.
+pub fn Ledger.rebook(edit self, booking: Size, line: Size, refill: Size, quantity: Quantity) {
+  require booking < @matches.size, @matches[booking].basis == :as_booked
+  require line < @shortages.size, refill < @surpluses.size
+  require quantity <= @matches[booking].quantity
+  require quantity <= @shortages[line], quantity <= @surpluses[refill]
+
+  own_line = @matches[booking].line
+  donor = @matches[booking].receipt
+  if not (@is_wrong_transfer(own_line, refill) and @is_wrong_transfer(line, donor)) {
+    panic("a refill and a move both meet the rule for a wrong transfer")
+  }
+
+  @shortages[line] -= quantity
+  @surpluses[refill] -= quantity
+  @matches[booking].quantity -= quantity
+  @matches.push(Match { line: own_line, receipt: refill, quantity, basis: :wrong_transfer })
+  @matches.push(Match { line, receipt: donor, quantity, basis: :wrong_transfer })
+}
+
+pub fn Ledger.is_wrong_transfer(self, line: Size, receipt: Size) -> Bool {
+  require line < @lines.size, receipt < @receipts.size
+
+  evidence.basis(@lines[line], @receipts[receipt], @timing) == :wrong_transfer
+}
+
 // What became of a line's units.
 pub fn Ledger.outcome(self, index: Size) -> Outcome {
   require index < @lines.size
