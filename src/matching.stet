@@ -1,9 +1,10 @@
 // Chooses which receipts to count against which dispatched lines.
+import ./choices { Amounts, Pairing, Pairings }
 import ./evidence { Basis, is_ordinary }
 import ./freight { Line, Receipt, agree_on_families, has_no_repeats }
 import ./ledger { Ledger, Match, found, found_by_line, used, used_by_receipt }
 import ./search { SurplusIndex, is_in_order, is_searchable, may_explain }
-import ./sharing { Bottleneck, Pairing, is_marked }
+import ./sharing
 import ./timing { Timing }
 
 // The lines and receipts are sorted here, so that the order of the input's rows never decides a
@@ -171,48 +172,9 @@ fn explain_shortages(edit ledger: Ledger) {
     if is_allowed(rival, old ledger) { rival.sum(m => m.quantity) <= explained(ledger) }
   }
 
-  pairings = possible_pairings(ledger)
-  shares = sharing.share(ledger.shortages, ledger.surpluses, pairings)
-  prove every rival: List<Match> {
-    if is_allowed(rival, ledger) { rival.sum(m => m.quantity) <= shares.units.sum() }
-  } by {
-    is_held_to_bottleneck(rival, ledger, pairings, shares.bottleneck)
-  }
-
-  for index, units in shares.units {
-    invariant is_past_booking(ledger)
-    invariant ledger.ordinary_matches() == (old ledger).ordinary_matches()
-    invariant explained(ledger) >= shares.units[..index].sum()
-
-    if units > 0 {
-      ledger.settle(pairings[index].shortage, pairings[index].surplus, units)
-    }
-  }
-}
-
-// Each unit that's explained uses up a unit of the bottleneck, on one side or the other.
-proof fn is_held_to_bottleneck(
-  rival: [Match],
-  ledger: Ledger,
-  pairings: [Pairing],
-  bottleneck: Bottleneck,
-) {
-  require is_allowed(rival, ledger), ledger.ordinary_matches() == ledger.matches
-  require overlooks_nothing(pairings, ledger, ledger.lines.size)
-  require every pairing in pairings { bottleneck.has(pairing.shortage, pairing.surplus) }
-  claim rival.sum(m => m.quantity) <= bottleneck.units(ledger.shortages, ledger.surpluses)
-
-  prove every m in rival {
-    m.quantity <= found(rival, m.line) and m.quantity <= used(rival, m.receipt)
-  }
-
-  prove every m in rival { m.quantity == 0 or bottleneck.has(m.line, m.receipt) }
-  prove rival.sum(m => m.quantity)
-    <= rival.sum(m => if is_marked(bottleneck.shortages, m.line) { m.quantity } else { 0 })
-      + rival.sum(m => if is_marked(bottleneck.surpluses, m.receipt) { m.quantity } else { 0 })
-
-  found_by_line(rival, ledger.lines.size, i => is_marked(bottleneck.shortages, i))
-  used_by_receipt(rival, ledger.receipts.size, r => is_marked(bottleneck.surpluses, r))
+  amounts = Amounts { shortages: ledger.shortages, donors: [], surpluses: ledger.surpluses }
+  shares = sharing.share(amounts, Pairings { direct: possible_pairings(ledger) })
+  for share in shares { ledger.settle(share.shortage, share.surplus, share.units) }
 }
 
 spec fn has_pairing(pairings: [Pairing], shortage: Int, surplus: Int) -> Bool {

@@ -1,67 +1,153 @@
+import ./choices { Pairing }
+import ./freight { Quantity }
+import ./prices { Price }
+
 fn pair(shortage: Size, surplus: Size, doubt: u32) -> Pairing {
   Pairing { shortage, surplus, doubt }
 }
 
+// How many units each pairing gets, if there are no donors.
+fn direct_units(shortages: [Quantity], surpluses: [Quantity], direct: [Pairing]) -> List<Int> {
+  shares = share(Amounts { shortages, donors: [], surpluses }, Pairings { direct })
+  direct.map(p => {
+    shares.filter(s => s.shortage == p.shortage and s.surplus == p.surplus).sum(s => Int(s.units))
+  })
+}
+
 test "a shortage gives up its likeliest surplus if another has no other" {
-  expect share([5, 5], [5, 5], [pair(0, 0, 1), pair(0, 1, 9), pair(1, 0, 9)]).units == [0, 5, 5]
+  expect direct_units([5, 5], [5, 5], [pair(0, 0, 1), pair(0, 1, 9), pair(1, 0, 9)]) == [0, 5, 5]
 }
 
 test "a surplus goes to the likeliest shortage first" {
-  expect share([4, 4], [5], [pair(0, 0, 9), pair(1, 0, 1)]).units == [1, 4]
+  expect direct_units([4, 4], [5], [pair(0, 0, 9), pair(1, 0, 1)]) == [1, 4]
 }
 
 test "the largest quantities can be shared" {
   most = 4_294_967_295
-  expect share([most, most], [most, most], [pair(0, 0, 1), pair(0, 1, 2), pair(1, 0, 3)]).units
+  expect direct_units([most, most], [most, most], [pair(0, 0, 1), pair(0, 1, 2), pair(1, 0, 3)])
     == [0, most, most]
+
+  through_donor = Pairings { moves: [pair(0, 0, 1)], refills: [pair(0, 0, 1)] }
+  expect share(Amounts { shortages: [most], donors: [most], surpluses: [most] }, through_donor)
+    == [Share { shortage: 0, donor: 0, surplus: 0, units: most }]
 }
 
-test "the check refuses shares that could explain more, whatever bottleneck comes with them" {
-  pairings = [pair(0, 0, 1), pair(0, 1, 9), pair(1, 0, 9)]
-  bottleneck = Bottleneck {
-    shortages: [each(false, true), each(false, true)],
-    surpluses: [each(false, true), each(false, true)],
+test "a donor gives up nothing just to save doubt, however much" {
+  // Each shortage prefers the next one's surplus, which leaves the last with just the donor.
+  ones = List.filled(9, Quantity(1))
+  pairings = Pairings {
+    direct: List.filled_by(9, at => pair(at, at, u32.max_value()))
+      + List.filled_by(8, at => pair(at, at + 1, 0)),
+    moves: [pair(8, 0, 0)],
+    refills: [pair(0, 0, 0)],
   }
 
-  expect not explains_the_most(Shares { units: [5, 0, 0], bottleneck }, [5, 5], [5, 5], pairings)
+  expect share(Amounts { shortages: ones, donors: ones, surpluses: ones }, pairings)
+    == List.filled_by(9, at => Share { shortage: at, donor: none, surplus: at, units: 1 })
+}
+
+test "the check refuses shares that could explain more or give up less, whatever the prices" {
+  amounts = Amounts { shortages: [1, 1], donors: [1], surpluses: [1, 1] }
+  pairings = Pairings {
+    direct: [pair(0, 0, 1), pair(0, 1, 9), pair(1, 0, 9)],
+    moves: [pair(1, 0, 1)],
+    refills: [pair(0, 1, 1)],
+  }
+
+  likeliest = Share { shortage: 0, donor: none, surplus: 0, units: 1 }
+  needless = Share { shortage: 1, donor: 0, surplus: 1, units: 1 }
+  for number in 0..5.pow(7) {
+    digits = List.filled_by(7, at => Price(number / 5.pow(at) % 5))
+    prices = Prices {
+      reward: digits[0],
+      shortages: digits[1..3],
+      donors: digits[3..4],
+      gaps: digits[4..5],
+      surpluses: digits[5..],
+    }
+
+    expect not prices.show_best([likeliest], amounts, pairings)
+    expect not prices.show_best([likeliest, needless], amounts, pairings)
+  }
 }
 
 type Small = Int where 0 <= it <= 2
 
-// Tries every quantity for each pairing, and returns the best (units, -doubt).
-fn best(take shortages: List<Int>, take surpluses: List<Int>, pairings: [Pairing]) -> (Int, Int) {
-  first = pairings.first() else return (0, 0)
-  var top = (0, 0)
-  for units in 0..=min(shortages[first.shortage], surpluses[first.surplus]) {
-    rest = best(shortages, surpluses, pairings[1..])
-    score = (rest.0 + units, rest.1 - units * Int(first.doubt))
+// One way to explain a unit. `takes` are positions among three shortages, three surpluses and then
+// two donors.
+type Way { takes: List<Int>, doubt: Int }
+
+fn ways(pairings: Pairings) -> List<Way> {
+  var all = pairings.direct.map(p => Way { takes: [p.shortage, 3 + p.surplus], doubt: p.doubt })
+  for move in pairings.moves {
+    for refill in pairings.refills.filter(p => p.shortage == move.surplus) {
+      all.push(Way {
+        takes: [move.shortage, 3 + refill.surplus, 6 + move.surplus],
+        doubt: Int(move.doubt) + refill.doubt,
+      })
+    }
+  }
+
+  all
+}
+
+// The units that are explained, and then less than nothing for those given up and for their doubt.
+type Score = (Int, Int, Int)
+
+fn with_units(score: Score, way: Way, units: Int) -> Score {
+  (score.0 + units, score.1 - units * (way.takes.size - 2), score.2 - units * way.doubt)
+}
+
+// Tries every quantity for each way.
+fn best(take left: List<Int>, all: [Way]) -> Score {
+  first = all.first() else return (0, 0, 0)
+  var top = (0, 0, 0), units = 0
+  while left.all(n => n >= 0) {
+    score = with_units(best(left, all[1..]), first, units)
     if score > top { top = score }
-    shortages[first.shortage] -= 1
-    surpluses[first.surplus] -= 1
+    for at in first.takes { left[at] -= 1 }
+    units += 1
   }
 
   top
 }
 
-test "no other way explains more, or as much with less doubt" (
-  shortages: [Small; 3],
-  surpluses: [Small; 3],
-  doubts: [u8?; 9],
-) {
+fn grid(doubts: [u8?], width: Size) -> List<Pairing> {
   var pairings = List<Pairing>()
   for at, cost in doubts {
-    if cost is some(doubt) { pairings.push(pair(at / 3, at % 3, doubt)) }
+    if cost is some(doubt) { pairings.push(pair(at / width, at % width, doubt)) }
   }
 
-  shares = share(shortages.map(n => Quantity(n)), surpluses.map(n => Quantity(n)), pairings).units
-  var short = shortages.map(n => Int(n)), spare = surpluses.map(n => Int(n)), doubt = 0
-  expected = best(short, spare, pairings)
-  for at, pairing in pairings {
-    short[pairing.shortage] -= shares[at]
-    spare[pairing.surplus] -= shares[at]
-    doubt += shares[at] * Int(pairing.doubt)
+  pairings
+}
+
+test "no other way explains more, or as much with less given up, or else with less doubt" (
+  sizes: [Small; 8],
+  direct: [u8?; 9],
+  moves: [u8?; 6],
+  refills: [u8?; 6],
+) {
+  all = sizes.map(n => Quantity(n))
+  amounts = Amounts { shortages: all[..3], surpluses: all[3..6], donors: all[6..] }
+
+  // With fewer direct pairings, the donors are needed more often.
+  pairings = Pairings {
+    direct: grid(direct[..each(4, 9)], 3),
+    moves: grid(moves, 2),
+    refills: grid(refills, 3),
   }
 
-  expect short.all(n => n >= 0) and spare.all(n => n >= 0)
-  expect (shares.sum(n => Int(n)), -doubt) == expected
+  var left = sizes.map(n => Int(n)), score = (0, 0, 0)
+  expected = best(left, ways(pairings))
+  for part in share(amounts, pairings) {
+    var used: List<Int> = [part.shortage, 3 + part.surplus]
+    if part.donor is some(donor) { used.push(6 + donor) }
+    way = ways(pairings).first_where(way => way.takes == used)
+      else panic("a share has its pairings")
+    score = with_units(score, way, part.units)
+    for at in used { left[at] -= part.units }
+  }
+
+  expect left.all(n => n >= 0)
+  expect score == expected
 }
