@@ -1,22 +1,25 @@
 # Notes
 
 ## Open questions about the spec
-- **Should two swapped transfer numbers be put right?** Trucks 1 and 2 each bring a site 10 units, four
-  hours apart, and it books each load to the other's transfer. The second receipt fills transfer 1
-  (rule 5), and the first is from before truck 2 came. So transfer 2 is written off, beside a surplus
-  of 10. The alternative is to let a receipt move to another transfer when that fills both.
+None.
 
 ## Rules that must always hold
 1. Every dispatched unit ends up as received, redirected, in transit or missing, exactly once.
 2. No unit on a receipt is used twice.
-3. A surplus explains a shortage only if the truck could have carried those goods there in time.
+3. A surplus, or a unit that a receipt gives up, explains a shortage only if the truck could have
+   carried those goods there in time. The same goes for a refill.
 4. Goods that aren't yet due are never written off.
-5. A receipt that agrees with its dispatch is matched first, and is never taken to explain another
-   shortage.
-6. No shortage is left unexplained if the surpluses could be shared out to explain more.
+5. A receipt that agrees with its dispatch is matched first. It only gives up units to another
+   transfer's shortage if a true surplus refills its own, unit for unit, and the refill and the move
+   both meet the rule for a wrong transfer.
+6. No shortage is left unexplained if the surpluses could be shared out to explain more, directly or
+   as refills.
 7. The correcting entries bring the books to exactly what the reports say.
 8. Goods that their site booked to the right transfer and product, after they were dispatched, are
    never written off because an unlogged truck beat its plan.
+9. A transfer never ends up with fewer units received than its agreeing receipts gave it.
+10. A receipt gives up units only where that leaves fewer units short. Among the ways to explain the
+    most units, the fewest are given up.
 
 ## Other rules
 - Two mistakes at once aren't matched, such as goods left at the wrong stop and also booked as another
@@ -37,11 +40,13 @@
 - Goods are overdue once the grace period has passed since the latest of their dispatch, their stop's
   planned time and its logged arrival. At exactly the deadline, they aren't yet.
 - A surplus that's waiting for a shortage to become overdue is listed as unexplained meanwhile.
-- Among the ways to explain the most units, the preference is for a wrong transfer, then a wrong stop,
+- Among the ways that rules 6 and 10 leave, the preference is for a wrong transfer, then a wrong stop,
   then a variant. After that it's for a receipt that names the short transfer, then for a surplus
   of just the shortage's amount, and then for the truck that came last before the receipt. Where
   several matches affect each other, these are weighed together, so two wrong stops that name their
   transfers can beat a wrong transfer and a wrong stop. The order of the input's rows never matters.
+- A move and its refill are each weighed as a wrong transfer. Either is of just the right amount if its
+  shortage or its surplus equals all that the agreeing receipt gave its own transfer.
 - If a route visits a site twice, a dispatch is unloaded at the first visit that the truck hadn't
   already made, and loaded at the last visit to its origin before that. Goods that come back to their
   origin on a round trip are redirected. A surplus there before the truck is back explains nothing.

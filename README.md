@@ -71,10 +71,19 @@ the goods and before the receipt was entered, and one of these mistakes fits:
 
 Unless it names the short transfer, the surplus also has to be entered within the grace period of the
 truck's latest visit, and the shortage has to be overdue. Surpluses are shared out to explain as many
-units as possible. What's still short is in transit until the grace period has passed for every stop on
-its route, and then it's missing. [NOTES.md](NOTES.md) has the finer points.
+units as possible.
+
+An agreeing receipt may also give up units to another transfer's shortage, if a surplus refills its own
+transfer, unit for unit. That puts right two loads that were booked to each other's transfers. The refill
+and the move each have to fit `wrong_transfer`, and each has its own entry, so two swapped loads of 10
+show as 20 units booked to the wrong transfer. Receipts give up as few units as will explain the most.
+
+What's still short is in transit until the grace period has passed for every stop on its route, and then
+it's missing. [NOTES.md](NOTES.md) has the finer points.
 
 ### Limits
+- A refill has to be a true surplus, never units that another receipt gave up, or an old surplus could
+  hide a theft weeks later. So a longer chain of wrong bookings can still show as a loss and a surplus.
 - `--early` doesn't apply to a surplus, and no receipt stands in for a missing log, so a surplus that's
   entered just before the truck's arrival, or at an unlogged stop, explains nothing.
 - Goods are loaded on the last visit to their origin before their stop, so any that were really loaded

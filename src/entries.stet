@@ -71,12 +71,8 @@ fn corrections(ledger: Ledger) -> List<Entry> {
     }
   }
 
-  var entries = List<Entry>()
-  for m in ledger.matches {
-    if m.basis != :as_booked { entries.push(correction(ledger, m)) }
-  }
-
-  entries
+  mistakes = ledger.matches.filter(m => m.basis != :as_booked).sorted_by(m => (m.line, m.receipt))
+  mistakes.map(m => correction(ledger, m))
 }
 
 fn correction(ledger: Ledger, m: Match) -> Entry {

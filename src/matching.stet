@@ -1,9 +1,9 @@
 // Chooses which receipts to count against which dispatched lines.
 import ./choices { Amounts, Pairing, Pairings }
 import ./evidence { Basis, is_ordinary }
-import ./freight { Line, Receipt, agree_on_families, has_no_repeats }
+import ./freight { Line, Quantity, Receipt, agree_on_families, has_no_repeats }
 import ./ledger { Ledger, Match, found, found_by_line, used, used_by_receipt }
-import ./search { SurplusIndex, is_in_order, is_searchable, may_explain }
+import ./search { ReceiptIndex, is_in_order, is_searchable, may_explain }
 import ./sharing
 import ./timing { Timing }
 
@@ -172,9 +172,23 @@ fn explain_shortages(edit ledger: Ledger) {
     if is_allowed(rival, old ledger) { rival.sum(m => m.quantity) <= explained(ledger) }
   }
 
-  amounts = Amounts { shortages: ledger.shortages, donors: [], surpluses: ledger.surpluses }
-  shares = sharing.share(amounts, Pairings { direct: possible_pairings(ledger) })
-  for share in shares { ledger.settle(share.shortage, share.surplus, share.units) }
+  // What each receipt has given its own line, and so could give up.
+  donors = List.filled_by(
+    ledger.receipts.size,
+    r => Quantity(ledger.receipts[r].quantity - ledger.surpluses[r]),
+  )
+  amounts = Amounts { shortages: ledger.shortages, donors, surpluses: ledger.surpluses }
+  shares = sharing.share(amounts, possible_pairings(ledger, donors))
+
+  for share in shares {
+    if share.donor is some(donor) {
+      // The ordinary matches come first, in the order of their receipts.
+      booking = ledger.matches.partition_point(m => m.basis == :as_booked and m.receipt < donor)
+      ledger.rebook(booking, share.shortage, share.surplus, share.units)
+    } else {
+      ledger.settle(share.shortage, share.surplus, share.units)
+    }
+  }
 }
 
 spec fn has_pairing(pairings: [Pairing], shortage: Int, surplus: Int) -> Bool {
@@ -192,11 +206,17 @@ spec fn overlooks_nothing(pairings: [Pairing], ledger: Ledger, count: Int) -> Bo
   }
 }
 
-fn possible_pairings(ledger: Ledger) -> List<Pairing> {
+fn possible_pairings(ledger: Ledger, donors: [Quantity]) -> Pairings {
+  surpluses = ReceiptIndex.new(ledger, ledger.surpluses)
+  moves = possible_moves(ledger, donors, surpluses)
+  refills = possible_refills(ledger, donors, surpluses, moves)
+  Pairings { direct: direct_pairings(ledger, surpluses), moves, refills }
+}
+
+fn direct_pairings(ledger: Ledger, surpluses: ReceiptIndex) -> List<Pairing> {
   proved require is_searchable(ledger)
   claim overlooks_nothing(result, ledger, ledger.lines.size)
 
-  surpluses = SurplusIndex.new(ledger)
   var pairings = List<Pairing>()
   for shortage, line in ledger.lines {
     if ledger.shortages[shortage] == 0 { continue }
@@ -219,6 +239,68 @@ fn possible_pairings(ledger: Ledger) -> List<Pairing> {
   }
 
   pairings
+}
+
+// Pairs each shortage with the agreeing receipts that could have its goods.
+fn possible_moves(ledger: Ledger, donors: [Quantity], surpluses: ReceiptIndex) -> List<Pairing> {
+  // Nearly every receipt agrees, so only those with a surplus nearby are searched.
+  var refillable = List.filled(donors.size, Quantity(0))
+  for m in ledger.matches {
+    if not surpluses.at_destination(ledger.lines[m.line], ledger).is_empty() {
+      refillable[m.receipt] = donors[m.receipt]
+    }
+  }
+
+  index = ReceiptIndex.new(ledger, refillable)
+  var moves = List<Pairing>()
+  for line, units in ledger.shortages {
+    if units > 0 {
+      moves.append(wrong_transfers(ledger, line, Want { shortage: line, units }, index, donors))
+    }
+  }
+
+  moves
+}
+
+// Pairs each receipt that has a move with the surpluses that could refill its own line.
+fn possible_refills(
+  ledger: Ledger,
+  donors: [Quantity],
+  surpluses: ReceiptIndex,
+  moves: [Pairing],
+) -> List<Pairing> {
+  var has_move = List.filled(donors.size, false)
+  for move in moves { has_move[move.surplus] = true }
+
+  var refills = List<Pairing>()
+  for m in ledger.matches {
+    if not has_move[m.receipt] { continue }
+    gap = Want { shortage: m.receipt, units: m.quantity }
+    refills.append(wrong_transfers(ledger, m.line, gap, surpluses, ledger.surpluses))
+  }
+
+  refills
+}
+
+// A line's shortage or a donor's gap, by the position that its pairings have for it.
+type Want { shortage: Size, units: Quantity }
+
+// The pairings with those of the listed receipts that could be the line's, under a wrong transfer.
+fn wrong_transfers(
+  ledger: Ledger,
+  line: Size,
+  want: Want,
+  index: ReceiptIndex,
+  amounts: [Quantity],
+) -> List<Pairing> {
+  sent = ledger.lines[line]
+  index.at_destination(sent, ledger)
+    .filter(r => ledger.is_wrong_transfer(line, r))
+    .map(r => Pairing {
+      shortage: want.shortage,
+      surplus: r,
+      doubt: doubt(sent, ledger.receipts[r], :wrong_transfer, want.units == amounts[r]),
+    })
 }
 
 // The right product at the right site comes first. Otherwise two sites that both mistyped their

@@ -151,3 +151,47 @@ test "two loads that were booked in time are never written off for having each o
   ledger = reconcile([first, second], copy receipts, as_of(99))
   expect ledger.shortages == [0, 0] and ledger.surpluses == [0, 0]
 }
+
+fn unnumbered(site: Str, sku: Str, quantity: u32, at: Int) -> Receipt {
+  Receipt { ..receipt(site, ten_red_for_b(), sku, quantity, at), transfer: none, route: none }
+}
+
+test "a refill has to be the same product, at the same site" {
+  truck = route("R1", [("A", 0, 0), ("B", 10, 10), ("C", 11, 11)])
+  first = line("T1", truck, 0, 1, "red", 10)
+  surplus = each(unnumbered("B", "blue", 10, 11), unnumbered("C", "red", 10, 11))
+  receipts = [surplus, receipt("B", first, "red", 10, 15)]
+  expect reconcile([first, delivery(2, 10, 14)], copy receipts, as_of(99)).shortages == [0, 10]
+}
+
+test "a receipt stays put unless its own truck is logged, and its own transfer is overdue" {
+  stop: (Str, Int, Int?) = each(("B", 10, none), ("B", 51, some(10)))
+  first = line("T1", route("R1", [("A", 0, 0), stop]), 0, 1, "red", 10)
+  receipts = [unnumbered("B", "red", 10, 11), receipt("B", first, "red", 10, 15)]
+  expect reconcile([first, delivery(2, 10, 14)], copy receipts, as_of(99)).shortages == [0, 10]
+}
+
+test "even a variant is tried before a receipt gives up units" {
+  sent = [delivery(1, 10, 10), delivery(2, 10, 14)]
+  receipts = [
+    unnumbered("B", "red", 10, 11),
+    receipt("B", sent[0], "red", 10, 15),
+    unnumbered("B", "blue", 10, 60),
+  ]
+  expect explanations(reconcile(copy sent, copy receipts, as_of(99)))
+    == ["T2 wrong_variant 10 B-60"]
+}
+
+test "a move and a refill each prefer just the right amount, and then the shorter wait" {
+  sent = [delivery(1, 20, 10), delivery(2, 6, 20)]
+  receipts = [
+    unnumbered("B", "red", 9, 11),
+    unnumbered("B", "red", 6, 12),
+    unnumbered("B", "red", 6, 13),
+    receipt("B", sent[0], "red", 8, 21),
+    receipt("B", sent[0], "red", 6, 22),
+    receipt("B", sent[0], "red", 6, 23),
+  ]
+  expect explanations(reconcile(copy sent, copy receipts, as_of(99)))
+    == ["T1 wrong_transfer 6 B-12", "T2 wrong_transfer 6 B-22"]
+}

@@ -1,6 +1,6 @@
-// Finds the surpluses that could explain a shortage, without trying every receipt.
+// Finds the receipts that could explain a shortage, without trying every one.
 import ./evidence { Basis }
-import ./freight { Line, Product, Receipt, agree_on_families }
+import ./freight { Line, Product, Quantity, Receipt, agree_on_families }
 import ./ledger { Ledger }
 
 pub spec fn is_in_order(receipts: [Receipt]) -> Bool {
@@ -14,11 +14,17 @@ pub spec fn is_searchable(ledger: Ledger) -> Bool {
   is_in_order(ledger.receipts) and agree_on_families(ledger.lines, ledger.receipts)
 }
 
-// The receipt has a surplus, which may be the line's goods after some mistake.
+// The receipt may have the line's goods, after some mistake.
 pub spec fn may_explain(ledger: Ledger, line: Line, r: Int) -> Bool {
-  0 <= r < ledger.receipts.size and ledger.surpluses[r] > 0 and any why: Basis {
+  0 <= r < ledger.receipts.size and any why: Basis {
     evidence.explains(why, line, ledger.receipts[r], ledger.timing)
   }
+}
+
+// The receipt may have the line's goods under another transfer's number, or none.
+pub spec fn may_be_misbooked(ledger: Ledger, line: Line, r: Int) -> Bool {
+  0 <= r < ledger.receipts.size
+    and evidence.explains(:wrong_transfer, line, ledger.receipts[r], ledger.timing)
 }
 
 // Products that could be mistaken for each other have the same Kind.
@@ -28,22 +34,23 @@ fn kind(product: Product) -> Kind {
   if product.family is some(family) { :family(family) } else { :alone(product.sku) }
 }
 
-// The positions of the receipts that have a surplus, in order of time.
-pub type SurplusIndex {
+// The positions of some of the receipts, in order of time.
+pub type ReceiptIndex {
   by_site: Map<(Text, Kind), List<Size>> = Map(),
   by_transfer: Map<(Text, Kind), List<Size>> = Map(),
 }
 
-// Each surplus among the first `count` receipts is listed, and each site's are in order.
-pub spec fn SurplusIndex.lists(self, ledger: Ledger, count: Int) -> Bool {
-  (every r, receipt in ledger.receipts {
-    if r < count and ledger.surpluses[r] > 0 {
-      (@by_site.get((receipt.site, kind(receipt.product))) is some(here) and here.has(r))
-        and if receipt.transfer is some(transfer) {
-          @by_transfer.get((transfer, kind(receipt.product))) is some(named) and named.has(r)
-        }
+pub spec fn ReceiptIndex.lists(self, ledger: Ledger, r: Int) -> Bool {
+  receipt = ledger.receipts.get(r) else return false
+  (@by_site.get((receipt.site, kind(receipt.product))) is some(here) and here.has(r))
+    and if receipt.transfer is some(transfer) {
+      @by_transfer.get((transfer, kind(receipt.product))) is some(named) and named.has(r)
     }
-  }) and every _, here in @by_site { is_rising(here, count) }
+}
+
+// Each site's positions are in order, and below `count`.
+pub spec fn ReceiptIndex.is_sorted(self, count: Int) -> Bool {
+  every _, here in @by_site { is_rising(here, count) }
 }
 
 spec fn is_rising(positions: [Size], limit: Int) -> Bool {
@@ -52,14 +59,22 @@ spec fn is_rising(positions: [Size], limit: Int) -> Bool {
   }
 }
 
-pub fn SurplusIndex.new(ledger: Ledger) -> SurplusIndex {
-  claim result.lists(ledger, ledger.receipts.size)
+// Lists each receipt whose amount isn't zero.
+pub fn ReceiptIndex.new(ledger: Ledger, amounts: [Quantity]) -> ReceiptIndex {
+  require amounts.size == ledger.receipts.size
+  claim result.is_sorted(ledger.receipts.size)
+  claim every r, amount in amounts {
+    if amount > 0 { result.lists(ledger, r) }
+  }
 
-  var index = SurplusIndex {}
+  var index = ReceiptIndex {}
   for at, receipt in ledger.receipts {
-    invariant index.lists(ledger, at)
+    invariant index.is_sorted(at)
+    invariant every r in 0..at {
+      if amounts[r] > 0 { index.lists(ledger, r) }
+    }
 
-    if ledger.surpluses[at] == 0 { continue }
+    if amounts[at] == 0 { continue }
     index.by_site.get_or_insert((receipt.site, kind(receipt.product)), []).push(at)
     if receipt.transfer is some(transfer) {
       index.by_transfer.get_or_insert((transfer, kind(receipt.product)), []).push(at)
@@ -69,38 +84,75 @@ pub fn SurplusIndex.new(ledger: Ledger) -> SurplusIndex {
   index
 }
 
-// The surpluses that are worth asking `evidence.basis` about: those that name the line's transfer,
+// The receipts that are worth asking `evidence.basis` about: those that name the line's transfer,
 // and those entered within the grace period of one of the truck's stops.
-pub fn SurplusIndex.near(self, line: Line, ledger: Ledger) -> List<Size> {
-  proved require @lists(ledger, ledger.receipts.size)
+pub fn ReceiptIndex.near(self, line: Line, ledger: Ledger) -> List<Size> {
+  proved require @is_sorted(ledger.receipts.size)
   proved require is_searchable(ledger) and ledger.lines.has(line)
   claim every r in 0..ledger.receipts.size {
-    if may_explain(ledger, line, r) { result.has(r) }
+    if @lists(ledger, r) and may_explain(ledger, line, r) { result.has(r) }
   }
 
-  var nearby = List<Size>()
+  var nearby = @after_stops(line, ledger, only_site: none)
   if @by_transfer.get((line.transfer, kind(line.product))) is some(named) { nearby.extend(named) }
+  nearby.sort()
+  nearby.dedup()
+  nearby
+}
 
+// The same, for just a wrong transfer. That can only be at the line's own site.
+pub fn ReceiptIndex.at_destination(self, line: Line, ledger: Ledger) -> List<Size> {
+  proved require @is_sorted(ledger.receipts.size)
+  proved require is_searchable(ledger) and ledger.lines.has(line)
+  claim every r in 0..ledger.receipts.size {
+    if @lists(ledger, r) and may_be_misbooked(ledger, line, r) { result.has(r) }
+  }
+
+  var nearby = @after_stops(line, ledger, only_site: line.destination().site)
+  nearby.sort()
+  nearby.dedup()
+  nearby
+}
+
+// The receipts that were entered within the grace period of a stop. One that follows two visits is
+// there twice.
+fn ReceiptIndex.after_stops(self, line: Line, ledger: Ledger, only_site: Str?) -> List<Size> {
+  proved require @is_sorted(ledger.receipts.size) and is_in_order(ledger.receipts)
+  claim @misses_none(result, line, ledger, only_site, line.route.stops.size)
+
+  var nearby = List<Size>()
   for index, stop in line.route.stops {
-    invariant every r, receipt in ledger.receipts {
-      every done in 0..index {
-        if ledger.surpluses[r] > 0 and kind(receipt.product) == kind(line.product) {
-          if evidence.brought_goods(line, done, receipt) is some(at)
-              and receipt.received_at - at <= ledger.timing.grace {
-            nearby.has(r)
-          }
-        }
-      }
-    }
+    invariant @misses_none(nearby, line, ledger, only_site, index)
 
+    if only_site is some(site) and stop.site != site { continue }
     arrived = stop.arrived_at else continue
     here = @by_site.get((stop.site, kind(line.product))) else continue
     nearby.extend(within_grace(here, arrived, ledger))
   }
 
-  nearby.sort()
-  nearby.dedup()
   nearby
+}
+
+// `nearby` has all that it should for the first `count` stops.
+spec fn ReceiptIndex.misses_none(
+  self,
+  nearby: [Size],
+  line: Line,
+  ledger: Ledger,
+  only_site: Str?,
+  count: Int,
+) -> Bool {
+  every r, receipt in ledger.receipts {
+    every stop in 0..count {
+      if @lists(ledger, r)
+          and kind(receipt.product) == kind(line.product)
+          and (only_site is not some(site) or receipt.site == site)
+          and evidence.brought_goods(line, stop, receipt) is some(at)
+          and receipt.received_at - at <= ledger.timing.grace {
+        nearby.has(r)
+      }
+    }
+  }
 }
 
 // Those of the receipts at these positions that were entered within the grace period of an arrival.
