@@ -72,7 +72,22 @@ fn corrections(ledger: Ledger) -> List<Entry> {
   }
 
   mistakes = ledger.matches.filter(m => m.basis != :as_booked).sorted_by(m => (m.line, m.receipt))
-  mistakes.map(m => correction(ledger, m))
+  combined(mistakes).map(m => correction(ledger, m))
+}
+
+// Joins the neighbors that have the same line and receipt. A receipt may give a line both surplus
+// and agreeing units, or refill it for several moves.
+fn combined(matches: [Match]) -> List<Match> {
+  var joined = List<Match>()
+  for m in matches {
+    if joined.last() is some(last) and last.line == m.line and last.receipt == m.receipt {
+      joined[joined.size - 1].quantity += m.quantity
+    } else {
+      joined.push(m)
+    }
+  }
+
+  joined
 }
 
 fn correction(ledger: Ledger, m: Match) -> Entry {

@@ -505,6 +505,22 @@ test "a receipt only gives up what no surplus can explain" with scenarios {
   })
 }
 
+test "a receipt has one entry for a transfer, though it gives it surplus and agreeing units"
+    with scenarios {
+  with_tool(() => {
+    first_load: List<Text> = [
+      "G0,GDL,T1,ACEITE,4,{monday("11:00")}",
+      "G1,GDL,T2,ACEITE,6,{monday("11:00")}",
+    ]
+    write_deliveries(two_trucks, first_load + [second_as_first])
+    expect findings("{next_week} --out reports") == "0 0 16 0"
+    expect rows_of("entries") == [
+      "1,wrong_transfer,R1,G1,ACEITE,6,231.00,transit,GDL,T1,transit,GDL,T2",
+      "2,wrong_transfer,R2,G2,ACEITE,10,385.00,transit,GDL,T2,transit,GDL,T1",
+    ]
+  })
+}
+
 test "a receipt isn't moved to a truck that came after it" with scenarios {
   with_tool(() => {
     write_deliveries(two_trucks, [first_as_second, "G2,GDL,T1,ACEITE,10,{monday("13:59")}"])

@@ -202,6 +202,7 @@ fn check_outcomes(world: World, reports: [Report]) {
   // Of the wrong transfers' units, those from each receipt, and each dispatch's from true
   // surpluses.
   var moved = List.filled(spare.size, 0), refills = List.filled(short.size, 0)
+  var entered = Set<(Int, Int)>()
   for entry in rows(reports, "entries.csv") {
     if cell(entry, "reason") == "write_off" or cell(entry, "from_account") == "stock" { continue }
     s = world.sent.find_where(
@@ -209,6 +210,8 @@ fn check_outcomes(world: World, reports: [Report]) {
     ) else panic("an entry is for a dispatch")
     g = world.got.find_where(got => got.id == cell(entry, "receipt")) else panic("and a receipt")
     expect explanation(world, world.sent[s], world.got[g]) == cell(entry, "reason")
+    is_first_entry = entered.add((s, g))
+    expect is_first_entry
     short[s] -= units(entry, "quantity")
     spare[g] -= units(entry, "quantity")
     corrected += units(entry, "quantity")
