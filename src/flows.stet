@@ -20,23 +20,23 @@ pub type Flow {
 }
 
 // The flow that explains the most units, then gives up the fewest, and then has the least doubt.
-pub fn Flow.best(amounts: Amounts, group: Pairings) -> Flow {
+pub fn Flow.best(amounts: Amounts, group: Pairings, doubt: fn(Pairing) -> u32) -> Flow {
   var flow = Flow {}
   for p in group.direct {
     flow.join(
       :shortage(p.shortage),
       :surplus(p.surplus),
       u32(amounts.shortages[p.shortage]),
-      p.doubt,
+      doubt(p),
     )
   }
 
   for p in group.moves {
-    flow.join(:shortage(p.shortage), :donor(p.surplus), u32(amounts.donors[p.surplus]), p.doubt)
+    flow.join(:shortage(p.shortage), :donor(p.surplus), u32(amounts.donors[p.surplus]), doubt(p))
   }
 
   for p in group.refills {
-    flow.join(:gap(p.shortage), :surplus(p.surplus), u32(amounts.donors[p.shortage]), p.doubt)
+    flow.join(:gap(p.shortage), :surplus(p.surplus), u32(amounts.donors[p.shortage]), doubt(p))
   }
 
   flow.pairing_count = flow.edges.size
@@ -94,6 +94,14 @@ fn Flow.add_limits(edit self, amounts: Amounts) {
 
 fn Flow.network(self, edges: [(Int, Int)]) -> Network {
   Network.from_edges(2 + @nodes.size, edges) else panic("a group has fewer than 2^30 pairings")
+}
+
+pub fn Flow.gives_up_any(self) -> Bool {
+  for at, edge in @edges {
+    if edge.gives_up and @units[at] > 0 { return true }
+  }
+
+  false
 }
 
 // Follows the units from each shortage to their surpluses.

@@ -3,7 +3,7 @@
 // A sharing scores `reward` for each unit that it explains, less one for each that a donor gives
 // up. If the units that any pairing uses are priced at its score or more, no sharing can score more
 // than the price of all the units. So one that scores just that much is the best.
-import ./choices { Amounts, Pairings, Share }
+import ./choices { Amounts, Pairing, Pairings, Share }
 import ./freight { Quantity }
 
 pub type Price = Int where it >= 0
@@ -26,6 +26,23 @@ pub fn Prices.new(amounts: Amounts) -> Prices {
     gaps: List.filled(amounts.donors.size, Price(0)),
     surpluses: List.filled(amounts.surpluses.size, Price(0)),
   }
+}
+
+// Leaves out pairings that no best sharing uses. Those are priced above their score, or have a
+// donor that is, or that's left with no refill.
+pub fn Prices.narrow(self, pairings: Pairings) -> Pairings {
+  direct = pairings.direct.filter(p => @shortages[p.shortage] + @surpluses[p.surplus] == @reward)
+  refills = pairings.refills.filter(p => {
+    @gaps[p.shortage] + @surpluses[p.surplus] == @reward
+      and @donors[p.shortage] + @gaps[p.shortage] > @reward
+  })
+
+  refillable = Set.of(refills.map(p => p.shortage))
+  moves = pairings.moves.filter(p => {
+    @shortages[p.shortage] + @donors[p.surplus] == @reward and refillable.has(p.surplus)
+  })
+
+  Pairings { direct, moves, refills }
 }
 
 // Whether these prices show that nothing explains more than the shares do, or as much with fewer

@@ -9,12 +9,21 @@ import ./prices { Prices }
 
 // Of the ways to explain the most units, this gives up the fewest, and then has the least doubt.
 pub fn share(amounts: Amounts, pairings: Pairings) -> List<Share> {
-  var shares = List<Share>(), prices = Prices.new(amounts)
+  // The prices don't depend on the doubts, and a flow is much quicker without them.
+  var prices = Prices.new(amounts), useful = Pairings {}
   for group in connected_groups(amounts, pairings) {
-    flow = Flow.best(amounts, group)
-    shares.append(flow.shares(group))
-    flow.set_prices(edit prices)
+    rough = Flow.best(amounts, group, _ => 0)
+    rough.set_prices(edit prices)
+
+    // Few donors are needed, and the others would slow down the flows that do weigh the doubts.
+    useful.append(
+      if rough.gives_up_any() { prices.narrow(group) } else { Pairings { direct: group.direct } }
+    )
   }
+
+  shares = connected_groups(amounts, useful).flat_map(group => {
+    Flow.best(amounts, group, pairing => pairing.doubt).shares(group)
+  })
 
   // The flow isn't proved, so its answer is checked.
   if not prices.show_best(shares, amounts, pairings) {

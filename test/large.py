@@ -13,14 +13,24 @@ import time
 from datetime import datetime, timedelta, timezone
 
 START = datetime(2024, 1, 1, tzinfo=timezone.utc)
+TRANSFER, RECEIVED_AT = 2, 5  # Positions in a receipt's row.
 
 
-def write_network(folder, trips, sites, families, products_per_drop, mistake_rate):
+def swap_numbers(loads, rate, rng):
+    """Books some pairs of loads to each other's transfers, if they came within the grace period."""
+    for first, second in zip(loads[::2], loads[1::2]):
+        apart = datetime.fromisoformat(second[RECEIVED_AT]) - datetime.fromisoformat(first[RECEIVED_AT])
+        if abs(apart) <= timedelta(hours=48) and rng.random() < rate:
+            first[TRANSFER], second[TRANSFER] = second[TRANSFER], first[TRANSFER]
+
+
+def write_network(folder, trips, sites, families, products_per_drop, mistake_rate, swap_rate=0):
     """Writes a year of trips, and returns how many units were dispatched and stolen."""
     rng = random.Random(1)
     products = [f"P{family}-{size},F{family},12.50" for family in range(families) for size in "MG"]
     routes, dispatches, receipts = [], [], []
     dispatched = stolen = 0
+    full_loads = {}  # For each site and product, the receipts that have no mistake.
 
     for trip in range(trips):
         leaves = START + timedelta(minutes=trip * 525_600 // trips)
@@ -29,7 +39,7 @@ def write_network(folder, trips, sites, families, products_per_drop, mistake_rat
         routes += [f"R{trip},{stop},{stops[stop]},{times[stop]},{times[stop]}" for stop in range(6)]
 
         def receive(stop, transfer, sku, quantity):
-            receipts.append(f"G{len(receipts)},{stops[stop]},{transfer},{sku},{quantity},{times[stop]}")
+            receipts.append([f"G{len(receipts)}", stops[stop], transfer, sku, str(quantity), times[stop]])
 
         for stop in range(1, 6):
             transfer = f"T{trip}-{stop}"
@@ -40,6 +50,7 @@ def write_network(folder, trips, sites, families, products_per_drop, mistake_rat
                 astray = rng.randint(1, 20) if rng.random() < mistake_rate else 0
                 receive(stop, transfer, sku, quantity - astray)
                 if astray == 0:
+                    full_loads.setdefault((stops[stop], sku), []).append(receipts[-1])
                     continue
 
                 mistake, other = rng.randrange(4), stop % 5 + 1
@@ -52,12 +63,15 @@ def write_network(folder, trips, sites, families, products_per_drop, mistake_rat
                 else:
                     stolen += astray
 
+    for loads in full_loads.values():
+        swap_numbers(loads, swap_rate, rng)
+
     os.mkdir(folder)
     for name, header, rows in [
         ("products", "sku,family,unit_cost", products),
         ("routes", "route,stop,site,due_at,arrived_at", routes),
         ("dispatches", "transfer,route,from,to,sku,quantity,dispatched_at", dispatches),
-        ("receipts", "receipt,site,transfer,sku,quantity,received_at", receipts),
+        ("receipts", "receipt,site,transfer,sku,quantity,received_at", [",".join(row) for row in receipts]),
     ]:
         with open(f"{folder}/{name}.csv", "w") as file:
             file.write("\n".join([header] + rows) + "\n")
@@ -91,3 +105,6 @@ check("wide", trips=trips, sites=60, families=2_000, products_per_drop=20, mista
 
 # With one product and few sites, the whole year's shortages compete for the same surpluses.
 check("tangled", trips=trips, sites=10, families=1, products_per_drop=1, mistake_rate=0.3)
+
+# Swapped numbers make agreeing receipts give up units, which ties still more of them together.
+check("swapped", trips=trips, sites=10, families=1, products_per_drop=1, mistake_rate=0.3, swap_rate=0.05)
