@@ -126,9 +126,9 @@ Proved for every input:
   still to come or within the grace period (4). After that, they're never left in transit. Nothing is
   reconciled for an `--as-of` that's ahead of the clock, or with an arrival that's more than 24 hours
   ahead of it.
-- A row is filled by its own ordinary receipts first, earliest first, and only what's over can explain
-  another shortage (5).
-- The search finds every surplus that the rule would let explain a shortage.
+- A row is filled by its own ordinary receipts first, earliest first, and only what's over is ever a
+  surplus (5). It never ends up with fewer units received than they gave it (9).
+- The search finds every surplus that the rule would let explain a shortage, directly or as a refill.
 - Posting the entries leaves each transit, stock and loss account with the units of each product that
   the outcomes and surpluses call for (7). This takes the books to work as "Output" says.
 - A route's write-offs add up to its missing units. They're worth its loss in pesos, which is what those
@@ -141,9 +141,10 @@ Proved for every input:
 
 Checked on every run, since the sharing out of surpluses isn't proved. A failed check would stop the
 program before it wrote anything:
-- Each match that's proposed fits the rule for a match, and the units that are left.
-- No other way to share out the surpluses would explain more units (6). It's proved that this check is
-  enough, and only tested that the sharing passes it.
+- Each match that's proposed fits the rule for a match, and the units that are left. Each move comes with
+  a refill of as many units from a true surplus, and both fit the rule for a wrong transfer (5).
+- No other way to share out the surpluses would explain more units (6), or as many with fewer given up
+  (10). It's proved that this check is enough, and only tested that the sharing passes it.
 
 Only tested:
 - Reading the files: that each row up to `--as-of` is kept with the values that it has, and that valid
@@ -152,12 +153,13 @@ Only tested:
   surpluses.
 - That received, redirected and in-transit units are totaled under the right route, and that a
   correction has the right route, receipt and reason on it.
-- Which explanation is preferred, among those that explain as many units, and that the order of the rows
-  doesn't matter.
+- Which explanation is preferred, among those that explain and give up as many units, and that the order
+  of the rows doesn't matter.
 - That the reports appear whole or not at all, through kills, power cuts and two runs at once.
 
 The whole command is also compared with a slow model on generated networks. They have repeated sites,
-stops that are unlogged or out of turn, rows after `--as-of`, and varied `--grace` and `--early`.
+stops that are unlogged or out of turn, mixed-up transfer numbers, rows after `--as-of`, and varied
+`--grace` and `--early`.
 
 A year with 1.2 million dispatched rows takes about 5 seconds and 750 MB. Shortages that compete for
 the same surpluses cost more, by the square of their number: 18,000 of one product among ten sites

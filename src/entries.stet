@@ -78,8 +78,12 @@ fn corrections(ledger: Ledger) -> List<Entry> {
 // Joins the neighbors that have the same line and receipt. A receipt may give a line both surplus
 // and agreeing units, or refill it for several moves.
 fn combined(matches: [Match]) -> List<Match> {
+  claim need_the_same(result, matches)
+
   var joined = List<Match>()
-  for m in matches {
+  for index, m in matches {
+    invariant need_the_same(joined, matches[..index])
+
     if joined.last() is some(last) and last.line == m.line and last.receipt == m.receipt {
       joined[joined.size - 1].quantity += m.quantity
     } else {
@@ -90,8 +94,20 @@ fn combined(matches: [Match]) -> List<Match> {
   joined
 }
 
+// The two lists need the same postings.
+spec fn need_the_same(a: [Match], b: [Match]) -> Bool {
+  every ledger: Ledger {
+    every account: Account {
+      every sku: Text {
+        a.sum(m => to_correct(ledger, m, account, sku))
+          == b.sum(m => to_correct(ledger, m, account, sku))
+      }
+    }
+  }
+}
+
 fn correction(ledger: Ledger, m: Match) -> Entry {
-  proved require ledger.matches.has(m)
+  require m.line < ledger.lines.size, m.receipt < ledger.receipts.size
   claim result.reason == :correction(m.basis) and is_at_cost(result)
   claim every account: Account {
     every sku: Text {

@@ -19,6 +19,9 @@ pub type Ledger {
   pub readonly shortages: List<Quantity>,  // What's still unmatched of each line.
   pub readonly surpluses: List<Quantity>,  // What's still unmatched of each receipt.
   redirected: List<Int>,                   // How much of each line was found at other sites.
+
+  // The ordinary matches as they were first made, before any of them gave up units.
+  pub readonly bookings: ProofOnly<List<Match>> = proof_only([]),
 }
   claim @shortages.size == @lines.size and @surpluses.size == @receipts.size
   claim every i in 0..@lines.size { @shortages[i] + found(@matches, i) == @lines[i].quantity }
@@ -34,6 +37,13 @@ pub type Ledger {
   claim every m in @matches {
     m.basis == :as_booked or evidence.could_have_carried(@lines[m.line], @receipts[m.receipt])
   }
+  claim every m in @bookings { m.basis == :as_booked }
+  // A line never has fewer units received than its agreeing receipts gave it.
+  claim every i in 0..@lines.size {
+    found(@bookings, i) <= @lines[i].quantity - @shortages[i] - @redirected[i]
+  }
+  // Units that were given up never become a surplus, so they can't be a refill.
+  claim every i in 0..@receipts.size { @surpluses[i] + used(@bookings, i) <= @receipts[i].quantity }
 
 pub spec fn found(matches: [Match], line: Int) -> Int {
   matches.sum(m => if m.line == line { m.quantity } else { 0 })
@@ -47,7 +57,15 @@ pub spec fn used(matches: [Match], receipt: Int) -> Int {
   matches.sum(m => if m.receipt == receipt { m.quantity } else { 0 })
 }
 
-pub spec fn Ledger.ordinary_matches(self) -> [Match] { @matches.filter(m => m.basis == :as_booked) }
+// How many more units are matched than the agreeing receipts accounted for.
+pub spec fn Ledger.explained(self) -> Int {
+  @matches.sum(m => m.quantity) - @bookings.sum(m => m.quantity)
+}
+
+pub spec fn Ledger.given_up(self) -> Int {
+  @bookings.sum(m => m.quantity)
+    - @matches.sum(m => if m.basis == :as_booked { m.quantity } else { 0 })
+}
 
 pub fn Ledger.new(take lines: List<Line>, take receipts: List<Receipt>, timing: Timing) -> Ledger {
   shortages = lines.map(line => line.quantity)
@@ -67,7 +85,9 @@ pub fn Ledger.settle(edit self, line: Size, receipt: Size, quantity: Quantity) {
   @shortages[line] -= quantity
   @surpluses[receipt] -= quantity
   if basis is :wrong_stop { @redirected[line] += quantity }
-  @matches.push(Match { line, receipt, quantity, basis })
+  settled = Match { line, receipt, quantity, basis }
+  if basis is :as_booked { @bookings = proof_only(@bookings + [settled]) }
+  @matches.push(settled)
 }
 
 // Moves units from the ordinary match at position `booking` to another line, and refills its own
@@ -77,6 +97,8 @@ pub fn Ledger.rebook(edit self, booking: Size, line: Size, refill: Size, quantit
   require line < @shortages.size, refill < @surpluses.size
   require quantity <= @matches[booking].quantity
   require quantity <= @shortages[line], quantity <= @surpluses[refill]
+  claim @explained() == (old self).explained() + quantity
+  claim @given_up() == (old self).given_up() + quantity
 
   own_line = @matches[booking].line
   donor = @matches[booking].receipt

@@ -1,9 +1,12 @@
 // Chooses which receipts to count against which dispatched lines.
-import ./choices { Amounts, Pairing, Pairings }
+import ./choices {
+  Amounts, Pairing, Pairings, Share, explained, for_shortage, from_donor, from_surplus, given_up,
+  has_pairing, is_no_better,
+}
 import ./evidence { Basis, is_ordinary }
 import ./freight { Line, Quantity, Receipt, agree_on_families, has_no_repeats }
-import ./ledger { Ledger, Match, found, found_by_line, used, used_by_receipt }
-import ./search { ReceiptIndex, is_in_order, is_searchable, may_explain }
+import ./ledger { Ledger, Match, found, used }
+import ./search { ReceiptIndex, is_in_order, is_searchable, may_be_misbooked, may_explain }
 import ./sharing
 import ./timing { Timing }
 
@@ -24,20 +27,25 @@ pub fn reconcile(take lines: List<Line>, take receipts: List<Receipt>, timing: T
 
   // Ordinary receipts are counted first, and the earliest fill their line.
   claim is_in_order(result.receipts)
-  claim fills_lines(result.ordinary_matches(), result.lines, result.receipts, timing)
+  claim fills_lines(result.bookings, result.lines, result.receipts, timing)
 
-  // No line is short while its own receipt is listed as surplus, or used to explain another's.
+  // No line is short while its own receipt has a surplus.
   claim every i, line in result.lines {
     every r, receipt in result.receipts {
       if is_ordinary(line, receipt, timing) and result.shortages[i] > 0 {
-        used(result.ordinary_matches(), r) == receipt.quantity
+        used(result.bookings, r) == receipt.quantity and result.surpluses[r] == 0
       }
     }
   }
 
-  // No other way to share out the surpluses explains more units.
-  claim every rival: List<Match> {
-    if is_allowed(rival, result) { rival.sum(m => m.quantity) <= explained(result) }
+  // A line never ends up with fewer units received than its agreeing receipts gave it.
+  claim every i, line in result.lines {
+    result.outcome(i).received >= line.quantity - unfilled(line, result.receipts, timing)
+  }
+
+  // No other way to share out the surpluses explains more units, or as many with fewer given up.
+  claim every rival: List<Share> {
+    if is_allowed(rival, result) { is_no_better(rival, result.explained(), result.given_up()) }
   }
 
   lines.sort_by(line => (line.route.id[..], line.to, line.transfer[..], line.product.sku[..]))
@@ -81,33 +89,38 @@ spec fn fills_lines(matches: [Match], lines: [Line], receipts: [Receipt], timing
   }
 }
 
-// These corrections follow the rule, and only use what the ledger's ordinary matches left over.
-spec fn is_allowed(corrections: [Match], ledger: Ledger) -> Bool {
-  ordinary = ledger.ordinary_matches()
-  (every m in corrections {
-    m.line < ledger.lines.size
-      and m.receipt < ledger.receipts.size
-      and evidence.explains(
-        m.basis,
-        ledger.lines[m.line],
-        ledger.receipts[m.receipt],
-        ledger.timing,
-      )
-  })
+// These shares follow the rules. They only use what the agreeing receipts left over, and no receipt
+// gives up more than it gave its own line.
+spec fn is_allowed(shares: [Share], ledger: Ledger) -> Bool {
+  (every share in shares { follows_rules(share, ledger) })
     and (every i, line in ledger.lines {
-      found(ordinary, i) + found(corrections, i) <= line.quantity
+      found(ledger.bookings, i) + for_shortage(shares, i) <= line.quantity
     })
-    and every r, got in ledger.receipts { used(ordinary, r) + used(corrections, r) <= got.quantity }
+    and every r, got in ledger.receipts {
+      used(ledger.bookings, r) + from_surplus(shares, r) <= got.quantity
+        and from_donor(shares, r) <= used(ledger.bookings, r)
+    }
 }
 
-spec fn explained(ledger: Ledger) -> Int {
-  ledger.matches.sum(m => if m.basis == :as_booked { 0 } else { m.quantity })
+spec fn follows_rules(share: Share, ledger: Ledger) -> Bool {
+  line = ledger.lines.get(share.shortage) else return false
+  donor = share.donor else return may_explain(ledger, line, share.surplus)
+  may_be_misbooked(ledger, line, donor) and may_refill(ledger, donor, share.surplus)
+}
+
+// The surplus may be the goods of the line that the donor agrees with.
+spec fn may_refill(ledger: Ledger, donor: Int, surplus: Int) -> Bool {
+  0 <= donor < ledger.receipts.size and any own in ledger.lines {
+    is_ordinary(own, ledger.receipts[donor], ledger.timing)
+      and may_be_misbooked(ledger, own, surplus)
+  }
 }
 
 // Counts each receipt against the line that it names, earliest first, until that line is full.
 fn match_as_booked(edit ledger: Ledger) {
   proved require has_no_repeats(ledger.lines) and ledger.matches.is_empty()
-  claim ledger.ordinary_matches() == ledger.matches
+  proved require ledger.bookings.is_empty()
+  claim ledger.bookings == ledger.matches
   claim fills_lines(ledger.matches, ledger.lines, ledger.receipts, ledger.timing)
   claim is_past_booking(ledger)
 
@@ -121,7 +134,7 @@ fn match_as_booked(edit ledger: Ledger) {
   }
 
   for index in 0..ledger.receipts.size {
-    invariant ledger.ordinary_matches() == ledger.matches
+    invariant ledger.bookings == ledger.matches
     invariant every r in index..ledger.receipts.size {
       ledger.surpluses[r] == ledger.receipts[r].quantity
     }
@@ -164,12 +177,12 @@ spec fn is_past_booking(ledger: Ledger) -> Bool {
 }
 
 fn explain_shortages(edit ledger: Ledger) {
-  proved require is_searchable(ledger) and is_past_booking(ledger)
-  proved require ledger.ordinary_matches() == ledger.matches
-  claim ledger.ordinary_matches() == (old ledger).ordinary_matches()
+  proved require is_searchable(ledger) and is_past_booking(ledger) and has_no_repeats(ledger.lines)
+  proved require ledger.bookings == ledger.matches
+  claim ledger.bookings == (old ledger).bookings
   claim every i in 0..ledger.lines.size { ledger.shortages[i] <= (old ledger).shortages[i] }
-  claim every rival: List<Match> {
-    if is_allowed(rival, old ledger) { rival.sum(m => m.quantity) <= explained(ledger) }
+  claim every rival: List<Share> {
+    if is_allowed(rival, old ledger) { is_no_better(rival, ledger.explained(), ledger.given_up()) }
   }
 
   // What each receipt has given its own line, and so could give up.
@@ -178,9 +191,19 @@ fn explain_shortages(edit ledger: Ledger) {
     r => Quantity(ledger.receipts[r].quantity - ledger.surpluses[r]),
   )
   amounts = Amounts { shortages: ledger.shortages, donors, surpluses: ledger.surpluses }
-  shares = sharing.share(amounts, possible_pairings(ledger, donors))
+  pairings = possible_pairings(ledger, donors)
+  shares = sharing.share(amounts, pairings)
+  prove every rival: List<Share> {
+    if is_allowed(rival, ledger) { is_no_better(rival, explained(shares), given_up(shares)) }
+  } by {
+    is_among_the_choices(rival, ledger, amounts, pairings)
+  }
 
-  for share in shares {
+  for index, share in shares {
+    invariant is_past_booking(ledger) and ledger.bookings == (old ledger).bookings
+    invariant ledger.explained() == explained(shares[..index])
+    invariant ledger.given_up() == given_up(shares[..index])
+
     if share.donor is some(donor) {
       // The ordinary matches come first, in the order of their receipts.
       booking = ledger.matches.partition_point(m => m.basis == :as_booked and m.receipt < donor)
@@ -191,15 +214,53 @@ fn explain_shortages(edit ledger: Ledger) {
   }
 }
 
-spec fn has_pairing(pairings: [Pairing], shortage: Int, surplus: Int) -> Bool {
-  any pairing in pairings { pairing.shortage == shortage and pairing.surplus == surplus }
+// Any rival that the rules allow is one that the sharing could have chosen.
+proof fn is_among_the_choices(
+  rival: [Share],
+  ledger: Ledger,
+  amounts: Amounts,
+  pairings: Pairings,
+) {
+  require is_allowed(rival, ledger), ledger.bookings == ledger.matches
+  require amounts.shortages == ledger.shortages, amounts.surpluses == ledger.surpluses
+  require are_donors(amounts.donors, ledger), has_every_way(pairings, ledger, amounts.donors)
+  claim amounts.hold(rival) and every s in rival { pairings.allow(s) }
+
+  prove every s in rival {
+    s.units <= for_shortage(rival, s.shortage)
+      and s.units <= from_donor(rival, s.donor_or_none())
+      and s.units <= from_surplus(rival, s.surplus)
+  }
+}
+
+// These are the units that each receipt has given the one line that it agrees with.
+spec fn are_donors(donors: [Quantity], ledger: Ledger) -> Bool {
+  has_no_repeats(ledger.lines)
+    and (every m in ledger.matches { m.basis == :as_booked })
+    and donors.size == ledger.receipts.size
+    and every r, units in donors { units == used(ledger.matches, r) }
+}
+
+// The pairings allow any share that follows the rules, and has something to use at each step.
+spec fn has_every_way(pairings: Pairings, ledger: Ledger, donors: [Quantity]) -> Bool {
+  every s: Share {
+    if follows_rules(s, ledger)
+        and ledger.shortages[s.shortage] > 0
+        and ledger.surpluses[s.surplus] > 0
+        and (s.donor is not some(donor) or (donors.get(donor) else 0) > 0) {
+      pairings.allow(s)
+    }
+  }
 }
 
 // Among the first `count` lines, no shortage lacks a pairing with a surplus that may explain it.
 spec fn overlooks_nothing(pairings: [Pairing], ledger: Ledger, count: Int) -> Bool {
   every i, line in ledger.lines {
     every r in 0..ledger.receipts.size {
-      if i < count and ledger.shortages[i] > 0 and may_explain(ledger, line, r) {
+      if i < count
+          and ledger.shortages[i] > 0
+          and ledger.surpluses[r] > 0
+          and may_explain(ledger, line, r) {
         has_pairing(pairings, i, r)
       }
     }
@@ -207,6 +268,9 @@ spec fn overlooks_nothing(pairings: [Pairing], ledger: Ledger, count: Int) -> Bo
 }
 
 fn possible_pairings(ledger: Ledger, donors: [Quantity]) -> Pairings {
+  proved require is_searchable(ledger) and are_donors(donors, ledger)
+  claim has_every_way(result, ledger, donors)
+
   surpluses = ReceiptIndex.new(ledger, ledger.surpluses)
   moves = possible_moves(ledger, donors, surpluses)
   refills = possible_refills(ledger, donors, surpluses, moves)
@@ -214,7 +278,7 @@ fn possible_pairings(ledger: Ledger, donors: [Quantity]) -> Pairings {
 }
 
 fn direct_pairings(ledger: Ledger, surpluses: ReceiptIndex) -> List<Pairing> {
-  proved require is_searchable(ledger)
+  proved require is_searchable(ledger) and surpluses.covers(ledger, ledger.surpluses)
   claim overlooks_nothing(result, ledger, ledger.lines.size)
 
   var pairings = List<Pairing>()
@@ -241,11 +305,32 @@ fn direct_pairings(ledger: Ledger, surpluses: ReceiptIndex) -> List<Pairing> {
   pairings
 }
 
+spec fn has_refill(ledger: Ledger, donor: Int) -> Bool {
+  any r, surplus in ledger.surpluses { surplus > 0 and may_refill(ledger, donor, r) }
+}
+
 // Pairs each shortage with the agreeing receipts that could have its goods.
 fn possible_moves(ledger: Ledger, donors: [Quantity], surpluses: ReceiptIndex) -> List<Pairing> {
+  proved require is_searchable(ledger) and are_donors(donors, ledger)
+  proved require surpluses.covers(ledger, ledger.surpluses)
+  claim every i, line in ledger.lines {
+    every donor, units in donors {
+      if ledger.shortages[i] > 0
+          and units > 0
+          and has_refill(ledger, donor)
+          and may_be_misbooked(ledger, line, donor) {
+        has_pairing(result, i, donor)
+      }
+    }
+  }
+
   // Nearly every receipt agrees, so only those with a surplus nearby are searched.
   var refillable = List.filled(donors.size, Quantity(0))
-  for m in ledger.matches {
+  for at, m in ledger.matches {
+    invariant every done in ledger.matches[..at] {
+      if has_refill(ledger, done.receipt) { refillable[done.receipt] == donors[done.receipt] }
+    }
+
     if not surpluses.at_destination(ledger.lines[m.line], ledger).is_empty() {
       refillable[m.receipt] = donors[m.receipt]
     }
@@ -254,6 +339,16 @@ fn possible_moves(ledger: Ledger, donors: [Quantity], surpluses: ReceiptIndex) -
   index = ReceiptIndex.new(ledger, refillable)
   var moves = List<Pairing>()
   for line, units in ledger.shortages {
+    invariant every i in 0..line {
+      every donor in 0..donors.size {
+        if ledger.shortages[i] > 0
+            and refillable[donor] > 0
+            and may_be_misbooked(ledger, ledger.lines[i], donor) {
+          has_pairing(moves, i, donor)
+        }
+      }
+    }
+
     if units > 0 {
       moves.append(wrong_transfers(ledger, line, Want { shortage: line, units }, index, donors))
     }
@@ -269,11 +364,29 @@ fn possible_refills(
   surpluses: ReceiptIndex,
   moves: [Pairing],
 ) -> List<Pairing> {
+  proved require is_searchable(ledger) and are_donors(donors, ledger)
+  proved require surpluses.covers(ledger, ledger.surpluses)
+  claim every move in moves {
+    every r, surplus in ledger.surpluses {
+      if surplus > 0 and may_refill(ledger, move.surplus, r) and donors[move.surplus] > 0 {
+        has_pairing(result, move.surplus, r)
+      }
+    }
+  }
+
   var has_move = List.filled(donors.size, false)
   for move in moves { has_move[move.surplus] = true }
 
   var refills = List<Pairing>()
-  for m in ledger.matches {
+  for at, m in ledger.matches {
+    invariant every done in ledger.matches[..at] {
+      every r, surplus in ledger.surpluses {
+        if has_move[done.receipt] and surplus > 0 and may_refill(ledger, done.receipt, r) {
+          has_pairing(refills, done.receipt, r)
+        }
+      }
+    }
+
     if not has_move[m.receipt] { continue }
     gap = Want { shortage: m.receipt, units: m.quantity }
     refills.append(wrong_transfers(ledger, m.line, gap, surpluses, ledger.surpluses))
@@ -293,6 +406,14 @@ fn wrong_transfers(
   index: ReceiptIndex,
   amounts: [Quantity],
 ) -> List<Pairing> {
+  proved require is_searchable(ledger) and index.is_sorted(ledger.receipts.size)
+  require line < ledger.lines.size
+  claim every r in 0..ledger.receipts.size {
+    if index.lists(ledger, r) and may_be_misbooked(ledger, ledger.lines[line], r) {
+      has_pairing(result, want.shortage, r)
+    }
+  }
+
   sent = ledger.lines[line]
   index.at_destination(sent, ledger)
     .filter(r => ledger.is_wrong_transfer(line, r))

@@ -223,7 +223,7 @@ fn check_outcomes(world: World, reports: [Report]) {
   }
 
   // What a receipt gave beyond its surplus comes off its own dispatch, and has to be refilled.
-  var given_up = 0
+  var given_up = 0, givers = List<Int>()
   for g, got in world.got {
     if spare[g] >= 0 { continue }
     given = -replace(edit spare[g], 0)
@@ -233,7 +233,11 @@ fn check_outcomes(world: World, reports: [Report]) {
     refills[own] -= given
     short[own] += given
     given_up += given
+    givers.push(own)
   }
+
+  // No dispatch is short while its own receipt is used to explain another's shortage.
+  expect givers.all(s => short[s] == 0)
 
   for s, left in short { expect 0 <= left <= short_as_booked[s] - redirected[s] }
   expect (corrected - given_up, given_up) == best_sharing(world)

@@ -48,6 +48,12 @@ pub spec fn ReceiptIndex.lists(self, ledger: Ledger, r: Int) -> Bool {
     }
 }
 
+pub spec fn ReceiptIndex.covers(self, ledger: Ledger, amounts: [Quantity]) -> Bool {
+  @is_sorted(ledger.receipts.size) and every r, amount in amounts {
+    if amount > 0 { @lists(ledger, r) }
+  }
+}
+
 // Each site's positions are in order, and below `count`.
 pub spec fn ReceiptIndex.is_sorted(self, count: Int) -> Bool {
   every _, here in @by_site { is_rising(here, count) }
@@ -62,10 +68,7 @@ spec fn is_rising(positions: [Size], limit: Int) -> Bool {
 // Lists each receipt whose amount isn't zero.
 pub fn ReceiptIndex.new(ledger: Ledger, amounts: [Quantity]) -> ReceiptIndex {
   require amounts.size == ledger.receipts.size
-  claim result.is_sorted(ledger.receipts.size)
-  claim every r, amount in amounts {
-    if amount > 0 { result.lists(ledger, r) }
-  }
+  claim result.covers(ledger, amounts)
 
   var index = ReceiptIndex {}
   for at, receipt in ledger.receipts {

@@ -3,12 +3,18 @@
 // Giving each shortage the first surplus that fits could use up the only one that another shortage
 // can have, and report a loss that didn't happen. So this is solved as a minimum-cost flow.
 import graph { UnionFind }
-import ./choices { Amounts, Pairings, Share }
+import ./choices { Amounts, Pairings, Share, explained, given_up, is_no_better }
 import ./flows { Flow }
 import ./prices { Prices }
 
 // Of the ways to explain the most units, this gives up the fewest, and then has the least doubt.
 pub fn share(amounts: Amounts, pairings: Pairings) -> List<Share> {
+  claim every rival: List<Share> {
+    if amounts.hold(rival) and every s in rival { pairings.allow(s) } {
+      is_no_better(rival, explained(result), given_up(result))
+    }
+  }
+
   // The prices don't depend on the doubts, and a flow is much quicker without them.
   var prices = Prices.new(amounts), useful = Pairings {}
   for group in connected_groups(amounts, pairings) {

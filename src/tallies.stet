@@ -1,4 +1,5 @@
-// A lemma about sums, for the proofs that add up matches by line or by receipt.
+// Lemmas about sums, for the proofs that add up matches or shares by line or by receipt.
+import ./freight { Quantity }
 
 // The amounts of the items whose keys are chosen can be added up item by item, or key by key.
 pub proof fn sum_by_key<T: Exact>(
@@ -25,5 +26,47 @@ pub proof fn sum_by_key<T: Exact>(
   if key_count > 0 {
     last = key_count - 1
     sum_by_key(items, key, amount, last, is_chosen)
+  }
+}
+
+// If no key's amounts add up to more than its limit, that still holds when each key has a weight.
+pub proof fn weighed_sum_at_most<T: Exact>(
+  items: [T],
+  key: fn(T) -> Int,
+  amount: fn(T) -> Int,
+  limits: [Quantity],
+  weight: fn(Int) -> Int,
+) {
+  require every k in 0..limits.size {
+    weight(k) >= 0 and items.sum(item => if key(item) == k { amount(item) } else { 0 }) <= limits[k]
+  }
+
+  claim items.sum(item => if 0 <= key(item) < limits.size {
+    weight(key(item)) * amount(item)
+  } else {
+    0
+  }) <= range_list(0, limits.size).sum(k => weight(k) * limits[k])
+
+  if limits.size > 0 {
+    last = limits.size - 1
+    weighed_sum_at_most(items, key, amount, limits[..last], weight)
+    sum_scaled(
+      items,
+      weight(last),
+      item => if key(item) == last { amount(item) } else { 0 },
+      item => if key(item) == last { weight(key(item)) * amount(item) } else { 0 },
+    )
+    prove items.sum(item => if key(item) == last { amount(item) } else { 0 }) <= limits[last]
+    prove items.sum(item => if key(item) == last { weight(key(item)) * amount(item) } else { 0 })
+      <= weight(last) * limits[last]
+    prove items.sum(item => if 0 <= key(item) < limits.size {
+      weight(key(item)) * amount(item)
+    } else {
+      0
+    })
+      == items.sum(item => if 0 <= key(item) < last { weight(key(item)) * amount(item) } else { 0 })
+        + items.sum(item => if key(item) == last { weight(key(item)) * amount(item) } else { 0 })
+    prove range_list(0, last).sum(k => weight(k) * limits[..last][k])
+      == range_list(0, last).sum(k => weight(k) * limits[k])
   }
 }
