@@ -225,12 +225,6 @@ proof fn is_among_the_choices(
   require amounts.shortages == ledger.shortages, amounts.surpluses == ledger.surpluses
   require are_donors(amounts.donors, ledger), has_every_way(pairings, ledger, amounts.donors)
   claim amounts.hold(rival) and every s in rival { pairings.allow(s) }
-
-  prove every s in rival {
-    s.units <= for_shortage(rival, s.shortage)
-      and s.units <= from_donor(rival, s.donor_or_none())
-      and s.units <= from_surplus(rival, s.surplus)
-  }
 }
 
 // These are the units that each receipt has given the one line that it agrees with.

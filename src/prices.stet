@@ -186,6 +186,4 @@ proof fn reward_outweighs(rival: [Share], shares: [Share], reward: Int) {
   require reward * explained(rival) - given_up(rival)
     <= reward * explained(shares) - given_up(shares)
   claim is_no_better(rival, explained(shares), given_up(shares))
-
-  prove given_up(rival) <= explained(rival) and given_up(shares) >= 0 and explained(shares) >= 0
 }

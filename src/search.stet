@@ -121,12 +121,20 @@ pub fn ReceiptIndex.at_destination(self, line: Line, ledger: Ledger) -> List<Siz
 // there twice.
 fn ReceiptIndex.after_stops(self, line: Line, ledger: Ledger, only_site: Str?) -> List<Size> {
   proved require @is_sorted(ledger.receipts.size) and is_in_order(ledger.receipts)
-  claim @misses_none(result, line, ledger, only_site, line.route.stops.size)
+  claim every r, receipt in ledger.receipts {
+    every index in 0..line.route.stops.size {
+      if @lists(ledger, r)
+          and kind(receipt.product) == kind(line.product)
+          and (only_site is not some(site) or receipt.site == site)
+          and evidence.brought_goods(line, index, receipt) is some(at)
+          and receipt.received_at - at <= ledger.timing.grace {
+        result.has(r)
+      }
+    }
+  }
 
   var nearby = List<Size>()
-  for index, stop in line.route.stops {
-    invariant @misses_none(nearby, line, ledger, only_site, index)
-
+  for stop in line.route.stops {
     if only_site is some(site) and stop.site != site { continue }
     arrived = stop.arrived_at else continue
     here = @by_site.get((stop.site, kind(line.product))) else continue
@@ -134,28 +142,6 @@ fn ReceiptIndex.after_stops(self, line: Line, ledger: Ledger, only_site: Str?) -
   }
 
   nearby
-}
-
-// `nearby` has all that it should for the first `count` stops.
-spec fn ReceiptIndex.misses_none(
-  self,
-  nearby: [Size],
-  line: Line,
-  ledger: Ledger,
-  only_site: Str?,
-  count: Int,
-) -> Bool {
-  every r, receipt in ledger.receipts {
-    every stop in 0..count {
-      if @lists(ledger, r)
-          and kind(receipt.product) == kind(line.product)
-          and (only_site is not some(site) or receipt.site == site)
-          and evidence.brought_goods(line, stop, receipt) is some(at)
-          and receipt.received_at - at <= ledger.timing.grace {
-        nearby.has(r)
-      }
-    }
-  }
 }
 
 // Those of the receipts at these positions that were entered within the grace period of an arrival.

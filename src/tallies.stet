@@ -56,7 +56,6 @@ pub proof fn weighed_sum_at_most<T: Exact>(
       item => if key(item) == last { amount(item) } else { 0 },
       item => if key(item) == last { weight(key(item)) * amount(item) } else { 0 },
     )
-    prove items.sum(item => if key(item) == last { amount(item) } else { 0 }) <= limits[last]
     prove items.sum(item => if key(item) == last { weight(key(item)) * amount(item) } else { 0 })
       <= weight(last) * limits[last]
     prove items.sum(item => if 0 <= key(item) < limits.size {
@@ -66,7 +65,5 @@ pub proof fn weighed_sum_at_most<T: Exact>(
     })
       == items.sum(item => if 0 <= key(item) < last { weight(key(item)) * amount(item) } else { 0 })
         + items.sum(item => if key(item) == last { weight(key(item)) * amount(item) } else { 0 })
-    prove range_list(0, last).sum(k => weight(k) * limits[..last][k])
-      == range_list(0, last).sum(k => weight(k) * limits[k])
   }
 }
