@@ -163,6 +163,6 @@ stops that are unlogged or out of turn, mixed-up transfer numbers, rows after `-
 
 A year with 1.2 million dispatched rows takes about 5 seconds and 750 MB. Shortages that compete for
 the same surpluses cost more, by the square of their number: 18,000 of one product among ten sites
-also take about 5 seconds. Receipts with no transfer number all compete like that. A year of 400,000
-rows, for 20 products among ten sites, takes 12 seconds if 30% of its receipts lack the number, and
-two and a half minutes if they all do.
+also take about 5 seconds, or twice that if some of their receipts have to give up units. Receipts with
+no transfer number all compete like that. A year of 400,000 rows, for 20 products among ten sites, takes
+15 seconds if 30% of its receipts lack the number, and two and a half minutes if they all do.

@@ -14,12 +14,6 @@ pub data Pairings {
   refills: List<Pairing> = [],  // A donor's gap takes the place of the shortage.
 }
 
-pub fn Pairings.append(edit self, other: Pairings) {
-  @direct.extend(other.direct)
-  @moves.extend(other.moves)
-  @refills.extend(other.refills)
-}
-
 // Units of a shortage that a surplus explains, directly or by refilling a donor.
 pub data Share { shortage: Size, donor: Size?, surplus: Size, units: Quantity } where units > 0
 

@@ -8,7 +8,7 @@ const source = 0
 const sink = 1
 
 // A toll is one of the steps from a donor to its gap.
-type Place = shortage(Size) | donor(Size) | toll(Size, Int) | gap(Size) | surplus(Size)
+pub type Place = shortage(Size) | donor(Size) | toll(Size, Int) | gap(Size) | surplus(Size)
 type Edge { from: Int, to: Int, capacity: u32, cost: u32 = 0, gives_up: Bool = false }
 
 // The first edges are the direct pairings, the moves and the refills, in their order.
@@ -20,7 +20,30 @@ pub type Flow {
 }
 
 // The flow that explains the most units, then gives up the fewest, and then has the least doubt.
-pub fn Flow.best(amounts: Amounts, group: Pairings, doubt: fn(Pairing) -> u32) -> Flow {
+pub fn Flow.best(amounts: Amounts, group: Pairings) -> Flow {
+  var flow = Flow.empty(amounts, group, pairing => pairing.doubt)
+  flow.fill()
+  flow
+}
+
+// One that explains and gives up as many, but ignores the doubts. It's much quicker to find, since
+// it starts from these shares of the direct pairings.
+pub fn Flow.rough(amounts: Amounts, group: Pairings, direct: [Share]) -> Flow {
+  var flow = Flow.empty(amounts, group, _ => 0), carried = Map<(Int, Int), u32>()
+  for share in direct {
+    from = flow.node(:shortage(share.shortage))
+    to = flow.node(:surplus(share.surplus))
+    for ends in [(source, from), (from, to), (to, sink)] {
+      carried.get_or_insert(ends, 0) += u32(share.units)
+    }
+  }
+
+  flow.units = flow.edges.map(edge => carried.get((edge.from, edge.to)) else 0)
+  flow.fill()
+  flow
+}
+
+fn Flow.empty(amounts: Amounts, group: Pairings, doubt: fn(Pairing) -> u32) -> Flow {
   var flow = Flow {}
   for p in group.direct {
     flow.join(
@@ -41,16 +64,11 @@ pub fn Flow.best(amounts: Amounts, group: Pairings, doubt: fn(Pairing) -> u32) -
 
   flow.pairing_count = flow.edges.size
   flow.add_limits(amounts)
-  flow.units = flow.network(flow.edges.map(edge => (edge.from, edge.to)))
-    .min_cost_flow(
-      source,
-      sink,
-      flow.edges.map(edge => edge.capacity),
-      flow.edges.map(edge => edge.cost),
-      Int.max_value(),
-    ).edge_flows
+  flow.units.grow_to(flow.edges.size, 0)
   flow
 }
+
+fn Flow.node(edit self, place: Place) -> Int { @nodes.get_or_insert(place, 2 + @nodes.size) }
 
 fn Flow.join(
   edit self,
@@ -60,8 +78,8 @@ fn Flow.join(
   cost: u32,
   gives_up: Bool = false,
 ) {
-  from = @nodes.get_or_insert(start, 2 + @nodes.size)
-  to = @nodes.get_or_insert(end, 2 + @nodes.size)
+  from = @node(start)
+  to = @node(end)
   @edges.push(Edge { from, to, capacity, cost, gives_up })
 }
 
@@ -90,6 +108,28 @@ fn Flow.add_limits(edit self, amounts: Amounts) {
       :toll(_, _) | :gap(_) => {}
     }
   }
+}
+
+// Sends all that there's still room for, at the least cost. What's been sent can be taken back for
+// free.
+fn Flow.fill(edit self) {
+  var ends = List<(Int, Int)>(), room = List<u32>(), in_use = List<Int>()
+  for at, edge in @edges {
+    ends.push((edge.from, edge.to))
+    room.push(edge.capacity - @units[at])
+    if @units[at] > 0 { in_use.push(at) }
+  }
+
+  for at in in_use {
+    ends.push((@edges[at].to, @edges[at].from))
+    room.push(@units[at])
+  }
+
+  var costs = @edges.map(edge => edge.cost)
+  costs.grow_to(ends.size, 0)
+  sent = @network(ends).min_cost_flow(source, sink, room, costs, Int.max_value()).edge_flows
+  for at in 0..@edges.size { @units[at] += sent[at] }
+  for index, at in in_use { @units[at] -= sent[@edges.size + index] }
 }
 
 fn Flow.network(self, edges: [(Int, Int)]) -> Network {

@@ -4,7 +4,7 @@
 // can have, and report a loss that didn't happen. So this is solved as a minimum-cost flow.
 import graph { UnionFind }
 import ./choices { Amounts, Pairings, Share, explained, given_up, is_no_better }
-import ./flows { Flow }
+import ./flows { Flow, Place }
 import ./prices { Prices }
 
 // Of the ways to explain the most units, this gives up the fewest, and then has the least doubt.
@@ -15,21 +15,16 @@ pub fn share(amounts: Amounts, pairings: Pairings) -> List<Share> {
     }
   }
 
-  // The prices don't depend on the doubts, and a flow is much quicker without them.
-  var prices = Prices.new(amounts), useful = Pairings {}
-  for group in connected_groups(amounts, pairings) {
-    rough = Flow.best(amounts, group, _ => 0)
+  var prices = Prices.new(amounts), shares = List<Share>()
+  for group in connected_groups(pairings) {
+    // It's slow to weigh the doubts with many donors, so this first finds which are needed, if any.
+    direct = best_shares(amounts, Pairings { direct: group.direct })
+    rough = Flow.rough(amounts, group, direct)
     rough.set_prices(edit prices)
-
-    // Few donors are needed, and the others would slow down the flows that do weigh the doubts.
-    useful.append(
-      if rough.gives_up_any() { prices.narrow(group) } else { Pairings { direct: group.direct } }
+    shares.append(
+      if rough.gives_up_any() { best_shares(amounts, prices.narrow(group)) } else { direct }
     )
   }
-
-  shares = connected_groups(amounts, useful).flat_map(group => {
-    Flow.best(amounts, group, pairing => pairing.doubt).shares(group)
-  })
 
   // The flow isn't proved, so its answer is checked.
   if not prices.show_best(shares, amounts, pairings) {
@@ -39,29 +34,42 @@ pub fn share(amounts: Amounts, pairings: Pairings) -> List<Share> {
   shares
 }
 
+fn best_shares(amounts: Amounts, pairings: Pairings) -> List<Share> {
+  connected_groups(pairings).flat_map(group => Flow.best(amounts, group).shares(group))
+}
+
 // The pairings, in groups that don't compete with each other. A flow takes about the square of its
 // size in time, so many small ones are much quicker than one large one.
-fn connected_groups(amounts: Amounts, pairings: Pairings) -> List<Pairings> {
-  // The shortages are numbered first, then the surpluses and then the donors.
-  surpluses = amounts.shortages.size
-  donors = surpluses + amounts.surpluses.size
-
-  var sets = UnionFind.new(), groups = Map<Size, Pairings>()
-  for p in pairings.direct { _ = sets.union(p.shortage, surpluses + p.surplus) }
-  for p in pairings.moves { _ = sets.union(p.shortage, donors + p.surplus) }
-  for p in pairings.refills { _ = sets.union(donors + p.shortage, surpluses + p.surplus) }
+fn connected_groups(pairings: Pairings) -> List<Pairings> {
+  var sets = PlaceSets {}, groups = Map<Size, Pairings>()
+  for p in pairings.direct { sets.join(:shortage(p.shortage), :surplus(p.surplus)) }
+  for p in pairings.moves { sets.join(:shortage(p.shortage), :donor(p.surplus)) }
+  for p in pairings.refills { sets.join(:donor(p.shortage), :surplus(p.surplus)) }
 
   for p in pairings.direct {
-    groups.get_or_insert(sets.find(p.shortage), Pairings {}).direct.push(p)
+    groups.get_or_insert(sets.find(:shortage(p.shortage)), Pairings {}).direct.push(p)
   }
 
   for p in pairings.moves {
-    groups.get_or_insert(sets.find(p.shortage), Pairings {}).moves.push(p)
+    groups.get_or_insert(sets.find(:shortage(p.shortage)), Pairings {}).moves.push(p)
   }
 
   for p in pairings.refills {
-    groups.get_or_insert(sets.find(donors + p.shortage), Pairings {}).refills.push(p)
+    groups.get_or_insert(sets.find(:donor(p.shortage)), Pairings {}).refills.push(p)
   }
 
   groups.values()
+}
+
+// Places are numbered as they're met, so a few of them take little room whatever their positions.
+type PlaceSets { numbers: Map<Place, Size> = Map(), sets: UnionFind = UnionFind.new() }
+
+fn PlaceSets.find(edit self, place: Place) -> Size {
+  number = @numbers.get_or_insert(place, @numbers.size)
+  @sets.find(number)
+}
+
+fn PlaceSets.join(edit self, a: Place, b: Place) {
+  (first, second) = (@find(a), @find(b))
+  _ = @sets.union(first, second)
 }
