@@ -14,12 +14,18 @@ None.
    both meet the rule for a wrong transfer.
 6. No shortage is left unexplained if the surpluses could be shared out to explain more, directly or
    as refills.
-7. The correcting entries bring the books to exactly what the reports say.
+7. The correcting entries bring the books to exactly what the reports say. With `--posted`, the
+   journal's entries together leave every account with exactly the units that the other reports say.
 8. Goods that their site booked to the right transfer and product, after they were dispatched, are
    never written off because an unlogged truck beat its plan.
 9. A transfer never ends up with fewer units received than its agreeing receipts gave it.
 10. A receipt gives up units only where that leaves fewer units short. Among the ways to explain the
     most units, the fewest are given up.
+11. The journal never changes the other reports.
+12. No entry is reversed by more than was posted. Once it's wholly reversed, it leaves no centavo in
+    any account.
+13. Running again on the same input with the new journal posts nothing, whatever characters the ids
+    have.
 
 ## Other rules
 - Two mistakes at once aren't matched, such as goods left at the wrong stop and also booked as another
@@ -65,4 +71,11 @@ None.
 - Receipt numbers only have to be unique within a site. A receipt can't list a product twice, even for
   two transfers.
 - Quantities are whole numbers from 0 to 4,294,967,295, so a reversed receipt has to be netted first.
-- A cell that a spreadsheet would run as a formula is written with a `'` in front.
+- A cell that a spreadsheet would run as a formula is written with a `'` in front. It's taken off again
+  when a journal is read.
+- A journal is read like the other files, and may lack either of `reverses` and `as_of`. journal.csv has
+  its entries in the program's own columns and spelling, so a column that someone added isn't kept.
+- A journal's products needn't still be in products.csv, and its `as_of` times needn't be in order. Its
+  reversals may have taken from any alike entry, and not just the newest.
+- Entry numbers run from 1 to 9,223,372,036,854,775,807. A run that needs a higher one exits with 1.
+- An `--as-of` that goes back exits with 2, even if it also leaves out a posted entry's dispatch.
