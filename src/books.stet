@@ -23,8 +23,8 @@ pub spec fn as_booked(ledger: Ledger, account: Account, sku: Str) -> Int {
 // What posting an entry adds to the balance.
 pub spec fn posted(entry: Entry, account: Account, sku: Str) -> Int {
   entry.movements.sum(m => {
-    units(m.product.sku == sku and m.to == account, entry.quantity)
-      - units(m.product.sku == sku and m.from == account, entry.quantity)
+    units(m.sku == sku and m.to == account, entry.quantity)
+      - units(m.sku == sku and m.from == account, entry.quantity)
   })
 }
 

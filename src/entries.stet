@@ -10,7 +10,7 @@ import ./ledger { Ledger, Match }
 
 pub type Book = transit | stock | loss
 pub data Account { book: Book, site: Id, transfer: Id? }
-pub data Movement { product: Frozen<Product>, value: Pesos, from: Account, to: Account }
+pub data Movement { sku: Id, unit_cost: Pesos, from: Account, to: Account }
 
 pub type Reason = correction(Basis) | write_off
 
@@ -23,6 +23,12 @@ pub data Entry {
   movements: List<Movement>,
 }
 
+pub fn Entry.value_of(self, m: Movement) -> Pesos {
+  claim result.units == m.unit_cost.units * @quantity
+
+  m.unit_cost * @quantity
+}
+
 // The corrections and then the write-offs, each in the order of the ledger's lines.
 pub fn of(ledger: Ledger) -> List<Entry> {
   // Each route's write-offs are its missing units, and are worth its loss.
@@ -31,7 +37,7 @@ pub fn of(ledger: Ledger) -> List<Entry> {
       and result.sum(entry => value_written_off(entry, route)) == ledger.loss_on(route)
   }
 
-  claim every entry in result { is_at_cost(entry) }
+  claim every entry in result { is_at_cost(entry, ledger) }
 
   // Once they're posted, every account holds what the reports say, of every product.
   claim every account: Account {
@@ -52,18 +58,25 @@ spec fn units_written_off(entry: Entry, route: Str) -> Int {
 
 spec fn value_written_off(entry: Entry, route: Str) -> Int {
   if entry.reason is :write_off and entry.route == route {
-    entry.movements.sum(m => m.value.units)
+    entry.movements.sum(m => m.unit_cost.units * entry.quantity)
   } else {
     0
   }
 }
 
-spec fn is_at_cost(entry: Entry) -> Bool {
-  every m in entry.movements { m.value.units == m.product.unit_cost.units * entry.quantity }
+spec fn is_at_cost(entry: Entry, ledger: Ledger) -> Bool {
+  every m in entry.movements {
+    (any line in ledger.lines { is_of(m, line.product) })
+      or any receipt in ledger.receipts { is_of(m, receipt.product) }
+  }
+}
+
+spec fn is_of(m: Movement, product: Product) -> Bool {
+  m.sku == product.sku and m.unit_cost == product.unit_cost
 }
 
 fn corrections(ledger: Ledger) -> List<Entry> {
-  claim every entry in result { entry.reason is :correction(_) and is_at_cost(entry) }
+  claim every entry in result { entry.reason is :correction(_) and is_at_cost(entry, ledger) }
   claim every account: Account {
     every sku: Text {
       result.sum(entry => posted(entry, account, sku))
@@ -108,7 +121,7 @@ spec fn need_the_same(a: [Match], b: [Match]) -> Bool {
 
 fn correction(ledger: Ledger, m: Match) -> Entry {
   require m.line < ledger.lines.size, m.receipt < ledger.receipts.size
-  claim result.reason == :correction(m.basis) and is_at_cost(result)
+  claim result.reason == :correction(m.basis) and is_at_cost(result, ledger)
   claim every account: Account {
     every sku: Text {
       posted(result, account, sku) == to_correct(ledger, m, account, sku)
@@ -122,27 +135,22 @@ fn correction(ledger: Ledger, m: Match) -> Entry {
     route: line.route.id,
     receipt: receipt.id,
     quantity: m.quantity,
-    movements: correcting_movements(line, receipt, m.quantity),
+    movements: correcting_movements(line, receipt),
   }
 }
 
-fn correcting_movements(line: Line, receipt: Receipt, quantity: Quantity) -> List<Movement> {
+fn correcting_movements(line: Line, receipt: Receipt) -> List<Movement> {
   sent = account_of(line, :transit)
   booked = Account { book: :transit, site: receipt.site, transfer: receipt.transfer }
-  if receipt.product.sku == line.product.sku {
-    return [movement(line.product, quantity, sent, booked)]
-  }
+  if receipt.product.sku == line.product.sku { return [movement(line.product, sent, booked)] }
 
   // The site takes in the variant that was sent, and gives back the one that it booked.
   stock = Account { book: :stock, site: receipt.site, transfer: none }
-  [
-    movement(line.product, quantity, sent, stock),
-    movement(receipt.product, quantity, stock, booked),
-  ]
+  [movement(line.product, sent, stock), movement(receipt.product, stock, booked)]
 }
 
 fn write_offs(ledger: Ledger) -> List<Entry> {
-  claim every entry in result { is_at_cost(entry) }
+  claim every entry in result { is_at_cost(entry, ledger) }
   claim every route: Text {
     result.sum(entry => units_written_off(entry, route)) == ledger.missing_on(route)
       and result.sum(entry => value_written_off(entry, route)) == ledger.loss_on(route)
@@ -164,7 +172,7 @@ fn write_offs(ledger: Ledger) -> List<Entry> {
       }
     }
 
-    invariant every entry in entries { is_at_cost(entry) }
+    invariant every entry in entries { is_at_cost(entry, ledger) }
     invariant every route: Text {
       entries.sum(entry => units_written_off(entry, route))
         == range_list(0, index)
@@ -184,17 +192,15 @@ fn write_offs(ledger: Ledger) -> List<Entry> {
       route: line.route.id,
       receipt: none,
       quantity: missing,
-      movements: [
-        movement(line.product, missing, account_of(line, :transit), account_of(line, :loss)),
-      ],
+      movements: [movement(line.product, account_of(line, :transit), account_of(line, :loss))],
     })
   }
 
   entries
 }
 
-fn movement(product: Frozen<Product>, quantity: Int, from: Account, to: Account) -> Movement {
-  Movement { product, value: product.unit_cost * quantity, from, to }
+fn movement(product: Product, from: Account, to: Account) -> Movement {
+  Movement { sku: product.sku, unit_cost: product.unit_cost, from, to }
 }
 
 fn account_of(line: Line, book: Book) -> Account {

@@ -9,7 +9,7 @@ fn Account.brief(self) -> Text { "{@book.name}/{@site}/{@transfer else "-"}" }
 
 fn movements(receipts: [Receipt], hours: Int) -> List<Text> {
   of(matching.reconcile([ten_red_for_b()], copy receipts, as_of(hours))).flat_map(entry => {
-    entry.movements.map(m => "{entry.quantity} {m.product.sku} {m.from.brief()} {m.to.brief()}")
+    entry.movements.map(m => "{entry.quantity} {m.sku} {m.from.brief()} {m.to.brief()}")
   })
 }
 

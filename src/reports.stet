@@ -34,9 +34,9 @@ fn entries_csv(ledger: Ledger) -> Text {
         reason_name(entry.reason),
         entry.route,
         entry.receipt else "",
-        movement.product.sku,
+        movement.sku,
         "{entry.quantity}",
-        "{movement.value}",
+        "{entry.value_of(movement)}",
       ]
       out.write_row(cells + account_cells(movement.from) + account_cells(movement.to))
     }
