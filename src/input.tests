@@ -1,5 +1,6 @@
 import random
 import time
+import ./csv_rows { Mistake }
 import ./samples { hour }
 
 // Files that have these rows after their valid ones.
