@@ -29,6 +29,21 @@ pub fn Entry.value_of(self, m: Movement) -> Pesos {
   m.unit_cost * @quantity
 }
 
+// Entries of one kind are alike: they differ at most in their units and costs. Each path is a sku,
+// the account that it leaves and the one that it enters.
+pub data Kind { reason: Reason, route: Id, receipt: Id?, paths: List<(Id, Account, Account)> }
+
+pub fn Entry.kind(self) -> Kind {
+  paths = @movements.map(m => (m.sku, m.from, m.to))
+  Kind { reason: @reason, route: @route, receipt: @receipt, paths }
+}
+
+// The entry that takes back this many of its units.
+pub fn Entry.reversal(self, quantity: Quantity) -> Entry {
+  movements = @movements.map(m => Movement { ..m, from: m.to, to: m.from })
+  Entry { ..self, quantity, movements }
+}
+
 // The corrections and then the write-offs, each in the order of the ledger's lines.
 pub fn of(ledger: Ledger) -> List<Entry> {
   // Each route's write-offs are its missing units, and are worth its loss.
