@@ -8,15 +8,21 @@ pub data Mistake { file: Text, line: Int, message: Text }
 // A mistake in a row. `each_row` adds where the row is.
 pub data BadRow { message: Text }
 
-pub fn each_row<T: csv.Csv + Owned>(file: Str, text: Str, handle: fn(T) fails BadRow) {
+// Gives `handle` each row and its line.
+pub fn each_row<T: csv.Csv + Owned>(
+  file: Str,
+  text: Str,
+  handle: fn(T, Int) fails BadRow,
+  options: csv.RecordOptions = csv.RecordOptions {},
+) {
   var line = 1
   {
-    tidied = tidy(text, csv.column_names<T>())
+    tidied = tidy(text, csv.column_names<T>(), options.allow_missing)
     var reader = csv.named_reader(tidied.text, ',')
     for row_line in tidied.lines {
       line = row_line
       if not reader.next() { panic("there's a row for each line number") }
-      handle(reader.decode<T>())
+      handle(reader.decode<T>(options), line)
     }
   } catch e {
     fail match e {
@@ -31,11 +37,12 @@ pub fn each_row<T: csv.Csv + Owned>(file: Str, text: Str, handle: fn(T) fails Ba
 // has each row's line in the original.
 type Tidied { text: Text, lines: List<Int> }
 
-fn tidy(text: Str, names: [Text]) -> Tidied {
+fn tidy(text: Str, used: [Text], optional: [Str]) -> Tidied {
   // A named reader would refuse a repeated name, even among the columns that aren't used.
   var reader = csv.reader(text, ',')
   _ = reader.next()
   header = reader.row.map(name => without_spaces(name).lower_ascii())
+  names = used.filter(name => header.has(name) or not optional.has(name))
   columns = names.map(name => {
     if header.count(other => other == name) > 1 {
       fail csv.ParseError { line: reader.line, kind: :duplicate_column }

@@ -14,6 +14,13 @@ pub data Movement { sku: Id, unit_cost: Pesos, from: Account, to: Account }
 
 pub type Reason = correction(Basis) | write_off
 
+pub fn Reason.name(self) -> Text {
+  match self {
+    :correction(basis) => basis.name
+    :write_off => "write_off"
+  }
+}
+
 // Each of an entry's movements is of `quantity` units.
 pub data Entry {
   reason: Reason,
@@ -27,6 +34,25 @@ pub fn Entry.value_of(self, m: Movement) -> Pesos {
   claim result.units == m.unit_cost.units * @quantity
 
   m.unit_cost * @quantity
+}
+
+// Whether it has the products and accounts that the program gives an entry for its reason.
+pub fn Entry.fits_reason(self) -> Bool {
+  [first, ..] = @movements else return false
+  (short, cleared) = (first.from, @movements[@movements.size - 1].to)
+  if short.book != :transit or short.transfer is none { return false }
+
+  is_same_site = cleared.site == short.site
+  match (@reason, @movements[..], cleared.book) {
+    (:write_off, [_], :loss) => is_same_site and cleared.transfer == short.transfer
+    (:correction(:wrong_stop), [_], :transit) => not is_same_site
+    (:correction(:wrong_transfer), [_], :transit) => is_same_site and cleared != short
+    (:correction(:wrong_variant), [_, second], :transit) => {
+      stock = Account { book: :stock, site: short.site, transfer: none }
+      is_same_site and first.to == stock and second.from == stock and second.sku != first.sku
+    }
+    else => false
+  }
 }
 
 // Entries of one kind are alike: they differ at most in their units and costs. Each path is a sku,

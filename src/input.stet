@@ -70,7 +70,7 @@ fn read_products(text: Str) -> Products {
   claim if succeeds { is_by_sku(result) }
 
   var products = Products()
-  each_row<ProductRow>("products.csv", text, row => {
+  each_row<ProductRow>("products.csv", text, (row, _) => {
     if products.has(row.sku) { fail BadRow { message: "product {row.sku} is listed twice" } }
     products[row.sku] =
       Frozen.of(Product { sku: row.sku, family: row.family, unit_cost: row.unit_cost })
@@ -99,7 +99,7 @@ fn read_routes(text: Str, now: Moment) -> Map<Text, Frozen<Route>> {
   }
 
   var numbered_stops = Map<Text, Map<Int, Stop>>()
-  each_row<StopRow>("routes.csv", text, row => {
+  each_row<StopRow>("routes.csv", text, (row, _) => {
     invariant every _, listed in numbered_stops {
       every _, stop in listed {
         if stop.arrived_at is some(at) { at <= now + 24h }
@@ -150,7 +150,7 @@ fn read_dispatches(text: Str, products: Products, routes: Map<Text, Frozen<Route
 
   var lines = List<Line>(), value: Pesos = 0
   var journeys = Map<Text, (Text, Text, Text)>(), seen = Set<(Text, Text)>()
-  each_row<DispatchRow>("dispatches.csv", text, row => {
+  each_row<DispatchRow>("dispatches.csv", text, (row, _) => {
     invariant has_no_repeats(lines)
     invariant every line in lines { is_listed(line.product, products) }
     invariant every line in lines { routes.values().has(line.route) }
@@ -308,7 +308,7 @@ fn read_receipts(text: Str, products: Products, lines: [Line]) -> List<Receipt> 
   }
 
   var receipts = List<Receipt>(), value: Pesos = 0, seen = Set<(Text, Text, Text)>()
-  each_row<ReceiptRow>("receipts.csv", text, row => {
+  each_row<ReceiptRow>("receipts.csv", text, (row, _) => {
     invariant every receipt in receipts { is_listed(receipt.product, products) }
     invariant every receipt in receipts { knows_truck(receipt, lines) }
 

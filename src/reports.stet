@@ -1,6 +1,6 @@
 // The CSV files that a run writes.
 import csv
-import ./entries { Account, Reason }
+import ./entries { Account }
 import ./ledger { Ledger }
 import ./losses { Totals }
 
@@ -31,7 +31,7 @@ fn entries_csv(ledger: Ledger) -> Text {
     for movement in entry.movements {
       cells: List<Text> = [
         "{index + 1}",
-        reason_name(entry.reason),
+        entry.reason.name(),
         entry.route,
         entry.receipt else "",
         movement.sku,
@@ -43,13 +43,6 @@ fn entries_csv(ledger: Ledger) -> Text {
   }
 
   out.take_text()
-}
-
-fn reason_name(reason: Reason) -> Text {
-  match reason {
-    :correction(basis) => basis.name
-    :write_off => "write_off"
-  }
 }
 
 fn account_cells(account: Account) -> List<Text> {
