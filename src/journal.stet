@@ -30,6 +30,11 @@ pub fn Journal.new() -> Journal { Journal { postings: [], standing: [] } }
 
 pub fn Journal.last_number(self) -> Int { @postings.last()?.number else 0 }
 
+// The latest `as_of` of any posting.
+pub fn Journal.latest(self) -> Stamp? {
+  @postings.filter_map(posting => posting.as_of).max_by(as_of => as_of.moment)
+}
+
 pub fn Journal.post(edit self, number: Number, take entry: Entry, as_of: Stamp?) {
   require number > @last_number(), entry.quantity > 0
 

@@ -2,13 +2,14 @@
 import csv
 import ./csv_rows { Mistake, each_row }
 import ./entries { Account, Book, Entry, Movement, Reason }
-import ./freight { Id, Pesos, Quantity }
-import ./journal { Journal, Number, Stamp }
+import ./freight { Id, Line, Pesos, Quantity }
+import ./journal { Journal, Number, Posting, Stamp }
+import ./ledger { Ledger }
 
 pub type JournalFile {
   name: Text,
   pub readonly journal: Journal,
-  lines: List<Int>,  // Where each of the journal's postings starts.
+  lines: List<Int>,  // Where each posting that was read starts. Any later ones are new.
 }
 
 data Cells {
@@ -43,6 +44,33 @@ pub fn JournalFile.parse(name: Str, text: Str) -> JournalFile {
   for group in rows.chunks_by(row => row.cells.entry) { file.add(group[0], file.entry_of(group)) }
 
   file
+}
+
+// Adds whatever is still to post, for the books to agree with the ledger.
+pub fn JournalFile.update(edit self, ledger: Ledger, as_of: Stamp) {
+  @check_dispatched(ledger.lines)
+  @journal.bring_up_to(entries.of(ledger), as_of) catch _ {
+    fail @mistake(@lines[@lines.size - 1], "there aren't enough entry numbers after this one")
+  }
+}
+
+pub fn JournalFile.to_post(self) -> [Posting] { @journal.postings[@lines.size..] }
+
+// Without this, an incomplete export would reverse true losses.
+fn JournalFile.check_dispatched(self, dispatched: [Line]) {
+  var sent = Set<(Id?, Id)>()
+  for line in dispatched { sent.add((line.transfer, line.product.sku)) }
+
+  for at, posting in @journal.postings {
+    short = posting.entry.movements[0]
+    if @journal.standing[at] > 0 and not sent.has((short.from.transfer, short.sku)) {
+      fail @mistake(
+        @lines[at],
+        "entry {posting.number} still stands, but its transfer has no dispatched row for "
+          + "{short.sku} up to --as-of (keep a cancelled dispatch with a quantity of 0)",
+      )
+    }
+  }
 }
 
 fn JournalFile.mistake(self, line: Int, message: Str) -> Mistake {

@@ -1,11 +1,14 @@
-// transfers FOLDER --as-of TIME [--out FOLDER]
+// transfers FOLDER --as-of TIME [--posted FILE] [--out FOLDER]
 //
 // Reconciles the goods sent and received between warehouses. Only this module reads or writes.
 import cli
 import file_trees
 import io
 import system
+import ./csv_rows { Mistake }
 import ./input
+import ./journal { Stamp }
+import ./journal_file { JournalFile }
 import ./losses
 import ./matching
 import ./reports { Report }
@@ -15,7 +18,8 @@ import ./timing { Allowance, Timing }
 // Reconciles transfers between warehouses, and reports each route's true losses.
 data Options {
   folder: cli.File,  // holds products.csv, routes.csv, dispatches.csv and receipts.csv
-  as_of: Moment,  // the time up to which the files are complete, as in 2025-03-07T18:00:00-06:00
+  as_of: Stamp,  // the time up to which the files are complete, as in 2025-03-07T18:00:00-06:00
+  posted: cli.File?,  // the journal of all that's been posted, so that only changes are entered
   out: cli.File?,  // write the entries and reports to this new folder
   grace: Allowance = 48h,  // how long a site has to enter a receipt
   early: Allowance = 1h,  // how long before the truck's arrival an ordinary receipt may be entered
@@ -24,13 +28,18 @@ data Options {
 Options is cli.Cli {
   folder as "FOLDER",
   as_of as "--as-of TIME",
+  posted as "--posted FILE",
   out as "--out FOLDER",
   grace as "--grace DURATION",
   early as "--early DURATION"
 }
 
 // The ways that a run can fail. Each one holds the message for the user.
-type Failure = bad_data(Text) | read_failed(Text) | write_failed(Text)
+type Failure = bad_data(Text) | bad_option(Text) | read_failed(Text) | write_failed(Text)
+
+fn bad_data(mistake: Mistake) -> Failure {
+  :bad_data("{mistake.file}, line {mistake.line}: {mistake.message}")
+}
 
 fn read_records(folder: Path, as_of: Moment, now: Moment) -> input.Records {
   files = input.Files {
@@ -42,9 +51,19 @@ fn read_records(folder: Path, as_of: Moment, now: Moment) -> input.Records {
     fail Failure.read_failed("{e}")
   }
 
-  input.parse(files, as_of, now) catch e {
-    fail Failure.bad_data("{e.file}, line {e.line}: {e.message}")
+  input.parse(files, as_of, now) catch e { fail bad_data(e) }
+}
+
+fn read_journal(path: Path, name: Str, as_of: Moment) -> JournalFile {
+  text = io.read_text(path) catch e { fail Failure.read_failed("{e}") }
+  file = JournalFile.parse(name, text) catch e { fail bad_data(e) }
+  if file.journal.latest() is some(latest) and as_of < latest.moment {
+    fail Failure.bad_option(
+      "--as-of is earlier than {latest} in {name}, so true losses could be reversed"
+    )
   }
+
+  file
 }
 
 // The folder appears whole or not at all. It never replaces files, which may be entries that have
@@ -64,8 +83,12 @@ fn save_reports(folder: Path, files: [Report]) {
 }
 
 fn run(options: Options, now: Moment) {
+  as_of = options.as_of.moment
+  var posted: JournalFile? = none
+  if options.posted is some(file) { posted = read_journal(file.path(), file.text(), as_of) }
+
   input.Records { routes, lines, receipts, later_lines, later_receipts } =
-    take read_records(options.folder.path(), options.as_of, now)
+    take read_records(options.folder.path(), as_of, now)
 
   // A mistyped year would drop a row, so say how many were dropped.
   if later_lines + later_receipts > 0 {
@@ -75,12 +98,18 @@ fn run(options: Options, now: Moment) {
     )
   }
 
-  timing = Timing { as_of: options.as_of, grace: options.grace, early: options.early }
+  timing = Timing { as_of, grace: options.grace, early: options.early }
   ledger = matching.reconcile(lines, receipts, timing)
   totals = losses.by_route(routes, ledger)
-  if options.out is some(out) { save_reports(out.path(), reports.all(ledger, totals)) }
+  if edit posted is some(file) {
+    file.update(ledger, options.as_of) catch e { fail bad_data(e) }
+  }
 
-  io.with_stdout(print => print(summary.text(ledger, totals))) catch e {
+  if options.out is some(out) {
+    save_reports(out.path(), reports.all(ledger, totals, posted))
+  }
+
+  io.with_stdout(print => print(summary.text(ledger, totals, posted))) catch e {
     fail Failure.write_failed("the summary is incomplete: {e}")
   }
 }
@@ -105,7 +134,7 @@ fn main() -> u8 {
 
   options = cli.read<Options>("transfers") catch e { return cli.report(e) }
   now = Clock.now()
-  if options.as_of > now {
+  if options.as_of.moment > now {
     return report_error(
       2,
       "--as-of is in the future, so goods that aren't yet due could be written off",
@@ -115,7 +144,7 @@ fn main() -> u8 {
   run(options, now) catch failure {
     return match failure {
       :bad_data(message) => report_error(1, message)
-      :read_failed(message) => report_error(2, message)
+      :bad_option(message) | :read_failed(message) => report_error(2, message)
       :write_failed(message) => report_error(3, message)
     }
   }

@@ -563,3 +563,123 @@ test "a longer chain stays as it was booked" with scenarios {
     expect rows_of("losses").last() == "R4,10,0,0,0,10,385.00"
   })
 }
+
+// Posting every morning.
+
+const old_header = "entry,reason,route,receipt,sku,quantity,value,"
+  + "from_account,from_site,from_transfer,to_account,to_site,to_transfer"
+
+const journal_header = "{old_header},reverses,as_of"
+
+const old_costs: List<Text> = [
+  "OIL,,38.50", "TV,,6499.00", "SHIRT-M,SHIRT,89.90", "SHIRT-G,SHIRT,94.90",
+]
+
+const new_costs: List<Text> = ["OIL,,45", "TV,,7000", "SHIRT-M,SHIRT,100", "SHIRT-G,SHIRT,110"]
+
+// R1 takes goods to QRO and GDL on Monday, and any other stops are in `more_stops`.
+fn write_export(costs: [Text], sent: [Text], got: [Text], more_stops: [Text] = []) {
+  stops: List<Text> = [
+    leaves_cdmx,
+    "R1,2,QRO,{march(3, 10)},{march(3, 10)}",
+    "R1,3,GDL,{march(3, 19)},{march(3, 19)}",
+  ]
+  write_network(stops + more_stops, sent.map(row => "{row},{march(3, 6)}"), got)
+  write_rows("products", "sku,family,unit_cost", costs)
+}
+
+fn for_gdl(goods: Str) -> Text { "T2,R1,CDMX,GDL,{goods}" }
+fn at_gdl(goods: Str) -> Text { "G1,GDL,T2,{goods},{march(3, 20)}" }
+
+fn journal_of(rows: [Text], header: Str = journal_header) -> Text {
+  "{header}\n{rows.map(row => "{row}\n").join("")}"
+}
+
+fn morning(day: Int, journal: Str = "posted.csv") -> CommandResult {
+  run_command("in --as-of {march(day, 7)} --posted {journal} --out day{day}")
+}
+
+// The entries, units and value in each row of the summary's third table.
+fn to_post(result: CommandResult) -> Text {
+  if result.exit_code != 0 { return result.stderr }
+  result.stdout.lines()
+    .last_items(4)
+    .map(row => row.words().list().last_items(3).join(" "))
+    .join("; ")
+}
+
+const nothing = "0 0 0.00; 0 0 0.00; 0 0 0.00; 0 0 0.00"
+
+// GDL enters five of its bottles on Friday, after that morning's run.
+fn write_late_receipt() {
+  write_file("posted.csv", journal_of([], old_header))
+  write_export(
+    old_costs,
+    ["T1,R1,CDMX,QRO,OIL,100", for_gdl("OIL,100"), for_gdl("SHIRT-M,50")],
+    [
+      "Q1,QRO,T1,OIL,130,{march(3, 11)}",
+      at_gdl("OIL,58"),
+      at_gdl("SHIRT-M,30"),
+      at_gdl("SHIRT-G,20"),
+      "G2,GDL,T2,OIL,5,{march(7, 10)}",
+    ],
+  )
+}
+
+test "a late receipt reverses part of yesterday's write-off, and nothing else is posted"
+    with scenarios {
+  with_tool(() => {
+    write_late_receipt()
+    expect to_post(morning(7)) == "2 50 2,953.00; 1 12 462.00; 0 0 0.00; 0 0 0.00"
+    first: List<Text> = [
+      "1,wrong_stop,R1,Q1,OIL,30,1155.00,transit,GDL,T2,transit,QRO,T1,,{march(7, 7)}",
+      "2,wrong_variant,R1,G1,SHIRT-M,20,1798.00,transit,GDL,T2,stock,GDL,,,{march(7, 7)}",
+      "2,wrong_variant,R1,G1,SHIRT-G,20,1898.00,stock,GDL,,transit,GDL,T2,,{march(7, 7)}",
+      "3,write_off,R1,,OIL,12,462.00,transit,GDL,T2,loss,GDL,T2,,{march(7, 7)}",
+    ]
+    expect read_file("day7/entries.csv") == journal_of(first)
+
+    table = """
+      To post               Entries  Units  Value (MXN)
+      Corrections                 0      0         0.00
+      Write-offs                  0      0         0.00
+      Corrections reversed        0      0         0.00
+      Write-offs reversed         1      5       192.50
+      """
+    plain = run_command("in --as-of {march(8, 7)} --out plain").stdout
+    expect read_file("plain/journal.csv") is none
+    expect morning(8, "day7/journal.csv") == CommandResult { stdout: "{plain}\n{table}\n" }
+
+    reversal = "4,write_off,R1,,OIL,5,192.50,loss,GDL,T2,transit,GDL,T2,3,2025-03-08T07:00:00-06:00"
+    expect read_file("day8/entries.csv") == journal_of([reversal])
+    expect read_file("day8/journal.csv") == journal_of(first + [reversal])
+
+    same_moment = each(march(8, 7), "2025-03-08T06:00:00-07:00")
+    expect to_post(run_command("in --as-of {same_moment} --posted day8/journal.csv")) == nothing
+    expect run_command("in --as-of 2025-03-08T12:59:00+00:00 --posted day8/journal.csv")
+      == CommandResult {
+        exit_code: 2,
+        stderr: "transfers: --as-of is earlier than {march(8, 7)} in day8/journal.csv, so true losses could be reversed\n",
+      }
+  })
+}
+
+test "an entries.csv from a run without --posted starts a journal" with scenarios {
+  with_tool(() => {
+    _ = run_command("{friday} --out first")
+    expect to_post(run_command("{friday} --posted first/entries.csv --out reports")) == nothing
+    expect read_file("reports/entries.csv") == journal_of([])
+
+    first = read_file("first/entries.csv") else panic("the report was written")
+    expect rows_of("journal") == first.lines()[1..].map(row => "{row},,")
+  })
+}
+
+test "--as-of has to be a time" with scenarios {
+  with_tool(() => {
+    expect run_command("in --as-of 2025-03-07") == CommandResult {
+      exit_code: 2,
+      stderr: "transfers: --as-of has to be a time, such as 2027-06-04T08:00:00Z (see --help)\n",
+    }
+  })
+}

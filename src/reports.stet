@@ -1,17 +1,26 @@
 // The CSV files that a run writes.
 import csv
-import ./entries { Account }
+import ./entries { Account, Entry, Movement }
+import ./journal { Journal, Posting }
+import ./journal_file { JournalFile }
 import ./ledger { Ledger }
 import ./losses { Totals }
 
 pub data Report { name: Text, contents: Text }
 
-pub fn all(ledger: Ledger, routes: Map<Text, Totals>) -> List<Report> {
-  [
-    Report { name: "entries.csv", contents: entries_csv(ledger) },
+pub fn all(ledger: Ledger, routes: Map<Text, Totals>, posted: JournalFile?) -> List<Report> {
+  entry_reports(ledger, posted) + [
     Report { name: "losses.csv", contents: losses_csv(routes) },
     Report { name: "lines.csv", contents: lines_csv(ledger) },
     Report { name: "surpluses.csv", contents: surpluses_csv(ledger) },
+  ]
+}
+
+fn entry_reports(ledger: Ledger, posted: JournalFile?) -> List<Report> {
+  file = posted else return [Report { name: "entries.csv", contents: entries_csv(ledger) }]
+  [
+    Report { name: "entries.csv", contents: postings_csv(file.to_post(), file.journal) },
+    Report { name: "journal.csv", contents: postings_csv(file.journal.postings, file.journal) },
   ]
 }
 
@@ -22,27 +31,44 @@ fn writer(header: Str) -> csv.Writer {
   out
 }
 
+const entry_header = "entry reason route receipt sku quantity value "
+  + "from_account from_site from_transfer to_account to_site to_transfer"
+
 fn entries_csv(ledger: Ledger) -> Text {
-  var out = writer(
-    "entry reason route receipt sku quantity value "
-      + "from_account from_site from_transfer to_account to_site to_transfer"
-  )
+  var out = writer(entry_header)
   for index, entry in entries.of(ledger) {
-    for movement in entry.movements {
-      cells: List<Text> = [
-        "{index + 1}",
-        entry.reason.name(),
-        entry.route,
-        entry.receipt else "",
-        movement.sku,
-        "{entry.quantity}",
-        "{entry.value_of(movement)}",
-      ]
-      out.write_row(cells + account_cells(movement.from) + account_cells(movement.to))
+    for movement in entry.movements { out.write_row(movement_cells(index + 1, entry, movement)) }
+  }
+
+  out.take_text()
+}
+
+// `postings` are some of the journal's, or all of them.
+fn postings_csv(postings: [Posting], journal: Journal) -> Text {
+  var out = writer("{entry_header} reverses as_of")
+  for posting in postings {
+    for movement in posting.entry.movements {
+      var cells = movement_cells(posting.number, posting.entry, movement)
+      cells.push(posting.reverses.map(at => "{journal.postings[at].number}") else "")
+      cells.push(posting.as_of?.typed else "")
+      out.write_row(cells)
     }
   }
 
   out.take_text()
+}
+
+fn movement_cells(number: Int, entry: Entry, movement: Movement) -> List<Text> {
+  cells: List<Text> = [
+    "{number}",
+    entry.reason.name(),
+    entry.route,
+    entry.receipt else "",
+    movement.sku,
+    "{entry.quantity}",
+    "{entry.value_of(movement)}",
+  ]
+  cells + account_cells(movement.from) + account_cells(movement.to)
 }
 
 fn account_cells(account: Account) -> List<Text> {

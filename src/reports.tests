@@ -9,7 +9,7 @@ fn reports_for(world: World) -> List<Report> {
   timing = Timing { as_of: moment(world.as_of), grace: world.grace * 1h, early: world.early * 1h }
   records = input.parse(world.files(), timing.as_of, now: moment(1_000))
   ledger = matching.reconcile(records.lines, records.receipts, timing)
-  all(ledger, losses.by_route(records.routes, ledger))
+  all(ledger, losses.by_route(records.routes, ledger), none)
 }
 
 test "the reports agree with the model, and the entries balance the books" (seed: u64) {

@@ -2,11 +2,15 @@
 import unicode
 import ./evidence { Basis }
 import ./freight { Pesos }
+import ./journal { Posting }
+import ./journal_file { JournalFile }
 import ./ledger { Ledger }
 import ./losses { Totals }
 
-pub fn text(ledger: Ledger, routes: Map<Text, Totals>) -> Text {
-  "{route_table(routes)}\n{findings(ledger)}"
+pub fn text(ledger: Ledger, routes: Map<Text, Totals>, posted: JournalFile?) -> Text {
+  var tables = "{route_table(routes)}\n{findings(ledger)}"
+  if posted is some(file) { tables += "\n{posting_table(file.to_post())}" }
+  tables
 }
 
 fn route_table(routes: Map<Text, Totals>) -> Text {
@@ -56,4 +60,34 @@ fn correction_row(name: Str, basis: Basis, ledger: Ledger) -> List<Text> {
   matches = ledger.matches.filter(m => m.basis == basis)
   value = matches.sum(m => ledger.lines[m.line].product.unit_cost * m.quantity)
   [name, matches.sum(m => Int(m.quantity)).with_commas(), value.text().with_commas()]
+}
+
+table PostingRow       | title: Str             | is_write_off: Bool | is_reversal: Bool {
+  corrections          | "Corrections"          | false              | false
+  write_offs           | "Write-offs"           | true               | false
+  corrections_reversed | "Corrections reversed" | false              | true
+  write_offs_reversed  | "Write-offs reversed"  | true               | true
+}
+
+fn posting_table(postings: [Posting]) -> Text {
+  var rows: List<List<Text>> = [["To post", "Entries", "Units", "Value (MXN)"]]
+  for row in PostingRow.all { rows.push(row.cells(postings)) }
+
+  unicode.format_table(rows, [:left, :right, :right, :right])
+}
+
+fn PostingRow.cells(self, postings: [Posting]) -> List<Text> {
+  // Reversals are at many days' costs, so unlike one day's amounts they may not fit in Pesos.
+  var count = 0, units = 0, centavos: i128 = 0
+  for posting in postings {
+    entry = posting.entry
+    if (entry.reason is :write_off) != @is_write_off { continue }
+    if (posting.reverses is not none) != @is_reversal { continue }
+    count += 1
+    units += entry.quantity
+    centavos += entry.value_of(entry.movements[0]).units
+  }
+
+  value = "{centavos / 100}.{Int(centavos % 100).zero_pad(2)}"
+  [@title, count.with_commas(), units.with_commas(), value.with_commas()]
 }
