@@ -683,3 +683,145 @@ test "--as-of has to be a time" with scenarios {
     }
   })
 }
+
+// The rows of that day's entries.csv, without their `as_of`.
+fn entered_on(day: Int) -> List<Text> {
+  report = read_file("day{day}/entries.csv") else panic("the report was written")
+  report.lines()[1..].map(row => Text(row.trim_suffix(",{march(day, 7)}")))
+}
+
+test "after costs change, reversals are at the old ones and new entries at today's" with scenarios {
+  with_tool(() => {
+    write_export(
+      new_costs,
+      [for_gdl("OIL,10"), for_gdl("SHIRT-M,10"), for_gdl("TV,5")],
+      [at_gdl("OIL,8"), at_gdl("SHIRT-M,8"), at_gdl("TV,3")],
+    )
+    write_file("posted.csv", journal_of([
+      "1,write_off,R1,,OIL,4,154.00,transit,GDL,T2,loss,GDL,T2,,",
+      "2,write_off,R1,,SHIRT-M,2,179.80,transit,GDL,T2,loss,GDL,T2,,",
+      "3,write_off,R1,,TV,1,6499.00,transit,GDL,T2,loss,GDL,T2,,",
+      "7,write_off,R1,,OIL,4,160.00,transit,GDL,T2,loss,GDL,T2,,{march(7, 7)}",
+      "8,write_off,R1,,OIL,1,40.00,loss,GDL,T2,transit,GDL,T2,7,{march(8, 7)}",
+    ]))
+    expect to_post(morning(9)) == "0 0 0.00; 1 1 7,000.00; 0 0 0.00; 2 5 197.00"
+    expect entered_on(9) == [
+      "9,write_off,R1,,OIL,2,77.00,loss,GDL,T2,transit,GDL,T2,1",
+      "10,write_off,R1,,OIL,3,120.00,loss,GDL,T2,transit,GDL,T2,7",
+      "11,write_off,R1,,TV,1,7000.00,transit,GDL,T2,loss,GDL,T2,",
+    ]
+  })
+}
+
+test "a removed receipt, a cancelled dispatch and a moved transfer are reversed" with scenarios {
+  with_tool(() => {
+    // It makes no difference if the variant that was booked is no longer listed.
+    write_export(
+      new_costs[..each(3, 4)],
+      [for_gdl("OIL,10"), for_gdl("SHIRT-M,20"), for_gdl("TV,0"), "T3,R2,CDMX,GDL,TV,1"],
+      [at_gdl("SHIRT-M,20"), "Q1,QRO,T2,OIL,10,{march(8, 9)}"],
+      ["R2,1,CDMX,{march(3, 5)},{march(3, 5)}", "R2,2,GDL,{march(3, 15)},{march(3, 15)}"],
+    )
+    rows: List<Text> = [
+      "1,wrong_variant,R1,G1,SHIRT-M,20,1798.00,transit,GDL,T2,stock,GDL,",
+      "1,wrong_variant,R1,G1,SHIRT-G,20,1898.00,stock,GDL,,transit,GDL,T2",
+      "2,write_off,R1,,OIL,10,385.00,transit,GDL,T2,loss,GDL,T2",
+      "3,write_off,R1,,TV,2,12998.00,transit,GDL,T2,loss,GDL,T2",
+      "4,write_off,R1,,TV,1,6499.00,transit,GDL,T3,loss,GDL,T3",
+    ]
+    write_file("posted.csv", journal_of(rows, old_header))
+    expect to_post(morning(9)) == "1 10 450.00; 1 1 7,000.00; 1 20 1,798.00; 3 13 19,882.00"
+    expect entered_on(9) == [
+      "5,wrong_variant,R1,G1,SHIRT-M,20,1798.00,stock,GDL,,transit,GDL,T2,1",
+      "5,wrong_variant,R1,G1,SHIRT-G,20,1898.00,transit,GDL,T2,stock,GDL,,1",
+      "6,write_off,R1,,OIL,10,385.00,loss,GDL,T2,transit,GDL,T2,2",
+      "7,write_off,R1,,TV,2,12998.00,loss,GDL,T2,transit,GDL,T2,3",
+      "8,write_off,R1,,TV,1,6499.00,loss,GDL,T3,transit,GDL,T3,4",
+      "9,wrong_stop,R1,Q1,OIL,10,450.00,transit,GDL,T2,transit,QRO,T2,",
+      "10,write_off,R2,,TV,1,7000.00,transit,GDL,T3,loss,GDL,T3,",
+    ]
+  })
+}
+
+const lost_oil = "1,write_off,R1,,OIL,4,154.00,transit,GDL,T2,loss,GDL,T2,,{march(6, 7)}"
+const lost_tv = "2,write_off,R1,,TV,1,6499.00,transit,GDL,T2,loss,GDL,T2,,{march(5, 7)}"
+
+// The exit code and the message of a run on the 9th that writes nothing.
+fn refusal() -> Text {
+  result = morning(9)
+  expect result.stdout == "" and read_file("day9/entries.csv") is none
+  "{result.exit_code} {result.stderr.trim_prefix("transfers: ").trim()}"
+}
+
+test "an incomplete export can't undo a loss" with scenarios {
+  with_tool(() => {
+    others: List<Text> = [for_gdl("OIL,10,{march(3, 6)}"), "T1,R1,CDMX,QRO,TV,0,{march(3, 6)}"]
+    left_out = "left out 1 dispatch row and 0 receipt rows dated after --as-of\ntransfers: "
+    (too_late, warning) = if each(false, true) {
+      (for_gdl("TV,1,{march(9, 8)}"), left_out)
+    } else {
+      ("", "")
+    }
+
+    stops: List<Text> = [leaves_cdmx, "R1,2,QRO,{march(3, 10)},", "R1,3,GDL,{march(3, 19)},"]
+    write_network(stops, others + [too_late], [at_gdl("OIL,6")])
+    write_rows("products", "sku,family,unit_cost", old_costs)
+    write_file("posted.csv", journal_of([lost_oil, lost_tv]))
+    expect refusal()
+      == "1 {warning}posted.csv, line 3: entry 2 still stands, but its transfer has no dispatched "
+        + "row for TV up to --as-of (keep a cancelled dispatch with a quantity of 0)"
+
+    // Once it's wholly reversed, its dispatch may go.
+    found_tv = "3,write_off,R1,,TV,1,6499.00,loss,GDL,T2,transit,GDL,T2,2,{march(7, 7)}"
+    write_file("posted.csv", journal_of([lost_oil, lost_tv, found_tv]))
+    expect to_post(morning(9)) == nothing
+  })
+}
+
+test "a journal that's missing, reverses too much or is out of numbers stops the run"
+    with scenarios {
+  with_tool(() => {
+    write_export(old_costs, [for_gdl("OIL,10")], [at_gdl("OIL,6")])
+    expect refusal() == "2 \"posted.csv\": no such file or folder"
+
+    write_file("posted.csv", journal_of([
+      lost_oil,
+      "2,write_off,R1,,OIL,3,115.50,loss,GDL,T2,transit,GDL,T2,1,{march(7, 7)}",
+      "3,write_off,R1,,OIL,2,77.00,loss,GDL,T2,transit,GDL,T2,1,{march(8, 7)}",
+    ]))
+    expect refusal() == "1 posted.csv, line 4: entry 1 had 1 unit left to reverse"
+
+    last = "{Int.max_value()},write_off,R1,,OIL,1,38.50,transit,GDL,T2,loss,GDL,T2,,"
+    write_file("posted.csv", journal_of([last]))
+    expect refusal() == "1 posted.csv, line 2: there aren't enough entry numbers after this one"
+  })
+}
+
+test "--as-of can't be before any entry's, even if it's before the dispatches too" with scenarios {
+  with_tool(() => {
+    write_export(old_costs, [for_gdl("OIL,10"), for_gdl("TV,1")], [])
+    write_file("posted.csv", journal_of([lost_oil, lost_tv]))
+    day = each(2, 5)
+    expect morning(day).exit_code == 2 and read_file("day{day}/entries.csv") is none
+  })
+}
+
+test "reversals may be worth more together than any one day's goods" with scenarios {
+  with_tool(() => {
+    most = "92233720368547758.07"
+    write_file("posted.csv", journal_of([]))
+    write_export(["TV,,{most}"], [for_gdl("TV,1")], [])
+    _ = morning(7)
+    write_export(["TV,,0", "OIL,,{most}"], [for_gdl("TV,1"), for_gdl("OIL,1")], [])
+    _ = morning(8, "day7/journal.csv")
+    write_export(old_costs, [for_gdl("TV,0"), for_gdl("OIL,0")], [])
+    expect to_post(morning(9, "day8/journal.csv")).ends_with("; 2 2 184,467,440,737,095,516.14")
+  })
+}
+
+test "whatever fails, the new entries and their journal appear together" with scenarios {
+  with_tool(() => {
+    write_file("posted.csv", journal_of([]))
+    check_all_or_nothing("{friday} --posted posted.csv --out reports")
+  })
+}
