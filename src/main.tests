@@ -825,3 +825,14 @@ test "whatever fails, the new entries and their journal appear together" with sc
     check_all_or_nothing("{friday} --posted posted.csv --out reports")
   })
 }
+
+test "ids that differ only by a leading ' stay apart in the journal" with scenarios {
+  with_tool(() => {
+    ids = ["=T", "'=T", "''=T", "007", "'007", "-1", "'-1", "true", "'true", "'", "null"]
+    write_export(old_costs, ids.map(id => "{id},R1,CDMX,GDL,OIL,1"), [])
+    write_file("posted.csv", journal_of([]))
+    expect to_post(morning(7)) == "0 0 0.00; 11 11 423.50; 0 0 0.00; 0 0 0.00"
+    expect to_post(morning(8, "day7/journal.csv")) == nothing
+    expect read_file("day8/journal.csv") == read_file("day7/journal.csv")
+  })
+}

@@ -272,13 +272,13 @@ fn check_route_totals(world: World, reports: [Report]) {
   }
 }
 
-fn amount(row: Row, name: Str) -> Int {
+pub fn amount(row: Row, name: Str) -> Int {
   cell(row, name).replace(".", "").to_int() else panic("it's a number")
 }
 
 // Posts the dispatches, the receipts and the entries, and then takes off what the reports say is
 // in transit, missing or unexplained. Outside the sites' stock, nothing may be left.
-fn check_books(world: World, reports: [Report]) {
+pub fn check_books(world: World, entries: [Row], reports: [Report]) {
   var books = Map<Text, Int>()
   for s in world.sent {
     books.get_or_insert("transit {s.to} {s.transfer} {s.sku}", 0) += s.quantity
@@ -288,7 +288,7 @@ fn check_books(world: World, reports: [Report]) {
     books.get_or_insert("transit {g.site} {g.transfer} {g.sku}", 0) -= g.quantity
   }
 
-  for entry in rows(reports, "entries.csv") {
+  for entry in entries {
     for (side, sign) in [("from", -1), ("to", 1)] {
       place_name =
         "{cell(entry, "{side}_site")} {cell(entry, "{side}_transfer")} {cell(entry, "sku")}"
@@ -324,7 +324,7 @@ pub fn check_reports(whole: World, reports: [Report]) {
   world = without_later_rows(whole)
   check_outcomes(world, reports)
   check_route_totals(world, reports)
-  check_books(world, reports)
+  check_books(world, rows(reports, "entries.csv"), reports)
   check_values(reports)
 }
 

@@ -1,0 +1,217 @@
+// Posts morning after morning while the export changes, and compares each with a slow model.
+import csv
+import random { Rng }
+import ./input { Files }
+import ./journal { Stamp }
+import ./journal_file { JournalFile }
+import ./losses
+import ./matching
+import ./model { Row, amount, cell, check_books, rows, without_later_rows }
+import ./reports { Report }
+import ./timing { Timing }
+import ./worlds { World, moment }
+
+fn reports_for(world: World, files: Files, posted: Text?) -> List<Report> {
+  timing = Timing { as_of: moment(world.as_of), grace: world.grace * 1h, early: world.early * 1h }
+  records = input.parse(files, timing.as_of, now: moment(1_000))
+  ledger = matching.reconcile(records.lines, records.receipts, timing)
+  var file = posted.map(text => JournalFile.parse("posted.csv", text))
+  if edit file is some(opened) {
+    opened.update(ledger, Stamp { typed: "{timing.as_of}", moment: timing.as_of })
+  }
+
+  reports.all(ledger, losses.by_route(records.routes, ledger), file)
+}
+
+fn contents(written: [Report], name: Str) -> Text {
+  written.first_where(report => report.name == name)?.contents else panic("there's such a report")
+}
+
+// The model
+
+// The rows of one entry.
+type Rows = List<Row>
+
+fn entries_in(listed: [Row]) -> List<Rows> { listed.group_by(row => cell(row, "entry")).values() }
+
+fn likeness(entry: Rows) -> List<Text> {
+  entry.flat_map(row => row.filter_map((name, text) => {
+    if name is "entry" | "quantity" | "value" | "reverses" | "as_of" {
+      none
+    } else {
+      some(Text(text))
+    }
+  }))
+}
+
+fn resized(entry: Rows, quantity: Int) -> Rows {
+  var changed = copy entry
+  for edit row in changed {
+    centavos = amount(row, "value") / amount(row, "quantity") * quantity
+    row["quantity"] = "{quantity}"
+    row["value"] = "{centavos / 100}.{(centavos % 100).zero_pad(2)}"
+    row["reverses"] = ""
+  }
+
+  changed
+}
+
+fn reversed(entry: Rows, quantity: Int) -> Rows {
+  var changed = resized(entry, quantity)
+  for at, row in entry {
+    changed[at]["reverses"] = cell(row, "entry")
+    for part in ["account", "site", "transfer"] {
+      changed[at]["from_{part}"] = cell(row, "to_{part}")
+      changed[at]["to_{part}"] = cell(row, "from_{part}")
+    }
+  }
+
+  changed
+}
+
+// Alike entries share a pile, which has its entry's number for each unit that stands.
+fn piles_of(journal: [Rows]) -> Map<List<Text>, List<Text>> {
+  var piles = Map<List<Text>, List<Text>>()
+  for entry in journal {
+    for _ in 0..amount(entry[0], "quantity") {
+      if cell(entry[0], "reverses") == "" {
+        piles.get_or_insert(likeness(entry), []).push(cell(entry[0], "entry"))
+      } else {
+        edit pile = piles.get_or_insert(likeness(reversed(entry, 1)), [])
+        at = pile.find(cell(entry[0], "reverses")) else panic("only what stands is reversed")
+        _ = pile.remove(at)
+      }
+    }
+  }
+
+  piles
+}
+
+fn still_to_post(journal: [Rows], today: [Rows], as_of: Moment) -> List<Row> {
+  var piles = piles_of(journal), fresh = List<Rows>()
+  for entry in today {
+    edit pile = piles.get_or_insert(likeness(entry), [])
+    wanted = amount(entry[0], "quantity")
+    if wanted > pile.size { fresh.push(resized(entry, wanted - pile.size)) }
+    pile.remove_range(0, min(wanted, pile.size))
+  }
+
+  var reversals = List<Rows>()
+  for entry in journal {
+    taken = piles.values().sum(pile => pile.count(number => number == cell(entry[0], "entry")))
+    if taken > 0 { reversals.push(reversed(entry, taken)) }
+  }
+
+  var entries = reversals + fresh
+  for index in 0..entries.size {
+    for edit row in entries[index] {
+      row["entry"] = "{journal.size + index + 1}"
+      row["as_of"] = "{as_of}"
+    }
+  }
+
+  entries.join([])
+}
+
+// The mornings
+
+// Time passes, and some receipts and dispatches are corrected or removed.
+fn World.overnight(edit self, edit rng: Rng) {
+  @as_of += rng.below(8)
+  @got.retain(_ => rng.below(12) > 0)
+  for edit got in @got {
+    if rng.below(4) == 0 { got.quantity = rng.below(5) }
+  }
+
+  for edit sent in @sent {
+    if rng.below(4) == 0 { sent.quantity = rng.below(6) }
+  }
+}
+
+fn with_new_costs(take files: Files, edit rng: Rng) -> Files {
+  products = ["red,shirt", "blue,shirt", "oil,", "rice,"].map(product => {
+    "{product},{rng.below(2)}.{rng.below(3)}{rng.below(3)}\n"
+  })
+
+  Files { ..files, products: "sku,family,unit_cost\n{products.join("")}" }
+}
+
+// Checks each morning, and returns the last one's journal.
+fn check_mornings(take first: World, seed: u64) -> List<Row> {
+  var world = first, rng = random.new(seed), journal = List<Row>()
+  var posted = Text(contents(reports_for(world, world.files(), none), "entries.csv").lines()[0])
+  for _ in 0..4 {
+    world.overnight(edit rng)
+    files = with_new_costs(world.files(), edit rng)
+    (plain, written) = (reports_for(world, files, none), reports_for(world, files, posted))
+    for report in plain[1..] { expect contents(written, report.name) == report.contents }
+
+    today = entries_in(rows(plain, "entries.csv"))
+    expected = still_to_post(entries_in(journal), today, moment(world.as_of))
+    expect rows(written, "entries.csv") == expected
+    journal += expected
+    expect rows(written, "journal.csv") == journal
+    check_books(without_later_rows(world), journal, written)
+
+    posted = contents(written, "journal.csv")
+    expect contents(reports_for(world, files, posted), "journal.csv") == posted
+  }
+
+  journal
+}
+
+test "each morning posts what the model does, and the journal balances the books" (seed: u64) {
+  _ = check_mornings(each(World.new(seed), World.with_mixed_up_numbers(seed)), seed)
+}
+
+test "those mornings reverse plenty of every kind of entry" {
+  var counts = Map<Text, Int>()
+  for seed in 0..50 {
+    for row in check_mornings(World.new(u64(seed)), u64(seed)) {
+      if cell(row, "reverses") != "" { counts.increment(cell(row, "reason")) }
+    }
+  }
+
+  expect counts.size == 4 and counts.all((_, count) => count >= 20)
+}
+
+// Ids with odd characters
+
+const id_columns: List<Text> = ["sku", "route", "site", "transfer", "from", "to", "receipt"]
+
+fn with_odd_ids(files: Files, before: Str, after: Str) -> Files {
+  texts = [files.products, files.routes, files.dispatches, files.receipts].map(text => {
+    var out = csv.Writer.for_programs(','), reader = csv.named_reader(text, ',')
+    out.write_row(reader.names)
+    while reader.next() {
+      for at, id in reader.row {
+        is_id = id != "" and id_columns.has(reader.names[at])
+        out.write_cell(if is_id { "{before}{id}{after}" } else { id })
+      }
+
+      out.end_row()
+    }
+
+    out.take_text()
+  })
+
+  Files { products: texts[0], routes: texts[1], dispatches: texts[2], receipts: texts[3] }
+}
+
+const odd_characters = "'''==-+@,;\"\t\r\n 0ñ\u{0}\u{a0}\u{feff}\u{ff1d}".char_list()
+
+fn odd_text(edit rng: Rng) -> Text {
+  List.filled_by(rng.below(4), _ => "{odd_characters[rng.below(odd_characters.size)]}").join("")
+}
+
+test "running again posts nothing, whatever characters the ids have" (seed: u64, other: Text) {
+  var rng = random.new(seed)
+  world = World { ..World.new(seed), as_of: 99 }
+  (before, after) = (odd_text(edit rng), odd_text(edit rng))
+  files = with_odd_ids(world.files(), each(before, other), after)
+
+  first = contents(reports_for(world, files, none), "entries.csv")
+  posted = contents(reports_for(world, files, first.lines()[0]), "journal.csv")
+  expect rows(reports_for(world, files, first), "entries.csv").is_empty()
+  expect contents(reports_for(world, files, posted), "journal.csv") == posted
+}
