@@ -11,6 +11,7 @@ import subprocess
 import sys
 import time
 from datetime import datetime, timedelta, timezone
+from pathlib import Path
 
 START = datetime(2024, 1, 1, tzinfo=timezone.utc)
 TRANSFER, RECEIVED_AT = 2, 5  # Positions in a receipt's row.
@@ -84,15 +85,19 @@ def read_report(path):
         return list(csv.DictReader(file))
 
 
-def check(folder, **shape):
-    dispatched, stolen = write_network(folder, **shape)
+def run(folder, out, *options):
     began = time.monotonic()
     subprocess.run(
-        [os.environ["PROGRAM"], folder, "--as-of", "2025-02-01T00:00:00Z", "--out", f"{folder}/out"],
+        [os.environ["PROGRAM"], folder, "--as-of", "2025-02-01T00:00:00Z", "--out", f"{folder}/{out}", *options],
         check=True,
         stdout=subprocess.DEVNULL,
     )
-    print(f"{folder}: {time.monotonic() - began:.1f} s")
+    print(f"{folder}/{out}: {time.monotonic() - began:.1f} s")
+
+
+def check(folder, **shape):
+    dispatched, stolen = write_network(folder, **shape)
+    run(folder, "out")
 
     losses = read_report(f"{folder}/out/losses.csv")
     assert sum(int(route["dispatched"]) for route in losses) == dispatched
@@ -100,8 +105,34 @@ def check(folder, **shape):
     assert read_report(f"{folder}/out/surpluses.csv") == []
 
 
+def post(folder, out, journal):
+    """Checks that the new journal leaves the reported losses, and returns the new entries."""
+    run(folder, out, "--posted", f"{folder}/{journal}")
+    lost = sum(
+        int(row["quantity"]) * ((row["to_account"] == "loss") - (row["from_account"] == "loss"))
+        for row in read_report(f"{folder}/{out}/journal.csv")
+    )
+    assert lost == sum(int(route["missing"]) for route in read_report(f"{folder}/{out}/losses.csv"))
+    return read_report(f"{folder}/{out}/entries.csv")
+
+
+def check_mornings(folder):
+    """All of the receipts are left out of one export, so every row is written off and then reversed."""
+    assert post(folder, "same", "out/entries.csv") == []
+
+    receipts = Path(folder, "receipts.csv")
+    whole = receipts.read_text()
+    receipts.write_text(whole.partition("\n")[0])
+    post(folder, "lost", "same/journal.csv")
+
+    receipts.write_text(whole)
+    post(folder, "found", "lost/journal.csv")
+    assert post(folder, "again", "found/journal.csv") == []
+
+
 trips = int(sys.argv[1]) if len(sys.argv) > 1 else 2_000
 check("wide", trips=trips, sites=60, families=2_000, products_per_drop=20, mistake_rate=0.05)
+check_mornings("wide")
 
 # With one product and few sites, the whole year's shortages compete for the same surpluses.
 check("tangled", trips=trips, sites=10, families=1, products_per_drop=1, mistake_rate=0.3)
