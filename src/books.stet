@@ -1,6 +1,6 @@
 // What the books hold, for the claim that the entries bring them to what the reports say. Each
 // balance is the units of one product in one account. Nothing here runs.
-import ./entries { Account, Book, Entry }
+import ./entries { Account, Book, Entry, Kind }
 import ./ledger { Ledger, Match, lines_add_up, receipts_add_up }
 
 // The balance that the dispatches and receipts left, as they were booked.
@@ -26,6 +26,63 @@ pub spec fn posted(entry: Entry, account: Account, sku: Str) -> Int {
     units(m.sku == sku and m.to == account, entry.quantity)
       - units(m.sku == sku and m.from == account, entry.quantity)
   })
+}
+
+// What posting one unit of this kind adds to it.
+pub spec fn per_unit(kind: Kind, account: Account, sku: Str) -> Int {
+  kind.paths.sum(
+    ((moved, from, to)) => units(moved == sku and to == account, 1)
+      - units(moved == sku and from == account, 1)
+  )
+}
+
+pub proof fn posted_by_kind(entry: Entry, account: Account, sku: Str) {
+  claim posted(entry, account, sku) == per_unit(entry.kind(), account, sku) * entry.quantity
+
+  sum_scaled(
+    entry.movements,
+    entry.quantity,
+    m => units(m.sku == sku and m.to == account, 1) - units(m.sku == sku and m.from == account, 1),
+    m => units(m.sku == sku and m.to == account, entry.quantity)
+      - units(m.sku == sku and m.from == account, entry.quantity),
+  )
+  prove per_unit(entry.kind(), account, sku) == entry.movements.sum(
+    m => units(m.sku == sku and m.to == account, 1) - units(m.sku == sku and m.from == account, 1)
+  )
+}
+
+// What posting an entry adds to the balance's value.
+pub spec fn centavos(entry: Entry, account: Account, sku: Str) -> Int {
+  unit_centavos(entry, account, sku) * entry.quantity
+}
+
+pub spec fn unit_centavos(entry: Entry, account: Account, sku: Str) -> Int {
+  entry.movements.sum(m => {
+    units(m.sku == sku and m.to == account, m.unit_cost.units)
+      - units(m.sku == sku and m.from == account, m.unit_cost.units)
+  })
+}
+
+// The reversal has the entry's rows in the same order and at the same costs, with from and to
+// swapped.
+pub spec fn mirrors(reversal: Entry, entry: Entry) -> Bool {
+  reversal.reason == entry.reason
+    and reversal.route == entry.route
+    and reversal.receipt == entry.receipt
+    and reversal.movements.size == entry.movements.size
+    and every i, m in entry.movements {
+      back = reversal.movements[i]
+      back.sku == m.sku
+        and back.unit_cost == m.unit_cost
+        and back.from == m.to
+        and back.to == m.from
+    }
+}
+
+pub proof fn mirror_undoes(reversal: Entry, entry: Entry, account: Account, sku: Str) {
+  require mirrors(reversal, entry)
+  claim per_unit(reversal.kind(), account, sku) == -per_unit(entry.kind(), account, sku)
+  claim unit_centavos(reversal, account, sku) == -unit_centavos(entry, account, sku)
 }
 
 // The balance that the reports call for. Goods that were found are in the stock of the site that

@@ -3,7 +3,7 @@
 // The books are taken to work like this. A dispatch puts goods in the transit account of its site
 // and transfer, and a receipt moves goods from the transit account that it names to its site's
 // stock. So a shortage is a balance left in transit, and a surplus is a negative one.
-import ./books { as_booked, as_reported, posted, to_correct, to_write_off }
+import ./books { as_booked, as_reported, mirrors, posted, to_correct, to_write_off }
 import ./evidence { Basis }
 import ./freight { Id, Line, Pesos, Product, Quantity, Receipt }
 import ./ledger { Ledger, Match }
@@ -66,6 +66,8 @@ pub fn Entry.kind(self) -> Kind {
 
 // The entry that takes back this many of its units.
 pub fn Entry.reversal(self, quantity: Quantity) -> Entry {
+  claim mirrors(result, self) and result.quantity == quantity
+
   movements = @movements.map(m => Movement { ..m, from: m.to, to: m.from })
   Entry { ..self, quantity, movements }
 }
@@ -79,6 +81,9 @@ pub fn of(ledger: Ledger) -> List<Entry> {
   }
 
   claim every entry in result { is_at_cost(entry, ledger) }
+
+  // None is refused for its accounts when it comes back in a journal.
+  claim every entry in result { entry.fits_reason() }
 
   // Once they're posted, every account holds what the reports say, of every product.
   claim every account: Account {
@@ -118,6 +123,7 @@ spec fn is_of(m: Movement, product: Product) -> Bool {
 
 fn corrections(ledger: Ledger) -> List<Entry> {
   claim every entry in result { entry.reason is :correction(_) and is_at_cost(entry, ledger) }
+  claim every entry in result { entry.fits_reason() }
   claim every account: Account {
     every sku: Text {
       result.sum(entry => posted(entry, account, sku))
@@ -132,11 +138,11 @@ fn corrections(ledger: Ledger) -> List<Entry> {
 // Joins the neighbors that have the same line and receipt. A receipt may give a line both surplus
 // and agreeing units, or refill it for several moves.
 fn combined(matches: [Match]) -> List<Match> {
-  claim need_the_same(result, matches)
+  claim need_the_same(result, matches) and are_among(result, matches)
 
   var joined = List<Match>()
   for index, m in matches {
-    invariant need_the_same(joined, matches[..index])
+    invariant need_the_same(joined, matches[..index]) and are_among(joined, matches)
 
     if joined.last() is some(last) and last.line == m.line and last.receipt == m.receipt {
       joined[joined.size - 1].quantity += m.quantity
@@ -146,6 +152,18 @@ fn combined(matches: [Match]) -> List<Match> {
   }
 
   joined
+}
+
+spec fn is_mistake(ledger: Ledger, m: Match) -> Bool {
+  line = ledger.lines.get(m.line) else return false
+  receipt = ledger.receipts.get(m.receipt) else return false
+  m.basis != :as_booked and evidence.basis(line, receipt, ledger.timing) == m.basis
+}
+
+spec fn are_among(joined: [Match], matches: [Match]) -> Bool {
+  every j in joined {
+    any m in matches { (j.line, j.receipt, j.basis) == (m.line, m.receipt, m.basis) }
+  }
 }
 
 // The two lists need the same postings.
@@ -163,6 +181,7 @@ spec fn need_the_same(a: [Match], b: [Match]) -> Bool {
 fn correction(ledger: Ledger, m: Match) -> Entry {
   require m.line < ledger.lines.size, m.receipt < ledger.receipts.size
   claim result.reason == :correction(m.basis) and is_at_cost(result, ledger)
+  claim if is_mistake(ledger, m) { result.fits_reason() }
   claim every account: Account {
     every sku: Text {
       posted(result, account, sku) == to_correct(ledger, m, account, sku)
@@ -191,7 +210,7 @@ fn correcting_movements(line: Line, receipt: Receipt) -> List<Movement> {
 }
 
 fn write_offs(ledger: Ledger) -> List<Entry> {
-  claim every entry in result { is_at_cost(entry, ledger) }
+  claim every entry in result { is_at_cost(entry, ledger) and entry.fits_reason() }
   claim every route: Text {
     result.sum(entry => units_written_off(entry, route)) == ledger.missing_on(route)
       and result.sum(entry => value_written_off(entry, route)) == ledger.loss_on(route)
@@ -213,7 +232,7 @@ fn write_offs(ledger: Ledger) -> List<Entry> {
       }
     }
 
-    invariant every entry in entries { is_at_cost(entry, ledger) }
+    invariant every entry in entries { is_at_cost(entry, ledger) and entry.fits_reason() }
     invariant every route: Text {
       entries.sum(entry => units_written_off(entry, route))
         == range_list(0, index)

@@ -1,7 +1,9 @@
 // All that's been posted, and what has to be added to bring it up to date.
 import time
-import ./entries { Entry, Kind }
+import ./books { centavos, mirrors, per_unit, posted, unit_centavos }
+import ./entries { Account, Entry, Kind }
 import ./freight { Quantity }
+import ./tallies { weighed_sums_agree }
 
 pub type Number = Int where it >= 1
 
@@ -25,6 +27,91 @@ pub type Journal {
   pub readonly postings: List<Posting>,
   pub readonly standing: List<Quantity>,  // What can still be reversed of each posting.
 }
+  claim @standing.size == @postings.size
+  // No entry is reversed by more than was posted, and a reversal is never reversed.
+  claim every at, posting in @postings {
+    @standing[at] + reversed(@postings, at)
+      == if posting.reverses is none { posting.entry.quantity } else { 0 }
+  }
+  claim every posting in @postings {
+    if posting.reverses is some(at) {
+      at < @postings.size and mirrors(posting.entry, @postings[at].entry)
+    }
+  }
+  // All of the postings together move just the units that stand.
+  claim every account: Account {
+    every sku: Text {
+      @postings.sum(posting => posted(posting.entry, account, sku))
+        == range_list(0, @postings.size).sum(at => moved_by(@postings, @standing, at, account, sku))
+    }
+  }
+
+// What one posting's standing units add to a balance.
+spec fn moved_by(
+  postings: [Posting],
+  standing: [Quantity],
+  at: Int,
+  account: Account,
+  sku: Str,
+) -> Int {
+  posting = postings.get(at) else return 0
+  per_unit(posting.entry.kind(), account, sku) * (standing.get(at) else 0)
+}
+
+spec fn reversed(postings: [Posting], at: Int) -> Int {
+  postings.sum(posting => if posting.reverses is some(from) and from == at {
+    posting.entry.quantity
+  } else {
+    0
+  })
+}
+
+// The units of one kind that stand, among the first `count` postings.
+spec fn Journal.standing_of(self, kind: Kind, count: Int) -> Int {
+  range_list(0, count).sum(at => standing_at(@postings, @standing, at, kind))
+}
+
+spec fn standing_at(postings: [Posting], standing: [Quantity], at: Int, kind: Kind) -> Int {
+  posting = postings.get(at) else return 0
+  if posting.entry.kind() == kind { standing.get(at) else 0 } else { 0 }
+}
+
+spec fn units_of(entries: [Entry], kind: Kind) -> Int {
+  entries.sum(entry => if entry.kind() == kind { entry.quantity } else { 0 })
+}
+
+pub spec fn Journal.is_up_to(self, wanted: [Entry]) -> Bool {
+  every kind: Kind { @standing_of(kind, @postings.size) == units_of(wanted, kind) }
+}
+
+// Once an entry is wholly reversed, it leaves no centavo in any account.
+pub proof fn nothing_is_left(journal: Journal, at: Size, account: Account, sku: Str) {
+  require at < journal.postings.size
+  require reversed(journal.postings, at) == journal.postings[at].entry.quantity
+  claim centavos(journal.postings[at].entry, account, sku)
+      + journal.postings.sum(p => if p.reverses == at {
+        centavos(p.entry, account, sku)
+      } else {
+        0
+      })
+    == 0
+
+  spec entry = journal.postings[at].entry
+  prove every p in journal.postings {
+    if p.reverses == at {
+      unit_centavos(p.entry, account, sku) == -unit_centavos(entry, account, sku)
+    }
+  } by {
+    books.mirror_undoes(p.entry, entry, account, sku)
+  }
+
+  sum_scaled(
+    journal.postings,
+    -unit_centavos(entry, account, sku),
+    p => if p.reverses == at { p.entry.quantity } else { 0 },
+    p => if p.reverses == at { centavos(p.entry, account, sku) } else { 0 },
+  )
+}
 
 pub fn Journal.new() -> Journal { Journal { postings: [], standing: [] } }
 
@@ -32,11 +119,33 @@ pub fn Journal.last_number(self) -> Int { @postings.last()?.number else 0 }
 
 // The latest `as_of` of any posting.
 pub fn Journal.latest(self) -> Stamp? {
+  claim every posting in @postings {
+    if posting.as_of is some(made) { result is some(latest) and made.moment <= latest.moment }
+  }
+
+  claim if result is not none {
+    any posting in @postings { posting.as_of == result }
+  }
+
   @postings.filter_map(posting => posting.as_of).max_by(as_of => as_of.moment)
 }
 
 pub fn Journal.post(edit self, number: Number, take entry: Entry, as_of: Stamp?) {
   require number > @last_number(), entry.quantity > 0
+  claim @postings == old @postings + [Posting { number, entry: old entry, reverses: none, as_of }]
+  claim every kind: Kind {
+    @standing_of(kind, @postings.size)
+      == (old self).standing_of(kind, old @postings.size)
+        + if (old entry).kind() == kind { (old entry).quantity } else { 0 }
+  }
+
+  prove every account: Account {
+    every sku: Text {
+      posted(entry, account, sku) == per_unit(entry.kind(), account, sku) * entry.quantity
+    }
+  } by {
+    books.posted_by_kind(entry, account, sku)
+  }
 
   @standing.push(entry.quantity)
   @postings.push(Posting { number, entry, reverses: none, as_of })
@@ -45,11 +154,56 @@ pub fn Journal.post(edit self, number: Number, take entry: Entry, as_of: Stamp?)
 // Takes units back from the posting at position `at`, at the cost that they were posted at.
 pub fn Journal.reverse(edit self, number: Number, at: Size, quantity: Quantity, as_of: Stamp?) {
   require number > @last_number(), at < @standing.size, 0 < quantity <= @standing[at]
+  claim @postings.first_items(old @postings.size) == old @postings
+  claim every other, units in old @standing { other == at or @standing[other] == units }
+  claim every kind: Kind {
+    @standing_of(kind, @postings.size)
+      == (old self).standing_of(kind, old @postings.size)
+        - if (old @postings)[at].entry.kind() == kind { quantity } else { 0 }
+  }
 
   entry = @postings[at].entry.reversal(quantity)
+  prove every account: Account {
+    every sku: Text {
+      posted(entry, account, sku) == -per_unit(@postings[at].entry.kind(), account, sku) * quantity
+    }
+  } by {
+    books.posted_by_kind(entry, account, sku)
+    books.mirror_undoes(entry, @postings[at].entry, account, sku)
+  }
+
   @standing[at] -= quantity
   @standing.push(0)
   @postings.push(Posting { number, entry, reverses: at, as_of })
+
+  spec earlier = range_list(0, old @postings.size)
+  prove every account: Account {
+    every sku: Text {
+      earlier.sum(i => moved_by(@postings, @standing, i, account, sku))
+        == earlier.sum(i => moved_by(old @postings, old @standing, i, account, sku))
+          - per_unit(@postings[at].entry.kind(), account, sku) * quantity
+    }
+  } by {
+    sum_differs_at(
+      earlier,
+      at,
+      i => moved_by(@postings, @standing, i, account, sku),
+      i => moved_by(old @postings, old @standing, i, account, sku),
+    )
+  }
+
+  prove every kind: Kind {
+    earlier.sum(i => standing_at(@postings, @standing, i, kind))
+      == earlier.sum(i => standing_at(old @postings, old @standing, i, kind))
+        - if @postings[at].entry.kind() == kind { quantity } else { 0 }
+  } by {
+    sum_differs_at(
+      earlier,
+      at,
+      i => standing_at(@postings, @standing, i, kind),
+      i => standing_at(old @postings, old @standing, i, kind),
+    )
+  }
 }
 
 pub data OutOfNumbers {}
@@ -58,22 +212,62 @@ fn Journal.next_number(self) -> Number { @last_number().checked_add(1) else fail
 
 // Adds the reversals, and then the entries, that leave just the units of `wanted` standing.
 pub fn Journal.bring_up_to(edit self, wanted: [Entry], as_of: Stamp) {
+  claim if succeeds { @is_up_to(wanted) }
+
+  // Doing it again adds nothing, and what was posted is never changed.
+  claim if (old self).is_up_to(wanted) { succeeds and @postings == old @postings }
+  claim @postings.first_items(old @postings.size) == old @postings
+
   var lacking = units_by_kind(wanted)
   @reverse_excess(edit lacking, as_of)
   @post_lacking(wanted, edit lacking, as_of)
 }
 
-type Tally = Map<Kind, Int>
+// A journal that's up to date leaves each account with the units that the wanted entries would.
+pub proof fn moves_what_is_wanted(journal: Journal, wanted: [Entry], account: Account, sku: Str) {
+  require journal.is_up_to(wanted)
+  claim journal.postings.sum(posting => posted(posting.entry, account, sku))
+    == wanted.sum(entry => posted(entry, account, sku))
+
+  prove every entry in wanted {
+    posted(entry, account, sku) == per_unit(entry.kind(), account, sku) * entry.quantity
+  } by {
+    books.posted_by_kind(entry, account, sku)
+  }
+
+  weighed_sums_agree(
+    range_list(0, journal.postings.size)
+      .map(at => (journal.postings[at].entry.kind(), Int(journal.standing[at]))),
+    wanted.map(entry => (entry.kind(), Int(entry.quantity))),
+    kind => per_unit(kind, account, sku),
+  )
+}
+
+type Units = Int where it >= 0
+type Tally = Map<Kind, Units>
+
+spec fn tallied(tally: Tally, kind: Kind) -> Int { tally.get(kind) else 0 }
 
 fn units_by_kind(entries: [Entry]) -> Tally {
+  claim every kind: Kind { tallied(result, kind) == units_of(entries, kind) }
+
   var units = Tally()
-  for entry in entries { units.get_or_insert(entry.kind(), 0) += entry.quantity }
+  for index, entry in entries {
+    invariant every kind: Kind { tallied(units, kind) == units_of(entries[..index], kind) }
+
+    units.get_or_insert(entry.kind(), 0) += entry.quantity
+  }
 
   units
 }
 
 // Takes up to `limit` units of one kind off the tally, and returns how many that was.
 fn draw(edit tally: Tally, kind: Kind, limit: Quantity) -> Quantity {
+  claim result == min(tallied(old tally, kind), limit)
+  claim every other: Kind {
+    tallied(tally, other) == tallied(old tally, other) - if other == kind { result } else { 0 }
+  }
+
   edit left = tally.get(kind) else return 0
   drawn = min(left, limit)
   left -= drawn
@@ -82,15 +276,62 @@ fn draw(edit tally: Tally, kind: Kind, limit: Quantity) -> Quantity {
 
 // The oldest postings keep the units that are still wanted, so it's the newest that are reversed.
 fn Journal.reverse_excess(edit self, edit lacking: Tally, as_of: Stamp) {
+  claim if succeeds {
+    every kind: Kind {
+      kept = min((old self).standing_of(kind, old @postings.size), tallied(old lacking, kind))
+      @standing_of(kind, @postings.size) == kept
+        and tallied(lacking, kind) == tallied(old lacking, kind) - kept
+    }
+  }
+
+  spec has_no_excess = every kind: Kind {
+    (old self).standing_of(kind, old @postings.size) <= tallied(old lacking, kind)
+  }
+
+  claim if has_no_excess { succeeds and @postings == old @postings }
+  claim @postings.first_items(old @postings.size) == old @postings
+
   count = @postings.size
   for at in 0..count {
+    invariant @postings.first_items(count) == old @postings
+    invariant every later in at..count { @standing[later] == (old @standing)[later] }
+    invariant every kind: Kind {
+      kept = min((old self).standing_of(kind, at), tallied(old lacking, kind))
+      @standing_of(kind, @postings.size)
+          == kept + (old self).standing_of(kind, count) - (old self).standing_of(kind, at)
+        and tallied(lacking, kind) == tallied(old lacking, kind) - kept
+    }
+
+    invariant if has_no_excess { @postings.size == count }
+
     excess = @standing[at] - draw(edit lacking, @postings[at].entry.kind(), @standing[at])
     if excess > 0 { @reverse(@next_number(), at, excess, as_of) }
   }
 }
 
 fn Journal.post_lacking(edit self, wanted: [Entry], edit lacking: Tally, as_of: Stamp) {
-  for entry in wanted {
+  proved require every kind: Kind { tallied(lacking, kind) <= units_of(wanted, kind) }
+  claim if succeeds {
+    every kind: Kind {
+      @standing_of(kind, @postings.size)
+        == (old self).standing_of(kind, old @postings.size) + tallied(old lacking, kind)
+    }
+  }
+
+  spec lacks_nothing = every kind: Kind { tallied(old lacking, kind) == 0 }
+  claim if lacks_nothing { succeeds and @postings == old @postings }
+  claim @postings.first_items(old @postings.size) == old @postings
+
+  for index, entry in wanted {
+    invariant @postings.first_items(old @postings.size) == old @postings
+    invariant every kind: Kind {
+      added = min(units_of(wanted[..index], kind), tallied(old lacking, kind))
+      @standing_of(kind, @postings.size) == (old self).standing_of(kind, old @postings.size) + added
+        and tallied(lacking, kind) == tallied(old lacking, kind) - added
+    }
+
+    invariant if lacks_nothing { @postings.size == old @postings.size }
+
     quantity = draw(edit lacking, entry.kind(), entry.quantity)
     if quantity > 0 { @post(@next_number(), Entry { ..entry, quantity }, as_of) }
   }

@@ -1,5 +1,6 @@
 // Reads the file that `--posted` names, and refuses what the program couldn't have written.
 import csv
+import ./books { as_booked, as_reported, posted }
 import ./csv_rows { Mistake, each_row }
 import ./entries { Account, Book, Entry, Movement, Reason }
 import ./freight { Id, Line, Pesos, Quantity }
@@ -48,18 +49,63 @@ pub fn JournalFile.parse(name: Str, text: Str) -> JournalFile {
 
 // Adds whatever is still to post, for the books to agree with the ledger.
 pub fn JournalFile.update(edit self, ledger: Ledger, as_of: Stamp) {
+  // The journal's entries together leave every account with the units that the reports say.
+  claim every account: Account {
+    every sku: Text {
+      if succeeds {
+        as_booked(ledger, account, sku)
+            + @journal.postings.sum(posting => posted(posting.entry, account, sku))
+          == as_reported(ledger, account, sku)
+      }
+    }
+  }
+
+  // An incomplete export undoes nothing.
+  claim if not has_dispatches(old @journal, ledger.lines) {
+    fails and @journal.postings == old @journal.postings
+  }
+
   @check_dispatched(ledger.lines)
-  @journal.bring_up_to(entries.of(ledger), as_of) catch _ {
+  wanted = entries.of(ledger)
+  @journal.bring_up_to(wanted, as_of) catch _ {
     fail @mistake(@lines[@lines.size - 1], "there aren't enough entry numbers after this one")
+  }
+
+  prove every account: Account {
+    every sku: Text {
+      @journal.postings.sum(posting => posted(posting.entry, account, sku))
+        == wanted.sum(entry => posted(entry, account, sku))
+    }
+  } by {
+    journal.moves_what_is_wanted(@journal, wanted, account, sku)
   }
 }
 
 pub fn JournalFile.to_post(self) -> [Posting] { @journal.postings[@lines.size..] }
 
+// Each entry with units standing has a dispatched row for its short transfer and product.
+spec fn has_dispatches(journal: Journal, dispatched: [Line]) -> Bool {
+  every at, posting in journal.postings {
+    if journal.standing[at] > 0 and posting.entry.movements.first() is some(short) {
+      any line in dispatched {
+        short.from.transfer == line.transfer and short.sku == line.product.sku
+      }
+    }
+  }
+}
+
 // Without this, an incomplete export would reverse true losses.
 fn JournalFile.check_dispatched(self, dispatched: [Line]) {
+  claim succeeds == has_dispatches(@journal, dispatched)
+
   var sent = Set<(Id?, Id)>()
-  for line in dispatched { sent.add((line.transfer, line.product.sku)) }
+  for line in dispatched {
+    invariant every (transfer, sku) in sent {
+      any known in dispatched { transfer == known.transfer and sku == known.product.sku }
+    }
+
+    sent.add((line.transfer, line.product.sku))
+  }
 
   for at, posting in @journal.postings {
     short = posting.entry.movements[0]

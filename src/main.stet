@@ -55,6 +55,13 @@ fn read_records(folder: Path, as_of: Moment, now: Moment) -> input.Records {
 }
 
 fn read_journal(path: Path, name: Str, as_of: Moment) -> JournalFile {
+  // A run never goes back before one that has posted.
+  claim if succeeds {
+    every posting in result.journal.postings {
+      if posting.as_of is some(made) { made.moment <= as_of }
+    }
+  }
+
   text = io.read_text(path) catch e { fail Failure.read_failed("{e}") }
   file = JournalFile.parse(name, text) catch e { fail bad_data(e) }
   if file.journal.latest() is some(latest) and as_of < latest.moment {

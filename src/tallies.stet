@@ -67,3 +67,37 @@ pub proof fn weighed_sum_at_most<T: Exact>(
         + items.sum(item => if key(item) == last { weight(key(item)) * amount(item) } else { 0 })
   }
 }
+
+// If each key's amounts add up to the same in two lists, that still holds when each key has a
+// weight.
+pub proof fn weighed_sums_agree<K: Key>(a: [(K, Int)], b: [(K, Int)], weight: fn(K) -> Int) {
+  require every key: K {
+    a.sum(x => if x.0 == key { x.1 } else { 0 }) == b.sum(x => if x.0 == key { x.1 } else { 0 })
+  }
+
+  claim a.sum(x => weight(x.0) * x.1) == b.sum(x => weight(x.0) * x.1)
+  decreases a.size + b.size
+
+  if (a + b).first() is some((key, _)) {
+    weighed_sums_agree(a.filter(x => x.0 != key), b.filter(x => x.0 != key), weight)
+    without_key(a, key, weight)
+    without_key(b, key, weight)
+  }
+}
+
+proof fn without_key<K: Key>(items: [(K, Int)], key: K, weight: fn(K) -> Int) {
+  claim items.sum(x => weight(x.0) * x.1)
+    == items.filter(x => x.0 != key).sum(x => weight(x.0) * x.1)
+      + weight(key) * items.sum(x => if x.0 == key { x.1 } else { 0 })
+
+  sum_scaled(
+    items,
+    weight(key),
+    x => if x.0 == key { x.1 } else { 0 },
+    x => if x.0 == key { weight(x.0) * x.1 } else { 0 },
+  )
+  filter_sum(items, x => x.0 != key, x => weight(x.0) * x.1)
+  prove items.sum(x => weight(x.0) * x.1)
+    == items.sum(x => if x.0 != key { weight(x.0) * x.1 } else { 0 })
+      + items.sum(x => if x.0 == key { weight(x.0) * x.1 } else { 0 })
+}
