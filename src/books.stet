@@ -46,9 +46,6 @@ pub proof fn posted_by_kind(entry: Entry, account: Account, sku: Str) {
     m => units(m.sku == sku and m.to == account, entry.quantity)
       - units(m.sku == sku and m.from == account, entry.quantity),
   )
-  prove per_unit(entry.kind(), account, sku) == entry.movements.sum(
-    m => units(m.sku == sku and m.to == account, 1) - units(m.sku == sku and m.from == account, 1)
-  )
 }
 
 // What posting an entry adds to the balance's value.
@@ -82,7 +79,6 @@ pub spec fn mirrors(reversal: Entry, entry: Entry) -> Bool {
 pub proof fn mirror_undoes(reversal: Entry, entry: Entry, account: Account, sku: Str) {
   require mirrors(reversal, entry)
   claim per_unit(reversal.kind(), account, sku) == -per_unit(entry.kind(), account, sku)
-  claim unit_centavos(reversal, account, sku) == -unit_centavos(entry, account, sku)
 }
 
 // The balance that the reports call for. Goods that were found are in the stock of the site that

@@ -101,8 +101,6 @@ pub proof fn nothing_is_left(journal: Journal, at: Size, account: Account, sku: 
     if p.reverses == at {
       unit_centavos(p.entry, account, sku) == -unit_centavos(entry, account, sku)
     }
-  } by {
-    books.mirror_undoes(p.entry, entry, account, sku)
   }
 
   sum_scaled(
@@ -323,14 +321,11 @@ fn Journal.post_lacking(edit self, wanted: [Entry], edit lacking: Tally, as_of: 
   claim @postings.first_items(old @postings.size) == old @postings
 
   for index, entry in wanted {
-    invariant @postings.first_items(old @postings.size) == old @postings
     invariant every kind: Kind {
       added = min(units_of(wanted[..index], kind), tallied(old lacking, kind))
       @standing_of(kind, @postings.size) == (old self).standing_of(kind, old @postings.size) + added
         and tallied(lacking, kind) == tallied(old lacking, kind) - added
     }
-
-    invariant if lacks_nothing { @postings.size == old @postings.size }
 
     quantity = draw(edit lacking, entry.kind(), entry.quantity)
     if quantity > 0 { @post(@next_number(), Entry { ..entry, quantity }, as_of) }

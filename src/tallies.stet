@@ -96,7 +96,6 @@ proof fn without_key<K: Key>(items: [(K, Int)], key: K, weight: fn(K) -> Int) {
     x => if x.0 == key { x.1 } else { 0 },
     x => if x.0 == key { weight(x.0) * x.1 } else { 0 },
   )
-  filter_sum(items, x => x.0 != key, x => weight(x.0) * x.1)
   prove items.sum(x => weight(x.0) * x.1)
     == items.sum(x => if x.0 != key { weight(x.0) * x.1 } else { 0 })
       + items.sum(x => if x.0 == key { weight(x.0) * x.1 } else { 0 })
