@@ -29,6 +29,7 @@ and MTY has two too many, but that truck never went to MTY, so they're a loss.
 | Option | Meaning |
 |-|-|
 | `--as-of TIME` | The time up to which the files are complete. It's required, and can't be in the future. Later dispatches and receipts are left out, with a warning. |
+| `--posted FILE` | The journal of all that's been posted, so that only changes are entered. See "Posting every morning". |
 | `--out FOLDER` | Where to write the reports. It has to be new or empty, in a folder that exists, and can't be `.` or a link. Without it, only the summary is printed. |
 | `--grace 48h` | How long a site has to enter a receipt. |
 | `--early 1h` | How long before the truck's logged arrival an ordinary receipt may be entered, since clocks differ. With no log, it's counted from the planned time, but only while that's after `--as-of`. It never applies to a surplus. |
@@ -95,7 +96,8 @@ it's missing. [NOTES.md](NOTES.md) has the finer points.
 ## Output
 | File | Holds |
 |-|-|
-| entries.csv | the corrections and write-offs |
+| entries.csv | the corrections and write-offs, or with `--posted` just what's still to post |
+| journal.csv | only with `--posted`: that file's entries, and then the new ones |
 | losses.csv | each route's units received, redirected, in transit and missing, and its loss in pesos |
 | lines.csv | the same for each dispatched row |
 | surpluses.csv | the received units that no shortage accounts for |
@@ -105,8 +107,65 @@ dispatch in the `transit` account of its site and transfer, and to move a receip
 account that it names to the site's `stock`. A correction clears a shortage's account against a
 surplus's, a variant takes two rows that swap the products in stock, and a write-off goes to `loss`.
 
-**Each run restates everything in its input,** and doesn't know what was posted before. Post a
-route's entries once, after its grace period. If a later run changes them, reverse the old ones.
+**Without `--posted`, each run restates everything in its input,** whatever was posted before.
+
+## Posting every morning
+Give `--posted` the journal of all that's been posted. entries.csv then holds only what's still to post,
+and journal.csv is ready for tomorrow. To start a journal, use an entries.csv from a run without
+`--posted`, once you've posted it, or just its header. Here are two mornings in a row:
+
+    cp -r example out/in
+    head -1 out/reports/entries.csv > out/empty.csv
+    out/transfers out/in --as-of 2025-03-08T07:00:00-06:00 --posted out/empty.csv --out out/sat
+
+```
+To post               Entries  Units  Value (MXN)
+Corrections                 3    104     7,678.00
+Write-offs                  2     14    13,460.00
+Corrections reversed        0      0         0.00
+Write-offs reversed         0      0         0.00
+```
+
+That table ends the summary. A variant counts once in it, at the value of its first row. Later that day,
+GDL enters five of the bottles that were written off:
+
+    echo G-215,GDL,T-103,ACEITE-1L,5,2025-03-08T10:00:00-06:00 >> out/in/receipts.csv
+    out/transfers out/in --as-of 2025-03-09T07:00:00-06:00 --posted out/sat/journal.csv --out out/sun
+
+```
+To post               Entries  Units  Value (MXN)
+Corrections                 0      0         0.00
+Write-offs                  0      0         0.00
+Corrections reversed        0      0         0.00
+Write-offs reversed         1      5       192.50
+```
+
+Sunday's entries.csv has just this row, and its journal.csv has it after Saturday's five entries:
+
+    6,write_off,BAJIO-03,,ACEITE-1L,5,192.50,loss,GDL,T-103,transit,GDL,T-103,4,2025-03-09T07:00:00-06:00
+
+Both files end with two more columns. `reverses` is the number of the entry that's reversed, and `as_of`
+is the `--as-of` of the run that made the entry, as it was typed.
+
+Entries are alike if they have the same reason, route, receipt, products and accounts. Their units stand
+until they're reversed, and each run compares them with what it would write without `--posted`:
+- Where too few stand, the difference is posted at today's cost.
+- Where too many stand, the difference is reversed, from the newest alike entry first. Each entry gets its
+  own reversal, with from and to swapped, at the cost at which it was posted. A reversal is never reversed.
+- New entries are numbered on from the journal's last, with the reversals first.
+
+**A change of cost alone posts nothing. The other reports stay at today's cost, so their pesos can differ
+from the books'.** Their units always agree.
+
+A run exits with 2 if the journal can't be read, or if `--as-of` is earlier than any `as_of` in it. It exits
+with 1, and names the line, for any of these. Either way, nothing is written.
+- An entry that the program couldn't have written, or entry numbers that don't rise. Gaps are fine.
+- A reversal that doesn't mirror an earlier entry, cost included, or takes more than then stood.
+- An entry with units standing whose short transfer and product have no dispatched row up to `--as-of`. So
+  old dispatches have to stay in the export, and a cancelled one stays with a quantity of 0.
+
+A removed receipt, or a transfer that's moved to another route, is no mistake, and its entries are reversed.
+So receipts have to stay in the export too, or their goods are written off.
 
 ## What's proved, and what's tested
 The proofs start at the rows that were read from the files, and end at the figures and entries that are
@@ -132,7 +191,14 @@ Proved for every input:
 - Posting the entries leaves each transit, stock and loss account with the units of each product that
   the outcomes and surpluses call for (7). This takes the books to work as "Output" says.
 - A route's write-offs add up to its missing units. They're worth its loss in pesos, which is what those
-  units cost. Every entry is valued at its product's cost.
+  units cost. Every entry is valued at its product's cost. This is for a run without `--posted`.
+- With `--posted`, the journal's entries together leave each account with those same units (7), and the
+  entries that were read stay as they were.
+- No entry is reversed by more than was posted, and no reversal is reversed. Each reversal mirrors its
+  entry, cost included, so one that's wholly reversed leaves no centavo in any account (12).
+- After a run, just as many units stand among alike entries as a run without `--posted` would write. Where
+  that's so already, nothing is added (13). Which entries count as alike is only tested.
+- A journal is refused if it has an `as_of` after `--as-of`, or units standing with no dispatched row.
 - If a dispatch's own stop has no logged arrival, goods that the site booked to the right transfer and
   product, at or after the dispatch, are never counted as missing (8).
 - No transfer that lists a product twice, and no row after `--as-of`, reaches the matching. A receipt is
@@ -149,7 +215,12 @@ program before it wrote anything:
 Only tested:
 - Reading the files: that each row up to `--as-of` is kept with the values that it has, and that valid
   files are accepted. So is the passing on of the options.
-- Writing the figures into the four reports and the summary, the summary's own sums, and the value of the
+- Reading a journal, and its other refusals. That a valid one is accepted, and that one the program wrote
+  reads back the same, whatever characters the ids have (13).
+- That reversals take from the newest entry first, that new entries are at today's cost, and their order
+  and numbers. That no more is posted than the difference, and that the journal doesn't change the other
+  reports (11).
+- Writing the figures into the reports and the summary, the summary's own sums, and the value of the
   surpluses.
 - That received, redirected and in-transit units are totaled under the right route, and that a
   correction has the right route, receipt and reason on it.
@@ -159,10 +230,14 @@ Only tested:
 
 The whole command is also compared with a slow model on generated networks. They have repeated sites,
 stops that are unlogged or out of turn, mixed-up transfer numbers, rows after `--as-of`, and varied
-`--grace` and `--early`.
+`--grace` and `--early`. Posting has its own model, for mornings between which receipts, dispatches and
+costs change.
 
 A year with 1.2 million dispatched rows takes about 5 seconds and 750 MB. Shortages that compete for
 the same surpluses cost more, by the square of their number: 18,000 of one product among ten sites
 also take about 5 seconds, or twice that if some of their receipts have to give up units. Receipts with
 no transfer number all compete like that. A year of 400,000 rows, for 20 products among ten sites, takes
 15 seconds if 30% of its receipts lack the number, and two and a half minutes if they all do.
+
+The year with 1.2 million rows has a journal of 75,000 rows, which adds little. A journal of 2.6 million rows
+brings the run to 10 seconds and 2.5 GB.
