@@ -1,11 +1,17 @@
 # Notes
 
 ## Open questions about the spec
-None.
+The ticket "Let old routes leave the export" leaves every entry standing whose route isn't in routes.csv.
+In two cases that would break a rule below, so the rule was kept. Is that what's wanted?
+- **The entry's transfer and product are still dispatched, on another route.** Leaving it would write the
+  same goods off twice, or keep a loss for goods that the reports show as received (7). So it's reversed,
+  like any moved transfer's. This takes it that a transfer's number is never used again for other goods.
+- **The entry's receipt is still in the export, and its units now go to another dispatch.** They'd be used
+  twice (2), which could undo a true loss, and the journal can't steer the matching (11). So the run is refused.
 
 ## Rules that must always hold
 1. Every dispatched unit ends up as received, redirected, in transit or missing, exactly once.
-2. No unit on a receipt is used twice.
+2. No unit on a receipt is used twice, even if one use is by an entry that's left standing (14).
 3. A surplus, or a unit that a receipt gives up, explains a shortage only if the truck could have
    carried those goods there in time. The same goes for a refill.
 4. Goods that aren't yet due are never written off.
@@ -15,7 +21,8 @@ None.
 6. No shortage is left unexplained if the surpluses could be shared out to explain more, directly or
    as refills.
 7. The correcting entries bring the books to exactly what the reports say. With `--posted`, the
-   journal's entries together leave every account with exactly the units that the other reports say.
+   journal's entries together leave every account with exactly the units that the other reports say,
+   plus those of the entries that are left standing (14).
 8. Goods that their site booked to the right transfer and product, after they were dispatched, are
    never written off because an unlogged truck beat its plan.
 9. A transfer never ends up with fewer units received than its agreeing receipts gave it.
@@ -26,6 +33,9 @@ None.
     any account.
 13. Running again on the same input with the new journal posts nothing, whatever characters the ids
     have.
+14. Taking a settled route out of the export, with its dispatches and receipts, never undoes a loss that
+    was posted for it. Its entries are left standing, as they were posted.
+15. journal.csv keeps every entry that it was given.
 
 ## Other rules
 - Two mistakes at once aren't matched, such as goods left at the wrong stop and also booked as another
@@ -79,3 +89,6 @@ None.
   reversals may have taken from any alike entry, and not just the newest.
 - Entry numbers run from 1 to 9,223,372,036,854,775,807. A run that needs a higher one exits with 1.
 - An `--as-of` that goes back exits with 2, even if it also leaves out a posted entry's dispatch.
+- An entry that's left standing uses the receipt row with its receipt number, and the site, transfer and
+  product that were booked. If that row stays in the export and nothing else takes those units, they show as
+  an unexplained surplus.
