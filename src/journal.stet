@@ -58,6 +58,10 @@ spec fn moved_by(
   per_unit(posting.entry.kind(), account, sku) * (standing.get(at) else 0)
 }
 
+pub spec fn Journal.moved_at(self, at: Int, account: Account, sku: Str) -> Int {
+  moved_by(@postings, @standing, at, account, sku)
+}
+
 spec fn reversed(postings: [Posting], at: Int) -> Int {
   postings.sum(posting => if posting.reverses is some(from) and from == at {
     posting.entry.quantity
@@ -126,6 +130,11 @@ pub fn Journal.latest(self) -> Stamp? {
   }
 
   @postings.filter_map(posting => posting.as_of).max_by(as_of => as_of.moment)
+}
+
+// The entries at these positions, each with just its units that stand.
+pub fn Journal.standing_entries(self, positions: [Size]) -> List<Entry> {
+  positions.map(at => Entry { ..@postings[at].entry, quantity: @standing[at] })
 }
 
 pub fn Journal.post(edit self, number: Number, take entry: Entry, as_of: Stamp?) {

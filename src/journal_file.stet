@@ -3,7 +3,7 @@ import csv
 import ./books { as_booked, as_reported, posted }
 import ./csv_rows { Mistake, each_row }
 import ./entries { Account, Book, Entry, Movement, Reason }
-import ./freight { Id, Line, Pesos, Quantity }
+import ./freight { Id, Line, Pesos, Quantity, Route }
 import ./journal { Journal, Number, Posting, Stamp }
 import ./ledger { Ledger }
 
@@ -11,6 +11,9 @@ pub type JournalFile {
   name: Text,
   pub readonly journal: Journal,
   lines: List<Int>,  // Where each posting that was read starts. Any later ones are new.
+
+  // The positions of the postings that `update` left standing, on routes outside the export.
+  pub readonly left_standing: List<Size> = [],
 }
 
 data Cells {
@@ -47,26 +50,29 @@ pub fn JournalFile.parse(name: Str, text: Str) -> JournalFile {
   file
 }
 
-// Adds whatever is still to post, for the books to agree with the ledger.
-pub fn JournalFile.update(edit self, ledger: Ledger, as_of: Stamp) {
-  // The journal's entries together leave every account with the units that the reports say.
+// Adds whatever is still to post, for the books to agree with the ledger. `routes` are those of the
+// export, and what was posted for a route that has left it stays as it is.
+pub fn JournalFile.update(edit self, routes: [Frozen<Route>], ledger: Ledger, as_of: Stamp) {
+  // The journal's entries together leave every account with the units that the reports say, plus
+  // those of the entries that are left standing.
   claim every account: Account {
     every sku: Text {
       if succeeds {
         as_booked(ledger, account, sku)
             + @journal.postings.sum(posting => posted(posting.entry, account, sku))
           == as_reported(ledger, account, sku)
+            + @left_standing.sum(at => (old @journal).moved_at(at, account, sku))
       }
     }
   }
 
   // An incomplete export undoes nothing.
-  claim if not has_dispatches(old @journal, ledger.lines) {
+  claim if not has_dispatches(old @journal, routes, ledger.lines) {
     fails and @journal.postings == old @journal.postings
   }
 
-  @check_dispatched(ledger.lines)
-  wanted = entries.of(ledger)
+  @left_standing = @find_left_standing(routes, ledger.lines)
+  wanted = entries.of(ledger) + @journal.standing_entries(@left_standing)
   @journal.bring_up_to(wanted, as_of) catch _ {
     fail @mistake(@lines[@lines.size - 1], "there aren't enough entry numbers after this one")
   }
@@ -83,21 +89,33 @@ pub fn JournalFile.update(edit self, ledger: Ledger, as_of: Stamp) {
 
 pub fn JournalFile.to_post(self) -> [Posting] { @journal.postings[@lines.size..] }
 
-// Each entry with units standing has a dispatched row for its short transfer and product.
-spec fn has_dispatches(journal: Journal, dispatched: [Line]) -> Bool {
+// Each entry with units standing on one of these routes has a dispatched row.
+spec fn has_dispatches(journal: Journal, routes: [Frozen<Route>], dispatched: [Line]) -> Bool {
   every at, posting in journal.postings {
-    if journal.standing[at] > 0 and posting.entry.movements.first() is some(short) {
-      any line in dispatched {
-        short.from.transfer == line.transfer and short.sku == line.product.sku
-      }
+    if journal.standing[at] > 0 and is_on(posting.entry, routes) {
+      is_dispatched(posting.entry, dispatched)
     }
   }
 }
 
-// Without this, an incomplete export would reverse true losses.
-fn JournalFile.check_dispatched(self, dispatched: [Line]) {
-  claim succeeds == has_dispatches(@journal, dispatched)
+spec fn is_on(entry: Entry, routes: [Frozen<Route>]) -> Bool {
+  any route in routes { route.id == entry.route }
+}
 
+// There's a row for the entry's short transfer and product.
+spec fn is_dispatched(entry: Entry, dispatched: [Line]) -> Bool {
+  entry.movements.first() is some(short) and any line in dispatched {
+    short.from.transfer == line.transfer and short.sku == line.product.sku
+  }
+}
+
+// The positions of the standing entries whose route and dispatch have both left the export.
+// If only the dispatch has, it fails, since an incomplete export would reverse true losses. If only
+// the route has, the transfer was moved, and leaving its entries would post them twice.
+fn JournalFile.find_left_standing(self, routes: [Frozen<Route>], dispatched: [Line]) -> List<Size> {
+  claim succeeds == has_dispatches(@journal, routes, dispatched)
+
+  exported = Set.of(routes.map(route => route.id))
   var sent = Set<(Id?, Id)>()
   for line in dispatched {
     invariant every (transfer, sku) in sent {
@@ -107,16 +125,22 @@ fn JournalFile.check_dispatched(self, dispatched: [Line]) {
     sent.add((line.transfer, line.product.sku))
   }
 
+  var left = List<Size>()
   for at, posting in @journal.postings {
     short = posting.entry.movements[0]
-    if @journal.standing[at] > 0 and not sent.has((short.from.transfer, short.sku)) {
+    if @journal.standing[at] == 0 or sent.has((short.from.transfer, short.sku)) { continue }
+    if exported.has(posting.entry.route) {
       fail @mistake(
         @lines[at],
         "entry {posting.number} still stands, but its transfer has no dispatched row for "
           + "{short.sku} up to --as-of (keep a cancelled dispatch with a quantity of 0)",
       )
     }
+
+    left.push(at)
   }
+
+  left
 }
 
 fn JournalFile.mistake(self, line: Int, message: Str) -> Mistake {

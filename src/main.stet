@@ -109,7 +109,7 @@ fn run(options: Options, now: Moment) {
   ledger = matching.reconcile(lines, receipts, timing)
   totals = losses.by_route(routes, ledger)
   if edit posted is some(file) {
-    file.update(ledger, options.as_of) catch e { fail bad_data(e) }
+    file.update(routes, ledger, options.as_of) catch e { fail bad_data(e) }
   }
 
   if options.out is some(out) {

@@ -577,14 +577,15 @@ const old_costs: List<Text> = [
 
 const new_costs: List<Text> = ["OIL,,45", "TV,,7000", "SHIRT-M,SHIRT,100", "SHIRT-G,SHIRT,110"]
 
+const r1_stops: List<Text> = [
+  leaves_cdmx,
+  "R1,2,QRO,{march(3, 10)},{march(3, 10)}",
+  "R1,3,GDL,{march(3, 19)},{march(3, 19)}",
+]
+
 // R1 takes goods to QRO and GDL on Monday, and any other stops are in `more_stops`.
 fn write_export(costs: [Text], sent: [Text], got: [Text], more_stops: [Text] = []) {
-  stops: List<Text> = [
-    leaves_cdmx,
-    "R1,2,QRO,{march(3, 10)},{march(3, 10)}",
-    "R1,3,GDL,{march(3, 19)},{march(3, 19)}",
-  ]
-  write_network(stops + more_stops, sent.map(row => "{row},{march(3, 6)}"), got)
+  write_network(r1_stops + more_stops, sent.map(row => "{row},{march(3, 6)}"), got)
   write_rows("products", "sku,family,unit_cost", costs)
 }
 
@@ -746,10 +747,10 @@ test "a removed receipt, a cancelled dispatch and a moved transfer are reversed"
 const lost_oil = "1,write_off,R1,,OIL,4,154.00,transit,GDL,T2,loss,GDL,T2,,{march(6, 7)}"
 const lost_tv = "2,write_off,R1,,TV,1,6499.00,transit,GDL,T2,loss,GDL,T2,,{march(5, 7)}"
 
-// The exit code and the message of a run on the 9th that writes nothing.
-fn refusal() -> Text {
-  result = morning(9)
-  expect result.stdout == "" and read_file("day9/entries.csv") is none
+// The exit code and the message of a run that writes nothing.
+fn refusal(day: Int = 9) -> Text {
+  result = morning(day)
+  expect result.stdout == "" and read_file("day{day}/entries.csv") is none
   "{result.exit_code} {result.stderr.trim_prefix("transfers: ").trim()}"
 }
 
@@ -834,5 +835,94 @@ test "ids that differ only by a leading ' stay apart in the journal" with scenar
     expect to_post(morning(7)) == "0 0 0.00; 11 11 423.50; 0 0 0.00; 0 0 0.00"
     expect to_post(morning(8, "day7/journal.csv")) == nothing
     expect read_file("day8/journal.csv") == read_file("day7/journal.csv")
+  })
+}
+
+// Routes that have left the export.
+
+const r9_stops: List<Text> = [
+  "R9,1,CDMX,{march(17, 5)},{march(17, 5)}",
+  "R9,2,QRO,{march(17, 10)},{march(17, 10)}",
+  "R9,3,GDL,{march(17, 19)},{march(17, 19)}",
+]
+
+// R9 loses two televisions on the 17th. The export has that, and any rows that are given.
+fn write_recent(stops: [Text] = [], sent: [Text] = [], got: [Text] = []) {
+  write_network(
+    stops + r9_stops,
+    sent + ["OIL,40", "TV,10"].map(goods => "T9,R9,CDMX,GDL,{goods},{march(17, 6)}"),
+    got + ["OIL,40", "TV,8"].map(goods => "G9,GDL,T9,{goods},{march(17, 20)}"),
+  )
+  write_rows("products", "sku,family,unit_cost", old_costs)
+}
+
+const r1_entries: List<Text> = [
+  "1,wrong_variant,R1,G1,SHIRT-M,20,1798.00,transit,GDL,T2,stock,GDL,,,{march(7, 7)}",
+  "1,wrong_variant,R1,G1,SHIRT-G,20,1898.00,stock,GDL,,transit,GDL,T2,,{march(7, 7)}",
+  "2,wrong_stop,R1,Q1,OIL,30,1155.00,transit,GDL,T2,transit,QRO,T1,,{march(7, 7)}",
+  "3,write_off,R1,,OIL,12,462.00,transit,GDL,T2,loss,GDL,T2,,{march(7, 7)}",
+]
+
+const r1_receipts: List<Text> = [
+  "Q1,QRO,T1,OIL,130,{march(3, 11)}",
+  at_gdl("OIL,58"),
+  at_gdl("SHIRT-M,30"),
+  at_gdl("SHIRT-G,20"),
+]
+
+const just_r9 = "0 0 0.00; 1 2 12,998.00; 0 0 0.00; 0 0 0.00"
+
+test "an old route's entries stay as they were posted, until it comes back" with scenarios {
+  with_tool(() => {
+    write_recent()
+    write_file("posted.csv", journal_of(r1_entries))
+    expect to_post(morning(21)) == just_r9
+    lost = "4,write_off,R9,,TV,2,12998.00,transit,GDL,T9,loss,GDL,T9,,{march(21, 7)}"
+    expect read_file("day21/entries.csv") == journal_of([lost])
+    expect read_file("day21/journal.csv") == journal_of(r1_entries + [lost])
+
+    expect to_post(morning(22, "day21/journal.csv")) == nothing
+    expect read_file("day22/journal.csv") == read_file("day21/journal.csv")
+
+    sent: List<Text> = ["T1,R1,CDMX,QRO,OIL,100", for_gdl("OIL,100"), for_gdl("SHIRT-M,50")]
+    late = "G10,GDL,T2,OIL,5,{march(22, 10)}"
+    write_recent(r1_stops, sent.map(row => "{row},{march(3, 6)}"), r1_receipts + [late])
+    expect to_post(morning(23, "day22/journal.csv")) == "0 0 0.00; 0 0 0.00; 0 0 0.00; 1 5 192.50"
+    expect entered_on(23) == ["5,write_off,R1,,OIL,5,192.50,loss,GDL,T2,transit,GDL,T2,3"]
+  })
+}
+
+test "a route that's still in routes.csv needs its dispatches" with scenarios {
+  with_tool(() => {
+    write_recent(r1_stops)
+    write_file("posted.csv", journal_of(r1_entries))
+    expect refusal(21).starts_with("1 posted.csv, line 2: entry 1 still stands, but its transfer")
+  })
+}
+
+test "an old route's entries are still checked, and so are their times" with scenarios {
+  with_tool(() => {
+    write_recent()
+    too_many = "4,write_off,R1,,OIL,13,500.50,loss,GDL,T2,transit,GDL,T2,3,{march(8, 7)}"
+    write_file("posted.csv", journal_of(r1_entries + [too_many]))
+    expect refusal(21) == "1 posted.csv, line 6: entry 3 had 12 units left to reverse"
+
+    later = "4,write_off,R1,,OIL,5,192.50,loss,GDL,T2,transit,GDL,T2,3,{march(23, 7)}"
+    write_file("posted.csv", journal_of(r1_entries + [later]))
+    expect refusal(21).starts_with("2 --as-of is earlier than {march(23, 7)}")
+  })
+}
+
+test "a transfer that's moved off a route that has left isn't written off twice" with scenarios {
+  with_tool(() => {
+    write_recent()
+    write_file("posted.csv", journal_of([
+      "1,write_off,R8,,TV,2,12998.00,transit,GDL,T9,loss,GDL,T9,,{march(20, 7)}",
+    ]))
+    expect to_post(morning(21)) == "0 0 0.00; 1 2 12,998.00; 0 0 0.00; 1 2 12,998.00"
+    expect entered_on(21) == [
+      "2,write_off,R8,,TV,2,12998.00,loss,GDL,T9,transit,GDL,T9,1",
+      "3,write_off,R9,,TV,2,12998.00,transit,GDL,T9,loss,GDL,T9,",
+    ]
   })
 }

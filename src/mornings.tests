@@ -17,7 +17,7 @@ fn reports_for(world: World, files: Files, posted: Text?) -> List<Report> {
   ledger = matching.reconcile(records.lines, records.receipts, timing)
   var file = posted.map(text => JournalFile.parse("posted.csv", text))
   if edit file is some(opened) {
-    opened.update(ledger, Stamp { typed: "{timing.as_of}", moment: timing.as_of })
+    opened.update(records.routes, ledger, Stamp { typed: "{timing.as_of}", moment: timing.as_of })
   }
 
   reports.all(ledger, losses.by_route(records.routes, ledger), file)
