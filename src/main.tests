@@ -603,10 +603,9 @@ fn morning(day: Int, journal: Str = "posted.csv") -> CommandResult {
 // The entries, units and value in each row of the summary's third table.
 fn to_post(result: CommandResult) -> Text {
   if result.exit_code != 0 { return result.stderr }
-  result.stdout.lines()
-    .last_items(4)
-    .map(row => row.words().list().last_items(3).join(" "))
-    .join("; ")
+  lines = result.stdout.lines()
+  header = lines.find_where(line => line.starts_with("To post")) else panic("there's such a table")
+  lines[header + 1..header + 5].map(row => row.words().list().last_items(3).join(" ")).join("; ")
 }
 
 const nothing = "0 0 0.00; 0 0 0.00; 0 0 0.00; 0 0 0.00"
@@ -870,25 +869,71 @@ const r1_receipts: List<Text> = [
   at_gdl("SHIRT-G,20"),
 ]
 
-const just_r9 = "0 0 0.00; 1 2 12,998.00; 0 0 0.00; 0 0 0.00"
+const r9_summary = """
+  Route       Dispatched  Received  Redirected  In transit  Missing  Loss (MXN)
+  R9                  50        48           0           0        2   12,998.00
+  All routes          50        48           0           0        2   12,998.00
+
+  Finding                       Units  Value (MXN)
+  Unloaded at the wrong stop        0         0.00
+  Booked as another variant         0         0.00
+  Booked to the wrong transfer      0         0.00
+  Unexplained surplus               0         0.00
+
+  To post               Entries  Units  Value (MXN)
+  Corrections                 0      0         0.00
+  Write-offs                  1      2    12,998.00
+  Corrections reversed        0      0         0.00
+  Write-offs reversed         0      0         0.00
+  """
+
+fn left_standing(count: Str) -> Text {
+  "\nEntries left standing on routes outside the export: {count}\n"
+}
 
 test "an old route's entries stay as they were posted, until it comes back" with scenarios {
   with_tool(() => {
     write_recent()
     write_file("posted.csv", journal_of(r1_entries))
-    expect to_post(morning(21)) == just_r9
+    expect morning(21) == CommandResult { stdout: "{r9_summary}\n{left_standing("3")}" }
     lost = "4,write_off,R9,,TV,2,12998.00,transit,GDL,T9,loss,GDL,T9,,{march(21, 7)}"
     expect read_file("day21/entries.csv") == journal_of([lost])
     expect read_file("day21/journal.csv") == journal_of(r1_entries + [lost])
 
-    expect to_post(morning(22, "day21/journal.csv")) == nothing
+    again = morning(22, "day21/journal.csv")
+    expect to_post(again) == nothing and again.stdout.ends_with(left_standing("3"))
     expect read_file("day22/journal.csv") == read_file("day21/journal.csv")
 
     sent: List<Text> = ["T1,R1,CDMX,QRO,OIL,100", for_gdl("OIL,100"), for_gdl("SHIRT-M,50")]
     late = "G10,GDL,T2,OIL,5,{march(22, 10)}"
     write_recent(r1_stops, sent.map(row => "{row},{march(3, 6)}"), r1_receipts + [late])
-    expect to_post(morning(23, "day22/journal.csv")) == "0 0 0.00; 0 0 0.00; 0 0 0.00; 1 5 192.50"
+    back = morning(23, "day22/journal.csv")
+    expect to_post(back) == "0 0 0.00; 0 0 0.00; 0 0 0.00; 1 5 192.50"
+    expect back.stdout.ends_with(" 192.50\n")
     expect entered_on(23) == ["5,write_off,R1,,OIL,5,192.50,loss,GDL,T2,transit,GDL,T2,3"]
+  })
+}
+
+test "the summary counts just the old entries that have units standing" with scenarios {
+  with_tool(() => {
+    write_recent()
+    rows: List<Text> = [
+      lost_oil,
+      lost_tv,
+      "3,write_off,R1,,OIL,3,115.50,loss,GDL,T2,transit,GDL,T2,1,{march(8, 7)}",
+      "4,write_off,R1,,TV,1,6499.00,loss,GDL,T2,transit,GDL,T2,2,{march(8, 7)}",
+      "5,write_off,R2,,TV,2,12998.00,transit,GDL,T3,loss,GDL,T3,,{march(8, 7)}",
+    ]
+    many = List.filled_by(1_000, n => "{n + 1},write_off,R1,,P{n},1,1,transit,GDL,T2,loss,GDL,T2,,")
+    (posted, ending) = match each(0..3) {
+      0 => (journal_of(rows), left_standing("2"))
+      1 => (journal_of([rows[1], rows[3]]), Text(""))
+      else => (journal_of(many), left_standing("1,000"))
+    }
+
+    write_file("posted.csv", posted)
+    expect run_command("in --as-of {march(21, 7)} --posted posted.csv")
+      == CommandResult { stdout: "{r9_summary}\n{ending}" }
   })
 }
 

@@ -9,7 +9,10 @@ import ./losses { Totals }
 
 pub fn text(ledger: Ledger, routes: Map<Text, Totals>, posted: JournalFile?) -> Text {
   var tables = "{route_table(routes)}\n{findings(ledger)}"
-  if posted is some(file) { tables += "\n{posting_table(file.to_post())}" }
+  if posted is some(file) {
+    tables += "\n{posting_table(file.to_post())}{left_standing_line(file.left_standing.size)}"
+  }
+
   tables
 }
 
@@ -90,4 +93,9 @@ fn PostingRow.cells(self, postings: [Posting]) -> List<Text> {
 
   value = "{centavos / 100}.{Int(centavos % 100).zero_pad(2)}"
   [@title, count.with_commas(), units.with_commas(), value.with_commas()]
+}
+
+fn left_standing_line(count: Size) -> Text {
+  if count == 0 { return "" }
+  "\nEntries left standing on routes outside the export: {count.with_commas()}\n"
 }
