@@ -64,6 +64,20 @@ pub fn Entry.kind(self) -> Kind {
   Kind { reason: @reason, route: @route, receipt: @receipt, paths }
 }
 
+// The row of a receipt that a correction's units come from, and the account that it was booked to.
+// A write-off's has no receipt.
+pub data Source { receipt: Id?, sku: Id, account: Account }
+
+pub fn Source.of(receipt: Receipt) -> Source {
+  account = Account { book: :transit, site: receipt.site, transfer: receipt.transfer }
+  Source { receipt: receipt.id, sku: receipt.product.sku, account }
+}
+
+pub fn Entry.source(self) -> Source {
+  last = @movements[@movements.size - 1]
+  Source { receipt: @receipt, sku: last.sku, account: last.to }
+}
+
 // The entry that takes back this many of its units.
 pub fn Entry.reversal(self, quantity: Quantity) -> Entry {
   claim mirrors(result, self) and result.quantity == quantity

@@ -2,7 +2,7 @@
 import csv
 import ./books { as_booked, as_reported, posted }
 import ./csv_rows { Mistake, each_row }
-import ./entries { Account, Book, Entry, Movement, Reason }
+import ./entries { Account, Book, Entry, Movement, Reason, Source }
 import ./freight { Id, Line, Pesos, Quantity, Route }
 import ./journal { Journal, Number, Posting, Stamp }
 import ./ledger { Ledger }
@@ -72,6 +72,7 @@ pub fn JournalFile.update(edit self, routes: [Frozen<Route>], ledger: Ledger, as
   }
 
   @left_standing = @find_left_standing(routes, ledger.lines)
+  @check_receipts(ledger)
   wanted = entries.of(ledger) + @journal.standing_entries(@left_standing)
   @journal.bring_up_to(wanted, as_of) catch _ {
     fail @mistake(@lines[@lines.size - 1], "there aren't enough entry numbers after this one")
@@ -141,6 +142,31 @@ fn JournalFile.find_left_standing(self, routes: [Frozen<Route>], dispatched: [Li
   }
 
   left
+}
+
+// A receipt that stays behind when its route leaves could explain a second shortage.
+fn JournalFile.check_receipts(self, ledger: Ledger) {
+  if @left_standing.is_empty() { return }
+
+  postings = @journal.postings
+  var taken = Map<Source, Int>()
+  for at in @left_standing {
+    taken.get_or_insert(postings[at].entry.source(), 0) += @journal.standing[at]
+  }
+
+  for index, receipt in ledger.receipts {
+    (source, unused) = (Source.of(receipt), ledger.surpluses[index])
+    if unused == receipt.quantity or (taken.get(source) else 0) <= unused { continue }
+
+    at = @left_standing.first_where(left => postings[left].entry.source() == source)
+      else panic("some entry took those units")
+    fail @mistake(
+      @lines[at],
+      "entry {postings[at].number} has used units of {source.sku} on receipt {receipt.id} at "
+        + "{receipt.site}, which would be used again (put route {postings[at].entry.route} back in "
+        + "the export, or take out its receipt)",
+    )
+  }
 }
 
 fn JournalFile.mistake(self, line: Int, message: Str) -> Mistake {

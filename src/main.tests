@@ -971,3 +971,43 @@ test "a transfer that's moved off a route that has left isn't written off twice"
     ]
   })
 }
+
+// R8 brings GDL two televisions just after R9. They're on a receipt with no transfer number.
+fn unnumbered_tvs(quantity: Int) -> Text { "G8,GDL,,TV,{quantity},{march(17, 21)}" }
+
+fn post_r8_and_r9(on_receipt: Int) -> Text {
+  write_recent(
+    ["R8,1,CDMX,{march(17, 5)},{march(17, 5)}", "R8,2,GDL,{march(17, 20)},{march(17, 20)}"],
+    ["T8,R8,CDMX,GDL,TV,2,{march(17, 6)}"],
+    [unnumbered_tvs(on_receipt)],
+  )
+  write_file("posted.csv", journal_of([]))
+  to_post(morning(21))
+}
+
+test "units that an old route's entry has used can't undo another route's loss" with scenarios {
+  with_tool(() => {
+    expect post_r8_and_r9(on_receipt: 2) == "1 2 12,998.00; 1 2 12,998.00; 0 0 0.00; 0 0 0.00"
+    write_recent(got: [unnumbered_tvs(each(2, 3))])
+    expect morning(22, "day21/journal.csv") == CommandResult {
+      exit_code: 1,
+      stderr: "transfers: day21/journal.csv, line 2: entry 1 has used units of TV on receipt G8 at "
+        + "GDL, which would be used again (put route R8 back in the export, or take out its receipt)\n",
+    }
+
+    expect read_file("day22/entries.csv") is none
+
+    write_recent()
+    expect to_post(morning(22, "day21/journal.csv")) == nothing
+  })
+}
+
+test "an old route's receipt may stay if none of its units is used again" with scenarios {
+  with_tool(() => {
+    (before, after) = each((4, 4), (2, 0))
+    _ = post_r8_and_r9(on_receipt: before)
+    write_recent(got: [unnumbered_tvs(after)])
+    result = morning(22, "day21/journal.csv")
+    expect to_post(result) == nothing and result.stdout.ends_with(left_standing("1"))
+  })
+}
