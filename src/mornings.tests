@@ -1,6 +1,7 @@
 // Posts morning after morning while the export changes, and compares each with a slow model.
 import csv
 import random { Rng }
+import ./csv_rows { Mistake }
 import ./input { Files }
 import ./journal { Stamp }
 import ./journal_file { JournalFile }
@@ -87,7 +88,31 @@ fn piles_of(journal: [Rows]) -> Map<List<Text>, List<Text>> {
   piles
 }
 
-fn still_to_post(journal: [Rows], today: [Rows], as_of: Moment) -> List<Row> {
+// The numbers of the entries whose route isn't in the export, unless their transfer was moved.
+fn outside_of(export: World, journal: [Rows]) -> List<Text> {
+  journal
+    .map(entry => entry[0])
+    .filter(row => cell(row, "reverses") == "")
+    .filter(row => export.stops(cell(row, "route")).is_empty())
+    .filter(row => not export.sent.any(sent => sent.transfer == cell(row, "from_transfer")))
+    .map(row => Text(cell(row, "entry")))
+}
+
+// Whether today's reports use units of some receipt that the outside entries have used too.
+fn uses_twice(export: World, journal: [Rows], outside: [Text], today: [Report]) -> Bool {
+  standing = piles_of(journal).values().join([]).filter(number => outside.has(number))
+  surpluses = rows(today, "surpluses.csv")
+  export.got.any(got => {
+    numbers = journal
+      .filter(entry => cell(entry[0], "receipt") == got.id)
+      .map(entry => Text(cell(entry[0], "entry")))
+    unused = surpluses.filter(row => cell(row, "receipt") == got.id)
+    used = got.quantity - unused.sum(row => amount(row, "surplus"))
+    used > 0 and used + standing.count(number => numbers.has(number)) > got.quantity
+  })
+}
+
+fn still_to_post(journal: [Rows], today: [Rows], outside: [Text], as_of: Moment) -> List<Row> {
   var piles = piles_of(journal), fresh = List<Rows>()
   for entry in today {
     edit pile = piles.get_or_insert(likeness(entry), [])
@@ -98,6 +123,7 @@ fn still_to_post(journal: [Rows], today: [Rows], as_of: Moment) -> List<Row> {
 
   var reversals = List<Rows>()
   for entry in journal {
+    if outside.has(cell(entry[0], "entry")) { continue }
     taken = piles.values().sum(pile => pile.count(number => number == cell(entry[0], "entry")))
     if taken > 0 { reversals.push(reversed(entry, taken)) }
   }
@@ -128,6 +154,29 @@ fn World.overnight(edit self, edit rng: Rng) {
   }
 }
 
+// All of this route's transfers are moved to another, which takes its place.
+fn World.rename(edit self, route: Str) {
+  for edit visit in @visits {
+    if visit.route == route { visit.route += "b" }
+  }
+
+  for edit sent in @sent {
+    if sent.route == route { sent.route += "b" }
+  }
+}
+
+// Some routes are left out, with their dispatches and the receipts that name them.
+fn World.trimmed(self, edit rng: Rng) -> World {
+  gone = Set.of(@visits.map(visit => visit.route)).keys().filter(_ => rng.below(3) == 0)
+  transfers = @sent.filter(sent => gone.has(sent.route)).map(sent => sent.transfer)
+  World {
+    ..self,
+    visits: @visits.filter(visit => not gone.has(visit.route)),
+    sent: @sent.filter(sent => not gone.has(sent.route)),
+    got: @got.filter(got => not transfers.has(got.transfer)),
+  }
+}
+
 fn with_new_costs(take files: Files, edit rng: Rng) -> Files {
   products = ["red,shirt", "blue,shirt", "oil,", "rice,"].map(product => {
     "{product},{rng.below(2)}.{rng.below(3)}{rng.below(3)}\n"
@@ -136,28 +185,53 @@ fn with_new_costs(take files: Files, edit rng: Rng) -> Files {
   Files { ..files, products: "sku,family,unit_cost\n{products.join("")}" }
 }
 
-// Checks each morning, and returns the last one's journal.
-fn check_mornings(take first: World, seed: u64) -> List<Row> {
-  var world = first, rng = random.new(seed), journal = List<Row>()
-  var posted = Text(contents(reports_for(world, world.files(), none), "entries.csv").lines()[0])
-  for _ in 0..4 {
-    world.overnight(edit rng)
-    files = with_new_costs(world.files(), edit rng)
-    (plain, written) = (reports_for(world, files, none), reports_for(world, files, posted))
-    for report in plain[1..] { expect contents(written, report.name) == report.contents }
+// `journal` is the model's, and `posted` is the program's.
+type Books { journal: List<Row> = [], posted: Text }
 
-    today = entries_in(rows(plain, "entries.csv"))
-    expected = still_to_post(entries_in(journal), today, moment(world.as_of))
-    expect rows(written, "entries.csv") == expected
-    journal += expected
-    expect rows(written, "journal.csv") == journal
-    check_books(without_later_rows(world), journal, written)
+fn Books.new(world: World) -> Books {
+  Books { posted: contents(reports_for(world, world.files(), none), "entries.csv").lines()[0] }
+}
 
-    posted = contents(written, "journal.csv")
-    expect contents(reports_for(world, files, posted), "journal.csv") == posted
+type Morning = all_compared | some_left | refused
+
+fn Books.check_morning(edit self, export: World, edit rng: Rng) -> Morning {
+  files = with_new_costs(export.files(), edit rng)
+  (world, earlier) = (without_later_rows(export), entries_in(@journal))
+  (plain, outside) = (reports_for(export, files, none), outside_of(world, earlier))
+  if not outside.is_empty() and uses_twice(world, earlier, outside, plain) {
+    expect reports_for(export, files, @posted) fails Mistake { file: "posted.csv", .. }
+    return :refused
   }
 
-  journal
+  written = reports_for(export, files, @posted)
+  for report in plain[1..] { expect contents(written, report.name) == report.contents }
+
+  today = entries_in(rows(plain, "entries.csv"))
+  expected = still_to_post(earlier, today, outside, moment(export.as_of))
+  expect rows(written, "entries.csv") == expected
+  @journal += expected
+  expect rows(written, "journal.csv") == @journal
+  compared = @journal.filter(row => {
+    not outside.has(cell(row, "entry")) and not outside.has(cell(row, "reverses"))
+  })
+
+  check_books(world, compared, written)
+
+  @posted = contents(written, "journal.csv")
+  expect contents(reports_for(export, files, @posted), "journal.csv") == @posted
+  if outside.is_empty() { :all_compared } else { :some_left }
+}
+
+// Checks each morning, and returns the last one's journal.
+fn check_mornings(take first: World, seed: u64) -> List<Row> {
+  var world = first, rng = random.new(seed)
+  var books = Books.new(world)
+  for _ in 0..4 {
+    world.overnight(edit rng)
+    expect books.check_morning(world, edit rng) == :all_compared
+  }
+
+  books.journal
 }
 
 test "each morning posts what the model does, and the journal balances the books" (seed: u64) {
@@ -173,6 +247,32 @@ test "those mornings reverse plenty of every kind of entry" {
   }
 
   expect counts.size == 4 and counts.all((_, count) => count >= 20)
+}
+
+fn check_trimmed_mornings(take first: World, seed: u64) -> List<Morning> {
+  var world = first, rng = random.new(seed), mornings = List<Morning>()
+  var books = Books.new(world)
+  for _ in 0..4 {
+    world.overnight(edit rng)
+    world.rename("R{rng.below(6)}")
+    export = world.trimmed(edit rng)
+    mornings.push(books.check_morning(export, edit rng))
+  }
+
+  mornings
+}
+
+test "mornings match the model while routes leave, come back and are renamed" (seed: u64) {
+  _ = check_trimmed_mornings(each(World.new(seed), World.with_mixed_up_numbers(seed)), seed)
+}
+
+test "plenty of those mornings leave entries standing, and plenty are refused" {
+  var mornings = List<Morning>()
+  for seed in 0..50 {
+    mornings += check_trimmed_mornings(World.with_mixed_up_numbers(u64(seed)), u64(seed))
+  }
+
+  for kind in Morning.all { expect mornings.count(morning => morning == kind) >= 20 }
 }
 
 // Ids with odd characters

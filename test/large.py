@@ -87,12 +87,14 @@ def read_report(path):
 
 def run(folder, out, *options):
     began = time.monotonic()
-    subprocess.run(
+    result = subprocess.run(
         [os.environ["PROGRAM"], folder, "--as-of", "2025-02-01T00:00:00Z", "--out", f"{folder}/{out}", *options],
         check=True,
-        stdout=subprocess.DEVNULL,
+        stdout=subprocess.PIPE,
+        text=True,
     )
     print(f"{folder}/{out}: {time.monotonic() - began:.1f} s")
+    return result.stdout
 
 
 def check(folder, **shape):
@@ -130,9 +132,36 @@ def check_mornings(folder):
     assert post(folder, "again", "found/journal.csv") == []
 
 
+def check_trimming(folder, trips):
+    """Three quarters of the trips leave the export, as README.md says, and nothing is posted."""
+    old = {f"R{trip}" for trip in range(trips * 3 // 4)}
+    transfers = {row["transfer"] for row in read_report(f"{folder}/dispatches.csv") if row["route"] in old}
+    journal = read_report(f"{folder}/same/journal.csv")
+    corrected = {row["receipt"]: row["route"] in old for row in journal}
+
+    os.mkdir("trimmed")
+    for name, is_old in [
+        ("products", lambda row: False),
+        ("routes", lambda row: row["route"] in old),
+        ("dispatches", lambda row: row["route"] in old),
+        ("receipts", lambda row: corrected.get(row["receipt"], row["transfer"] in transfers)),
+    ]:
+        rows = read_report(f"{folder}/{name}.csv")
+        with open(f"trimmed/{name}.csv", "w") as file:
+            writer = csv.DictWriter(file, rows[0].keys())
+            writer.writeheader()
+            writer.writerows(row for row in rows if not is_old(row))
+
+    summary = run("trimmed", "out", "--posted", f"{folder}/same/journal.csv")
+    left = {row["entry"] for row in journal if row["route"] in old}
+    assert summary.endswith(f"\n\nEntries left standing on routes outside the export: {len(left):,}\n")
+    assert read_report("trimmed/out/journal.csv") == journal
+
+
 trips = int(sys.argv[1]) if len(sys.argv) > 1 else 2_000
 check("wide", trips=trips, sites=60, families=2_000, products_per_drop=20, mistake_rate=0.05)
 check_mornings("wide")
+check_trimming("wide", trips)
 
 # With one product and few sites, the whole year's shortages compete for the same surpluses.
 check("tangled", trips=trips, sites=10, families=1, products_per_drop=1, mistake_rate=0.3)
