@@ -88,6 +88,12 @@ pub spec fn Journal.is_up_to(self, wanted: [Entry]) -> Bool {
   every kind: Kind { @standing_of(kind, @postings.size) == units_of(wanted, kind) }
 }
 
+// No more units of this posting's kind stand than are wanted.
+pub spec fn Journal.is_all_wanted(self, at: Int, wanted: [Entry]) -> Bool {
+  posting = @postings.get(at) else return false
+  @standing_of(posting.entry.kind(), @postings.size) <= units_of(wanted, posting.entry.kind())
+}
+
 // Once an entry is wholly reversed, it leaves no centavo in any account.
 pub proof fn nothing_is_left(journal: Journal, at: Size, account: Account, sku: Str) {
   require at < journal.postings.size
@@ -134,7 +140,51 @@ pub fn Journal.latest(self) -> Stamp? {
 
 // The entries at these positions, each with just its units that stand.
 pub fn Journal.standing_entries(self, positions: [Size]) -> List<Entry> {
+  require positions.all(at => at < @postings.size)
+  claim every kind: Kind {
+    units_of(result, kind) == positions.sum(at => standing_at(@postings, @standing, at, kind))
+  }
+
+  claim every account: Account {
+    every sku: Text {
+      result.sum(entry => posted(entry, account, sku))
+        == positions.sum(at => @moved_at(at, account, sku))
+    }
+  } by {
+    prove every i, entry in result {
+      posted(entry, account, sku) == @moved_at(positions[i], account, sku)
+    } by {
+      books.posted_by_kind(entry, account, sku)
+    }
+  }
+
   positions.map(at => Entry { ..@postings[at].entry, quantity: @standing[at] })
+}
+
+// If all the standing postings of one kind are chosen, their entries have all of its units.
+pub proof fn chosen_are_wanted(
+  journal: Journal,
+  is_chosen: fn(Int) -> Bool,
+  positions: [Size],
+  at: Size,
+) {
+  spec all = range_list(0, journal.postings.size)
+
+  require at < journal.postings.size, positions.map(p => Int(p)) == all.filter(p => is_chosen(p))
+
+  spec kind = journal.postings[at].entry.kind()
+
+  require every other, posting in journal.postings {
+    if posting.entry.kind() == kind and journal.standing[other] > 0 { is_chosen(other) }
+  }
+
+  claim journal.standing_of(kind, journal.postings.size)
+    == positions.sum(p => standing_at(journal.postings, journal.standing, p, kind))
+
+  prove all
+      .filter(p => is_chosen(p))
+      .sum(p => standing_at(journal.postings, journal.standing, p, kind))
+    == journal.standing_of(kind, journal.postings.size)
 }
 
 pub fn Journal.post(edit self, number: Number, take entry: Entry, as_of: Stamp?) {
@@ -225,6 +275,11 @@ pub fn Journal.bring_up_to(edit self, wanted: [Entry], as_of: Stamp) {
   claim if (old self).is_up_to(wanted) { succeeds and @postings == old @postings }
   claim @postings.first_items(old @postings.size) == old @postings
 
+  // Nothing is reversed unless too many of its kind stand.
+  claim every at, units in old @standing {
+    if (old self).is_all_wanted(at, wanted) { @standing[at] == units }
+  }
+
   var lacking = units_by_kind(wanted)
   @reverse_excess(edit lacking, as_of)
   @post_lacking(wanted, edit lacking, as_of)
@@ -297,6 +352,12 @@ fn Journal.reverse_excess(edit self, edit lacking: Tally, as_of: Stamp) {
 
   claim if has_no_excess { succeeds and @postings == old @postings }
   claim @postings.first_items(old @postings.size) == old @postings
+  claim every at, posting in old @postings {
+    kind = posting.entry.kind()
+    if (old self).standing_of(kind, old @postings.size) <= tallied(old lacking, kind) {
+      @standing[at] == (old @standing)[at]
+    }
+  }
 
   count = @postings.size
   for at in 0..count {

@@ -5,7 +5,7 @@ import ./csv_rows { Mistake, each_row }
 import ./entries { Account, Book, Entry, Movement, Reason, Source }
 import ./freight { Id, Line, Pesos, Quantity, Route }
 import ./journal { Journal, Number, Posting, Stamp }
-import ./ledger { Ledger }
+import ./ledger { Ledger, used }
 
 pub type JournalFile {
   name: Text,
@@ -71,9 +71,34 @@ pub fn JournalFile.update(edit self, routes: [Frozen<Route>], ledger: Ledger, as
     fails and @journal.postings == old @journal.postings
   }
 
+  // Just the entries of routes that have left are left standing, and none of them loses a unit.
+  claim if succeeds {
+    are_all_outside(@left_standing, old @journal, routes, ledger.lines)
+  }
+
+  claim if succeeds {
+    every at in @left_standing { @journal.standing[at] == (old @journal).standing[at] }
+  }
+
+  // Every entry that was given is kept.
+  claim @journal.postings.first_items(old @journal.postings.size) == old @journal.postings
+
+  // No unit on a receipt is used both by the ledger and by an entry that's left standing.
+  claim if succeeds { uses_no_unit_twice(@left_standing, old @journal, ledger) }
+
   @left_standing = @find_left_standing(routes, ledger.lines)
   @check_receipts(ledger)
   wanted = entries.of(ledger) + @journal.standing_entries(@left_standing)
+  prove every at in @left_standing { @journal.is_all_wanted(at, wanted) } by {
+    alike_are_outside(@journal, at, routes, ledger.lines)
+    journal.chosen_are_wanted(
+      @journal,
+      other => is_outside(@journal, other, routes, ledger.lines),
+      @left_standing,
+      at,
+    )
+  }
+
   @journal.bring_up_to(wanted, as_of) catch _ {
     fail @mistake(@lines[@lines.size - 1], "there aren't enough entry numbers after this one")
   }
@@ -99,6 +124,38 @@ spec fn has_dispatches(journal: Journal, routes: [Frozen<Route>], dispatched: [L
   }
 }
 
+// `positions` has each entry with units standing whose route and dispatch have both left, in order.
+spec fn are_all_outside(
+  positions: [Size],
+  journal: Journal,
+  routes: [Frozen<Route>],
+  dispatched: [Line],
+) -> Bool {
+  positions.map(at => Int(at)) == range_list(0, journal.postings.size)
+    .filter(at => is_outside(journal, at, routes, dispatched))
+}
+
+spec fn is_outside(journal: Journal, at: Int, routes: [Frozen<Route>], dispatched: [Line]) -> Bool {
+  posting = journal.postings.get(at) else return false
+  journal.standing[at] > 0
+    and not is_on(posting.entry, routes)
+    and not is_dispatched(posting.entry, dispatched)
+}
+
+proof fn alike_are_outside(
+  journal: Journal,
+  at: Size,
+  routes: [Frozen<Route>],
+  dispatched: [Line],
+) {
+  require is_outside(journal, at, routes, dispatched)
+  claim every other, posting in journal.postings {
+    if posting.entry.kind() == journal.postings[at].entry.kind() and journal.standing[other] > 0 {
+      is_outside(journal, other, routes, dispatched)
+    }
+  }
+}
+
 spec fn is_on(entry: Entry, routes: [Frozen<Route>]) -> Bool {
   any route in routes { route.id == entry.route }
 }
@@ -115,6 +172,7 @@ spec fn is_dispatched(entry: Entry, dispatched: [Line]) -> Bool {
 // the route has, the transfer was moved, and leaving its entries would post them twice.
 fn JournalFile.find_left_standing(self, routes: [Frozen<Route>], dispatched: [Line]) -> List<Size> {
   claim succeeds == has_dispatches(@journal, routes, dispatched)
+  claim if succeeds { are_all_outside(result, @journal, routes, dispatched) }
 
   exported = Set.of(routes.map(route => route.id))
   var sent = Set<(Id?, Id)>()
@@ -128,7 +186,12 @@ fn JournalFile.find_left_standing(self, routes: [Frozen<Route>], dispatched: [Li
 
   var left = List<Size>()
   for at, posting in @journal.postings {
+    invariant left.map(done => Int(done))
+      == range_list(0, at).filter(done => is_outside(@journal, done, routes, dispatched))
+
     short = posting.entry.movements[0]
+    prove sent.has((short.from.transfer, short.sku)) == is_dispatched(posting.entry, dispatched)
+    prove exported.has(posting.entry.route) == is_on(posting.entry, routes)
     if @journal.standing[at] == 0 or sent.has((short.from.transfer, short.sku)) { continue }
     if exported.has(posting.entry.route) {
       fail @mistake(
@@ -144,13 +207,42 @@ fn JournalFile.find_left_standing(self, routes: [Frozen<Route>], dispatched: [Li
   left
 }
 
+spec fn uses_no_unit_twice(positions: [Size], journal: Journal, ledger: Ledger) -> Bool {
+  every index, receipt in ledger.receipts {
+    today = used(ledger.matches, index)
+    account = Account { book: :transit, site: receipt.site, transfer: receipt.transfer }
+    source = Source { receipt: receipt.id, sku: receipt.product.sku, account }
+    today == 0 or today + taken_from(source, positions, journal) <= receipt.quantity
+  }
+}
+
+spec fn taken_from(source: Source, positions: [Size], journal: Journal) -> Int {
+  positions.sum(at => {
+    if journal.postings.get(at) is some(posting)
+        and posting.entry.movements.last() is some(last)
+        and posting.entry.receipt == source.receipt
+        and last.sku == source.sku
+        and last.to == source.account {
+      journal.standing[at]
+    } else {
+      0
+    }
+  })
+}
+
 // A receipt that stays behind when its route leaves could explain a second shortage.
 fn JournalFile.check_receipts(self, ledger: Ledger) {
+  claim succeeds == uses_no_unit_twice(@left_standing, @journal, ledger)
+
   if @left_standing.is_empty() { return }
 
   postings = @journal.postings
   var taken = Map<Source, Int>()
-  for at in @left_standing {
+  for index, at in @left_standing {
+    invariant every source: Source {
+      (taken.get(source) else 0) == taken_from(source, @left_standing[..index], @journal)
+    }
+
     taken.get_or_insert(postings[at].entry.source(), 0) += @journal.standing[at]
   }
 
