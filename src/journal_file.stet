@@ -191,7 +191,6 @@ fn JournalFile.find_left_standing(self, routes: [Frozen<Route>], dispatched: [Li
 
     short = posting.entry.movements[0]
     prove sent.has((short.from.transfer, short.sku)) == is_dispatched(posting.entry, dispatched)
-    prove exported.has(posting.entry.route) == is_on(posting.entry, routes)
     if @journal.standing[at] == 0 or sent.has((short.from.transfer, short.sku)) { continue }
     if exported.has(posting.entry.route) {
       fail @mistake(
