@@ -255,7 +255,7 @@ fn JournalFile.check_receipts(self, ledger: Ledger) {
       @lines[at],
       "entry {postings[at].number} has used units of {source.sku} on receipt {receipt.id} at "
         + "{receipt.site}, which would be used again (put route {postings[at].entry.route} back in "
-        + "the export, or take out its receipt)",
+        + "the export, or take out the receipt's row if no other route needs it)",
     )
   }
 }

@@ -992,7 +992,8 @@ test "units that an old route's entry has used can't undo another route's loss" 
     expect morning(22, "day21/journal.csv") == CommandResult {
       exit_code: 1,
       stderr: "transfers: day21/journal.csv, line 2: entry 1 has used units of TV on receipt G8 at "
-        + "GDL, which would be used again (put route R8 back in the export, or take out its receipt)\n",
+        + "GDL, which would be used again (put route R8 back in the export, or take out the "
+        + "receipt's row if no other route needs it)\n",
     }
 
     expect read_file("day22/entries.csv") is none
