@@ -8,6 +8,7 @@ In two cases that would break a rule below, so the rule was kept. Is that what's
   like any moved transfer's. This takes it that a transfer's number is never used again for other goods.
 - **The entry's receipt is still in the export, and its units now go to another dispatch.** They'd be used
   twice (2), which could undo a true loss, and the journal can't steer the matching (11). So the run is refused.
+  Where many routes share receipts, that makes it harder to find a place to cut the export.
 
 ## Rules that must always hold
 1. Every dispatched unit ends up as received, redirected, in transit or missing, exactly once.

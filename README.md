@@ -126,7 +126,7 @@ Corrections reversed        0      0         0.00
 Write-offs reversed         0      0         0.00
 ```
 
-That table ends the summary. A variant counts once in it, at the value of its first row. Later that day,
+That's the summary's third table. A variant counts once in it, at the value of its first row. Later that day,
 GDL enters five of the bottles that were written off:
 
     echo G-215,GDL,T-103,ACEITE-1L,5,2025-03-08T10:00:00-06:00 >> out/in/receipts.csv
@@ -155,17 +155,46 @@ until they're reversed, and each run compares them with what it would write with
 - New entries are numbered on from the journal's last, with the reversals first.
 
 **A change of cost alone posts nothing. The other reports stay at today's cost, so their pesos can differ
-from the books'.** Their units always agree.
+from the books'.** Their units always agree, apart from entries on routes that have left the export.
 
 A run exits with 2 if the journal can't be read, or if `--as-of` is earlier than any `as_of` in it. It exits
 with 1, and names the line, for any of these. Either way, nothing is written.
 - An entry that the program couldn't have written, or entry numbers that don't rise. Gaps are fine.
 - A reversal that doesn't mirror an earlier entry, cost included, or takes more than then stood.
-- An entry with units standing whose short transfer and product have no dispatched row up to `--as-of`. So
-  old dispatches have to stay in the export, and a cancelled one stays with a quantity of 0.
+- An entry with units standing whose route is in routes.csv, but whose short transfer and product have no
+  dispatched row up to `--as-of`. So a cancelled dispatch stays, with a quantity of 0, as long as its route does.
+- An entry of a route outside the export, if the run would use its receipt's units again.
 
 A removed receipt, or a transfer that's moved to another route, is no mistake, and its entries are reversed.
-So receipts have to stay in the export too, or their goods are written off.
+So a route's receipts have to stay as long as it does, or its goods are written off.
+
+### Trimming the export
+Once a route is settled, with nothing in transit and its entries posted, it can leave the export. Keep the
+whole journal, and take these out together:
+1. The route's stops, from routes.csv.
+2. Its rows in dispatches.csv.
+3. Its goods' rows in receipts.csv. Those are the ones that name its transfers, and the ones that its
+   corrections name. Keep a row that a remaining route needs, as its own receipt or for a correction.
+
+The route's entries are then left as they were posted, and stay in journal.csv. So its losses stay in the
+books, though the other reports no longer show it. In case a route was left out by accident, the summary
+ends with a line like this one:
+
+```
+Entries left standing on routes outside the export: 3
+```
+
+It counts the entries that have units standing, and a variant once. If there are none, it isn't printed. Nothing
+marks a route as closed, so for a late receipt, export the route again, with all of its dispatches and receipts.
+
+- **Cut by route, and not by each row's date.** A route's receipt that stays behind is a surplus, and could hide
+  another route's loss. That's refused if a standing correction has used those units. It can't be noticed for an
+  ordinary receipt, which has no entry.
+- **Routes that share a receipt's row should leave together.** If the run is refused, put back the route that it
+  names. Where many trucks' mistakes in one product overlap, that can take many tries, so cut at a quiet time.
+- **Don't use a transfer's number again.** If an entry's transfer and product are dispatched on another route,
+  the transfer counts as moved. The entry is reversed even if its route has left, so nothing is written off twice.
+- A route that leaves before it's settled never has its shortages written off, and with no entries it isn't counted.
 
 ## What's proved, and what's tested
 The proofs start at the rows that were read from the files, and end at the figures and entries that are
@@ -192,13 +221,18 @@ Proved for every input:
   the outcomes and surpluses call for (7). This takes the books to work as "Output" says.
 - A route's write-offs add up to its missing units. They're worth its loss in pesos, which is what those
   units cost. Every entry is valued at its product's cost. This is for a run without `--posted`.
-- With `--posted`, the journal's entries together leave each account with those same units (7), and the
-  entries that were read stay as they were.
+- With `--posted`, the journal's entries together leave each account with those same units, plus those of
+  the entries that are left standing (7). The entries that were read stay as they were (15).
+- An entry with units standing is left standing just when its route isn't in the export, and its short transfer
+  and product have no dispatched row. None of its units is then reversed (14). A run that would use them again,
+  from the receipt's row as it was booked, is refused (2).
 - No entry is reversed by more than was posted, and no reversal is reversed. Each reversal mirrors its
   entry, cost included, so one that's wholly reversed leaves no centavo in any account (12).
-- After a run, just as many units stand among alike entries as a run without `--posted` would write. Where
-  that's so already, nothing is added (13). Which entries count as alike is only tested.
-- A journal is refused if it has an `as_of` after `--as-of`, or units standing with no dispatched row.
+- After a run, just as many units stand among alike entries as a run without `--posted` would write, plus
+  any that are left standing. Where that's so already, nothing is added (13). Which entries count as alike is
+  only tested.
+- A journal is refused if it has an `as_of` after `--as-of`, or units standing with no dispatched row on a
+  route that's in the export.
 - If a dispatch's own stop has no logged arrival, goods that the site booked to the right transfer and
   product, at or after the dispatch, are never counted as missing (8).
 - No transfer that lists a product twice, and no row after `--as-of`, reaches the matching. A receipt is
@@ -220,8 +254,8 @@ Only tested:
 - That reversals take from the newest entry first, that new entries are at today's cost, and their order
   and numbers. That no more is posted than the difference, and that the journal doesn't change the other
   reports (11).
-- Writing the figures into the reports and the summary, the summary's own sums, and the value of the
-  surpluses.
+- Writing the figures into the reports and the summary, the summary's own sums and counts, and the value
+  of the surpluses.
 - That received, redirected and in-transit units are totaled under the right route, and that a
   correction has the right route, receipt and reason on it.
 - Which explanation is preferred, among those that explain and give up as many units, and that the order
@@ -231,7 +265,7 @@ Only tested:
 The whole command is also compared with a slow model on generated networks. They have repeated sites,
 stops that are unlogged or out of turn, mixed-up transfer numbers, rows after `--as-of`, and varied
 `--grace` and `--early`. Posting has its own model, for mornings between which receipts, dispatches and
-costs change.
+costs change, and routes leave, come back and are renamed.
 
 A year with 1.2 million dispatched rows takes about 5 seconds and 750 MB. Shortages that compete for
 the same surpluses cost more, by the square of their number: 18,000 of one product among ten sites
@@ -240,4 +274,5 @@ no transfer number all compete like that. A year of 400,000 rows, for 20 product
 15 seconds if 30% of its receipts lack the number, and two and a half minutes if they all do.
 
 The year with 1.2 million rows has a journal of 75,000 rows, which adds little. A journal of 2.6 million rows
-brings the run to 10 seconds and 2.5 GB.
+brings the run to 10 seconds and 2.5 GB. Trimmed to its last three months, that year takes under 2 seconds and
+300 MB with its 75,000-row journal.
