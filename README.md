@@ -201,59 +201,67 @@ The proofs start at the rows that were read from the files, and end at the figur
 handed to the reports. They cover every run that finishes. The numbers are those of the rules in
 [NOTES.md](NOTES.md).
 
-Proved for every input:
+**Each run knows only its own export and journal.** If a route leaves and one of its receipts stays, the units
+that the route received normally can be used again, and undo another route's true loss. No proof rules that
+out, and it can happen with a row that "Trimming the export" says to keep. [REVIEWS.md](REVIEWS.md) has a case.
+
+Proved about the matching:
 - Each dispatched unit is counted as received, redirected, in transit or missing exactly once, for
-  each row and in the routes' totals (1). No unit on a receipt is used twice (2).
-- The rule for a match accepts just the receipts and surpluses that "How it matches" and NOTES.md
-  describe, with `--early` and the grace period, and names the right mistake. So it accepts a surplus
-  only if the truck is logged at that site after the dispatch and the loading, and before the receipt
-  (3), and never an unrelated product. It doesn't check that the truck was still there to be loaded.
+  each row and in the routes' totals (1).
+- Within a run, no unit on a receipt is used twice (2).
+- A receipt is only matched as "How it matches" and NOTES.md allow, and counts under the right mistake.
+  Unrelated products are never matched.
+- A surplus explains a shortage only if the truck is logged at that site after the dispatch and the loading, and
+  before the receipt (3). Nothing checks that the truck was still there to be loaded.
+- Every surplus that could explain a shortage is considered, whether directly or as a refill.
 - A receipt with the right transfer, site and product is accepted after any logged visit that could
   have brought the goods, even one that was out of turn.
-- A row's goods are never counted as missing while their dispatch, or any stop on their route, is
-  still to come or within the grace period (4). After that, they're never left in transit. Nothing is
-  reconciled for an `--as-of` that's ahead of the clock, or with an arrival that's more than 24 hours
-  ahead of it.
-- A row is filled by its own ordinary receipts first, earliest first, and only what's over is ever a
-  surplus (5). It never ends up with fewer units received than they gave it (9).
-- The search finds every surplus that the rule would let explain a shortage, directly or as a refill.
-- Posting the entries leaves each transit, stock and loss account with the units of each product that
-  the outcomes and surpluses call for (7). This takes the books to work as "Output" says.
-- A route's write-offs add up to its missing units. They're worth its loss in pesos, which is what those
-  units cost. Every entry is valued at its product's cost. This is for a run without `--posted`.
-- With `--posted`, the journal's entries together leave each account with those same units, plus those of
-  the entries that are left standing (7). The entries that were read stay as they were (15).
-- An entry with units standing is left standing just when its route isn't in the export, and its short transfer
-  and product have no dispatched row. None of its units is then reversed (14). A run that would use them again,
-  from the receipt's row as it was booked, is refused (2).
-- No entry is reversed by more than was posted, and no reversal is reversed. Each reversal mirrors its
-  entry, cost included, so one that's wholly reversed leaves no centavo in any account (12).
-- After a run, just as many units stand among alike entries as a run without `--posted` would write, plus
-  any that are left standing. Where that's so already, nothing is added (13). Which entries count as alike is
-  only tested.
-- A journal is refused if it has an `as_of` after `--as-of`, or units standing with no dispatched row on a
-  route that's in the export.
 - If a dispatch's own stop has no logged arrival, goods that the site booked to the right transfer and
   product, at or after the dispatch, are never counted as missing (8).
-- No transfer that lists a product twice, and no row after `--as-of`, reaches the matching. A receipt is
-  only tied to the truck of a dispatch that does.
-- The rule that picks a dispatch's two stops picks the visits that NOTES.md gives.
+- A dispatched row is filled first by the receipts that agree with it, earliest first, and only what's over is a
+  surplus (5). It never ends up with fewer units received than they gave it (9).
+- Goods are never counted as missing while their dispatch, or any stop on their route, is still to come or
+  within the grace period (4). After that, they're never left in transit.
+- Nothing is reconciled if `--as-of` is in the future, an arrival is more than 24 hours in the future, or a
+  transfer lists a product twice up to `--as-of`. Rows after `--as-of` play no part in the matching.
+- The rule for where a dispatch is loaded and unloaded picks the visits that NOTES.md gives.
+
+Proved about the entries, if the books work as "Output" says:
+- Posting them leaves each transit, stock and loss account with the units of each product that the reports
+  call for (7). With `--posted`, that holds for the whole journal, plus the units of any entries left standing.
+- Without `--posted`, every entry is valued at its product's cost, and a route's write-offs add up to its
+  missing units and its loss in pesos.
+
+Proved about the journal:
+- The entries that were read stay as they were (15).
+- An entry is left standing just when it has units standing, its route has left the export, and no dispatched
+  row has its short transfer and product. None of its units is then reversed (14). So an old loss is only safe
+  while its transfer's number isn't used again.
+- A run is refused if it would reuse the units that such an entry took from a receipt (2). That holds only while
+  the receipt's row has the same number, site, transfer and product.
+- No entry is reversed by more than was posted, and no reversal is reversed. A reversal is at its entry's cost,
+  so an entry that's wholly reversed leaves no centavo in any account (12).
+- Given the entries that should stand, the journal ends up with just their units. If it has them already, nothing
+  is added. That a rerun asks for the same entries, and so posts nothing (13), is only tested.
+- A journal is refused if it has an `as_of` after `--as-of`, or units standing with no dispatched row on a
+  route that's in the export.
 
 Checked on every run, since the sharing out of surpluses isn't proved. A failed check would stop the
 program before it wrote anything:
-- Each match that's proposed fits the rule for a match, and the units that are left. Each move comes with
-  a refill of as many units from a true surplus, and both fit the rule for a wrong transfer (5).
+- Each match is allowed, and takes no more units than are left. A receipt that gives up units is refilled with as
+  many from a true surplus, and both steps fit the rule for a wrong transfer (5).
 - No other way to share out the surpluses would explain more units (6), or as many with fewer given up
   (10). It's proved that this check is enough, and only tested that the sharing passes it.
 
 Only tested:
-- Reading the files: that each row up to `--as-of` is kept with the values that it has, and that valid
-  files are accepted. So is the passing on of the options.
-- Reading a journal, and its other refusals. That a valid one is accepted, and that one the program wrote
+- Reading the files: that valid ones are accepted, and that each row up to `--as-of` is kept with its values.
+- That the command hands the right options and results from each step to the next.
+- Reading a journal: that a valid one is accepted, that other bad ones are refused, and that one the program wrote
   reads back the same, whatever characters the ids have (13).
-- That reversals take from the newest entry first, that new entries are at today's cost, and their order
-  and numbers. That no more is posted than the difference, and that the journal doesn't change the other
-  reports (11).
+- Which entries count as alike, and that no more is posted than the difference. That reversals take from the
+  newest entry first, that new entries are at today's cost, and their order and numbers.
+- That with `--posted`, entries.csv has just the new entries and journal.csv has them all (15), and that the
+  other reports don't change (11).
 - Writing the figures into the reports and the summary, the summary's own sums and counts, and the value
   of the surpluses.
 - That received, redirected and in-transit units are totaled under the right route, and that a
