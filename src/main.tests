@@ -1012,3 +1012,120 @@ test "an old route's receipt may stay if none of its units is used again" with s
     expect to_post(result) == nothing and result.stdout.ends_with(left_standing("1"))
   })
 }
+
+// Receipts that name a transfer outside the export.
+
+// A truck that loads televisions at the start of a day in March, and is at GDL five hours later.
+data Trip { route: Text, transfer: Text, tvs: Int, day: Int }
+
+const r1 = Trip { route: "R1", transfer: "T1", tvs: 10, day: 3 }
+const r2 = Trip { route: "R2", transfer: "T2", tvs: 10, day: 4 }
+
+fn write_trips(trips: [Trip], got: [Text]) {
+  var stops = List<Text>(), sent = List<Text>()
+  for trip in trips {
+    (loads, arrives) = (march(trip.day, 0), march(trip.day, 5))
+    stops.push("{trip.route},1,CDMX,{loads},{loads}")
+    stops.push("{trip.route},2,GDL,{arrives},{arrives}")
+    sent.push("{trip.transfer},{trip.route},CDMX,GDL,TV,{trip.tvs},{loads}")
+  }
+
+  write_network(stops, sent, got)
+  write_rows("products", "sku,family,unit_cost", old_costs)
+}
+
+// GDL enters this just after R2 has come.
+fn booked_to_t1(tvs: Int) -> Text { "G1,GDL,T1,TV,{tvs},{march(4, 8)}" }
+
+test "a receipt that stays when its route leaves can't undo another route's loss" with scenarios {
+  with_tool(() => {
+    write_trips([Trip { ..r1, tvs: 20 }, r2], [booked_to_t1(24)])
+    expect totals("in --as-of {march(10, 7)} --out first") == "30 24 0 0 6 38,994.00"
+
+    write_trips([r2], [booked_to_t1(24)])
+    expect morning(11, "first/entries.csv") == CommandResult {
+      exit_code: 1,
+      stderr: "transfers: first/entries.csv, line 3: entry 2 wrote off TV, and would be reversed "
+        + "in favor of receipt G1 at GDL, whose transfer T1 has no dispatched row up to --as-of "
+        + "(put that transfer's route back in the export, or correct the number if it's mistyped)\n",
+    }
+
+    expect read_file("day11/entries.csv") is none
+  })
+}
+
+test "routes that share a receipt's row have to come back together" with scenarios {
+  with_tool(() => {
+    write_trips([r1, r2], [booked_to_t1(14)])
+    write_file("posted.csv", journal_of([]))
+    expect to_post(morning(10)) == "1 4 25,996.00; 1 6 38,994.00; 0 0 0.00; 0 0 0.00"
+
+    write_trips([], [])
+    expect to_post(morning(11, "day10/journal.csv")) == nothing
+
+    got: List<Text> = [booked_to_t1(14), "G2,GDL,T2,TV,1,{march(11, 8)}"]
+    write_trips([r2], got)
+    alone = morning(12, "day11/journal.csv")
+    expect alone.exit_code == 1 and alone.stderr.contains("receipt G1 at GDL, whose transfer T1 ")
+
+    write_trips([r1, r2], got)
+    expect to_post(morning(12, "day11/journal.csv")) == "0 0 0.00; 0 0 0.00; 0 0 0.00; 1 1 6,499.00"
+  })
+}
+
+test "nor can such a receipt undo a loss as a wrong stop or a variant" with scenarios {
+  with_tool(() => {
+    (site, sku) = each(("QRO", "SHIRT-M"), ("GDL", "SHIRT-G"))
+    write_export(
+      old_costs,
+      ["T1,R1,CDMX,{site},{sku},4", for_gdl("SHIRT-M,6")],
+      ["G1,{site},T0,{sku},10,{march(3, 20)}"],
+    )
+    write_file("posted.csv", journal_of([
+      "1,wrong_transfer,R1,G1,{sku},4,360.00,transit,{site},T1,transit,{site},T0,,{march(8, 7)}",
+      "2,write_off,R1,,SHIRT-M,6,539.40,transit,GDL,T2,loss,GDL,T2,,{march(8, 7)}",
+    ]))
+    expect refusal().starts_with(
+      "1 posted.csv, line 3: entry 2 wrote off SHIRT-M, and would be reversed in favor of receipt "
+        + "G1 at {site}, whose transfer T0 "
+    )
+  })
+}
+
+fn lost_from_t1(entry: Int, tvs: Int, as_of: Str) -> Text {
+  "{entry},write_off,R1,,TV,{tvs},{tvs * 6_499}.00,transit,GDL,T1,loss,GDL,T1,,{as_of}"
+}
+
+test "a receipt may undo a loss if it names no transfer, or was entered after the write-off"
+    with scenarios {
+  with_tool(() => {
+    write_file("posted.csv", journal_of([lost_from_t1(1, 10, march(3, 7))]))
+    write_trips([r1], ["G1,GDL,T0,TV,10,{march(3, 7)}"])
+    expect refusal().starts_with("1 posted.csv, line 2: entry 1 wrote off TV")
+
+    (transfer, hour) = each(("", 6), ("T0", 8))
+    write_trips([r1], ["G1,GDL,{transfer},TV,10,{march(3, hour)}"])
+    expect to_post(morning(9)) == "1 10 64,990.00; 0 0 0.00; 0 0 0.00; 1 10 64,990.00"
+  })
+}
+
+test "only the write-offs that would be reversed count, each by its own as_of" with scenarios {
+  with_tool(() => {
+    rows: List<Text> = [lost_from_t1(1, 6, ""), lost_from_t1(2, 4, march(3, 7))]
+    write_file("posted.csv", journal_of(rows))
+    write_trips([r1], ["G1,GDL,T0,TV,5,{march(3, 8)}"])
+    expect refusal().starts_with("1 posted.csv, line 2: entry 1 wrote off TV")
+
+    write_trips([r1], ["G1,GDL,T0,TV,4,{march(3, 8)}"])
+    expect to_post(morning(9)) == "1 4 25,996.00; 0 0 0.00; 0 0 0.00; 1 4 25,996.00"
+  })
+}
+
+test "a mistyped number that's been put right doesn't hold up a late receipt" with scenarios {
+  with_tool(() => {
+    write_trips([r1], ["G1,GDL,TI,TV,4,{march(3, 6)}", "G2,GDL,T1,TV,1,{march(9, 8)}"])
+    write_file("posted.csv", journal_of([]))
+    expect to_post(morning(9)) == "1 4 25,996.00; 1 6 38,994.00; 0 0 0.00; 0 0 0.00"
+    expect to_post(morning(10, "day9/journal.csv")) == "0 0 0.00; 0 0 0.00; 0 0 0.00; 1 1 6,499.00"
+  })
+}
