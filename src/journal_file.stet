@@ -3,7 +3,7 @@ import csv
 import ./books { as_booked, as_reported, posted }
 import ./csv_rows { Mistake, each_row }
 import ./entries { Account, Book, Entry, Movement, Reason, Source }
-import ./freight { Id, Line, Pesos, Quantity, Route }
+import ./freight { Id, Line, Pesos, Quantity, Receipt, Route }
 import ./journal { Journal, Number, Posting, Stamp }
 import ./ledger { Ledger, used }
 
@@ -85,6 +85,12 @@ pub fn JournalFile.update(edit self, routes: [Frozen<Route>], ledger: Ledger, as
 
   // No unit on a receipt is used both by the ledger and by an entry that's left standing.
   claim if succeeds { uses_no_unit_twice(@left_standing, old @journal, ledger) }
+
+  // A write-off is never reversed in favor of a receipt that was already entered when it was
+  // posted, and that names a transfer outside the export.
+  claim if succeeds {
+    keeps_losses(@journal, old @journal.postings.size, ledger.receipts)
+  }
 
   @left_standing = @find_left_standing(routes, ledger.lines)
   @check_receipts(ledger)
@@ -258,6 +264,37 @@ fn JournalFile.check_receipts(self, ledger: Ledger) {
         + "the export, or take out the receipt's row if no other route needs it)",
     )
   }
+}
+
+// This is about the postings from position `first` on.
+spec fn keeps_losses(journal: Journal, first: Int, receipts: [Receipt]) -> Bool {
+  every i, reversal in journal.postings {
+    every j, correction in journal.postings {
+      every receipt in receipts {
+        if first <= i and first <= j and reversal.reverses is some(at) {
+          not undoes_loss(correction, receipt, journal.postings[at])
+        }
+      }
+    }
+  }
+}
+
+// The correction is for the write-off's transfer and product. It's from this receipt, which was
+// already entered, and names a transfer that wasn't dispatched.
+spec fn undoes_loss(correction: Posting, receipt: Receipt, write_off: Posting) -> Bool {
+  lost = write_off.entry.movements.first() else return false
+  short = correction.entry.movements.first() else return false
+  booked = correction.entry.movements.last() else return false
+  write_off.entry.reason is :write_off
+    and correction.reverses is none
+    and short.from.transfer == lost.from.transfer
+    and short.sku == lost.sku
+    and correction.entry.receipt == receipt.id
+    and booked.sku == receipt.product.sku
+    and booked.to == Account { book: :transit, site: receipt.site, transfer: receipt.transfer }
+    and receipt.transfer is not none
+    and receipt.route is none
+    and (write_off.as_of is not some(made) or receipt.received_at <= made.moment)
 }
 
 fn JournalFile.mistake(self, line: Int, message: Str) -> Mistake {

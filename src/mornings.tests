@@ -1,6 +1,7 @@
 // Posts morning after morning while the export changes, and compares each with a slow model.
 import csv
 import random { Rng }
+import time
 import ./csv_rows { Mistake }
 import ./input { Files }
 import ./journal { Stamp }
@@ -139,6 +140,29 @@ fn still_to_post(journal: [Rows], today: [Rows], outside: [Text], as_of: Moment)
   entries.join([])
 }
 
+// Whether this hour is known to be after the run that made the row's entry.
+fn is_after(hour: Int, row: Row) -> Bool {
+  time.parse(cell(row, "as_of")) is some(made) and moment(hour) > made
+}
+
+// Whether these new rows would reverse a write-off in favor of a receipt that was already entered,
+// and that names a transfer outside the export.
+fn undoes_a_loss(export: World, journal: [Rows], to_post: [Row]) -> Bool {
+  strays = export.got.filter(got => {
+    got.transfer != "" and export.sent.all(sent => sent.transfer != got.transfer)
+  })
+
+  fresh = entries_in(to_post).map(entry => entry[0]).filter(row => cell(row, "reverses") == "")
+  journal
+    .map(entry => entry[0])
+    .filter(lost => cell(lost, "reason") == "write_off")
+    .filter(lost => to_post.any(row => cell(row, "reverses") == cell(lost, "entry")))
+    .any(lost => fresh.any(row => {
+      ["from_transfer", "sku"].all(name => cell(row, name) == cell(lost, name))
+        and strays.any(got => got.id == cell(row, "receipt") and not is_after(got.at, lost))
+    }))
+}
+
 // The mornings
 
 // Time passes, and some receipts and dispatches are corrected or removed.
@@ -165,15 +189,16 @@ fn World.rename(edit self, route: Str) {
   }
 }
 
-// Some routes are left out, with their dispatches and the receipts that name them.
+// Some routes are left out with their dispatches, and usually with the receipts that name them.
 fn World.trimmed(self, edit rng: Rng) -> World {
+  keeps_receipts = rng.below(3) == 0
   gone = Set.of(@visits.map(visit => visit.route)).keys().filter(_ => rng.below(3) == 0)
   transfers = @sent.filter(sent => gone.has(sent.route)).map(sent => sent.transfer)
   World {
     ..self,
     visits: @visits.filter(visit => not gone.has(visit.route)),
     sent: @sent.filter(sent => not gone.has(sent.route)),
-    got: @got.filter(got => not transfers.has(got.transfer)),
+    got: @got.filter(got => keeps_receipts or not transfers.has(got.transfer)),
   }
 }
 
@@ -192,7 +217,7 @@ fn Books.new(world: World) -> Books {
   Books { posted: contents(reports_for(world, world.files(), none), "entries.csv").lines()[0] }
 }
 
-type Morning = all_compared | some_left | refused
+type Morning = all_compared | some_left | refused_reuse | refused_reversal
 
 fn Books.check_morning(edit self, export: World, edit rng: Rng) -> Morning {
   files = with_new_costs(export.files(), edit rng)
@@ -200,14 +225,19 @@ fn Books.check_morning(edit self, export: World, edit rng: Rng) -> Morning {
   (plain, outside) = (reports_for(export, files, none), outside_of(world, earlier))
   if not outside.is_empty() and uses_twice(world, earlier, outside, plain) {
     expect reports_for(export, files, @posted) fails Mistake { file: "posted.csv", .. }
-    return :refused
+    return :refused_reuse
+  }
+
+  today = entries_in(rows(plain, "entries.csv"))
+  expected = still_to_post(earlier, today, outside, moment(export.as_of))
+  if undoes_a_loss(world, earlier, expected) {
+    expect reports_for(export, files, @posted) fails Mistake { file: "posted.csv", .. }
+    return :refused_reversal
   }
 
   written = reports_for(export, files, @posted)
   for report in plain[1..] { expect contents(written, report.name) == report.contents }
 
-  today = entries_in(rows(plain, "entries.csv"))
-  expected = still_to_post(earlier, today, outside, moment(export.as_of))
   expect rows(written, "entries.csv") == expected
   @journal += expected
   expect rows(written, "journal.csv") == @journal
@@ -228,7 +258,7 @@ fn check_mornings(take first: World, seed: u64) -> List<Row> {
   var books = Books.new(world)
   for _ in 0..4 {
     world.overnight(edit rng)
-    expect books.check_morning(world, edit rng) == :all_compared
+    expect books.check_morning(world, edit rng) is :all_compared | :refused_reversal
   }
 
   books.journal
