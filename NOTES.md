@@ -1,14 +1,10 @@
 # Notes
 
 ## Open questions about the spec
-The ticket "Let old routes leave the export" leaves every entry standing whose route isn't in routes.csv.
-In two cases that would break a rule below, so the rule was kept. Is that what's wanted?
-- **The entry's transfer and product are still dispatched, on another route.** Leaving it would write the
-  same goods off twice, or keep a loss for goods that the reports show as received (7). So it's reversed,
-  like any moved transfer's. This takes it that a transfer's number is never used again for other goods.
-- **The entry's receipt is still in the export, and its units now go to another dispatch.** They'd be used
-  twice (2), which could undo a true loss, and the journal can't steer the matching (11). So the run is refused.
-  Where many routes share receipts, that makes it harder to find a place to cut the export.
+**Should rule 16 reach further?** It refuses just the runs that its ticket lists. A departed route's receipt
+that stays behind can still undo a loss at one remove, by refilling or displacing another receipt, which then
+explains that loss. It can also do so directly, once its transfer's number is used again. README.md lists these
+among what goes unnoticed. Refusing the first would also refuse some honest late receipts.
 
 ## Rules that must always hold
 1. Every dispatched unit ends up as received, redirected, in transit or missing, exactly once.
@@ -37,6 +33,9 @@ In two cases that would break a rule below, so the rule was kept. Is that what's
 14. Taking a settled route out of the export, with its dispatches and receipts, never undoes a loss that
     was posted for it. Its entries are left standing, as they were posted.
 15. journal.csv keeps every entry that it was given.
+16. A write-off is never reversed in favor of a receipt that was already entered when it was posted,
+    and that names a transfer outside the export. That is, no run both reverses it and posts a
+    correction for its transfer and product from such a receipt.
 
 ## Other rules
 - Two mistakes at once aren't matched, such as goods left at the wrong stop and also booked as another

@@ -164,6 +164,10 @@ with 1, and names the line, for any of these. Either way, nothing is written.
 - An entry with units standing whose route is in routes.csv, but whose short transfer and product have no
   dispatched row up to `--as-of`. So a cancelled dispatch stays, with a quantity of 0, as long as its route does.
 - An entry of a route outside the export, if the run would use its receipt's units again.
+- A write-off, if the run would reverse any of it and post a correction for the same transfer and product from
+  a stray receipt. That's a row which names a transfer with no dispatched row up to `--as-of`, and was entered at
+  or before the write-off's `as_of`, or at any time if it has none. Put that transfer's route back in the export,
+  or correct the number if it's mistyped.
 
 A removed receipt, or a transfer that's moved to another route, is no mistake, and its entries are reversed.
 So a route's receipts have to stay as long as it does, or its goods are written off.
@@ -174,7 +178,10 @@ whole journal, and take these out together:
 1. The route's stops, from routes.csv.
 2. Its rows in dispatches.csv.
 3. Its goods' rows in receipts.csv. Those are the ones that name its transfers, and the ones that its
-   corrections name. Keep a row that a remaining route needs, as its own receipt or for a correction.
+   corrections name.
+
+**Routes that share a receipt's row leave together and come back together.** They share it if it names one's
+transfer and the other has a correction from it, or if both have corrections from it.
 
 The route's entries are then left as they were posted, and stay in journal.csv. So its losses stay in the
 books, though the other reports no longer show it. In case a route was left out by accident, the summary
@@ -185,13 +192,18 @@ Entries left standing on routes outside the export: 3
 ```
 
 It counts the entries that have units standing, and a variant once. If there are none, it isn't printed. Nothing
-marks a route as closed, so for a late receipt, export the route again, with all of its dispatches and receipts.
+marks a route as closed, so for a late receipt, export the route again, with all of its dispatches and receipts,
+and every route that shares a row with it.
 
-- **Cut by route, and not by each row's date.** A route's receipt that stays behind is a surplus, and could hide
-  another route's loss. That's refused if a standing correction has used those units. It can't be noticed for an
-  ordinary receipt, which has no entry.
-- **Routes that share a receipt's row should leave together.** If the run is refused, put back the route that it
-  names. Where many trucks' mistakes in one product overlap, that can take many tries, so cut at a quiet time.
+- **Cut by route, and not by each row's date.** A row that's in the export without one of its routes has a false
+  surplus. The run is refused if that would reuse a standing correction's units, or directly undo a write-off that
+  was posted once the row was entered. Then put back the route that it asks for. Where many trucks' mistakes in one
+  product overlap, that can take many tries, so cut at a quiet time.
+- **Otherwise a false surplus goes unnoticed.** It can hide a loss that isn't posted yet. It can undo a posted one
+  if it was entered after the write-off, if its transfer's number has been used again, or if it refills or displaces
+  another receipt, which then explains the loss.
+- **So does a shared row that's left out.** The route that's still in the export has its correction reversed, and
+  goods that it delivered are written off.
 - **Don't use a transfer's number again.** If an entry's transfer and product are dispatched on another route,
   the transfer counts as moved. The entry is reversed even if its route has left, so nothing is written off twice.
 - A route that leaves before it's settled never has its shortages written off, and with no entries it isn't counted.
@@ -202,8 +214,8 @@ handed to the reports. They cover every run that finishes. The numbers are those
 [NOTES.md](NOTES.md).
 
 **Each run knows only its own export and journal.** If a route leaves and one of its receipts stays, the units
-that the route received normally can be used again, and undo another route's true loss. No proof rules that
-out, and it can happen with a row that "Trimming the export" says to keep. [REVIEWS.md](REVIEWS.md) has a case.
+that the route received normally can be used again, and hide another route's true loss. The proofs don't rule out
+the cases that "Trimming the export" calls unnoticed.
 
 Proved about the matching:
 - Each dispatched unit is counted as received, redirected, in transit or missing exactly once, for
@@ -239,6 +251,7 @@ Proved about the journal:
   while its transfer's number isn't used again.
 - A run is refused if it would reuse the units that such an entry took from a receipt (2). That holds only while
   the receipt's row has the same number, site, transfer and product.
+- No run both reverses a write-off and posts a correction for its transfer and product from a stray receipt (16).
 - No entry is reversed by more than was posted, and no reversal is reversed. A reversal is at its entry's cost,
   so an entry that's wholly reversed leaves no centavo in any account (12).
 - Given the entries that should stand, the journal ends up with just their units. If it has them already, nothing

@@ -78,6 +78,11 @@ pub fn Entry.source(self) -> Source {
   Source { receipt: @receipt, sku: last.sku, account: last.to }
 }
 
+// The short transfer and product that a correction or a write-off is for.
+pub type Goods = (Id?, Id)
+
+pub fn Entry.goods(self) -> Goods { (@movements[0].from.transfer, @movements[0].sku) }
+
 // The entry that takes back this many of its units.
 pub fn Entry.reversal(self, quantity: Quantity) -> Entry {
   claim mirrors(result, self) and result.quantity == quantity

@@ -23,6 +23,11 @@ pub Stamp is FromText {
 // `reverses` is a position among the journal's postings.
 pub data Posting { number: Number, entry: Entry, reverses: Size?, as_of: Stamp? }
 
+// Whether it's known to have been posted before this time.
+pub fn Posting.is_before(self, moment: Moment) -> Bool {
+  @as_of is some(made) and made.moment < moment
+}
+
 pub type Journal {
   pub readonly postings: List<Posting>,
   pub readonly standing: List<Quantity>,  // What can still be reversed of each posting.

@@ -2,7 +2,7 @@
 import csv
 import ./books { as_booked, as_reported, posted }
 import ./csv_rows { Mistake, each_row }
-import ./entries { Account, Book, Entry, Movement, Reason, Source }
+import ./entries { Account, Book, Entry, Goods, Movement, Reason, Source }
 import ./freight { Id, Line, Pesos, Quantity, Receipt, Route }
 import ./journal { Journal, Number, Posting, Stamp }
 import ./ledger { Ledger, used }
@@ -105,10 +105,12 @@ pub fn JournalFile.update(edit self, routes: [Frozen<Route>], ledger: Ledger, as
     )
   }
 
+  first_new = @journal.postings.size
   @journal.bring_up_to(wanted, as_of) catch _ {
     fail @mistake(@lines[@lines.size - 1], "there aren't enough entry numbers after this one")
   }
 
+  @check_reversals(first_new, ledger.receipts)
   prove every account: Account {
     every sku: Text {
       @journal.postings.sum(posting => posted(posting.entry, account, sku))
@@ -266,35 +268,117 @@ fn JournalFile.check_receipts(self, ledger: Ledger) {
   }
 }
 
-// This is about the postings from position `first` on.
-spec fn keeps_losses(journal: Journal, first: Int, receipts: [Receipt]) -> Bool {
-  every i, reversal in journal.postings {
-    every j, correction in journal.postings {
-      every receipt in receipts {
-        if first <= i and first <= j and reversal.reverses is some(at) {
-          not undoes_loss(correction, receipt, journal.postings[at])
-        }
-      }
+spec fn keeps_losses(journal: Journal, first_new: Size, receipts: [Receipt]) -> Bool {
+  added = journal.postings[first_new..]
+  every reversal in added {
+    if reversal.reverses is some(at) { not is_undone(journal.postings[at], added, receipts) }
+  }
+}
+
+// It's a write-off, and its goods are corrected from a stray receipt that was already entered.
+spec fn is_undone(loss: Posting, added: [Posting], receipts: [Receipt]) -> Bool {
+  lost = loss.entry.movements.first() else return false
+  loss.entry.reason is :write_off and any receipt in receipts {
+    is_stray(receipt)
+      and (loss.as_of is not some(made) or receipt.received_at <= made.moment)
+      and any posting in added { corrects(posting, (lost.from.transfer, lost.sku), receipt) }
+  }
+}
+
+// It names a transfer that has no dispatched row.
+spec fn is_stray(receipt: Receipt) -> Bool {
+  receipt.transfer is not none and receipt.route is none
+}
+
+spec fn corrects(posting: Posting, goods: Goods, receipt: Receipt) -> Bool {
+  short = posting.entry.movements.first() else return false
+  booked = posting.entry.movements.last() else return false
+  posting.reverses is none
+    and (short.from.transfer, short.sku) == goods
+    and posting.entry.receipt == receipt.id
+    and booked.sku == receipt.product.sku
+    and booked.to == Account { book: :transit, site: receipt.site, transfer: receipt.transfer }
+}
+
+// Once a transfer's route has left, the units that it received look like a surplus. No entry has
+// used them, so the only sign is that a receipt which was there all along now explains a loss.
+fn JournalFile.check_reversals(self, first_new: Size, receipts: [Receipt]) {
+  require first_new <= @journal.postings.size
+  claim succeeds == keeps_losses(@journal, first_new, receipts)
+
+  added = @journal.postings[first_new..]
+  strays = strays_used(added, receipts)
+  for reversal in added {
+    at = reversal.reverses else continue
+    loss = @journal.postings[at]
+    if loss.entry.reason is not :write_off { continue }
+    rows = strays.get(loss.entry.goods()) else continue
+    row = rows.first_where(r => not loss.is_before(receipts[r].received_at)) else continue
+    fail @mistake(@lines[at], undone_message(loss, receipts[row]))
+  }
+}
+
+// The positions of the stray receipts that these postings correct each transfer's goods from.
+fn strays_used(postings: [Posting], receipts: [Receipt]) -> Map<Goods, List<Size>> {
+  claim are_strays_used(result, postings, receipts)
+
+  strays = strays_by_source(receipts)
+  var taken = Map<Goods, List<Size>>()
+  for index, posting in postings {
+    invariant are_strays_used(taken, postings[..index], receipts)
+
+    if posting.reverses is none and strays.get(posting.entry.source()) is some(rows) {
+      taken.get_or_insert(posting.entry.goods(), []).extend(rows)
+    }
+  }
+
+  taken
+}
+
+spec fn are_strays_used(
+  taken: Map<Goods, List<Size>>,
+  postings: [Posting],
+  receipts: [Receipt],
+) -> Bool {
+  every goods: Goods {
+    every row, receipt in receipts {
+      (taken.get(goods) is some(rows) and rows.has(row))
+        == (is_stray(receipt) and any posting in postings { corrects(posting, goods, receipt) })
     }
   }
 }
 
-// The correction is for the write-off's transfer and product. It's from this receipt, which was
-// already entered, and names a transfer that wasn't dispatched.
-spec fn undoes_loss(correction: Posting, receipt: Receipt, write_off: Posting) -> Bool {
-  lost = write_off.entry.movements.first() else return false
-  short = correction.entry.movements.first() else return false
-  booked = correction.entry.movements.last() else return false
-  write_off.entry.reason is :write_off
-    and correction.reverses is none
-    and short.from.transfer == lost.from.transfer
-    and short.sku == lost.sku
-    and correction.entry.receipt == receipt.id
-    and booked.sku == receipt.product.sku
-    and booked.to == Account { book: :transit, site: receipt.site, transfer: receipt.transfer }
-    and receipt.transfer is not none
-    and receipt.route is none
-    and (write_off.as_of is not some(made) or receipt.received_at <= made.moment)
+fn strays_by_source(receipts: [Receipt]) -> Map<Source, List<Size>> {
+  claim every source: Source {
+    every row, receipt in receipts {
+      (result.get(source) is some(rows) and rows.has(row))
+        == (is_stray(receipt) and Source.of(receipt) == source)
+    }
+  }
+
+  var strays = Map<Source, List<Size>>()
+  for at, receipt in receipts {
+    invariant every source: Source {
+      every row, got in receipts {
+        (strays.get(source) is some(rows) and rows.has(row))
+          == (row < at and is_stray(got) and Source.of(got) == source)
+      }
+    }
+
+    if receipt.transfer is not none and receipt.route is none {
+      strays.get_or_insert(Source.of(receipt), []).push(at)
+    }
+  }
+
+  strays
+}
+
+fn undone_message(loss: Posting, stray: Receipt) -> Text {
+  transfer = stray.transfer else panic("a stray receipt names a transfer")
+  "entry {loss.number} wrote off {loss.entry.movements[0].sku}, and would be reversed in favor of "
+    + "receipt {stray.id} at {stray.site}, whose transfer {transfer} has no dispatched row up to "
+    + "--as-of (put that transfer's route back in the export, or correct the number if it's "
+    + "mistyped)"
 }
 
 fn JournalFile.mistake(self, line: Int, message: Str) -> Mistake {

@@ -85,16 +85,16 @@ def read_report(path):
         return list(csv.DictReader(file))
 
 
-def run(folder, out, *options):
+def run(folder, out, *options, exit_code=0):
     began = time.monotonic()
     result = subprocess.run(
         [os.environ["PROGRAM"], folder, "--as-of", "2025-02-01T00:00:00Z", "--out", f"{folder}/{out}", *options],
-        check=True,
-        stdout=subprocess.PIPE,
+        capture_output=True,
         text=True,
     )
+    assert result.returncode == exit_code, result.stderr
     print(f"{folder}/{out}: {time.monotonic() - began:.1f} s")
-    return result.stdout
+    return result
 
 
 def check(folder, **shape):
@@ -127,9 +127,15 @@ def check_mornings(folder):
     receipts.write_text(whole.partition("\n")[0])
     post(folder, "lost", "same/journal.csv")
 
+    # An old receipt with an unknown transfer can't undo a loss, until that number is taken off it.
     receipts.write_text(whole)
+    refused = run(folder, "refused", "--posted", f"{folder}/lost/journal.csv", exit_code=1)
+    assert "whose transfer T-TYPO" in refused.stderr and not os.path.exists(f"{folder}/refused")
+
+    receipts.write_text(whole.replace("T-TYPO", ""))
     post(folder, "found", "lost/journal.csv")
     assert post(folder, "again", "found/journal.csv") == []
+    receipts.write_text(whole)
 
 
 def check_trimming(folder, trips):
@@ -152,7 +158,7 @@ def check_trimming(folder, trips):
             writer.writeheader()
             writer.writerows(row for row in rows if not is_old(row))
 
-    summary = run("trimmed", "out", "--posted", f"{folder}/same/journal.csv")
+    summary = run("trimmed", "out", "--posted", f"{folder}/same/journal.csv").stdout
     left = {row["entry"] for row in journal if row["route"] in old}
     assert summary.endswith(f"\n\nEntries left standing on routes outside the export: {len(left):,}\n")
     assert read_report("trimmed/out/journal.csv") == journal
