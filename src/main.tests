@@ -1129,3 +1129,57 @@ test "a mistyped number that's been put right doesn't hold up a late receipt" wi
     expect to_post(morning(10, "day9/journal.csv")) == "0 0 0.00; 0 0 0.00; 0 0 0.00; 1 1 6,499.00"
   })
 }
+
+// Transfer numbers that are used again.
+
+fn new_t1(day: Int) -> Trip { Trip { route: "R9", transfer: "T1", tvs: 24, day } }
+fn new_t1_received(day: Int, tvs: Int) -> Text { "G9,GDL,T1,TV,{tvs},{march(day, 6)}" }
+
+test "a new transfer with an old number leaves the old one's loss standing" with scenarios {
+  with_tool(() => {
+    (tvs, lost) = each((24, "0 0 0.00"), (23, "1 1 6,499.00"))
+    write_trips([new_t1(20)], [new_t1_received(20, tvs)])
+    write_file("posted.csv", journal_of([lost_from_t1(1, 6, march(10, 0))]))
+    result = morning(25)
+    expect to_post(result) == "0 0 0.00; {lost}; 0 0 0.00; 0 0 0.00"
+    expect result.stdout.ends_with(left_standing("1"))
+    expect to_post(morning(26, "day25/journal.csv")) == nothing
+  })
+}
+
+test "a row that isn't known to be later than the entry means that the transfer has moved"
+    with scenarios {
+  with_tool(() => {
+    write_trips([new_t1(10)], [new_t1_received(10, 24)])
+    write_file("posted.csv", journal_of([lost_from_t1(1, 6, each(march(10, 0), ""))]))
+    result = morning(15)
+    expect to_post(result) == "0 0 0.00; 0 0 0.00; 0 0 0.00; 1 6 38,994.00"
+    expect result.stdout.ends_with(" 38,994.00\n")
+  })
+}
+
+test "so does a later row, while the entry's route is in the export" with scenarios {
+  with_tool(() => {
+    write_trips([Trip { ..r1, transfer: "T0", tvs: 0 }, new_t1(20)], [new_t1_received(20, 24)])
+    write_file("posted.csv", journal_of([lost_from_t1(1, 6, march(10, 0))]))
+    expect to_post(morning(25)) == "0 0 0.00; 0 0 0.00; 0 0 0.00; 1 6 38,994.00"
+  })
+}
+
+test "of several alike entries, just those from before the new row are left standing"
+    with scenarios {
+  with_tool(() => {
+    write_trips([new_t1(20)], [new_t1_received(20, 24)])
+    write_file("posted.csv", journal_of([
+      lost_from_t1(1, 1, each(march(21, 0), "")),
+      lost_from_t1(2, 2, march(10, 0)),
+      lost_from_t1(3, 4, march(20, 0)),
+    ]))
+    expect morning(25).stdout.ends_with(left_standing("1"))
+    expect entered_on(25) == [
+      "4,write_off,R1,,TV,1,6499.00,loss,GDL,T1,transit,GDL,T1,1",
+      "5,write_off,R1,,TV,4,25996.00,loss,GDL,T1,transit,GDL,T1,3",
+    ]
+    expect to_post(morning(26, "day25/journal.csv")) == nothing
+  })
+}
