@@ -80,6 +80,13 @@ pub fn JournalFile.update(edit self, routes: [Frozen<Route>], ledger: Ledger, as
     every at in @left_standing { @journal.standing[at] == (old @journal).standing[at] }
   }
 
+  // Goods that were dispatched after an entry was posted never undo it once its route has left.
+  claim every at, posting in old @journal.postings {
+    if succeeds and not is_on(posting.entry, routes) and predates_its_rows(posting, ledger.lines) {
+      @journal.standing[at] == (old @journal).standing[at]
+    }
+  }
+
   // Every entry that was given is kept.
   claim @journal.postings.first_items(old @journal.postings.size) == old @journal.postings
 
@@ -172,6 +179,13 @@ spec fn is_on(entry: Entry, routes: [Frozen<Route>]) -> Bool {
 spec fn is_dispatched(entry: Entry, dispatched: [Line]) -> Bool {
   entry.movements.first() is some(short) and any line in dispatched {
     short.from.transfer == line.transfer and short.sku == line.product.sku
+  }
+}
+
+spec fn predates_its_rows(posting: Posting, dispatched: [Line]) -> Bool {
+  short = posting.entry.movements.first() else return false
+  posting.as_of is some(made) and every line in dispatched {
+    if short.from.transfer == line.transfer { line.dispatched_at > made.moment }
   }
 }
 

@@ -89,13 +89,22 @@ fn piles_of(journal: [Rows]) -> Map<List<Text>, List<Text>> {
   piles
 }
 
+// Whether this hour is known to be after the run that made the row's entry.
+fn is_after(hour: Int, row: Row) -> Bool {
+  time.parse(cell(row, "as_of")) is some(made) and moment(hour) > made
+}
+
 // The numbers of the entries whose route isn't in the export, unless their transfer was moved.
 fn outside_of(export: World, journal: [Rows]) -> List<Text> {
   journal
     .map(entry => entry[0])
     .filter(row => cell(row, "reverses") == "")
     .filter(row => export.stops(cell(row, "route")).is_empty())
-    .filter(row => not export.sent.any(sent => sent.transfer == cell(row, "from_transfer")))
+    .filter(row => not export.sent.any(sent => {
+      sent.transfer == cell(row, "from_transfer")
+        and sent.sku == cell(row, "sku")
+        and not is_after(sent.at, row)
+    }))
     .map(row => Text(cell(row, "entry")))
 }
 
@@ -140,11 +149,6 @@ fn still_to_post(journal: [Rows], today: [Rows], outside: [Text], as_of: Moment)
   entries.join([])
 }
 
-// Whether this hour is known to be after the run that made the row's entry.
-fn is_after(hour: Int, row: Row) -> Bool {
-  time.parse(cell(row, "as_of")) is some(made) and moment(hour) > made
-}
-
 // Whether these new rows would reverse a write-off in favor of a receipt that was already entered,
 // and that names a transfer outside the export.
 fn undoes_a_loss(export: World, journal: [Rows], to_post: [Row]) -> Bool {
@@ -187,6 +191,28 @@ fn World.rename(edit self, route: Str) {
   for edit sent in @sent {
     if sent.route == route { sent.route += "b" }
   }
+}
+
+// This route gives way to a later trip, whose transfers have the same numbers.
+fn World.repeat(edit self, route: Str, hours: Int) {
+  transfers = @sent.filter(sent => sent.route == route).map(sent => sent.transfer)
+  for edit visit in @visits {
+    if visit.route != route { continue }
+    visit.due += hours
+    visit.arrived = visit.arrived.map(at => at + hours)
+  }
+
+  for edit sent in @sent {
+    if sent.route == route { sent.at += hours }
+  }
+
+  for edit got in @got {
+    if not transfers.has(got.transfer) { continue }
+    got.id += "b"
+    got.at += hours
+  }
+
+  @rename(route)
 }
 
 // Some routes are left out with their dispatches, and usually with the receipts that name them.
@@ -285,6 +311,7 @@ fn check_trimmed_mornings(take first: World, seed: u64) -> List<Morning> {
   for _ in 0..4 {
     world.overnight(edit rng)
     world.rename("R{rng.below(6)}")
+    world.repeat("R{rng.below(6)}", hours: max(world.as_of - rng.below(24), 0))
     export = world.trimmed(edit rng)
     mornings.push(books.check_morning(export, edit rng))
   }
@@ -292,7 +319,9 @@ fn check_trimmed_mornings(take first: World, seed: u64) -> List<Morning> {
   mornings
 }
 
-test "mornings match the model while routes leave, come back and are renamed" (seed: u64) {
+test "mornings match the model while routes leave, come back, and are renamed or repeated" (
+  seed: u64,
+) {
   _ = check_trimmed_mornings(each(World.new(seed), World.with_mixed_up_numbers(seed)), seed)
 }
 
