@@ -204,8 +204,12 @@ and every route that shares a row with it.
   another receipt, which then explains the loss.
 - **So does a shared row that's left out.** The route that's still in the export has its correction reversed, and
   goods that it delivered are written off.
-- **Don't use a transfer's number again.** If an entry's transfer and product are dispatched on another route,
-  the transfer counts as moved. The entry is reversed even if its route has left, so nothing is written off twice.
+- **A transfer's number can be used again once its route has left,** for goods that are dispatched after its
+  entries' `as_of`. Those entries are left standing. A row with the same transfer and product that's dispatched at
+  or before an entry's `as_of` means that the transfer has moved, so the entry is reversed. **So does any such row if
+  the entry has no `as_of`, or its route is still in the export.** Entries from a run without `--posted` have none.
+- If a transfer is really moved, and given a later date, keep its old route in routes.csv for that run. Otherwise
+  its old entries are left standing.
 - A route that leaves before it's settled never has its shortages written off, and with no entries it isn't counted.
 
 ## What's proved, and what's tested
@@ -247,8 +251,8 @@ Proved about the entries, if the books work as "Output" says:
 Proved about the journal:
 - The entries that were read stay as they were (15).
 - An entry is left standing just when it has units standing, its route has left the export, and no dispatched
-  row has its short transfer and product. None of its units is then reversed (14). So an old loss is only safe
-  while its transfer's number isn't used again.
+  row has its short transfer and product, other than one after its `as_of`. None of its units is then reversed
+  (14, 17).
 - A run is refused if it would reuse the units that such an entry took from a receipt (2). That holds only while
   the receipt's row has the same number, site, transfer and product.
 - No run both reverses a write-off and posts a correction for its transfer and product from a stray receipt (16).
@@ -286,7 +290,7 @@ Only tested:
 The whole command is also compared with a slow model on generated networks. They have repeated sites,
 stops that are unlogged or out of turn, mixed-up transfer numbers, rows after `--as-of`, and varied
 `--grace` and `--early`. Posting has its own model, for mornings between which receipts, dispatches and
-costs change, and routes leave, come back and are renamed.
+costs change, and routes leave, come back, are renamed and give way to trips with the same transfer numbers.
 
 A year with 1.2 million dispatched rows takes about 5 seconds and 750 MB. Shortages that compete for
 the same surpluses cost more, by the square of their number: 18,000 of one product among ten sites

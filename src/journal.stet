@@ -89,14 +89,25 @@ spec fn units_of(entries: [Entry], kind: Kind) -> Int {
   entries.sum(entry => if entry.kind() == kind { entry.quantity } else { 0 })
 }
 
-pub spec fn Journal.is_up_to(self, wanted: [Entry]) -> Bool {
-  every kind: Kind { @standing_of(kind, @postings.size) == units_of(wanted, kind) }
+// The same, among the postings at these positions.
+spec fn Journal.standing_among(self, kind: Kind, positions: [Size]) -> Int {
+  positions.sum(at => standing_at(@postings, @standing, at, kind))
 }
 
-// No more units of this posting's kind stand than are wanted.
-pub spec fn Journal.is_all_wanted(self, at: Int, wanted: [Entry]) -> Bool {
-  posting = @postings.get(at) else return false
-  @standing_of(posting.entry.kind(), @postings.size) <= units_of(wanted, posting.entry.kind())
+// Just the wanted units stand, apart from the postings that are kept.
+pub spec fn Journal.is_up_to(self, wanted: [Entry], kept: [Size]) -> Bool {
+  every kind: Kind { @reversible(kind, kept) == units_of(wanted, kind) }
+}
+
+spec fn Journal.reversible(self, kind: Kind, kept: [Size]) -> Int {
+  @standing_of(kind, @postings.size) - @standing_among(kind, kept)
+}
+
+// These are positions of postings, in order and with no repeats.
+pub spec fn Journal.has_positions(self, positions: [Size]) -> Bool {
+  every j, at in positions {
+    at < @postings.size and every i in 0..j { positions[i] < at }
+  }
 }
 
 // Once an entry is wholly reversed, it leaves no centavo in any account.
@@ -141,55 +152,6 @@ pub fn Journal.latest(self) -> Stamp? {
   }
 
   @postings.filter_map(posting => posting.as_of).max_by(as_of => as_of.moment)
-}
-
-// The entries at these positions, each with just its units that stand.
-pub fn Journal.standing_entries(self, positions: [Size]) -> List<Entry> {
-  require positions.all(at => at < @postings.size)
-  claim every kind: Kind {
-    units_of(result, kind) == positions.sum(at => standing_at(@postings, @standing, at, kind))
-  }
-
-  claim every account: Account {
-    every sku: Text {
-      result.sum(entry => posted(entry, account, sku))
-        == positions.sum(at => @moved_at(at, account, sku))
-    }
-  } by {
-    prove every i, entry in result {
-      posted(entry, account, sku) == @moved_at(positions[i], account, sku)
-    } by {
-      books.posted_by_kind(entry, account, sku)
-    }
-  }
-
-  positions.map(at => Entry { ..@postings[at].entry, quantity: @standing[at] })
-}
-
-// If all the standing postings of one kind are chosen, their entries have all of its units.
-pub proof fn chosen_are_wanted(
-  journal: Journal,
-  is_chosen: fn(Int) -> Bool,
-  positions: [Size],
-  at: Size,
-) {
-  spec all = range_list(0, journal.postings.size)
-
-  require at < journal.postings.size, positions.map(p => Int(p)) == all.filter(p => is_chosen(p))
-
-  spec kind = journal.postings[at].entry.kind()
-
-  require every other, posting in journal.postings {
-    if posting.entry.kind() == kind and journal.standing[other] > 0 { is_chosen(other) }
-  }
-
-  claim journal.standing_of(kind, journal.postings.size)
-    == positions.sum(p => standing_at(journal.postings, journal.standing, p, kind))
-
-  prove all
-      .filter(p => is_chosen(p))
-      .sum(p => standing_at(journal.postings, journal.standing, p, kind))
-    == journal.standing_of(kind, journal.postings.size)
 }
 
 pub fn Journal.post(edit self, number: Number, take entry: Entry, as_of: Stamp?) {
@@ -272,29 +234,43 @@ pub data OutOfNumbers {}
 
 fn Journal.next_number(self) -> Number { @last_number().checked_add(1) else fail OutOfNumbers {} }
 
-// Adds the reversals, and then the entries, that leave just the units of `wanted` standing.
-pub fn Journal.bring_up_to(edit self, wanted: [Entry], as_of: Stamp) {
-  claim if succeeds { @is_up_to(wanted) }
+// Adds the reversals, and then the entries, that leave just the units of `wanted` standing. The
+// postings at the `kept` positions play no part, and stand as well.
+pub fn Journal.bring_up_to(edit self, wanted: [Entry], kept: [Size], as_of: Stamp) {
+  proved require @has_positions(kept)
+  claim if succeeds { @is_up_to(wanted, kept) }
+  claim every at in kept { @standing[at] == (old @standing)[at] }
 
   // Doing it again adds nothing, and what was posted is never changed.
-  claim if (old self).is_up_to(wanted) { succeeds and @postings == old @postings }
+  claim if (old self).is_up_to(wanted, kept) { succeeds and @postings == old @postings }
   claim @postings.first_items(old @postings.size) == old @postings
 
   // Nothing is reversed unless too many of its kind stand.
-  claim every at, units in old @standing {
-    if (old self).is_all_wanted(at, wanted) { @standing[at] == units }
+  claim every at, posting in old @postings {
+    kind = posting.entry.kind()
+    if (old self).reversible(kind, kept) <= units_of(wanted, kind) {
+      @standing[at] == (old @standing)[at]
+    }
   }
 
   var lacking = units_by_kind(wanted)
-  @reverse_excess(edit lacking, as_of)
+  @reverse_excess(edit lacking, kept, as_of)
   @post_lacking(wanted, edit lacking, as_of)
 }
 
-// A journal that's up to date leaves each account with the units that the wanted entries would.
-pub proof fn moves_what_is_wanted(journal: Journal, wanted: [Entry], account: Account, sku: Str) {
-  require journal.is_up_to(wanted)
+// A journal that's up to date leaves each account with the units that the wanted entries and the
+// kept postings would.
+pub proof fn moves_what_is_wanted(
+  journal: Journal,
+  wanted: [Entry],
+  kept: [Size],
+  account: Account,
+  sku: Str,
+) {
+  require journal.has_positions(kept), journal.is_up_to(wanted, kept)
   claim journal.postings.sum(posting => posted(posting.entry, account, sku))
     == wanted.sum(entry => posted(entry, account, sku))
+      + kept.sum(at => journal.moved_at(at, account, sku))
 
   prove every entry in wanted {
     posted(entry, account, sku) == per_unit(entry.kind(), account, sku) * entry.quantity
@@ -302,10 +278,13 @@ pub proof fn moves_what_is_wanted(journal: Journal, wanted: [Entry], account: Ac
     books.posted_by_kind(entry, account, sku)
   }
 
+  spec held = kept.map(at => (journal.postings[at].entry.kind(), Int(journal.standing[at])))
+  prove held.sum(((kind, units)) => per_unit(kind, account, sku) * units)
+    == kept.sum(at => journal.moved_at(at, account, sku))
   weighed_sums_agree(
     range_list(0, journal.postings.size)
       .map(at => (journal.postings[at].entry.kind(), Int(journal.standing[at]))),
-    wanted.map(entry => (entry.kind(), Int(entry.quantity))),
+    wanted.map(entry => (entry.kind(), Int(entry.quantity))) + held,
     kind => per_unit(kind, account, sku),
   )
 }
@@ -342,43 +321,74 @@ fn draw(edit tally: Tally, kind: Kind, limit: Quantity) -> Quantity {
 }
 
 // The oldest postings keep the units that are still wanted, so it's the newest that are reversed.
-fn Journal.reverse_excess(edit self, edit lacking: Tally, as_of: Stamp) {
+fn Journal.reverse_excess(edit self, edit lacking: Tally, kept: [Size], as_of: Stamp) {
+  proved require @has_positions(kept)
   claim if succeeds {
     every kind: Kind {
-      kept = min((old self).standing_of(kind, old @postings.size), tallied(old lacking, kind))
-      @standing_of(kind, @postings.size) == kept
-        and tallied(lacking, kind) == tallied(old lacking, kind) - kept
+      drawn = min((old self).reversible(kind, kept), tallied(old lacking, kind))
+      @standing_of(kind, @postings.size) == drawn + (old self).standing_among(kind, kept)
+        and tallied(lacking, kind) == tallied(old lacking, kind) - drawn
     }
   }
 
   spec has_no_excess = every kind: Kind {
-    (old self).standing_of(kind, old @postings.size) <= tallied(old lacking, kind)
+    (old self).reversible(kind, kept) <= tallied(old lacking, kind)
   }
 
   claim if has_no_excess { succeeds and @postings == old @postings }
   claim @postings.first_items(old @postings.size) == old @postings
+  claim every at in kept { @standing[at] == (old @standing)[at] }
   claim every at, posting in old @postings {
     kind = posting.entry.kind()
-    if (old self).standing_of(kind, old @postings.size) <= tallied(old lacking, kind) {
+    if (old self).reversible(kind, kept) <= tallied(old lacking, kind) {
       @standing[at] == (old @standing)[at]
     }
   }
 
   count = @postings.size
+  var passed = 0
   for at in 0..count {
     invariant @postings.first_items(count) == old @postings
     invariant every later in at..count { @standing[later] == (old @standing)[later] }
+    invariant 0 <= passed <= kept.size
+    invariant every index, position in kept { (index < passed) == (position < at) }
+    invariant every position in kept { @standing[position] == (old @standing)[position] }
     invariant every kind: Kind {
-      kept = min((old self).standing_of(kind, at), tallied(old lacking, kind))
-      @standing_of(kind, @postings.size)
-          == kept + (old self).standing_of(kind, count) - (old self).standing_of(kind, at)
-        and tallied(lacking, kind) == tallied(old lacking, kind) - kept
+      seen = (old self).standing_of(kind, at) - (old self).standing_among(kind, kept[..passed])
+      drawn = min(seen, tallied(old lacking, kind))
+      @standing_of(kind, @postings.size) == drawn + (old self).standing_of(kind, count) - seen
+        and tallied(lacking, kind) == tallied(old lacking, kind) - drawn
     }
 
     invariant if has_no_excess { @postings.size == count }
 
+    if kept.get(passed) == at {
+      passed += 1
+      continue
+    }
+
+    proof rest_adds_units(old self, kept, @postings[at].entry.kind(), at + 1, passed)
     excess = @standing[at] - draw(edit lacking, @postings[at].entry.kind(), @standing[at])
     if excess > 0 { @reverse(@next_number(), at, excess, as_of) }
+  }
+}
+
+// The first `count` postings, of which `passed` are kept, have no more to reverse than all do.
+proof fn rest_adds_units(journal: Journal, kept: [Size], kind: Kind, count: Int, passed: Int) {
+  require journal.has_positions(kept), 0 <= count <= journal.postings.size, 0 <= passed <= kept.size
+  require every index, position in kept { (index < passed) == (position < count) }
+  claim journal.standing_of(kind, count) - journal.standing_among(kind, kept[..passed])
+    <= journal.reversible(kind, kept)
+  decreases journal.postings.size - count
+
+  if count < journal.postings.size {
+    rest_adds_units(
+      journal,
+      kept,
+      kind,
+      count + 1,
+      passed + if kept.get(passed) == count { 1 } else { 0 },
+    )
   }
 }
 

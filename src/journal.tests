@@ -14,7 +14,7 @@ fn write_off(sku: Str, quantity: Quantity, unit_cost: Pesos) -> Entry {
 // Returns what was added.
 fn Journal.morning(edit self, wanted: [Entry]) -> List<Text> {
   before = @postings.size
-  @bring_up_to(wanted, today())
+  @bring_up_to(wanted, [], today())
   @postings[before..].map(posting => {
     (entry, m) = (posting.entry, posting.entry.movements[0])
     reverses = posting.reverses.map(at => ", reversing {@postings[at].number}") else ""

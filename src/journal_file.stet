@@ -101,19 +101,9 @@ pub fn JournalFile.update(edit self, routes: [Frozen<Route>], ledger: Ledger, as
 
   @left_standing = @find_left_standing(routes, ledger.lines)
   @check_receipts(ledger)
-  wanted = entries.of(ledger) + @journal.standing_entries(@left_standing)
-  prove every at in @left_standing { @journal.is_all_wanted(at, wanted) } by {
-    alike_are_outside(@journal, at, routes, ledger.lines)
-    journal.chosen_are_wanted(
-      @journal,
-      other => is_outside(@journal, other, routes, ledger.lines),
-      @left_standing,
-      at,
-    )
-  }
-
+  wanted = entries.of(ledger)
   first_new = @journal.postings.size
-  @journal.bring_up_to(wanted, as_of) catch _ {
+  @journal.bring_up_to(wanted, @left_standing, as_of) catch _ {
     fail @mistake(@lines[@lines.size - 1], "there aren't enough entry numbers after this one")
   }
 
@@ -122,9 +112,10 @@ pub fn JournalFile.update(edit self, routes: [Frozen<Route>], ledger: Ledger, as
     every sku: Text {
       @journal.postings.sum(posting => posted(posting.entry, account, sku))
         == wanted.sum(entry => posted(entry, account, sku))
+          + @left_standing.sum(at => (old @journal).moved_at(at, account, sku))
     }
   } by {
-    journal.moves_what_is_wanted(@journal, wanted, account, sku)
+    journal.moves_what_is_wanted(@journal, wanted, @left_standing, account, sku)
   }
 }
 
@@ -154,21 +145,7 @@ spec fn is_outside(journal: Journal, at: Int, routes: [Frozen<Route>], dispatche
   posting = journal.postings.get(at) else return false
   journal.standing[at] > 0
     and not is_on(posting.entry, routes)
-    and not is_dispatched(posting.entry, dispatched)
-}
-
-proof fn alike_are_outside(
-  journal: Journal,
-  at: Size,
-  routes: [Frozen<Route>],
-  dispatched: [Line],
-) {
-  require is_outside(journal, at, routes, dispatched)
-  claim every other, posting in journal.postings {
-    if posting.entry.kind() == journal.postings[at].entry.kind() and journal.standing[other] > 0 {
-      is_outside(journal, other, routes, dispatched)
-    }
-  }
+    and (not is_dispatched(posting.entry, dispatched) or predates_its_rows(posting, dispatched))
 }
 
 spec fn is_on(entry: Entry, routes: [Frozen<Route>]) -> Bool {
@@ -182,50 +159,72 @@ spec fn is_dispatched(entry: Entry, dispatched: [Line]) -> Bool {
   }
 }
 
+// Any such row was dispatched after the entry was posted, so it's other goods.
 spec fn predates_its_rows(posting: Posting, dispatched: [Line]) -> Bool {
   short = posting.entry.movements.first() else return false
   posting.as_of is some(made) and every line in dispatched {
-    if short.from.transfer == line.transfer { line.dispatched_at > made.moment }
+    if short.from.transfer == line.transfer and short.sku == line.product.sku {
+      line.dispatched_at > made.moment
+    }
   }
 }
 
 // The positions of the standing entries whose route and dispatch have both left the export.
 // If only the dispatch has, it fails, since an incomplete export would reverse true losses. If only
-// the route has, the transfer was moved, and leaving its entries would post them twice.
+// the route has, the transfer was moved, and leaving its entries would post them twice. But a row
+// that's later than the entry is a new transfer, with an old number.
 fn JournalFile.find_left_standing(self, routes: [Frozen<Route>], dispatched: [Line]) -> List<Size> {
   claim succeeds == has_dispatches(@journal, routes, dispatched)
   claim if succeeds { are_all_outside(result, @journal, routes, dispatched) }
+  claim if succeeds { @journal.has_positions(result) }
 
   exported = Set.of(routes.map(route => route.id))
-  var sent = Set<(Id?, Id)>()
-  for line in dispatched {
-    invariant every (transfer, sku) in sent {
-      any known in dispatched { transfer == known.transfer and sku == known.product.sku }
-    }
-
-    sent.add((line.transfer, line.product.sku))
-  }
-
+  sent = dispatch_times(dispatched)
   var left = List<Size>()
   for at, posting in @journal.postings {
     invariant left.map(done => Int(done))
       == range_list(0, at).filter(done => is_outside(@journal, done, routes, dispatched))
 
-    short = posting.entry.movements[0]
-    prove sent.has((short.from.transfer, short.sku)) == is_dispatched(posting.entry, dispatched)
-    if @journal.standing[at] == 0 or sent.has((short.from.transfer, short.sku)) { continue }
-    if exported.has(posting.entry.route) {
+    if @journal.standing[at] == 0 { continue }
+    goods = posting.entry.goods()
+    prove sent.has(goods) == is_dispatched(posting.entry, dispatched)
+    if not exported.has(posting.entry.route) {
+      if sent.get(goods) is not some(sent_at) or posting.is_before(sent_at) { left.push(at) }
+    } else if not sent.has(goods) {
       fail @mistake(
         @lines[at],
         "entry {posting.number} still stands, but its transfer has no dispatched row for "
-          + "{short.sku} up to --as-of (keep a cancelled dispatch with a quantity of 0)",
+          + "{goods.1} up to --as-of (keep a cancelled dispatch with a quantity of 0)",
       )
     }
-
-    left.push(at)
   }
 
   left
+}
+
+fn dispatch_times(dispatched: [Line]) -> Map<Goods, Moment> {
+  claim are_first_dispatches(result, dispatched)
+
+  var times = Map<Goods, Moment>()
+  for index, line in dispatched {
+    invariant are_first_dispatches(times, dispatched[..index])
+
+    edit first = times.get_or_insert((line.transfer, line.product.sku), line.dispatched_at)
+    first = min(first, line.dispatched_at)
+  }
+
+  times
+}
+
+spec fn are_first_dispatches(times: Map<Goods, Moment>, dispatched: [Line]) -> Bool {
+  (every line in dispatched {
+    times.get((line.transfer, line.product.sku)) is some(first) and first <= line.dispatched_at
+  })
+    and every (transfer, sku), first in times {
+      any line in dispatched {
+        transfer == line.transfer and sku == line.product.sku and first == line.dispatched_at
+      }
+    }
 }
 
 spec fn uses_no_unit_twice(positions: [Size], journal: Journal, ledger: Ledger) -> Bool {
