@@ -173,12 +173,17 @@ A removed receipt, or a transfer that's moved to another route, is no mistake, a
 So a route's receipts have to stay as long as it does, or its goods are written off.
 
 ### Trimming the export
-Once a route is settled, with nothing in transit and its entries posted, it can leave the export. Keep the
-whole journal, and take these out together:
+A route can leave the export once it's settled, with nothing in transit and its entries posted, and the two rules
+below allow it. Keep the whole journal, and take these out together:
 1. The route's stops, from routes.csv.
 2. Its rows in dispatches.csv.
 3. Its goods' rows in receipts.csv. Those are the ones that name its transfers, and the ones that its
    corrections name.
+
+**A route stays while any goods are in transit that were dispatched no later than one grace period after the last
+receipt that would leave with it.** That goes for goods on any route, since their load may have been booked to its
+transfers, and no correction shows that until they're overdue. The program can't check this, as it never sees the
+rows that were taken out. Even then, a longer chain of mistakes can still need a route that has left.
 
 **Routes that share a receipt's row leave together and come back together.** They share it if it names one's
 transfer and the other has a correction from it, or if both have corrections from it.

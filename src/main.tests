@@ -1183,3 +1183,22 @@ test "of several alike entries, just those from before the new row are left stan
     expect to_post(morning(26, "day25/journal.csv")) == nothing
   })
 }
+
+// When a settled route may leave.
+
+test "a load that's booked to a settled route is only found if that route stays" with scenarios {
+  with_tool(() => {
+    write_trips([r1, r2], ["G0,GDL,T1,TV,10,{march(3, 6)}", booked_to_t1(10)])
+    write_file("posted.csv", journal_of([]))
+    expect to_post(morning(5)) == nothing
+    expect read_file("day5/losses.csv")?.ends_with("R1,10,10,0,0,0,0.00\nR2,10,0,0,10,0,0.00\n")
+      == true
+
+    // R1 stays while T2 is in transit, as README.md says.
+    expect to_post(morning(6, "day5/journal.csv")) == "1 10 64,990.00; 0 0 0.00; 0 0 0.00; 0 0 0.00"
+
+    // Had it left sooner, nothing could have shown that T2's load was entered.
+    write_trips([r2], [])
+    expect to_post(morning(7, "day5/journal.csv")) == "0 0 0.00; 1 10 64,990.00; 0 0 0.00; 0 0 0.00"
+  })
+}
