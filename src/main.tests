@@ -1202,3 +1202,15 @@ test "a load that's booked to a settled route is only found if that route stays"
     expect to_post(morning(7, "day5/journal.csv")) == "0 0 0.00; 1 10 64,990.00; 0 0 0.00; 0 0 0.00"
   })
 }
+
+// Long grace periods.
+
+test "after more than a week, a receipt is still for the truck that came last" with scenarios {
+  with_tool(() => {
+    first = each("R1", "R3")
+    write_trips([Trip { ..r1, route: first }, r2], ["G1,GDL,,TV,10,{march(12, 5)}"])
+    expect totals("in --as-of {march(31, 0)} --grace 240h --out reports")
+      == "20 10 0 0 10 64,990.00"
+    expect rows_of("losses").has("{first},10,0,0,0,10,64990.00")
+  })
+}
