@@ -1,3 +1,4 @@
+import ./freight { Route }
 import ./ledger { Outcome }
 import ./samples { as_of, hour, line, product, receipt, route }
 
@@ -194,4 +195,41 @@ test "a move and a refill each prefer just the right amount, and then the shorte
   ]
   expect explanations(reconcile(copy sent, copy receipts, as_of(99)))
     == ["T1 wrong_transfer 6 B-12", "T2 wrong_transfer 6 B-22"]
+}
+
+// Preferences, with any grace period of up to 90 days.
+
+type Seconds = Int where 1 <= it <= 90 * 24 * 60 * 60
+
+// Some red for B, on a truck of its own that's at both B and C this long before hour 3,000.
+fn delivery_before(number: Int, quantity: u32, wait: Duration) -> Line {
+  var truck = copy route("R{number}", [("A", 0, 0), ("B", 1, none), ("C", 1, none)]).stops
+  for edit stop in truck[1..] { stop.arrived_at = hour(3_000) - wait }
+  line("T{number}", Frozen.of(Route { id: "R{number}", stops: truck }), 0, 1, "red", quantity)
+}
+
+// The transfers that get any of a surplus of ten at hour 3,000, after each kind of mistake.
+fn takers(sent: [Line], grace: Seconds) -> List<Text> {
+  (site, sku) = each(("B", "red"), ("C", "red"), ("B", "blue"))
+  timing = Timing { ..as_of(9_000), grace: grace * 1s }
+  ledger = reconcile(copy sent, [unnumbered(site, sku, 10, 3_000)], timing)
+  ledger.matches.map(m => ledger.lines[m.line].transfer)
+}
+
+test "the truck that came last is preferred, whatever the waits and the names" (
+  times: [Seconds; 3],
+) {
+  [shorter, longer, grace] = times.sorted() else panic("there are three")
+  (early, late) = each((1, 2), (2, 1))
+  sent = [
+    delivery_before(early, 10, each(shorter, longer) * 1s),
+    delivery_before(late, 10, (shorter - 1) * 1s),
+  ]
+  expect takers(sent, grace) == ["T{late}"]
+}
+
+test "but no wait outweighs just the right amount" (grace: Seconds) {
+  (early, late) = each((1, 2), (2, 1))
+  sent = [delivery_before(early, 10, grace * 1s), delivery_before(late, 11, 0s)]
+  expect takers(sent, grace) == ["T{early}"]
 }
