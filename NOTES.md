@@ -59,9 +59,10 @@ among what goes unnoticed. Refusing the first would also refuse some honest late
 - A surplus that's waiting for a shortage to become overdue is listed as unexplained meanwhile.
 - Among the ways that rules 6 and 10 leave, the preference is for a wrong transfer, then a wrong stop,
   then a variant. After that it's for a receipt that names the short transfer, then for a surplus
-  of just the shortage's amount, and then for the truck that came last before the receipt. Where
-  several matches affect each other, these are weighed together, so two wrong stops that name their
-  transfers can beat a wrong transfer and a wrong stop. The order of the input's rows never matters.
+  of just the shortage's amount, and then for the truck that came last before the receipt, however
+  long the wait. Where several matches affect each other, these are weighed together, so two wrong
+  stops that name their transfers can beat a wrong transfer and a wrong stop. The order of the input's
+  rows never matters.
 - A move and its refill are each weighed as a wrong transfer. Either is of just the right amount if its
   shortage or its surplus equals all that the agreeing receipt gave its own transfer.
 - If a route visits a site twice, a dispatch is unloaded at the first visit that the truck hadn't

@@ -31,7 +31,7 @@ and MTY has two too many, but that truck never went to MTY, so they're a loss.
 | `--as-of TIME` | The time up to which the files are complete. It's required, and can't be in the future. Later dispatches and receipts are left out, with a warning. |
 | `--posted FILE` | The journal of all that's been posted, so that only changes are entered. See "Posting every morning". |
 | `--out FOLDER` | Where to write the reports. It has to be new or empty, in a folder that exists, and can't be `.` or a link. Without it, only the summary is printed. |
-| `--grace 48h` | How long a site has to enter a receipt. |
+| `--grace 48h` | How long a site has to enter a receipt, up to 90 days (`2160h`). |
 | `--early 1h` | How long before the truck's logged arrival an ordinary receipt may be entered, since clocks differ. With no log, it's counted from the planned time, but only while that's after `--as-of`. It never applies to a surplus. |
 
 It exits with 0 even if there are losses, with 1 for a mistake in a file (it names the line), with 2

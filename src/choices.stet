@@ -5,8 +5,9 @@ import ./freight { Quantity }
 // refills the gap.
 pub data Amounts { shortages: [Quantity], donors: [Quantity], surpluses: [Quantity] }
 
-// A surplus that may explain a shortage. `doubt` is the cost of each unit.
-pub data Pairing { shortage: Size, surplus: Size, doubt: u32 }
+// A surplus that may explain a shortage. `doubt` is the cost of each unit, and `fraction` is what
+// was rounded off it.
+pub data Pairing { shortage: Size, surplus: Size, doubt: u32, fraction: u32 = 0 }
 
 pub data Pairings {
   direct: List<Pairing> = [],

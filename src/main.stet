@@ -13,7 +13,7 @@ import ./losses
 import ./matching
 import ./reports { Report }
 import ./summary
-import ./timing { Allowance, Timing }
+import ./timing { Allowance, Grace, Timing }
 
 // Reconciles transfers between warehouses, and reports each route's true losses.
 data Options {
@@ -21,7 +21,7 @@ data Options {
   as_of: Stamp,  // the time up to which the files are complete, as in 2025-03-07T18:00:00-06:00
   posted: cli.File?,  // the journal of all that's been posted, so that only changes are entered
   out: cli.File?,  // write the entries and reports to this new folder
-  grace: Allowance = 48h,  // how long a site has to enter a receipt
+  grace: Grace = 48h,  // how long a site has to enter a receipt
   early: Allowance = 1h,  // how long before the truck's arrival an ordinary receipt may be entered
 }
 

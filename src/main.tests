@@ -1214,3 +1214,13 @@ test "after more than a week, a receipt is still for the truck that came last" w
     expect rows_of("losses").has("{first},10,0,0,0,10,64990.00")
   })
 }
+
+test "--grace can be 90 days, and no more" with scenarios {
+  with_tool(() => {
+    expect run_command("{friday} --grace 2160h").exit_code == 0
+    expect run_command("{friday} --grace 129601m") == CommandResult {
+      exit_code: 2,
+      stderr: "transfers: --grace: can't be over 90 days (see --help)\n",
+    }
+  })
+}

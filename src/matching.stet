@@ -8,7 +8,7 @@ import ./freight { Line, Quantity, Receipt, agree_on_families, has_no_repeats }
 import ./ledger { Ledger, Match, found, used }
 import ./search { ReceiptIndex, is_in_order, is_searchable, may_be_misbooked, may_explain }
 import ./sharing
-import ./timing { Timing }
+import ./timing { Grace, Timing }
 
 // The lines and receipts are sorted here, so that the order of the input's rows never decides a
 // tie.
@@ -288,11 +288,8 @@ fn direct_pairings(ledger: Ledger, surpluses: ReceiptIndex) -> List<Pairing> {
       receipt = ledger.receipts[surplus]
       basis = evidence.basis(line, receipt, ledger.timing) else continue
       is_same_amount = ledger.shortages[shortage] == ledger.surpluses[surplus]
-      pairings.push(Pairing {
-        shortage,
-        surplus,
-        doubt: doubt(line, receipt, basis, is_same_amount),
-      })
+      (doubt, fraction) = weigh(line, receipt, basis, is_same_amount, ledger.timing.grace)
+      pairings.push(Pairing { shortage, surplus, doubt, fraction })
     }
   }
 
@@ -409,13 +406,12 @@ fn wrong_transfers(
   }
 
   sent = ledger.lines[line]
-  index.at_destination(sent, ledger)
-    .filter(r => ledger.is_wrong_transfer(line, r))
-    .map(r => Pairing {
-      shortage: want.shortage,
-      surplus: r,
-      doubt: doubt(sent, ledger.receipts[r], :wrong_transfer, want.units == amounts[r]),
-    })
+  index.at_destination(sent, ledger).filter(r => ledger.is_wrong_transfer(line, r)).map(r => {
+    is_same_amount = want.units == amounts[r]
+    (doubt, fraction) =
+      weigh(sent, ledger.receipts[r], :wrong_transfer, is_same_amount, ledger.timing.grace)
+    Pairing { shortage: want.shortage, surplus: r, doubt, fraction }
+  })
 }
 
 // The right product at the right site comes first. Otherwise two sites that both mistyped their
@@ -427,13 +423,22 @@ table rank(basis: Basis) -> u32 {
   :wrong_variant  => 3
 }
 
-// Each consideration outweighs all of those after it, so a wait of over a week counts as a week.
-fn doubt(line: Line, receipt: Receipt, basis: Basis, is_same_amount: Bool) -> u32 {
-  week_in_minutes: u32 = 7 * 24 * 60
+// The doubt, in minutes of waiting, and the microseconds that are left over.
+//
+// Each consideration outweighs all of those after it, so a wait has to have a limit. That's at
+// least the grace period, after which a receipt can only be for the one truck that it names.
+fn weigh(
+  line: Line,
+  receipt: Receipt,
+  basis: Basis,
+  is_same_amount: Bool,
+  grace: Grace,
+) -> (u32, u32) {
+  longest = max(grace, 168h)
   visit = evidence.last_visit(line, receipt) else panic("the truck was at a surplus's site")
-  wait = u32(min(receipt.received_at - visit, 168h) / 1m)
+  wait = min(receipt.received_at - visit, longest)
   steps = 4 * rank(basis)
     + (if receipt.transfer == line.transfer { 0 } else { 2 })
     + (if is_same_amount { 0 } else { 1 })
-  steps * (week_in_minutes + 1) + wait
+  (u32(steps * (longest / 1m + 1) + wait / 1m), u32((wait % 1m).micros()))
 }

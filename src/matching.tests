@@ -228,6 +228,12 @@ test "the truck that came last is preferred, whatever the waits and the names" (
   expect takers(sent, grace) == ["T{late}"]
 }
 
+test "that holds for trucks that came within a minute of each other" {
+  (early, late) = each((1, 2), (2, 1))
+  sent = [delivery_before(early, 10, each(1us, 1s, 59s)), delivery_before(late, 10, 0s)]
+  expect takers(sent, 60) == ["T{late}"]
+}
+
 test "but no wait outweighs just the right amount" (grace: Seconds) {
   (early, late) = each((1, 2), (2, 1))
   sent = [delivery_before(early, 10, grace * 1s), delivery_before(late, 11, 0s)]

@@ -22,6 +22,24 @@ test "a surplus goes to the likeliest shortage first" {
   expect direct_units([4, 4], [5], [pair(0, 0, 9), pair(1, 0, 1)]) == [1, 4]
 }
 
+test "a fraction decides between equal doubts, and never outweighs a whole one" {
+  rivals = [
+    pair(0, 0, 8),
+    Pairing { ..pair(1, 0, 7), fraction: 30 },
+    Pairing { ..pair(2, 0, 7), fraction: 20 },
+    Pairing { ..pair(3, 0, 7), fraction: 10 },
+  ]
+  pairings = each(
+    Pairings { direct: copy rivals },
+    Pairings { moves: copy rivals, refills: [pair(0, 0, 0)] },
+    Pairings { moves: List.filled_by(4, at => pair(at, at, 0)), refills: copy rivals },
+  )
+
+  units = each(1..4)
+  shares = share(Amounts { shortages: [1; 4], donors: [4; 4], surpluses: [units] }, pairings)
+  expect shares.map(s => Int(s.shortage)).sorted() == [0, 1, 2, 3].last_items(units)
+}
+
 test "the largest quantities can be shared" {
   most = 4_294_967_295
   expect direct_units([most, most], [most, most], [pair(0, 0, 1), pair(0, 1, 2), pair(1, 0, 3)])

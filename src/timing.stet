@@ -2,10 +2,11 @@
 import ./freight { Line, Stop }
 
 pub type Allowance = Duration where it >= 0s, "can't be negative"
+pub type Grace = Allowance where it <= 90 * 24h, "can't be over 90 days"
 
 pub data Timing {
   as_of: Moment,
-  grace: Allowance,  // How long a site has to enter a receipt.
+  grace: Grace,      // How long a site has to enter a receipt.
   early: Allowance,  // How far a site's clock may run behind the truck's.
 }
 
