@@ -1,4 +1,5 @@
 // These tests run the real main on a simulated machine, on the files in example/.
+import file_details
 import time
 import server/scenarios {
   CommandResult, check_all_or_nothing, check_concurrent, move_clock, read_file, run_command,
@@ -1222,5 +1223,35 @@ test "--grace can be 90 days, and no more" with scenarios {
       exit_code: 2,
       stderr: "transfers: --grace: can't be over 90 days (see --help)\n",
     }
+  })
+}
+
+// Folders that are there already.
+
+fn set_up_folder(path: Path, mode: Int, group: Int) {
+  io.make_folders(path)
+  file_details.chown(path, none, group)
+  file_details.chmod(path, mode)
+}
+
+fn mode_and_group(path: Path) -> (Int, Int) {
+  details = file_details.metadata(path, false) else panic("it's there")
+  (details.mode, details.group)
+}
+
+test "the accountants' empty folder is refused, and a new one inside it is theirs" with scenarios {
+  with_tool(() => {
+    set_up_folder("reports", 0o2770, 1234)
+    result = run_command("{friday} --out reports")
+    expect mode_and_group("reports") == (0o2770, 1234) and io.list_names("reports").is_empty()
+    expect result == CommandResult {
+      exit_code: 3,
+      stderr: "transfers: can't write the reports: reports: it already exists (if it's a folder, "
+        + "name a new one inside it)\n",
+    }
+
+    expect run_command("{friday} --out reports/friday").exit_code == 0
+    expect mode_and_group("reports") == (0o2770, 1234)
+    expect mode_and_group("reports/friday/entries.csv").1 == 1234
   })
 }
