@@ -1255,3 +1255,18 @@ test "the accountants' empty folder is refused, and a new one inside it is their
     expect mode_and_group("reports/friday/entries.csv").1 == 1234
   })
 }
+
+type Mode = Int where 0 <= it <= 0o7777
+
+test "no run changes who may use a folder that was there" (mode: Mode, group: u16) with scenarios {
+  out = each("shared", "shared/", "shared/.", "link", "link/", "shared/new", "link/new")
+  with_tool(() => {
+    set_up_folder("shared", mode, group)
+    file_details.make_symlink("shared", "link")
+    inode = io.stat("shared")?.inode
+    _ = run_command("{friday} --out {out}")
+
+    // A copy of the folder would lose its access list, so it has to be the same one.
+    expect mode_and_group("shared") == (mode, group) and io.stat("shared")?.inode == inode
+  })
+}
