@@ -37,6 +37,7 @@ among what goes unnoticed. Refusing the first would also refuse some honest late
     and that names a transfer outside the export. That is, no run both reverses it and posts a
     correction for its transfer and product from such a receipt.
 17. Goods dispatched after an entry's `as_of` never undo it once its route has left.
+18. A run never changes who may use an existing folder.
 
 ## Other rules
 - Two mistakes at once aren't matched, such as goods left at the wrong stop and also booked as another

@@ -30,7 +30,7 @@ and MTY has two too many, but that truck never went to MTY, so they're a loss.
 |-|-|
 | `--as-of TIME` | The time up to which the files are complete. It's required, and can't be in the future. Later dispatches and receipts are left out, with a warning. |
 | `--posted FILE` | The journal of all that's been posted, so that only changes are entered. See "Posting every morning". |
-| `--out FOLDER` | Where to write the reports. It has to be new or empty, in a folder that exists, and can't be `.` or a link. Without it, only the summary is printed. |
+| `--out FOLDER` | Where to write the reports. It has to be new, in a folder that exists. An existing folder is refused and left untouched, even if it's empty, so name a new one inside it. Without it, only the summary is printed. |
 | `--grace 48h` | How long a site has to enter a receipt, up to 90 days (`2160h`). |
 | `--early 1h` | How long before the truck's logged arrival an ordinary receipt may be entered, since clocks differ. With no log, it's counted from the planned time, but only while that's after `--as-of`. It never applies to a surplus. |
 
@@ -291,6 +291,7 @@ Only tested:
 - Which explanation is preferred, among those that explain and give up as many units, and that the order
   of the rows doesn't matter.
 - That the reports appear whole or not at all, through kills, power cuts and two runs at once.
+- That a folder that's there already keeps its group and permissions (18).
 
 The whole command is also compared with a slow model on generated networks. They have repeated sites,
 stops that are unlogged or out of turn, mixed-up transfer numbers, rows after `--as-of`, and varied

@@ -74,14 +74,17 @@ fn read_journal(path: Path, name: Str, as_of: Moment) -> JournalFile {
 }
 
 // The folder appears whole or not at all. It never replaces files, which may be entries that have
-// already been posted, or the input.
+// already been posted, or the input. Nor does it replace an empty folder, which would lose its
+// group.
 fn save_reports(folder: Path, files: [Report]) {
-  options = system.TreeOptions {
-    max_total_bytes: Size.largest(),
-    mode: 0o666,
-    allow_empty_target: true,
+  found = io.stat(folder) catch e { fail Failure.write_failed("can't write the reports: {e}") }
+  if found?.kind == :folder {
+    fail Failure.write_failed(
+      "can't write the reports: {folder}: it already exists (name a new folder inside it)"
+    )
   }
 
+  options = system.TreeOptions { max_total_bytes: Size.largest(), mode: 0o666 }
   file_trees.save_tree_with(folder, options, (edit tree) => {
     for file in files { tree.add_file(file.name, fill: add => add(file.contents)) }
   }) catch e {

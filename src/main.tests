@@ -157,7 +157,8 @@ test "the reports never replace other files" with scenarios {
   with_tool(() => {
     expect run_command("{friday} --out in") == CommandResult {
       exit_code: 3,
-      stderr: "transfers: can't write the reports: in: it already exists\n",
+      stderr: "transfers: can't write the reports: in: it already exists (name a new folder "
+        + "inside it)\n",
     }
 
     expect read_file("in/routes.csv") == routes.utf8() and read_file("in/entries.csv") is none
@@ -1239,20 +1240,19 @@ fn mode_and_group(path: Path) -> (Int, Int) {
   (details.mode, details.group)
 }
 
-test "the accountants' empty folder is refused, and a new one inside it is theirs" with scenarios {
+test "the accountants' empty folder is refused, but not a new one inside it" with scenarios {
   with_tool(() => {
     set_up_folder("reports", 0o2770, 1234)
     result = run_command("{friday} --out reports")
     expect mode_and_group("reports") == (0o2770, 1234) and io.list_names("reports").is_empty()
     expect result == CommandResult {
       exit_code: 3,
-      stderr: "transfers: can't write the reports: reports: it already exists (if it's a folder, "
-        + "name a new one inside it)\n",
+      stderr: "transfers: can't write the reports: reports: it already exists (name a new folder "
+        + "inside it)\n",
     }
 
     expect run_command("{friday} --out reports/friday").exit_code == 0
     expect mode_and_group("reports") == (0o2770, 1234)
-    expect mode_and_group("reports/friday/entries.csv").1 == 1234
   })
 }
 

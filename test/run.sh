@@ -29,6 +29,17 @@ expect_exit 3 "$PROGRAM" "$here/../example" --as-of $friday --grace 1h --out rep
 expect_text err 'it already exists'
 diff -r "$here/expected/reports" reports
 
+# A group's folder stays theirs, and so are the reports in a new one inside it.
+mkdir accounts
+chgrp 1234 accounts 2> /dev/null || chgrp "$(id -G | awk '{ print $NF }')" accounts
+chmod 2770 accounts
+group=$(stat -c %g accounts)
+expect_exit 3 "$PROGRAM" "$here/../example" --as-of $friday --out accounts
+expect_text err 'name a new folder inside it'
+expect_exit 0 "$PROGRAM" "$here/../example" --as-of $friday --out accounts/friday
+[ "$(stat -c '%a %g' accounts)" = "2770 $group" ]
+[ "$(stat -c %g accounts/friday/entries.csv)" = "$group" ]
+
 expect_exit 2 "$PROGRAM" missing --as-of $friday
 expect_text err 'no such file or folder'
 
