@@ -2,7 +2,7 @@
 import ./freight { Line, Stop }
 
 pub type Allowance = Duration where it >= 0s, "can't be negative"
-pub type Grace = Allowance where it <= 90 * 24h, "can't be over 90 days"
+pub type Grace = Duration where 0s <= it <= 2160h, "can't be over 90 days"
 
 pub data Timing {
   as_of: Moment,
