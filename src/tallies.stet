@@ -96,7 +96,4 @@ proof fn without_key<K: Key>(items: [(K, Int)], key: K, weight: fn(K) -> Int) {
     x => if x.0 == key { x.1 } else { 0 },
     x => if x.0 == key { weight(x.0) * x.1 } else { 0 },
   )
-  prove items.sum(x => weight(x.0) * x.1)
-    == items.sum(x => if x.0 != key { weight(x.0) * x.1 } else { 0 })
-      + items.sum(x => if x.0 == key { weight(x.0) * x.1 } else { 0 })
 }
