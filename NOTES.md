@@ -4,7 +4,7 @@
 **Should rule 16 reach further?** It refuses just the runs that its ticket lists. A departed route's receipt
 that stays behind can still undo a loss at one remove, by refilling or displacing another receipt, which then
 explains that loss. It can also do so directly, once its transfer's number is used again. README.md lists these
-among what goes unnoticed. Refusing the first would also refuse some honest late receipts.
+among what goes unnoticed.
 
 ## Rules that must always hold
 1. Every dispatched unit ends up as received, redirected, in transit or missing, exactly once.

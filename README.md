@@ -207,7 +207,7 @@ and every route that shares a row with it.
 - **Otherwise a false surplus goes unnoticed.** It can hide a loss that isn't posted yet. It can undo a posted one
   if it was entered after the write-off, if its transfer's number has been used again, or if it refills or displaces
   another receipt, which then explains the loss.
-- **So does a shared row that's left out.** The route that's still in the export has its correction reversed, and
+- **A shared row that's left out goes unnoticed too.** The route that's still in the export lacks those units, so
   goods that it delivered are written off.
 - **A transfer's number can be used again once its route has left,** for goods that are dispatched after its
   entries' `as_of`. Those entries are left standing. A row with the same transfer and product that's dispatched at
