@@ -1,64 +1,54 @@
 # Notes
 
 ## Open questions about the spec
-**Should rule 16 reach further?** It refuses just the runs that its ticket lists. A departed route's receipt
-that stays behind can still undo a loss at one remove, by refilling or displacing another receipt, which then
-explains that loss. It can also do so directly, once its transfer's number is used again. README.md lists these
-among what goes unnoticed.
+There are none.
 
 ## Rules that must always hold
 1. Every dispatched unit ends up as received, redirected, in transit or missing, exactly once.
-2. No unit on a receipt is used twice, even if one use is by an entry that's left standing (14).
+2. No unit on a receipt is used twice, even if one use is by an entry that's left standing (12).
 3. A surplus, or a unit that a receipt gives up, explains a shortage only if the truck could have
    carried those goods there in time. The same goes for a refill.
 4. Goods that aren't yet due are never written off.
-5. A receipt that agrees with its dispatch is matched first. It only gives up units to another
-   transfer's shortage if a true surplus refills its own, unit for unit, and the refill and the move
-   both meet the rule for a wrong transfer.
+5. An agreeing receipt is matched first, and its transfer never ends up with fewer units received than
+   it gave. It gives up units to another transfer's shortage only if a true surplus refills its own, unit
+   for unit, and the refill and the move both meet the rule for a wrong transfer. Among the ways to
+   explain the most units, the fewest are given up, so none is unless that leaves fewer units short.
 6. No shortage is left unexplained if the surpluses could be shared out to explain more, directly or
    as refills.
 7. The correcting entries bring the books to exactly what the reports say. With `--posted`, the
    journal's entries together leave every account with exactly the units that the other reports say,
-   plus those of the entries that are left standing (14).
+   plus those of the entries that are left standing (12).
 8. Goods that their site booked to the right transfer and product, after they were dispatched, are
    never written off because an unlogged truck beat its plan.
-9. A transfer never ends up with fewer units received than its agreeing receipts gave it.
-10. A receipt gives up units only where that leaves fewer units short. Among the ways to explain the
-    most units, the fewest are given up.
-11. The journal never changes the other reports.
-12. No entry is reversed by more than was posted. Once it's wholly reversed, it leaves no centavo in
+9. The journal never changes the other reports, and journal.csv keeps every entry that it was given.
+10. No entry is reversed by more than was posted. Once it's wholly reversed, it leaves no centavo in
     any account.
-13. Running again on the same input with the new journal posts nothing, whatever characters the ids
+11. Running again on the same input with the new journal posts nothing, whatever characters the ids
     have.
-14. Taking a settled route out of the export, with its dispatches and receipts, never undoes a loss that
-    was posted for it. Its entries are left standing, as they were posted.
-15. journal.csv keeps every entry that it was given.
-16. A write-off is never reversed in favor of a receipt that was already entered when it was posted,
+12. Taking a settled route out of the export, with its dispatches and receipts, never undoes a loss that
+    was posted for it. Its entries are left standing as they were posted, and goods that are dispatched
+    after an entry's `as_of` never undo it.
+13. A write-off is never reversed in favor of a receipt that was already entered when it was posted,
     and that names a transfer outside the export. That is, no run both reverses it and posts a
     correction for its transfer and product from such a receipt.
-17. Goods dispatched after an entry's `as_of` never undo it once its route has left.
-18. A run never changes who may use an existing folder.
+14. A run never changes who may use an existing folder.
 
 ## Other rules
 - Two mistakes at once aren't matched, such as goods left at the wrong stop and also booked as another
   variant, or to another truck's transfer. They show as a shortage and an unexplained surplus.
-- The grace period is 48 hours by default, and nothing on a route is written off until that long after
-  its last stop.
 - For a confused variant, the dispatch is right and the receipt wrong, so the correction changes the
   receiving site's stock and not the sender's.
 - A truck that never arrives is a loss, once the grace period has passed since its last planned or
   logged stop. If it's only held up, move its planned times.
 - When several receipts agree with one dispatch, the earliest fill it, and the rest are surplus. Such
   a receipt counts however late it is, but not if it's from before the dispatch.
-- No surplus at a stop with no logged arrival explains anything for that truck.
 - A row after `--as-of` still has to be valid, but changes nothing. A receipt that names a transfer
   whose rows are all later counts as naming an unknown one.
-- An arrival counts as logged even if it's after `--as-of`. One that's more than 24 hours ahead of the
-  clock stops the run, even on a route with no dispatches.
+- An arrival counts as logged even if it's after `--as-of`, and is checked even on a route with no dispatches.
 - Goods are overdue once the grace period has passed since the latest of their dispatch, their stop's
   planned time and its logged arrival. At exactly the deadline, they aren't yet.
 - A surplus that's waiting for a shortage to become overdue is listed as unexplained meanwhile.
-- Among the ways that rules 6 and 10 leave, the preference is for a wrong transfer, then a wrong stop,
+- Among the ways that rules 5 and 6 leave, the preference is for a wrong transfer, then a wrong stop,
   then a variant. After that it's for a receipt that names the short transfer, then for a surplus
   of just the shortage's amount, and then for the truck that came last before the receipt, however
   long the wait. Where several matches affect each other, these are weighed together, so two wrong
@@ -71,8 +61,8 @@ among what goes unnoticed.
   origin on a round trip are redirected. A surplus there before the truck is back explains nothing.
 - An unlogged visit counts as already made if a later stop is logged at or before the dispatch, and the
   route then goes from the origin to that site again, on a run that can take the goods.
-- A receipt that agrees with its dispatch also counts after any other logged visit to its site with the
-  goods on board, or up to `--early` before one. The dispatch's own stop still sets the deadline.
+- A receipt also agrees after any other logged visit to its site with the goods on board, or up to
+  `--early` before one. The dispatch's own stop sets the deadline.
 - Whether a stop came after the loading goes by the log's times. The stops' numbers only decide it if
   the loading isn't logged, or the two times are equal.
 - A surplus's grace period runs from the truck's latest visit before the receipt, by the log's times

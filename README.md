@@ -240,7 +240,7 @@ Proved about the matching:
 - If a dispatch's own stop has no logged arrival, goods that the site booked to the right transfer and
   product, at or after the dispatch, are never counted as missing (8).
 - A dispatched row is filled first by the receipts that agree with it, earliest first, and only what's over is a
-  surplus (5). It never ends up with fewer units received than they gave it (9).
+  surplus (5). It never ends up with fewer units received than they gave it (5).
 - Goods are never counted as missing while their dispatch, or any stop on their route, is still to come or
   within the grace period (4). After that, they're never left in transit.
 - Nothing is reconciled if `--as-of` is in the future, an arrival is more than 24 hours in the future, or a
@@ -254,17 +254,17 @@ Proved about the entries, if the books work as "Output" says:
   missing units and its loss in pesos.
 
 Proved about the journal:
-- The entries that were read stay as they were (15).
+- The entries that were read stay as they were (9).
 - An entry is left standing just when it has units standing, its route has left the export, and no dispatched
   row has its short transfer and product, other than one after its `as_of`. None of its units is then reversed
-  (14, 17).
+  (12).
 - A run is refused if it would reuse the units that such an entry took from a receipt (2). That holds only while
   the receipt's row has the same number, site, transfer and product.
-- No run both reverses a write-off and posts a correction for its transfer and product from a stray receipt (16).
+- No run both reverses a write-off and posts a correction for its transfer and product from a stray receipt (13).
 - No entry is reversed by more than was posted, and no reversal is reversed. A reversal is at its entry's cost,
-  so an entry that's wholly reversed leaves no centavo in any account (12).
+  so an entry that's wholly reversed leaves no centavo in any account (10).
 - Given the entries that should stand, the journal ends up with just their units. If it has them already, nothing
-  is added. That a rerun asks for the same entries, and so posts nothing (13), is only tested.
+  is added. That a rerun asks for the same entries, and so posts nothing (11), is only tested.
 - A journal is refused if it has an `as_of` after `--as-of`, or units standing with no dispatched row on a
   route that's in the export.
 
@@ -273,17 +273,17 @@ program before it wrote anything:
 - Each match is allowed, and takes no more units than are left. A receipt that gives up units is refilled with as
   many from a true surplus, and both steps fit the rule for a wrong transfer (5).
 - No other way to share out the surpluses would explain more units (6), or as many with fewer given up
-  (10). It's proved that this check is enough, and only tested that the sharing passes it.
+  (5). It's proved that this check is enough, and only tested that the sharing passes it.
 
 Only tested:
 - Reading the files: that valid ones are accepted, and that each row up to `--as-of` is kept with its values.
 - That the command hands the right options and results from each step to the next.
 - Reading a journal: that a valid one is accepted, that other bad ones are refused, and that one the program wrote
-  reads back the same, whatever characters the ids have (13).
+  reads back the same, whatever characters the ids have (11).
 - Which entries count as alike, and that no more is posted than the difference. That reversals take from the
   newest entry first, that new entries are at today's cost, and their order and numbers.
-- That with `--posted`, entries.csv has just the new entries and journal.csv has them all (15), and that the
-  other reports don't change (11).
+- That with `--posted`, entries.csv has just the new entries and journal.csv has them all (9), and that the
+  other reports don't change (9).
 - Writing the figures into the reports and the summary, the summary's own sums and counts, and the value
   of the surpluses.
 - That received, redirected and in-transit units are totaled under the right route, and that a
@@ -291,7 +291,7 @@ Only tested:
 - Which explanation is preferred, among those that explain and give up as many units, and that the order
   of the rows doesn't matter.
 - That the reports appear whole or not at all, through kills, power cuts and two runs at once.
-- That a folder that's there already keeps its group and permissions (18).
+- That a folder that's there already keeps its group and permissions (14).
 
 The whole command is also compared with a slow model on generated networks. They have repeated sites,
 stops that are unlogged or out of turn, mixed-up transfer numbers, rows after `--as-of`, and varied
