@@ -94,13 +94,13 @@ spec fn Journal.standing_among(self, kind: Kind, positions: [Size]) -> Int {
   positions.sum(at => standing_at(@postings, @standing, at, kind))
 }
 
-// Just the wanted units stand, apart from the postings that are kept.
-pub spec fn Journal.is_up_to(self, wanted: [Entry], kept: [Size]) -> Bool {
-  every kind: Kind { @reversible(kind, kept) == units_of(wanted, kind) }
+// Just the wanted units stand, apart from the postings that are left standing.
+pub spec fn Journal.is_up_to(self, wanted: [Entry], left_standing: [Size]) -> Bool {
+  every kind: Kind { @reversible(kind, left_standing) == units_of(wanted, kind) }
 }
 
-spec fn Journal.reversible(self, kind: Kind, kept: [Size]) -> Int {
-  @standing_of(kind, @postings.size) - @standing_among(kind, kept)
+spec fn Journal.reversible(self, kind: Kind, left_standing: [Size]) -> Int {
+  @standing_of(kind, @postings.size) - @standing_among(kind, left_standing)
 }
 
 // These are positions of postings, in order and with no repeats.
@@ -235,42 +235,42 @@ pub data OutOfNumbers {}
 fn Journal.next_number(self) -> Number { @last_number().checked_add(1) else fail OutOfNumbers {} }
 
 // Adds the reversals, and then the entries, that leave just the units of `wanted` standing. The
-// postings at the `kept` positions play no part, and stand as well.
-pub fn Journal.bring_up_to(edit self, wanted: [Entry], kept: [Size], as_of: Stamp) {
-  proved require @has_positions(kept)
-  claim if succeeds { @is_up_to(wanted, kept) }
-  claim every at in kept { @standing[at] == (old @standing)[at] }
+// postings at the `left_standing` positions play no part, and stand as well.
+pub fn Journal.bring_up_to(edit self, wanted: [Entry], left_standing: [Size], as_of: Stamp) {
+  proved require @has_positions(left_standing)
+  claim if succeeds { @is_up_to(wanted, left_standing) }
+  claim every at in left_standing { @standing[at] == (old @standing)[at] }
 
   // Doing it again adds nothing, and what was posted is never changed.
-  claim if (old self).is_up_to(wanted, kept) { succeeds and @postings == old @postings }
+  claim if (old self).is_up_to(wanted, left_standing) { succeeds and @postings == old @postings }
   claim @postings.first_items(old @postings.size) == old @postings
 
   // Nothing is reversed unless too many of its kind stand.
   claim every at, posting in old @postings {
     kind = posting.entry.kind()
-    if (old self).reversible(kind, kept) <= units_of(wanted, kind) {
+    if (old self).reversible(kind, left_standing) <= units_of(wanted, kind) {
       @standing[at] == (old @standing)[at]
     }
   }
 
   var lacking = units_by_kind(wanted)
-  @reverse_excess(edit lacking, kept, as_of)
+  @reverse_excess(edit lacking, left_standing, as_of)
   @post_lacking(wanted, edit lacking, as_of)
 }
 
 // A journal that's up to date leaves each account with the units that the wanted entries and the
-// kept postings would.
+// postings that are left standing would.
 pub proof fn moves_what_is_wanted(
   journal: Journal,
   wanted: [Entry],
-  kept: [Size],
+  left_standing: [Size],
   account: Account,
   sku: Str,
 ) {
-  require journal.has_positions(kept), journal.is_up_to(wanted, kept)
+  require journal.has_positions(left_standing), journal.is_up_to(wanted, left_standing)
   claim journal.postings.sum(posting => posted(posting.entry, account, sku))
     == wanted.sum(entry => posted(entry, account, sku))
-      + kept.sum(at => journal.moved_at(at, account, sku))
+      + left_standing.sum(at => journal.moved_at(at, account, sku))
 
   prove every entry in wanted {
     posted(entry, account, sku) == per_unit(entry.kind(), account, sku) * entry.quantity
@@ -278,9 +278,10 @@ pub proof fn moves_what_is_wanted(
     books.posted_by_kind(entry, account, sku)
   }
 
-  spec held = kept.map(at => (journal.postings[at].entry.kind(), Int(journal.standing[at])))
+  spec held =
+    left_standing.map(at => (journal.postings[at].entry.kind(), Int(journal.standing[at])))
   prove held.sum(((kind, units)) => per_unit(kind, account, sku) * units)
-    == kept.sum(at => journal.moved_at(at, account, sku))
+    == left_standing.sum(at => journal.moved_at(at, account, sku))
   weighed_sums_agree(
     range_list(0, journal.postings.size)
       .map(at => (journal.postings[at].entry.kind(), Int(journal.standing[at]))),
@@ -321,26 +322,26 @@ fn draw(edit tally: Tally, kind: Kind, limit: Quantity) -> Quantity {
 }
 
 // The oldest postings keep the units that are still wanted, so it's the newest that are reversed.
-fn Journal.reverse_excess(edit self, edit lacking: Tally, kept: [Size], as_of: Stamp) {
-  proved require @has_positions(kept)
+fn Journal.reverse_excess(edit self, edit lacking: Tally, left_standing: [Size], as_of: Stamp) {
+  proved require @has_positions(left_standing)
   claim if succeeds {
     every kind: Kind {
-      drawn = min((old self).reversible(kind, kept), tallied(old lacking, kind))
-      @standing_of(kind, @postings.size) == drawn + (old self).standing_among(kind, kept)
+      drawn = min((old self).reversible(kind, left_standing), tallied(old lacking, kind))
+      @standing_of(kind, @postings.size) == drawn + (old self).standing_among(kind, left_standing)
         and tallied(lacking, kind) == tallied(old lacking, kind) - drawn
     }
   }
 
   spec has_no_excess = every kind: Kind {
-    (old self).reversible(kind, kept) <= tallied(old lacking, kind)
+    (old self).reversible(kind, left_standing) <= tallied(old lacking, kind)
   }
 
   claim if has_no_excess { succeeds and @postings == old @postings }
   claim @postings.first_items(old @postings.size) == old @postings
-  claim every at in kept { @standing[at] == (old @standing)[at] }
+  claim every at in left_standing { @standing[at] == (old @standing)[at] }
   claim every at, posting in old @postings {
     kind = posting.entry.kind()
-    if (old self).reversible(kind, kept) <= tallied(old lacking, kind) {
+    if (old self).reversible(kind, left_standing) <= tallied(old lacking, kind) {
       @standing[at] == (old @standing)[at]
     }
   }
@@ -350,11 +351,12 @@ fn Journal.reverse_excess(edit self, edit lacking: Tally, kept: [Size], as_of: S
   for at in 0..count {
     invariant @postings.first_items(count) == old @postings
     invariant every later in at..count { @standing[later] == (old @standing)[later] }
-    invariant 0 <= passed <= kept.size
-    invariant every index, position in kept { (index < passed) == (position < at) }
-    invariant every position in kept { @standing[position] == (old @standing)[position] }
+    invariant 0 <= passed <= left_standing.size
+    invariant every index, position in left_standing { (index < passed) == (position < at) }
+    invariant every position in left_standing { @standing[position] == (old @standing)[position] }
     invariant every kind: Kind {
-      seen = (old self).standing_of(kind, at) - (old self).standing_among(kind, kept[..passed])
+      seen =
+        (old self).standing_of(kind, at) - (old self).standing_among(kind, left_standing[..passed])
       drawn = min(seen, tallied(old lacking, kind))
       @standing_of(kind, @postings.size) == drawn + (old self).standing_of(kind, count) - seen
         and tallied(lacking, kind) == tallied(old lacking, kind) - drawn
@@ -362,32 +364,41 @@ fn Journal.reverse_excess(edit self, edit lacking: Tally, kept: [Size], as_of: S
 
     invariant if has_no_excess { @postings.size == count }
 
-    if kept.get(passed) == at {
+    if left_standing.get(passed) == at {
       passed += 1
       continue
     }
 
-    proof rest_adds_units(old self, kept, @postings[at].entry.kind(), at + 1, passed)
+    proof rest_adds_units(old self, left_standing, @postings[at].entry.kind(), at + 1, passed)
     excess = @standing[at] - draw(edit lacking, @postings[at].entry.kind(), @standing[at])
     if excess > 0 { @reverse(@next_number(), at, excess, as_of) }
   }
 }
 
-// The first `count` postings, of which `passed` are kept, have no more to reverse than all do.
-proof fn rest_adds_units(journal: Journal, kept: [Size], kind: Kind, count: Int, passed: Int) {
-  require journal.has_positions(kept), 0 <= count <= journal.postings.size, 0 <= passed <= kept.size
-  require every index, position in kept { (index < passed) == (position < count) }
-  claim journal.standing_of(kind, count) - journal.standing_among(kind, kept[..passed])
-    <= journal.reversible(kind, kept)
+// The first `count` postings, of which `passed` are left standing, have no more to reverse than all
+// do.
+proof fn rest_adds_units(
+  journal: Journal,
+  left_standing: [Size],
+  kind: Kind,
+  count: Int,
+  passed: Int,
+) {
+  require journal.has_positions(left_standing),
+    0 <= count <= journal.postings.size,
+    0 <= passed <= left_standing.size
+  require every index, position in left_standing { (index < passed) == (position < count) }
+  claim journal.standing_of(kind, count) - journal.standing_among(kind, left_standing[..passed])
+    <= journal.reversible(kind, left_standing)
   decreases journal.postings.size - count
 
   if count < journal.postings.size {
     rest_adds_units(
       journal,
-      kept,
+      left_standing,
       kind,
       count + 1,
-      passed + if kept.get(passed) == count { 1 } else { 0 },
+      passed + if left_standing.get(passed) == count { 1 } else { 0 },
     )
   }
 }

@@ -73,7 +73,7 @@ pub fn JournalFile.update(edit self, routes: [Frozen<Route>], ledger: Ledger, as
 
   // Just the entries of routes that have left are left standing, and none of them loses a unit.
   claim if succeeds {
-    are_all_outside(@left_standing, old @journal, routes, ledger.lines)
+    are_all_left_standing(@left_standing, old @journal, routes, ledger.lines)
   }
 
   claim if succeeds {
@@ -131,17 +131,22 @@ spec fn has_dispatches(journal: Journal, routes: [Frozen<Route>], dispatched: [L
 }
 
 // `positions` has each entry with units standing whose route and dispatch have both left, in order.
-spec fn are_all_outside(
+spec fn are_all_left_standing(
   positions: [Size],
   journal: Journal,
   routes: [Frozen<Route>],
   dispatched: [Line],
 ) -> Bool {
   positions.map(at => Int(at)) == range_list(0, journal.postings.size)
-    .filter(at => is_outside(journal, at, routes, dispatched))
+    .filter(at => is_left_standing(journal, at, routes, dispatched))
 }
 
-spec fn is_outside(journal: Journal, at: Int, routes: [Frozen<Route>], dispatched: [Line]) -> Bool {
+spec fn is_left_standing(
+  journal: Journal,
+  at: Int,
+  routes: [Frozen<Route>],
+  dispatched: [Line],
+) -> Bool {
   posting = journal.postings.get(at) else return false
   journal.standing[at] > 0
     and not is_on(posting.entry, routes)
@@ -175,7 +180,7 @@ spec fn predates_its_rows(posting: Posting, dispatched: [Line]) -> Bool {
 // that's later than the entry is a new transfer, with an old number.
 fn JournalFile.find_left_standing(self, routes: [Frozen<Route>], dispatched: [Line]) -> List<Size> {
   claim succeeds == has_dispatches(@journal, routes, dispatched)
-  claim if succeeds { are_all_outside(result, @journal, routes, dispatched) }
+  claim if succeeds { are_all_left_standing(result, @journal, routes, dispatched) }
   claim if succeeds { @journal.has_positions(result) }
 
   exported = Set.of(routes.map(route => route.id))
@@ -183,7 +188,7 @@ fn JournalFile.find_left_standing(self, routes: [Frozen<Route>], dispatched: [Li
   var left = List<Size>()
   for at, posting in @journal.postings {
     invariant left.map(done => Int(done))
-      == range_list(0, at).filter(done => is_outside(@journal, done, routes, dispatched))
+      == range_list(0, at).filter(done => is_left_standing(@journal, done, routes, dispatched))
 
     if @journal.standing[at] == 0 { continue }
     goods = posting.entry.goods()

@@ -95,7 +95,7 @@ fn is_after(hour: Int, row: Row) -> Bool {
 }
 
 // The numbers of the entries whose route isn't in the export, unless their transfer was moved.
-fn outside_of(export: World, journal: [Rows]) -> List<Text> {
+fn left_standing_in(export: World, journal: [Rows]) -> List<Text> {
   journal
     .map(entry => entry[0])
     .filter(row => cell(row, "reverses") == "")
@@ -108,9 +108,9 @@ fn outside_of(export: World, journal: [Rows]) -> List<Text> {
     .map(row => Text(cell(row, "entry")))
 }
 
-// Whether today's reports use units of some receipt that the outside entries have used too.
-fn uses_twice(export: World, journal: [Rows], outside: [Text], today: [Report]) -> Bool {
-  standing = piles_of(journal).values().join([]).filter(number => outside.has(number))
+// Whether today's reports use units of some receipt that the entries left standing have used too.
+fn uses_twice(export: World, journal: [Rows], left_standing: [Text], today: [Report]) -> Bool {
+  standing = piles_of(journal).values().join([]).filter(number => left_standing.has(number))
   surpluses = rows(today, "surpluses.csv")
   export.got.any(got => {
     numbers = journal
@@ -122,7 +122,12 @@ fn uses_twice(export: World, journal: [Rows], outside: [Text], today: [Report]) 
   })
 }
 
-fn still_to_post(journal: [Rows], today: [Rows], outside: [Text], as_of: Moment) -> List<Row> {
+fn still_to_post(
+  journal: [Rows],
+  today: [Rows],
+  left_standing: [Text],
+  as_of: Moment,
+) -> List<Row> {
   var piles = piles_of(journal), fresh = List<Rows>()
   for entry in today {
     edit pile = piles.get_or_insert(likeness(entry), [])
@@ -133,7 +138,7 @@ fn still_to_post(journal: [Rows], today: [Rows], outside: [Text], as_of: Moment)
 
   var reversals = List<Rows>()
   for entry in journal {
-    if outside.has(cell(entry[0], "entry")) { continue }
+    if left_standing.has(cell(entry[0], "entry")) { continue }
     taken = piles.values().sum(pile => pile.count(number => number == cell(entry[0], "entry")))
     if taken > 0 { reversals.push(reversed(entry, taken)) }
   }
@@ -248,14 +253,14 @@ type Morning = all_compared | some_left | refused_reuse | refused_reversal
 fn Books.check_morning(edit self, export: World, edit rng: Rng) -> Morning {
   files = with_new_costs(export.files(), edit rng)
   (world, earlier) = (without_later_rows(export), entries_in(@journal))
-  (plain, outside) = (reports_for(export, files, none), outside_of(world, earlier))
-  if not outside.is_empty() and uses_twice(world, earlier, outside, plain) {
+  (plain, left_standing) = (reports_for(export, files, none), left_standing_in(world, earlier))
+  if not left_standing.is_empty() and uses_twice(world, earlier, left_standing, plain) {
     expect reports_for(export, files, @posted) fails Mistake { file: "posted.csv", .. }
     return :refused_reuse
   }
 
   today = entries_in(rows(plain, "entries.csv"))
-  expected = still_to_post(earlier, today, outside, moment(export.as_of))
+  expected = still_to_post(earlier, today, left_standing, moment(export.as_of))
   if undoes_a_loss(world, earlier, expected) {
     expect reports_for(export, files, @posted) fails Mistake { file: "posted.csv", .. }
     return :refused_reversal
@@ -268,14 +273,14 @@ fn Books.check_morning(edit self, export: World, edit rng: Rng) -> Morning {
   @journal += expected
   expect rows(written, "journal.csv") == @journal
   compared = @journal.filter(row => {
-    not outside.has(cell(row, "entry")) and not outside.has(cell(row, "reverses"))
+    not left_standing.has(cell(row, "entry")) and not left_standing.has(cell(row, "reverses"))
   })
 
   check_books(world, compared, written)
 
   @posted = contents(written, "journal.csv")
   expect contents(reports_for(export, files, @posted), "journal.csv") == @posted
-  if outside.is_empty() { :all_compared } else { :some_left }
+  if left_standing.is_empty() { :all_compared } else { :some_left }
 }
 
 // Checks each morning, and returns the last one's journal.
