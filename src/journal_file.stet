@@ -1,20 +1,12 @@
 // Reads the file that `--posted` names, and refuses what the program couldn't have written.
 import csv
-import ./books { as_booked, as_reported, posted }
 import ./csv_rows { Mistake, each_row }
-import ./entries { Account, Book, Entry, Goods, Movement, Reason, Source }
-import ./freight { Id, Line, Pesos, Quantity, Receipt, Route }
+import ./entries { Account, Book, Entry, Movement, Reason }
+import ./freight { Id, Pesos, Quantity }
 import ./journal { Journal, Number, Posting, Stamp }
-import ./ledger { Ledger, used }
 
-pub type JournalFile {
-  name: Text,
-  pub readonly journal: Journal,
-  lines: List<Int>,  // Where each posting that was read starts. Any later ones are new.
-
-  // The positions of the postings that `update` left standing, on routes outside the export.
-  pub readonly left_standing: List<Size> = [],
-}
+// `lines` has the line on which each of the journal's postings starts.
+pub data JournalFile { name: Text, journal: Journal, lines: List<Int> }
 
 data Cells {
   entry: Number,
@@ -48,355 +40,6 @@ pub fn JournalFile.parse(name: Str, text: Str) -> JournalFile {
   for group in rows.chunks_by(row => row.cells.entry) { file.add(group[0], file.entry_of(group)) }
 
   file
-}
-
-// Adds whatever is still to post, for the books to agree with the ledger. `routes` are those of the
-// export, and what was posted for a route that has left it stays as it is.
-pub fn JournalFile.update(edit self, routes: [Frozen<Route>], ledger: Ledger, as_of: Stamp) {
-  // The journal's entries together leave every account with the units that the reports say, plus
-  // those of the entries that are left standing.
-  claim every account: Account {
-    every sku: Text {
-      if succeeds {
-        as_booked(ledger, account, sku)
-            + @journal.postings.sum(posting => posted(posting.entry, account, sku))
-          == as_reported(ledger, account, sku)
-            + @left_standing.sum(at => (old @journal).moved_at(at, account, sku))
-      }
-    }
-  }
-
-  // An incomplete export undoes nothing.
-  claim if not has_dispatches(old @journal, routes, ledger.lines) {
-    fails and @journal.postings == old @journal.postings
-  }
-
-  // Just the entries of routes that have left are left standing, and none of them loses a unit.
-  claim if succeeds {
-    are_all_left_standing(@left_standing, old @journal, routes, ledger.lines)
-  }
-
-  claim if succeeds {
-    every at in @left_standing { @journal.standing[at] == (old @journal).standing[at] }
-  }
-
-  // Goods that were dispatched after an entry was posted never undo it once its route has left.
-  claim every at, posting in old @journal.postings {
-    if succeeds and not is_on(posting.entry, routes) and predates_its_rows(posting, ledger.lines) {
-      @journal.standing[at] == (old @journal).standing[at]
-    }
-  }
-
-  // Every entry that was given is kept.
-  claim @journal.postings.first_items(old @journal.postings.size) == old @journal.postings
-
-  // No unit on a receipt is used both by the ledger and by an entry that's left standing.
-  claim if succeeds { uses_no_unit_twice(@left_standing, old @journal, ledger) }
-
-  // A write-off is never reversed in favor of a receipt that was already entered when it was
-  // posted, and that names a transfer outside the export.
-  claim if succeeds {
-    keeps_losses(@journal, old @journal.postings.size, ledger.receipts)
-  }
-
-  @left_standing = @find_left_standing(routes, ledger.lines)
-  @check_receipts(ledger)
-  wanted = entries.of(ledger)
-  first_new = @journal.postings.size
-  @journal.bring_up_to(wanted, @left_standing, as_of) catch _ {
-    fail @mistake(@lines[@lines.size - 1], "there aren't enough entry numbers after this one")
-  }
-
-  @check_reversals(first_new, ledger.receipts)
-  prove every account: Account {
-    every sku: Text {
-      @journal.postings.sum(posting => posted(posting.entry, account, sku))
-        == wanted.sum(entry => posted(entry, account, sku))
-          + @left_standing.sum(at => (old @journal).moved_at(at, account, sku))
-    }
-  } by {
-    journal.moves_what_is_wanted(@journal, wanted, @left_standing, account, sku)
-  }
-}
-
-pub fn JournalFile.to_post(self) -> [Posting] { @journal.postings[@lines.size..] }
-
-// Each entry with units standing on one of these routes has a dispatched row.
-spec fn has_dispatches(journal: Journal, routes: [Frozen<Route>], dispatched: [Line]) -> Bool {
-  every at, posting in journal.postings {
-    if journal.standing[at] > 0 and is_on(posting.entry, routes) {
-      is_dispatched(posting.entry, dispatched)
-    }
-  }
-}
-
-// `positions` has each entry with units standing whose route and dispatch have both left, in order.
-spec fn are_all_left_standing(
-  positions: [Size],
-  journal: Journal,
-  routes: [Frozen<Route>],
-  dispatched: [Line],
-) -> Bool {
-  positions.map(at => Int(at)) == range_list(0, journal.postings.size)
-    .filter(at => is_left_standing(journal, at, routes, dispatched))
-}
-
-spec fn is_left_standing(
-  journal: Journal,
-  at: Int,
-  routes: [Frozen<Route>],
-  dispatched: [Line],
-) -> Bool {
-  posting = journal.postings.get(at) else return false
-  journal.standing[at] > 0
-    and not is_on(posting.entry, routes)
-    and (not is_dispatched(posting.entry, dispatched) or predates_its_rows(posting, dispatched))
-}
-
-spec fn is_on(entry: Entry, routes: [Frozen<Route>]) -> Bool {
-  any route in routes { route.id == entry.route }
-}
-
-// There's a row for the entry's short transfer and product.
-spec fn is_dispatched(entry: Entry, dispatched: [Line]) -> Bool {
-  entry.movements.first() is some(short) and any line in dispatched {
-    short.from.transfer == line.transfer and short.sku == line.product.sku
-  }
-}
-
-// Any such row was dispatched after the entry was posted, so it's other goods.
-spec fn predates_its_rows(posting: Posting, dispatched: [Line]) -> Bool {
-  short = posting.entry.movements.first() else return false
-  posting.as_of is some(made) and every line in dispatched {
-    if short.from.transfer == line.transfer and short.sku == line.product.sku {
-      line.dispatched_at > made.moment
-    }
-  }
-}
-
-// The positions of the standing entries whose route and dispatch have both left the export.
-// If only the dispatch has, it fails, since an incomplete export would reverse true losses. If only
-// the route has, the transfer was moved, and leaving its entries would post them twice. But a row
-// that's later than the entry is a new transfer, with an old number.
-fn JournalFile.find_left_standing(self, routes: [Frozen<Route>], dispatched: [Line]) -> List<Size> {
-  claim succeeds == has_dispatches(@journal, routes, dispatched)
-  claim if succeeds { are_all_left_standing(result, @journal, routes, dispatched) }
-  claim if succeeds { @journal.has_positions(result) }
-
-  exported = Set.of(routes.map(route => route.id))
-  sent = dispatch_times(dispatched)
-  var left = List<Size>()
-  for at, posting in @journal.postings {
-    invariant left.map(done => Int(done))
-      == range_list(0, at).filter(done => is_left_standing(@journal, done, routes, dispatched))
-
-    if @journal.standing[at] == 0 { continue }
-    goods = posting.entry.goods()
-    prove sent.has(goods) == is_dispatched(posting.entry, dispatched)
-    if not exported.has(posting.entry.route) {
-      if sent.get(goods) is not some(sent_at) or posting.is_before(sent_at) { left.push(at) }
-    } else if not sent.has(goods) {
-      fail @mistake(
-        @lines[at],
-        "entry {posting.number} still stands, but its transfer has no dispatched row for "
-          + "{goods.1} up to --as-of (keep a cancelled dispatch with a quantity of 0)",
-      )
-    }
-  }
-
-  left
-}
-
-fn dispatch_times(dispatched: [Line]) -> Map<Goods, Moment> {
-  claim are_first_dispatches(result, dispatched)
-
-  var times = Map<Goods, Moment>()
-  for index, line in dispatched {
-    invariant are_first_dispatches(times, dispatched[..index])
-
-    edit first = times.get_or_insert((line.transfer, line.product.sku), line.dispatched_at)
-    first = min(first, line.dispatched_at)
-  }
-
-  times
-}
-
-spec fn are_first_dispatches(times: Map<Goods, Moment>, dispatched: [Line]) -> Bool {
-  (every line in dispatched {
-    times.get((line.transfer, line.product.sku)) is some(first) and first <= line.dispatched_at
-  })
-    and every (transfer, sku), first in times {
-      any line in dispatched {
-        transfer == line.transfer and sku == line.product.sku and first == line.dispatched_at
-      }
-    }
-}
-
-spec fn uses_no_unit_twice(positions: [Size], journal: Journal, ledger: Ledger) -> Bool {
-  every index, receipt in ledger.receipts {
-    today = used(ledger.matches, index)
-    account = Account { book: :transit, site: receipt.site, transfer: receipt.transfer }
-    source = Source { receipt: receipt.id, sku: receipt.product.sku, account }
-    today == 0 or today + taken_from(source, positions, journal) <= receipt.quantity
-  }
-}
-
-spec fn taken_from(source: Source, positions: [Size], journal: Journal) -> Int {
-  positions.sum(at => {
-    if journal.postings.get(at) is some(posting)
-        and posting.entry.movements.last() is some(last)
-        and posting.entry.receipt == source.receipt
-        and last.sku == source.sku
-        and last.to == source.account {
-      journal.standing[at]
-    } else {
-      0
-    }
-  })
-}
-
-// A receipt that stays behind when its route leaves could explain a second shortage.
-fn JournalFile.check_receipts(self, ledger: Ledger) {
-  claim succeeds == uses_no_unit_twice(@left_standing, @journal, ledger)
-
-  if @left_standing.is_empty() { return }
-
-  postings = @journal.postings
-  var taken = Map<Source, Int>()
-  for index, at in @left_standing {
-    invariant every source: Source {
-      (taken.get(source) else 0) == taken_from(source, @left_standing[..index], @journal)
-    }
-
-    taken.get_or_insert(postings[at].entry.source(), 0) += @journal.standing[at]
-  }
-
-  for index, receipt in ledger.receipts {
-    (source, unused) = (Source.of(receipt), ledger.surpluses[index])
-    if unused == receipt.quantity or (taken.get(source) else 0) <= unused { continue }
-
-    at = @left_standing.first_where(left => postings[left].entry.source() == source)
-      else panic("some entry took those units")
-    fail @mistake(
-      @lines[at],
-      "entry {postings[at].number} has used units of {source.sku} on receipt {receipt.id} at "
-        + "{receipt.site}, which would be used again (put route {postings[at].entry.route} back in "
-        + "the export, or take out the receipt's row if no other route needs it)",
-    )
-  }
-}
-
-spec fn keeps_losses(journal: Journal, first_new: Size, receipts: [Receipt]) -> Bool {
-  added = journal.postings[first_new..]
-  every reversal in added {
-    if reversal.reverses is some(at) { not is_undone(journal.postings[at], added, receipts) }
-  }
-}
-
-// It's a write-off, and its goods are corrected from a stray receipt that was already entered.
-spec fn is_undone(loss: Posting, added: [Posting], receipts: [Receipt]) -> Bool {
-  lost = loss.entry.movements.first() else return false
-  loss.entry.reason is :write_off and any receipt in receipts {
-    is_stray(receipt)
-      and (loss.as_of is not some(made) or receipt.received_at <= made.moment)
-      and any posting in added { corrects(posting, (lost.from.transfer, lost.sku), receipt) }
-  }
-}
-
-// It names a transfer that has no dispatched row.
-spec fn is_stray(receipt: Receipt) -> Bool {
-  receipt.transfer is not none and receipt.route is none
-}
-
-spec fn corrects(posting: Posting, goods: Goods, receipt: Receipt) -> Bool {
-  short = posting.entry.movements.first() else return false
-  booked = posting.entry.movements.last() else return false
-  posting.reverses is none
-    and (short.from.transfer, short.sku) == goods
-    and posting.entry.receipt == receipt.id
-    and booked.sku == receipt.product.sku
-    and booked.to == Account { book: :transit, site: receipt.site, transfer: receipt.transfer }
-}
-
-// Once a transfer's route has left, the units that it received look like a surplus. No entry has
-// used them, so the only sign is that a receipt which was there all along now explains a loss.
-fn JournalFile.check_reversals(self, first_new: Size, receipts: [Receipt]) {
-  require first_new <= @journal.postings.size
-  claim succeeds == keeps_losses(@journal, first_new, receipts)
-
-  added = @journal.postings[first_new..]
-  strays = strays_used(added, receipts)
-  for reversal in added {
-    at = reversal.reverses else continue
-    loss = @journal.postings[at]
-    if loss.entry.reason is not :write_off { continue }
-    rows = strays.get(loss.entry.goods()) else continue
-    row = rows.first_where(r => not loss.is_before(receipts[r].received_at)) else continue
-    fail @mistake(@lines[at], undone_message(loss, receipts[row]))
-  }
-}
-
-// The positions of the stray receipts that these postings correct each transfer's goods from.
-fn strays_used(postings: [Posting], receipts: [Receipt]) -> Map<Goods, List<Size>> {
-  claim are_strays_used(result, postings, receipts)
-
-  strays = strays_by_source(receipts)
-  var taken = Map<Goods, List<Size>>()
-  for index, posting in postings {
-    invariant are_strays_used(taken, postings[..index], receipts)
-
-    if posting.reverses is none and strays.get(posting.entry.source()) is some(rows) {
-      taken.get_or_insert(posting.entry.goods(), []).extend(rows)
-    }
-  }
-
-  taken
-}
-
-spec fn are_strays_used(
-  taken: Map<Goods, List<Size>>,
-  postings: [Posting],
-  receipts: [Receipt],
-) -> Bool {
-  every goods: Goods {
-    every row, receipt in receipts {
-      (taken.get(goods) is some(rows) and rows.has(row))
-        == (is_stray(receipt) and any posting in postings { corrects(posting, goods, receipt) })
-    }
-  }
-}
-
-fn strays_by_source(receipts: [Receipt]) -> Map<Source, List<Size>> {
-  claim every source: Source {
-    every row, receipt in receipts {
-      (result.get(source) is some(rows) and rows.has(row))
-        == (is_stray(receipt) and Source.of(receipt) == source)
-    }
-  }
-
-  var strays = Map<Source, List<Size>>()
-  for at, receipt in receipts {
-    invariant every source: Source {
-      every row, got in receipts {
-        (strays.get(source) is some(rows) and rows.has(row))
-          == (row < at and is_stray(got) and Source.of(got) == source)
-      }
-    }
-
-    if receipt.transfer is not none and receipt.route is none {
-      strays.get_or_insert(Source.of(receipt), []).push(at)
-    }
-  }
-
-  strays
-}
-
-fn undone_message(loss: Posting, stray: Receipt) -> Text {
-  transfer = stray.transfer else panic("a stray receipt names a transfer")
-  "entry {loss.number} wrote off {loss.entry.movements[0].sku}, and would be reversed in favor of "
-    + "receipt {stray.id} at {stray.site}, whose transfer {transfer} has no dispatched row up to "
-    + "--as-of (put that transfer's route back in the export, or correct the number if it's "
-    + "mistyped)"
 }
 
 fn JournalFile.mistake(self, line: Int, message: Str) -> Mistake {

@@ -14,6 +14,7 @@ import ./matching
 import ./reports { Report }
 import ./summary
 import ./timing { Allowance, Grace, Timing }
+import ./update { Update }
 
 // Reconciles transfers between warehouses, and reports each route's true losses.
 data Options {
@@ -111,15 +112,16 @@ fn run(options: Options, now: Moment) {
   timing = Timing { as_of, grace: options.grace, early: options.early }
   ledger = matching.reconcile(lines, receipts, timing)
   totals = losses.by_route(routes, ledger)
-  if edit posted is some(file) {
-    file.update(routes, ledger, options.as_of) catch e { fail bad_data(e) }
+  var update: Update? = none
+  if take posted is some(file) {
+    update = Update.new(file, routes, ledger, options.as_of) catch e { fail bad_data(e) }
   }
 
   if options.out is some(out) {
-    save_reports(out.path(), reports.all(ledger, totals, posted))
+    save_reports(out.path(), reports.all(ledger, totals, update))
   }
 
-  io.with_stdout(print => print(summary.text(ledger, totals, posted))) catch e {
+  io.with_stdout(print => print(summary.text(ledger, totals, update))) catch e {
     fail Failure.write_failed("the summary is incomplete: {e}")
   }
 }

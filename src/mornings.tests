@@ -11,18 +11,19 @@ import ./matching
 import ./model { Row, amount, cell, check_books, rows, without_later_rows }
 import ./reports { Report }
 import ./timing { Timing }
+import ./update { Update }
 import ./worlds { World, moment }
 
 fn reports_for(world: World, files: Files, posted: Text?) -> List<Report> {
   timing = Timing { as_of: moment(world.as_of), grace: world.grace * 1h, early: world.early * 1h }
   records = input.parse(files, timing.as_of, now: moment(1_000))
   ledger = matching.reconcile(records.lines, records.receipts, timing)
-  var file = posted.map(text => JournalFile.parse("posted.csv", text))
-  if edit file is some(opened) {
-    opened.update(records.routes, ledger, Stamp { typed: "{timing.as_of}", moment: timing.as_of })
-  }
+  as_of = Stamp { typed: "{timing.as_of}", moment: timing.as_of }
+  update = posted.map(text => {
+    Update.new(JournalFile.parse("posted.csv", text), records.routes, ledger, as_of)
+  })
 
-  reports.all(ledger, losses.by_route(records.routes, ledger), file)
+  reports.all(ledger, losses.by_route(records.routes, ledger), update)
 }
 
 fn contents(written: [Report], name: Str) -> Text {

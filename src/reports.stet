@@ -2,13 +2,13 @@
 import csv
 import ./entries { Account, Entry, Movement }
 import ./journal { Journal, Posting }
-import ./journal_file { JournalFile }
 import ./ledger { Ledger }
 import ./losses { Totals }
+import ./update { Update }
 
 pub data Report { name: Text, contents: Text }
 
-pub fn all(ledger: Ledger, routes: Map<Text, Totals>, posted: JournalFile?) -> List<Report> {
+pub fn all(ledger: Ledger, routes: Map<Text, Totals>, posted: Update?) -> List<Report> {
   entry_reports(ledger, posted) + [
     Report { name: "losses.csv", contents: losses_csv(routes) },
     Report { name: "lines.csv", contents: lines_csv(ledger) },
@@ -16,11 +16,11 @@ pub fn all(ledger: Ledger, routes: Map<Text, Totals>, posted: JournalFile?) -> L
   ]
 }
 
-fn entry_reports(ledger: Ledger, posted: JournalFile?) -> List<Report> {
-  file = posted else return [Report { name: "entries.csv", contents: entries_csv(ledger) }]
+fn entry_reports(ledger: Ledger, posted: Update?) -> List<Report> {
+  update = posted else return [Report { name: "entries.csv", contents: entries_csv(ledger) }]
   [
-    Report { name: "entries.csv", contents: postings_csv(file.to_post(), file.journal) },
-    Report { name: "journal.csv", contents: postings_csv(file.journal.postings, file.journal) },
+    Report { name: "entries.csv", contents: postings_csv(update.to_post(), update.journal) },
+    Report { name: "journal.csv", contents: postings_csv(update.journal.postings, update.journal) },
   ]
 }
 

@@ -3,14 +3,14 @@ import unicode
 import ./evidence { Basis }
 import ./freight { Pesos }
 import ./journal { Posting }
-import ./journal_file { JournalFile }
 import ./ledger { Ledger }
 import ./losses { Totals }
+import ./update { Update }
 
-pub fn text(ledger: Ledger, routes: Map<Text, Totals>, posted: JournalFile?) -> Text {
+pub fn text(ledger: Ledger, routes: Map<Text, Totals>, posted: Update?) -> Text {
   var tables = "{route_table(routes)}\n{findings(ledger)}"
-  if posted is some(file) {
-    tables += "\n{posting_table(file.to_post())}{left_standing_line(file.left_standing.size)}"
+  if posted is some(update) {
+    tables += "\n{posting_table(update.to_post())}{left_standing_line(update.left_standing.size)}"
   }
 
   tables
