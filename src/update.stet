@@ -1,11 +1,14 @@
 // Posts one run's changes to the journal that it was given.
 import ./books { as_booked, as_reported, posted }
 import ./csv_rows { Mistake }
-import ./entries { Account, Entry, Goods, Source }
+import ./entries { Account, Goods, Source }
 import ./freight { Line, Receipt, Route }
 import ./journal { Journal, Posting, Stamp, moves_what_is_wanted }
 import ./journal_file { JournalFile }
 import ./ledger { Ledger, used }
+import ./trimming {
+  Export, are_all_left_standing, find_left_standing, is_dispatched, is_on, predates_its_rows,
+}
 
 // What a run decided.
 pub type Update {
@@ -76,7 +79,9 @@ pub fn Update.new(
   var journal = take file.journal
   first_new = journal.postings.size
   {
-    left_standing = find_left_standing(journal, routes, ledger.lines)
+    export = Export.new(routes, ledger.lines)
+    refuse_incomplete_export(journal, export)
+    left_standing = find_left_standing(journal, export)
     check_receipts(journal, left_standing, ledger)
     wanted = entries.of(ledger)
     journal.bring_up_to(wanted, left_standing, as_of) catch _ {
@@ -115,106 +120,22 @@ spec fn has_dispatches(journal: Journal, routes: [Frozen<Route>], dispatched: [L
   }
 }
 
-// `positions` has each entry with units standing whose route and dispatch have both left, in order.
-spec fn are_all_left_standing(
-  positions: [Size],
-  journal: Journal,
-  routes: [Frozen<Route>],
-  dispatched: [Line],
-) -> Bool {
-  positions.map(at => Int(at)) == range_list(0, journal.postings.size)
-    .filter(at => is_left_standing(journal, at, routes, dispatched))
-}
+// If a route is in the export without one of its dispatches, true losses would be reversed.
+fn refuse_incomplete_export(journal: Journal, export: Export) {
+  claim succeeds == has_dispatches(journal, export.routes, export.dispatched)
 
-spec fn is_left_standing(
-  journal: Journal,
-  at: Int,
-  routes: [Frozen<Route>],
-  dispatched: [Line],
-) -> Bool {
-  posting = journal.postings.get(at) else return false
-  journal.standing[at] > 0
-    and not is_on(posting.entry, routes)
-    and (not is_dispatched(posting.entry, dispatched) or predates_its_rows(posting, dispatched))
-}
-
-spec fn is_on(entry: Entry, routes: [Frozen<Route>]) -> Bool {
-  any route in routes { route.id == entry.route }
-}
-
-// There's a row for the entry's short transfer and product.
-spec fn is_dispatched(entry: Entry, dispatched: [Line]) -> Bool {
-  entry.movements.first() is some(short) and any line in dispatched {
-    short.from.transfer == line.transfer and short.sku == line.product.sku
-  }
-}
-
-// Any such row was dispatched after the entry was posted, so it's other goods.
-spec fn predates_its_rows(posting: Posting, dispatched: [Line]) -> Bool {
-  short = posting.entry.movements.first() else return false
-  posting.as_of is some(made) and every line in dispatched {
-    if short.from.transfer == line.transfer and short.sku == line.product.sku {
-      line.dispatched_at > made.moment
-    }
-  }
-}
-
-// The positions of the standing entries whose route and dispatch have both left the export.
-// If only the dispatch has, it fails, since an incomplete export would reverse true losses. If only
-// the route has, the transfer was moved, and leaving its entries would post them twice. But a row
-// that's later than the entry is a new transfer, with an old number.
-fn find_left_standing(journal: Journal, routes: [Frozen<Route>], dispatched: [Line]) -> List<Size> {
-  claim succeeds == has_dispatches(journal, routes, dispatched)
-  claim if succeeds { are_all_left_standing(result, journal, routes, dispatched) }
-  claim if succeeds { journal.has_positions(result) }
-
-  exported = Set.of(routes.map(route => route.id))
-  sent = dispatch_times(dispatched)
-  var left = List<Size>()
   for at, posting in journal.postings {
-    invariant left.map(done => Int(done))
-      == range_list(0, at).filter(done => is_left_standing(journal, done, routes, dispatched))
-
-    if journal.standing[at] == 0 { continue }
-    goods = posting.entry.goods()
-    prove sent.has(goods) == is_dispatched(posting.entry, dispatched)
-    if not exported.has(posting.entry.route) {
-      if sent.get(goods) is not some(sent_at) or posting.is_before(sent_at) { left.push(at) }
-    } else if not sent.has(goods) {
+    entry = posting.entry
+    if journal.standing[at] > 0
+        and export.has_route(entry)
+        and export.first_dispatch(entry) is none {
       fail Refusal {
         at,
         message: "entry {posting.number} still stands, but its transfer has no dispatched row for "
-          + "{goods.1} up to --as-of (keep a cancelled dispatch with a quantity of 0)",
+          + "{entry.goods().1} up to --as-of (keep a cancelled dispatch with a quantity of 0)",
       }
     }
   }
-
-  left
-}
-
-fn dispatch_times(dispatched: [Line]) -> Map<Goods, Moment> {
-  claim are_first_dispatches(result, dispatched)
-
-  var times = Map<Goods, Moment>()
-  for index, line in dispatched {
-    invariant are_first_dispatches(times, dispatched[..index])
-
-    edit first = times.get_or_insert((line.transfer, line.product.sku), line.dispatched_at)
-    first = min(first, line.dispatched_at)
-  }
-
-  times
-}
-
-spec fn are_first_dispatches(times: Map<Goods, Moment>, dispatched: [Line]) -> Bool {
-  (every line in dispatched {
-    times.get((line.transfer, line.product.sku)) is some(first) and first <= line.dispatched_at
-  })
-    and every (transfer, sku), first in times {
-      any line in dispatched {
-        transfer == line.transfer and sku == line.product.sku and first == line.dispatched_at
-      }
-    }
 }
 
 spec fn uses_no_unit_twice(positions: [Size], journal: Journal, ledger: Ledger) -> Bool {
