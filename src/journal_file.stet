@@ -3,7 +3,7 @@ import csv
 import ./csv_rows { Mistake, each_row }
 import ./entries { Account, Book, Entry, Movement, Reason }
 import ./freight { Id, Pesos, Quantity }
-import ./journal { Journal, Number, Posting, Stamp }
+import ./journal { Journal, Number, Stamp }
 
 // `lines` has the line on which each of the journal's postings starts.
 pub data JournalFile { name: Text, journal: Journal, lines: List<Int> }
