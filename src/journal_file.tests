@@ -1,9 +1,8 @@
-const old_header = "entry,reason,route,receipt,sku,quantity,value,"
-  + "from_account,from_site,from_transfer,to_account,to_site,to_transfer"
+import ./networks { journal_header, plain_header }
 
 // A valid journal. Entry 1 is on line 2.
 const sample: List<Text> = [
-  "{old_header},reverses,as_of",
+  journal_header,
   "1,write_off,R1,,oil,4,40.00,transit,B,T1,loss,B,T1,,",
   "2,wrong_stop,R1,G1,oil,2,0.00,transit,B,T1,transit,C,,,",
   "3,wrong_transfer,R1,G2,oil,2,20.00,transit,B,T1,transit,B,T2,,",
@@ -38,9 +37,9 @@ test "what stands is what was posted, less what was reversed" {
 }
 
 test "only the last two columns may be left out" {
-  expect complaint([old_header]) == "none"
-  expect complaint([old_header, sample[1].trim_suffix(",,")]) == "none"
-  expect complaint(["{old_header},{each("reverses", "as_of")}", sample[1].trim_suffix(",")])
+  expect complaint([plain_header]) == "none"
+  expect complaint([plain_header, sample[1].trim_suffix(",,")]) == "none"
+  expect complaint(["{plain_header},{each("reverses", "as_of")}", sample[1].trim_suffix(",")])
     == "none"
   expect complaint_after(1, "receipt=x") == "1: there's no column named receipt"
   expect complaint([]) == "1: there's no column named entry"

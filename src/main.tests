@@ -6,6 +6,7 @@ import server/scenarios {
   write_file,
 }
 import ./model { check_reports, check_summary }
+import ./networks { Trip, journal_of, march, plain_header, trip, write_network }
 import ./worlds { World, moment }
 
 const products: [u8] = embed "../example/products.csv"
@@ -105,15 +106,15 @@ test "a dispatch that's left out doesn't keep a surplus from explaining anything
   with_tool(() => {
     stops: List<Text> = [
       leaves_cdmx,
-      "R1,3,LEON,{monday("15:00")},{monday("15:00")}",
+      "R1,3,LEON,{march(3, 15)},{march(3, 15)}",
       logged_at_gdl,
       "R2,1,CDMX,2025-03-10T05:00:00-06:00,",
       "R2,2,LEON,2025-03-10T15:00:00-06:00,",
     ]
-    later = "T-1,R2,CDMX,LEON,ACEITE,100,2025-03-10T06:00:00-06:00"
+    later = "T-1,R2,CDMX,LEON,OIL,100,2025-03-10T06:00:00-06:00"
     var sent: List<Text> = [oil_for_gdl]
     if each(false, true) { sent.push(later) }
-    write_network(stops, sent, ["L-1,LEON,T-1,ACEITE,50,{monday("16:00")}"])
+    write_network(stops, sent, ["L-1,LEON,T-1,OIL,50,{march(3, 16)}"])
     expect totals(friday) == "50 0 50 0 0 0.00"
   })
 }
@@ -191,32 +192,18 @@ test "two runs at once never mix their reports" with scenarios {
 
 // Deliveries to LEON, where the truck is planned for 17:30 on Monday and its arrival isn't logged.
 
-// The time on Monday 3 March 2025, as the files write it.
-fn monday(clock: Str) -> Text { "2025-03-03T{clock}:00-06:00" }
-
-fn write_rows(name: Str, header: Str, rows: [Text]) {
-  write_file("in/{name}.csv", "{header}\n{rows.join("\n")}\n")
-}
-
-fn write_network(stops: [Text], sent: [Text], got: [Text]) {
-  write_rows("products", "sku,family,unit_cost", ["ACEITE,,38.50", "CAFE,,112.00"])
-  write_rows("routes", "route,stop,site,due_at,arrived_at", stops)
-  write_rows("dispatches", "transfer,route,from,to,sku,quantity,dispatched_at", sent)
-  write_rows("receipts", "receipt,site,transfer,sku,quantity,received_at", got)
-}
-
 // The units at the wrong stop, as another variant, on the wrong transfer and unexplained.
 fn findings(command: Str) -> Text {
   rows = run_command(command).stdout.lines()
   rows.last_items(4).map(row => Text(row.words().list().reversed()[1])).join(" ")
 }
 
-const leaves_cdmx = "R1,1,CDMX,{monday("05:00")},{monday("05:00")}"
-const unlogged_at_leon = "R1,3,LEON,{monday("17:30")},"
-const logged_at_gdl = "R1,4,GDL,{monday("21:00")},{monday("20:00")}"
-const oil_for_leon = "T-1,R1,CDMX,LEON,ACEITE,100,{monday("06:00")}"
-const oil_for_gdl = "T-2,R1,CDMX,GDL,ACEITE,50,{monday("06:00")}"
-const oil_at_leon = "L-1,LEON,T-1,ACEITE,100,{monday("16:00")}"
+const leaves_cdmx = "R1,1,CDMX,{march(3, 5)},{march(3, 5)}"
+const unlogged_at_leon = "R1,3,LEON,{march(3, 17, 30)},"
+const logged_at_gdl = "R1,4,GDL,{march(3, 21)},{march(3, 20)}"
+const oil_for_leon = "T-1,R1,CDMX,LEON,OIL,100,{march(3, 6)}"
+const oil_for_gdl = "T-2,R1,CDMX,GDL,OIL,50,{march(3, 6)}"
+const oil_at_leon = "L-1,LEON,T-1,OIL,100,{march(3, 16)}"
 
 test "a delivery by an early, unlogged truck is received, and needs no entry" with scenarios {
   with_tool(() => {
@@ -230,16 +217,16 @@ test "a delivery by an early, unlogged truck is received, and needs no entry" wi
 test "its receipt counts once --as-of reaches the planned time" with scenarios {
   with_tool(() => {
     write_network([leaves_cdmx, unlogged_at_leon], [oil_for_leon], [oil_at_leon])
-    expect totals("in --as-of {monday("17:29")}") == "100 0 0 100 0 0.00"
-    expect findings("in --as-of {monday("17:29")}") == "0 0 0 100"
+    expect totals("in --as-of {march(3, 17, 29)}") == "100 0 0 100 0 0.00"
+    expect findings("in --as-of {march(3, 17, 29)}") == "0 0 0 100"
 
     write_network(
       [leaves_cdmx, unlogged_at_leon],
       [oil_for_leon],
-      ["L-1,LEON,T-1,ACEITE,90,{monday("16:00")}"],
+      ["L-1,LEON,T-1,OIL,90,{march(3, 16)}"],
     )
-    expect totals("in --as-of {monday("17:30")}") == "100 90 0 10 0 0.00"
-    expect findings("in --as-of {monday("17:30")}") == "0 0 0 0"
+    expect totals("in --as-of {march(3, 17, 30)}") == "100 90 0 10 0 0.00"
+    expect findings("in --as-of {march(3, 17, 30)}") == "0 0 0 0"
   })
 }
 
@@ -247,8 +234,8 @@ test "its receipt may be entered at the dispatch, but not before" with scenarios
   with_tool(() => {
     write_network(
       [leaves_cdmx, unlogged_at_leon],
-      [oil_for_leon, "T-1,R1,CDMX,LEON,CAFE,10,{monday("06:00")}"],
-      ["L-1,LEON,T-1,ACEITE,100,{monday("06:00")}", "L-0,LEON,T-1,CAFE,10,{monday("05:59")}"],
+      [oil_for_leon, "T-1,R1,CDMX,LEON,COFFEE,10,{march(3, 6)}"],
+      ["L-1,LEON,T-1,OIL,100,{march(3, 6)}", "L-0,LEON,T-1,COFFEE,10,{march(3, 5, 59)}"],
     )
     expect totals(friday) == "110 100 0 0 10 1,120.00"
     expect findings(friday) == "0 0 0 10"
@@ -261,28 +248,24 @@ test "an excess at the unlogged stop explains nothing for that truck" with scena
       [leaves_cdmx, unlogged_at_leon, logged_at_gdl],
       [oil_for_leon, oil_for_gdl],
       [
-        "L-1,LEON,T-1,ACEITE,60,{monday("14:00")}",
-        "L-2,LEON,T-1,ACEITE,50,{monday("16:00")}",
-        "G-1,GDL,T-2,ACEITE,40,{monday("21:00")}",
+        "L-1,LEON,T-1,OIL,60,{march(3, 14)}",
+        "L-2,LEON,T-1,OIL,50,{march(3, 16)}",
+        "G-1,GDL,T-2,OIL,40,{march(3, 21)}",
       ],
     )
     expect totals("{friday} --out reports") == "150 140 0 0 10 385.00"
     expect findings(friday) == "0 0 0 10"
-    expect read_file("reports/surpluses.csv")?.lines().last() == "L-2,LEON,T-1,ACEITE,10,385.00"
+    expect read_file("reports/surpluses.csv")?.lines().last() == "L-2,LEON,T-1,OIL,10,385.00"
   })
 }
 
 test "the unlogged stop's delivery doesn't compete for another stop's surplus" with scenarios {
   with_tool(() => {
-    logged_at_qro = "R1,2,QRO,{monday("10:00")},{monday("09:00")}"
+    logged_at_qro = "R1,2,QRO,{march(3, 10)},{march(3, 9)}"
     write_network(
       [leaves_cdmx, logged_at_qro, unlogged_at_leon, logged_at_gdl],
-      ["T-0,R1,CDMX,QRO,ACEITE,20,{monday("06:00")}", oil_for_leon, oil_for_gdl],
-      [
-        "Q-1,QRO,T-0,ACEITE,32,{monday("10:00")}",
-        oil_at_leon,
-        "G-1,GDL,T-2,ACEITE,35,{monday("21:00")}",
-      ],
+      ["T-0,R1,CDMX,QRO,OIL,20,{march(3, 6)}", oil_for_leon, oil_for_gdl],
+      ["Q-1,QRO,T-0,OIL,32,{march(3, 10)}", oil_at_leon, "G-1,GDL,T-2,OIL,35,{march(3, 21)}"],
     )
     expect totals(friday) == "170 155 12 0 3 115.50"
     expect findings(friday) == "12 0 0 0"
@@ -291,7 +274,7 @@ test "the unlogged stop's delivery doesn't compete for another stop's surplus" w
 
 test "a log, unlike a plan, shows that the truck hadn't come" with scenarios {
   with_tool(() => {
-    logged_at_leon = "R1,3,LEON,{monday("17:30")},{monday("17:30")}"
+    logged_at_leon = "R1,3,LEON,{march(3, 17, 30)},{march(3, 17, 30)}"
     write_network([leaves_cdmx, logged_at_leon], [oil_for_leon], [oil_at_leon])
     expect totals(friday) == "100 0 0 0 100 3,850.00"
     expect findings(friday) == "0 0 0 100"
@@ -303,12 +286,12 @@ test "a receipt that's booked to another truck is believed once that one is due"
     write_network(
       [
         leaves_cdmx,
-        "R1,2,LEON,{monday("15:00")},{monday("15:00")}",
-        "R2,1,CDMX,{monday("05:00")},{monday("05:00")}",
+        "R1,2,LEON,{march(3, 15)},{march(3, 15)}",
+        "R2,1,CDMX,{march(3, 5)},{march(3, 5)}",
         "R2,2,LEON,2025-03-08T12:00:00-06:00,",
       ],
-      [oil_for_leon, "T-2,R2,CDMX,LEON,ACEITE,100,{monday("06:00")}"],
-      ["L-1,LEON,T-2,ACEITE,100,{monday("16:00")}"],
+      [oil_for_leon, "T-2,R2,CDMX,LEON,OIL,100,{march(3, 6)}"],
+      ["L-1,LEON,T-2,OIL,100,{march(3, 16)}"],
     )
     expect totals(friday) == "200 100 0 100 0 0.00"
     expect findings(friday) == "0 0 100 0"
@@ -326,8 +309,8 @@ test "a delivery on another of the truck's visits is received" with scenarios {
     // The driver put off the morning's call at LEON, and unloaded on the afternoon's.
     stops: List<Text> = [
       leaves_cdmx,
-      "R1,2,LEON,{monday("11:00")},{monday("23:00")}",
-      "R1,3,LEON,{monday("15:00")},{monday(each("15:00", "17:00"))}",
+      "R1,2,LEON,{march(3, 11)},{march(3, 23)}",
+      "R1,3,LEON,{march(3, 15)},{march(3, each(15, 17))}",
     ]
     write_network(stops, [oil_for_leon], [oil_at_leon])
     expect totals(friday) == "100 100 0 0 0 0.00"
@@ -337,8 +320,8 @@ test "a delivery on another of the truck's visits is received" with scenarios {
 
 test "goods can be left at an earlier stop that the driver made after loading them" with scenarios {
   with_tool(() => {
-    stops: List<Text> = ["R1,0,QRO,{monday("02:00")},{monday("10:00")}", leaves_cdmx, logged_at_gdl]
-    write_network(stops, [oil_for_gdl], ["Q-1,QRO,T-2,ACEITE,50,{monday("11:00")}"])
+    stops: List<Text> = ["R1,0,QRO,{march(3, 2)},{march(3, 10)}", leaves_cdmx, logged_at_gdl]
+    write_network(stops, [oil_for_gdl], ["Q-1,QRO,T-2,OIL,50,{march(3, 11)}"])
     expect totals(friday) == "50 0 50 0 0 0.00"
     expect findings(friday) == "50 0 0 0"
   })
@@ -348,20 +331,20 @@ test "goods can be left at an earlier stop that the driver made after loading th
 fn two_runs(first_call: Str) -> List<Text> {
   [
     leaves_cdmx,
-    "R1,2,LEON,{monday("08:00")},{first_call}",
-    "R1,3,QRO,{monday("10:00")},{monday("10:00")}",
-    "R1,4,GDL,{monday("12:00")},{monday("12:00")}",
-    "R1,5,CDMX,{monday("15:00")},{monday("15:00")}",
-    "R1,6,LEON,{monday("20:00")},{monday("20:00")}",
+    "R1,2,LEON,{march(3, 8)},{first_call}",
+    "R1,3,QRO,{march(3, 10)},{march(3, 10)}",
+    "R1,4,GDL,{march(3, 12)},{march(3, 12)}",
+    "R1,5,CDMX,{march(3, 15)},{march(3, 15)}",
+    "R1,6,LEON,{march(3, 20)},{march(3, 20)}",
   ]
 }
 
 test "a surplus from before the truck went back for the goods hides no loss" with scenarios {
   with_tool(() => {
     write_network(
-      two_runs(each(monday("08:00"), "")),
-      ["T-1,R1,CDMX,LEON,ACEITE,100,{monday("11:00")}"],
-      ["G-1,GDL,,ACEITE,100,{monday("13:00")}"],
+      two_runs(each(march(3, 8), "")),
+      ["T-1,R1,CDMX,LEON,OIL,100,{march(3, 11)}"],
+      ["G-1,GDL,,OIL,100,{march(3, 13)}"],
     )
     expect totals(friday) == "100 0 0 0 100 3,850.00"
     expect findings(friday) == "0 0 0 100"
@@ -371,16 +354,13 @@ test "a surplus from before the truck went back for the goods hides no loss" wit
 test "a receipt that's far ahead of the second run is for the truck that came" with scenarios {
   with_tool(() => {
     other_truck: List<Text> = [
-      "R2,1,CDMX,{monday("05:00")},{monday("05:00")}",
-      "R2,2,LEON,{monday("16:00")},{monday("16:00")}",
+      "R2,1,CDMX,{march(3, 5)},{march(3, 5)}",
+      "R2,2,LEON,{march(3, 16)},{march(3, 16)}",
     ]
     write_network(
-      two_runs(each(monday("08:00"), "")) + other_truck,
-      [
-        "T-1,R1,CDMX,LEON,ACEITE,100,{monday("15:00")}",
-        "T-2,R2,CDMX,LEON,ACEITE,100,{monday("06:00")}",
-      ],
-      [oil_at_leon, "L-2,LEON,T-1,ACEITE,100,2025-03-06T09:00:00-06:00"],
+      two_runs(each(march(3, 8), "")) + other_truck,
+      ["T-1,R1,CDMX,LEON,OIL,100,{march(3, 15)}", "T-2,R2,CDMX,LEON,OIL,100,{march(3, 6)}"],
+      [oil_at_leon, "L-2,LEON,T-1,OIL,100,2025-03-06T09:00:00-06:00"],
     )
     expect totals(friday) == "200 200 0 0 0 0.00"
     expect findings(friday) == "0 0 100 0"
@@ -391,7 +371,7 @@ test "a receipt that's far ahead of the second run is for the truck that came" w
 
 test "a no-break space after an id doesn't make it another id" with scenarios {
   with_tool(() => {
-    pasted = "L-1,LEON\u{a0},T-1,ACEITE,100,{monday("16:00")}"
+    pasted = "L-1,LEON\u{a0},T-1,OIL,100,{march(3, 16)}"
     write_network([leaves_cdmx, unlogged_at_leon], [oil_for_leon], [pasted])
     expect totals(friday) == "100 100 0 0 0 0.00"
   })
@@ -400,7 +380,7 @@ test "a no-break space after an id doesn't make it another id" with scenarios {
 test "columns that aren't used may have the same name" with scenarios {
   with_tool(() => {
     write_network([leaves_cdmx, unlogged_at_leon], [oil_for_leon], [oil_at_leon])
-    write_rows("products", "sku,name,family,name,unit_cost", ["ACEITE,Aceite,,Abarrotes,38.50"])
+    write_file("in/products.csv", "sku,name,family,name,unit_cost\nOIL,Aceite,,Abarrotes,38.50\n")
     expect totals(friday) == "100 100 0 0 0 0.00"
   })
 }
@@ -410,9 +390,9 @@ test "columns that aren't used may have the same name" with scenarios {
 test "an arrival with a mistyped year stops the run, and nothing is written" with scenarios {
   with_tool(() => {
     write_network(
-      [leaves_cdmx, "R1,2,GDL,{monday("10:00")},2052-03-03T10:00:00-06:00"],
-      ["T1,R1,CDMX,GDL,ACEITE,10,{monday("06:00")}"],
-      ["G1,GDL,T1,ACEITE,8,{monday("11:00")}"],
+      [leaves_cdmx, "R1,2,GDL,{march(3, 10)},2052-03-03T10:00:00-06:00"],
+      ["T1,R1,CDMX,GDL,OIL,10,{march(3, 6)}"],
+      ["G1,GDL,T1,OIL,8,{march(3, 11)}"],
     )
     expect run_command("in --as-of 2025-03-11T00:00:00-06:00 --out reports") == CommandResult {
       exit_code: 1,
@@ -449,27 +429,16 @@ test "any stop may be logged up to a day ahead of the clock, and planned for any
 
 // Loads that GDL booked to each other's transfers.
 
-// The time on a day of March 2025. The 3rd is a Monday.
-fn march(day: Int, hour: Int) -> Text { "2025-03-{day.zero_pad(2)}T{hour.zero_pad(2)}:00:00-06:00" }
-
 const next_week = "in --as-of {march(11, 0)}"
 
-// At each day and hour, another truck brings GDL ten bottles, which it loaded four hours before.
-fn write_deliveries(arrivals: [(Int, Int)], got: [Text]) {
-  var stops = List<Text>(), sent = List<Text>()
-  for index, (day, hour) in arrivals {
-    (number, loads, arrives) = (index + 1, march(day, hour - 4), march(day, hour))
-    stops.push("R{number},1,CDMX,{loads},{loads}")
-    stops.push("R{number},2,GDL,{arrives},{arrives}")
-    sent.push("T{number},R{number},CDMX,GDL,ACEITE,10,{loads}")
-  }
-
-  write_network(stops, sent, got)
+// Ten bottles for GDL, which the truck loaded four hours before.
+fn oil_trip(number: Int, day: Int, hour: Int) -> Trip {
+  trip(number, "OIL,10", march(day, hour - 4), march(day, hour))
 }
 
-const two_trucks = [(3, 10), (3, 14)]
-const first_as_second = "G1,GDL,T2,ACEITE,10,{monday("11:00")}"
-const second_as_first = "G2,GDL,T1,ACEITE,10,{monday("15:00")}"
+const two_trucks = [oil_trip(1, 3, 10), oil_trip(2, 3, 14)]
+const first_as_second = "G1,GDL,T2,OIL,10,{march(3, 11)}"
+const second_as_first = "G2,GDL,T1,OIL,10,{march(3, 15)}"
 
 // A report's rows, without its header.
 fn rows_of(name: Str) -> List<Text> {
@@ -479,12 +448,12 @@ fn rows_of(name: Str) -> List<Text> {
 
 test "two loads with swapped numbers are both received, each by its own entry" with scenarios {
   with_tool(() => {
-    write_deliveries(two_trucks, [first_as_second, second_as_first])
+    write_network(got: [first_as_second, second_as_first], trips: two_trucks)
     expect totals("{next_week} --out reports") == "20 20 0 0 0 0.00"
     expect findings(next_week) == "0 0 20 0"
     expect rows_of("entries") == [
-      "1,wrong_transfer,R1,G1,ACEITE,10,385.00,transit,GDL,T1,transit,GDL,T2",
-      "2,wrong_transfer,R2,G2,ACEITE,10,385.00,transit,GDL,T2,transit,GDL,T1",
+      "1,wrong_transfer,R1,G1,OIL,10,385.00,transit,GDL,T1,transit,GDL,T2",
+      "2,wrong_transfer,R2,G2,OIL,10,385.00,transit,GDL,T2,transit,GDL,T1",
     ]
   })
 }
@@ -492,7 +461,7 @@ test "two loads with swapped numbers are both received, each by its own entry" w
 test "if the refill is too small, the rest stays short on the transfer that was short"
     with scenarios {
   with_tool(() => {
-    write_deliveries(two_trucks, ["G1,GDL,T2,ACEITE,7,{monday("11:00")}", second_as_first])
+    write_network(got: ["G1,GDL,T2,OIL,7,{march(3, 11)}", second_as_first], trips: two_trucks)
     expect findings("{next_week} --out reports") == "0 0 14 0"
     expect rows_of("losses") == ["R1,10,10,0,0,0,0.00", "R2,10,7,0,0,3,115.50"]
   })
@@ -500,8 +469,8 @@ test "if the refill is too small, the rest stays short on the transfer that was 
 
 test "a receipt only gives up what no surplus can explain" with scenarios {
   with_tool(() => {
-    unnumbered = "G3,GDL,,ACEITE,4,{monday("16:00")}"
-    write_deliveries(two_trucks, [first_as_second, second_as_first, unnumbered])
+    unnumbered = "G3,GDL,,OIL,4,{march(3, 16)}"
+    write_network(got: [first_as_second, second_as_first, unnumbered], trips: two_trucks)
     expect totals(next_week) == "20 20 0 0 0 0.00"
     expect findings(next_week) == "0 0 16 4"
   })
@@ -510,22 +479,19 @@ test "a receipt only gives up what no surplus can explain" with scenarios {
 test "a receipt has one entry for a transfer, though it gives it surplus and agreeing units"
     with scenarios {
   with_tool(() => {
-    first_load: List<Text> = [
-      "G0,GDL,T1,ACEITE,4,{monday("11:00")}",
-      "G1,GDL,T2,ACEITE,6,{monday("11:00")}",
-    ]
-    write_deliveries(two_trucks, first_load + [second_as_first])
+    first_load: List<Text> = ["G0,GDL,T1,OIL,4,{march(3, 11)}", "G1,GDL,T2,OIL,6,{march(3, 11)}"]
+    write_network(got: first_load + [second_as_first], trips: two_trucks)
     expect findings("{next_week} --out reports") == "0 0 16 0"
     expect rows_of("entries") == [
-      "1,wrong_transfer,R1,G1,ACEITE,6,231.00,transit,GDL,T1,transit,GDL,T2",
-      "2,wrong_transfer,R2,G2,ACEITE,10,385.00,transit,GDL,T2,transit,GDL,T1",
+      "1,wrong_transfer,R1,G1,OIL,6,231.00,transit,GDL,T1,transit,GDL,T2",
+      "2,wrong_transfer,R2,G2,OIL,10,385.00,transit,GDL,T2,transit,GDL,T1",
     ]
   })
 }
 
 test "a receipt isn't moved to a truck that came after it" with scenarios {
   with_tool(() => {
-    write_deliveries(two_trucks, [first_as_second, "G2,GDL,T1,ACEITE,10,{monday("13:59")}"])
+    write_network(got: [first_as_second, "G2,GDL,T1,OIL,10,{march(3, 13, 59)}"], trips: two_trucks)
     expect totals("{next_week} --out reports") == "20 10 0 0 10 385.00"
     expect findings(next_week) == "0 0 0 10"
     expect rows_of("losses").last() == "R2,10,0,0,0,10,385.00"
@@ -534,7 +500,7 @@ test "a receipt isn't moved to a truck that came after it" with scenarios {
 
 test "a receipt isn't moved to a transfer until that's overdue" with scenarios {
   with_tool(() => {
-    write_deliveries(two_trucks, [first_as_second, second_as_first])
+    write_network(got: [first_as_second, second_as_first], trips: two_trucks)
     expect findings("in --as-of {march(5, 14)} --out reports") == "0 0 0 10"
     expect rows_of("losses") == ["R1,10,10,0,0,0,0.00", "R2,10,0,0,10,0,0.00"]
   })
@@ -543,9 +509,9 @@ test "a receipt isn't moved to a transfer until that's overdue" with scenarios {
 // A truck comes each day from Monday. Each load but the first is booked to the day before's
 // transfer.
 fn write_a_day_behind(days: Size) {
-  write_deliveries(
-    List.filled_by(days, day => (3 + day, 10)),
-    List.filled_by(days, day => "G{day + 1},GDL,T{max(day, 1)},ACEITE,10,{march(3 + day, 11)}"),
+  write_network(
+    got: List.filled_by(days, day => "G{day + 1},GDL,T{max(day, 1)},OIL,10,{march(3 + day, 11)}"),
+    trips: List.filled_by(days, day => oil_trip(day + 1, 3 + day, 10)),
   )
 }
 
@@ -568,35 +534,28 @@ test "a longer chain stays as it was booked" with scenarios {
 
 // Posting every morning.
 
-const old_header = "entry,reason,route,receipt,sku,quantity,value,"
-  + "from_account,from_site,from_transfer,to_account,to_site,to_transfer"
-
-const journal_header = "{old_header},reverses,as_of"
-
-const old_costs: List<Text> = [
-  "OIL,,38.50", "TV,,6499.00", "SHIRT-M,SHIRT,89.90", "SHIRT-G,SHIRT,94.90",
-]
-
 const new_costs: List<Text> = ["OIL,,45", "TV,,7000", "SHIRT-M,SHIRT,100", "SHIRT-G,SHIRT,110"]
 
+// R1 takes T1 to QRO and T2 to GDL on Monday.
 const r1_stops: List<Text> = [
   leaves_cdmx,
   "R1,2,QRO,{march(3, 10)},{march(3, 10)}",
   "R1,3,GDL,{march(3, 19)},{march(3, 19)}",
 ]
 
-// R1 takes goods to QRO and GDL on Monday, and any other stops are in `more_stops`.
-fn write_export(costs: [Text], sent: [Text], got: [Text], more_stops: [Text] = []) {
-  write_network(r1_stops + more_stops, sent.map(row => "{row},{march(3, 6)}"), got)
-  write_rows("products", "sku,family,unit_cost", costs)
-}
-
-fn for_gdl(goods: Str) -> Text { "T2,R1,CDMX,GDL,{goods}" }
+fn for_qro(goods: Str) -> Text { "T1,R1,CDMX,QRO,{goods},{march(3, 6)}" }
+fn for_gdl(goods: Str) -> Text { "T2,R1,CDMX,GDL,{goods},{march(3, 6)}" }
 fn at_gdl(goods: Str) -> Text { "G1,GDL,T2,{goods},{march(3, 20)}" }
 
-fn journal_of(rows: [Text], header: Str = journal_header) -> Text {
-  "{header}\n{rows.map(row => "{row}\n").join("")}"
-}
+// 30 of GDL's bottles are left at QRO and 12 are lost, and 20 shirts are booked as another size.
+const r1_sent: List<Text> = [for_qro("OIL,100"), for_gdl("OIL,100"), for_gdl("SHIRT-M,50")]
+
+const r1_got: List<Text> = [
+  "Q1,QRO,T1,OIL,130,{march(3, 11)}",
+  at_gdl("OIL,58"),
+  at_gdl("SHIRT-M,30"),
+  at_gdl("SHIRT-G,20"),
+]
 
 fn morning(day: Int, journal: Str = "posted.csv") -> CommandResult {
   run_command("in --as-of {march(day, 7)} --posted {journal} --out day{day}")
@@ -612,26 +571,12 @@ fn to_post(result: CommandResult) -> Text {
 
 const nothing = "0 0 0.00; 0 0 0.00; 0 0 0.00; 0 0 0.00"
 
-// GDL enters five of its bottles on Friday, after that morning's run.
-fn write_late_receipt() {
-  write_file("posted.csv", journal_of([], old_header))
-  write_export(
-    old_costs,
-    ["T1,R1,CDMX,QRO,OIL,100", for_gdl("OIL,100"), for_gdl("SHIRT-M,50")],
-    [
-      "Q1,QRO,T1,OIL,130,{march(3, 11)}",
-      at_gdl("OIL,58"),
-      at_gdl("SHIRT-M,30"),
-      at_gdl("SHIRT-G,20"),
-      "G2,GDL,T2,OIL,5,{march(7, 10)}",
-    ],
-  )
-}
-
 test "a late receipt reverses part of yesterday's write-off, and nothing else is posted"
     with scenarios {
   with_tool(() => {
-    write_late_receipt()
+    // GDL enters five of its bottles on Friday, after that morning's run.
+    write_network(r1_stops, r1_sent, r1_got + ["G2,GDL,T2,OIL,5,{march(7, 10)}"])
+    write_file("posted.csv", journal_of([], plain_header))
     expect to_post(morning(7)) == "2 50 2,953.00; 1 12 462.00; 0 0 0.00; 0 0 0.00"
     first: List<Text> = [
       "1,wrong_stop,R1,Q1,OIL,30,1155.00,transit,GDL,T2,transit,QRO,T1,,{march(7, 7)}",
@@ -694,10 +639,11 @@ fn entered_on(day: Int) -> List<Text> {
 
 test "after costs change, reversals are at the old ones and new entries at today's" with scenarios {
   with_tool(() => {
-    write_export(
-      new_costs,
+    write_network(
+      r1_stops,
       [for_gdl("OIL,10"), for_gdl("SHIRT-M,10"), for_gdl("TV,5")],
       [at_gdl("OIL,8"), at_gdl("SHIRT-M,8"), at_gdl("TV,3")],
+      products: new_costs,
     )
     write_file("posted.csv", journal_of([
       "1,write_off,R1,,OIL,4,154.00,transit,GDL,T2,loss,GDL,T2,,",
@@ -718,11 +664,13 @@ test "after costs change, reversals are at the old ones and new entries at today
 test "a removed receipt, a cancelled dispatch and a moved transfer are reversed" with scenarios {
   with_tool(() => {
     // It makes no difference if the variant that was booked is no longer listed.
-    write_export(
-      new_costs[..each(3, 4)],
-      [for_gdl("OIL,10"), for_gdl("SHIRT-M,20"), for_gdl("TV,0"), "T3,R2,CDMX,GDL,TV,1"],
+    write_network(
+      r1_stops
+        + ["R2,1,CDMX,{march(3, 5)},{march(3, 5)}", "R2,2,GDL,{march(3, 15)},{march(3, 15)}"],
+      ["OIL,10", "SHIRT-M,20", "TV,0"].map(goods => for_gdl(goods))
+        + ["T3,R2,CDMX,GDL,TV,1,{march(3, 6)}"],
       [at_gdl("SHIRT-M,20"), "Q1,QRO,T2,OIL,10,{march(8, 9)}"],
-      ["R2,1,CDMX,{march(3, 5)},{march(3, 5)}", "R2,2,GDL,{march(3, 15)},{march(3, 15)}"],
+      products: new_costs[..each(3, 4)],
     )
     rows: List<Text> = [
       "1,wrong_variant,R1,G1,SHIRT-M,20,1798.00,transit,GDL,T2,stock,GDL,",
@@ -731,7 +679,7 @@ test "a removed receipt, a cancelled dispatch and a moved transfer are reversed"
       "3,write_off,R1,,TV,2,12998.00,transit,GDL,T2,loss,GDL,T2",
       "4,write_off,R1,,TV,1,6499.00,transit,GDL,T3,loss,GDL,T3",
     ]
-    write_file("posted.csv", journal_of(rows, old_header))
+    write_file("posted.csv", journal_of(rows, plain_header))
     expect to_post(morning(9)) == "1 10 450.00; 1 1 7,000.00; 1 20 1,798.00; 3 13 19,882.00"
     expect entered_on(9) == [
       "5,wrong_variant,R1,G1,SHIRT-M,20,1798.00,stock,GDL,,transit,GDL,T2,1",
@@ -757,17 +705,16 @@ fn refusal(day: Int = 9) -> Text {
 
 test "an incomplete export can't undo a loss" with scenarios {
   with_tool(() => {
-    others: List<Text> = [for_gdl("OIL,10,{march(3, 6)}"), "T1,R1,CDMX,QRO,TV,0,{march(3, 6)}"]
+    others: List<Text> = [for_gdl("OIL,10"), for_qro("TV,0")]
     left_out = "left out 1 dispatch row and 0 receipt rows dated after --as-of\ntransfers: "
     (too_late, warning) = if each(false, true) {
-      (for_gdl("TV,1,{march(9, 8)}"), left_out)
+      ("T2,R1,CDMX,GDL,TV,1,{march(9, 8)}", left_out)
     } else {
       ("", "")
     }
 
     stops: List<Text> = [leaves_cdmx, "R1,2,QRO,{march(3, 10)},", "R1,3,GDL,{march(3, 19)},"]
     write_network(stops, others + [too_late], [at_gdl("OIL,6")])
-    write_rows("products", "sku,family,unit_cost", old_costs)
     write_file("posted.csv", journal_of([lost_oil, lost_tv]))
     expect refusal()
       == "1 {warning}posted.csv, line 3: entry 2 still stands, but its transfer has no dispatched "
@@ -783,7 +730,7 @@ test "an incomplete export can't undo a loss" with scenarios {
 test "a journal that's missing, reverses too much or is out of numbers stops the run"
     with scenarios {
   with_tool(() => {
-    write_export(old_costs, [for_gdl("OIL,10")], [at_gdl("OIL,6")])
+    write_network(r1_stops, [for_gdl("OIL,10")], [at_gdl("OIL,6")])
     expect refusal() == "2 \"posted.csv\": no such file or folder"
 
     write_file("posted.csv", journal_of([
@@ -801,7 +748,7 @@ test "a journal that's missing, reverses too much or is out of numbers stops the
 
 test "--as-of can't be before any entry's, even if it's before the dispatches too" with scenarios {
   with_tool(() => {
-    write_export(old_costs, [for_gdl("OIL,10"), for_gdl("TV,1")], [])
+    write_network(r1_stops, [for_gdl("OIL,10"), for_gdl("TV,1")])
     write_file("posted.csv", journal_of([lost_oil, lost_tv]))
     day = each(2, 5)
     expect morning(day).exit_code == 2 and read_file("day{day}/entries.csv") is none
@@ -812,11 +759,11 @@ test "reversals may be worth more together than any one day's goods" with scenar
   with_tool(() => {
     most = "92233720368547758.07"
     write_file("posted.csv", journal_of([]))
-    write_export(["TV,,{most}"], [for_gdl("TV,1")], [])
+    write_network(r1_stops, [for_gdl("TV,1")], products: ["TV,,{most}"])
     _ = morning(7)
-    write_export(["TV,,0", "OIL,,{most}"], [for_gdl("TV,1"), for_gdl("OIL,1")], [])
+    write_network(r1_stops, [for_gdl("TV,1"), for_gdl("OIL,1")], products: ["TV,,0", "OIL,,{most}"])
     _ = morning(8, "day7/journal.csv")
-    write_export(old_costs, [for_gdl("TV,0"), for_gdl("OIL,0")], [])
+    write_network(r1_stops, [for_gdl("TV,0"), for_gdl("OIL,0")])
     expect to_post(morning(9, "day8/journal.csv")).ends_with("; 2 2 184,467,440,737,095,516.14")
   })
 }
@@ -831,7 +778,7 @@ test "whatever fails, the new entries and their journal appear together" with sc
 test "ids that differ only by a leading ' stay apart in the journal" with scenarios {
   with_tool(() => {
     ids = ["=T", "'=T", "''=T", "007", "'007", "-1", "'-1", "true", "'true", "'", "null"]
-    write_export(old_costs, ids.map(id => "{id},R1,CDMX,GDL,OIL,1"), [])
+    write_network(r1_stops, ids.map(id => "{id},R1,CDMX,GDL,OIL,1,{march(3, 6)}"))
     write_file("posted.csv", journal_of([]))
     expect to_post(morning(7)) == "0 0 0.00; 11 11 423.50; 0 0 0.00; 0 0 0.00"
     expect to_post(morning(8, "day7/journal.csv")) == nothing
@@ -841,34 +788,21 @@ test "ids that differ only by a leading ' stay apart in the journal" with scenar
 
 // Routes that have left the export.
 
+// R9 loses two televisions on the 17th.
 const r9_stops: List<Text> = [
   "R9,1,CDMX,{march(17, 5)},{march(17, 5)}",
   "R9,2,QRO,{march(17, 10)},{march(17, 10)}",
   "R9,3,GDL,{march(17, 19)},{march(17, 19)}",
 ]
 
-// R9 loses two televisions on the 17th. The export has that, and any rows that are given.
-fn write_recent(stops: [Text] = [], sent: [Text] = [], got: [Text] = []) {
-  write_network(
-    stops + r9_stops,
-    sent + ["OIL,40", "TV,10"].map(goods => "T9,R9,CDMX,GDL,{goods},{march(17, 6)}"),
-    got + ["OIL,40", "TV,8"].map(goods => "G9,GDL,T9,{goods},{march(17, 20)}"),
-  )
-  write_rows("products", "sku,family,unit_cost", old_costs)
-}
+const r9_sent = ["OIL,40", "TV,10"].map(goods => "T9,R9,CDMX,GDL,{goods},{march(17, 6)}")
+const r9_got = ["OIL,40", "TV,8"].map(goods => "G9,GDL,T9,{goods},{march(17, 20)}")
 
 const r1_entries: List<Text> = [
   "1,wrong_variant,R1,G1,SHIRT-M,20,1798.00,transit,GDL,T2,stock,GDL,,,{march(7, 7)}",
   "1,wrong_variant,R1,G1,SHIRT-G,20,1898.00,stock,GDL,,transit,GDL,T2,,{march(7, 7)}",
   "2,wrong_stop,R1,Q1,OIL,30,1155.00,transit,GDL,T2,transit,QRO,T1,,{march(7, 7)}",
   "3,write_off,R1,,OIL,12,462.00,transit,GDL,T2,loss,GDL,T2,,{march(7, 7)}",
-]
-
-const r1_receipts: List<Text> = [
-  "Q1,QRO,T1,OIL,130,{march(3, 11)}",
-  at_gdl("OIL,58"),
-  at_gdl("SHIRT-M,30"),
-  at_gdl("SHIRT-G,20"),
 ]
 
 const r9_summary = """
@@ -895,7 +829,7 @@ fn left_standing(count: Str) -> Text {
 
 test "an old route's entries stay as they were posted, until it comes back" with scenarios {
   with_tool(() => {
-    write_recent()
+    write_network(r9_stops, r9_sent, r9_got)
     write_file("posted.csv", journal_of(r1_entries))
     expect morning(21) == CommandResult { stdout: "{r9_summary}\n{left_standing("3")}" }
     lost = "4,write_off,R9,,TV,2,12998.00,transit,GDL,T9,loss,GDL,T9,,{march(21, 7)}"
@@ -906,9 +840,8 @@ test "an old route's entries stay as they were posted, until it comes back" with
     expect to_post(again) == nothing and again.stdout.ends_with(left_standing("3"))
     expect read_file("day22/journal.csv") == read_file("day21/journal.csv")
 
-    sent: List<Text> = ["T1,R1,CDMX,QRO,OIL,100", for_gdl("OIL,100"), for_gdl("SHIRT-M,50")]
     late = "G10,GDL,T2,OIL,5,{march(22, 10)}"
-    write_recent(r1_stops, sent.map(row => "{row},{march(3, 6)}"), r1_receipts + [late])
+    write_network(r1_stops + r9_stops, r1_sent + r9_sent, r1_got + [late] + r9_got)
     back = morning(23, "day22/journal.csv")
     expect to_post(back) == "0 0 0.00; 0 0 0.00; 0 0 0.00; 1 5 192.50"
     expect back.stdout.ends_with(" 192.50\n")
@@ -918,7 +851,7 @@ test "an old route's entries stay as they were posted, until it comes back" with
 
 test "the summary counts just the old entries that have units standing" with scenarios {
   with_tool(() => {
-    write_recent()
+    write_network(r9_stops, r9_sent, r9_got)
     rows: List<Text> = [
       lost_oil,
       lost_tv,
@@ -941,7 +874,7 @@ test "the summary counts just the old entries that have units standing" with sce
 
 test "a route that's still in routes.csv needs its dispatches" with scenarios {
   with_tool(() => {
-    write_recent(r1_stops)
+    write_network(r1_stops + r9_stops, r9_sent, r9_got)
     write_file("posted.csv", journal_of(r1_entries))
     expect refusal(21).starts_with("1 posted.csv, line 2: entry 1 still stands, but its transfer")
   })
@@ -949,7 +882,7 @@ test "a route that's still in routes.csv needs its dispatches" with scenarios {
 
 test "an old route's entries are still checked, and so are their times" with scenarios {
   with_tool(() => {
-    write_recent()
+    write_network(r9_stops, r9_sent, r9_got)
     too_many = "4,write_off,R1,,OIL,13,500.50,loss,GDL,T2,transit,GDL,T2,3,{march(8, 7)}"
     write_file("posted.csv", journal_of(r1_entries + [too_many]))
     expect refusal(21) == "1 posted.csv, line 6: entry 3 had 12 units left to reverse"
@@ -962,7 +895,7 @@ test "an old route's entries are still checked, and so are their times" with sce
 
 test "a transfer that's moved off a route that has left isn't written off twice" with scenarios {
   with_tool(() => {
-    write_recent()
+    write_network(r9_stops, r9_sent, r9_got)
     write_file("posted.csv", journal_of([
       "1,write_off,R8,,TV,2,12998.00,transit,GDL,T9,loss,GDL,T9,,{march(20, 7)}",
     ]))
@@ -978,10 +911,11 @@ test "a transfer that's moved off a route that has left isn't written off twice"
 fn unnumbered_tvs(quantity: Int) -> Text { "G8,GDL,,TV,{quantity},{march(17, 21)}" }
 
 fn post_r8_and_r9(on_receipt: Int) -> Text {
-  write_recent(
-    ["R8,1,CDMX,{march(17, 5)},{march(17, 5)}", "R8,2,GDL,{march(17, 20)},{march(17, 20)}"],
-    ["T8,R8,CDMX,GDL,TV,2,{march(17, 6)}"],
-    [unnumbered_tvs(on_receipt)],
+  write_network(
+    r9_stops
+      + ["R8,1,CDMX,{march(17, 5)},{march(17, 5)}", "R8,2,GDL,{march(17, 20)},{march(17, 20)}"],
+    r9_sent + ["T8,R8,CDMX,GDL,TV,2,{march(17, 6)}"],
+    r9_got + [unnumbered_tvs(on_receipt)],
   )
   write_file("posted.csv", journal_of([]))
   to_post(morning(21))
@@ -990,7 +924,7 @@ fn post_r8_and_r9(on_receipt: Int) -> Text {
 test "units that an old route's entry has used can't undo another route's loss" with scenarios {
   with_tool(() => {
     expect post_r8_and_r9(on_receipt: 2) == "1 2 12,998.00; 1 2 12,998.00; 0 0 0.00; 0 0 0.00"
-    write_recent(got: [unnumbered_tvs(each(2, 3))])
+    write_network(r9_stops, r9_sent, r9_got + [unnumbered_tvs(each(2, 3))])
     expect morning(22, "day21/journal.csv") == CommandResult {
       exit_code: 1,
       stderr: "transfers: day21/journal.csv, line 2: entry 1 has used units of TV on receipt G8 at "
@@ -1000,7 +934,7 @@ test "units that an old route's entry has used can't undo another route's loss" 
 
     expect read_file("day22/entries.csv") is none
 
-    write_recent()
+    write_network(r9_stops, r9_sent, r9_got)
     expect to_post(morning(22, "day21/journal.csv")) == nothing
   })
 }
@@ -1009,7 +943,7 @@ test "an old route's receipt may stay if none of its units is used again" with s
   with_tool(() => {
     (before, after) = each((4, 4), (2, 0))
     _ = post_r8_and_r9(on_receipt: before)
-    write_recent(got: [unnumbered_tvs(after)])
+    write_network(r9_stops, r9_sent, r9_got + [unnumbered_tvs(after)])
     result = morning(22, "day21/journal.csv")
     expect to_post(result) == nothing and result.stdout.ends_with(left_standing("1"))
   })
@@ -1017,34 +951,23 @@ test "an old route's receipt may stay if none of its units is used again" with s
 
 // Receipts that name a transfer outside the export.
 
-// A truck that loads televisions at the start of a day in March, and is at GDL five hours later.
-data Trip { route: Text, transfer: Text, tvs: Int, day: Int }
-
-const r1 = Trip { route: "R1", transfer: "T1", tvs: 10, day: 3 }
-const r2 = Trip { route: "R2", transfer: "T2", tvs: 10, day: 4 }
-
-fn write_trips(trips: [Trip], got: [Text]) {
-  var stops = List<Text>(), sent = List<Text>()
-  for trip in trips {
-    (loads, arrives) = (march(trip.day, 0), march(trip.day, 5))
-    stops.push("{trip.route},1,CDMX,{loads},{loads}")
-    stops.push("{trip.route},2,GDL,{arrives},{arrives}")
-    sent.push("{trip.transfer},{trip.route},CDMX,GDL,TV,{trip.tvs},{loads}")
-  }
-
-  write_network(stops, sent, got)
-  write_rows("products", "sku,family,unit_cost", old_costs)
+// Televisions for GDL, which are loaded at the start of the day and arrive five hours later.
+fn tv_trip(number: Int, day: Int, tvs: Int = 10) -> Trip {
+  trip(number, "TV,{tvs}", march(day, 0), march(day, 5))
 }
+
+const monday_trip = tv_trip(1, 3)
+const tuesday_trip = tv_trip(2, 4)
 
 // GDL enters this just after R2 has come.
 fn booked_to_t1(tvs: Int) -> Text { "G1,GDL,T1,TV,{tvs},{march(4, 8)}" }
 
 test "a receipt that stays when its route leaves can't undo another route's loss" with scenarios {
   with_tool(() => {
-    write_trips([Trip { ..r1, tvs: 20 }, r2], [booked_to_t1(24)])
+    write_network(got: [booked_to_t1(24)], trips: [tv_trip(1, 3, tvs: 20), tuesday_trip])
     expect totals("in --as-of {march(10, 7)} --out first") == "30 24 0 0 6 38,994.00"
 
-    write_trips([r2], [booked_to_t1(24)])
+    write_network(got: [booked_to_t1(24)], trips: [tuesday_trip])
     expect morning(11, "first/entries.csv") == CommandResult {
       exit_code: 1,
       stderr: "transfers: first/entries.csv, line 3: entry 2 wrote off TV, and would be reversed "
@@ -1058,19 +981,19 @@ test "a receipt that stays when its route leaves can't undo another route's loss
 
 test "routes that share a receipt's row have to come back together" with scenarios {
   with_tool(() => {
-    write_trips([r1, r2], [booked_to_t1(14)])
+    write_network(got: [booked_to_t1(14)], trips: [monday_trip, tuesday_trip])
     write_file("posted.csv", journal_of([]))
     expect to_post(morning(10)) == "1 4 25,996.00; 1 6 38,994.00; 0 0 0.00; 0 0 0.00"
 
-    write_trips([], [])
+    write_network()
     expect to_post(morning(11, "day10/journal.csv")) == nothing
 
     got: List<Text> = [booked_to_t1(14), "G2,GDL,T2,TV,1,{march(11, 8)}"]
-    write_trips([r2], got)
+    write_network(got: got, trips: [tuesday_trip])
     alone = morning(12, "day11/journal.csv")
     expect alone.exit_code == 1 and alone.stderr.contains("receipt G1 at GDL, whose transfer T1 ")
 
-    write_trips([r1, r2], got)
+    write_network(got: got, trips: [monday_trip, tuesday_trip])
     expect to_post(morning(12, "day11/journal.csv")) == "0 0 0.00; 0 0 0.00; 0 0 0.00; 1 1 6,499.00"
   })
 }
@@ -1078,9 +1001,9 @@ test "routes that share a receipt's row have to come back together" with scenari
 test "nor can such a receipt undo a loss as a wrong stop or a variant" with scenarios {
   with_tool(() => {
     (site, sku) = each(("QRO", "SHIRT-M"), ("GDL", "SHIRT-G"))
-    write_export(
-      old_costs,
-      ["T1,R1,CDMX,{site},{sku},4", for_gdl("SHIRT-M,6")],
+    write_network(
+      r1_stops,
+      ["T1,R1,CDMX,{site},{sku},4,{march(3, 6)}", for_gdl("SHIRT-M,6")],
       ["G1,{site},T0,{sku},10,{march(3, 20)}"],
     )
     write_file("posted.csv", journal_of([
@@ -1102,11 +1025,11 @@ test "a receipt may undo a loss if it names no transfer, or was entered after th
     with scenarios {
   with_tool(() => {
     write_file("posted.csv", journal_of([lost_from_t1(1, 10, march(3, 7))]))
-    write_trips([r1], ["G1,GDL,T0,TV,10,{march(3, 7)}"])
+    write_network(got: ["G1,GDL,T0,TV,10,{march(3, 7)}"], trips: [monday_trip])
     expect refusal().starts_with("1 posted.csv, line 2: entry 1 wrote off TV")
 
     (transfer, hour) = each(("", 6), ("T0", 8))
-    write_trips([r1], ["G1,GDL,{transfer},TV,10,{march(3, hour)}"])
+    write_network(got: ["G1,GDL,{transfer},TV,10,{march(3, hour)}"], trips: [monday_trip])
     expect to_post(morning(9)) == "1 10 64,990.00; 0 0 0.00; 0 0 0.00; 1 10 64,990.00"
   })
 }
@@ -1115,17 +1038,19 @@ test "only the write-offs that would be reversed count, each by its own as_of" w
   with_tool(() => {
     rows: List<Text> = [lost_from_t1(1, 6, ""), lost_from_t1(2, 4, march(3, 7))]
     write_file("posted.csv", journal_of(rows))
-    write_trips([r1], ["G1,GDL,T0,TV,5,{march(3, 8)}"])
+    write_network(got: ["G1,GDL,T0,TV,5,{march(3, 8)}"], trips: [monday_trip])
     expect refusal().starts_with("1 posted.csv, line 2: entry 1 wrote off TV")
 
-    write_trips([r1], ["G1,GDL,T0,TV,4,{march(3, 8)}"])
+    write_network(got: ["G1,GDL,T0,TV,4,{march(3, 8)}"], trips: [monday_trip])
     expect to_post(morning(9)) == "1 4 25,996.00; 0 0 0.00; 0 0 0.00; 1 4 25,996.00"
   })
 }
 
 test "a mistyped number that's been put right doesn't hold up a late receipt" with scenarios {
   with_tool(() => {
-    write_trips([r1], ["G1,GDL,TI,TV,4,{march(3, 6)}", "G2,GDL,T1,TV,1,{march(9, 8)}"])
+    write_network(got: ["G1,GDL,TI,TV,4,{march(3, 6)}", "G2,GDL,T1,TV,1,{march(9, 8)}"], trips: [
+      monday_trip,
+    ])
     write_file("posted.csv", journal_of([]))
     expect to_post(morning(9)) == "1 4 25,996.00; 1 6 38,994.00; 0 0 0.00; 0 0 0.00"
     expect to_post(morning(10, "day9/journal.csv")) == "0 0 0.00; 0 0 0.00; 0 0 0.00; 1 1 6,499.00"
@@ -1134,13 +1059,13 @@ test "a mistyped number that's been put right doesn't hold up a late receipt" wi
 
 // Transfer numbers that are used again.
 
-fn new_t1(day: Int) -> Trip { Trip { route: "R9", transfer: "T1", tvs: 24, day } }
+fn new_t1(day: Int) -> Trip { Trip { ..tv_trip(9, day, tvs: 24), transfer: "T1" } }
 fn new_t1_received(day: Int, tvs: Int) -> Text { "G9,GDL,T1,TV,{tvs},{march(day, 6)}" }
 
 test "a new transfer with an old number leaves the old one's loss standing" with scenarios {
   with_tool(() => {
     (tvs, lost) = each((24, "0 0 0.00"), (23, "1 1 6,499.00"))
-    write_trips([new_t1(20)], [new_t1_received(20, tvs)])
+    write_network(got: [new_t1_received(20, tvs)], trips: [new_t1(20)])
     write_file("posted.csv", journal_of([lost_from_t1(1, 6, march(10, 0))]))
     result = morning(25)
     expect to_post(result) == "0 0 0.00; {lost}; 0 0 0.00; 0 0 0.00"
@@ -1152,7 +1077,7 @@ test "a new transfer with an old number leaves the old one's loss standing" with
 test "a row that isn't known to be later than the entry means that the transfer has moved"
     with scenarios {
   with_tool(() => {
-    write_trips([new_t1(10)], [new_t1_received(10, 24)])
+    write_network(got: [new_t1_received(10, 24)], trips: [new_t1(10)])
     write_file("posted.csv", journal_of([lost_from_t1(1, 6, each(march(10, 0), ""))]))
     result = morning(15)
     expect to_post(result) == "0 0 0.00; 0 0 0.00; 0 0 0.00; 1 6 38,994.00"
@@ -1162,7 +1087,10 @@ test "a row that isn't known to be later than the entry means that the transfer 
 
 test "so does a later row, while the entry's route is in the export" with scenarios {
   with_tool(() => {
-    write_trips([Trip { ..r1, transfer: "T0", tvs: 0 }, new_t1(20)], [new_t1_received(20, 24)])
+    write_network(got: [new_t1_received(20, 24)], trips: [
+      Trip { ..tv_trip(1, 3, tvs: 0), transfer: "T0" },
+      new_t1(20),
+    ])
     write_file("posted.csv", journal_of([lost_from_t1(1, 6, march(10, 0))]))
     expect to_post(morning(25)) == "0 0 0.00; 0 0 0.00; 0 0 0.00; 1 6 38,994.00"
   })
@@ -1171,7 +1099,7 @@ test "so does a later row, while the entry's route is in the export" with scenar
 test "of several alike entries, just those from before the new row are left standing"
     with scenarios {
   with_tool(() => {
-    write_trips([new_t1(20)], [new_t1_received(20, 24)])
+    write_network(got: [new_t1_received(20, 24)], trips: [new_t1(20)])
     write_file("posted.csv", journal_of([
       lost_from_t1(1, 1, each(march(21, 0), "")),
       lost_from_t1(2, 2, march(10, 0)),
@@ -1190,7 +1118,10 @@ test "of several alike entries, just those from before the new row are left stan
 
 test "a load that's booked to a settled route is only found if that route stays" with scenarios {
   with_tool(() => {
-    write_trips([r1, r2], ["G0,GDL,T1,TV,10,{march(3, 6)}", booked_to_t1(10)])
+    write_network(got: ["G0,GDL,T1,TV,10,{march(3, 6)}", booked_to_t1(10)], trips: [
+      monday_trip,
+      tuesday_trip,
+    ])
     write_file("posted.csv", journal_of([]))
     expect to_post(morning(5)) == nothing
     expect read_file("day5/losses.csv")?.ends_with("R1,10,10,0,0,0,0.00\nR2,10,0,0,10,0,0.00\n")
@@ -1200,7 +1131,7 @@ test "a load that's booked to a settled route is only found if that route stays"
     expect to_post(morning(6, "day5/journal.csv")) == "1 10 64,990.00; 0 0 0.00; 0 0 0.00; 0 0 0.00"
 
     // Had it left sooner, nothing could have shown that T2's load was entered.
-    write_trips([r2], [])
+    write_network(trips: [tuesday_trip])
     expect to_post(morning(7, "day5/journal.csv")) == "0 0 0.00; 1 10 64,990.00; 0 0 0.00; 0 0 0.00"
   })
 }
@@ -1210,7 +1141,10 @@ test "a load that's booked to a settled route is only found if that route stays"
 test "after more than a week, a receipt is still for the truck that came last" with scenarios {
   with_tool(() => {
     first = each("R1", "R3")
-    write_trips([Trip { ..r1, route: first }, r2], ["G1,GDL,,TV,10,{march(12, 5)}"])
+    write_network(got: ["G1,GDL,,TV,10,{march(12, 5)}"], trips: [
+      Trip { ..monday_trip, route: first },
+      tuesday_trip,
+    ])
     expect totals("in --as-of {march(31, 0)} --grace 240h --out reports")
       == "20 10 0 0 10 64,990.00"
     expect rows_of("losses").has("{first},10,0,0,0,10,64990.00")
