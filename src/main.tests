@@ -1,44 +1,23 @@
 // These tests run the real main on a simulated machine, on the files in example/.
 import file_details
-import time
 import server/scenarios {
-  CommandResult, check_all_or_nothing, check_concurrent, move_clock, read_file, run_command,
-  write_file,
+  CommandResult, check_all_or_nothing, check_concurrent, read_file, run_command, write_file,
 }
 import ./model { check_reports, check_summary }
-import ./networks { Trip, journal_of, march, plain_header, trip, write_network }
+import ./networks {
+  Trip, at_gdl, booked_to_t1, for_gdl, for_qro, journal_of, leaves_cdmx, logged_at_gdl,
+  lost_from_t1, lost_oil, lost_tv, march, monday_trip, oil_at_leon, oil_for_gdl, oil_for_leon,
+  plain_header, r1_entries, r1_got, r1_sent, r1_stops, r9_got, r9_sent, r9_stops, trip,
+  tuesday_trip, tv_trip, unlogged_at_leon, write_network,
+}
+import ./runs {
+  entered_on, example_receipts, example_routes, findings, friday, left_standing_line, morning,
+  next_week, nothing_to_post, refusal, rows_of, to_post, totals, with_tool,
+}
 import ./worlds { World, moment }
 
-const products: [u8] = embed "../example/products.csv"
-const routes: [u8] = embed "../example/routes.csv"
-const dispatches: [u8] = embed "../example/dispatches.csv"
-const receipts: [u8] = embed "../example/receipts.csv"
 const expected_summary: [u8] = embed "../test/expected/summary.txt"
 const expected_reports = embed "../test/expected/reports/"
-
-const friday = "in --as-of 2025-03-07T18:00:00-06:00"
-
-fn with_tool(scene: fn()) {
-  files: [(Str, [u8]); 4] = [
-    ("in/products.csv", products),
-    ("in/routes.csv", routes),
-    ("in/dispatches.csv", dispatches),
-    ("in/receipts.csv", receipts),
-  ]
-  scenarios.run(main, autostart: false, files: files, () => {
-    today = time.parse("2025-04-01T00:00:00Z") else panic("that's a time")
-    move_clock(today - Clock.now())
-    scene()
-  })
-}
-
-// The cells of the summary's row for all routes.
-fn totals(command: Str) -> Text {
-  result = run_command(command)
-  row = result.stdout.lines().first_where(line => line.starts_with("All routes"))
-    else return result.stderr
-  row.words().list()[2..].join(" ")
-}
 
 test "the example's summary" with scenarios {
   with_tool(() => {
@@ -81,7 +60,7 @@ test "--grace and --early change the deadlines" with scenarios {
     expect totals("{friday} --grace 96h") == "1,168 950 0 218 0 0.00"
 
     write_file("in/receipts.csv", concat([
-      receipts,
+      example_receipts,
       "H-1,HMO,T-301,CAFE-500,120,2025-03-08T07:00:00-07:00",
     ]))
 
@@ -162,14 +141,15 @@ test "the reports never replace other files" with scenarios {
         + "inside it)\n",
     }
 
-    expect read_file("in/routes.csv") == routes.utf8() and read_file("in/entries.csv") is none
+    expect read_file("in/routes.csv") == example_routes.utf8()
+      and read_file("in/entries.csv") is none
   })
 }
 
 test "what a clerk typed can't run as a formula" with scenarios {
   with_tool(() => {
     write_file("in/receipts.csv", concat([
-      receipts,
+      example_receipts,
       "X,MTY,\"=SUM(1,2)\",TV-50,1,2025-03-06T00:00:00Z",
     ]))
     _ = run_command("{friday} --out reports")
@@ -191,19 +171,6 @@ test "two runs at once never mix their reports" with scenarios {
 }
 
 // Deliveries to LEON, where the truck is planned for 17:30 on Monday and its arrival isn't logged.
-
-// The units at the wrong stop, as another variant, on the wrong transfer and unexplained.
-fn findings(command: Str) -> Text {
-  rows = run_command(command).stdout.lines()
-  rows.last_items(4).map(row => Text(row.words().list().reversed()[1])).join(" ")
-}
-
-const leaves_cdmx = "R1,1,CDMX,{march(3, 5)},{march(3, 5)}"
-const unlogged_at_leon = "R1,3,LEON,{march(3, 17, 30)},"
-const logged_at_gdl = "R1,4,GDL,{march(3, 21)},{march(3, 20)}"
-const oil_for_leon = "T-1,R1,CDMX,LEON,OIL,100,{march(3, 6)}"
-const oil_for_gdl = "T-2,R1,CDMX,GDL,OIL,50,{march(3, 6)}"
-const oil_at_leon = "L-1,LEON,T-1,OIL,100,{march(3, 16)}"
 
 test "a delivery by an early, unlogged truck is received, and needs no entry" with scenarios {
   with_tool(() => {
@@ -429,8 +396,6 @@ test "any stop may be logged up to a day ahead of the clock, and planned for any
 
 // Loads that GDL booked to each other's transfers.
 
-const next_week = "in --as-of {march(11, 0)}"
-
 // Ten bottles for GDL, which the truck loaded four hours before.
 fn oil_trip(number: Int, day: Int, hour: Int) -> Trip {
   trip(number, "OIL,10", march(day, hour - 4), march(day, hour))
@@ -439,12 +404,6 @@ fn oil_trip(number: Int, day: Int, hour: Int) -> Trip {
 const two_trucks = [oil_trip(1, 3, 10), oil_trip(2, 3, 14)]
 const first_as_second = "G1,GDL,T2,OIL,10,{march(3, 11)}"
 const second_as_first = "G2,GDL,T1,OIL,10,{march(3, 15)}"
-
-// A report's rows, without its header.
-fn rows_of(name: Str) -> List<Text> {
-  report = read_file("reports/{name}.csv") else panic("the report was written")
-  report.lines()[1..].map(row => Text(row))
-}
 
 test "two loads with swapped numbers are both received, each by its own entry" with scenarios {
   with_tool(() => {
@@ -536,41 +495,6 @@ test "a longer chain stays as it was booked" with scenarios {
 
 const new_costs: List<Text> = ["OIL,,45", "TV,,7000", "SHIRT-M,SHIRT,100", "SHIRT-G,SHIRT,110"]
 
-// R1 takes T1 to QRO and T2 to GDL on Monday.
-const r1_stops: List<Text> = [
-  leaves_cdmx,
-  "R1,2,QRO,{march(3, 10)},{march(3, 10)}",
-  "R1,3,GDL,{march(3, 19)},{march(3, 19)}",
-]
-
-fn for_qro(goods: Str) -> Text { "T1,R1,CDMX,QRO,{goods},{march(3, 6)}" }
-fn for_gdl(goods: Str) -> Text { "T2,R1,CDMX,GDL,{goods},{march(3, 6)}" }
-fn at_gdl(goods: Str) -> Text { "G1,GDL,T2,{goods},{march(3, 20)}" }
-
-// 30 of GDL's bottles are left at QRO and 12 are lost, and 20 shirts are booked as another size.
-const r1_sent: List<Text> = [for_qro("OIL,100"), for_gdl("OIL,100"), for_gdl("SHIRT-M,50")]
-
-const r1_got: List<Text> = [
-  "Q1,QRO,T1,OIL,130,{march(3, 11)}",
-  at_gdl("OIL,58"),
-  at_gdl("SHIRT-M,30"),
-  at_gdl("SHIRT-G,20"),
-]
-
-fn morning(day: Int, journal: Str = "posted.csv") -> CommandResult {
-  run_command("in --as-of {march(day, 7)} --posted {journal} --out day{day}")
-}
-
-// The entries, units and value in each row of the summary's third table.
-fn to_post(result: CommandResult) -> Text {
-  if result.exit_code != 0 { return result.stderr }
-  lines = result.stdout.lines()
-  header = lines.find_where(line => line.starts_with("To post")) else panic("there's such a table")
-  lines[header + 1..header + 5].map(row => row.words().list().last_items(3).join(" ")).join("; ")
-}
-
-const nothing = "0 0 0.00; 0 0 0.00; 0 0 0.00; 0 0 0.00"
-
 test "a late receipt reverses part of yesterday's write-off, and nothing else is posted"
     with scenarios {
   with_tool(() => {
@@ -602,7 +526,8 @@ test "a late receipt reverses part of yesterday's write-off, and nothing else is
     expect read_file("day8/journal.csv") == journal_of(first + [reversal])
 
     same_moment = each(march(8, 7), "2025-03-08T06:00:00-07:00")
-    expect to_post(run_command("in --as-of {same_moment} --posted day8/journal.csv")) == nothing
+    expect to_post(run_command("in --as-of {same_moment} --posted day8/journal.csv"))
+      == nothing_to_post
     expect run_command("in --as-of 2025-03-08T12:59:00+00:00 --posted day8/journal.csv")
       == CommandResult {
         exit_code: 2,
@@ -614,7 +539,8 @@ test "a late receipt reverses part of yesterday's write-off, and nothing else is
 test "an entries.csv from a run without --posted starts a journal" with scenarios {
   with_tool(() => {
     _ = run_command("{friday} --out first")
-    expect to_post(run_command("{friday} --posted first/entries.csv --out reports")) == nothing
+    expect to_post(run_command("{friday} --posted first/entries.csv --out reports"))
+      == nothing_to_post
     expect read_file("reports/entries.csv") == journal_of([])
 
     first = read_file("first/entries.csv") else panic("the report was written")
@@ -629,12 +555,6 @@ test "--as-of has to be a time" with scenarios {
       stderr: "transfers: --as-of has to be a time, such as 2027-06-04T08:00:00Z (see --help)\n",
     }
   })
-}
-
-// The rows of that day's entries.csv, without their `as_of`.
-fn entered_on(day: Int) -> List<Text> {
-  report = read_file("day{day}/entries.csv") else panic("the report was written")
-  report.lines()[1..].map(row => Text(row.trim_suffix(",{march(day, 7)}")))
 }
 
 test "after costs change, reversals are at the old ones and new entries at today's" with scenarios {
@@ -693,16 +613,6 @@ test "a removed receipt, a cancelled dispatch and a moved transfer are reversed"
   })
 }
 
-const lost_oil = "1,write_off,R1,,OIL,4,154.00,transit,GDL,T2,loss,GDL,T2,,{march(6, 7)}"
-const lost_tv = "2,write_off,R1,,TV,1,6499.00,transit,GDL,T2,loss,GDL,T2,,{march(5, 7)}"
-
-// The exit code and the message of a run that writes nothing.
-fn refusal(day: Int = 9) -> Text {
-  result = morning(day)
-  expect result.stdout == "" and read_file("day{day}/entries.csv") is none
-  "{result.exit_code} {result.stderr.trim_prefix("transfers: ").trim()}"
-}
-
 test "an incomplete export can't undo a loss" with scenarios {
   with_tool(() => {
     others: List<Text> = [for_gdl("OIL,10"), for_qro("TV,0")]
@@ -723,7 +633,7 @@ test "an incomplete export can't undo a loss" with scenarios {
     // Once it's wholly reversed, its dispatch may go.
     found_tv = "3,write_off,R1,,TV,1,6499.00,loss,GDL,T2,transit,GDL,T2,2,{march(7, 7)}"
     write_file("posted.csv", journal_of([lost_oil, lost_tv, found_tv]))
-    expect to_post(morning(9)) == nothing
+    expect to_post(morning(9)) == nothing_to_post
   })
 }
 
@@ -781,29 +691,12 @@ test "ids that differ only by a leading ' stay apart in the journal" with scenar
     write_network(r1_stops, ids.map(id => "{id},R1,CDMX,GDL,OIL,1,{march(3, 6)}"))
     write_file("posted.csv", journal_of([]))
     expect to_post(morning(7)) == "0 0 0.00; 11 11 423.50; 0 0 0.00; 0 0 0.00"
-    expect to_post(morning(8, "day7/journal.csv")) == nothing
+    expect to_post(morning(8, "day7/journal.csv")) == nothing_to_post
     expect read_file("day8/journal.csv") == read_file("day7/journal.csv")
   })
 }
 
 // Routes that have left the export.
-
-// R9 loses two televisions on the 17th.
-const r9_stops: List<Text> = [
-  "R9,1,CDMX,{march(17, 5)},{march(17, 5)}",
-  "R9,2,QRO,{march(17, 10)},{march(17, 10)}",
-  "R9,3,GDL,{march(17, 19)},{march(17, 19)}",
-]
-
-const r9_sent = ["OIL,40", "TV,10"].map(goods => "T9,R9,CDMX,GDL,{goods},{march(17, 6)}")
-const r9_got = ["OIL,40", "TV,8"].map(goods => "G9,GDL,T9,{goods},{march(17, 20)}")
-
-const r1_entries: List<Text> = [
-  "1,wrong_variant,R1,G1,SHIRT-M,20,1798.00,transit,GDL,T2,stock,GDL,,,{march(7, 7)}",
-  "1,wrong_variant,R1,G1,SHIRT-G,20,1898.00,stock,GDL,,transit,GDL,T2,,{march(7, 7)}",
-  "2,wrong_stop,R1,Q1,OIL,30,1155.00,transit,GDL,T2,transit,QRO,T1,,{march(7, 7)}",
-  "3,write_off,R1,,OIL,12,462.00,transit,GDL,T2,loss,GDL,T2,,{march(7, 7)}",
-]
 
 const r9_summary = """
   Route       Dispatched  Received  Redirected  In transit  Missing  Loss (MXN)
@@ -823,21 +716,17 @@ const r9_summary = """
   Write-offs reversed         0      0         0.00
   """
 
-fn left_standing(count: Str) -> Text {
-  "\nEntries left standing on routes outside the export: {count}\n"
-}
-
 test "an old route's entries stay as they were posted, until it comes back" with scenarios {
   with_tool(() => {
     write_network(r9_stops, r9_sent, r9_got)
     write_file("posted.csv", journal_of(r1_entries))
-    expect morning(21) == CommandResult { stdout: "{r9_summary}\n{left_standing("3")}" }
+    expect morning(21) == CommandResult { stdout: "{r9_summary}\n{left_standing_line("3")}" }
     lost = "4,write_off,R9,,TV,2,12998.00,transit,GDL,T9,loss,GDL,T9,,{march(21, 7)}"
     expect read_file("day21/entries.csv") == journal_of([lost])
     expect read_file("day21/journal.csv") == journal_of(r1_entries + [lost])
 
     again = morning(22, "day21/journal.csv")
-    expect to_post(again) == nothing and again.stdout.ends_with(left_standing("3"))
+    expect to_post(again) == nothing_to_post and again.stdout.ends_with(left_standing_line("3"))
     expect read_file("day22/journal.csv") == read_file("day21/journal.csv")
 
     late = "G10,GDL,T2,OIL,5,{march(22, 10)}"
@@ -861,9 +750,9 @@ test "the summary counts just the old entries that have units standing" with sce
     ]
     many = List.filled_by(1_000, n => "{n + 1},write_off,R1,,P{n},1,1,transit,GDL,T2,loss,GDL,T2,,")
     (posted, ending) = match each(0..3) {
-      0 => (journal_of(rows), left_standing("2"))
+      0 => (journal_of(rows), left_standing_line("2"))
       1 => (journal_of([rows[1], rows[3]]), Text(""))
-      else => (journal_of(many), left_standing("1,000"))
+      else => (journal_of(many), left_standing_line("1,000"))
     }
 
     write_file("posted.csv", posted)
@@ -935,7 +824,7 @@ test "units that an old route's entry has used can't undo another route's loss" 
     expect read_file("day22/entries.csv") is none
 
     write_network(r9_stops, r9_sent, r9_got)
-    expect to_post(morning(22, "day21/journal.csv")) == nothing
+    expect to_post(morning(22, "day21/journal.csv")) == nothing_to_post
   })
 }
 
@@ -945,22 +834,11 @@ test "an old route's receipt may stay if none of its units is used again" with s
     _ = post_r8_and_r9(on_receipt: before)
     write_network(r9_stops, r9_sent, r9_got + [unnumbered_tvs(after)])
     result = morning(22, "day21/journal.csv")
-    expect to_post(result) == nothing and result.stdout.ends_with(left_standing("1"))
+    expect to_post(result) == nothing_to_post and result.stdout.ends_with(left_standing_line("1"))
   })
 }
 
 // Receipts that name a transfer outside the export.
-
-// Televisions for GDL, which are loaded at the start of the day and arrive five hours later.
-fn tv_trip(number: Int, day: Int, tvs: Int = 10) -> Trip {
-  trip(number, "TV,{tvs}", march(day, 0), march(day, 5))
-}
-
-const monday_trip = tv_trip(1, 3)
-const tuesday_trip = tv_trip(2, 4)
-
-// GDL enters this just after R2 has come.
-fn booked_to_t1(tvs: Int) -> Text { "G1,GDL,T1,TV,{tvs},{march(4, 8)}" }
 
 test "a receipt that stays when its route leaves can't undo another route's loss" with scenarios {
   with_tool(() => {
@@ -986,7 +864,7 @@ test "routes that share a receipt's row have to come back together" with scenari
     expect to_post(morning(10)) == "1 4 25,996.00; 1 6 38,994.00; 0 0 0.00; 0 0 0.00"
 
     write_network()
-    expect to_post(morning(11, "day10/journal.csv")) == nothing
+    expect to_post(morning(11, "day10/journal.csv")) == nothing_to_post
 
     got: List<Text> = [booked_to_t1(14), "G2,GDL,T2,TV,1,{march(11, 8)}"]
     write_network(got: got, trips: [tuesday_trip])
@@ -1015,10 +893,6 @@ test "nor can such a receipt undo a loss as a wrong stop or a variant" with scen
         + "G1 at {site}, whose transfer T0 "
     )
   })
-}
-
-fn lost_from_t1(entry: Int, tvs: Int, as_of: Str) -> Text {
-  "{entry},write_off,R1,,TV,{tvs},{tvs * 6_499}.00,transit,GDL,T1,loss,GDL,T1,,{as_of}"
 }
 
 test "a receipt may undo a loss if it names no transfer, or was entered after the write-off"
@@ -1069,8 +943,8 @@ test "a new transfer with an old number leaves the old one's loss standing" with
     write_file("posted.csv", journal_of([lost_from_t1(1, 6, march(10, 0))]))
     result = morning(25)
     expect to_post(result) == "0 0 0.00; {lost}; 0 0 0.00; 0 0 0.00"
-    expect result.stdout.ends_with(left_standing("1"))
-    expect to_post(morning(26, "day25/journal.csv")) == nothing
+    expect result.stdout.ends_with(left_standing_line("1"))
+    expect to_post(morning(26, "day25/journal.csv")) == nothing_to_post
   })
 }
 
@@ -1105,12 +979,12 @@ test "of several alike entries, just those from before the new row are left stan
       lost_from_t1(2, 2, march(10, 0)),
       lost_from_t1(3, 4, march(20, 0)),
     ]))
-    expect morning(25).stdout.ends_with(left_standing("1"))
+    expect morning(25).stdout.ends_with(left_standing_line("1"))
     expect entered_on(25) == [
       "4,write_off,R1,,TV,1,6499.00,loss,GDL,T1,transit,GDL,T1,1",
       "5,write_off,R1,,TV,4,25996.00,loss,GDL,T1,transit,GDL,T1,3",
     ]
-    expect to_post(morning(26, "day25/journal.csv")) == nothing
+    expect to_post(morning(26, "day25/journal.csv")) == nothing_to_post
   })
 }
 
@@ -1123,7 +997,7 @@ test "a load that's booked to a settled route is only found if that route stays"
       tuesday_trip,
     ])
     write_file("posted.csv", journal_of([]))
-    expect to_post(morning(5)) == nothing
+    expect to_post(morning(5)) == nothing_to_post
     expect read_file("day5/losses.csv")?.ends_with("R1,10,10,0,0,0,0.00\nR2,10,0,0,10,0,0.00\n")
       == true
 

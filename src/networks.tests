@@ -52,3 +52,71 @@ pub const plain_header = "entry,reason,route,receipt,sku,quantity,value,"
 pub const journal_header = "{plain_header},reverses,as_of"
 
 pub fn journal_of(rows: [Text], header: Str = journal_header) -> Text { csv_of(header, rows) }
+
+// Networks and entries that several files' tests share
+
+// On Monday, R1 takes T-1 to LEON, where its arrival isn't logged, and T-2 to GDL.
+pub const leaves_cdmx = "R1,1,CDMX,{march(3, 5)},{march(3, 5)}"
+pub const unlogged_at_leon = "R1,3,LEON,{march(3, 17, 30)},"
+pub const logged_at_gdl = "R1,4,GDL,{march(3, 21)},{march(3, 20)}"
+pub const oil_for_leon = "T-1,R1,CDMX,LEON,OIL,100,{march(3, 6)}"
+pub const oil_for_gdl = "T-2,R1,CDMX,GDL,OIL,50,{march(3, 6)}"
+pub const oil_at_leon = "L-1,LEON,T-1,OIL,100,{march(3, 16)}"
+
+// The R1 of the journal's tests takes T1 to QRO and T2 to GDL, and is logged at both.
+pub const r1_stops: List<Text> = [
+  leaves_cdmx,
+  "R1,2,QRO,{march(3, 10)},{march(3, 10)}",
+  "R1,3,GDL,{march(3, 19)},{march(3, 19)}",
+]
+
+pub fn for_qro(goods: Str) -> Text { "T1,R1,CDMX,QRO,{goods},{march(3, 6)}" }
+pub fn for_gdl(goods: Str) -> Text { "T2,R1,CDMX,GDL,{goods},{march(3, 6)}" }
+pub fn at_gdl(goods: Str) -> Text { "G1,GDL,T2,{goods},{march(3, 20)}" }
+
+// 30 of GDL's bottles are left at QRO and 12 are lost, and 20 shirts are booked as another size.
+pub const r1_sent: List<Text> = [for_qro("OIL,100"), for_gdl("OIL,100"), for_gdl("SHIRT-M,50")]
+
+pub const r1_got: List<Text> = [
+  "Q1,QRO,T1,OIL,130,{march(3, 11)}",
+  at_gdl("OIL,58"),
+  at_gdl("SHIRT-M,30"),
+  at_gdl("SHIRT-G,20"),
+]
+
+// The entries for those mistakes, as of Friday morning.
+pub const r1_entries: List<Text> = [
+  "1,wrong_variant,R1,G1,SHIRT-M,20,1798.00,transit,GDL,T2,stock,GDL,,,{march(7, 7)}",
+  "1,wrong_variant,R1,G1,SHIRT-G,20,1898.00,stock,GDL,,transit,GDL,T2,,{march(7, 7)}",
+  "2,wrong_stop,R1,Q1,OIL,30,1155.00,transit,GDL,T2,transit,QRO,T1,,{march(7, 7)}",
+  "3,write_off,R1,,OIL,12,462.00,transit,GDL,T2,loss,GDL,T2,,{march(7, 7)}",
+]
+
+// Two write-offs of T2's, with the later one first.
+pub const lost_oil = "1,write_off,R1,,OIL,4,154.00,transit,GDL,T2,loss,GDL,T2,,{march(6, 7)}"
+pub const lost_tv = "2,write_off,R1,,TV,1,6499.00,transit,GDL,T2,loss,GDL,T2,,{march(5, 7)}"
+
+// R9 loses two televisions on the 17th.
+pub const r9_stops: List<Text> = [
+  "R9,1,CDMX,{march(17, 5)},{march(17, 5)}",
+  "R9,2,QRO,{march(17, 10)},{march(17, 10)}",
+  "R9,3,GDL,{march(17, 19)},{march(17, 19)}",
+]
+
+pub const r9_sent = ["OIL,40", "TV,10"].map(goods => "T9,R9,CDMX,GDL,{goods},{march(17, 6)}")
+pub const r9_got = ["OIL,40", "TV,8"].map(goods => "G9,GDL,T9,{goods},{march(17, 20)}")
+
+// Televisions for GDL, which are loaded at the start of the day and arrive five hours later.
+pub fn tv_trip(number: Int, day: Int, tvs: Int = 10) -> Trip {
+  trip(number, "TV,{tvs}", march(day, 0), march(day, 5))
+}
+
+pub const monday_trip = tv_trip(1, 3)
+pub const tuesday_trip = tv_trip(2, 4)
+
+// GDL enters this just after R2 has come.
+pub fn booked_to_t1(tvs: Int) -> Text { "G1,GDL,T1,TV,{tvs},{march(4, 8)}" }
+
+pub fn lost_from_t1(entry: Int, tvs: Int, as_of: Str) -> Text {
+  "{entry},write_off,R1,,TV,{tvs},{tvs * 6_499}.00,transit,GDL,T1,loss,GDL,T1,,{as_of}"
+}

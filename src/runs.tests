@@ -1,0 +1,83 @@
+// Runs the real main on a simulated machine, and reads what it printed and wrote.
+import time
+import server/scenarios { CommandResult, move_clock, read_file, run_command }
+import ./main
+import ./networks { march }
+
+pub const example_products: [u8] = embed "../example/products.csv"
+pub const example_routes: [u8] = embed "../example/routes.csv"
+pub const example_dispatches: [u8] = embed "../example/dispatches.csv"
+pub const example_receipts: [u8] = embed "../example/receipts.csv"
+
+pub const friday = "in --as-of 2025-03-07T18:00:00-06:00"
+pub const next_week = "in --as-of {march(11, 0)}"
+
+// The folder `in` starts with the example's files, and the clock is at 1 April 2025.
+pub fn with_tool(scene: fn()) {
+  files: [(Str, [u8]); 4] = [
+    ("in/products.csv", example_products),
+    ("in/routes.csv", example_routes),
+    ("in/dispatches.csv", example_dispatches),
+    ("in/receipts.csv", example_receipts),
+  ]
+  scenarios.run(main.main, autostart: false, files: files, () => {
+    today = time.parse("2025-04-01T00:00:00Z") else panic("that's a time")
+    move_clock(today - Clock.now())
+    scene()
+  })
+}
+
+// The cells of the summary's row for all routes.
+pub fn totals(command: Str) -> Text {
+  result = run_command(command)
+  row = result.stdout.lines().first_where(line => line.starts_with("All routes"))
+    else return result.stderr
+  row.words().list()[2..].join(" ")
+}
+
+// The units at the wrong stop, as another variant, on the wrong transfer and unexplained.
+pub fn findings(command: Str) -> Text {
+  rows = run_command(command).stdout.lines()
+  rows.last_items(4).map(row => Text(row.words().list().reversed()[1])).join(" ")
+}
+
+// A report's rows, without its header.
+pub fn rows_of(name: Str) -> List<Text> {
+  report = read_file("reports/{name}.csv") else panic("the report was written")
+  report.lines()[1..].map(row => Text(row))
+}
+
+// Posting every morning
+
+// Runs at 07:00 on a day of March, and writes to a folder such as day7.
+pub fn morning(day: Int, journal: Str = "posted.csv") -> CommandResult {
+  run_command("in --as-of {march(day, 7)} --posted {journal} --out day{day}")
+}
+
+// The entries, units and value in each row of the summary's third table.
+pub fn to_post(result: CommandResult) -> Text {
+  if result.exit_code != 0 { return result.stderr }
+  lines = result.stdout.lines()
+  header = lines.find_where(line => line.starts_with("To post")) else panic("there's such a table")
+  lines[header + 1..header + 5].map(row => row.words().list().last_items(3).join(" ")).join("; ")
+}
+
+pub const nothing_to_post = "0 0 0.00; 0 0 0.00; 0 0 0.00; 0 0 0.00"
+
+// The rows of that day's entries.csv, without their `as_of`.
+pub fn entered_on(day: Int) -> List<Text> {
+  report = read_file("day{day}/entries.csv") else panic("the report was written")
+  report.lines()[1..].map(row => Text(row.trim_suffix(",{march(day, 7)}")))
+}
+
+// The exit code and the message of a run that writes nothing.
+pub fn refusal(day: Int = 9) -> Text {
+  result = morning(day)
+  expect result.stdout == "" and read_file("day{day}/entries.csv") is none
+  "{result.exit_code} {result.stderr.trim_prefix("transfers: ").trim()}"
+}
+
+// The summary's last line.
+pub fn left_standing_line(count: Str) -> Text {
+  "\nEntries left standing on routes outside the export: {count}\n"
+}
