@@ -14,7 +14,8 @@ import ./runs {
   entered_on, example_receipts, example_routes, findings, friday, left_standing_line, morning,
   next_week, nothing_to_post, refusal, rows_of, to_post, totals, with_tool,
 }
-import ./worlds { World, moment }
+import ./samples { hour }
+import ./worlds { World }
 
 const expected_summary: [u8] = embed "../test/expected/summary.txt"
 const expected_reports = embed "../test/expected/reports/"
@@ -32,7 +33,7 @@ fn run_on(world: World) -> CommandResult {
   write_file("in/dispatches.csv", files.dispatches)
   write_file("in/receipts.csv", files.receipts)
   run_command(
-    "in --as-of {moment(world.as_of)} --grace {world.grace}h --early {world.early}h --out out"
+    "in --as-of {hour(world.as_of)} --grace {world.grace}h --early {world.early}h --out out"
   )
 }
 
@@ -397,8 +398,8 @@ test "any stop may be logged up to a day ahead of the clock, and planned for any
 // Loads that GDL booked to each other's transfers.
 
 // Ten bottles for GDL, which the truck loaded four hours before.
-fn oil_trip(number: Int, day: Int, hour: Int) -> Trip {
-  trip(number, "OIL,10", march(day, hour - 4), march(day, hour))
+fn oil_trip(number: Int, day: Int, at: Int) -> Trip {
+  trip(number, "OIL,10", march(day, at - 4), march(day, at))
 }
 
 const two_trucks = [oil_trip(1, 3, 10), oil_trip(2, 3, 14)]
@@ -902,8 +903,8 @@ test "a receipt may undo a loss if it names no transfer, or was entered after th
     write_network(got: ["G1,GDL,T0,TV,10,{march(3, 7)}"], trips: [monday_trip])
     expect refusal().starts_with("1 posted.csv, line 2: entry 1 wrote off TV")
 
-    (transfer, hour) = each(("", 6), ("T0", 8))
-    write_network(got: ["G1,GDL,{transfer},TV,10,{march(3, hour)}"], trips: [monday_trip])
+    (transfer, at) = each(("", 6), ("T0", 8))
+    write_network(got: ["G1,GDL,{transfer},TV,10,{march(3, at)}"], trips: [monday_trip])
     expect to_post(morning(9)) == "1 10 64,990.00; 0 0 0.00; 0 0 0.00; 1 10 64,990.00"
   })
 }

@@ -4,27 +4,11 @@ import random { Rng }
 import time
 import ./csv_rows { Mistake }
 import ./input { Files }
-import ./journal { Stamp }
-import ./journal_file { JournalFile }
-import ./losses
-import ./matching
 import ./model { Row, amount, cell, check_books, rows, without_later_rows }
 import ./reports { Report }
-import ./timing { Timing }
-import ./update { Update }
-import ./worlds { World, moment }
-
-fn reports_for(world: World, files: Files, posted: Text?) -> List<Report> {
-  timing = Timing { as_of: moment(world.as_of), grace: world.grace * 1h, early: world.early * 1h }
-  records = input.parse(files, timing.as_of, now: moment(1_000))
-  ledger = matching.reconcile(records.lines, records.receipts, timing)
-  as_of = Stamp { typed: "{timing.as_of}", moment: timing.as_of }
-  update = posted.map(text => {
-    Update.new(JournalFile.parse("posted.csv", text), records.routes, ledger, as_of)
-  })
-
-  reports.all(ledger, losses.by_route(records.routes, ledger), update)
-}
+import ./runs { morning, reports_for, to_post }
+import ./samples { hour }
+import ./worlds { World }
 
 fn contents(written: [Report], name: Str) -> Text {
   written.first_where(report => report.name == name)?.contents else panic("there's such a report")
@@ -90,9 +74,9 @@ fn piles_of(journal: [Rows]) -> Map<List<Text>, List<Text>> {
   piles
 }
 
-// Whether this hour is known to be after the run that made the row's entry.
-fn is_after(hour: Int, row: Row) -> Bool {
-  time.parse(cell(row, "as_of")) is some(made) and moment(hour) > made
+// Whether the hour `at` is known to be after the run that made the row's entry.
+fn is_after(at: Int, row: Row) -> Bool {
+  time.parse(cell(row, "as_of")) is some(made) and hour(at) > made
 }
 
 // The numbers of the entries whose route isn't in the export, unless their transfer was moved.
@@ -246,7 +230,7 @@ fn with_new_costs(take files: Files, edit rng: Rng) -> Files {
 type Books { journal: List<Row> = [], posted: Text }
 
 fn Books.new(world: World) -> Books {
-  Books { posted: contents(reports_for(world, world.files(), none), "entries.csv").lines()[0] }
+  Books { posted: contents(reports_for(world), "entries.csv").lines()[0] }
 }
 
 type Morning = all_compared | some_left | refused_reuse | refused_reversal
@@ -254,14 +238,14 @@ type Morning = all_compared | some_left | refused_reuse | refused_reversal
 fn Books.check_morning(edit self, export: World, edit rng: Rng) -> Morning {
   files = with_new_costs(export.files(), edit rng)
   (world, earlier) = (without_later_rows(export), entries_in(@journal))
-  (plain, left_standing) = (reports_for(export, files, none), left_standing_in(world, earlier))
+  (plain, left_standing) = (reports_for(export, files), left_standing_in(world, earlier))
   if not left_standing.is_empty() and uses_twice(world, earlier, left_standing, plain) {
     expect reports_for(export, files, @posted) fails Mistake { file: "posted.csv", .. }
     return :refused_reuse
   }
 
   today = entries_in(rows(plain, "entries.csv"))
-  expected = still_to_post(earlier, today, left_standing, moment(export.as_of))
+  expected = still_to_post(earlier, today, left_standing, hour(export.as_of))
   if undoes_a_loss(world, earlier, expected) {
     expect reports_for(export, files, @posted) fails Mistake { file: "posted.csv", .. }
     return :refused_reversal
@@ -375,7 +359,7 @@ test "running again posts nothing, whatever characters the ids have" (seed: u64,
   (before, after) = (odd_text(edit rng), odd_text(edit rng))
   files = with_odd_ids(world.files(), each(before, other), after)
 
-  first = contents(reports_for(world, files, none), "entries.csv")
+  first = contents(reports_for(world, files), "entries.csv")
   posted = contents(reports_for(world, files, first.lines()[0]), "journal.csv")
   expect rows(reports_for(world, files, first), "entries.csv").is_empty()
   expect contents(reports_for(world, files, posted), "journal.csv") == posted

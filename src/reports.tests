@@ -1,16 +1,7 @@
 // Checks the reports, from CSV to CSV, against the slow model.
-import ./input
-import ./matching
 import ./model { best_sharing, cell, check_reports, rows, situations, without_later_rows }
-import ./timing { Timing }
-import ./worlds { World, moment }
-
-fn reports_for(world: World) -> List<Report> {
-  timing = Timing { as_of: moment(world.as_of), grace: world.grace * 1h, early: world.early * 1h }
-  records = input.parse(world.files(), timing.as_of, now: moment(1_000))
-  ledger = matching.reconcile(records.lines, records.receipts, timing)
-  all(ledger, losses.by_route(records.routes, ledger), none)
-}
+import ./runs { reports_for }
+import ./worlds { World }
 
 test "the reports agree with the model, and the entries balance the books" (seed: u64) {
   world = each(World.new(seed), World.with_mixed_up_numbers(seed))

@@ -1,8 +1,18 @@
 // Runs the real main on a simulated machine, and reads what it printed and wrote.
 import time
 import server/scenarios { CommandResult, move_clock, read_file, run_command }
+import ./input { Files }
+import ./journal { Stamp }
+import ./journal_file { JournalFile }
+import ./losses
 import ./main
+import ./matching
 import ./networks { march }
+import ./reports { Report }
+import ./samples { hour }
+import ./timing { Timing }
+import ./update { Update }
+import ./worlds { World }
 
 pub const example_products: [u8] = embed "../example/products.csv"
 pub const example_routes: [u8] = embed "../example/routes.csv"
@@ -80,4 +90,20 @@ pub fn refusal(day: Int = 9) -> Text {
 // The summary's last line.
 pub fn left_standing_line(count: Str) -> Text {
   "\nEntries left standing on routes outside the export: {count}\n"
+}
+
+// Without the command
+
+// What the command would write for a generated world. `files` stand in for the world's own, and
+// `posted` is the text of a journal.
+pub fn reports_for(world: World, files: Files? = none, posted: Text? = none) -> List<Report> {
+  timing = Timing { as_of: hour(world.as_of), grace: world.grace * 1h, early: world.early * 1h }
+  records = input.parse(files else world.files(), timing.as_of, now: hour(1_000))
+  ledger = matching.reconcile(records.lines, records.receipts, timing)
+  as_of = Stamp { typed: "{timing.as_of}", moment: timing.as_of }
+  update = posted.map(text => {
+    Update.new(JournalFile.parse("posted.csv", text), records.routes, ledger, as_of)
+  })
+
+  reports.all(ledger, losses.by_route(records.routes, ledger), update)
 }

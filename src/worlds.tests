@@ -2,6 +2,7 @@
 // Times are whole hours, so that ties and exact deadlines are common.
 import random { Rng }
 import ./input { Files }
+import ./samples { hour }
 
 pub data Visit { route: Text, number: Int, site: Text, due: Int, arrived: Int? }
 
@@ -167,19 +168,17 @@ pub fn World.stops(self, route: Str) -> List<Visit> {
   @visits.filter(visit => visit.route == route).sorted_by(visit => visit.number)
 }
 
-pub fn moment(hour: Int) -> Moment { Moment.epoch() + hour * 1h }
-
 pub fn World.files(self) -> Files {
   routes = @visits.map(v => {
-    arrived = v.arrived.map(at => "{moment(at)}") else ""
-    "{v.route},{v.number},{v.site},{moment(v.due)},{arrived}\n"
+    arrived = v.arrived.map(at => "{hour(at)}") else ""
+    "{v.route},{v.number},{v.site},{hour(v.due)},{arrived}\n"
   })
 
   dispatches = @sent.map(s => {
-    "{s.transfer},{s.route},{s.from},{s.to},{s.sku},{s.quantity},{moment(s.at)}\n"
+    "{s.transfer},{s.route},{s.from},{s.to},{s.sku},{s.quantity},{hour(s.at)}\n"
   })
 
-  receipts = @got.map(g => "{g.id},{g.site},{g.transfer},{g.sku},{g.quantity},{moment(g.at)}\n")
+  receipts = @got.map(g => "{g.id},{g.site},{g.transfer},{g.sku},{g.quantity},{hour(g.at)}\n")
   Files {
     products: "sku,family,unit_cost\nred,shirt,2\nblue,shirt,3\noil,,5\nrice,,7\n",
     routes: "route,stop,site,due_at,arrived_at\n" + routes.join(""),
