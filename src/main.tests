@@ -6,11 +6,9 @@ import server/scenarios {
 import ./model { check_reports, check_summary }
 import ./networks {
   Trip, journal_of, leaves_cdmx, logged_at_gdl, march, monday_trip, oil_at_leon, oil_for_gdl,
-  oil_for_leon, trip, tuesday_trip, unlogged_at_leon, write_network,
+  oil_for_leon, tuesday_trip, unlogged_at_leon, write_network,
 }
-import ./runs {
-  example_receipts, example_routes, findings, friday, next_week, rows_of, totals, with_tool,
-}
+import ./runs { example_receipts, example_routes, findings, friday, rows_of, totals, with_tool }
 import ./samples { hour }
 import ./worlds { World }
 
@@ -389,103 +387,6 @@ test "any stop may be logged up to a day ahead of the clock, and planned for any
       expect result.exit_code == 1 and result.stdout == "" and read_file("out/lines.csv") is none
       expect result.stderr.starts_with("transfers: routes.csv, line {at + 2}: ")
     }
-  })
-}
-
-// Loads that GDL booked to each other's transfers.
-
-// Ten bottles for GDL, which the truck loaded four hours before.
-fn oil_trip(number: Int, day: Int, at: Int) -> Trip {
-  trip(number, "OIL,10", march(day, at - 4), march(day, at))
-}
-
-const two_trucks = [oil_trip(1, 3, 10), oil_trip(2, 3, 14)]
-const first_as_second = "G1,GDL,T2,OIL,10,{march(3, 11)}"
-const second_as_first = "G2,GDL,T1,OIL,10,{march(3, 15)}"
-
-test "two loads with swapped numbers are both received, each by its own entry" with scenarios {
-  with_tool(() => {
-    write_network(got: [first_as_second, second_as_first], trips: two_trucks)
-    expect totals("{next_week} --out reports") == "20 20 0 0 0 0.00"
-    expect findings(next_week) == "0 0 20 0"
-    expect rows_of("entries") == [
-      "1,wrong_transfer,R1,G1,OIL,10,385.00,transit,GDL,T1,transit,GDL,T2",
-      "2,wrong_transfer,R2,G2,OIL,10,385.00,transit,GDL,T2,transit,GDL,T1",
-    ]
-  })
-}
-
-test "if the refill is too small, the rest stays short on the transfer that was short"
-    with scenarios {
-  with_tool(() => {
-    write_network(got: ["G1,GDL,T2,OIL,7,{march(3, 11)}", second_as_first], trips: two_trucks)
-    expect findings("{next_week} --out reports") == "0 0 14 0"
-    expect rows_of("losses") == ["R1,10,10,0,0,0,0.00", "R2,10,7,0,0,3,115.50"]
-  })
-}
-
-test "a receipt only gives up what no surplus can explain" with scenarios {
-  with_tool(() => {
-    unnumbered = "G3,GDL,,OIL,4,{march(3, 16)}"
-    write_network(got: [first_as_second, second_as_first, unnumbered], trips: two_trucks)
-    expect totals(next_week) == "20 20 0 0 0 0.00"
-    expect findings(next_week) == "0 0 16 4"
-  })
-}
-
-test "a receipt has one entry for a transfer, though it gives it surplus and agreeing units"
-    with scenarios {
-  with_tool(() => {
-    first_load: List<Text> = ["G0,GDL,T1,OIL,4,{march(3, 11)}", "G1,GDL,T2,OIL,6,{march(3, 11)}"]
-    write_network(got: first_load + [second_as_first], trips: two_trucks)
-    expect findings("{next_week} --out reports") == "0 0 16 0"
-    expect rows_of("entries") == [
-      "1,wrong_transfer,R1,G1,OIL,6,231.00,transit,GDL,T1,transit,GDL,T2",
-      "2,wrong_transfer,R2,G2,OIL,10,385.00,transit,GDL,T2,transit,GDL,T1",
-    ]
-  })
-}
-
-test "a receipt isn't moved to a truck that came after it" with scenarios {
-  with_tool(() => {
-    write_network(got: [first_as_second, "G2,GDL,T1,OIL,10,{march(3, 13, 59)}"], trips: two_trucks)
-    expect totals("{next_week} --out reports") == "20 10 0 0 10 385.00"
-    expect findings(next_week) == "0 0 0 10"
-    expect rows_of("losses").last() == "R2,10,0,0,0,10,385.00"
-  })
-}
-
-test "a receipt isn't moved to a transfer until that's overdue" with scenarios {
-  with_tool(() => {
-    write_network(got: [first_as_second, second_as_first], trips: two_trucks)
-    expect findings("in --as-of {march(5, 14)} --out reports") == "0 0 0 10"
-    expect rows_of("losses") == ["R1,10,10,0,0,0,0.00", "R2,10,0,0,10,0,0.00"]
-  })
-}
-
-// A truck comes each day from Monday. Each load but the first is booked to the day before's
-// transfer.
-fn write_a_day_behind(days: Size) {
-  write_network(
-    got: List.filled_by(days, day => "G{day + 1},GDL,T{max(day, 1)},OIL,10,{march(3 + day, 11)}"),
-    trips: List.filled_by(days, day => oil_trip(day + 1, 3 + day, 10)),
-  )
-}
-
-test "two loads that were each booked a day behind are both received" with scenarios {
-  with_tool(() => {
-    write_a_day_behind(3)
-    expect totals(next_week) == "30 30 0 0 0 0.00"
-    expect findings(next_week) == "0 0 20 0"
-  })
-}
-
-test "a longer chain stays as it was booked" with scenarios {
-  with_tool(() => {
-    write_a_day_behind(4)
-    expect totals("{next_week} --out reports") == "40 30 0 0 10 385.00"
-    expect findings(next_week) == "0 0 0 10"
-    expect rows_of("losses").last() == "R4,10,0,0,0,10,385.00"
   })
 }
 

@@ -1,9 +1,8 @@
 import ./freight { Route }
 import ./ledger { Outcome }
-import ./samples { as_of, hour, line, product, receipt, route }
-
-fn ten_red_for_b() -> Line {
-  line("T1", route("R1", [("A", 0, 0), ("B", 10, 10)]), 0, 1, "red", 10)
+import ./samples {
+  as_of, delivery, explanations, hour, line, product, receipt, route, ten_red_for_b, three_drops,
+  unnumbered,
 }
 
 test "what a site didn't receive is in transit until it's due, and then missing" {
@@ -43,18 +42,6 @@ test "once it's due, a receipt counts from the dispatch" {
   now = as_of(each(10, 99))
   expect reconcile([sent], [receipt("B", sent, "red", 10, each(0, 8, 9))], now).shortages == [0]
   expect reconcile([sent], [receipt("B", sent, "red", 10, -1)], now).shortages == [10]
-}
-
-// Ten of a product for each of B, C and D, on one truck.
-fn three_drops(sku: Str) -> List<Line> {
-  truck = route("R1", [("A", 0, 0), ("B", 10, 10), ("C", 20, 20), ("D", 30, 30)])
-  List.filled_by(3, at => line("T{at + 1}", truck, 0, at + 1, sku, 10))
-}
-
-fn explanations(ledger: Ledger) -> List<Text> {
-  ledger.matches.filter(m => m.basis != :as_booked).map(m => {
-    "{ledger.lines[m.line].transfer} {m.basis.name} {m.quantity} {ledger.receipts[m.receipt].id}"
-  })
 }
 
 test "one site's surplus explains part of another's shortage, and the rest is a true loss" {
@@ -129,58 +116,6 @@ test "sites that got just what they expected, but named no transfer, didn't swap
 
   expect explanations(reconcile(sent, receipts, as_of(99)))
     == ["T1 wrong_transfer 10 B-31", "T2 wrong_transfer 10 C-31", "T3 wrong_transfer 10 D-31"]
-}
-
-// Some red for B, on a truck of its own that arrives at this hour.
-fn delivery(number: Int, quantity: u32, at: Int) -> Line {
-  line("T{number}", route("R{number}", [("A", 0, 0), ("B", at, at)]), 0, 1, "red", quantity)
-}
-
-type Hours = Int where 0 <= it <= 24
-
-test "two loads that were booked in time are never written off for having each other's numbers" (
-  loads: (u32, u32),
-  apart: Hours,
-  waits: (Hours, Hours),
-) {
-  first = delivery(1, loads.0, 10)
-  second = delivery(2, loads.1, 10 + apart)
-  receipts = [
-    receipt("B", second, "red", loads.0, 10 + waits.0),
-    receipt("B", first, "red", loads.1, 10 + apart + waits.1),
-  ]
-  ledger = reconcile([first, second], copy receipts, as_of(99))
-  expect ledger.shortages == [0, 0] and ledger.surpluses == [0, 0]
-}
-
-fn unnumbered(site: Str, sku: Str, quantity: u32, at: Int) -> Receipt {
-  Receipt { ..receipt(site, ten_red_for_b(), sku, quantity, at), transfer: none, route: none }
-}
-
-test "a refill has to be the same product, at the same site" {
-  truck = route("R1", [("A", 0, 0), ("B", 10, 10), ("C", 11, 11)])
-  first = line("T1", truck, 0, 1, "red", 10)
-  surplus = each(unnumbered("B", "blue", 10, 11), unnumbered("C", "red", 10, 11))
-  receipts = [surplus, receipt("B", first, "red", 10, 15)]
-  expect reconcile([first, delivery(2, 10, 14)], copy receipts, as_of(99)).shortages == [0, 10]
-}
-
-test "a receipt stays put unless its own truck is logged, and its own transfer is overdue" {
-  stop: (Str, Int, Int?) = each(("B", 10, none), ("B", 51, some(10)))
-  first = line("T1", route("R1", [("A", 0, 0), stop]), 0, 1, "red", 10)
-  receipts = [unnumbered("B", "red", 10, 11), receipt("B", first, "red", 10, 15)]
-  expect reconcile([first, delivery(2, 10, 14)], copy receipts, as_of(99)).shortages == [0, 10]
-}
-
-test "even a variant is tried before a receipt gives up units" {
-  sent = [delivery(1, 10, 10), delivery(2, 10, 14)]
-  receipts = [
-    unnumbered("B", "red", 10, 11),
-    receipt("B", sent[0], "red", 10, 15),
-    unnumbered("B", "blue", 10, 60),
-  ]
-  expect explanations(reconcile(copy sent, copy receipts, as_of(99)))
-    == ["T2 wrong_variant 10 B-60"]
 }
 
 test "a move and a refill each prefer just the right amount, and then the shorter wait" {
