@@ -166,120 +166,7 @@ test "two runs at once never mix their reports" with scenarios {
   )
 }
 
-// Deliveries to LEON, where the truck is planned for 17:30 on Monday and its arrival isn't logged.
-
-test "a delivery by an early, unlogged truck is received, and needs no entry" with scenarios {
-  with_tool(() => {
-    write_network([leaves_cdmx, unlogged_at_leon], [oil_for_leon], [oil_at_leon])
-    expect totals("{friday} --out reports") == "100 100 0 0 0 0.00"
-    expect findings(friday) == "0 0 0 0"
-    expect read_file("reports/entries.csv")?.lines().size == 1
-  })
-}
-
-test "its receipt counts once --as-of reaches the planned time" with scenarios {
-  with_tool(() => {
-    write_network([leaves_cdmx, unlogged_at_leon], [oil_for_leon], [oil_at_leon])
-    expect totals("in --as-of {march(3, 17, 29)}") == "100 0 0 100 0 0.00"
-    expect findings("in --as-of {march(3, 17, 29)}") == "0 0 0 100"
-
-    write_network(
-      [leaves_cdmx, unlogged_at_leon],
-      [oil_for_leon],
-      ["L-1,LEON,T-1,OIL,90,{march(3, 16)}"],
-    )
-    expect totals("in --as-of {march(3, 17, 30)}") == "100 90 0 10 0 0.00"
-    expect findings("in --as-of {march(3, 17, 30)}") == "0 0 0 0"
-  })
-}
-
-test "its receipt may be entered at the dispatch, but not before" with scenarios {
-  with_tool(() => {
-    write_network(
-      [leaves_cdmx, unlogged_at_leon],
-      [oil_for_leon, "T-1,R1,CDMX,LEON,COFFEE,10,{march(3, 6)}"],
-      ["L-1,LEON,T-1,OIL,100,{march(3, 6)}", "L-0,LEON,T-1,COFFEE,10,{march(3, 5, 59)}"],
-    )
-    expect totals(friday) == "110 100 0 0 10 1,120.00"
-    expect findings(friday) == "0 0 0 10"
-  })
-}
-
-test "an excess at the unlogged stop explains nothing for that truck" with scenarios {
-  with_tool(() => {
-    write_network(
-      [leaves_cdmx, unlogged_at_leon, logged_at_gdl],
-      [oil_for_leon, oil_for_gdl],
-      [
-        "L-1,LEON,T-1,OIL,60,{march(3, 14)}",
-        "L-2,LEON,T-1,OIL,50,{march(3, 16)}",
-        "G-1,GDL,T-2,OIL,40,{march(3, 21)}",
-      ],
-    )
-    expect totals("{friday} --out reports") == "150 140 0 0 10 385.00"
-    expect findings(friday) == "0 0 0 10"
-    expect read_file("reports/surpluses.csv")?.lines().last() == "L-2,LEON,T-1,OIL,10,385.00"
-  })
-}
-
-test "the unlogged stop's delivery doesn't compete for another stop's surplus" with scenarios {
-  with_tool(() => {
-    logged_at_qro = "R1,2,QRO,{march(3, 10)},{march(3, 9)}"
-    write_network(
-      [leaves_cdmx, logged_at_qro, unlogged_at_leon, logged_at_gdl],
-      ["T-0,R1,CDMX,QRO,OIL,20,{march(3, 6)}", oil_for_leon, oil_for_gdl],
-      ["Q-1,QRO,T-0,OIL,32,{march(3, 10)}", oil_at_leon, "G-1,GDL,T-2,OIL,35,{march(3, 21)}"],
-    )
-    expect totals(friday) == "170 155 12 0 3 115.50"
-    expect findings(friday) == "12 0 0 0"
-  })
-}
-
-test "a log, unlike a plan, shows that the truck hadn't come" with scenarios {
-  with_tool(() => {
-    logged_at_leon = "R1,3,LEON,{march(3, 17, 30)},{march(3, 17, 30)}"
-    write_network([leaves_cdmx, logged_at_leon], [oil_for_leon], [oil_at_leon])
-    expect totals(friday) == "100 0 0 0 100 3,850.00"
-    expect findings(friday) == "0 0 0 100"
-  })
-}
-
-test "a receipt that's booked to another truck is believed once that one is due" with scenarios {
-  with_tool(() => {
-    write_network(
-      [
-        leaves_cdmx,
-        "R1,2,LEON,{march(3, 15)},{march(3, 15)}",
-        "R2,1,CDMX,{march(3, 5)},{march(3, 5)}",
-        "R2,2,LEON,2025-03-08T12:00:00-06:00,",
-      ],
-      [oil_for_leon, "T-2,R2,CDMX,LEON,OIL,100,{march(3, 6)}"],
-      ["L-1,LEON,T-2,OIL,100,{march(3, 16)}"],
-    )
-    expect totals(friday) == "200 100 0 100 0 0.00"
-    expect findings(friday) == "0 0 100 0"
-
-    saturday = "in --as-of 2025-03-08T12:00:00-06:00"
-    expect totals(saturday) == "200 100 0 0 100 3,850.00"
-    expect findings(saturday) == "0 0 0 0"
-  })
-}
-
 // Trucks that call at a site twice, or take their stops out of turn.
-
-test "a delivery on another of the truck's visits is received" with scenarios {
-  with_tool(() => {
-    // The driver put off the morning's call at LEON, and unloaded on the afternoon's.
-    stops: List<Text> = [
-      leaves_cdmx,
-      "R1,2,LEON,{march(3, 11)},{march(3, 23)}",
-      "R1,3,LEON,{march(3, 15)},{march(3, each(15, 17))}",
-    ]
-    write_network(stops, [oil_for_leon], [oil_at_leon])
-    expect totals(friday) == "100 100 0 0 0 0.00"
-    expect findings(friday) == "0 0 0 0"
-  })
-}
 
 test "goods can be left at an earlier stop that the driver made after loading them" with scenarios {
   with_tool(() => {

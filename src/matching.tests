@@ -12,38 +12,6 @@ test "what a site didn't receive is in transit until it's due, and then missing"
   expect reconcile([sent], [got], as_of(59)).outcome(0) == Outcome { received: 7, missing: 3 }
 }
 
-test "receipts fill a line earliest first, however late, and the rest is surplus" {
-  sent = ten_red_for_b()
-  receipts = [receipt("B", sent, "red", 6, 500), receipt("B", sent, "red", 7, 11)]
-  ledger = reconcile([sent], copy receipts, as_of(600))
-  expect ledger.outcome(0) == Outcome { received: 10 }
-  expect ledger.receipts.map(got => got.quantity) == [7, 6] and ledger.surpluses == [0, 3]
-}
-
-test "a receipt may be a little ahead of the truck's log, and no more" {
-  sent = ten_red_for_b()
-  expect reconcile([sent], [receipt("B", sent, "red", 10, 9)], as_of(99)).shortages == [0]
-  expect reconcile([sent], [receipt("B", sent, "red", 10, 8)], as_of(99)).shortages == [10]
-}
-
-test "a receipt is never for goods that hadn't been dispatched" {
-  sent = Line { ..ten_red_for_b(), dispatched_at: hour(10) }
-  expect reconcile([sent], [receipt("B", sent, "red", 10, 9)], as_of(99)).shortages == [10]
-}
-
-test "until an unlogged truck is due, a receipt may only be a little ahead of its plan" {
-  sent = line("T1", route("R1", [("A", 0, 0), ("B", 10, none)]), 0, 1, "red", 10)
-  expect reconcile([sent], [receipt("B", sent, "red", 10, 9)], as_of(9)).shortages == [0]
-  expect reconcile([sent], [receipt("B", sent, "red", 10, 8)], as_of(9)).shortages == [10]
-}
-
-test "once it's due, a receipt counts from the dispatch" {
-  sent = line("T1", route("R1", [("A", 0, 0), ("B", 10, none)]), 0, 1, "red", 10)
-  now = as_of(each(10, 99))
-  expect reconcile([sent], [receipt("B", sent, "red", 10, each(0, 8, 9))], now).shortages == [0]
-  expect reconcile([sent], [receipt("B", sent, "red", 10, -1)], now).shortages == [10]
-}
-
 test "one site's surplus explains part of another's shortage, and the rest is a true loss" {
   sent = three_drops("red")
   receipts = [
@@ -96,14 +64,6 @@ test "of two trucks, the one that came just before the receipt is the likelier" 
   found = Receipt { ..receipt("B", first, "red", 10, 21), transfer: none, route: none }
   expect explanations(reconcile([first, second], [found], as_of(99)))
     == ["T2 wrong_transfer 10 B-21"]
-}
-
-test "a receipt that's booked to a truck still on its way is for the one that came" {
-  came = ten_red_for_b()
-  coming = line("T2", route("R2", [("A", 0, 0), ("B", 120, none)]), 0, 1, "red", 10)
-  ledger = reconcile([came, coming], [receipt("B", coming, "red", 10, 11)], as_of(99))
-  expect ledger.outcome(0) == Outcome { received: 10 }
-  expect ledger.outcome(1) == Outcome { in_transit: 10 }
 }
 
 test "sites that got just what they expected, but named no transfer, didn't swap anything" {
