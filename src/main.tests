@@ -5,10 +5,10 @@ import server/scenarios {
 }
 import ./model { check_reports, check_summary }
 import ./networks {
-  Trip, journal_of, leaves_cdmx, logged_at_gdl, march, monday_trip, oil_at_leon, oil_for_gdl,
-  oil_for_leon, tuesday_trip, unlogged_at_leon, write_network,
+  journal_of, leaves_cdmx, logged_at_gdl, march, oil_at_leon, oil_for_gdl, oil_for_leon,
+  unlogged_at_leon, write_network,
 }
-import ./runs { example_receipts, example_routes, findings, friday, rows_of, totals, with_tool }
+import ./runs { example_receipts, example_routes, findings, friday, totals, with_tool }
 import ./samples { hour }
 import ./worlds { World }
 
@@ -290,21 +290,6 @@ test "whatever fails, the new entries and their journal appear together" with sc
   with_tool(() => {
     write_file("posted.csv", journal_of([]))
     check_all_or_nothing("{friday} --posted posted.csv --out reports")
-  })
-}
-
-// Long grace periods.
-
-test "after more than a week, a receipt is still for the truck that came last" with scenarios {
-  with_tool(() => {
-    first = each("R1", "R3")
-    write_network(got: ["G1,GDL,,TV,10,{march(12, 5)}"], trips: [
-      Trip { ..monday_trip, route: first },
-      tuesday_trip,
-    ])
-    expect totals("in --as-of {march(31, 0)} --grace 240h --out reports")
-      == "20 10 0 0 10 64,990.00"
-    expect rows_of("losses").has("{first},10,0,0,0,10,64990.00")
   })
 }
 

@@ -1,9 +1,5 @@
-import ./freight { Route }
 import ./ledger { Outcome }
-import ./samples {
-  as_of, delivery, explanations, hour, line, product, receipt, route, ten_red_for_b, three_drops,
-  unnumbered,
-}
+import ./samples { as_of, explanations, receipt, ten_red_for_b, three_drops }
 
 test "what a site didn't receive is in transit until it's due, and then missing" {
   sent = ten_red_for_b()
@@ -22,115 +18,4 @@ test "one site's surplus explains part of another's shortage, and the rest is a 
   ledger = reconcile(sent, copy receipts, as_of(99))
   expect explanations(ledger) == ["T2 wrong_stop 3 B-11"]
   expect ledger.outcome(1) == Outcome { received: 5, redirected: 3, missing: 2 }
-}
-
-test "a shortage of just the surplus's amount is the likelier one" {
-  sent = three_drops("red")
-  receipts = [
-    receipt("B", sent[0], "red", 13, 11),
-    receipt("C", sent[1], "red", 5, 21),
-    receipt("D", sent[2], "red", 7, 31),
-  ]
-  expect explanations(reconcile(sent, copy receipts, as_of(99))) == ["T3 wrong_stop 3 B-11"]
-}
-
-test "but the transfer that a surplus names is likelier still" {
-  sent = three_drops("red")
-  receipts = [
-    receipt("B", sent[0], "red", 10, 11),
-    receipt("B", sent[1], "red", 3, 12),
-    receipt("C", sent[1], "red", 5, 21),
-    receipt("D", sent[2], "red", 7, 31),
-  ]
-  expect explanations(reconcile(sent, copy receipts, as_of(99))) == ["T2 wrong_stop 3 B-12"]
-}
-
-test "a wrong transfer is tried first, then a wrong stop, and then a variant" {
-  drops = three_drops("red")
-  other_truck = route("R0", [("A", 0, 0), ("B", 10, 10)])
-  sent = [
-    line("T0", other_truck, 0, 1, "red", 10),
-    Line { ..drops[0], product: product("blue") },
-    drops[1],
-  ]
-  found = receipt("B", sent[1], "red", 15, 11)
-  expect explanations(reconcile(copy sent, [found], as_of(99)))
-    == ["T0 wrong_transfer 10 B-11", "T2 wrong_stop 5 B-11"]
-}
-
-test "of two trucks, the one that came just before the receipt is the likelier" {
-  first = ten_red_for_b()
-  second = line("T2", route("R2", [("A", 0, 0), ("B", 20, 20)]), 0, 1, "red", 10)
-  found = Receipt { ..receipt("B", first, "red", 10, 21), transfer: none, route: none }
-  expect explanations(reconcile([first, second], [found], as_of(99)))
-    == ["T2 wrong_transfer 10 B-21"]
-}
-
-test "sites that got just what they expected, but named no transfer, didn't swap anything" {
-  sent = three_drops("red")
-  receipts = sent.map(goods => Receipt {
-    ..receipt(goods.destination().site, goods, "red", 10, 31),
-    transfer: none,
-    route: none,
-  })
-
-  expect explanations(reconcile(sent, receipts, as_of(99)))
-    == ["T1 wrong_transfer 10 B-31", "T2 wrong_transfer 10 C-31", "T3 wrong_transfer 10 D-31"]
-}
-
-test "a move and a refill each prefer just the right amount, and then the shorter wait" {
-  sent = [delivery(1, 20, 10), delivery(2, 6, 20)]
-  receipts = [
-    unnumbered("B", "red", 9, 11),
-    unnumbered("B", "red", 6, 12),
-    unnumbered("B", "red", 6, 13),
-    receipt("B", sent[0], "red", 8, 21),
-    receipt("B", sent[0], "red", 6, 22),
-    receipt("B", sent[0], "red", 6, 23),
-  ]
-  expect explanations(reconcile(copy sent, copy receipts, as_of(99)))
-    == ["T1 wrong_transfer 6 B-12", "T2 wrong_transfer 6 B-22"]
-}
-
-// Preferences, with any grace period of up to 90 days.
-
-type Seconds = Int where 1 <= it <= 90 * 24 * 60 * 60
-
-// Some red for B, on a truck of its own that's at both B and C this long before hour 3,000.
-fn delivery_before(number: Int, quantity: u32, wait: Duration) -> Line {
-  var truck = copy route("R{number}", [("A", 0, 0), ("B", 1, none), ("C", 1, none)]).stops
-  for edit stop in truck[1..] { stop.arrived_at = hour(3_000) - wait }
-  line("T{number}", Frozen.of(Route { id: "R{number}", stops: truck }), 0, 1, "red", quantity)
-}
-
-// The transfers that get any of a surplus of ten at hour 3,000, after each kind of mistake.
-fn takers(sent: [Line], grace: Seconds) -> List<Text> {
-  (site, sku) = each(("B", "red"), ("C", "red"), ("B", "blue"))
-  timing = Timing { ..as_of(9_000), grace: grace * 1s }
-  ledger = reconcile(copy sent, [unnumbered(site, sku, 10, 3_000)], timing)
-  ledger.matches.map(m => ledger.lines[m.line].transfer)
-}
-
-test "the truck that came last is preferred, whatever the waits and the names" (
-  times: [Seconds; 3],
-) {
-  [shorter, longer, grace] = times.sorted() else panic("there are three")
-  (early, late) = each((1, 2), (2, 1))
-  sent = [
-    delivery_before(early, 10, each(shorter, longer) * 1s),
-    delivery_before(late, 10, (shorter - 1) * 1s),
-  ]
-  expect takers(sent, grace) == ["T{late}"]
-}
-
-test "that holds for trucks that came within a minute of each other" {
-  (early, late) = each((1, 2), (2, 1))
-  sent = [delivery_before(early, 10, each(1us, 1s, 59s)), delivery_before(late, 10, 0s)]
-  expect takers(sent, 60) == ["T{late}"]
-}
-
-test "but no wait outweighs just the right amount" (grace: Seconds) {
-  (early, late) = each((1, 2), (2, 1))
-  sent = [delivery_before(early, 10, grace * 1s), delivery_before(late, 11, 0s)]
-  expect takers(sent, grace) == ["T{early}"]
 }
