@@ -1,4 +1,7 @@
+import server/scenarios
 import ./freight { Route }
+import ./networks { leaves_cdmx, logged_at_gdl, march, oil_for_gdl, write_network }
+import ./runs { findings, friday, totals, with_tool }
 import ./samples { as_of, hour, line, receipt, route }
 
 fn truck() -> Frozen<Route> {
@@ -38,6 +41,15 @@ test "an earlier stop counts only if the log shows that it was made after the lo
   loaded: Int? = each(none, 4, 5, 6)
   sent = line("T1", route("R1", [("B", 0, 5), ("A", 2, loaded), ("C", 20, 20)]), 1, 2, "red", 10)
   expect (why(sent, receipt("B", sent, "red", 1, 11)) == :wrong_stop) == (loaded == 4)
+}
+
+test "goods can be left at an earlier stop that the driver made after loading them" with scenarios {
+  with_tool(() => {
+    stops: List<Text> = ["R1,0,QRO,{march(3, 2)},{march(3, 10)}", leaves_cdmx, logged_at_gdl]
+    write_network(stops, [oil_for_gdl], ["Q-1,QRO,T-2,OIL,50,{march(3, 11)}"])
+    expect totals(friday) == "50 0 50 0 0 0.00"
+    expect findings(friday) == "50 0 0 0"
+  })
 }
 
 test "a surplus that was entered before the truck arrived explains nothing" {

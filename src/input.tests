@@ -1,7 +1,14 @@
 import random
 import time
+import server/scenarios { CommandResult, read_file, run_command, write_file }
 import ./csv_rows { Mistake }
+import ./networks {
+  leaves_cdmx, logged_at_gdl, march, oil_at_leon, oil_for_gdl, oil_for_leon, unlogged_at_leon,
+  write_network,
+}
+import ./runs { check_command, findings, friday, run_on, totals, with_tool }
 import ./samples { hour }
+import ./worlds { World }
 
 // Files that have these rows after their valid ones.
 fn with_rows(
@@ -78,6 +85,14 @@ test "no kind of space around a cell changes what's read" (seed: u64) {
   expect records(padded).receipts[1].product.sku == "aceite de maíz"
 }
 
+test "a no-break space after an id doesn't make it another id" with scenarios {
+  with_tool(() => {
+    pasted = "L-1,LEON\u{a0},T-1,OIL,100,{march(3, 16)}"
+    write_network([leaves_cdmx, unlogged_at_leon], [oil_for_leon], [pasted])
+    expect totals(friday) == "100 100 0 0 0 0.00"
+  })
+}
+
 test "other columns change nothing, whatever they're called" (extras: List<(Bool, Bool)>) {
   wider = with_rows().map_rows(row => {
     var cells = copy row
@@ -89,6 +104,14 @@ test "other columns change nothing, whatever they're called" (extras: List<(Bool
   })
 
   expect records(wider) == records(with_rows())
+}
+
+test "columns that aren't used may have the same name" with scenarios {
+  with_tool(() => {
+    write_network([leaves_cdmx, unlogged_at_leon], [oil_for_leon], [oil_at_leon])
+    write_file("in/products.csv", "sku,name,family,name,unit_cost\nOIL,Aceite,,Abarrotes,38.50\n")
+    expect totals(friday) == "100 100 0 0 0 0.00"
+  })
 }
 
 test "a column that's used can't be repeated" {
@@ -134,6 +157,46 @@ test "an unlogged visit stays the dispatch's own unless the truck can take it on
   expect records(with_rows(routes: stops, dispatches: "T2,R2,A,B,red,1,{hour(3)}")).lines[1].to == 1
 }
 
+// A truck that takes goods from CDMX to LEON twice. Its first call there may not be logged.
+fn two_runs(first_call: Str) -> List<Text> {
+  [
+    leaves_cdmx,
+    "R1,2,LEON,{march(3, 8)},{first_call}",
+    "R1,3,QRO,{march(3, 10)},{march(3, 10)}",
+    "R1,4,GDL,{march(3, 12)},{march(3, 12)}",
+    "R1,5,CDMX,{march(3, 15)},{march(3, 15)}",
+    "R1,6,LEON,{march(3, 20)},{march(3, 20)}",
+  ]
+}
+
+test "a surplus from before the truck went back for the goods hides no loss" with scenarios {
+  with_tool(() => {
+    write_network(
+      two_runs(each(march(3, 8), "")),
+      ["T-1,R1,CDMX,LEON,OIL,100,{march(3, 11)}"],
+      ["G-1,GDL,,OIL,100,{march(3, 13)}"],
+    )
+    expect totals(friday) == "100 0 0 0 100 3,850.00"
+    expect findings(friday) == "0 0 0 100"
+  })
+}
+
+test "a receipt that's far ahead of the second run is for the truck that came" with scenarios {
+  with_tool(() => {
+    other_truck: List<Text> = [
+      "R2,1,CDMX,{march(3, 5)},{march(3, 5)}",
+      "R2,2,LEON,{march(3, 16)},{march(3, 16)}",
+    ]
+    write_network(
+      two_runs(each(march(3, 8), "")) + other_truck,
+      ["T-1,R1,CDMX,LEON,OIL,100,{march(3, 15)}", "T-2,R2,CDMX,LEON,OIL,100,{march(3, 6)}"],
+      [oil_at_leon, "L-2,LEON,T-1,OIL,100,2025-03-06T09:00:00-06:00"],
+    )
+    expect totals(friday) == "200 200 0 0 0 0.00"
+    expect findings(friday) == "0 0 100 0"
+  })
+}
+
 test "a row at --as-of is kept, and a later one is only checked" {
   later = "2025-03-03T12:00:00.000001Z"
   stop = "R1,30,C,{later},"
@@ -150,6 +213,32 @@ test "a row at --as-of is kept, and a later one is only checked" {
   expect parse(with_rows(receipts: "G2,B,T1,tea,1,{later}"), at(noon), at(midnight)) fails Mistake {
     ..,
   }
+}
+
+test "rows after --as-of are left out, with a warning" with scenarios {
+  with_tool(() => {
+    tuesday = "in --as-of 2025-03-04T08:15:00-06:00"
+    expect totals(tuesday) == "1,048 938 0 110 0 0.00"
+    expect run_command(tuesday).stderr
+      == "transfers: left out 1 dispatch row and 2 receipt rows dated after --as-of\n"
+  })
+}
+
+test "a dispatch that's left out doesn't keep a surplus from explaining anything" with scenarios {
+  with_tool(() => {
+    stops: List<Text> = [
+      leaves_cdmx,
+      "R1,3,LEON,{march(3, 15)},{march(3, 15)}",
+      logged_at_gdl,
+      "R2,1,CDMX,2025-03-10T05:00:00-06:00,",
+      "R2,2,LEON,2025-03-10T15:00:00-06:00,",
+    ]
+    later = "T-1,R2,CDMX,LEON,OIL,100,2025-03-10T06:00:00-06:00"
+    var sent: List<Text> = [oil_for_gdl]
+    if each(false, true) { sent.push(later) }
+    write_network(stops, sent, ["L-1,LEON,T-1,OIL,50,{march(3, 16)}"])
+    expect totals(friday) == "50 0 50 0 0 0.00"
+  })
 }
 
 test "mistakes in products.csv and routes.csv" {
@@ -172,6 +261,46 @@ test "an arrival may be just 24 hours ahead of the clock, even on a route with n
   expect complaint(with_rows(routes: "R2,1,C,{noon},2025-03-04T18:00:00-06:00")) == "none"
   expect complaint(with_rows(routes: "R2,1,C,{noon},2025-03-05T00:00:00.000001Z"))
     == "routes.csv:4: arrived_at is more than 24 hours in the future"
+}
+
+test "an arrival with a mistyped year stops the run, and nothing is written" with scenarios {
+  with_tool(() => {
+    write_network(
+      [leaves_cdmx, "R1,2,GDL,{march(3, 10)},2052-03-03T10:00:00-06:00"],
+      ["T1,R1,CDMX,GDL,OIL,10,{march(3, 6)}"],
+      ["G1,GDL,T1,OIL,8,{march(3, 11)}"],
+    )
+    expect run_command("in --as-of 2025-03-11T00:00:00-06:00 --out reports") == CommandResult {
+      exit_code: 1,
+      stderr: "transfers: routes.csv, line 3: arrived_at is more than 24 hours in the future\n",
+    }
+
+    expect read_file("reports/entries.csv") is none
+  })
+}
+
+type HoursAhead = Int where -24 <= it <= 72
+
+test "any stop may be logged up to a day ahead of the clock, and planned for any time" (
+  seed: u64,
+  row: u8,
+  logged: HoursAhead,
+  planned: u16,
+) with scenarios {
+  with_tool(() => {
+    now = (Clock.now() - Moment.epoch()) / 1h
+    var world = World.new(seed)
+    at = Int(row) % world.visits.size
+    world.visits[at].arrived = now + logged
+    world.visits[at].due = now + planned
+    if logged <= 24 {
+      check_command(world)
+    } else {
+      result = run_on(world)
+      expect result.exit_code == 1 and result.stdout == "" and read_file("out/lines.csv") is none
+      expect result.stderr.starts_with("transfers: routes.csv, line {at + 2}: ")
+    }
+  })
 }
 
 test "a mistake's line counts blank rows and the lines inside cells" {

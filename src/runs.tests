@@ -1,12 +1,13 @@
 // Runs the real main on a simulated machine, and reads what it printed and wrote.
 import time
-import server/scenarios { CommandResult, move_clock, read_file, run_command }
+import server/scenarios { CommandResult, move_clock, read_file, run_command, write_file }
 import ./input { Files }
 import ./journal { Stamp }
 import ./journal_file { JournalFile }
 import ./losses
 import ./main
 import ./matching
+import ./model { check_reports, check_summary }
 import ./networks { march }
 import ./reports { Report }
 import ./samples { hour }
@@ -57,6 +58,47 @@ pub fn rows_of(name: Str) -> List<Text> {
   report.lines()[1..].map(row => Text(row))
 }
 
+// Generated worlds
+
+pub fn run_on(world: World) -> CommandResult {
+  files = world.files()
+  write_file("in/products.csv", files.products)
+  write_file("in/routes.csv", files.routes)
+  write_file("in/dispatches.csv", files.dispatches)
+  write_file("in/receipts.csv", files.receipts)
+  run_command(
+    "in --as-of {hour(world.as_of)} --grace {world.grace}h --early {world.early}h --out out"
+  )
+}
+
+// Compares all that the command writes and prints with the slow model.
+pub fn check_command(world: World) {
+  result = run_on(world)
+  expect result.exit_code == 0
+
+  var written = List<Report>()
+  for name in ["entries.csv", "lines.csv", "losses.csv", "surpluses.csv"] {
+    written.push(Report { name, contents: read_file("out/{name}") else "" })
+  }
+
+  check_reports(world, written)
+  check_summary(result.stdout, written)
+}
+
+// What the command would write for a generated world. `files` stand in for the world's own, and
+// `posted` is the text of a journal.
+pub fn reports_for(world: World, files: Files? = none, posted: Text? = none) -> List<Report> {
+  timing = Timing { as_of: hour(world.as_of), grace: world.grace * 1h, early: world.early * 1h }
+  records = input.parse(files else world.files(), timing.as_of, now: hour(1_000))
+  ledger = matching.reconcile(records.lines, records.receipts, timing)
+  as_of = Stamp { typed: "{timing.as_of}", moment: timing.as_of }
+  update = posted.map(text => {
+    Update.new(JournalFile.parse("posted.csv", text), records.routes, ledger, as_of)
+  })
+
+  reports.all(ledger, losses.by_route(records.routes, ledger), update)
+}
+
 // Posting every morning
 
 // Runs at 07:00 on a day of March, and writes to a folder such as day7.
@@ -90,20 +132,4 @@ pub fn refusal(day: Int = 9) -> Text {
 // The summary's last line.
 pub fn left_standing_line(count: Str) -> Text {
   "\nEntries left standing on routes outside the export: {count}\n"
-}
-
-// Without the command
-
-// What the command would write for a generated world. `files` stand in for the world's own, and
-// `posted` is the text of a journal.
-pub fn reports_for(world: World, files: Files? = none, posted: Text? = none) -> List<Report> {
-  timing = Timing { as_of: hour(world.as_of), grace: world.grace * 1h, early: world.early * 1h }
-  records = input.parse(files else world.files(), timing.as_of, now: hour(1_000))
-  ledger = matching.reconcile(records.lines, records.receipts, timing)
-  as_of = Stamp { typed: "{timing.as_of}", moment: timing.as_of }
-  update = posted.map(text => {
-    Update.new(JournalFile.parse("posted.csv", text), records.routes, ledger, as_of)
-  })
-
-  reports.all(ledger, losses.by_route(records.routes, ledger), update)
 }
