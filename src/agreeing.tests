@@ -7,7 +7,7 @@ import ./networks {
   leaves_cdmx, logged_at_gdl, march, oil_at_leon, oil_for_gdl, oil_for_leon, unlogged_at_leon,
   write_network,
 }
-import ./runs { findings, friday, totals, with_tool }
+import ./runs { findings, friday, next_week, totals, with_tool }
 import ./samples { as_of, hour, line, receipt, route, ten_red_for_b }
 
 test "receipts fill a line earliest first, however late, and the rest is surplus" {
@@ -162,5 +162,25 @@ test "a delivery on another of the truck's visits is received" with scenarios {
     write_network(stops, [oil_for_leon], [oil_at_leon])
     expect totals(friday) == "100 100 0 0 0 0.00"
     expect findings(friday) == "0 0 0 0"
+  })
+}
+
+test "--early lets a receipt agree, but never lets a surplus explain anything" with scenarios {
+  with_tool(() => {
+    write_network(
+      [
+        leaves_cdmx,
+        "R1,2,GDL,{march(3, 10)},{march(3, 10)}",
+        "R1,3,CDMX,{march(3, 20)},{march(3, 20)}",
+      ],
+      ["T1,R1,CDMX,GDL,OIL,20,{march(3, 5)}"],
+      [
+        "G1,GDL,T1,OIL,14,{march(3, 8)}",
+        "C1,CDMX,T1,OIL,2,{march(3, 19)}",
+        "C2,CDMX,T1,OIL,4,{march(3, 21)}",
+      ],
+    )
+    expect totals("{next_week} --early 2h") == "20 14 4 0 2 77.00"
+    expect findings("{next_week} --early 2h") == "4 0 0 2"
   })
 }

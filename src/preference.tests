@@ -2,8 +2,8 @@
 import server/scenarios
 import ./freight { Line, Receipt, Route }
 import ./matching { reconcile }
-import ./networks { Trip, march, monday_trip, tuesday_trip, write_network }
-import ./runs { rows_of, totals, with_tool }
+import ./networks { Trip, leaves_cdmx, march, monday_trip, trip, tuesday_trip, write_network }
+import ./runs { findings, next_week, rows_of, totals, with_tool }
 import ./samples {
   as_of, delivery, explanations, hour, line, product, receipt, route, ten_red_for_b, three_drops,
   unnumbered,
@@ -23,6 +23,23 @@ test "a wrong transfer is tried first, then a wrong stop, and then a variant" {
   found = receipt("B", sent[1], "red", 15, 11)
   expect explanations(reconcile(copy sent, [found], as_of(99)))
     == ["T0 wrong_transfer 10 B-11", "T2 wrong_stop 5 B-11"]
+}
+
+test "that order also decides which route has the loss" with scenarios {
+  with_tool(() => {
+    write_network(
+      [
+        leaves_cdmx,
+        "R1,2,GDL,{march(3, 10)},{march(3, 10)}",
+        "R1,3,MTY,{march(3, 20)},{march(3, 20)}",
+      ],
+      ["T1,R1,CDMX,GDL,SHIRT-G,10,{march(3, 5)}", "T2,R1,CDMX,MTY,SHIRT-M,10,{march(3, 5)}"],
+      ["G1,GDL,T1,SHIRT-M,15,{march(3, 11)}"],
+      trips: [trip(0, "SHIRT-M,10", march(3, 5), march(3, 10))],
+    )
+    expect findings("{next_week} --out reports") == "5 0 10 0"
+    expect rows_of("losses") == ["R0,10,10,0,0,0,0.00", "R1,20,0,5,0,15,1398.50"]
+  })
 }
 
 test "sites that got just what they expected, but named no transfer, didn't swap anything" {
@@ -123,6 +140,30 @@ test "but no wait outweighs just the right amount" (grace: Seconds) {
   (early, late) = each((1, 2), (2, 1))
   sent = [delivery_before(early, 10, grace * 1s), delivery_before(late, 11, 0s)]
   expect takers(sent, grace) == ["T{early}"]
+}
+
+test "so a truck with just the right amount is preferred to a later one" with scenarios {
+  with_tool(() => {
+    trips = [
+      trip(1, "TV,10", march(3, 5), march(3, 10)),
+      trip(2, "TV,11", march(3, 5), march(3, 14)),
+    ]
+    write_network(got: ["G1,GDL,,TV,10,{march(3, 15)}"], trips: trips)
+    expect findings("{next_week} --out reports") == "0 0 10 0"
+    expect rows_of("losses") == ["R1,10,10,0,0,0,0.00", "R2,11,0,0,0,11,71489.00"]
+  })
+}
+
+test "15 seconds between two trucks decide which has the loss" with scenarios {
+  with_tool(() => {
+    trips = [
+      trip(1, "TV,10", march(3, 5), "2025-03-03T10:00:15-06:00"),
+      trip(2, "TV,10", march(3, 5), "2025-03-03T10:00:30-06:00"),
+    ]
+    write_network(got: ["G1,GDL,,TV,10,{march(3, 11)}"], trips: trips)
+    expect findings("{next_week} --out reports") == "0 0 10 0"
+    expect rows_of("losses") == ["R1,10,0,0,0,10,64990.00", "R2,10,10,0,0,0,0.00"]
+  })
 }
 
 test "after more than a week, a receipt is still for the truck that came last" with scenarios {

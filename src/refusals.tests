@@ -1,11 +1,13 @@
 // The runs that are refused, and those like them that aren't, through the command.
-import server/scenarios { CommandResult, read_file, write_file }
+import server/scenarios { CommandResult, read_file, run_command, write_file }
 import ./networks {
   at_gdl, booked_to_t1, for_gdl, for_qro, journal_of, leaves_cdmx, lost_from_t1, lost_oil, lost_tv,
-  march, monday_trip, r1_entries, r1_stops, r9_got, r9_sent, r9_stops, tuesday_trip, tv_trip,
+  march, monday_trip, r1_entries, r1_stops, r9_got, r9_sent, r9_stops, trip, tuesday_trip, tv_trip,
   write_network,
 }
-import ./runs { left_standing_line, morning, nothing_to_post, refusal, to_post, totals, with_tool }
+import ./runs {
+  left_standing_line, morning, next_week, nothing_to_post, refusal, to_post, totals, with_tool,
+}
 
 // An incomplete export
 
@@ -72,6 +74,19 @@ test "units that an old route's entry has used can't undo another route's loss" 
 
     write_network(r9_stops, r9_sent, r9_got)
     expect to_post(morning(22, "day21/journal.csv")) == nothing_to_post
+  })
+}
+
+test "nor can they where the rest of a transfer was received as it should be" with scenarios {
+  with_tool(() => {
+    got: List<Text> = ["G1,GDL,T1,TV,8,{march(3, 11)}", "G8,GDL,,TV,2,{march(3, 13)}"]
+    write_network(got: got, trips: [trip(1, "TV,10", march(3, 5), march(3, 10))])
+    write_file("posted.csv", journal_of([
+      "1,wrong_transfer,R8,G8,TV,2,12998.00,transit,GDL,T8,transit,GDL,,,{march(7, 0)}",
+      lost_from_t1(2, 2, march(7, 0)),
+    ]))
+    result = run_command("{next_week} --posted posted.csv")
+    expect result.exit_code == 1 and result.stdout == "" and result.stderr.contains("put route R8 ")
   })
 }
 
@@ -152,6 +167,17 @@ test "a receipt may undo a loss if it names no transfer, or was entered after th
     (transfer, at) = each(("", 6), ("T0", 8))
     write_network(got: ["G1,GDL,{transfer},TV,10,{march(3, at)}"], trips: [monday_trip])
     expect to_post(morning(9)) == "1 10 64,990.00; 0 0 0.00; 0 0 0.00; 1 10 64,990.00"
+  })
+}
+
+test "a longer --grace lets a receipt from after the write-off undo some of it" with scenarios {
+  with_tool(() => {
+    trips = [trip(1, "TV,10", march(3, 5), march(3, 10))]
+    write_network(got: ["G1,GDL,T0,TV,4,{march(6, 9)}"], trips: trips)
+    write_file("posted.csv", journal_of([lost_from_t1(1, 10, march(6, 7))]))
+    expect totals("{next_week} --grace 96h") == "10 4 0 0 6 38,994.00"
+    expect to_post(run_command("{next_week} --grace 96h --posted posted.csv"))
+      == "1 4 25,996.00; 0 0 0.00; 0 0 0.00; 1 4 25,996.00"
   })
 }
 

@@ -41,6 +41,15 @@ test "the reports never replace other files" with scenarios {
   })
 }
 
+test "a folder that holds someone's notes is refused too" with scenarios {
+  with_tool(() => {
+    write_file("reports/notes.txt", "For the accountants.\n")
+    result = run_command("{friday} --out reports")
+    expect result.exit_code == 3 and result.stdout == "" and result.stderr.contains("inside")
+    expect io.list_names("reports") == ["notes.txt"]
+  })
+}
+
 fn set_up_folder(path: Path, mode: Int, group: Int) {
   io.make_folders(path)
   file_details.chown(path, none, group)

@@ -140,6 +140,18 @@ test "of several alike entries, just those from before the new row are left stan
   })
 }
 
+test "an entry from the very moment of the new row is reversed, and an older one isn't"
+    with scenarios {
+  with_tool(() => {
+    write_network(got: [new_t1_received(20, 24)], trips: [new_t1(20)])
+    rows: List<Text> = [lost_from_t1(1, 2, march(10, 0)), lost_from_t1(2, 4, march(20, 0))]
+    write_file("posted.csv", journal_of(rows))
+    result = run_command("in --as-of {march(25, 0)} --posted posted.csv")
+    expect to_post(result) == "0 0 0.00; 0 0 0.00; 0 0 0.00; 1 4 25,996.00"
+    expect result.stdout.ends_with(left_standing_line("1"))
+  })
+}
+
 // When a settled route may leave
 
 test "a load that's booked to a settled route is only found if that route stays" with scenarios {
