@@ -1,13 +1,13 @@
 // What there is to share out, and the ways that it may go. Everything is named by its position.
 import ./freight { Quantity }
+import ./preference { Doubt }
 
 // A donor has units that are counted already. It may give them up to a shortage, if a surplus
 // refills the gap.
 pub data Amounts { shortages: [Quantity], donors: [Quantity], surpluses: [Quantity] }
 
-// A surplus that may explain a shortage. `doubt` is the cost of each unit, and `fraction` is what
-// was rounded off it.
-pub data Pairing { shortage: Size, surplus: Size, doubt: u32, fraction: u32 = 0 }
+// A surplus that may explain a shortage.
+pub data Pairing { shortage: Size, surplus: Size, doubt: Doubt }
 
 pub data Pairings {
   direct: List<Pairing> = [],

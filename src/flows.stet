@@ -1,7 +1,8 @@
 // A group of pairings as a flow. Units go from the source to each shortage, along the pairings, and
 // from each surplus to the sink. Between a move and a refill, they go from a donor to its gap.
 import graph { Network }
-import ./choices { Amounts, Pairing, Pairings, Share }
+import ./choices { Amounts, Pairings, Share }
+import ./preference { Candidate }
 import ./prices { Prices }
 
 const source = 0
@@ -21,7 +22,10 @@ pub type Flow {
 
 // The flow that explains the most units, then gives up the fewest, and then has the least doubt.
 pub fn Flow.best(amounts: Amounts, group: Pairings) -> Flow {
-  var flow = Flow.empty(amounts, group, pairing => pairing.doubt)
+  costs = preference.costs(group.direct.map(p => Candidate { receipt: p.surplus, doubt: p.doubt }))
+    + preference.costs(group.moves.map(p => Candidate { receipt: p.surplus, doubt: p.doubt }))
+    + preference.costs(group.refills.map(p => Candidate { receipt: p.surplus, doubt: p.doubt }))
+  var flow = Flow.empty(amounts, group, edge => costs[edge])
   flow.fill()
   flow
 }
@@ -43,25 +47,22 @@ pub fn Flow.rough(amounts: Amounts, group: Pairings, direct: [Share]) -> Flow {
   flow
 }
 
-fn Flow.empty(amounts: Amounts, group: Pairings, doubt: fn(Pairing) -> u32) -> Flow {
+// `cost` is asked for each pairing, by the position of its edge.
+fn Flow.empty(amounts: Amounts, group: Pairings, cost: fn(Size) -> u32) -> Flow {
   var flow = Flow {}
   for p in group.direct {
-    flow.join(
-      :shortage(p.shortage),
-      :surplus(p.surplus),
-      u32(amounts.shortages[p.shortage]),
-      doubt(p),
-    )
+    flow.join(:shortage(p.shortage), :surplus(p.surplus), u32(amounts.shortages[p.shortage]))
   }
 
   for p in group.moves {
-    flow.join(:shortage(p.shortage), :donor(p.surplus), u32(amounts.donors[p.surplus]), doubt(p))
+    flow.join(:shortage(p.shortage), :donor(p.surplus), u32(amounts.donors[p.surplus]))
   }
 
   for p in group.refills {
-    flow.join(:gap(p.shortage), :surplus(p.surplus), u32(amounts.donors[p.shortage]), doubt(p))
+    flow.join(:gap(p.shortage), :surplus(p.surplus), u32(amounts.donors[p.shortage]))
   }
 
+  for at, edit edge in flow.edges { edge.cost = cost(at) }
   flow.pairing_count = flow.edges.size
   flow.add_limits(amounts)
   flow.units.grow_to(flow.edges.size, 0)
@@ -75,7 +76,7 @@ fn Flow.join(
   start: Place,
   end: Place,
   capacity: u32,
-  cost: u32,
+  cost: u32 = 0,
   gives_up: Bool = false,
 ) {
   from = @node(start)

@@ -3,12 +3,13 @@ import ./choices {
   Amounts, Pairing, Pairings, Share, explained, for_shortage, from_donor, from_surplus, given_up,
   has_pairing, is_no_better,
 }
-import ./evidence { Basis, is_ordinary }
+import ./evidence { is_ordinary }
 import ./freight { Line, Quantity, Receipt, agree_on_families, has_no_repeats }
 import ./ledger { Ledger, Match, found, used }
+import ./preference { Doubt }
 import ./search { ReceiptIndex, is_in_order, is_searchable, may_be_misbooked, may_explain }
 import ./sharing
-import ./timing { Grace, Timing }
+import ./timing { Timing }
 
 // The lines and receipts are sorted here, so that the order of the input's rows never decides a
 // tie.
@@ -288,8 +289,8 @@ fn direct_pairings(ledger: Ledger, surpluses: ReceiptIndex) -> List<Pairing> {
       receipt = ledger.receipts[surplus]
       basis = evidence.basis(line, receipt, ledger.timing) else continue
       is_same_amount = ledger.shortages[shortage] == ledger.surpluses[surplus]
-      (doubt, fraction) = weigh(line, receipt, basis, is_same_amount, ledger.timing.grace)
-      pairings.push(Pairing { shortage, surplus, doubt, fraction })
+      doubt = Doubt.of(line, receipt, basis, is_same_amount, ledger.timing.grace)
+      pairings.push(Pairing { shortage, surplus, doubt })
     }
   }
 
@@ -408,37 +409,7 @@ fn wrong_transfers(
   sent = ledger.lines[line]
   index.at_destination(sent, ledger).filter(r => ledger.is_wrong_transfer(line, r)).map(r => {
     is_same_amount = want.units == amounts[r]
-    (doubt, fraction) =
-      weigh(sent, ledger.receipts[r], :wrong_transfer, is_same_amount, ledger.timing.grace)
-    Pairing { shortage: want.shortage, surplus: r, doubt, fraction }
+    doubt = Doubt.of(sent, ledger.receipts[r], :wrong_transfer, is_same_amount, ledger.timing.grace)
+    Pairing { shortage: want.shortage, surplus: r, doubt }
   })
-}
-
-// The right product at the right site comes first. Otherwise two sites that both mistyped their
-// transfers would seem to have swapped their goods.
-table rank(basis: Basis) -> u32 {
-  :as_booked      => 0
-  :wrong_transfer => 1
-  :wrong_stop     => 2
-  :wrong_variant  => 3
-}
-
-// The doubt, in minutes of waiting, and the microseconds that are left over.
-//
-// Each consideration outweighs all of those after it, so a wait has to have a limit. That's at
-// least the grace period, after which a receipt can only be for the one truck that it names.
-fn weigh(
-  line: Line,
-  receipt: Receipt,
-  basis: Basis,
-  is_same_amount: Bool,
-  grace: Grace,
-) -> (u32, u32) {
-  longest = max(grace, 168h)
-  visit = evidence.last_visit(line, receipt) else panic("the truck was at a surplus's site")
-  wait = min(receipt.received_at - visit, longest)
-  steps = 4 * rank(basis)
-    + (if receipt.transfer == line.transfer { 0 } else { 2 })
-    + (if is_same_amount { 0 } else { 1 })
-  (u32(steps * (longest / 1m + 1) + wait / 1m), u32((wait % 1m).micros()))
 }

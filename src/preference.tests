@@ -178,3 +178,43 @@ test "after more than a week, a receipt is still for the truck that came last" w
     expect rows_of("losses").has("{first},10,0,0,0,10,64990.00")
   })
 }
+
+// The exact numbers. Changing one would change ties, and so reverse posted corrections.
+
+fn doubt_after(
+  wait: Duration,
+  grace: Grace,
+  basis: Basis,
+  is_named: Bool,
+  is_same_amount: Bool,
+) -> Doubt {
+  sent = ten_red_for_b()
+  found = if is_named { receipt("B", sent, "red", 10, 10) } else { unnumbered("B", "red", 10, 10) }
+  Doubt.of(sent, Receipt { ..found, received_at: hour(10) + wait }, basis, is_same_amount, grace)
+}
+
+test doubt_after {
+  0s, 48h, :wrong_transfer, false, true      => Doubt { minutes: 60_486, microseconds: 0 }
+  0s, 48h, :wrong_stop, true, true           => Doubt { minutes: 80_648, microseconds: 0 }
+  0s, 48h, :wrong_stop, true, false          => Doubt { minutes: 90_729, microseconds: 0 }
+  0s, 168h, :wrong_variant, true, true       => Doubt { minutes: 120_972, microseconds: 0 }
+  61s, 48h, :wrong_stop, true, true          => Doubt { minutes: 80_649, microseconds: 1_000_000 }
+  500h, 48h, :wrong_stop, true, true         => Doubt { minutes: 90_728, microseconds: 0 }
+  2160h, 2160h, :wrong_variant, false, false => Doubt { minutes: 2_073_615, microseconds: 0 }
+}
+
+test "a cost is only raised to keep one receipt's doubts in order" {
+  doubts: List<(Size, u32, u32)> = [
+    (0, 8, 0),
+    (0, 7, 30),
+    (0, 7, 10),
+    (0, 7, 10),
+    (0, 20, 5),
+    (1, 7, 50),
+  ]
+  candidates = doubts.map(((at, minutes, microseconds)) => {
+    Candidate { receipt: at, doubt: Doubt { minutes, microseconds } }
+  })
+
+  expect costs(candidates) == [9, 8, 7, 7, 20, 7]
+}

@@ -3,7 +3,7 @@
 // Giving each shortage the first surplus that fits could use up the only one that another shortage
 // can have, and report a loss that didn't happen. So this is solved as a minimum-cost flow.
 import graph { UnionFind }
-import ./choices { Amounts, Pairing, Pairings, Share, explained, given_up, is_no_better }
+import ./choices { Amounts, Pairings, Share, explained, given_up, is_no_better }
 import ./flows { Flow, Place }
 import ./prices { Prices }
 
@@ -35,30 +35,7 @@ pub fn share(amounts: Amounts, pairings: Pairings) -> List<Share> {
 }
 
 fn best_shares(amounts: Amounts, pairings: Pairings) -> List<Share> {
-  var groups = connected_groups(pairings)
-  for edit group in groups {
-    keep_apart(edit group.direct)
-    keep_apart(edit group.moves)
-    keep_apart(edit group.refills)
-  }
-
-  groups.flat_map(group => Flow.best(amounts, group).shares(group))
-}
-
-// Raises the doubts that rounding made equal, so that each surplus ranks its pairings as their
-// exact doubts would. Finer doubts throughout would need far more of a flow's tolls.
-fn keep_apart(edit pairings: [Pairing]) {
-  var by_surplus = Map<Size, List<Size>>()
-  for at, p in pairings { by_surplus.get_or_insert(p.surplus, []).push(at) }
-
-  for _, positions in by_surplus {
-    ranked = positions.map(at => (pairings[at].doubt, pairings[at].fraction, at)).sorted()
-    var last = -1
-    for equals in ranked.chunks_by(((doubt, fraction, _)) => (doubt, fraction)) {
-      last = max(last + 1, equals[0].0)
-      for (_, _, at) in equals { pairings[at].doubt = u32(last) }
-    }
-  }
+  connected_groups(pairings).flat_map(group => Flow.best(amounts, group).shares(group))
 }
 
 // The pairings, in groups that don't compete with each other. A flow takes about the square of its

@@ -1,9 +1,10 @@
 import ./choices { Pairing }
 import ./freight { Quantity }
+import ./preference { Doubt }
 import ./prices { Price }
 
-fn pair(shortage: Size, surplus: Size, doubt: u32) -> Pairing {
-  Pairing { shortage, surplus, doubt }
+fn pair(shortage: Size, surplus: Size, minutes: u32, microseconds: u32 = 0) -> Pairing {
+  Pairing { shortage, surplus, doubt: Doubt { minutes, microseconds } }
 }
 
 // How many units each pairing gets, if there are no donors.
@@ -22,12 +23,12 @@ test "a surplus goes to the likeliest shortage first" {
   expect direct_units([4, 4], [5], [pair(0, 0, 9), pair(1, 0, 1)]) == [1, 4]
 }
 
-test "a fraction decides between equal doubts, and never outweighs a whole one" {
+test "part of a minute decides between equal doubts, and never outweighs a whole one" {
   rivals = [
     pair(0, 0, 8),
-    Pairing { ..pair(1, 0, 7), fraction: 30 },
-    Pairing { ..pair(2, 0, 7), fraction: 20 },
-    Pairing { ..pair(3, 0, 7), fraction: 10 },
+    pair(1, 0, 7, microseconds: 30),
+    pair(2, 0, 7, microseconds: 20),
+    pair(3, 0, 7, microseconds: 10),
   ]
   pairings = each(
     Pairings { direct: copy rivals },
@@ -96,12 +97,13 @@ type Small = Int where 0 <= it <= 2
 type Way { takes: List<Int>, doubt: Int }
 
 fn ways(pairings: Pairings) -> List<Way> {
-  var all = pairings.direct.map(p => Way { takes: [p.shortage, 3 + p.surplus], doubt: p.doubt })
+  var all =
+    pairings.direct.map(p => Way { takes: [p.shortage, 3 + p.surplus], doubt: p.doubt.minutes })
   for move in pairings.moves {
     for refill in pairings.refills.filter(p => p.shortage == move.surplus) {
       all.push(Way {
         takes: [move.shortage, 3 + refill.surplus, 6 + move.surplus],
-        doubt: Int(move.doubt) + refill.doubt,
+        doubt: Int(move.doubt.minutes) + refill.doubt.minutes,
       })
     }
   }
