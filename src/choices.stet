@@ -1,19 +1,22 @@
-// What there is to share out, and the ways that it may go. Everything is named by its position.
+// What there is to share out, and the ways that it may go. A shortage is named by its line's
+// position, and a donor or a surplus by its receipt's.
 import ./freight { Quantity }
 import ./preference { Doubt }
 
-// A donor has units that are counted already. It may give them up to a shortage, if a surplus
-// refills the gap.
+// A donor is an agreeing receipt, whose units are counted already. It may give them up to a
+// shortage, if a surplus refills the gap.
 pub data Amounts { shortages: [Quantity], donors: [Quantity], surpluses: [Quantity] }
 
-// A surplus that may explain a shortage.
-pub data Pairing { shortage: Size, surplus: Size, doubt: Doubt }
+// A surplus may explain a shortage.
+pub data Direct { shortage: Size, surplus: Size, doubt: Doubt }
 
-pub data Pairings {
-  direct: List<Pairing> = [],
-  moves: List<Pairing> = [],    // A donor takes the place of the surplus.
-  refills: List<Pairing> = [],  // A donor's gap takes the place of the shortage.
-}
+// A donor may give up units to a shortage.
+pub data Move { shortage: Size, donor: Size, doubt: Doubt }
+
+// A surplus may fill the gap that a donor's move leaves.
+pub data Refill { donor: Size, surplus: Size, doubt: Doubt }
+
+pub data Pairings { direct: List<Direct> = [], moves: List<Move> = [], refills: List<Refill> = [] }
 
 // Units of a shortage that a surplus explains, directly or by refilling a donor.
 pub data Share { shortage: Size, donor: Size?, surplus: Size, units: Quantity } where units > 0
@@ -46,15 +49,23 @@ pub spec fn Share.donor_or_none(self) -> Int {
   if @donor is some(at) { at } else { -1 }
 }
 
-pub spec fn has_pairing(pairings: [Pairing], shortage: Int, surplus: Int) -> Bool {
-  any pairing in pairings { pairing.shortage == shortage and pairing.surplus == surplus }
+pub spec fn has_direct(direct: [Direct], shortage: Int, surplus: Int) -> Bool {
+  any pairing in direct { pairing.shortage == shortage and pairing.surplus == surplus }
+}
+
+pub spec fn has_move(moves: [Move], shortage: Int, donor: Int) -> Bool {
+  any move in moves { move.shortage == shortage and move.donor == donor }
+}
+
+pub spec fn has_refill(refills: [Refill], donor: Int, surplus: Int) -> Bool {
+  any refill in refills { refill.donor == donor and refill.surplus == surplus }
 }
 
 pub spec fn Pairings.allow(self, share: Share) -> Bool {
   match share.donor {
-    none => has_pairing(@direct, share.shortage, share.surplus)
+    none => has_direct(@direct, share.shortage, share.surplus)
     some(donor) =>
-      has_pairing(@moves, share.shortage, donor) and has_pairing(@refills, donor, share.surplus)
+      has_move(@moves, share.shortage, donor) and has_refill(@refills, donor, share.surplus)
   }
 }
 

@@ -23,7 +23,7 @@ pub type Flow {
 // The flow that explains the most units, then gives up the fewest, and then has the least doubt.
 pub fn Flow.best(amounts: Amounts, group: Pairings) -> Flow {
   costs = preference.costs(group.direct.map(p => Candidate { receipt: p.surplus, doubt: p.doubt }))
-    + preference.costs(group.moves.map(p => Candidate { receipt: p.surplus, doubt: p.doubt }))
+    + preference.costs(group.moves.map(p => Candidate { receipt: p.donor, doubt: p.doubt }))
     + preference.costs(group.refills.map(p => Candidate { receipt: p.surplus, doubt: p.doubt }))
   var flow = Flow.empty(amounts, group, edge => costs[edge])
   flow.fill()
@@ -55,11 +55,11 @@ fn Flow.empty(amounts: Amounts, group: Pairings, cost: fn(Size) -> u32) -> Flow 
   }
 
   for p in group.moves {
-    flow.join(:shortage(p.shortage), :donor(p.surplus), u32(amounts.donors[p.surplus]))
+    flow.join(:shortage(p.shortage), :donor(p.donor), u32(amounts.donors[p.donor]))
   }
 
   for p in group.refills {
-    flow.join(:gap(p.shortage), :surplus(p.surplus), u32(amounts.donors[p.shortage]))
+    flow.join(:gap(p.donor), :surplus(p.surplus), u32(amounts.donors[p.donor]))
   }
 
   for at, edit edge in flow.edges { edge.cost = cost(at) }
@@ -158,18 +158,18 @@ pub fn Flow.shares(self, group: Pairings) -> List<Share> {
   for at, move in group.moves {
     units = @units[group.direct.size + at]
     if units > 0 {
-      owed.get_or_insert(move.surplus, []).push((move.shortage, units))
+      owed.get_or_insert(move.donor, []).push((move.shortage, units))
     }
   }
 
   for at, refill in group.refills {
     var left = @units[group.direct.size + group.moves.size + at]
     while left > 0 {
-      edit takers = owed.get_or_insert(refill.shortage, [])
+      edit takers = owed.get_or_insert(refill.donor, [])
       (shortage, given) = takers.pop() else panic("a donor gave up what it's refilled with")
       units = min(left, given)
       if units < given { takers.push((shortage, given - units)) }
-      shares.push(Share { shortage, donor: refill.shortage, surplus: refill.surplus, units })
+      shares.push(Share { shortage, donor: refill.donor, surplus: refill.surplus, units })
       left -= units
     }
   }

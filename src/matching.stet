@@ -1,7 +1,7 @@
 // Chooses which receipts to count against which dispatched lines.
 import ./choices {
-  Amounts, Pairing, Pairings, Share, explained, for_shortage, from_donor, from_surplus, given_up,
-  has_pairing, is_no_better,
+  Amounts, Direct, Move, Pairings, Refill, Share, explained, for_shortage, from_donor, from_surplus,
+  given_up, has_direct, has_move, has_refill, is_no_better,
 }
 import ./evidence { is_ordinary }
 import ./freight { Line, Quantity, Receipt, agree_on_families, has_no_repeats }
@@ -249,14 +249,14 @@ spec fn has_every_way(pairings: Pairings, ledger: Ledger, donors: [Quantity]) ->
 }
 
 // Among the first `count` lines, no shortage lacks a pairing with a surplus that may explain it.
-spec fn overlooks_nothing(pairings: [Pairing], ledger: Ledger, count: Int) -> Bool {
+spec fn overlooks_nothing(pairings: [Direct], ledger: Ledger, count: Int) -> Bool {
   every i, line in ledger.lines {
     every r in 0..ledger.receipts.size {
       if i < count
           and ledger.shortages[i] > 0
           and ledger.surpluses[r] > 0
           and may_explain(ledger, line, r) {
-        has_pairing(pairings, i, r)
+        has_direct(pairings, i, r)
       }
     }
   }
@@ -272,46 +272,46 @@ fn possible_pairings(ledger: Ledger, donors: [Quantity]) -> Pairings {
   Pairings { direct: direct_pairings(ledger, surpluses), moves, refills }
 }
 
-fn direct_pairings(ledger: Ledger, surpluses: ReceiptIndex) -> List<Pairing> {
+fn direct_pairings(ledger: Ledger, surpluses: ReceiptIndex) -> List<Direct> {
   proved require is_searchable(ledger) and surpluses.covers(ledger, ledger.surpluses)
   claim overlooks_nothing(result, ledger, ledger.lines.size)
 
-  var pairings = List<Pairing>()
+  var pairings = List<Direct>()
   for shortage, line in ledger.lines {
     if ledger.shortages[shortage] == 0 { continue }
     nearby = surpluses.near(line, ledger)
     for at, surplus in nearby {
       invariant overlooks_nothing(pairings, ledger, shortage)
       invariant every done in 0..at {
-        if may_explain(ledger, line, nearby[done]) { has_pairing(pairings, shortage, nearby[done]) }
+        if may_explain(ledger, line, nearby[done]) { has_direct(pairings, shortage, nearby[done]) }
       }
 
       receipt = ledger.receipts[surplus]
       basis = evidence.basis(line, receipt, ledger.timing) else continue
       is_same_amount = ledger.shortages[shortage] == ledger.surpluses[surplus]
       doubt = Doubt.of(line, receipt, basis, is_same_amount, ledger.timing.grace)
-      pairings.push(Pairing { shortage, surplus, doubt })
+      pairings.push(Direct { shortage, surplus, doubt })
     }
   }
 
   pairings
 }
 
-spec fn has_refill(ledger: Ledger, donor: Int) -> Bool {
+spec fn is_refillable(ledger: Ledger, donor: Int) -> Bool {
   any r, surplus in ledger.surpluses { surplus > 0 and may_refill(ledger, donor, r) }
 }
 
 // Pairs each shortage with the agreeing receipts that could have its goods.
-fn possible_moves(ledger: Ledger, donors: [Quantity], surpluses: ReceiptIndex) -> List<Pairing> {
+fn possible_moves(ledger: Ledger, donors: [Quantity], surpluses: ReceiptIndex) -> List<Move> {
   proved require is_searchable(ledger) and are_donors(donors, ledger)
   proved require surpluses.covers(ledger, ledger.surpluses)
   claim every i, line in ledger.lines {
     every donor, units in donors {
       if ledger.shortages[i] > 0
           and units > 0
-          and has_refill(ledger, donor)
+          and is_refillable(ledger, donor)
           and may_be_misbooked(ledger, line, donor) {
-        has_pairing(result, i, donor)
+        has_move(result, i, donor)
       }
     }
   }
@@ -320,7 +320,7 @@ fn possible_moves(ledger: Ledger, donors: [Quantity], surpluses: ReceiptIndex) -
   var refillable = List.filled(donors.size, Quantity(0))
   for at, m in ledger.matches {
     invariant every done in ledger.matches[..at] {
-      if has_refill(ledger, done.receipt) { refillable[done.receipt] == donors[done.receipt] }
+      if is_refillable(ledger, done.receipt) { refillable[done.receipt] == donors[done.receipt] }
     }
 
     if not surpluses.at_destination(ledger.lines[m.line], ledger).is_empty() {
@@ -329,21 +329,23 @@ fn possible_moves(ledger: Ledger, donors: [Quantity], surpluses: ReceiptIndex) -
   }
 
   index = ReceiptIndex.new(ledger, refillable)
-  var moves = List<Pairing>()
+  var moves = List<Move>()
   for line, units in ledger.shortages {
     invariant every i in 0..line {
       every donor in 0..donors.size {
         if ledger.shortages[i] > 0
             and refillable[donor] > 0
             and may_be_misbooked(ledger, ledger.lines[i], donor) {
-          has_pairing(moves, i, donor)
+          has_move(moves, i, donor)
         }
       }
     }
 
-    if units > 0 {
-      moves.append(wrong_transfers(ledger, line, Want { shortage: line, units }, index, donors))
-    }
+    if units == 0 { continue }
+    moves.append(wrong_transfers(ledger, line, index).map(donor => {
+      doubt = misbooking_doubt(ledger, line, donor, units == donors[donor])
+      Move { shortage: line, donor, doubt }
+    }))
   }
 
   moves
@@ -354,62 +356,54 @@ fn possible_refills(
   ledger: Ledger,
   donors: [Quantity],
   surpluses: ReceiptIndex,
-  moves: [Pairing],
-) -> List<Pairing> {
+  moves: [Move],
+) -> List<Refill> {
   proved require is_searchable(ledger) and are_donors(donors, ledger)
   proved require surpluses.covers(ledger, ledger.surpluses)
   claim every move in moves {
     every r, surplus in ledger.surpluses {
-      if surplus > 0 and may_refill(ledger, move.surplus, r) and donors[move.surplus] > 0 {
-        has_pairing(result, move.surplus, r)
+      if surplus > 0 and may_refill(ledger, move.donor, r) and donors[move.donor] > 0 {
+        has_refill(result, move.donor, r)
       }
     }
   }
 
-  var has_move = List.filled(donors.size, false)
-  for move in moves { has_move[move.surplus] = true }
+  var can_move = List.filled(donors.size, false)
+  for move in moves { can_move[move.donor] = true }
 
-  var refills = List<Pairing>()
+  var refills = List<Refill>()
   for at, m in ledger.matches {
     invariant every done in ledger.matches[..at] {
       every r, surplus in ledger.surpluses {
-        if has_move[done.receipt] and surplus > 0 and may_refill(ledger, done.receipt, r) {
-          has_pairing(refills, done.receipt, r)
+        if can_move[done.receipt] and surplus > 0 and may_refill(ledger, done.receipt, r) {
+          has_refill(refills, done.receipt, r)
         }
       }
     }
 
-    if not has_move[m.receipt] { continue }
-    gap = Want { shortage: m.receipt, units: m.quantity }
-    refills.append(wrong_transfers(ledger, m.line, gap, surpluses, ledger.surpluses))
+    if not can_move[m.receipt] { continue }
+    refills.append(wrong_transfers(ledger, m.line, surpluses).map(surplus => {
+      doubt = misbooking_doubt(ledger, m.line, surplus, m.quantity == ledger.surpluses[surplus])
+      Refill { donor: m.receipt, surplus, doubt }
+    }))
   }
 
   refills
 }
 
-// A line's shortage or a donor's gap, by the position that its pairings have for it.
-type Want { shortage: Size, units: Quantity }
-
-// The pairings with those of the listed receipts that could be the line's, under a wrong transfer.
-fn wrong_transfers(
-  ledger: Ledger,
-  line: Size,
-  want: Want,
-  index: ReceiptIndex,
-  amounts: [Quantity],
-) -> List<Pairing> {
+// The positions of the listed receipts that could have the line's goods, under a wrong transfer.
+fn wrong_transfers(ledger: Ledger, line: Size, index: ReceiptIndex) -> List<Size> {
   proved require is_searchable(ledger) and index.is_sorted(ledger.receipts.size)
   require line < ledger.lines.size
   claim every r in 0..ledger.receipts.size {
-    if index.lists(ledger, r) and may_be_misbooked(ledger, ledger.lines[line], r) {
-      has_pairing(result, want.shortage, r)
-    }
+    if index.lists(ledger, r) and may_be_misbooked(ledger, ledger.lines[line], r) { result.has(r) }
   }
 
-  sent = ledger.lines[line]
-  index.at_destination(sent, ledger).filter(r => ledger.is_wrong_transfer(line, r)).map(r => {
-    is_same_amount = want.units == amounts[r]
-    doubt = Doubt.of(sent, ledger.receipts[r], :wrong_transfer, is_same_amount, ledger.timing.grace)
-    Pairing { shortage: want.shortage, surplus: r, doubt }
-  })
+  index.at_destination(ledger.lines[line], ledger).filter(r => ledger.is_wrong_transfer(line, r))
+}
+
+// A move and a refill are each weighed as a wrong transfer.
+fn misbooking_doubt(ledger: Ledger, line: Size, receipt: Size, is_same_amount: Bool) -> Doubt {
+  (sent, got) = (ledger.lines[line], ledger.receipts[receipt])
+  Doubt.of(sent, got, :wrong_transfer, is_same_amount, ledger.timing.grace)
 }

@@ -33,13 +33,13 @@ pub fn Prices.new(amounts: Amounts) -> Prices {
 pub fn Prices.narrow(self, pairings: Pairings) -> Pairings {
   direct = pairings.direct.filter(p => @shortages[p.shortage] + @surpluses[p.surplus] == @reward)
   refills = pairings.refills.filter(p => {
-    @gaps[p.shortage] + @surpluses[p.surplus] == @reward
-      and @donors[p.shortage] + @gaps[p.shortage] > @reward
+    @gaps[p.donor] + @surpluses[p.surplus] == @reward
+      and @donors[p.donor] + @gaps[p.donor] > @reward
   })
 
-  refillable = Set.of(refills.map(p => p.shortage))
+  refillable = Set.of(refills.map(p => p.donor))
   moves = pairings.moves.filter(p => {
-    @shortages[p.shortage] + @donors[p.surplus] == @reward and refillable.has(p.surplus)
+    @shortages[p.shortage] + @donors[p.donor] == @reward and refillable.has(p.donor)
   })
 
   Pairings { direct, moves, refills }
@@ -66,8 +66,8 @@ fn Prices.cover(self, pairings: Pairings) -> Bool {
   claim if result { @cover_shares(pairings) }
 
   pairings.direct.all(p => @shortages[p.shortage] + @surpluses[p.surplus] >= @reward)
-    and pairings.moves.all(p => @shortages[p.shortage] + @donors[p.surplus] >= @reward)
-    and pairings.refills.all(p => @gaps[p.shortage] + @surpluses[p.surplus] >= @reward)
+    and pairings.moves.all(p => @shortages[p.shortage] + @donors[p.donor] >= @reward)
+    and pairings.refills.all(p => @gaps[p.donor] + @surpluses[p.surplus] >= @reward)
 }
 
 fn Prices.total(self, amounts: Amounts) -> i128 {

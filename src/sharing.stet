@@ -43,8 +43,8 @@ fn best_shares(amounts: Amounts, pairings: Pairings) -> List<Share> {
 fn connected_groups(pairings: Pairings) -> List<Pairings> {
   var sets = PlaceSets {}, groups = Map<Size, Pairings>()
   for p in pairings.direct { sets.join(:shortage(p.shortage), :surplus(p.surplus)) }
-  for p in pairings.moves { sets.join(:shortage(p.shortage), :donor(p.surplus)) }
-  for p in pairings.refills { sets.join(:donor(p.shortage), :surplus(p.surplus)) }
+  for p in pairings.moves { sets.join(:shortage(p.shortage), :donor(p.donor)) }
+  for p in pairings.refills { sets.join(:donor(p.donor), :surplus(p.surplus)) }
 
   for p in pairings.direct {
     groups.get_or_insert(sets.find(:shortage(p.shortage)), Pairings {}).direct.push(p)
@@ -55,7 +55,7 @@ fn connected_groups(pairings: Pairings) -> List<Pairings> {
   }
 
   for p in pairings.refills {
-    groups.get_or_insert(sets.find(:donor(p.shortage)), Pairings {}).refills.push(p)
+    groups.get_or_insert(sets.find(:donor(p.donor)), Pairings {}).refills.push(p)
   }
 
   groups.values()

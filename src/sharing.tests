@@ -1,14 +1,24 @@
-import ./choices { Pairing }
+import ./choices { Direct, Move, Refill }
 import ./freight { Quantity }
 import ./preference { Doubt }
 import ./prices { Price }
 
-fn pair(shortage: Size, surplus: Size, minutes: u32, microseconds: u32 = 0) -> Pairing {
-  Pairing { shortage, surplus, doubt: Doubt { minutes, microseconds } }
+fn in_minutes(minutes: u32) -> Doubt { Doubt { minutes, microseconds: 0 } }
+
+fn pair(shortage: Size, surplus: Size, minutes: u32) -> Direct {
+  Direct { shortage, surplus, doubt: in_minutes(minutes) }
+}
+
+fn move(shortage: Size, donor: Size, minutes: u32) -> Move {
+  Move { shortage, donor, doubt: in_minutes(minutes) }
+}
+
+fn refill(donor: Size, surplus: Size, minutes: u32) -> Refill {
+  Refill { donor, surplus, doubt: in_minutes(minutes) }
 }
 
 // How many units each pairing gets, if there are no donors.
-fn direct_units(shortages: [Quantity], surpluses: [Quantity], direct: [Pairing]) -> List<Int> {
+fn direct_units(shortages: [Quantity], surpluses: [Quantity], direct: [Direct]) -> List<Int> {
   shares = share(Amounts { shortages, donors: [], surpluses }, Pairings { direct })
   direct.map(p => {
     shares.filter(s => s.shortage == p.shortage and s.surplus == p.surplus).sum(s => Int(s.units))
@@ -25,15 +35,23 @@ test "a surplus goes to the likeliest shortage first" {
 
 test "part of a minute decides between equal doubts, and never outweighs a whole one" {
   rivals = [
-    pair(0, 0, 8),
-    pair(1, 0, 7, microseconds: 30),
-    pair(2, 0, 7, microseconds: 20),
-    pair(3, 0, 7, microseconds: 10),
+    Doubt { minutes: 8, microseconds: 0 },
+    Doubt { minutes: 7, microseconds: 30 },
+    Doubt { minutes: 7, microseconds: 20 },
+    Doubt { minutes: 7, microseconds: 10 },
   ]
   pairings = each(
-    Pairings { direct: copy rivals },
-    Pairings { moves: copy rivals, refills: [pair(0, 0, 0)] },
-    Pairings { moves: List.filled_by(4, at => pair(at, at, 0)), refills: copy rivals },
+    Pairings {
+      direct: List.filled_by(4, at => Direct { shortage: at, surplus: 0, doubt: rivals[at] }),
+    },
+    Pairings {
+      moves: List.filled_by(4, at => Move { shortage: at, donor: 0, doubt: rivals[at] }),
+      refills: [refill(0, 0, 0)],
+    },
+    Pairings {
+      moves: List.filled_by(4, at => move(at, at, 0)),
+      refills: List.filled_by(4, at => Refill { donor: at, surplus: 0, doubt: rivals[at] }),
+    },
   )
 
   units = each(1..4)
@@ -46,7 +64,7 @@ test "the largest quantities can be shared" {
   expect direct_units([most, most], [most, most], [pair(0, 0, 1), pair(0, 1, 2), pair(1, 0, 3)])
     == [0, most, most]
 
-  through_donor = Pairings { moves: [pair(0, 0, 1)], refills: [pair(0, 0, 1)] }
+  through_donor = Pairings { moves: [move(0, 0, 1)], refills: [refill(0, 0, 1)] }
   expect share(Amounts { shortages: [most], donors: [most], surpluses: [most] }, through_donor)
     == [Share { shortage: 0, donor: 0, surplus: 0, units: most }]
 }
@@ -57,8 +75,8 @@ test "a donor gives up nothing just to save doubt, however much" {
   pairings = Pairings {
     direct: List.filled_by(9, at => pair(at, at, u32.max_value()))
       + List.filled_by(8, at => pair(at, at + 1, 0)),
-    moves: [pair(8, 0, 0)],
-    refills: [pair(0, 0, 0)],
+    moves: [move(8, 0, 0)],
+    refills: [refill(0, 0, 0)],
   }
 
   expect share(Amounts { shortages: ones, donors: ones, surpluses: ones }, pairings)
@@ -69,8 +87,8 @@ test "the check refuses shares that could explain more or give up less, whatever
   amounts = Amounts { shortages: [1, 1], donors: [1], surpluses: [1, 1] }
   pairings = Pairings {
     direct: [pair(0, 0, 1), pair(0, 1, 9), pair(1, 0, 9)],
-    moves: [pair(1, 0, 1)],
-    refills: [pair(0, 1, 1)],
+    moves: [move(1, 0, 1)],
+    refills: [refill(0, 1, 1)],
   }
 
   likeliest = Share { shortage: 0, donor: none, surplus: 0, units: 1 }
@@ -99,11 +117,11 @@ type Way { takes: List<Int>, doubt: Int }
 fn ways(pairings: Pairings) -> List<Way> {
   var all =
     pairings.direct.map(p => Way { takes: [p.shortage, 3 + p.surplus], doubt: p.doubt.minutes })
-  for move in pairings.moves {
-    for refill in pairings.refills.filter(p => p.shortage == move.surplus) {
+  for m in pairings.moves {
+    for r in pairings.refills.filter(p => p.donor == m.donor) {
       all.push(Way {
-        takes: [move.shortage, 3 + refill.surplus, 6 + move.surplus],
-        doubt: Int(move.doubt.minutes) + refill.doubt.minutes,
+        takes: [m.shortage, 3 + r.surplus, 6 + m.donor],
+        doubt: Int(m.doubt.minutes) + r.doubt.minutes,
       })
     }
   }
@@ -132,10 +150,10 @@ fn best(take left: List<Int>, all: [Way]) -> Score {
   top
 }
 
-fn grid(doubts: [u8?], width: Size) -> List<Pairing> {
-  var pairings = List<Pairing>()
+fn grid<T: Owned>(doubts: [u8?], width: Size, pairing: fn(Size, Size, u32) -> T) -> List<T> {
+  var pairings = List<T>()
   for at, cost in doubts {
-    if cost is some(doubt) { pairings.push(pair(at / width, at % width, doubt)) }
+    if cost is some(doubt) { pairings.push(pairing(at / width, at % width, doubt)) }
   }
 
   pairings
@@ -152,9 +170,9 @@ test "no other way explains more, or as much with less given up, or else with le
 
   // With fewer direct pairings, the donors are needed more often.
   pairings = Pairings {
-    direct: grid(direct[..each(4, 9)], 3),
-    moves: grid(moves, 2),
-    refills: grid(refills, 3),
+    direct: grid(direct[..each(4, 9)], 3, pair),
+    moves: grid(moves, 2, move),
+    refills: grid(refills, 3, refill),
   }
 
   var left = sizes.map(n => Int(n)), score = (0, 0, 0)
