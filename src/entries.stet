@@ -150,7 +150,7 @@ fn corrections(ledger: Ledger) -> List<Entry> {
     }
   }
 
-  mistakes = ledger.matches.filter(m => m.basis != :as_booked).sorted_by(m => (m.line, m.receipt))
+  mistakes = ledger.matches.filter(m => m.basis != :agreeing).sorted_by(m => (m.line, m.receipt))
   combined(mistakes).map(m => correction(ledger, m))
 }
 
@@ -176,7 +176,7 @@ fn combined(matches: [Match]) -> List<Match> {
 spec fn is_mistake(ledger: Ledger, m: Match) -> Bool {
   line = ledger.lines.get(m.line) else return false
   receipt = ledger.receipts.get(m.receipt) else return false
-  m.basis != :as_booked and evidence.basis(line, receipt, ledger.timing) == m.basis
+  m.basis != :agreeing and evidence.basis(line, receipt, ledger.timing) == m.basis
 }
 
 spec fn are_among(joined: [Match], matches: [Match]) -> Bool {

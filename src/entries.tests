@@ -13,7 +13,7 @@ fn movements(receipts: [Receipt], hours: Int) -> List<Text> {
   })
 }
 
-test "goods that were received as booked, or aren't yet due, need no entry" {
+test "goods with an agreeing receipt, or that aren't yet due, need no entry" {
   expect movements([receipt("B", red_for_b_before_c(), "red", 10, 11)], 99).is_empty()
   expect movements([], 68).is_empty()
 }

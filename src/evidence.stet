@@ -3,14 +3,14 @@ import ./freight { Line, Receipt, Stop }
 import ./timing { Timing }
 
 // Why a receipt is counted against a line: it agrees with it, or else somebody made this mistake.
-pub type Basis = as_booked | wrong_stop | wrong_variant | wrong_transfer
+pub type Basis = agreeing | wrong_stop | wrong_variant | wrong_transfer
 
 fn names_transfer(line: Line, receipt: Receipt) -> Bool { receipt.transfer == line.transfer }
 
 // The receipt has the line's transfer, site and product, and wasn't entered before the goods could
 // be there.
 pub fn agrees(line: Line, receipt: Receipt, timing: Timing) -> Bool {
-  claim result == is_ordinary(line, receipt, timing)
+  claim result == is_agreeing(line, receipt, timing)
 
   stop = line.destination()
   names_transfer(line, receipt)
@@ -96,7 +96,7 @@ fn mistake(line: Line, receipt: Receipt) -> Basis? {
 // Returns none if the receipt can't be for the line's goods.
 pub fn basis(line: Line, receipt: Receipt, timing: Timing) -> Basis? {
   // A surplus explains a shortage only if the truck could have carried those goods there in time.
-  claim if result is some(why) and why != :as_booked { could_have_carried(line, receipt) }
+  claim if result is some(why) and why != :agreeing { could_have_carried(line, receipt) }
 
   // Unrelated products are never matched, and only goods at another site count as redirected.
   claim if result is not none and receipt.product.sku != line.product.sku {
@@ -108,14 +108,14 @@ pub fn basis(line: Line, receipt: Receipt, timing: Timing) -> Basis? {
   }
 
   // What isn't a mistake is the line's own receipt.
-  claim if result == :as_booked {
+  claim if result == :agreeing {
     receipt.transfer == line.transfer
       and receipt.product.sku == line.product.sku
       and receipt.received_at >= line.dispatched_at
   }
 
-  // An ordinary receipt is never more than `early` ahead of all of the truck's visits to its site.
-  claim if result == :as_booked and line.route.stops[line.to].arrived_at is not none {
+  // An agreeing receipt is never more than `early` ahead of all of the truck's visits to its site.
+  claim if result == :agreeing and line.route.stops[line.to].arrived_at is not none {
     any stop in line.route.stops {
       stop.site == receipt.site
         and stop.arrived_at is some(arrived)
@@ -125,13 +125,11 @@ pub fn basis(line: Line, receipt: Receipt, timing: Timing) -> Basis? {
 
   // A site that books its goods rightly, once they've left and the truck has come, is believed.
   claim if is_booked_to(line, receipt) and line.route.stops[line.to].arrived_at is some(arrived) {
-    if arrived <= receipt.received_at { result == :as_booked }
+    if arrived <= receipt.received_at { result == :agreeing }
   }
 
   // That holds for any visit on which the truck could have brought them.
-  claim if is_booked_to(line, receipt) and could_have_carried(line, receipt) {
-    result == :as_booked
-  }
+  claim if is_booked_to(line, receipt) and could_have_carried(line, receipt) { result == :agreeing }
 
   // Whatever its stops' numbers, a truck that's logged at a site after loading may leave goods
   // there.
@@ -150,12 +148,12 @@ pub fn basis(line: Line, receipt: Receipt, timing: Timing) -> Basis? {
   }
 
   // Everything that the rules accept is accepted, for the right reason, and nothing else is.
-  claim (result == :as_booked) == is_ordinary(line, receipt, timing)
+  claim (result == :agreeing) == is_agreeing(line, receipt, timing)
   claim every why: Basis {
-    if why != :as_booked { (result == why) == explains(why, line, receipt, timing) }
+    if why != :agreeing { (result == why) == explains(why, line, receipt, timing) }
   }
 
-  if agrees(line, receipt, timing) { return :as_booked }
+  if agrees(line, receipt, timing) { return :agreeing }
   cause = try mistake(line, receipt)
   visit = try last_visit(line, receipt)
 
@@ -176,7 +174,7 @@ pub spec fn is_booked_to(line: Line, receipt: Receipt) -> Bool {
     and receipt.received_at >= line.dispatched_at
 }
 
-pub spec fn is_ordinary(line: Line, receipt: Receipt, timing: Timing) -> Bool {
+pub spec fn is_agreeing(line: Line, receipt: Receipt, timing: Timing) -> Bool {
   stop = line.route.stops[line.to]
   fits_own_stop = match stop.arrived_at {
     some(arrived) => arrived - receipt.received_at <= timing.early
@@ -207,7 +205,7 @@ spec fn fits(why: Basis, line: Line, receipt: Receipt) -> Bool {
   is_other_truck = receipt.route is some(route) and route != line.route.id
   are_variants = line.product.family is some(family) and receipt.product.family == family
   match why {
-    :as_booked => false
+    :agreeing => false
     :wrong_stop => is_right_product and not is_right_site and not is_other_truck
     :wrong_variant => is_right_site and not is_right_product and are_variants and not is_other_truck
     :wrong_transfer => is_right_site and is_right_product and receipt.transfer != line.transfer

@@ -66,7 +66,7 @@ test "cells that the program couldn't have written" {
 }
 
 test "an entry has a known reason, and a receipt unless it's a write-off" {
-  reason = each("theft", "as_booked")
+  reason = each("theft", "as_booked", "agreeing")
   expect complaint_after(3, "reason={reason}") == "3: {reason} isn't a reason for an entry"
 
   (line, change) = each((2, "receipt=G1"), (3, "receipt="))

@@ -20,8 +20,8 @@ pub type Ledger {
   pub readonly surpluses: List<Quantity>,  // What's still unmatched of each receipt.
   redirected: List<Int>,                   // How much of each line was found at other sites.
 
-  // The ordinary matches as they were first made, before any of them gave up units.
-  pub readonly bookings: ProofOnly<List<Match>> = proof_only([]),
+  // The agreeing matches as they were first made, before any of them gave up units.
+  pub readonly agreed: ProofOnly<List<Match>> = proof_only([]),
 }
   claim @shortages.size == @lines.size and @surpluses.size == @receipts.size
   claim every i in 0..@lines.size { @shortages[i] + found(@matches, i) == @lines[i].quantity }
@@ -35,15 +35,15 @@ pub type Ledger {
       and evidence.basis(@lines[m.line], @receipts[m.receipt], @timing) == m.basis
   }
   claim every m in @matches {
-    m.basis == :as_booked or evidence.could_have_carried(@lines[m.line], @receipts[m.receipt])
+    m.basis == :agreeing or evidence.could_have_carried(@lines[m.line], @receipts[m.receipt])
   }
-  claim every m in @bookings { m.basis == :as_booked }
+  claim every m in @agreed { m.basis == :agreeing }
   // A line never has fewer units received than its agreeing receipts gave it.
   claim every i in 0..@lines.size {
-    found(@bookings, i) <= @lines[i].quantity - @shortages[i] - @redirected[i]
+    found(@agreed, i) <= @lines[i].quantity - @shortages[i] - @redirected[i]
   }
   // Units that were given up never become a surplus, so they can't be a refill.
-  claim every i in 0..@receipts.size { @surpluses[i] + used(@bookings, i) <= @receipts[i].quantity }
+  claim every i in 0..@receipts.size { @surpluses[i] + used(@agreed, i) <= @receipts[i].quantity }
 
 pub spec fn found(matches: [Match], line: Int) -> Int {
   matches.sum(m => if m.line == line { m.quantity } else { 0 })
@@ -59,12 +59,12 @@ pub spec fn used(matches: [Match], receipt: Int) -> Int {
 
 // How many more units are matched than the agreeing receipts accounted for.
 pub spec fn Ledger.explained(self) -> Int {
-  @matches.sum(m => m.quantity) - @bookings.sum(m => m.quantity)
+  @matches.sum(m => m.quantity) - @agreed.sum(m => m.quantity)
 }
 
 pub spec fn Ledger.given_up(self) -> Int {
-  @bookings.sum(m => m.quantity)
-    - @matches.sum(m => if m.basis == :as_booked { m.quantity } else { 0 })
+  @agreed.sum(m => m.quantity)
+    - @matches.sum(m => if m.basis == :agreeing { m.quantity } else { 0 })
 }
 
 pub fn Ledger.new(take lines: List<Line>, take receipts: List<Receipt>, timing: Timing) -> Ledger {
@@ -86,29 +86,29 @@ pub fn Ledger.settle(edit self, line: Size, receipt: Size, quantity: Quantity) {
   @surpluses[receipt] -= quantity
   if basis is :wrong_stop { @redirected[line] += quantity }
   settled = Match { line, receipt, quantity, basis }
-  if basis is :as_booked { @bookings = proof_only(@bookings + [settled]) }
+  if basis is :agreeing { @agreed = proof_only(@agreed + [settled]) }
   @matches.push(settled)
 }
 
-// Moves units from the ordinary match at position `booking` to another line, and refills its own
+// Moves units from the agreeing match at position `at` to another line, and refills its own
 // line from a surplus. It's one step, so units that were given up are never left as a surplus.
-pub fn Ledger.rebook(edit self, booking: Size, line: Size, refill: Size, quantity: Quantity) {
-  require booking < @matches.size, @matches[booking].basis == :as_booked
+pub fn Ledger.rebook(edit self, at: Size, line: Size, refill: Size, quantity: Quantity) {
+  require at < @matches.size, @matches[at].basis == :agreeing
   require line < @shortages.size, refill < @surpluses.size
-  require quantity <= @matches[booking].quantity
+  require quantity <= @matches[at].quantity
   require quantity <= @shortages[line], quantity <= @surpluses[refill]
   claim @explained() == (old self).explained() + quantity
   claim @given_up() == (old self).given_up() + quantity
 
-  own_line = @matches[booking].line
-  donor = @matches[booking].receipt
+  own_line = @matches[at].line
+  donor = @matches[at].receipt
   if not (@is_wrong_transfer(own_line, refill) and @is_wrong_transfer(line, donor)) {
     panic("a refill and a move both meet the rule for a wrong transfer")
   }
 
   @shortages[line] -= quantity
   @surpluses[refill] -= quantity
-  @matches[booking].quantity -= quantity
+  @matches[at].quantity -= quantity
   @matches.push(Match { line: own_line, receipt: refill, quantity, basis: :wrong_transfer })
   @matches.push(Match { line, receipt: donor, quantity, basis: :wrong_transfer })
 }

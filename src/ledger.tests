@@ -16,12 +16,12 @@ test "a line whose receipt gives up units is refilled, and ends up with as many"
   receipts = [receipt("B", second, "red", 8, 11), receipt("B", first, "red", 9, 15)]
   var ledger = Ledger.new([first, second], copy receipts, as_of(99))
   ledger.settle(0, 1, 9)
-  ledger.rebook(booking: 0, line: 1, refill: 0, quantity: 7)
+  ledger.rebook(at: 0, line: 1, refill: 0, quantity: 7)
   expect ledger.outcome(0) == Outcome { received: 9, missing: 1 }
   expect ledger.outcome(1) == Outcome { received: 7, missing: 3 }
   expect ledger.surpluses == [1, 0]
   expect ledger.matches == [
-    Match { line: 0, receipt: 1, quantity: 2, basis: :as_booked },
+    Match { line: 0, receipt: 1, quantity: 2, basis: :agreeing },
     Match { line: 0, receipt: 0, quantity: 7, basis: :wrong_transfer },
     Match { line: 1, receipt: 1, quantity: 7, basis: :wrong_transfer },
   ]

@@ -3,7 +3,7 @@ import ./choices {
   Amounts, Direct, Move, Pairings, Refill, Share, explained, for_shortage, from_donor, from_surplus,
   given_up, has_direct, has_move, has_refill, is_no_better,
 }
-import ./evidence { is_ordinary }
+import ./evidence { is_agreeing }
 import ./freight { Line, Quantity, Receipt, agree_on_families, has_no_repeats }
 import ./ledger { Ledger, Match, found, used }
 import ./preference { Doubt }
@@ -26,15 +26,15 @@ pub fn reconcile(take lines: List<Line>, take receipts: List<Receipt>, timing: T
     }
   }
 
-  // Ordinary receipts are counted first, and the earliest fill their line.
+  // Agreeing receipts are counted first, and the earliest fill their line.
   claim is_in_order(result.receipts)
-  claim fills_lines(result.bookings, result.lines, result.receipts, timing)
+  claim fills_lines(result.agreed, result.lines, result.receipts, timing)
 
   // No line is short while its own receipt has a surplus.
   claim every i, line in result.lines {
     every r, receipt in result.receipts {
-      if is_ordinary(line, receipt, timing) and result.shortages[i] > 0 {
-        used(result.bookings, r) == receipt.quantity and result.surpluses[r] == 0
+      if is_agreeing(line, receipt, timing) and result.shortages[i] > 0 {
+        used(result.agreed, r) == receipt.quantity and result.surpluses[r] == 0
       }
     }
   }
@@ -53,7 +53,7 @@ pub fn reconcile(take lines: List<Line>, take receipts: List<Receipt>, timing: T
   receipts.sort_by(got => (got.received_at, got.site[..], got.id[..], got.product.sku[..]))
 
   var ledger = Ledger.new(lines, receipts, timing)
-  match_as_booked(edit ledger)
+  match_agreeing(edit ledger)
   explain_shortages(edit ledger)
   ledger
 }
@@ -72,18 +72,18 @@ spec fn unbooked(line: Line, receipts: [Receipt]) -> Int {
   max(line.quantity - booked, 0)
 }
 
-// What's left of a line after its ordinary receipts among these.
+// What's left of a line after its agreeing receipts among these.
 spec fn unfilled(line: Line, receipts: [Receipt], timing: Timing) -> Int {
-  filled = receipts.sum(got => if is_ordinary(line, got, timing) { got.quantity } else { 0 })
+  filled = receipts.sum(got => if is_agreeing(line, got, timing) { got.quantity } else { 0 })
   max(line.quantity - filled, 0)
 }
 
-// Each ordinary receipt gives its line all that the receipts before it left room for.
+// Each agreeing receipt gives its line all that the receipts before it left room for.
 spec fn fills_lines(matches: [Match], lines: [Line], receipts: [Receipt], timing: Timing) -> Bool {
   every i, line in lines {
     found(matches, i) == line.quantity - unfilled(line, receipts, timing)
       and every r, receipt in receipts {
-        if is_ordinary(line, receipt, timing) {
+        if is_agreeing(line, receipt, timing) {
           used(matches, r) == min(receipt.quantity, unfilled(line, receipts[..r], timing))
         }
       }
@@ -95,11 +95,11 @@ spec fn fills_lines(matches: [Match], lines: [Line], receipts: [Receipt], timing
 spec fn is_allowed(shares: [Share], ledger: Ledger) -> Bool {
   (every share in shares { follows_rules(share, ledger) })
     and (every i, line in ledger.lines {
-      found(ledger.bookings, i) + for_shortage(shares, i) <= line.quantity
+      found(ledger.agreed, i) + for_shortage(shares, i) <= line.quantity
     })
     and every r, got in ledger.receipts {
-      used(ledger.bookings, r) + from_surplus(shares, r) <= got.quantity
-        and from_donor(shares, r) <= used(ledger.bookings, r)
+      used(ledger.agreed, r) + from_surplus(shares, r) <= got.quantity
+        and from_donor(shares, r) <= used(ledger.agreed, r)
     }
 }
 
@@ -112,18 +112,18 @@ spec fn follows_rules(share: Share, ledger: Ledger) -> Bool {
 // The surplus may be the goods of the line that the donor agrees with.
 spec fn may_refill(ledger: Ledger, donor: Int, surplus: Int) -> Bool {
   0 <= donor < ledger.receipts.size and any own in ledger.lines {
-    is_ordinary(own, ledger.receipts[donor], ledger.timing)
+    is_agreeing(own, ledger.receipts[donor], ledger.timing)
       and may_be_misbooked(ledger, own, surplus)
   }
 }
 
 // Counts each receipt against the line that it names, earliest first, until that line is full.
-fn match_as_booked(edit ledger: Ledger) {
+fn match_agreeing(edit ledger: Ledger) {
   proved require has_no_repeats(ledger.lines) and ledger.matches.is_empty()
-  proved require ledger.bookings.is_empty()
-  claim ledger.bookings == ledger.matches
+  proved require ledger.agreed.is_empty()
+  claim ledger.agreed == ledger.matches
   claim fills_lines(ledger.matches, ledger.lines, ledger.receipts, ledger.timing)
-  claim is_past_booking(ledger)
+  claim has_matched_agreeing(ledger)
 
   var lines_by_name = Map<(Text, Text), Size>()
   for index, line in ledger.lines {
@@ -135,7 +135,7 @@ fn match_as_booked(edit ledger: Ledger) {
   }
 
   for index in 0..ledger.receipts.size {
-    invariant ledger.bookings == ledger.matches
+    invariant ledger.agreed == ledger.matches
     invariant every r in index..ledger.receipts.size {
       ledger.surpluses[r] == ledger.receipts[r].quantity
     }
@@ -146,7 +146,7 @@ fn match_as_booked(edit ledger: Ledger) {
 
     invariant every i, line in ledger.lines {
       every r in 0..index {
-        if is_ordinary(line, ledger.receipts[r], ledger.timing) {
+        if is_agreeing(line, ledger.receipts[r], ledger.timing) {
           (ledger.shortages[i] == 0 or ledger.surpluses[r] == 0)
             and ledger.receipts[r].quantity - ledger.surpluses[r] == min(
               ledger.receipts[r].quantity,
@@ -166,11 +166,11 @@ fn match_as_booked(edit ledger: Ledger) {
   }
 }
 
-// No ordinary match is left to make.
-spec fn is_past_booking(ledger: Ledger) -> Bool {
+// No agreeing match is left to make.
+spec fn has_matched_agreeing(ledger: Ledger) -> Bool {
   every i, line in ledger.lines {
     every r, receipt in ledger.receipts {
-      if is_ordinary(line, receipt, ledger.timing) {
+      if is_agreeing(line, receipt, ledger.timing) {
         ledger.shortages[i] == 0 or ledger.surpluses[r] == 0
       }
     }
@@ -178,9 +178,11 @@ spec fn is_past_booking(ledger: Ledger) -> Bool {
 }
 
 fn explain_shortages(edit ledger: Ledger) {
-  proved require is_searchable(ledger) and is_past_booking(ledger) and has_no_repeats(ledger.lines)
-  proved require ledger.bookings == ledger.matches
-  claim ledger.bookings == (old ledger).bookings
+  proved require is_searchable(ledger)
+    and has_matched_agreeing(ledger)
+    and has_no_repeats(ledger.lines)
+  proved require ledger.agreed == ledger.matches
+  claim ledger.agreed == (old ledger).agreed
   claim every i in 0..ledger.lines.size { ledger.shortages[i] <= (old ledger).shortages[i] }
   claim every rival: List<Share> {
     if is_allowed(rival, old ledger) { is_no_better(rival, ledger.explained(), ledger.given_up()) }
@@ -201,14 +203,14 @@ fn explain_shortages(edit ledger: Ledger) {
   }
 
   for index, share in shares {
-    invariant is_past_booking(ledger) and ledger.bookings == (old ledger).bookings
+    invariant has_matched_agreeing(ledger) and ledger.agreed == (old ledger).agreed
     invariant ledger.explained() == explained(shares[..index])
     invariant ledger.given_up() == given_up(shares[..index])
 
     if share.donor is some(donor) {
-      // The ordinary matches come first, in the order of their receipts.
-      booking = ledger.matches.partition_point(m => m.basis == :as_booked and m.receipt < donor)
-      ledger.rebook(booking, share.shortage, share.surplus, share.units)
+      // The agreeing matches come first, in the order of their receipts.
+      at = ledger.matches.partition_point(m => m.basis == :agreeing and m.receipt < donor)
+      ledger.rebook(at, share.shortage, share.surplus, share.units)
     } else {
       ledger.settle(share.shortage, share.surplus, share.units)
     }
@@ -222,7 +224,7 @@ proof fn is_among_the_choices(
   amounts: Amounts,
   pairings: Pairings,
 ) {
-  require is_allowed(rival, ledger), ledger.bookings == ledger.matches
+  require is_allowed(rival, ledger), ledger.agreed == ledger.matches
   require amounts.shortages == ledger.shortages, amounts.surpluses == ledger.surpluses
   require are_donors(amounts.donors, ledger), has_every_way(pairings, ledger, amounts.donors)
   claim amounts.hold(rival) and every s in rival { pairings.allow(s) }
@@ -231,7 +233,7 @@ proof fn is_among_the_choices(
 // These are the units that each receipt has given the one line that it agrees with.
 spec fn are_donors(donors: [Quantity], ledger: Ledger) -> Bool {
   has_no_repeats(ledger.lines)
-    and (every m in ledger.matches { m.basis == :as_booked })
+    and (every m in ledger.matches { m.basis == :agreeing })
     and donors.size == ledger.receipts.size
     and every r, units in donors { units == used(ledger.matches, r) }
 }

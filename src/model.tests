@@ -70,7 +70,7 @@ fn arrivals_with(world: World, sent: Sent, site: Str) -> List<Int> {
     .filter(arrived => sent.at <= arrived)
 }
 
-fn is_straightforward(world: World, sent: Sent, got: Got) -> Bool {
+fn is_agreeing(world: World, sent: Sent, got: Got) -> Bool {
   if got.transfer != sent.transfer or got.site != sent.to or got.sku != sent.sku { return false }
   stop = unloading(world, sent)
   earliest = match stop.arrived {
@@ -106,12 +106,12 @@ fn explanation(world: World, sent: Sent, got: Got) -> Text? {
   }
 }
 
-// What's left of each dispatch and each receipt after the straightforward matches.
+// What's left of each dispatch and each receipt after the agreeing matches.
 fn leftovers(world: World) -> (List<Int>, List<Int>) {
   var short = world.sent.map(sent => sent.quantity), spare = world.got.map(got => got.quantity)
   for g in List.filled_by(spare.size, g => g).sorted_by(g => world.got[g].at) {
     for s, sent in world.sent {
-      while short[s] > 0 and spare[g] > 0 and is_straightforward(world, sent, world.got[g]) {
+      while short[s] > 0 and spare[g] > 0 and is_agreeing(world, sent, world.got[g]) {
         short[s] -= 1
         spare[g] -= 1
       }
@@ -134,7 +134,7 @@ fn possible_steps(world: World) -> List<Step> {
     steps.push(Step { from: "start", to: "short {s}", room: short[s] })
     for g, got in world.got {
       agreeing = got.quantity - spare[g]
-      if is_straightforward(world, sent, got) {
+      if is_agreeing(world, sent, got) {
         steps.push(Step { from: "agreeing {g}", to: "gap {s}", room: agreeing, given_up: 1 })
       }
 
@@ -195,8 +195,8 @@ pub fn best_sharing(world: World) -> (Int, Int) {
 
 // Takes the corrections off the model's leftovers, and compares what remains with the reports.
 fn check_outcomes(world: World, reports: [Report]) {
-  (short_as_booked, spare_as_booked) = leftovers(world)
-  var short = copy short_as_booked, spare = copy spare_as_booked
+  (short_at_first, spare_at_first) = leftovers(world)
+  var short = copy short_at_first, spare = copy spare_at_first
   var redirected = List.filled(short.size, 0), corrected = 0
 
   // Of the wrong transfers' units, those from each receipt, and each dispatch's from true
@@ -218,7 +218,7 @@ fn check_outcomes(world: World, reports: [Report]) {
     if cell(entry, "reason") == "wrong_stop" { redirected[s] += units(entry, "quantity") }
     if cell(entry, "reason") == "wrong_transfer" {
       moved[g] += units(entry, "quantity")
-      refills[s] += min(units(entry, "quantity"), spare_as_booked[g])
+      refills[s] += min(units(entry, "quantity"), spare_at_first[g])
     }
   }
 
@@ -227,9 +227,9 @@ fn check_outcomes(world: World, reports: [Report]) {
   for g, got in world.got {
     if spare[g] >= 0 { continue }
     given = -replace(edit spare[g], 0)
-    own = world.sent.find_where(sent => is_straightforward(world, sent, got))
+    own = world.sent.find_where(sent => is_agreeing(world, sent, got))
       else panic("only an agreeing receipt has more to give than its surplus")
-    expect given <= got.quantity - spare_as_booked[g] and given <= min(moved[g], refills[own])
+    expect given <= got.quantity - spare_at_first[g] and given <= min(moved[g], refills[own])
     refills[own] -= given
     short[own] += given
     given_up += given
@@ -239,7 +239,7 @@ fn check_outcomes(world: World, reports: [Report]) {
   // No dispatch is short while its own receipt is used to explain another's shortage.
   expect givers.all(s => short[s] == 0)
 
-  for s, left in short { expect 0 <= left <= short_as_booked[s] - redirected[s] }
+  for s, left in short { expect 0 <= left <= short_at_first[s] - redirected[s] }
   expect (corrected - given_up, given_up) == best_sharing(world)
 
   var lines = List<List<Text>>()
@@ -367,14 +367,14 @@ pub fn situations(world: World) -> List<Text> {
     if not calls.filter_map(visit => visit.arrived).is_sorted() { found.push("visits out of turn") }
 
     for got in world.got {
-      is_ordinary = is_straightforward(world, sent, got)
+      does_agree = is_agreeing(world, sent, got)
       if got.transfer == sent.transfer and got.at <= world.as_of < sent.at {
         found.push("booked to a later dispatch")
       }
 
       if got.at > world.as_of or sent.at > world.as_of { continue }
-      if is_ordinary and stop.arrived == got.at + world.early { found.push("just early enough") }
-      if is_ordinary and stop.arrived is none and got.at < stop.due - world.early {
+      if does_agree and stop.arrived == got.at + world.early { found.push("just early enough") }
+      if does_agree and stop.arrived is none and got.at < stop.due - world.early {
         found.push("ahead of the plan")
       }
 

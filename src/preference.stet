@@ -22,7 +22,7 @@ pub data Doubt { minutes: u32, microseconds: u32 }
 // The right product at the right site comes first. Otherwise two sites that both mistyped their
 // transfers would seem to have swapped their goods.
 table rank(basis: Basis) -> u32 {
-  :as_booked      => 0
+  :agreeing       => 0
   :wrong_transfer => 1
   :wrong_stop     => 2
   :wrong_variant  => 3

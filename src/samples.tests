@@ -71,7 +71,7 @@ pub fn unnumbered(site: Str, sku: Str, quantity: u32, at: Int) -> Receipt {
 
 // The transfer, mistake, units and receipt of each match that needs a correction.
 pub fn explanations(ledger: Ledger) -> List<Text> {
-  ledger.matches.filter(m => m.basis != :as_booked).map(m => {
+  ledger.matches.filter(m => m.basis != :agreeing).map(m => {
     "{ledger.lines[m.line].transfer} {m.basis.name} {m.quantity} {ledger.receipts[m.receipt].id}"
   })
 }
