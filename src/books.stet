@@ -1,6 +1,6 @@
 // What the books hold, for the claim that the entries bring them to what the reports say. Each
 // balance is the units of one product in one account. Nothing here runs.
-import ./entries { Account, Book, Entry, Kind }
+import ./entries { Account, Book, Entry, Likeness }
 import ./ledger { Ledger, Match, lines_add_up, receipts_add_up }
 
 // The balance that the dispatches and receipts left, as they were booked.
@@ -28,16 +28,16 @@ pub spec fn posted(entry: Entry, account: Account, sku: Str) -> Int {
   })
 }
 
-// What posting one unit of this kind adds to it.
-pub spec fn per_unit(kind: Kind, account: Account, sku: Str) -> Int {
-  kind.paths.sum(
+// What posting one unit of an entry with this likeness adds to it.
+pub spec fn per_unit(likeness: Likeness, account: Account, sku: Str) -> Int {
+  likeness.paths.sum(
     ((moved, from, to)) => units(moved == sku and to == account, 1)
       - units(moved == sku and from == account, 1)
   )
 }
 
-pub proof fn posted_by_kind(entry: Entry, account: Account, sku: Str) {
-  claim posted(entry, account, sku) == per_unit(entry.kind(), account, sku) * entry.quantity
+pub proof fn posted_by_likeness(entry: Entry, account: Account, sku: Str) {
+  claim posted(entry, account, sku) == per_unit(entry.likeness(), account, sku) * entry.quantity
 
   sum_scaled(
     entry.movements,
@@ -78,7 +78,7 @@ pub spec fn mirrors(reversal: Entry, entry: Entry) -> Bool {
 
 pub proof fn mirror_undoes(reversal: Entry, entry: Entry, account: Account, sku: Str) {
   require mirrors(reversal, entry)
-  claim per_unit(reversal.kind(), account, sku) == -per_unit(entry.kind(), account, sku)
+  claim per_unit(reversal.likeness(), account, sku) == -per_unit(entry.likeness(), account, sku)
 }
 
 // The balance that the reports call for. Goods that were found are in the stock of the site that

@@ -55,13 +55,13 @@ pub fn Entry.fits_reason(self) -> Bool {
   }
 }
 
-// Entries of one kind are alike: they differ at most in their units and costs. Each path is a sku,
-// the account that it leaves and the one that it enters.
-pub data Kind { reason: Reason, route: Id, receipt: Id?, paths: List<(Id, Account, Account)> }
+// What alike entries have in common, which is everything but their units and costs. Each path is a
+// sku, the account that it leaves and the one that it enters.
+pub data Likeness { reason: Reason, route: Id, receipt: Id?, paths: List<(Id, Account, Account)> }
 
-pub fn Entry.kind(self) -> Kind {
+pub fn Entry.likeness(self) -> Likeness {
   paths = @movements.map(m => (m.sku, m.from, m.to))
-  Kind { reason: @reason, route: @route, receipt: @receipt, paths }
+  Likeness { reason: @reason, route: @route, receipt: @receipt, paths }
 }
 
 // The row of a receipt that a correction's units come from, and the account that it was booked to.
@@ -79,9 +79,11 @@ pub fn Entry.source(self) -> Source {
 }
 
 // The short transfer and product that a correction or a write-off is for.
-pub type Goods = (Id?, Id)
+pub data Goods { transfer: Id?, sku: Id }
 
-pub fn Entry.goods(self) -> Goods { (@movements[0].from.transfer, @movements[0].sku) }
+pub fn Entry.goods(self) -> Goods {
+  Goods { transfer: @movements[0].from.transfer, sku: @movements[0].sku }
+}
 
 // The entry that takes back this many of its units.
 pub fn Entry.reversal(self, quantity: Quantity) -> Entry {

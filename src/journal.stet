@@ -1,9 +1,9 @@
 // All that's been posted, and what has to be added to bring it up to date.
 import time
 import ./books { centavos, mirrors, per_unit, posted, unit_centavos }
-import ./entries { Account, Entry, Kind }
+import ./entries { Account, Entry, Likeness }
 import ./freight { Quantity }
-import ./tallies { weighed_sums_agree }
+import ./sums { weighed_sums_agree }
 
 pub type Number = Int where it >= 1
 
@@ -60,7 +60,7 @@ spec fn moved_by(
   sku: Str,
 ) -> Int {
   posting = postings.get(at) else return 0
-  per_unit(posting.entry.kind(), account, sku) * (standing.get(at) else 0)
+  per_unit(posting.entry.likeness(), account, sku) * (standing.get(at) else 0)
 }
 
 pub spec fn Journal.moved_at(self, at: Int, account: Account, sku: Str) -> Int {
@@ -75,32 +75,34 @@ spec fn reversed(postings: [Posting], at: Int) -> Int {
   })
 }
 
-// The units of one kind that stand, among the first `count` postings.
-spec fn Journal.standing_of(self, kind: Kind, count: Int) -> Int {
-  range_list(0, count).sum(at => standing_at(@postings, @standing, at, kind))
+// The units of one likeness that stand, among the first `count` postings.
+spec fn Journal.standing_of(self, likeness: Likeness, count: Int) -> Int {
+  range_list(0, count).sum(at => standing_at(@postings, @standing, at, likeness))
 }
 
-spec fn standing_at(postings: [Posting], standing: [Quantity], at: Int, kind: Kind) -> Int {
+spec fn standing_at(postings: [Posting], standing: [Quantity], at: Int, likeness: Likeness) -> Int {
   posting = postings.get(at) else return 0
-  if posting.entry.kind() == kind { standing.get(at) else 0 } else { 0 }
+  if posting.entry.likeness() == likeness { standing.get(at) else 0 } else { 0 }
 }
 
-spec fn units_of(entries: [Entry], kind: Kind) -> Int {
-  entries.sum(entry => if entry.kind() == kind { entry.quantity } else { 0 })
+spec fn units_of(entries: [Entry], likeness: Likeness) -> Int {
+  entries.sum(entry => if entry.likeness() == likeness { entry.quantity } else { 0 })
 }
 
 // The same, among the postings at these positions.
-spec fn Journal.standing_among(self, kind: Kind, positions: [Size]) -> Int {
-  positions.sum(at => standing_at(@postings, @standing, at, kind))
+spec fn Journal.standing_among(self, likeness: Likeness, positions: [Size]) -> Int {
+  positions.sum(at => standing_at(@postings, @standing, at, likeness))
 }
 
 // Just the wanted units stand, apart from the postings that are left standing.
 pub spec fn Journal.is_up_to(self, wanted: [Entry], left_standing: [Size]) -> Bool {
-  every kind: Kind { @reversible(kind, left_standing) == units_of(wanted, kind) }
+  every likeness: Likeness {
+    @reversible(likeness, left_standing) == units_of(wanted, likeness)
+  }
 }
 
-spec fn Journal.reversible(self, kind: Kind, left_standing: [Size]) -> Int {
-  @standing_of(kind, @postings.size) - @standing_among(kind, left_standing)
+spec fn Journal.reversible(self, likeness: Likeness, left_standing: [Size]) -> Int {
+  @standing_of(likeness, @postings.size) - @standing_among(likeness, left_standing)
 }
 
 // These are positions of postings, in order and with no repeats.
@@ -157,18 +159,18 @@ pub fn Journal.latest(self) -> Stamp? {
 pub fn Journal.post(edit self, number: Number, take entry: Entry, as_of: Stamp?) {
   require number > @last_number(), entry.quantity > 0
   claim @postings == old @postings + [Posting { number, entry: old entry, reverses: none, as_of }]
-  claim every kind: Kind {
-    @standing_of(kind, @postings.size)
-      == (old self).standing_of(kind, old @postings.size)
-        + if (old entry).kind() == kind { (old entry).quantity } else { 0 }
+  claim every likeness: Likeness {
+    @standing_of(likeness, @postings.size)
+      == (old self).standing_of(likeness, old @postings.size)
+        + if (old entry).likeness() == likeness { (old entry).quantity } else { 0 }
   }
 
   prove every account: Account {
     every sku: Text {
-      posted(entry, account, sku) == per_unit(entry.kind(), account, sku) * entry.quantity
+      posted(entry, account, sku) == per_unit(entry.likeness(), account, sku) * entry.quantity
     }
   } by {
-    books.posted_by_kind(entry, account, sku)
+    books.posted_by_likeness(entry, account, sku)
   }
 
   @standing.push(entry.quantity)
@@ -180,19 +182,20 @@ pub fn Journal.reverse(edit self, number: Number, at: Size, quantity: Quantity, 
   require number > @last_number(), at < @standing.size, 0 < quantity <= @standing[at]
   claim @postings.first_items(old @postings.size) == old @postings
   claim every other, units in old @standing { other == at or @standing[other] == units }
-  claim every kind: Kind {
-    @standing_of(kind, @postings.size)
-      == (old self).standing_of(kind, old @postings.size)
-        - if (old @postings)[at].entry.kind() == kind { quantity } else { 0 }
+  claim every likeness: Likeness {
+    @standing_of(likeness, @postings.size)
+      == (old self).standing_of(likeness, old @postings.size)
+        - if (old @postings)[at].entry.likeness() == likeness { quantity } else { 0 }
   }
 
   entry = @postings[at].entry.reversal(quantity)
   prove every account: Account {
     every sku: Text {
-      posted(entry, account, sku) == -per_unit(@postings[at].entry.kind(), account, sku) * quantity
+      posted(entry, account, sku)
+        == -per_unit(@postings[at].entry.likeness(), account, sku) * quantity
     }
   } by {
-    books.posted_by_kind(entry, account, sku)
+    books.posted_by_likeness(entry, account, sku)
     books.mirror_undoes(entry, @postings[at].entry, account, sku)
   }
 
@@ -205,7 +208,7 @@ pub fn Journal.reverse(edit self, number: Number, at: Size, quantity: Quantity, 
     every sku: Text {
       earlier.sum(i => moved_by(@postings, @standing, i, account, sku))
         == earlier.sum(i => moved_by(old @postings, old @standing, i, account, sku))
-          - per_unit(@postings[at].entry.kind(), account, sku) * quantity
+          - per_unit(@postings[at].entry.likeness(), account, sku) * quantity
     }
   } by {
     sum_differs_at(
@@ -216,16 +219,16 @@ pub fn Journal.reverse(edit self, number: Number, at: Size, quantity: Quantity, 
     )
   }
 
-  prove every kind: Kind {
-    earlier.sum(i => standing_at(@postings, @standing, i, kind))
-      == earlier.sum(i => standing_at(old @postings, old @standing, i, kind))
-        - if @postings[at].entry.kind() == kind { quantity } else { 0 }
+  prove every likeness: Likeness {
+    earlier.sum(i => standing_at(@postings, @standing, i, likeness))
+      == earlier.sum(i => standing_at(old @postings, old @standing, i, likeness))
+        - if @postings[at].entry.likeness() == likeness { quantity } else { 0 }
   } by {
     sum_differs_at(
       earlier,
       at,
-      i => standing_at(@postings, @standing, i, kind),
-      i => standing_at(old @postings, old @standing, i, kind),
+      i => standing_at(@postings, @standing, i, likeness),
+      i => standing_at(old @postings, old @standing, i, likeness),
     )
   }
 }
@@ -245,15 +248,15 @@ pub fn Journal.bring_up_to(edit self, wanted: [Entry], left_standing: [Size], as
   claim if (old self).is_up_to(wanted, left_standing) { succeeds and @postings == old @postings }
   claim @postings.first_items(old @postings.size) == old @postings
 
-  // Nothing is reversed unless too many of its kind stand.
+  // Nothing is reversed unless too many alike units stand.
   claim every at, posting in old @postings {
-    kind = posting.entry.kind()
-    if (old self).reversible(kind, left_standing) <= units_of(wanted, kind) {
+    likeness = posting.entry.likeness()
+    if (old self).reversible(likeness, left_standing) <= units_of(wanted, likeness) {
       @standing[at] == (old @standing)[at]
     }
   }
 
-  var lacking = units_by_kind(wanted)
+  var lacking = units_by_likeness(wanted)
   @reverse_excess(edit lacking, left_standing, as_of)
   @post_lacking(wanted, edit lacking, as_of)
 }
@@ -273,49 +276,51 @@ pub proof fn moves_what_is_wanted(
       + left_standing.sum(at => journal.moved_at(at, account, sku))
 
   prove every entry in wanted {
-    posted(entry, account, sku) == per_unit(entry.kind(), account, sku) * entry.quantity
+    posted(entry, account, sku) == per_unit(entry.likeness(), account, sku) * entry.quantity
   } by {
-    books.posted_by_kind(entry, account, sku)
+    books.posted_by_likeness(entry, account, sku)
   }
 
   spec held =
-    left_standing.map(at => (journal.postings[at].entry.kind(), Int(journal.standing[at])))
-  prove held.sum(((kind, units)) => per_unit(kind, account, sku) * units)
+    left_standing.map(at => (journal.postings[at].entry.likeness(), Int(journal.standing[at])))
+  prove held.sum(((likeness, units)) => per_unit(likeness, account, sku) * units)
     == left_standing.sum(at => journal.moved_at(at, account, sku))
   weighed_sums_agree(
     range_list(0, journal.postings.size)
-      .map(at => (journal.postings[at].entry.kind(), Int(journal.standing[at]))),
-    wanted.map(entry => (entry.kind(), Int(entry.quantity))) + held,
-    kind => per_unit(kind, account, sku),
+      .map(at => (journal.postings[at].entry.likeness(), Int(journal.standing[at]))),
+    wanted.map(entry => (entry.likeness(), Int(entry.quantity))) + held,
+    likeness => per_unit(likeness, account, sku),
   )
 }
 
 type Units = Int where it >= 0
-type Tally = Map<Kind, Units>
+type Tally = Map<Likeness, Units>
 
-spec fn tallied(tally: Tally, kind: Kind) -> Int { tally.get(kind) else 0 }
+spec fn tallied(tally: Tally, likeness: Likeness) -> Int { tally.get(likeness) else 0 }
 
-fn units_by_kind(entries: [Entry]) -> Tally {
-  claim every kind: Kind { tallied(result, kind) == units_of(entries, kind) }
+fn units_by_likeness(entries: [Entry]) -> Tally {
+  claim every likeness: Likeness { tallied(result, likeness) == units_of(entries, likeness) }
 
   var units = Tally()
   for index, entry in entries {
-    invariant every kind: Kind { tallied(units, kind) == units_of(entries[..index], kind) }
+    invariant every likeness: Likeness {
+      tallied(units, likeness) == units_of(entries[..index], likeness)
+    }
 
-    units.get_or_insert(entry.kind(), 0) += entry.quantity
+    units.get_or_insert(entry.likeness(), 0) += entry.quantity
   }
 
   units
 }
 
-// Takes up to `limit` units of one kind off the tally, and returns how many that was.
-fn draw(edit tally: Tally, kind: Kind, limit: Quantity) -> Quantity {
-  claim result == min(tallied(old tally, kind), limit)
-  claim every other: Kind {
-    tallied(tally, other) == tallied(old tally, other) - if other == kind { result } else { 0 }
+// Takes up to `limit` units of one likeness off the tally, and returns how many that was.
+fn draw(edit tally: Tally, likeness: Likeness, limit: Quantity) -> Quantity {
+  claim result == min(tallied(old tally, likeness), limit)
+  claim every other: Likeness {
+    tallied(tally, other) == tallied(old tally, other) - if other == likeness { result } else { 0 }
   }
 
-  edit left = tally.get(kind) else return 0
+  edit left = tally.get(likeness) else return 0
   drawn = min(left, limit)
   left -= drawn
   drawn
@@ -325,23 +330,24 @@ fn draw(edit tally: Tally, kind: Kind, limit: Quantity) -> Quantity {
 fn Journal.reverse_excess(edit self, edit lacking: Tally, left_standing: [Size], as_of: Stamp) {
   proved require @has_positions(left_standing)
   claim if succeeds {
-    every kind: Kind {
-      drawn = min((old self).reversible(kind, left_standing), tallied(old lacking, kind))
-      @standing_of(kind, @postings.size) == drawn + (old self).standing_among(kind, left_standing)
-        and tallied(lacking, kind) == tallied(old lacking, kind) - drawn
+    every likeness: Likeness {
+      drawn = min((old self).reversible(likeness, left_standing), tallied(old lacking, likeness))
+      @standing_of(likeness, @postings.size)
+          == drawn + (old self).standing_among(likeness, left_standing)
+        and tallied(lacking, likeness) == tallied(old lacking, likeness) - drawn
     }
   }
 
-  spec has_no_excess = every kind: Kind {
-    (old self).reversible(kind, left_standing) <= tallied(old lacking, kind)
+  spec has_no_excess = every likeness: Likeness {
+    (old self).reversible(likeness, left_standing) <= tallied(old lacking, likeness)
   }
 
   claim if has_no_excess { succeeds and @postings == old @postings }
   claim @postings.first_items(old @postings.size) == old @postings
   claim every at in left_standing { @standing[at] == (old @standing)[at] }
   claim every at, posting in old @postings {
-    kind = posting.entry.kind()
-    if (old self).reversible(kind, left_standing) <= tallied(old lacking, kind) {
+    likeness = posting.entry.likeness()
+    if (old self).reversible(likeness, left_standing) <= tallied(old lacking, likeness) {
       @standing[at] == (old @standing)[at]
     }
   }
@@ -354,12 +360,13 @@ fn Journal.reverse_excess(edit self, edit lacking: Tally, left_standing: [Size],
     invariant 0 <= passed <= left_standing.size
     invariant every index, position in left_standing { (index < passed) == (position < at) }
     invariant every position in left_standing { @standing[position] == (old @standing)[position] }
-    invariant every kind: Kind {
-      seen =
-        (old self).standing_of(kind, at) - (old self).standing_among(kind, left_standing[..passed])
-      drawn = min(seen, tallied(old lacking, kind))
-      @standing_of(kind, @postings.size) == drawn + (old self).standing_of(kind, count) - seen
-        and tallied(lacking, kind) == tallied(old lacking, kind) - drawn
+    invariant every likeness: Likeness {
+      seen = (old self).standing_of(likeness, at)
+        - (old self).standing_among(likeness, left_standing[..passed])
+      drawn = min(seen, tallied(old lacking, likeness))
+      @standing_of(likeness, @postings.size)
+          == drawn + (old self).standing_of(likeness, count) - seen
+        and tallied(lacking, likeness) == tallied(old lacking, likeness) - drawn
     }
 
     invariant if has_no_excess { @postings.size == count }
@@ -369,8 +376,8 @@ fn Journal.reverse_excess(edit self, edit lacking: Tally, left_standing: [Size],
       continue
     }
 
-    proof rest_adds_units(old self, left_standing, @postings[at].entry.kind(), at + 1, passed)
-    excess = @standing[at] - draw(edit lacking, @postings[at].entry.kind(), @standing[at])
+    proof rest_adds_units(old self, left_standing, @postings[at].entry.likeness(), at + 1, passed)
+    excess = @standing[at] - draw(edit lacking, @postings[at].entry.likeness(), @standing[at])
     if excess > 0 { @reverse(@next_number(), at, excess, as_of) }
   }
 }
@@ -380,7 +387,7 @@ fn Journal.reverse_excess(edit self, edit lacking: Tally, left_standing: [Size],
 proof fn rest_adds_units(
   journal: Journal,
   left_standing: [Size],
-  kind: Kind,
+  likeness: Likeness,
   count: Int,
   passed: Int,
 ) {
@@ -388,15 +395,16 @@ proof fn rest_adds_units(
     0 <= count <= journal.postings.size,
     0 <= passed <= left_standing.size
   require every index, position in left_standing { (index < passed) == (position < count) }
-  claim journal.standing_of(kind, count) - journal.standing_among(kind, left_standing[..passed])
-    <= journal.reversible(kind, left_standing)
+  claim journal.standing_of(likeness, count)
+      - journal.standing_among(likeness, left_standing[..passed])
+    <= journal.reversible(likeness, left_standing)
   decreases journal.postings.size - count
 
   if count < journal.postings.size {
     rest_adds_units(
       journal,
       left_standing,
-      kind,
+      likeness,
       count + 1,
       passed + if left_standing.get(passed) == count { 1 } else { 0 },
     )
@@ -404,26 +412,30 @@ proof fn rest_adds_units(
 }
 
 fn Journal.post_lacking(edit self, wanted: [Entry], edit lacking: Tally, as_of: Stamp) {
-  proved require every kind: Kind { tallied(lacking, kind) <= units_of(wanted, kind) }
+  proved require every likeness: Likeness {
+    tallied(lacking, likeness) <= units_of(wanted, likeness)
+  }
+
   claim if succeeds {
-    every kind: Kind {
-      @standing_of(kind, @postings.size)
-        == (old self).standing_of(kind, old @postings.size) + tallied(old lacking, kind)
+    every likeness: Likeness {
+      @standing_of(likeness, @postings.size)
+        == (old self).standing_of(likeness, old @postings.size) + tallied(old lacking, likeness)
     }
   }
 
-  spec lacks_nothing = every kind: Kind { tallied(old lacking, kind) == 0 }
+  spec lacks_nothing = every likeness: Likeness { tallied(old lacking, likeness) == 0 }
   claim if lacks_nothing { succeeds and @postings == old @postings }
   claim @postings.first_items(old @postings.size) == old @postings
 
   for index, entry in wanted {
-    invariant every kind: Kind {
-      added = min(units_of(wanted[..index], kind), tallied(old lacking, kind))
-      @standing_of(kind, @postings.size) == (old self).standing_of(kind, old @postings.size) + added
-        and tallied(lacking, kind) == tallied(old lacking, kind) - added
+    invariant every likeness: Likeness {
+      added = min(units_of(wanted[..index], likeness), tallied(old lacking, likeness))
+      @standing_of(likeness, @postings.size)
+          == (old self).standing_of(likeness, old @postings.size) + added
+        and tallied(lacking, likeness) == tallied(old lacking, likeness) - added
     }
 
-    quantity = draw(edit lacking, entry.kind(), entry.quantity)
+    quantity = draw(edit lacking, entry.likeness(), entry.quantity)
     if quantity > 0 { @post(@next_number(), Entry { ..entry, quantity }, as_of) }
   }
 }

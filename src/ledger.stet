@@ -2,7 +2,7 @@
 // and this one makes sure that no choice can lose a unit, count one twice or break a rule.
 import ./evidence { Basis }
 import ./freight { Line, Quantity, Receipt }
-import ./tallies { sum_by_key }
+import ./sums { sum_by_key }
 import ./timing { Timing }
 
 // `line` and `receipt` are positions in the ledger's lists.

@@ -4,7 +4,7 @@
 // up. If the units that any pairing uses are priced at its score or more, no sharing can score more
 // than the price of all the units. So one that scores just that much is the best.
 import ./choices { Amounts, Pairings, Share, explained, given_up, is_no_better }
-import ./tallies { weighed_sum_at_most }
+import ./sums { weighed_sum_at_most }
 
 pub type Price = Int where it >= 0
 

@@ -20,7 +20,7 @@ pub fn refuse_incomplete_export(journal: Journal, export: Export) {
       fail Refusal {
         at,
         message: "entry {posting.number} still stands, but its transfer has no dispatched row for "
-          + "{entry.goods().1} up to --as-of (keep a cancelled dispatch with a quantity of 0)",
+          + "{entry.goods().sku} up to --as-of (keep a cancelled dispatch with a quantity of 0)",
       }
     }
   }
@@ -119,10 +119,11 @@ pub spec fn keeps_losses(journal: Journal, first_new: Size, receipts: [Receipt])
 // It's a write-off, and its goods are corrected from a stray receipt that was already entered.
 spec fn is_undone(loss: Posting, added: [Posting], receipts: [Receipt]) -> Bool {
   lost = loss.entry.movements.first() else return false
+  goods = Goods { transfer: lost.from.transfer, sku: lost.sku }
   loss.entry.reason is :write_off and any receipt in receipts {
     is_stray(receipt)
       and (loss.as_of is not some(made) or receipt.received_at <= made.moment)
-      and any posting in added { corrects(posting, (lost.from.transfer, lost.sku), receipt) }
+      and any posting in added { corrects(posting, goods, receipt) }
   }
 }
 
@@ -135,7 +136,8 @@ spec fn corrects(posting: Posting, goods: Goods, receipt: Receipt) -> Bool {
   short = posting.entry.movements.first() else return false
   booked = posting.entry.movements.last() else return false
   posting.reverses is none
-    and (short.from.transfer, short.sku) == goods
+    and short.from.transfer == goods.transfer
+    and short.sku == goods.sku
     and posting.entry.receipt == receipt.id
     and booked.sku == receipt.product.sku
     and booked.to == Account { book: :transit, site: receipt.site, transfer: receipt.transfer }

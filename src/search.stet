@@ -27,24 +27,24 @@ pub spec fn may_be_misbooked(ledger: Ledger, line: Line, r: Int) -> Bool {
     and evidence.explains(:wrong_transfer, line, ledger.receipts[r], ledger.timing)
 }
 
-// Products that could be mistaken for each other have the same Kind.
-type Kind = family(Text) | alone(Text)
+// The products that could be mistaken for each other: a whole family, or one that's in none.
+type Lookalikes = family(Text) | alone(Text)
 
-fn kind(product: Product) -> Kind {
+fn lookalikes(product: Product) -> Lookalikes {
   if product.family is some(family) { :family(family) } else { :alone(product.sku) }
 }
 
 // The positions of some of the receipts, in order of time.
 pub type ReceiptIndex {
-  by_site: Map<(Text, Kind), List<Size>> = Map(),
-  by_transfer: Map<(Text, Kind), List<Size>> = Map(),
+  by_site: Map<(Text, Lookalikes), List<Size>> = Map(),
+  by_transfer: Map<(Text, Lookalikes), List<Size>> = Map(),
 }
 
 pub spec fn ReceiptIndex.lists(self, ledger: Ledger, r: Int) -> Bool {
   receipt = ledger.receipts.get(r) else return false
-  (@by_site.get((receipt.site, kind(receipt.product))) is some(here) and here.has(r))
+  (@by_site.get((receipt.site, lookalikes(receipt.product))) is some(here) and here.has(r))
     and if receipt.transfer is some(transfer) {
-      @by_transfer.get((transfer, kind(receipt.product))) is some(named) and named.has(r)
+      @by_transfer.get((transfer, lookalikes(receipt.product))) is some(named) and named.has(r)
     }
 }
 
@@ -78,9 +78,9 @@ pub fn ReceiptIndex.new(ledger: Ledger, amounts: [Quantity]) -> ReceiptIndex {
     }
 
     if amounts[at] == 0 { continue }
-    index.by_site.get_or_insert((receipt.site, kind(receipt.product)), []).push(at)
+    index.by_site.get_or_insert((receipt.site, lookalikes(receipt.product)), []).push(at)
     if receipt.transfer is some(transfer) {
-      index.by_transfer.get_or_insert((transfer, kind(receipt.product)), []).push(at)
+      index.by_transfer.get_or_insert((transfer, lookalikes(receipt.product)), []).push(at)
     }
   }
 
@@ -97,7 +97,10 @@ pub fn ReceiptIndex.near(self, line: Line, ledger: Ledger) -> List<Size> {
   }
 
   var nearby = @after_stops(line, ledger, only_site: none)
-  if @by_transfer.get((line.transfer, kind(line.product))) is some(named) { nearby.extend(named) }
+  if @by_transfer.get((line.transfer, lookalikes(line.product))) is some(named) {
+    nearby.extend(named)
+  }
+
   nearby.sort()
   nearby.dedup()
   nearby
@@ -124,7 +127,7 @@ fn ReceiptIndex.after_stops(self, line: Line, ledger: Ledger, only_site: Str?) -
   claim every r, receipt in ledger.receipts {
     every index in 0..line.route.stops.size {
       if @lists(ledger, r)
-          and kind(receipt.product) == kind(line.product)
+          and lookalikes(receipt.product) == lookalikes(line.product)
           and (only_site is not some(site) or receipt.site == site)
           and evidence.brought_goods(line, index, receipt) is some(at)
           and receipt.received_at - at <= ledger.timing.grace {
@@ -137,7 +140,7 @@ fn ReceiptIndex.after_stops(self, line: Line, ledger: Ledger, only_site: Str?) -
   for stop in line.route.stops {
     if only_site is some(site) and stop.site != site { continue }
     arrived = stop.arrived_at else continue
-    here = @by_site.get((stop.site, kind(line.product))) else continue
+    here = @by_site.get((stop.site, lookalikes(line.product))) else continue
     nearby.extend(within_grace(here, arrived, ledger))
   }
 

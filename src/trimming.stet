@@ -105,7 +105,8 @@ fn dispatch_times(dispatched: [Line]) -> Map<Goods, Moment> {
   for index, line in dispatched {
     invariant are_first_dispatches(times, dispatched[..index])
 
-    edit first = times.get_or_insert((line.transfer, line.product.sku), line.dispatched_at)
+    goods = Goods { transfer: line.transfer, sku: line.product.sku }
+    edit first = times.get_or_insert(goods, line.dispatched_at)
     first = min(first, line.dispatched_at)
   }
 
@@ -114,11 +115,14 @@ fn dispatch_times(dispatched: [Line]) -> Map<Goods, Moment> {
 
 spec fn are_first_dispatches(times: Map<Goods, Moment>, dispatched: [Line]) -> Bool {
   (every line in dispatched {
-    times.get((line.transfer, line.product.sku)) is some(first) and first <= line.dispatched_at
+    times.get(Goods { transfer: line.transfer, sku: line.product.sku }) is some(first)
+      and first <= line.dispatched_at
   })
-    and every (transfer, sku), first in times {
+    and every goods, first in times {
       any line in dispatched {
-        transfer == line.transfer and sku == line.product.sku and first == line.dispatched_at
+        goods.transfer == line.transfer
+          and goods.sku == line.product.sku
+          and first == line.dispatched_at
       }
     }
 }

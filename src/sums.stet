@@ -1,4 +1,5 @@
-// Lemmas about sums, for the proofs that add up matches or shares by line or by receipt.
+// Lemmas about sums by a key. Proofs use them to add up matches or shares by line or by receipt,
+// and the journal's entries by their likeness.
 import ./freight { Quantity }
 
 // The amounts of the items whose keys are chosen can be added up item by item, or key by key.
