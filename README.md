@@ -1,8 +1,8 @@
 # Transfers between warehouses
 
-`transfers` reconciles goods sent and received across a warehouse network. It matches the receipts
-that agree with their dispatches, and then connects the remaining shortages to surpluses along the
-same truck's route. It writes the correcting entries, and each route's true losses.
+When one warehouse reports a shortage and another reports a surplus, they're often the same goods.
+The `transfers` command reads what was dispatched on each truck and what each site received, and
+finds those cases. It writes the entries that correct the books, and each route's true losses.
 
 ## Running it
 Build it with `stet release -o out/transfers`, and try the example:
@@ -28,18 +28,19 @@ and MTY has two too many, but that truck never went to MTY, so they're a loss.
 
 | Option | Meaning |
 |-|-|
-| `--as-of TIME` | The time up to which the files are complete. It's required, and can't be in the future. Later dispatches and receipts are left out, with a warning. |
-| `--posted FILE` | The journal of all that's been posted, so that only changes are entered. See "Posting every morning". |
-| `--out FOLDER` | Where to write the reports. It has to be new, in a folder that exists. An existing folder is refused and left untouched, even if it's empty, so name a new one inside it. Without it, only the summary is printed. |
-| `--grace 48h` | How long a site has to enter a receipt, up to 90 days (`2160h`). |
-| `--early 1h` | How long before the truck's logged arrival an ordinary receipt may be entered, since clocks differ. With no log, it's counted from the planned time, but only while that's after `--as-of`. It never applies to a surplus. |
+| `--as-of TIME` | The files are complete up to this time. It's required, and can't be in the future. Later dispatches and receipts are left out, with a warning. |
+| `--out FOLDER` | The reports go in this new folder, whose parent has to exist. An existing one is refused, even if it's empty, so name a new one inside it. Without it, only the summary is printed. |
+| `--grace 48h` | A site has this long to enter a receipt. This grace period can be up to 90 days (`2160h`). |
+| `--early 1h` | A rightly booked receipt, which `--help` calls ordinary, may be entered this long before the truck arrives, since clocks differ. |
+| `--posted FILE` | Only changes to this journal are entered. See [Posting every morning](#posting-every-morning). |
 
 It exits with 0 even if there are losses, with 1 for a mistake in a file (it names the line), with 2
 for a wrong option or a file that can't be read, and with 3 if the output can't be written.
+Read the [limits](#limits) before you rely on the figures.
 
-## Input
-The folder has four CSV files in UTF-8, as in [example/](example). Columns are found by name, and
-any others are ignored. Times have an offset, as in `2025-03-03T10:20:00-06:00`.
+### Input
+The folder holds the *export*, which is four CSV files in UTF-8, as in [example/](example). Columns are
+found by name, and any others are ignored. Times have an offset, as in `2025-03-03T10:20:00-06:00`.
 
 | File | A row is | Columns (those in brackets may be blank) |
 |-|-|-|
@@ -49,55 +50,13 @@ any others are ignored. Times have an offset, as in `2025-03-03T10:20:00-06:00`.
 | receipts.csv | a product on a receipt | receipt, site, [transfer], sku, quantity, received_at |
 
 Products with the same `family` are variants. `stop` is a number that orders the stops, and the site
-where the truck loads is one of them. `arrived_at` is blank until the truck gets there, and it's a mistake
-in the file if it's more than 24 hours ahead of the clock. `due_at` may be any time.
+where the truck loads is one of them. `due_at` is the planned arrival, and `arrived_at` is the logged one.
+That's blank until the truck gets there, and can't be more than 24 hours ahead of the clock.
 
-## How it matches
-Receipts with a dispatch's transfer, site and product are counted first. If the truck's arrival isn't
-logged, and `--as-of` is at or after its planned time, such a receipt counts however far ahead of the
-plan it was entered, so long as it isn't from before the dispatch.
-
-**So a receipt that's wrongly booked to such a transfer is believed.** That transfer shows as received,
-and the one that really brought the goods can be written off in its place. This holds even if an
-earlier run, before the planned time, had corrected the booking.
-
-After that, a surplus can explain a shortage only if the truck is logged at that site after it loaded
-the goods and before the receipt was entered, and one of these mistakes fits:
-
-| Mistake | The surplus is | The goods count as |
-|-|-|-|
-| `wrong_stop` | the same product at another stop | redirected |
-| `wrong_variant` | a variant at the right site | received |
-| `wrong_transfer` | the same product at the right site, booked to another transfer or to none | received |
-
-Unless it names the short transfer, the surplus also has to be entered within the grace period of the
-truck's latest visit, and the shortage has to be overdue. Surpluses are shared out to explain as many
-units as possible.
-
-An agreeing receipt may also give up units to another transfer's shortage, if a surplus refills its own
-transfer, unit for unit. That puts right two loads that were booked to each other's transfers. The refill
-and the move each have to fit `wrong_transfer`, and each has its own entry, so two swapped loads of 10
-show as 20 units booked to the wrong transfer. Receipts give up as few units as will explain the most.
-
-What's still short is in transit until the grace period has passed for every stop on its route, and then
-it's missing. [NOTES.md](NOTES.md) has the finer points.
-
-### Limits
-- A refill has to be a true surplus, never units that another receipt gave up, or an old surplus could
-  hide a theft weeks later. So a longer chain of wrong bookings can still show as a loss and a surplus.
-- `--early` doesn't apply to a surplus, and no receipt stands in for a missing log, so a surplus that's
-  entered just before the truck's arrival, or at an unlogged stop, explains nothing.
-- Goods are loaded on the last visit to their origin before their stop, so any that were really loaded
-  on an earlier one, and left in between, are written off.
-- A dispatch is taken to be on the truck that it names, even if it's dated after that truck left.
-- A later run may use a surplus differently, so entries that were posted may have to be reversed.
-- A receipt that's entered twice, under two numbers, looks like a surplus, and can hide a real loss.
-
-## Output
+### Output
 | File | Holds |
 |-|-|
-| entries.csv | the corrections and write-offs, or with `--posted` just what's still to post |
-| journal.csv | only with `--posted`: that file's entries, and then the new ones |
+| entries.csv | the corrections and write-offs |
 | losses.csv | each route's units received, redirected, in transit and missing, and its loss in pesos |
 | lines.csv | the same for each dispatched row |
 | surpluses.csv | the received units that no shortage accounts for |
@@ -109,28 +68,47 @@ surplus's, a variant takes two rows that swap the products in stock, and a write
 
 **Without `--posted`, each run restates everything in its input,** whatever was posted before.
 
+### How it matches
+A receipt *agrees* with a dispatch if it has the same transfer, site and product, and was entered neither before
+the dispatch nor more than `--early` before the truck's arrival. If that isn't logged, the planned time stands in
+for it, but only while that's after `--as-of`. Agreeing receipts are counted first. What a dispatch then lacks
+is a *shortage*, and what a receipt has left is a *surplus*.
+
+A surplus can explain a shortage only if the truck is logged at that site after it loaded the goods and before
+the receipt was entered, and one of these mistakes fits:
+
+| Mistake | The surplus is | The goods count as |
+|-|-|-|
+| `wrong_stop` | the same product at another stop | redirected |
+| `wrong_variant` | a variant at the right site | received |
+| `wrong_transfer` | the same product at the right site, booked to another transfer or to none | received |
+
+Unless it names the short transfer, the surplus also has to be entered within the grace period of the truck's
+latest visit, and the shortage has to be *overdue*. That means that the grace period has passed since its
+dispatch, its planned arrival and any logged arrival. Surpluses are shared out to explain as many units as possible.
+
+An agreeing receipt may also give up units to another transfer's shortage, if a surplus *refills* its own transfer,
+unit for unit. That puts right two loads that were booked to each other's transfers. Both steps have to fit
+`wrong_transfer`, and each has its own entry, so two swapped loads of 10 show as 20 units.
+
+What's still short is in transit until the grace period has passed for every stop on its route, and then
+it's missing. [NOTES.md](NOTES.md) has the finer points.
+
 ## Posting every morning
-Give `--posted` the journal of all that's been posted. entries.csv then holds only what's still to post,
-and journal.csv is ready for tomorrow. To start a journal, use an entries.csv from a run without
-`--posted`, once you've posted it, or just its header. Here are two mornings in a row:
+Give `--posted` the *journal* of all that's been posted. entries.csv then holds only what's still to post, and a
+fifth file, journal.csv, is ready for tomorrow. To start a journal, use an entries.csv from a run without
+`--posted`, once you've posted it, or just its header.
+
+This goes on from the example. Saturday's run posts five entries, and then GDL enters five of the bottles that
+were written off:
 
     cp -r example out/in
     head -1 out/reports/entries.csv > out/empty.csv
     out/transfers out/in --as-of 2025-03-08T07:00:00-06:00 --posted out/empty.csv --out out/sat
-
-```
-To post               Entries  Units  Value (MXN)
-Corrections                 3    104     7,678.00
-Write-offs                  2     14    13,460.00
-Corrections reversed        0      0         0.00
-Write-offs reversed         0      0         0.00
-```
-
-That's the summary's third table. A variant counts once in it, at the value of its first row. Later that day,
-GDL enters five of the bottles that were written off:
-
     echo G-215,GDL,T-103,ACEITE-1L,5,2025-03-08T10:00:00-06:00 >> out/in/receipts.csv
     out/transfers out/in --as-of 2025-03-09T07:00:00-06:00 --posted out/sat/journal.csv --out out/sun
+
+Sunday's summary ends with this table:
 
 ```
 To post               Entries  Units  Value (MXN)
@@ -140,170 +118,148 @@ Corrections reversed        0      0         0.00
 Write-offs reversed         1      5       192.50
 ```
 
-Sunday's entries.csv has just this row, and its journal.csv has it after Saturday's five entries:
+An entry's units *stand* until they're reversed. Each run compares them with what it would write without
+`--posted`. It posts what's lacking at today's cost, and reverses any excess at the cost at which it was posted.
+Both files gain two columns. `reverses` is the number of the entry that's reversed, and `as_of` is the `--as-of`
+of the run that made the entry.
 
-    6,write_off,BAJIO-03,,ACEITE-1L,5,192.50,loss,GDL,T-103,transit,GDL,T-103,4,2025-03-09T07:00:00-06:00
+**A change of cost alone posts nothing.** The other reports stay at today's cost, so their pesos can differ from
+the books'.
 
-Both files end with two more columns. `reverses` is the number of the entry that's reversed, and `as_of`
-is the `--as-of` of the run that made the entry, as it was typed.
+A run writes nothing, and exits with 2, if `--as-of` is earlier than any `as_of` in the journal. It exits with 1 if
+the journal has an entry that the program couldn't have written, and in these three cases:
+- An entry stands on a route in routes.csv, but its transfer and product have no dispatched row up to `--as-of`.
+  So keep a cancelled dispatch, with a quantity of 0, as long as its route stays.
+- The run would use a receipt's units that were already used for a route that has left the export.
+- The run would reverse a write-off in favor of a *stray* receipt that was entered by the write-off's `as_of`, or at
+  any time if it has none. A stray receipt names a transfer with no dispatched row up to `--as-of`. Put that
+  transfer's route back, or correct the number if it's mistyped.
 
-Entries are alike if they have the same reason, route, receipt, products and accounts. Their units stand
-until they're reversed, and each run compares them with what it would write without `--posted`:
-- Where too few stand, the difference is posted at today's cost.
-- Where too many stand, the difference is reversed, from the newest alike entry first. Each entry gets its
-  own reversal, with from and to swapped, at the cost at which it was posted. A reversal is never reversed.
-- New entries are numbered on from the journal's last, with the reversals first.
+## Trimming the export
+A route can leave the export once it's *settled*, with nothing in transit and its entries posted. Keep the whole
+journal, and cut by route, not by each row's date. Take out its stops, its dispatches, the receipts' rows that
+name its transfers, and those that its corrections name. Two rules hold it back:
+- **A route stays while any goods are in transit that were dispatched no later than one grace period after the last
+  receipt that would leave with it.** That goes for goods on any route, since they may have been booked to its
+  transfers. The program can't check this.
+- **Routes that share a receipt's row leave together and come back together.** They share it if it names one's
+  transfer and the other has a correction from it, or if both have corrections from it.
 
-**A change of cost alone posts nothing. The other reports stay at today's cost, so their pesos can differ
-from the books'.** Their units always agree, apart from entries on routes that have left the export.
+If a run is refused, put back the route that it asks for. Where many trucks' mistakes overlap, that can take many
+tries, so cut at a quiet time. For a late receipt, export its route again, with all of its dispatches and receipts.
 
-A run exits with 2 if the journal can't be read, or if `--as-of` is earlier than any `as_of` in it. It exits
-with 1, and names the line, for any of these. Either way, nothing is written.
-- An entry that the program couldn't have written, or entry numbers that don't rise. Gaps are fine.
-- A reversal that doesn't mirror an earlier entry, cost included, or takes more than then stood.
-- An entry with units standing whose route is in routes.csv, but whose short transfer and product have no
-  dispatched row up to `--as-of`. So a cancelled dispatch stays, with a quantity of 0, as long as its route does.
-- An entry of a route outside the export, if the run would use its receipt's units again.
-- A write-off, if the run would reverse any of it and post a correction for the same transfer and product from
-  a stray receipt. That's a row which names a transfer with no dispatched row up to `--as-of`, and was entered at
-  or before the write-off's `as_of`, or at any time if it has none. Put that transfer's route back in the export,
-  or correct the number if it's mistyped.
+A departed route's entries are *left standing*, so its losses stay in the books, though the other reports no longer
+show it. The summary then ends with a count of those entries, in case a route was left out by accident.
 
-A removed receipt, or a transfer that's moved to another route, is no mistake, and its entries are reversed.
-So a route's receipts have to stay as long as it does, or its goods are written off.
+Its transfers' numbers can then be used again, for goods that are dispatched after its entries' `as_of`. If a row
+on another route has an entry's transfer and product, and is no later than that, the transfer has moved, so the entry
+is reversed. **A later row reverses it too, if it has no `as_of` or its route is still in the export.** Entries from
+a run without `--posted` have none. If you really move a transfer and give it a later date, keep its old route in
+routes.csv for that run, or its old entries are left standing.
 
-### Trimming the export
-A route can leave the export once it's settled, with nothing in transit and its entries posted, and the two rules
-below allow it. Keep the whole journal, and take these out together:
-1. The route's stops, from routes.csv.
-2. Its rows in dispatches.csv.
-3. Its goods' rows in receipts.csv. Those are the ones that name its transfers, and the ones that its
-   corrections name.
+## Limits
+Each of these can give wrong figures, usually with no warning.
 
-**A route stays while any goods are in transit that were dispatched no later than one grace period after the last
-receipt that would leave with it.** That goes for goods on any route, since their load may have been booked to its
-transfers, and no correction shows that until they're overdue. The program can't check this, as it never sees the
-rows that were taken out. Even then, a longer chain of mistakes can still need a route that has left.
+**Mistakes in the files**
+- A placeholder such as `NULL` in `family` makes unrelated products variants, so spare oil can hide missing
+  televisions. Leave the cell blank.
+- If a truck is logged late, rightly booked goods are written off, and their receipt can hide another route's
+  loss. A longer `--early` helps.
+- A mistyped year in one stop's `due_at` can keep the whole route's shortages in transit.
+- A receipt that's entered twice, under two numbers, looks like a surplus, and can hide a real loss.
+- A bare `"` used as a ditto mark swallows the rows up to the next one, even in an ignored column.
+- A dispatch is taken to be on the truck that it names, even if it's dated after that truck left.
 
-**Routes that share a receipt's row leave together and come back together.** They share it if it names one's
-transfer and the other has a correction from it, or if both have corrections from it.
+**What the matching misses**
+- A receipt that's wrongly booked to an unlogged truck's transfer is believed once that truck is due, even if an
+  earlier run had corrected it. The transfer that really brought the goods can be written off in its place.
+- Two mistakes at once show as a loss and a surplus. That includes goods left at the wrong stop, or taken for a
+  variant, that were booked to another truck's transfer, even a cancelled one.
+- So can a chain of three wrong bookings. A refill has to be a true surplus, or an old surplus could hide a theft
+  weeks later.
+- A surplus explains nothing if it's entered at an unlogged stop, or even just before the logged arrival.
+- A surplus that names the short transfer has no deadline, so it can undo a loss a year later.
+- Goods are taken to be loaded on the last visit to their origin before their stop. Any that were loaded on an
+  earlier visit, and left in between, are written off.
 
-The route's entries are then left as they were posted, and stay in journal.csv. So its losses stay in the
-books, though the other reports no longer show it. In case a route was left out by accident, the summary
-ends with a line like this one:
+**When posting**
+- A journal that lacks entries is believed, and they're posted again. So give it yesterday's journal.csv, and not
+  the entries.csv beside it. Losses are also posted again if a spreadsheet has dropped the ids' leading zeros.
+- A longer `--grace` can reverse posted losses. So can an earlier `--as-of`, if the entries have no `as_of`.
+- A later run may use a surplus differently, and reverse posted entries. Trimming a route can change a tie too.
+- A route's receipts have to stay in the export as long as it does, or its goods are written off.
 
-```
-Entries left standing on routes outside the export: 3
-```
+**When trimming**
+- A receipt's row that's in the export without one of its routes has a false surplus. Unless the run is refused,
+  that can hide a loss that isn't posted yet, as a late receipt for a departed route does.
+- A false surplus can also undo a posted loss. That happens if it was entered after the write-off, if its
+  transfer's number is edited or used again, or if it refills or displaces another receipt, which then explains
+  the loss.
+- If a shared row is left out, the route that's still in the export has delivered goods written off.
+- A route that leaves before it's settled never has its shortages written off, and with no entries it isn't
+  counted in the summary's last line.
+- A longer chain of mistakes can need a route that was trimmed by the rules.
+- A new receipt with the number, site, transfer and product of a departed correction's can stop the run.
 
-It counts the entries that have units standing, and a variant once. If there are none, it isn't printed. Nothing
-marks a route as closed, so for a late receipt, export the route again, with all of its dispatches and receipts,
-and every route that shares a row with it.
-
-- **Cut by route, and not by each row's date.** A row that's in the export without one of its routes has a false
-  surplus. The run is refused if that would reuse a standing correction's units, or directly undo a write-off that
-  was posted once the row was entered. Then put back the route that it asks for. Where many trucks' mistakes in one
-  product overlap, that can take many tries, so cut at a quiet time.
-- **Otherwise a false surplus goes unnoticed.** It can hide a loss that isn't posted yet. It can undo a posted one
-  if it was entered after the write-off, if its transfer's number has been used again, or if it refills or displaces
-  another receipt, which then explains the loss.
-- **A shared row that's left out goes unnoticed too.** The route that's still in the export lacks those units, so
-  goods that it delivered are written off.
-- **A transfer's number can be used again once its route has left,** for goods that are dispatched after its
-  entries' `as_of`. Those entries are left standing. A row with the same transfer and product that's dispatched at
-  or before an entry's `as_of` means that the transfer has moved, so the entry is reversed. **So does any such row if
-  the entry has no `as_of`, or its route is still in the export.** Entries from a run without `--posted` have none.
-- If a transfer is really moved, and given a later date, keep its old route in routes.csv for that run. Otherwise
-  its old entries are left standing.
-- A route that leaves before it's settled never has its shortages written off, and with no entries it isn't counted.
+### Speed
+A year with 1.2 million dispatched rows takes about 5 seconds and 750 MB, or 10 seconds and 2.5 GB with a journal
+of 2.6 million rows. Shortages that compete for the same surpluses cost more, by the square of their number.
+A year of 400,000 rows, for 20 products among ten sites, takes minutes if no receipt has a transfer number. So can
+a year in which families of 30 variants have a few loads in a hundred misbooked.
 
 ## What's proved, and what's tested
-The proofs start at the rows that were read from the files, and end at the figures and entries that are
-handed to the reports. They cover every run that finishes. The numbers are those of the rules in
-[NOTES.md](NOTES.md).
+The proofs start at the rows that were read, and end at the figures and entries that are handed to the reports.
+They cover every run that finishes. Each run knows only its own export and journal, so they don't rule out the
+limits above. The numbers are those of the rules in [NOTES.md](NOTES.md).
 
-**Each run knows only its own export and journal.** If a route leaves and one of its receipts stays, the units
-that the route received normally can be used again, and hide another route's true loss. The proofs don't rule out
-the cases that "Trimming the export" calls unnoticed.
-
-Proved about the matching:
-- Each dispatched unit is counted as received, redirected, in transit or missing exactly once, for
-  each row and in the routes' totals (1).
-- Within a run, no unit on a receipt is used twice (2).
-- A receipt is only matched as "How it matches" and NOTES.md allow, and counts under the right mistake.
-  Unrelated products are never matched.
+These are proved about the matching:
+- Each dispatched unit is counted as received, redirected, in transit or missing exactly once, for each row and in
+  the routes' totals (1). No unit on a receipt is used twice in a run (2).
+- A receipt is only matched as "How it matches" and NOTES.md allow, and counts under the right mistake. Products
+  are only confused within a family. The rule for where goods are loaded and unloaded picks the visits that
+  NOTES.md gives.
 - A surplus explains a shortage only if the truck is logged at that site after the dispatch and the loading, and
-  before the receipt (3). Nothing checks that the truck was still there to be loaded.
-- Every surplus that could explain a shortage is considered, whether directly or as a refill.
-- A receipt with the right transfer, site and product is accepted after any logged visit that could
-  have brought the goods, even one that was out of turn.
-- If a dispatch's own stop has no logged arrival, goods that the site booked to the right transfer and
-  product, at or after the dispatch, are never counted as missing (8).
-- A dispatched row is filled first by the receipts that agree with it, earliest first, and only what's over is a
-  surplus (5). It never ends up with fewer units received than they gave it (5).
-- Goods are never counted as missing while their dispatch, or any stop on their route, is still to come or
-  within the grace period (4). After that, they're never left in transit.
+  before the receipt (3). Every surplus that could explain one is considered.
+- A dispatched row is filled first by its agreeing receipts, earliest first, and never ends up with fewer units
+  received than they gave it (5).
+- If a dispatch's stop isn't logged, goods that the site booked to the right transfer and product, at or after the
+  dispatch, are never missing (8).
+- Goods are never missing while their dispatch, or any stop on their route, is still to come or within the grace
+  period (4). After that, they're never left in transit.
 - Nothing is reconciled if `--as-of` is in the future, an arrival is more than 24 hours in the future, or a
-  transfer lists a product twice up to `--as-of`. Rows after `--as-of` play no part in the matching.
-- The rule for where a dispatch is loaded and unloaded picks the visits that NOTES.md gives.
+  transfer lists a product twice up to `--as-of`. Later rows play no part in the matching.
 
-Proved about the entries, if the books work as "Output" says:
-- Posting them leaves each transit, stock and loss account with the units of each product that the reports
-  call for (7). With `--posted`, that holds for the whole journal, plus the units of any entries left standing.
-- Without `--posted`, every entry is valued at its product's cost, and a route's write-offs add up to its
-  missing units and its loss in pesos.
+These are proved about the entries, if the books work as "Output" says:
+- Posting them leaves each account with the units of each product that the reports call for (7). With `--posted`,
+  that holds for the whole journal, plus the units of any entries left standing.
+- Without `--posted`, every entry is at its product's cost, and a route's write-offs add up to its missing units
+  and its loss.
+- The entries that were read from a journal stay as they were (9). If it already has just the units that should
+  stand, nothing is added.
+- No entry is reversed by more than was posted, and one that's wholly reversed leaves no centavo behind (10).
+- An entry is left standing just when it has units standing, its route has left, and no dispatched row has its
+  transfer and product, other than one after its `as_of`. None of its units is then reversed (12).
+- The three cases in "Posting every morning" are refused (2, 13), and so is an `--as-of` before any in the journal.
+  Used units are only recognized while the receipt's row has the same number, site, transfer and product.
 
-Proved about the journal:
-- The entries that were read stay as they were (9).
-- An entry is left standing just when it has units standing, its route has left the export, and no dispatched
-  row has its short transfer and product, other than one after its `as_of`. None of its units is then reversed
-  (12).
-- A run is refused if it would reuse the units that such an entry took from a receipt (2). That holds only while
-  the receipt's row has the same number, site, transfer and product.
-- No run both reverses a write-off and posts a correction for its transfer and product from a stray receipt (13).
-- No entry is reversed by more than was posted, and no reversal is reversed. A reversal is at its entry's cost,
-  so an entry that's wholly reversed leaves no centavo in any account (10).
-- Given the entries that should stand, the journal ends up with just their units. If it has them already, nothing
-  is added. That a rerun asks for the same entries, and so posts nothing (11), is only tested.
-- A journal is refused if it has an `as_of` after `--as-of`, or units standing with no dispatched row on a
-  route that's in the export.
-
-Checked on every run, since the sharing out of surpluses isn't proved. A failed check would stop the
-program before it wrote anything:
+The sharing out of surpluses isn't proved, so these are checked on every run, before anything is written:
 - Each match is allowed, and takes no more units than are left. A receipt that gives up units is refilled with as
   many from a true surplus, and both steps fit the rule for a wrong transfer (5).
-- No other way to share out the surpluses would explain more units (6), or as many with fewer given up
-  (5). It's proved that this check is enough, and only tested that the sharing passes it.
+- No other sharing would explain more units (6), or as many with fewer given up (5). It's proved that this check
+  is enough, and only tested that the sharing passes it.
 
-Only tested:
-- Reading the files: that valid ones are accepted, and that each row up to `--as-of` is kept with its values.
-- That the command hands the right options and results from each step to the next.
-- Reading a journal: that a valid one is accepted, that other bad ones are refused, and that one the program wrote
-  reads back the same, whatever characters the ids have (11).
-- Which entries count as alike, and that no more is posted than the difference. That reversals take from the
-  newest entry first, that new entries are at today's cost, and their order and numbers.
-- That with `--posted`, entries.csv has just the new entries and journal.csv has them all (9), and that the
-  other reports don't change (9).
-- Writing the figures into the reports and the summary, the summary's own sums and counts, and the value
-  of the surpluses.
-- That received, redirected and in-transit units are totaled under the right route, and that a
-  correction has the right route, receipt and reason on it.
-- Which explanation is preferred, among those that explain and give up as many units, and that the order
-  of the rows doesn't matter.
-- That the reports appear whole or not at all, through kills, power cuts and two runs at once.
-- That a folder that's there already keeps its group and permissions (14).
+These are only tested:
+- Valid files and journals are read with their values, and other bad ones are refused.
+- The command hands the right options and results from each step to the next.
+- The preferred explanation is chosen, and the order of the rows doesn't matter.
+- Received, redirected and in-transit units are totaled under the right route, and a correction has the right
+  route, receipt and reason on it.
+- The right entries count as alike, and only their difference is posted, at today's cost and in the right order.
+  The newest is reversed first, and a rerun posts nothing (11).
+- The reports and the summary show the right entries, figures and sums. journal.csv has every entry, and the
+  journal changes no other report (9).
+- The reports appear whole or not at all, through kills, power cuts and two runs at once. An existing folder keeps
+  its group and permissions (14).
 
-The whole command is also compared with a slow model on generated networks. They have repeated sites,
-stops that are unlogged or out of turn, mixed-up transfer numbers, rows after `--as-of`, and varied
-`--grace` and `--early`. Posting has its own model, for mornings between which receipts, dispatches and
-costs change, and routes leave, come back, are renamed and give way to trips with the same transfer numbers.
-
-A year with 1.2 million dispatched rows takes about 5 seconds and 750 MB. Shortages that compete for
-the same surpluses cost more, by the square of their number: 18,000 of one product among ten sites
-also take about 5 seconds, or twice that if some of their receipts have to give up units. Receipts with
-no transfer number all compete like that. A year of 400,000 rows, for 20 products among ten sites, takes
-15 seconds if 30% of its receipts lack the number, and two and a half minutes if they all do.
-
-The year with 1.2 million rows has a journal of 75,000 rows, which adds little. A journal of 2.6 million rows
-brings the run to 10 seconds and 2.5 GB. Trimmed to its last three months, that year takes under 2 seconds and
-300 MB with its 75,000-row journal.
+The tests also compare the whole command, and morning after morning of posting, with slow models on generated
+networks. `stet prove --thorough` and `stet test --thorough --scripts` run all of these checks.
