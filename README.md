@@ -217,7 +217,7 @@ These are proved about the matching:
   the routes' totals (1). No unit on a receipt is used twice in a run (2).
 - A receipt is only matched as "How it matches" and NOTES.md allow, and counts under the right mistake. Products
   are only confused within a family. The rule for where goods are loaded and unloaded picks the visits that
-  NOTES.md gives.
+  NOTES.md and "Limits" give.
 - A surplus explains a shortage only if the truck is logged at that site after the dispatch and the loading, and
   before the receipt (3). Every surplus that could explain one is considered.
 - A dispatched row is filled first by its agreeing receipts, earliest first, and never ends up with fewer units
